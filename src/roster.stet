@@ -1,0 +1,81 @@
+// Who works each train in one role. Vehicles follow the same rules as people, so they have a roster
+// too. Trains are known by their positions in the timetable, which is in order of departure.
+import ./timetable { Minutes, Time, Train }
+
+// A vehicle or a person, and where and when their day begins.
+pub data Member { name: Text, station: Text, starts: Time }
+
+// Nobody sets off on a train that would take them past `max_work` minutes without a break of `rest`
+// minutes. With a `max_work` of 0, that's the time needed between any two trains.
+pub data Rule { max_work: Minutes, rest: Minutes }
+
+// The member who works a train, and the train that they worked last before it.
+pub data Job { member: Size, previous: Size? }
+
+// There's a job for each train.
+pub data Roster { members: List<Member>, rules: List<Rule>, jobs: List<Job> }
+
+// Why a member can't work a train, even if everything runs on time.
+pub data Clash { train: Size, member: Size, reason: ClashReason }
+pub type ClashReason = still_on(Size) | elsewhere(Text)
+
+// The job's `previous` really is its member's last train, and the member is left at this train's
+// station, by that train or by starting the day there.
+pub spec fn follows_on(trains: [Train], members: [Member], jobs: [Job], train: Int) -> Bool {
+  if not (0 <= train < jobs.size <= trains.size) { return false }
+  member = jobs[train].member
+  member < members.size and match jobs[train].previous {
+    some(last) => last < train
+      and jobs[last].member == member
+      and trains[last].to == trains[train].from
+      and every between in last + 1..train { jobs[between].member != member }
+    none => members[member].station == trains[train].from
+      and every earlier in 0..train { jobs[earlier].member != member }
+  }
+}
+
+pub spec fn is_workable(trains: [Train], roster: Roster) -> Bool {
+  roster.jobs.size == trains.size
+    and every train in 0..trains.size { follows_on(trains, roster.members, roster.jobs, train) }
+}
+
+// `assigned` has the position in `members` of whoever works each train.
+pub fn Roster.new(
+  trains: [Train],
+  take members: List<Member>,
+  take rules: List<Rule>,
+  assigned: [Size],
+) -> Roster {
+  require assigned.size == trains.size
+  claim if succeeds { is_workable(trains, result) }
+  claim if succeeds {
+    every train, job in result.jobs { job.member == assigned[train] }
+  }
+
+  claim if succeeds { result.members == members and result.rules == rules }
+
+  var jobs = List<Job>(), latest: List<Size?> = List.filled(members.size, none)
+  for train, member in assigned {
+    invariant jobs.size == train and latest.size == members.size
+    invariant every done in 0..train { jobs[done].member == assigned[done] }
+    invariant every done in 0..train { follows_on(trains, members, jobs, done) }
+    invariant every done in 0..train { latest[assigned[done]] is some(last) and done <= last }
+    invariant every who, seen in latest {
+      if seen is some(last) { last < train and assigned[last] == who }
+    }
+
+    previous = latest[member]
+    if previous is some(last) and trains[last].arrives > trains[train].departs {
+      fail Clash { train, member, reason: :still_on(last) }
+    }
+
+    station = if previous is some(last) { trains[last].to } else { members[member].station }
+    if station != trains[train].from { fail Clash { train, member, reason: :elsewhere(station) } }
+    jobs.push(Job { member, previous })
+    latest[member] = train
+  }
+
+  Roster { members, rules, jobs }
+}
+
+pub fn Roster.member_on(self, train: Size) -> read Member { @members[@jobs[train].member] }
