@@ -2,6 +2,8 @@
 // too. Trains are known by their positions in the timetable, which is in order of departure.
 import ./timetable { Minutes, Time, Train }
 
+pub type Role = vehicle | driver | conductor
+
 // A vehicle or a person, and where and when their day begins.
 pub data Member { name: Text, station: Text, starts: Time }
 
