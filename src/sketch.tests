@@ -1,0 +1,57 @@
+// Builds small days for the tests.
+import ./plan { Plan, Rosters }
+import ./roster { Member, Role, Roster, Rule }
+import ./timetable { Delay, Minutes, Time, Train }
+
+// A train that begins and ends at the one station, and the members who work it.
+pub data Loop {
+  departs: Time,
+  arrives: Time,
+  vehicle: Size,
+  driver: Size,
+  conductor: Size,
+  held: Minutes = 0,
+  slowed: Minutes = 0,
+}
+
+pub fn round_trip(
+  times: (Time, Time),
+  team: (Size, Size, Size),
+  held: Minutes = 0,
+  slowed: Minutes = 0,
+) -> Loop {
+  (vehicle, driver, conductor) = team
+  Loop { departs: times.0, arrives: times.1, vehicle, driver, conductor, held, slowed }
+}
+
+fn train_of(position: Size, run: Loop) -> Train {
+  var delays = List<Delay>()
+  if run.held > 0 {
+    delays.push(Delay { stage: :start, minutes: run.held, reason: "held" })
+  }
+
+  if run.slowed > 0 {
+    delays.push(Delay { stage: :route, minutes: run.slowed, reason: "slowed" })
+  }
+
+  name = "T{position}"
+  Train { name, from: "Hub", departs: run.departs, to: "Hub", arrives: run.arrives, delays }
+}
+
+// Each role has five members, who all begin at `starts`. Both kinds of crew have `crew_rules`.
+pub fn plan_of(
+  runs: [Loop],
+  crew_rules: [Rule] = [],
+  vehicle_rules: [Rule] = [],
+  starts: Time = 0,
+) -> Plan {
+  trains = List.filled_by(runs.size, i => train_of(i, runs[i]))
+  members = List.filled_by(5, i => Member { name: "M{i}", station: "Hub", starts })
+  rosters = Rosters {
+    vehicles: Roster.new(trains, members, vehicle_rules, runs.map(run => run.vehicle)),
+    drivers: Roster.new(trains, members, crew_rules, runs.map(run => run.driver)),
+    conductors: Roster.new(trains, members, crew_rules, runs.map(run => run.conductor)),
+  }
+
+  Plan.new(trains, rosters)
+}
