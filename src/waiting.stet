@@ -19,6 +19,10 @@ pub spec fn is_held(holds: [Hold], minute: Int) -> Bool {
   any hold in holds { hold.from <= minute < hold.until }
 }
 
+pub spec fn is_held_by(holds: [Hold], cause: Cause, minute: Int) -> Bool {
+  any hold in holds { hold.cause == cause and hold.from <= minute < hold.until }
+}
+
 // Where holds overlap, the first in the list is waited for first, and the others are only charged
 // with what's left of them afterwards.
 pub fn wait_out(holds: [Hold], due: Int) -> Departure {
