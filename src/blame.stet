@@ -1,0 +1,121 @@
+// Divides each train's lateness into shares, and traces each share to where it began.
+import ./plan { Plan }
+import ./replay { Trip, spell_first }
+import ./replay_spec { is_by_the_rules }
+import ./roster { Role }
+import ./waiting { Cause, Need, Wait }
+
+// Where lateness began: one of that train's delays, or if there's none, a plan that allowed too
+// little time before that train.
+pub data Origin { train: Size, delay: Size? }
+
+// Why a train lost some minutes.
+pub data Blame {
+  cause: Cause,
+  origin: Origin,
+  // The earlier train that passed the lateness on, unless it began on this one.
+  link: Size? = none,
+  // The wait was for a break that wouldn't have been due on time.
+  is_extra_break: Bool = false,
+}
+
+pub data Share { minutes: Int, blame: Blame }
+
+// Returns each train's shares, in the order in which it lost the minutes.
+pub fn attribute(plan: Plan, trips: [Trip]) -> List<List<Share>> {
+  on_time = plan.trains.map(train => Trip { departs: train.departs, arrives: train.arrives })
+  var all = List<List<Share>>()
+  for train, trip in trips {
+    var shares = List<Share>()
+    for wait in trip.waits {
+      context = Context { plan, trips, on_time, earlier: all }
+      for share in context.divide(wait, shares.last()?.blame) { add_share(edit shares, share) }
+    }
+
+    for position, delay in plan.trains[train].delays {
+      if delay.stage is :route and delay.minutes > 0 {
+        shares.push(own_share(train, position, delay.minutes))
+      }
+    }
+
+    all.push(shares)
+  }
+
+  all
+}
+
+fn own_share(train: Size, delay: Size, minutes: Int) -> Share {
+  Share { minutes, blame: Blame { cause: :delay(delay), origin: Origin { train, delay } } }
+}
+
+fn add_share(edit shares: List<Share>, share: Share) {
+  if shares.last() is some(last) and last.blame == share.blame {
+    shares[shares.size - 1].minutes += share.minutes
+  } else {
+    shares.push(share)
+  }
+}
+
+// What's known about the train that comes after those whose shares are in `earlier`.
+type Context { plan: read Plan, trips: [Trip], on_time: [Trip], earlier: [List<Share>] }
+
+// `so_far` is the blame for the minute before the wait, if the train was late by then.
+fn Context.divide(self, wait: Wait, so_far: Blame?) -> List<Share> {
+  train = @earlier.size
+  minutes = wait.until - wait.from
+  (role, need) = match wait.cause {
+    :delay(position) => return [own_share(train, position, minutes)]
+    :member(role, need) => (role, need)
+  }
+
+  if @extra_break(role, need, so_far) is some(blame) { return [Share { minutes, blame }] }
+
+  last = @plan.rosters.of(role).jobs[train].previous
+  passed_on = if last is some(link) { @passed_on(link, wait.cause, minutes) } else { [] }
+
+  // These would have been lost even if the last train had been on time.
+  unexplained = minutes - passed_on.sum(share => share.minutes)
+  if unexplained == 0 { return passed_on }
+  blame = Blame { cause: wait.cause, origin: Origin { train, delay: none } }
+  [Share { minutes: unexplained, blame }] + passed_on
+}
+
+// Returns up to `minutes` of the lateness of the train `link`. Slack in the plan absorbs its oldest
+// minutes, so it's the newest that are passed on.
+fn Context.passed_on(self, link: Size, cause: Cause, minutes: Int) -> List<Share> {
+  var left = minutes, shares = List<Share>()
+  for share in reverse @earlier[link] {
+    if left == 0 { break }
+    taken = min(left, share.minutes)
+    shares.push(Share { minutes: taken, blame: Blame { cause, origin: share.blame.origin, link } })
+    left -= taken
+  }
+
+  shares.reverse()
+  shares
+}
+
+// A minute's delay can make a long break due. If that's what this wait is for, the whole of it is
+// blamed on the lateness that did it.
+fn Context.extra_break(self, role: Role, need: Need, so_far: Blame?) -> Blame? {
+  :rest(position) = need else return none
+  roster = @plan.rosters.of(role)
+  rule = roster.rules[position]
+  last = try roster.jobs[@earlier.size].previous
+  due_in = @plan.trains[@earlier.size].arrives
+  booked_first = spell_first(roster, @on_time, rule.rest, last)
+  if due_in - @on_time[booked_first].departs > rule.max_work { return none }
+
+  cause = Cause.member(role, need)
+  first = spell_first(roster, @trips, rule.rest, last)
+  if due_in - @trips[first].departs <= rule.max_work {
+    // The member could have left on time, so it's this train's own lateness that did it.
+    pushed = so_far else panic("a break that isn't due on time follows another wait")
+    return Blame { cause, origin: pushed.origin, link: pushed.link, is_extra_break: true }
+  }
+
+  // The member's last booked break was cut short, by the train before it.
+  link = roster.jobs[booked_first].previous else panic("a booked break follows a train")
+  share = @earlier[link].last() else panic("only a late train cuts a break short")
+  Blame { cause, origin: share.blame.origin, link, is_extra_break: true }
+}

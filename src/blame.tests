@@ -1,0 +1,76 @@
+import ./replay { replay }
+import ./roster { Rule }
+import ./sketch { Loop, plan_of, round_trip }
+
+const changeover = Rule { max_work: 0, rest: 5 }
+const meal = Rule { max_work: 100, rest: 30 }
+
+// Returns the minutes, the origin and the link of each of the last train's shares.
+fn last_shares(runs: [Loop], rules: [Rule] = []) -> List<(Int, Origin, Size?)> {
+  plan = plan_of(runs, rules)
+  attribute(plan, replay(plan))[runs.size - 1]
+    .map(share => (share.minutes, share.blame.origin, share.blame.link))
+}
+
+fn fault(train: Size, delay: Size = 0) -> Origin { Origin { train, delay } }
+fn tight(train: Size) -> Origin { Origin { train, delay: none } }
+
+test "a train's own delays begin on it" {
+  expect last_shares([round_trip((0, 40), (0, 0, 0), held: 7, slowed: 3)])
+    == [(7, fault(0, 0), none), (3, fault(0, 1), none)]
+}
+
+test "lateness is traced through a driver and then a conductor" {
+  runs = [
+    round_trip((0, 40), (0, 0, 0), held: 20),
+    round_trip((45, 80), (1, 0, 1)),
+    round_trip((85, 120), (2, 2, 1)),
+  ]
+
+  expect last_shares(runs) == [(10, fault(0), 1)]
+}
+
+test "slack absorbs the oldest minutes" {
+  runs = [round_trip((0, 40), (0, 0, 0), held: 7, slowed: 3), round_trip((45, 80), (1, 0, 1))]
+  expect last_shares(runs) == [(2, fault(0, 0), 0), (3, fault(0, 1), 0)]
+}
+
+test "minutes in which two things were missing are counted once" {
+  runs = [
+    round_trip((0, 40), (0, 0, 0), held: 10),
+    round_trip((0, 40), (1, 1, 1), held: 15),
+    round_trip((40, 80), (2, 0, 1), held: 4),
+  ]
+
+  expect last_shares(runs) == [(4, fault(2), none), (6, fault(0), 0), (5, fault(1), 1)]
+}
+
+test "a changeover that's booked too short is the plan's fault" {
+  runs = [round_trip((0, 40), (0, 0, 0), held: 7), round_trip((42, 80), (1, 0, 1))]
+  expect last_shares(runs, [changeover]) == [(3, tight(1), none), (7, fault(0), 0)]
+}
+
+test "so is a break that's due on time and was never booked" {
+  runs = [round_trip((0, 80), (0, 0, 0), held: 1), round_trip((90, 130), (1, 0, 1))]
+  expect last_shares(runs, [meal]) == [(20, tight(1), none), (1, fault(0), 0)]
+}
+
+test "a break that a late vehicle made due is traced to that vehicle's fault" {
+  runs = [
+    round_trip((0, 50), (0, 0, 0)),
+    round_trip((0, 60), (1, 1, 1), slowed: 1),
+    round_trip((60, 100), (1, 0, 2)),
+  ]
+
+  expect last_shares(runs, [meal]) == [(1, fault(1), 1), (19, fault(1), 1)]
+}
+
+test "a break that was put off is traced to the train that cut it short" {
+  runs = [
+    round_trip((0, 40), (0, 0, 0), slowed: 1),
+    round_trip((70, 100), (1, 0, 1)),
+    round_trip((110, 150), (2, 0, 2)),
+  ]
+
+  expect last_shares(runs, [meal]) == [(20, fault(0), 0)]
+}
