@@ -3,6 +3,7 @@ import ./plan { Plan }
 import ./replay { Trip, spell_first }
 import ./replay_spec { is_by_the_rules }
 import ./roster { Role }
+import ./timetable { Delay }
 import ./waiting { Cause, Need, Wait }
 
 // Where lateness began: one of that train's delays, or if there's none, a plan that allowed too
@@ -19,48 +20,81 @@ pub data Blame {
   is_extra_break: Bool = false,
 }
 
-pub data Share { minutes: Int, blame: Blame }
+pub data Share { minutes: Int, blame: Blame } where minutes > 0
+
+// The link leads to an earlier train that has a share with the same origin. With no link, the
+// origin is this train, which comes after those in `earlier`.
+pub spec fn leads_back(blame: Blame, earlier: [List<Share>]) -> Bool {
+  match blame.link {
+    some(link) => link < earlier.size
+      and any share in earlier[link] { share.blame.origin == blame.origin }
+    none => blame.origin.train == earlier.size
+  }
+}
 
 // Returns each train's shares, in the order in which it lost the minutes.
 pub fn attribute(plan: Plan, trips: [Trip]) -> List<List<Share>> {
+  proved require trips.size == plan.trains.size
+  proved require every train, trip in trips { is_by_the_rules(plan, trips[..train], trip) }
+  claim result.size == trips.size
+  claim every train, shares in result {
+    shares.sum(share => share.minutes) == trips[train].arrives - plan.trains[train].arrives
+  }
+
+  claim every train, shares in result {
+    every share in shares { leads_back(share.blame, result[..train]) }
+  }
+
   on_time = plan.trains.map(train => Trip { departs: train.departs, arrives: train.arrives })
   var all = List<List<Share>>()
   for train, trip in trips {
-    var shares = List<Share>()
-    for wait in trip.waits {
-      context = Context { plan, trips, on_time, earlier: all }
-      for share in context.divide(wait, shares.last()?.blame) { add_share(edit shares, share) }
-    }
-
-    for position, delay in plan.trains[train].delays {
-      if delay.stage is :route and delay.minutes > 0 {
-        shares.push(own_share(train, position, delay.minutes))
-      }
-    }
-
+    context = Context { plan, trips, on_time, earlier: all }
+    shares = context.wait_shares(trip.waits) + route_shares(train, plan.trains[train].delays)
     all.push(shares)
   }
 
   all
 }
 
-fn own_share(train: Size, delay: Size, minutes: Int) -> Share {
-  Share { minutes, blame: Blame { cause: :delay(delay), origin: Origin { train, delay } } }
+fn route_shares(train: Size, delays: [Delay]) -> List<Share> {
+  claim result.sum(share => share.minutes)
+    == delays.sum(delay => if delay.stage is :route { delay.minutes } else { 0 })
+  claim every share in result {
+    share.blame.link is none and share.blame.origin.train == train
+  }
+
+  var shares = List<Share>()
+  for position, delay in delays {
+    if delay.stage is :route and delay.minutes > 0 {
+      shares.push(own_share(train, position, delay.minutes))
+    }
+  }
+
+  shares
 }
 
-fn add_share(edit shares: List<Share>, share: Share) {
-  if shares.last() is some(last) and last.blame == share.blame {
-    shares[shares.size - 1].minutes += share.minutes
-  } else {
-    shares.push(share)
-  }
+fn own_share(train: Size, delay: Size, minutes: Int) -> Share {
+  Share { minutes, blame: Blame { cause: :delay(delay), origin: Origin { train, delay } } }
 }
 
 // What's known about the train that comes after those whose shares are in `earlier`.
 type Context { plan: read Plan, trips: [Trip], on_time: [Trip], earlier: [List<Share>] }
 
+fn Context.wait_shares(self, waits: [Wait]) -> List<Share> {
+  claim result.sum(share => share.minutes) == waits.sum(wait => wait.until - wait.from)
+  claim every share in result { leads_back(share.blame, @earlier) }
+
+  var shares = List<Share>()
+  for wait in waits { shares += @divide(wait, shares.last()?.blame) }
+  shares
+}
+
 // `so_far` is the blame for the minute before the wait, if the train was late by then.
 fn Context.divide(self, wait: Wait, so_far: Blame?) -> List<Share> {
+  proved require if so_far is some(blame) { leads_back(blame, @earlier) }
+  claim result.sum(share => share.minutes) == wait.until - wait.from
+  claim every share in result { leads_back(share.blame, @earlier) }
+
   train = @earlier.size
   minutes = wait.until - wait.from
   (role, need) = match wait.cause {
@@ -83,11 +117,19 @@ fn Context.divide(self, wait: Wait, so_far: Blame?) -> List<Share> {
 // Returns up to `minutes` of the lateness of the train `link`. Slack in the plan absorbs its oldest
 // minutes, so it's the newest that are passed on.
 fn Context.passed_on(self, link: Size, cause: Cause, minutes: Int) -> List<Share> {
+  claim every share in result { leads_back(share.blame, @earlier) }
+
   var left = minutes, shares = List<Share>()
   for share in reverse @earlier[link] {
     if left == 0 { break }
     taken = min(left, share.minutes)
-    shares.push(Share { minutes: taken, blame: Blame { cause, origin: share.blame.origin, link } })
+    blame = Blame { cause, origin: share.blame.origin, link }
+    if shares.last()?.blame == blame {
+      shares[shares.size - 1].minutes += taken
+    } else {
+      shares.push(Share { minutes: taken, blame })
+    }
+
     left -= taken
   }
 
@@ -98,6 +140,9 @@ fn Context.passed_on(self, link: Size, cause: Cause, minutes: Int) -> List<Share
 // A minute's delay can make a long break due. If that's what this wait is for, the whole of it is
 // blamed on the lateness that did it.
 fn Context.extra_break(self, role: Role, need: Need, so_far: Blame?) -> Blame? {
+  proved require if so_far is some(blame) { leads_back(blame, @earlier) }
+  claim if result is some(blame) { leads_back(blame, @earlier) }
+
   :rest(position) = need else return none
   roster = @plan.rosters.of(role)
   rule = roster.rules[position]
