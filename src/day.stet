@@ -1,0 +1,81 @@
+// A plan together with how it turned out.
+import ./blame { Origin, Share, attribute }
+import ./plan { Plan }
+import ./replay { Trip, replay }
+
+pub type Day {
+  pub readonly plan: Plan,
+  pub readonly trips: List<Trip>,
+  pub readonly shares: List<List<Share>>,
+  // The trains in the order in which they really left.
+  pub readonly order: List<Size>,
+}
+  claim @trips.size == @plan.trains.size and @shares.size == @trips.size
+  // Every late minute is in exactly one share.
+  claim every train, shares in @shares {
+    shares.sum(share => share.minutes) == @trips[train].arrives - @plan.trains[train].arrives
+  }
+
+pub fn Day.new(take plan: Plan) -> Day {
+  claim result.plan == plan and result.trips == replay(plan)
+
+  trips = replay(plan)
+  shares = attribute(plan, trips)
+  var order = List.filled_by(trips.size, train => Size(train))
+  order.sort_by_int(train => trips[train].departs)
+  Day { plan, trips, shares, order }
+}
+
+// How late the train arrived.
+pub fn Day.lateness(self, train: Size) -> Int {
+  @trips[train].arrives - @plan.trains[train].arrives
+}
+
+pub fn Day.minutes_lost(self) -> Int {
+  claim result == @shares.sum(shares => shares.sum(share => share.minutes))
+
+  var total = 0
+  for train in 0..@trips.size {
+    invariant total == @shares[..train].sum(shares => shares.sum(share => share.minutes))
+
+    total += @lateness(train)
+  }
+
+  total
+}
+
+pub fn Day.minutes_by_origin(self) -> Map<Origin, Int> {
+  claim result.values().sum() == @minutes_lost()
+
+  var totals = Map<Origin, Int>()
+  for train, shares in @shares {
+    invariant totals.values().sum()
+      == @shares[..train].sum(done => done.sum(share => share.minutes))
+
+    spec before = totals.values().sum()
+    for at, share in shares {
+      invariant totals.values().sum() == before + shares[..at].sum(done => done.minutes)
+
+      totals.get_or_insert(share.blame.origin, 0) += share.minutes
+    }
+  }
+
+  totals
+}
+
+// A share, by its train and its position among that train's shares.
+pub data Place { train: Size, share: Size }
+
+// Returns the train's largest share, or the first of those that tie.
+pub fn Day.main_share(self, train: Size) -> Place? {
+  Place { train, share: try @shares[train].find_min_by(share => -share.minutes) }
+}
+
+// Returns the share of an earlier train that passed these minutes on.
+pub fn Day.source(self, place: Place) -> Place? {
+  blame = @shares[place.train][place.share].blame
+  train = try blame.link
+  share = @shares[train].find_last_where(share => share.blame.origin == blame.origin)
+    else panic("a link leads to a share with the same origin")
+  Place { train, share }
+}

@@ -1,0 +1,132 @@
+import ./roster { Rule }
+import ./sketch { Loop, plan_of, round_trip }
+
+test "the day's minutes are totaled by where they began" {
+  day = Day.new(plan_of([
+    round_trip((0, 40), (0, 0, 0), held: 20),
+    round_trip((10, 20), (3, 3, 3), slowed: 2),
+    round_trip((45, 80), (1, 0, 1)),
+  ]))
+
+  expect day.order == [1, 0, 2] and day.minutes_lost() == 37
+  expect day.minutes_by_origin()
+    == Map.of_pairs([(Origin { train: 0, delay: 0 }, 35), (Origin { train: 1, delay: 0 }, 2)])
+  expect day.main_share(2) == Place { train: 2, share: 0 }
+  expect day.source(Place { train: 2, share: 0 }) == Place { train: 0, share: 0 }
+  expect day.source(Place { train: 0, share: 0 }) is none
+}
+
+// The numbers are small, so that rules and delays often meet.
+type Few = Int where 0 <= it <= 12
+type Who = Int where 0 <= it <= 2
+data Draw { gap: Few, length: Few, team: (Who, Who, Who), held: Few, slowed: Few }
+
+// Books each train soon after its members are free.
+fn runs_of(draws: [Draw]) -> List<Loop> {
+  var runs = List<Loop>()
+  for draw in draws.first_items(30) {
+    (vehicle, driver, conductor) = draw.team
+    shared = runs.filter(
+      run => run.vehicle == vehicle or run.driver == driver or run.conductor == conductor
+    )
+    free = max(shared.map(run => run.arrives).max() else 0, runs.last()?.departs else 0)
+    departs = free + draw.gap
+    runs.push(round_trip((departs, departs + draw.length + 1), draw.team, draw.held, draw.slowed))
+  }
+
+  runs
+}
+
+// Whether someone who has worked these spans may now work `length` minutes more.
+fn is_rested(worked: [(Int, Int)], now: Int, length: Int, rule: Rule) -> Bool {
+  var began = now
+  for (from, to) in reverse worked {
+    if began - to >= rule.rest { return true }
+    began = from
+    if now + length - began > rule.max_work { return false }
+  }
+
+  true
+}
+
+// A plain model, which watches the clock and lets each train go as soon as it can.
+fn watch_the_clock(runs: [Loop], rules: [Rule], starts: Int) -> List<(Int, Int)> {
+  var ran: List<(Int, Int)?> = List.filled(runs.size, none), now = starts
+  while ran.has(none) {
+    for at, run in runs {
+      if ran[at] is not none or now < run.departs + run.held { continue }
+      length = run.arrives - run.departs
+      var driven = List<(Int, Int)>(), conducted = List<(Int, Int)>(), is_present = true
+      for before, other in runs[..at] {
+        if other.vehicle != run.vehicle
+            and other.driver != run.driver
+            and other.conductor != run.conductor {
+          continue
+        }
+
+        if ran[before] is some(span) and span.1 <= now {
+          if other.driver == run.driver { driven.push(span) }
+          if other.conductor == run.conductor { conducted.push(span) }
+        } else {
+          is_present = false
+        }
+      }
+
+      if is_present
+          and rules.all(
+            rule => is_rested(driven, now, length, rule) and is_rested(conducted, now, length, rule)
+          ) {
+        ran[at] = (now, now + length + run.slowed)
+      }
+    }
+
+    now += 1
+  }
+
+  ran.filter_map(span => span)
+}
+
+fn rules_of(limits: [(Few, Few)]) -> List<Rule> {
+  limits.first_items(3).map(((work, rest)) => Rule { max_work: 4 * work, rest })
+}
+
+test "a replay agrees with watching the clock" (
+  draws: List<Draw>,
+  limits: List<(Few, Few)>,
+  starts: Few,
+) {
+  runs = runs_of(draws)
+  day = Day.new(plan_of(runs, rules_of(limits), starts: starts))
+  expect day.trips.map(trip => (trip.departs, trip.arrives))
+    == watch_the_clock(runs, rules_of(limits), starts)
+}
+
+test "following the links from any share ends at its origin" (
+  draws: List<Draw>,
+  limits: List<(Few, Few)>,
+) {
+  day = Day.new(plan_of(runs_of(draws), rules_of(limits)))
+  for train, shares in day.shares {
+    for position, share in shares {
+      var place = Place { train, share: position }
+      while day.source(place) is some(earlier) { place = earlier }
+      origin = share.blame.origin
+      expect place.train == origin.train
+      if origin.delay is some(delay) {
+        expect day.plan.trains[origin.train].delays[delay].minutes > 0
+      }
+    }
+  }
+}
+
+test "a plan that works on time is never blamed" (draws: List<Draw>, limits: List<(Few, Few)>) {
+  // Rebook each train for when it would leave with no delays.
+  rules = rules_of(limits)
+  runs = runs_of(draws)
+  on_time = watch_the_clock(runs.map(run => Loop { ..run, held: 0, slowed: 0 }), rules, 0)
+  rebooked =
+    List.filled_by(runs.size, i => Loop { ..runs[i], departs: on_time[i].0, arrives: on_time[i].1 })
+  expect Day.new(plan_of(rebooked, rules))
+    .minutes_by_origin()
+    .all((origin, _) => origin.delay is not none)
+}
