@@ -2,7 +2,7 @@
 import ./plan { Plan }
 import ./replay { Trip, spell_first }
 import ./replay_spec { is_by_the_rules }
-import ./roster { Role }
+import ./roster { Role, Roster }
 import ./timetable { Delay }
 import ./waiting { Cause, Need, Wait }
 
@@ -95,22 +95,40 @@ fn Context.divide(self, wait: Wait, so_far: Blame?) -> List<Share> {
   claim result.sum(share => share.minutes) == wait.until - wait.from
   claim every share in result { leads_back(share.blame, @earlier) }
 
-  train = @earlier.size
   minutes = wait.until - wait.from
   (role, need) = match wait.cause {
-    :delay(position) => return [own_share(train, position, minutes)]
+    :delay(position) => return [own_share(@earlier.size, position, minutes)]
     :member(role, need) => (role, need)
   }
 
-  if @extra_break(role, need, so_far) is some(blame) { return [Share { minutes, blame }] }
+  if need is :rest(position) and not @is_due_on_time(role, position) {
+    // The break only adds the minutes after the member would have been ready without it.
+    (usual_need, ready) = @ready_without_break(@plan.rosters.of(role))
+    extra = wait.until - max(ready, wait.from)
+    if extra > 0 {
+      usual = @usual_shares(role, usual_need, minutes - extra)
+      blame = @extra_break(role, position, usual.last()?.blame else so_far)
+      return usual + [Share { minutes: extra, blame }]
+    }
+  }
 
+  @usual_shares(role, need, minutes)
+}
+
+// Blames a wait on the lateness of the member's last train, as far as that explains it.
+fn Context.usual_shares(self, role: Role, need: Need, minutes: Int) -> List<Share> {
+  claim result.sum(share => share.minutes) == minutes
+  claim every share in result { leads_back(share.blame, @earlier) }
+
+  train = @earlier.size
+  cause = Cause.member(role, need)
   last = @plan.rosters.of(role).jobs[train].previous
-  passed_on = if last is some(link) { @passed_on(link, wait.cause, minutes) } else { [] }
+  passed_on = if last is some(link) { @passed_on(link, cause, minutes) } else { [] }
 
   // These would have been lost even if the last train had been on time.
   unexplained = minutes - passed_on.sum(share => share.minutes)
   if unexplained == 0 { return passed_on }
-  blame = Blame { cause: wait.cause, origin: Origin { train, delay: none } }
+  blame = Blame { cause, origin: Origin { train, delay: none } }
   [Share { minutes: unexplained, blame }] + passed_on
 }
 
@@ -137,29 +155,43 @@ fn Context.passed_on(self, link: Size, cause: Cause, minutes: Int) -> List<Share
   shares
 }
 
-// A minute's delay can make a long break due. If that's what this wait is for, the whole of it is
-// blamed on the lateness that did it.
-fn Context.extra_break(self, role: Role, need: Need, so_far: Blame?) -> Blame? {
-  proved require if so_far is some(blame) { leads_back(blame, @earlier) }
-  claim if result is some(blame) { leads_back(blame, @earlier) }
+fn Context.last_train(self, roster: Roster) -> Size {
+  roster.jobs[@earlier.size].previous else panic("nobody rests before their first train")
+}
 
-  :rest(position) = need else return none
+// Whether the rule would ask for a rest before this train if everything ran on time.
+fn Context.is_due_on_time(self, role: Role, position: Size) -> Bool {
   roster = @plan.rosters.of(role)
   rule = roster.rules[position]
-  last = try roster.jobs[@earlier.size].previous
-  due_in = @plan.trains[@earlier.size].arrives
-  booked_first = spell_first(roster, @on_time, rule.rest, last)
-  if due_in - @on_time[booked_first].departs > rule.max_work { return none }
+  first = spell_first(roster, @on_time, rule.rest, @last_train(roster))
+  @on_time[@earlier.size].arrives - @on_time[first].departs > rule.max_work
+}
 
-  cause = Cause.member(role, need)
+// Returns when the member had arrived and changed trains, and the need that lasted till then.
+fn Context.ready_without_break(self, roster: Roster) -> (Need, Int) {
+  arrived = @trips[@last_train(roster)].arrives
+  position = roster.rules.find_where(rule => rule.is_changeover()) else return (:arrival, arrived)
+  (:rest(position), arrived + roster.rules[position].rest)
+}
+
+// A minute's delay can make a long break due. That break is blamed on the lateness that did it.
+fn Context.extra_break(self, role: Role, position: Size, so_far: Blame?) -> Blame {
+  proved require if so_far is some(blame) { leads_back(blame, @earlier) }
+  claim leads_back(result, @earlier)
+
+  roster = @plan.rosters.of(role)
+  rule = roster.rules[position]
+  last = @last_train(roster)
+  cause = Cause.member(role, :rest(position))
   first = spell_first(roster, @trips, rule.rest, last)
-  if due_in - @trips[first].departs <= rule.max_work {
+  if @on_time[@earlier.size].arrives - @trips[first].departs <= rule.max_work {
     // The member could have left on time, so it's this train's own lateness that did it.
     pushed = so_far else panic("a break that isn't due on time follows another wait")
     return Blame { cause, origin: pushed.origin, link: pushed.link, is_extra_break: true }
   }
 
   // The member's last booked break was cut short, by the train before it.
+  booked_first = spell_first(roster, @on_time, rule.rest, last)
   link = roster.jobs[booked_first].previous else panic("a booked break follows a train")
   share = @earlier[link].last() else panic("only a late train cuts a break short")
   Blame { cause, origin: share.blame.origin, link, is_extra_break: true }

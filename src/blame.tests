@@ -74,3 +74,23 @@ test "a break that was put off is traced to the train that cut it short" {
 
   expect last_shares(runs, [meal]) == [(20, fault(0), 0)]
 }
+
+test "an extra break doesn't take the blame for minutes that its member was late anyway" {
+  runs = [
+    round_trip((0, 40), (0, 0, 0), slowed: 1),
+    round_trip((70, 100), (1, 0, 1), slowed: 40),
+    round_trip((110, 150), (2, 0, 2)),
+  ]
+
+  expect last_shares(runs, [meal, changeover]) == [(35, fault(1), 1), (25, fault(0), 0)]
+}
+
+test "nor does a vehicle that was less late than the driver" {
+  runs = [
+    round_trip((0, 50), (0, 0, 0), slowed: 20),
+    round_trip((0, 60), (1, 1, 1), slowed: 1),
+    round_trip((60, 100), (1, 0, 2)),
+  ]
+
+  expect last_shares(runs, [meal]) == [(1, fault(1), 1), (9, fault(0), 0), (30, fault(0), 0)]
+}

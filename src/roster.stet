@@ -11,6 +11,8 @@ pub data Member { name: Text, station: Text, starts: Time }
 // minutes. With a `max_work` of 0, that's the time needed between any two trains.
 pub data Rule { max_work: Minutes, rest: Minutes }
 
+pub fn Rule.is_changeover(self) -> Bool { @max_work == 0 }
+
 // The member who works a train, and the train that they worked last before it.
 pub data Job { member: Size, previous: Size? }
 
