@@ -3,7 +3,7 @@ import csv
 import unicode
 import ./timetable { Minutes, Time, read_time }
 
-pub data Mistake { file: Text, line: Size?, message: Text }
+pub data Mistake { file: Text, line: Size? = none, message: Text }
 
 pub fn Mistake.describe(self) -> Text {
   if @line is some(line) { "{@file}, line {line}: {@message}" } else { "{@file}: {@message}" }
@@ -22,7 +22,7 @@ fn parse(file: Str, text: Str, columns: [Str]) -> List<Row> {
   var reader = csv.named_reader(text, ','), rows = List<Row>()
   reader.rename_columns(name => name.trim().lower_ascii())
   if columns.first_where(column => not reader.names.any(name => name == column)) is some(missing) {
-    fail Mistake { file, line: none, message: "there's no column called {missing}" }
+    fail Mistake { file, message: "there's no column called {missing}" }
   }
 
   while reader.next() {

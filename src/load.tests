@@ -1,0 +1,91 @@
+const good = Files {
+  timetable: "train,vehicle,from,departs,to,arrives\nback,U1,Bay,24:00,Hub,24:30\nout,U1,Hub,23:20,Bay,23:50\n",
+  crew: "name,role,station,signs_on\nAnn,Driver,Hub,23:00\nBo,conductor,Hub,23:00\nCy,driver,Bay,9:00\n",
+  duties: "name,train\nAnn,back\nAnn,out\nBo,out\nBo,back\n",
+  breaks: "role,max_work,break\ndriver,,5\ndriver,240,30\nvehicle,,4\nconductor,,0\n",
+  delays: "train,where,minutes,reason\nout,route,12,Cows\n",
+}
+
+fn refusal(files: Files) -> Text {
+  _ = load(files) catch e { return e.describe() }
+  "accepted"
+}
+
+test "the files may be in any order, and run past midnight" {
+  plan = load(good)
+  expect plan.trains.map(train => (train.name, train.departs)) == [("out", 1400), ("back", 1440)]
+  expect plan.trains[0].delays == [Delay { stage: :route, minutes: 12, reason: "Cows" }]
+  expect Role.all.map(role => plan.rosters.of(role).member_on(1).name) == ["U1", "Ann", "Bo"]
+  expect plan.rosters.drivers.members[1] == Member { name: "Cy", station: "Bay", starts: 540 }
+  expect plan.rosters.drivers.rules
+    == [Rule { max_work: 240, rest: 30 }, Rule { max_work: 0, rest: 5 }]
+  expect plan.rosters.vehicles.rules == [Rule { max_work: 0, rest: 4 }]
+  expect plan.rosters.conductors.rules.is_empty()
+}
+
+test "a wrong timetable is refused" {
+  (row, message) = each(
+    ("out,U2,Hub,1:00,Bay,2:00", ", line 4: there's already a train called out"),
+    ("x,U2,Hub,23:50,Bay,0:10", ", line 4: arrives must be after departs"),
+    ("x,U2,Hub,1:00,Bay,1:00", ", line 4: arrives must be after departs"),
+    (
+      "x,U1,Hub,24:29,Bay,25:00",
+      ": U1 is booked on x from Hub at 24:29, but is on back until 24:30",
+    ),
+    ("x,U1,Bay,25:00,Hub,26:00", ": U1 is booked on x from Bay at 25:00, but is at Hub"),
+  )
+
+  expect refusal(Files { ..good, timetable: good.timetable + row })
+    .starts_with("timetable.csv{message}")
+}
+
+test "so is an empty one" {
+  expect refusal(Files { ..good, timetable: good.timetable.lines()[0] })
+    == "timetable.csv: there are no trains"
+}
+
+test "a wrong crew list is refused" {
+  (row, message) = each(
+    ("Ann,conductor,Hub,1:00", "there's already someone called Ann"),
+    ("Di,cook,Hub,1:00", "role must be driver, conductor or vehicle"),
+    ("U2,vehicle,Hub,1:00", "vehicles belong in timetable.csv"),
+  )
+
+  expect refusal(Files { ..good, crew: good.crew + row }) == "crew.csv, line 5: {message}"
+}
+
+test "wrong duties are refused" {
+  (from, to, message) = each(
+    ("Ann,out", "Di,out", ", line 3: Di isn't in crew.csv"),
+    ("Ann,out", "Ann,up", ", line 3: up isn't in timetable.csv"),
+    ("Bo,out", "Cy,out", ", line 4: out already has a driver, Ann"),
+    ("Bo,back", "", ": back has no conductor"),
+    ("Ann,out", "Cy,out", ": Cy is booked on out from Hub at 23:20, but is at Bay"),
+  )
+
+  expect refusal(Files { ..good, duties: good.duties.replace(from, to) }) == "duties.csv{message}"
+}
+
+test "a limit that one train would break is refused" {
+  expect refusal(Files { ..good, breaks: good.breaks + "conductor,30,10" }) == "accepted"
+  expect refusal(Files { ..good, breaks: good.breaks + "conductor,29,10" })
+    == "breaks.csv, line 6: out runs for 30 minutes, which is over this limit"
+}
+
+test "a wrong delay is refused" {
+  (row, message) = each(
+    ("up,start,1,Cows", "up isn't in timetable.csv"),
+    ("out,end,1,Cows", "where must be start or route"),
+  )
+
+  expect refusal(Files { ..good, delays: good.delays + row }) == "delays.csv, line 3: {message}"
+}
+
+test "damaged files never crash it" (which: u8, at: u8, removed: u8, added: Text) {
+  var texts = [good.timetable, good.crew, good.duties, good.breaks, good.delays]
+  text = copy texts[which % 5]
+  from = at % text.size
+  texts[which % 5] = text[..from] + added + text[min(from + removed % 8, text.size)..]
+  [timetable, crew, duties, breaks, delays] = texts
+  _ = refusal(Files { timetable, crew, duties, breaks, delays })
+}
