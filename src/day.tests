@@ -1,5 +1,5 @@
 import ./roster { Rule }
-import ./sketch { Loop, plan_of, round_trip }
+import ./sketch { Loop, plan_of, round_trip, sample_plan }
 
 test "the day's minutes are totaled by where they began" {
   day = Day.new(plan_of([
@@ -14,6 +14,15 @@ test "the day's minutes are totaled by where they began" {
   expect day.main_share(2) == Place { train: 2, share: 0 }
   expect day.source(Place { train: 2, share: 0 }) == Place { train: 0, share: 0 }
   expect day.source(Place { train: 0, share: 0 }) is none
+}
+
+test "in the sample, a morning fault at Fellside makes an evening train to Saltby late" {
+  day = Day.new(sample_plan())
+  train = day.plan.trains.find_where(train => train.name == "2S13") else panic("it's in the sample")
+  place = day.main_share(train) else panic("it's late")
+  share = day.shares[train][place.share]
+  expect share.minutes == 14 and day.plan.trains[share.blame.origin.train].name == "2F02"
+  expect day.minutes_by_origin().all((origin, _) => origin.delay is not none)
 }
 
 // The numbers are small, so that rules and delays often meet.

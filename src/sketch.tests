@@ -1,4 +1,5 @@
 // Builds small days for the tests.
+import ./load { Files, load }
 import ./plan { Plan, Rosters }
 import ./roster { Member, Role, Roster, Rule }
 import ./timetable { Delay, Minutes, Time, Train }
@@ -55,3 +56,21 @@ pub fn plan_of(
 
   Plan.new(trains, rosters)
 }
+
+const sample_timetable: Str = embed "../sample/timetable.csv"
+const sample_crew: Str = embed "../sample/crew.csv"
+const sample_duties: Str = embed "../sample/duties.csv"
+const sample_breaks: Str = embed "../sample/breaks.csv"
+const sample_delays: Str = embed "../sample/delays.csv"
+
+pub fn sample_files() -> Files {
+  Files {
+    timetable: sample_timetable,
+    crew: sample_crew,
+    duties: sample_duties,
+    breaks: sample_breaks,
+    delays: sample_delays,
+  }
+}
+
+pub fn sample_plan() -> Plan { load(sample_files()) }
