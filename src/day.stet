@@ -2,6 +2,7 @@
 import ./blame { Origin, Share, attribute }
 import ./plan { Plan }
 import ./replay { Trip, replay }
+import ./roster { Role }
 
 pub type Day {
   pub readonly plan: Plan,
@@ -29,6 +30,12 @@ pub fn Day.new(take plan: Plan) -> Day {
 // How late the train arrived.
 pub fn Day.lateness(self, train: Size) -> Int {
   @trips[train].arrives - @plan.trains[train].arrives
+}
+
+pub fn Day.minutes_waited_for(self, train: Size, role: Role) -> Int {
+  @trips[train].waits.sum(wait => {
+    if wait.cause is :member(whose, _) and whose == role { wait.until - wait.from } else { 0 }
+  })
 }
 
 pub fn Day.minutes_lost(self) -> Int {

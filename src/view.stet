@@ -2,6 +2,7 @@
 import extra/term_ui as ui
 import extra/tui { Style }
 import ./app { App }
+import ./detail
 import ./timetable { clock }
 import ./words
 
@@ -18,6 +19,7 @@ table Column | title: Str | width: ui.Length | align: ui.Align {
 pub fn show(edit app: App) {
   heading(app)
   departures(edit app)
+  detail.show(app)
   keys(edit app)
 }
 

@@ -37,3 +37,14 @@ test "stepping moves the clock, and counts the minutes lost" {
 test "rewinding undoes a step, and stops at the start" {
   expect screen_after(each(right + left, left, end + home)) == screen_after("")
 }
+
+test "a departure shows which of its vehicle, driver and conductor it waited for" {
+  screen = screen_after("  ")
+  expect screen.contains("2S01 Marlow 07:56 → Saltby 08:29")
+  expect screen.contains("Left at 08:21 and arrived at 08:54, 25 min late.")
+  expect screen.contains("Vehicle 156-02 no wait starts the day here")
+  expect screen.contains("Driver Ann waited 25 min off 2F02, in at 08:16")
+  expect screen.contains("Conductor Kofi no wait off 2F02, in at 08:16")
+  expect screen.contains("25 min Driver Ann came in late on 2F02")
+  expect screen_after("").contains("Ran on time.")
+}
