@@ -1,5 +1,5 @@
 // A plan together with how it turned out.
-import ./blame { Origin, Share, attribute }
+import ./blame { Blame, Origin, Share, attribute }
 import ./plan { Plan }
 import ./replay { Trip, replay }
 import ./roster { Role }
@@ -73,6 +73,8 @@ pub fn Day.minutes_by_origin(self) -> Map<Origin, Int> {
 // A share, by its train and its position among that train's shares.
 pub data Place { train: Size, share: Size }
 
+pub fn Day.blame_at(self, place: Place) -> Blame { @shares[place.train][place.share].blame }
+
 // Returns the train's largest share, or the first of those that tie.
 pub fn Day.main_share(self, train: Size) -> Place? {
   Place { train, share: try @shares[train].find_min_by(share => -share.minutes) }
@@ -80,9 +82,16 @@ pub fn Day.main_share(self, train: Size) -> Place? {
 
 // Returns the share of an earlier train that passed these minutes on.
 pub fn Day.source(self, place: Place) -> Place? {
-  blame = @shares[place.train][place.share].blame
+  blame = @blame_at(place)
   train = try blame.link
   share = @shares[train].find_last_where(share => share.blame.origin == blame.origin)
     else panic("a link leads to a share with the same origin")
   Place { train, share }
+}
+
+// Returns the shares that the minutes came through, from where they began to `place`.
+pub fn Day.chain(self, place: Place) -> List<Place> {
+  var chain: List<Place> = [place]
+  while @source(chain[chain.size - 1]) is some(earlier) { chain.push(earlier) }
+  chain.reversed()
 }

@@ -1,23 +1,52 @@
 // The panel that explains one departure.
 import extra/term_ui as ui
-import extra/tui { Style }
+import extra/tui { Run, Style }
 import ./app { App }
-import ./day { Day }
+import ./blame { Blame }
+import ./day { Day, Place }
 import ./roster { Role }
 import ./words
 
 // The panel keeps its height, so that the list above it doesn't jump at each step.
 const height = 11
+const share_rows = 3
+const dim = Style { dim: true }
 
 pub fn show(app: App) {
   day = app.day()
   ui.panel(words.booking(day, app.train), height: :fixed(height), padding: (1, 0), () => {
     ui.label(words.outcome(day, app.train), style: Style { bold: true })
     for role in Role.all { member_line(day, app.train, role) }
-    for share in day.shares[app.train] {
-      ui.label("{"{share.minutes}".pad_start(4)} min  {words.reason(day, app.train, share.blame)}")
+    if app.traced is some(place) {
+      share_lines(day, place)
+      ui.text(words.history(day, place), style: Style { color: :yellow })
     }
   })
+}
+
+// Shows the traced share and those beside it.
+fn share_lines(day: Day, traced: Place) {
+  shares = day.shares[traced.train]
+  first = max(traced.share + 1 - share_rows, 0)
+  for position in first..min(first + share_rows, shares.size) {
+    is_traced = position == traced.share
+    ui.row(gap: 1, () => {
+      ui.label(if is_traced { "▸" } else { " " }, style: Style { color: :yellow })
+      ui.label("{shares[position].minutes} min", align: :right, width: :fixed(8))
+      reason = reason_runs(day, traced.train, shares[position].blame, is_traced)
+      ui.styled_text(reason, wraps: false, width: :fill)
+      if is_traced and shares.size > 1 { ui.label("{position + 1}/{shares.size}", style: dim) }
+    })
+  }
+}
+
+fn reason_runs(day: Day, train: Size, blame: Blame, is_traced: Bool) -> List<Run> {
+  text = words.reason(day, train, blame)
+  if blame.link is none { return [Run { text }] }
+  [
+    Run { text, style: Style { underline: is_traced } },
+    Run { text: " ({words.origin_title(day, blame.origin)})", style: dim },
+  ]
 }
 
 fn member_line(day: Day, train: Size, role: Role) {
@@ -31,6 +60,6 @@ fn member_line(day: Day, train: Size, role: Role) {
       ui.label("no wait", style: Style { color: :green }, width: :fixed(15))
     }
 
-    ui.label(words.whereabouts(day, train, role), style: Style { dim: true }, width: :fill)
+    ui.label(words.whereabouts(day, train, role), style: dim, width: :fill)
   })
 }

@@ -7,6 +7,7 @@ import ./timetable { clock }
 import ./words
 
 table Column | title: Str | width: ui.Length | align: ui.Align {
+  mark       | ""         | :fixed(1)        | :left
   due        | "Due"      | :fixed(5)        | :left
   left       | "Left"     | :fixed(5)        | :left
   train      | "Train"    | :fixed(8)        | :left
@@ -37,6 +38,7 @@ fn heading(app: App) {
 
 fn departures(edit app: App) {
   now = app.position()
+  traced = app.traced_trains()
   columns = Column.all.map(column => ui.TableColumn {
     title: column.title,
     width: column.width,
@@ -46,6 +48,10 @@ fn departures(edit app: App) {
   chosen = ui.table_list("departures", columns, app.day().order.size, now, (position, at) => {
     train = app.day().order[position]
     column = Column.all[at]
+    if column is :mark and traced.has(train) {
+      return ui.label("●", style: Style { color: :yellow })
+    }
+
     is_late = column is :late | :cause and app.day().lateness(train) > 0
     style = Style { color: if is_late { :red } else { :usual }, dim: position > now }
     ui.label(cell(app, train, column), style: style, align: column.align)
@@ -58,6 +64,7 @@ fn cell(app: App, position: Size, column: Column) -> Text {
   day = app.day()
   train = day.plan.trains[position]
   match column {
+    :mark => ""
     :due => clock(train.departs)
     :left => clock(day.trips[position].departs)
     :train => train.name
@@ -70,6 +77,16 @@ fn cell(app: App, position: Size, column: Column) -> Text {
 fn keys(edit app: App) {
   if ui.is_pressed(:right, help: "step") or ui.is_pressed(:char(' ')) { app.step(1) }
   if ui.is_pressed(:left, help: "rewind") { app.step(-1) }
+  if app.can_follow_link() {
+    if ui.is_pressed(:enter, help: "cause") { app.follow_link() }
+    if ui.is_pressed(:char('o'), help: "origin") { app.follow_to_origin() }
+  }
+
+  if not app.trail.is_empty() and ui.is_pressed(:backspace, help: "back") { app.retrace() }
+  if app.day().shares[app.train].size > 1 and ui.is_pressed(:tab, help: "next") {
+    app.trace_next_share()
+  }
+
   if ui.is_pressed(:char('q'), help: "quit") { ui.quit() }
   ui.key_help()
 }

@@ -48,3 +48,30 @@ test "a departure shows which of its vehicle, driver and conductor it waited for
   expect screen.contains("25 min Driver Ann came in late on 2F02")
   expect screen_after("").contains("Ran on time.")
 }
+
+// Goes to 2S13, the evening train to Saltby.
+const evening = "\x1b[F\x1b[D\x1b[D\x1b[D\x1b[D"
+const backspace = "\x7f"
+
+test "an evening train names the morning fault, and who carried it" {
+  screen = screen_after(evening)
+  expect screen.contains("▸ 14 min Driver Elin came in late on 2F14 (Points failure) 2/2")
+  expect screen.contains("From Points failure on 2F02, 07:18 from Fellside, 19 trains back")
+  expect screen.contains("Ann → Mo → Carys → Lena → Bashir → Nia → Elin.")
+}
+
+test "Enter follows the link, and Backspace comes back" {
+  expect screen_after(evening + "\r").contains("2F14 Fellside 18:42 → Marlow 19:14")
+  expect screen_after(evening + "\r" + backspace).contains("2S13 Marlow 19:20 → Saltby 19:53")
+}
+
+test "o goes to where it began, as Enter does in the end" {
+  screen = screen_after(evening + each("o", "\r".repeat(25)[..]))
+  expect screen.contains("▸ 26 min Held at Fellside: Points failure")
+    and screen.contains("It began on this train.")
+}
+
+test "Tab traces another share, and a link keeps to that share's origin" {
+  expect screen_after(evening + "\t").contains("From Sheep on the line on 2F12")
+  expect screen_after(evening + "\to").contains("▸ 11 min Slowed on the way: Sheep on the line")
+}

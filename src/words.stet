@@ -1,6 +1,6 @@
 // Puts a day's events into the planner's words.
-import ./blame { Blame }
-import ./day { Day }
+import ./blame { Blame, Origin }
+import ./day { Day, Place }
 import ./roster { Role }
 import ./timetable { clock }
 import ./waiting { Cause, Need }
@@ -78,4 +78,41 @@ fn member_reason(day: Day, role: Role, need: Need, blame: Blame) -> Text {
   }
 
   if link is some(name) { "came in late on {name}" } else { "has too little time between trains" }
+}
+
+pub fn origin_title(day: Day, origin: Origin) -> Str {
+  position = origin.delay else return "Tight plan"
+  day.plan.trains[origin.train].delays[position].reason
+}
+
+pub fn origin_name(day: Day, origin: Origin) -> Text {
+  train = day.plan.trains[origin.train]
+  "{origin_title(day, origin)} on {train.name}, {clock(train.departs)} from {train.from}"
+}
+
+// Says where a share's minutes began, and who carried them from there.
+pub fn history(day: Day, place: Place) -> Text {
+  chain = day.chain(place)
+  if chain.size == 1 { return "It began on this train." }
+  origin = origin_name(day, day.blame_at(place).origin)
+  distance = (chain.size - 1).with_noun("train", "trains")
+  "From {origin}, {distance} back, by way of {carriers(day, chain).join(" → ")}."
+}
+
+// A vehicle and its crew are often late together. So to keep the list short, whoever was named last
+// stands for them for as long as they stay with the chain. The last link is always named, as it's
+// on the screen.
+fn carriers(day: Day, chain: [Place]) -> List<Text> {
+  var names = List<Text>(), carrier: Role? = none
+  for step in 1..chain.size {
+    (from, to) = (chain[step - 1].train, chain[step].train)
+    has_stayed = carrier is some(last) and day.plan.rosters.of(last).jobs[to].previous == from
+    if has_stayed and step < chain.size - 1 { continue }
+    :member(role, _) = day.blame_at(chain[step]).cause else panic("only a member has a link")
+    carrier = role
+    names.push(day.plan.rosters.of(role).member_on(to).name)
+  }
+
+  names.dedup()
+  names
 }
