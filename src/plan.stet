@@ -21,3 +21,26 @@ pub fn Plan.new(take trains: List<Train>, take rosters: Rosters) -> Plan {
 
   Plan { trains: Frozen.of(trains), rosters }
 }
+
+// A spare driver, a spare conductor or both, who take over from that train on.
+pub data Relief { train: Size, driver: Size? = none, conductor: Size? = none }
+
+// Fails if a spare can't be at the train's station.
+pub fn Plan.with_relief(self, relief: Relief) -> Plan {
+  claim if succeeds {
+    result.trains == @trains and result.rosters.vehicles == @rosters.vehicles
+  }
+
+  rosters = Rosters {
+    vehicles: @rosters.vehicles,
+    drivers: @relieved(:driver, relief.train, relief.driver),
+    conductors: @relieved(:conductor, relief.train, relief.conductor),
+  }
+
+  Plan { trains: @trains, rosters }
+}
+
+fn Plan.relieved(self, role: Role, train: Size, spare: Size?) -> Roster {
+  roster = @rosters.of(role)
+  if spare is some(member) { roster.relieved(@trains.value, train, member) } else { roster }
+}

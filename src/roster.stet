@@ -83,3 +83,34 @@ pub fn Roster.new(
 }
 
 pub fn Roster.member_on(self, train: Size) -> read Member { @members[@jobs[train].member] }
+
+// The members who work no train.
+pub fn Roster.idle_members(self) -> List<Size> {
+  var is_working = List.filled(@members.size, false), idle = List<Size>()
+  for job in @jobs { is_working[job.member] = true }
+  for member, works in is_working {
+    if not works { idle.push(member) }
+  }
+
+  idle
+}
+
+// Gives `spare` the train `first`, and all the later ones of whoever was to work that.
+pub fn Roster.relieved(self, trains: [Train], first: Size, spare: Size) -> Roster {
+  claim if succeeds { is_workable(trains, result) }
+  claim if succeeds { result.members == @members and result.rules == @rules }
+  claim if succeeds {
+    every train, job in @jobs {
+      result.jobs[train].member
+        == if train >= first and job.member == @jobs[first].member { spare } else { job.member }
+    }
+  }
+
+  relieved = @jobs[first].member
+  var assigned = @jobs.map(job => job.member)
+  for edit member in assigned[first..] {
+    if member == relieved { member = spare }
+  }
+
+  Roster.new(trains, @members, @rules, assigned)
+}

@@ -1,0 +1,51 @@
+import ./replay { replay }
+import ./roster { Clash, Rule }
+import ./sketch { plan_of, round_trip, sample_plan }
+
+fn late_morning() -> Plan {
+  plan_of([
+    round_trip((0, 40), (0, 0, 0), held: 20),
+    round_trip((45, 80), (1, 0, 1)),
+    round_trip((50, 60), (2, 1, 2)),
+    round_trip((85, 120), (3, 0, 3)),
+  ])
+}
+
+test "a spare takes over the rest of one duty, and the lateness stops" {
+  plan = late_morning().with_relief(Relief { train: 1, driver: 4 })
+  expect plan.rosters.drivers.jobs.map(job => job.member) == [0, 4, 1, 4]
+  expect plan.rosters.drivers.idle_members() == [2, 3]
+  expect replay(plan).map(trip => trip.departs) == [20, 45, 50, 85]
+}
+
+test "a spare can be relieved too" {
+  plan = late_morning()
+    .with_relief(Relief { train: 1, driver: 4 })
+    .with_relief(Relief { train: 3, driver: 3 })
+  expect plan.rosters.drivers.jobs.map(job => job.member) == [0, 4, 1, 3]
+}
+
+test "a spare needs breaks like anyone else" {
+  runs = [round_trip((0, 80), (0, 0, 0)), round_trip((90, 130), (1, 0, 1))]
+  plan =
+    plan_of(runs, [Rule { max_work: 100, rest: 30 }]).with_relief(Relief { train: 0, driver: 4 })
+  expect replay(plan)[1].departs == 110
+}
+
+test "someone who's on another train can't be sent" {
+  expect late_morning().with_relief(Relief { train: 2, driver: 0 }) fails Clash { .. }
+}
+
+test "a spare takes over just at their own station, and no earlier train changes" {
+  booked = sample_plan()
+  for spare in booked.rosters.drivers.idle_members() {
+    for position, train in booked.trains.value {
+      relief = Relief { train: position, driver: spare }
+      if train.from == booked.rosters.drivers.members[spare].station {
+        expect replay(booked.with_relief(relief))[..position] == replay(booked)[..position]
+      } else {
+        expect booked.with_relief(relief) fails Clash { reason: :elsewhere(_), .. }
+      }
+    }
+  }
+}
