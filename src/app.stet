@@ -1,16 +1,28 @@
 // Where the planner is in the day, and what she can do there. This knows nothing about the screen.
 import ./day { Day, Place }
-import ./plan { Plan }
+import ./plan { Plan, Relief }
+import ./spares { Offer, Spares, apply }
+
+// A relief that she has sent in, and the day as it then turned out.
+pub data Trial { relief: Relief, day: Frozen<Day> }
+
+// What's open in front of the departures.
+pub type Dialog = offers(Frozen<List<Offer>>)
 
 pub type App {
-  // The screen copies the App for each key, so the day is shared.
-  booked: Frozen<Day>,
+  // The screen copies the App for each key, so the days are shared.
+  pub readonly booked: Frozen<Day>,
+  // Each builds on the one before.
+  pub readonly trials: List<Trial> = [],
   // The train whose departure she's looking at.
   pub readonly train: Size,
   // The share of its lateness that she's tracing, unless it ran on time.
   pub readonly traced: Place?,
   // The places from which she followed links to get here.
   pub readonly trail: List<Place> = [],
+  pub readonly dialog: Dialog? = none,
+  // The selected row of the dialog's list.
+  pub choice: Size = 0,
 }
 
 // Begins at the day's first departure.
@@ -21,7 +33,10 @@ pub fn App.new(take plan: Plan) -> App {
   App { booked: Frozen.of(booked), train, traced }
 }
 
-pub fn App.day(self) -> read Day { @booked.value }
+// The day with all the spares that have been sent in.
+pub fn App.day(self) -> read Day {
+  if @trials.is_empty() { @booked.value } else { @trials[@trials.size - 1].day.value }
+}
 
 // How many departures came before this one.
 pub fn App.position(self) -> Size {
@@ -77,3 +92,30 @@ pub fn App.traced_trains(self) -> Set<Size> {
   place = @traced else return Set()
   Set.of((@day().chain(place) + @trail).map(step => step.train))
 }
+
+pub fn App.spares(self) -> Spares { Spares.new(@booked.plan, @day().plan) }
+
+pub fn App.open_offers(edit self) {
+  @open(:offers(Frozen.of(@spares().offers_for(@day(), @train))))
+}
+
+fn App.open(edit self, take dialog: Dialog) { (@dialog, @choice) = (dialog, 0) }
+
+pub fn App.close_dialog(edit self) { @dialog = none }
+
+// Sends in the spares of the selected offer, and goes to the train that they take over.
+pub fn App.accept_offer(edit self) {
+  some(:offers(offers)) = @dialog else return
+  offer = offers.get(@choice) else return
+  relief = offer.relief
+  @trials.push(Trial { relief, day: Frozen.of(Day.new(apply(@day().plan, relief))) })
+  @select(relief.train)
+  @close_dialog()
+}
+
+pub fn App.undo_relief(edit self) {
+  trial = @trials.pop() else return
+  @select(trial.relief.train)
+}
+
+pub fn App.minutes_saved(self) -> Int { @booked.minutes_lost() - @day().minutes_lost() }

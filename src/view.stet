@@ -3,6 +3,7 @@ import extra/term_ui as ui
 import extra/tui { Style }
 import ./app { App }
 import ./detail
+import ./dialogs
 import ./timetable { clock }
 import ./words
 
@@ -22,17 +23,21 @@ pub fn show(edit app: App) {
   departures(edit app)
   detail.show(app)
   keys(edit app)
+  dialogs.show(edit app)
 }
 
 fn heading(app: App) {
   day = app.day()
-  ui.row(gap: 2, style: Style { reverse: true }, () => {
-    ui.label(" {clock(day.trips[app.train].departs)}", style: Style { bold: true, reverse: true })
-    ui.label("Departure {app.position() + 1} of {day.order.size}", style: Style { reverse: true })
+  bar = Style { reverse: true }
+  ui.row(gap: 2, padding: (1, 0), style: bar, () => {
+    ui.label(clock(day.trips[app.train].departs), style: Style { ..bar, bold: true })
+    ui.label("Departure {app.position() + 1} of {day.order.size}", style: bar)
     ui.spacer()
-    ui.label("{app.minutes_lost_so_far()} of {day.minutes_lost()} min lost ", style: Style {
-      reverse: true,
-    })
+    if not app.trials.is_empty() {
+      ui.label("Relief {words.saving(app.minutes_saved())}", style: Style { ..bar, bold: true })
+    }
+
+    ui.label("{app.minutes_lost_so_far()} of {day.minutes_lost()} min lost", style: bar)
   })
 }
 
@@ -87,6 +92,8 @@ fn keys(edit app: App) {
     app.trace_next_share()
   }
 
+  if ui.is_pressed(:char('s'), help: "spare") { app.open_offers() }
+  if not app.trials.is_empty() and ui.is_pressed(:char('u'), help: "undo") { app.undo_relief() }
   if ui.is_pressed(:char('q'), help: "quit") { ui.quit() }
   ui.key_help()
 }

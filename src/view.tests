@@ -75,3 +75,33 @@ test "Tab traces another share, and a link keeps to that share's origin" {
   expect screen_after(evening + "\t").contains("From Sheep on the line on 2F12")
   expect screen_after(evening + "\to").contains("▸ 11 min Slowed on the way: Sheep on the line")
 }
+
+// Goes to 2F05, which waits for its conductor.
+fn mid_morning() -> Text { right.repeat(10) }
+
+const escape = "\x1b"
+
+test "s offers the spares at the station, with what each would save" {
+  screen = screen_after(mid_morning() + "s")
+  expect screen.contains("10:28 2F05 Marlow conductor Tess saves 494 min")
+  expect screen.contains("10:28 2F05 Marlow driver Sam saves nothing")
+  expect screen_after(mid_morning() + "s" + escape) == screen_after(mid_morning())
+}
+
+test "it says where the spares are if there's none here" {
+  screen = screen_after(" s\r")
+  expect screen.contains("Nobody is standing by at this station.")
+  expect screen.contains("Spare drivers: Sam (Marlow, 10:00), Uma (Saltby, 12:00)")
+}
+
+test "a spare who's sent in works the train, and isn't offered again" {
+  screen = screen_after(mid_morning() + "s\r")
+  expect screen.contains("Conductor Tess no wait signs on here at 10:00")
+    and screen.contains("Ran on time.")
+  expect screen.contains("Relief saves 494 min")
+  expect screen_after(mid_morning() + "s\rs").contains("Spare conductors: none")
+}
+
+test "u takes the spare back, and restores the day" {
+  expect screen_after(mid_morning() + "s\r" + home + "u") == screen_after(mid_morning())
+}

@@ -1,7 +1,8 @@
 // Puts a day's events into the planner's words.
 import ./blame { Blame, Origin }
 import ./day { Day, Place }
-import ./roster { Role }
+import ./plan { Plan, Relief }
+import ./roster { Member, Role }
 import ./timetable { clock }
 import ./waiting { Cause, Need }
 
@@ -115,4 +116,30 @@ fn carriers(day: Day, chain: [Place]) -> List<Text> {
 
   names.dedup()
   names
+}
+
+// As in "driver Sam, conductor Tess".
+pub fn spare_names(plan: Plan, relief: Relief) -> Text {
+  var names = List<Text>()
+  if relief.driver is some(spare) {
+    names.push("driver {plan.rosters.drivers.members[spare].name}")
+  }
+
+  if relief.conductor is some(spare) {
+    names.push("conductor {plan.rosters.conductors.members[spare].name}")
+  }
+
+  names.join(", ")
+}
+
+pub fn standby(member: Member) -> Text {
+  "{member.name} ({member.station}, {clock(member.starts)})"
+}
+
+pub fn saving(minutes: Int) -> Text {
+  match minutes.sign() {
+    1 => "saves {minutes} min"
+    0 => "saves nothing"
+    else => "costs {-minutes} min"
+  }
 }

@@ -1,0 +1,90 @@
+// What opens in front of the departures.
+import extra/term_ui as ui
+import extra/tui { Style }
+import ./app { App }
+import ./spares { Offer }
+import ./timetable { clock }
+import ./words
+
+const width: ui.Length = :percent(92)
+
+// A longer list scrolls.
+const max_rows = 10
+
+pub fn show(edit app: App) {
+  match copy app.dialog {
+    none => {}
+    some(:offers(offers)) => {
+      train = app.day().plan.trains[app.train]
+      title = "Send a spare to {train.name} at {train.from}"
+      offer_dialog(edit app, title, offers.value, "Nobody is standing by at this station.")
+    }
+  }
+}
+
+pub fn saving_style(minutes: Int) -> Style {
+  Style { color: if minutes > 0 { :green } else if minutes < 0 { :red } else { :usual } }
+}
+
+const offer_columns = [
+  ui.TableColumn { title: "Due", width: :fixed(5) },
+  ui.TableColumn { title: "Train", width: :fixed(8) },
+  ui.TableColumn { title: "From", width: :fill },
+  ui.TableColumn { title: "Send in", width: :weighted(4) },
+  ui.TableColumn { title: "Over the day", width: :fixed(15), align: :right },
+]
+
+fn offer_dialog(edit app: App, title: Str, offers: [Offer], if_empty: Str) {
+  ui.dialog("offers", title, width: width, gap: 1, () => {
+    if offers.is_empty() {
+      ui.text(if_empty)
+    } else {
+      height = ui.Length.fixed(min(offers.size, max_rows) + 1)
+      app.choice = ui.table_list(
+        "offers",
+        offer_columns,
+        offers.size,
+        app.choice,
+        height: height,
+        (row, column) => offer_cell(app, offers[row], column),
+      )
+      if ui.is_pressed(:enter, help: "send in") { app.accept_offer() }
+    }
+
+    spare_list(app)
+    if ui.is_pressed(:escape, help: "close") or ui.is_pressed(:char('q')) { app.close_dialog() }
+    ui.key_help()
+  })
+}
+
+fn offer_cell(app: App, offer: Offer, column: Size) {
+  plan = app.day().plan
+  train = plan.trains[offer.relief.train]
+  match column {
+    0 => ui.label(clock(train.departs))
+    1 => ui.label(train.name)
+    2 => ui.label(train.from)
+    3 => ui.label(words.spare_names(plan, offer.relief))
+    else => ui.label(words.saving(offer.saves), style: saving_style(offer.saves), align: :right)
+  }
+}
+
+fn spare_list(app: App) {
+  spares = app.spares()
+  rosters = app.day().plan.rosters
+  ui.column(() => {
+    spare_line(
+      "drivers",
+      spares.drivers.map(spare => words.standby(rosters.drivers.members[spare])),
+    )
+    spare_line(
+      "conductors",
+      spares.conductors.map(spare => words.standby(rosters.conductors.members[spare])),
+    )
+  })
+}
+
+fn spare_line(title: Str, names: [Text]) {
+  listed = if names.is_empty() { "none" } else { names.join(", ") }
+  ui.label("Spare {title}: {listed}", style: Style { dim: true })
+}
