@@ -1,13 +1,17 @@
 // Where the planner is in the day, and what she can do there. This knows nothing about the screen.
 import ./day { Day, Place }
 import ./plan { Plan, Relief }
-import ./spares { Offer, Spares, apply }
+import ./spares { Offer, Search, Spares, apply }
+
+// Between two looks at the keyboard, a search tries this many trains, divided by the day's size.
+const search_slice = 50_000
 
 // A relief that she has sent in, and the day as it then turned out.
 pub data Trial { relief: Relief, day: Frozen<Day> }
 
 // What's open in front of the departures.
-pub type Dialog = offers(Frozen<List<Offer>>)
+pub type Dialog = offers(Scope, Frozen<List<Offer>>) | searching(Search)
+pub type Scope = this_train | whole_day
 
 pub type App {
   // The screen copies the App for each key, so the days are shared.
@@ -96,7 +100,21 @@ pub fn App.traced_trains(self) -> Set<Size> {
 pub fn App.spares(self) -> Spares { Spares.new(@booked.plan, @day().plan) }
 
 pub fn App.open_offers(edit self) {
-  @open(:offers(Frozen.of(@spares().offers_for(@day(), @train))))
+  @open(:offers(:this_train, Frozen.of(@spares().offers_for(@day(), @train))))
+}
+
+pub fn App.start_search(edit self) {
+  @open(:searching(Search.new(@spares(), @day())))
+  @continue_search()
+}
+
+pub fn App.continue_search(edit self) {
+  some(:searching(so_far)) = @dialog else return
+  var search = so_far
+  match search.advance(@day(), search_slice.ceil_div(@day().trips.size)) {
+    some(offers) => @open(:offers(:whole_day, Frozen.of(offers)))
+    none => @open(:searching(search))
+  }
 }
 
 fn App.open(edit self, take dialog: Dialog) { (@dialog, @choice) = (dialog, 0) }
@@ -105,7 +123,7 @@ pub fn App.close_dialog(edit self) { @dialog = none }
 
 // Sends in the spares of the selected offer, and goes to the train that they take over.
 pub fn App.accept_offer(edit self) {
-  some(:offers(offers)) = @dialog else return
+  some(:offers(_, offers)) = @dialog else return
   offer = offers.get(@choice) else return
   relief = offer.relief
   @trials.push(Trial { relief, day: Frozen.of(Day.new(apply(@day().plan, relief))) })

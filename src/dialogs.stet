@@ -14,16 +14,34 @@ const max_rows = 10
 pub fn show(edit app: App) {
   match copy app.dialog {
     none => {}
-    some(:offers(offers)) => {
+    some(:offers(:this_train, offers)) => {
       train = app.day().plan.trains[app.train]
       title = "Send a spare to {train.name} at {train.from}"
       offer_dialog(edit app, title, offers.value, "Nobody is standing by at this station.")
     }
+    some(:offers(:whole_day, offers)) => {
+      title = "Where a spare would save most"
+      offer_dialog(edit app, title, offers.value, "No spare would save any time.")
+    }
+    some(:searching(search)) => search_dialog(edit app, search.trains_done)
   }
 }
 
 pub fn saving_style(minutes: Int) -> Style {
   Style { color: if minutes > 0 { :green } else if minutes < 0 { :red } else { :usual } }
+}
+
+fn closing_keys(edit app: App) {
+  if ui.is_pressed(:escape, help: "close") or ui.is_pressed(:char('q')) { app.close_dialog() }
+  ui.key_help()
+}
+
+fn search_dialog(edit app: App, trains_done: Size) {
+  ui.dialog("search", "Trying the spares on each train", gap: 1, () => {
+    ui.progress_bar(trains_done, app.day().trips.size)
+    if ui.after("slice {trains_done}", 1ms) { app.continue_search() }
+    closing_keys(edit app)
+  })
 }
 
 const offer_columns = [
@@ -52,8 +70,7 @@ fn offer_dialog(edit app: App, title: Str, offers: [Offer], if_empty: Str) {
     }
 
     spare_list(app)
-    if ui.is_pressed(:escape, help: "close") or ui.is_pressed(:char('q')) { app.close_dialog() }
-    ui.key_help()
+    closing_keys(edit app)
   })
 }
 

@@ -54,3 +54,61 @@ fn try_out(day: Day, relief: Relief) -> Offer {
   arrivals = replay(apply(day.plan, relief)).sum(trip => trip.arrives)
   Offer { relief, saves: day.trips.sum(trip => trip.arrives) - arrivals }
 }
+
+// Tries spares on every train that they could help. Each try replays the whole day, so this works a
+// slice at a time, and a long day doesn't freeze the screen.
+pub type Search {
+  spares: Spares,
+  awaited_drivers: List<Bool>,
+  awaited_conductors: List<Bool>,
+  pub readonly trains_done: Size = 0,
+  found: List<Offer> = [],
+}
+
+pub fn Search.new(take spares: Spares, day: Day) -> Search {
+  Search {
+    spares,
+    awaited_drivers: has_wait_to_come(day, :driver),
+    awaited_conductors: has_wait_to_come(day, :conductor),
+  }
+}
+
+// Tries some more trains. After the last, it returns the offers that save time, best first.
+pub fn Search.advance(edit self, day: Day, trains: Size) -> List<Offer>? {
+  end = min(@trains_done + trains, day.trips.size)
+  for train in @trains_done..end { @found += @offers_for(day, train) }
+  @trains_done = end
+  if end < day.trips.size { none } else { @found.sorted_by(offer => -offer.saves) }
+}
+
+// A whole crew is only offered where it does better than either of them alone.
+fn Search.offers_for(self, day: Day, train: Size) -> List<Offer> {
+  driver = at_station(@spares.drivers, day.plan, :driver, train).first()
+  conductor = at_station(@spares.conductors, day.plan, :conductor, train).first()
+  var offers = List<Offer>()
+  if @awaited_drivers[train] and driver is not none {
+    offers.push(try_out(day, Relief { train, driver }))
+  }
+
+  if @awaited_conductors[train] and conductor is not none {
+    offers.push(try_out(day, Relief { train, conductor }))
+  }
+
+  if not offers.is_empty() and driver is not none and conductor is not none {
+    both = try_out(day, Relief { train, driver, conductor })
+    if offers.all(alone => both.saves > alone.saves) { offers.push(both) }
+  }
+
+  offers.filter(offer => offer.saves > 0)
+}
+
+// For each train, whether it or a later one waits for the member that it has in this role.
+fn has_wait_to_come(day: Day, role: Role) -> List<Bool> {
+  var is_awaited = List.filled(day.trips.size, false)
+  for train, job in reverse day.plan.rosters.of(role).jobs {
+    if day.minutes_waited_for(train, role) > 0 { is_awaited[train] = true }
+    if is_awaited[train] and job.previous is some(last) { is_awaited[last] = true }
+  }
+
+  is_awaited
+}

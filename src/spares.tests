@@ -40,3 +40,37 @@ test "a spare is used once, and someone who's relieved doesn't become one" {
   expect Spares.new(booked, apply(booked, Relief { train: 0, driver: 2 }))
     == Spares { drivers: [1, 3, 4], conductors: [1, 2, 3, 4] }
 }
+
+fn best_places(day: Day) -> List<Offer> {
+  var search = Search.new(Spares.new(day.plan, day.plan), day)
+  loop {
+    if search.advance(day, 5) is some(offers) { return offers }
+  }
+}
+
+test "the best place is as good as any offer on any train" {
+  day = Day.new(sample_plan())
+  spares = Spares.new(day.plan, day.plan)
+  offers = day.order.flat_map(train => spares.offers_for(day, train))
+  places = best_places(day)
+  expect places[0].saves == offers.map(offer => offer.saves).max()
+  expect places.all(place => place.saves > 0 and offers.has(place))
+  expect places.map(place => -place.saves).is_sorted()
+}
+
+test "a crew that's late together is relieved together" {
+  day = Day.new(plan_of([
+    round_trip((0, 40), (0, 0, 0), held: 20),
+    round_trip((45, 80), (1, 0, 0)),
+  ]))
+  expect best_places(day)
+    == [Offer { relief: Relief { train: 1, driver: 1, conductor: 1 }, saves: 15 }]
+}
+
+test "no spare helps a train that waits for its vehicle" {
+  day = Day.new(plan_of([
+    round_trip((0, 40), (0, 0, 0), held: 20),
+    round_trip((45, 80), (0, 0, 0)),
+  ]))
+  expect best_places(day).is_empty()
+}

@@ -93,6 +93,7 @@ fn keys(edit app: App) {
   }
 
   if ui.is_pressed(:char('s'), help: "spare") { app.open_offers() }
+  if ui.is_pressed(:char('w'), help: "where") { app.start_search() }
   if not app.trials.is_empty() and ui.is_pressed(:char('u'), help: "undo") { app.undo_relief() }
   if ui.is_pressed(:char('q'), help: "quit") { ui.quit() }
   ui.key_help()

@@ -105,3 +105,8 @@ test "a spare who's sent in works the train, and isn't offered again" {
 test "u takes the spare back, and restores the day" {
   expect screen_after(mid_morning() + "s\r" + home + "u") == screen_after(mid_morning())
 }
+
+test "w finds the best place in the day, and Enter sends the spare there" {
+  expect screen_after("w").contains("10:28 2F05 Marlow conductor Tess saves 494 min")
+  expect screen_after("w\r") == screen_after(mid_morning() + "s\r")
+}
