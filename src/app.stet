@@ -1,4 +1,5 @@
 // Where the planner is in the day, and what she can do there. This knows nothing about the screen.
+import ./comparison { Line, compare }
 import ./day { Day, Place }
 import ./plan { Plan, Relief }
 import ./spares { Offer, Search, Spares, apply }
@@ -10,7 +11,11 @@ const search_slice = 50_000
 pub data Trial { relief: Relief, day: Frozen<Day> }
 
 // What's open in front of the departures.
-pub type Dialog = offers(Scope, Frozen<List<Offer>>) | searching(Search)
+pub type Dialog =
+  | offers(Scope, Frozen<List<Offer>>)
+  | searching(Search)
+  | comparison(Frozen<List<Line>>)
+
 pub type Scope = this_train | whole_day
 
 pub type App {
@@ -115,6 +120,10 @@ pub fn App.continue_search(edit self) {
     some(offers) => @open(:offers(:whole_day, Frozen.of(offers)))
     none => @open(:searching(search))
   }
+}
+
+pub fn App.open_comparison(edit self) {
+  @open(:comparison(Frozen.of(compare(@booked.value, @day()))))
 }
 
 fn App.open(edit self, take dialog: Dialog) { (@dialog, @choice) = (dialog, 0) }

@@ -2,6 +2,7 @@
 import extra/term_ui as ui
 import extra/tui { Style }
 import ./app { App }
+import ./comparison { Line }
 import ./spares { Offer }
 import ./timetable { clock }
 import ./words
@@ -24,6 +25,7 @@ pub fn show(edit app: App) {
       offer_dialog(edit app, title, offers.value, "No spare would save any time.")
     }
     some(:searching(search)) => search_dialog(edit app, search.trains_done)
+    some(:comparison(lines)) => comparison_dialog(edit app, lines.value)
   }
 }
 
@@ -104,4 +106,66 @@ fn spare_list(app: App) {
 fn spare_line(title: Str, names: [Text]) {
   listed = if names.is_empty() { "none" } else { names.join(", ") }
   ui.label("Spare {title}: {listed}", style: Style { dim: true })
+}
+
+const comparison_columns = [
+  ui.TableColumn { title: "Where it began", width: :fill },
+  ui.TableColumn { title: "Booked", width: :fixed(6), align: :right },
+  ui.TableColumn { title: "Now", width: :fixed(6), align: :right },
+  ui.TableColumn { title: "Saved", width: :fixed(6), align: :right },
+]
+
+fn comparison_dialog(edit app: App, lines: [Line]) {
+  ui.dialog("comparison", "Minutes lost", width: width, gap: 1, () => {
+    rows = lines.size + 1
+    height = ui.Length.fixed(min(rows, max_rows) + 1)
+    app.choice = ui.table_list(
+      "origins",
+      comparison_columns,
+      rows,
+      app.choice,
+      height: height,
+      (row, column) => {
+        if row == 0 {
+          comparison_cell(
+            "The whole day",
+            app.booked.minutes_lost(),
+            app.day().minutes_lost(),
+            column,
+          )
+        } else {
+          line = lines[row - 1]
+          comparison_cell(
+            words.origin_name(app.day(), line.origin),
+            line.before,
+            line.after,
+            column,
+          )
+        }
+      },
+    )
+
+    relief_list(app)
+    closing_keys(edit app)
+  })
+}
+
+fn comparison_cell(title: Str, before: Int, after: Int, column: Size) {
+  match column {
+    0 => ui.label(title)
+    1 => ui.label("{before}", align: :right)
+    2 => ui.label("{after}", align: :right)
+    else => ui.label("{before - after}", style: saving_style(before - after), align: :right)
+  }
+}
+
+fn relief_list(app: App) {
+  plan = app.day().plan
+  ui.column(() => {
+    if app.trials.is_empty() { ui.label("No spare has been sent in.") }
+    for trial in app.trials {
+      train = plan.trains[trial.relief.train]
+      ui.label("Sent to {train.name} at {train.from}: {words.spare_names(plan, trial.relief)}")
+    }
+  })
 }

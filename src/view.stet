@@ -14,6 +14,7 @@ table Column | title: Str | width: ui.Length | align: ui.Align {
   train      | "Train"    | :fixed(8)        | :left
   route      | "Route"    | :fill            | :left
   late       | "Late"     | :fixed(4)        | :right
+  was        | "Was"      | :fixed(4)        | :right
   cause      | "Lost to"  | :fill            | :left
 }
 
@@ -44,7 +45,8 @@ fn heading(app: App) {
 fn departures(edit app: App) {
   now = app.position()
   traced = app.traced_trains()
-  columns = Column.all.map(column => ui.TableColumn {
+  shown = Column.all.filter(column => column is not :was or not app.trials.is_empty())
+  columns = shown.map(column => ui.TableColumn {
     title: column.title,
     width: column.width,
     align: column.align,
@@ -52,7 +54,7 @@ fn departures(edit app: App) {
 
   chosen = ui.table_list("departures", columns, app.day().order.size, now, (position, at) => {
     train = app.day().order[position]
-    column = Column.all[at]
+    column = shown[at]
     if column is :mark and traced.has(train) {
       return ui.label("●", style: Style { color: :yellow })
     }
@@ -75,6 +77,11 @@ fn cell(app: App, position: Size, column: Column) -> Text {
     :train => train.name
     :route => "{train.from} → {train.to}"
     :late => if day.lateness(position) > 0 { "+{day.lateness(position)}" } else { "" }
+    :was => if app.booked.lateness(position) != day.lateness(position) {
+      "+{app.booked.lateness(position)}"
+    } else {
+      ""
+    }
     :cause => words.causes(day, position)
   }
 }
@@ -94,7 +101,10 @@ fn keys(edit app: App) {
 
   if ui.is_pressed(:char('s'), help: "spare") { app.open_offers() }
   if ui.is_pressed(:char('w'), help: "where") { app.start_search() }
+  if ui.is_pressed(:char('c'), help: "compare") { app.open_comparison() }
   if not app.trials.is_empty() and ui.is_pressed(:char('u'), help: "undo") { app.undo_relief() }
   if ui.is_pressed(:char('q'), help: "quit") { ui.quit() }
-  ui.key_help()
+
+  // The help can run to two rows, and the list would jump if it only took them then.
+  ui.column(height: :fixed(2), () => ui.key_help())
 }

@@ -110,3 +110,16 @@ test "w finds the best place in the day, and Enter sends the spare there" {
   expect screen_after("w").contains("10:28 2F05 Marlow conductor Tess saves 494 min")
   expect screen_after("w\r") == screen_after(mid_morning() + "s\r")
 }
+
+test "c compares the minutes lost, by where they began" {
+  screen = screen_after("w\rc")
+  expect screen.contains("The whole day 814 320 494")
+  expect screen.contains("Points failure on 2F02, 07:18 from Fellside 602 124 478")
+  expect screen.contains("Sheep on the line on 2F12, 16:36 from Fellside 206 190 16")
+  expect screen.contains("Sent to 2F05 at Marlow: conductor Tess")
+  expect screen_after("c").contains("The whole day 814 814 0")
+}
+
+test "the list shows how late a train was before the spare" {
+  expect screen_after("w\r").contains("10:28 10:28 2F05 Marlow → Fellside +23")
+}
