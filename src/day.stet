@@ -1,7 +1,7 @@
 // A plan together with how it turned out.
 import ./blame { Blame, Origin, Share, attribute }
 import ./plan { Plan }
-import ./replay { Trip, replay }
+import ./replay { Trip, member_holds, replay }
 import ./roster { Role }
 
 pub type Day {
@@ -36,6 +36,14 @@ pub fn Day.minutes_waited_for(self, train: Size, role: Role) -> Int {
   @trips[train].waits.sum(wait => {
     if wait.cause is :member(whose, _) and whose == role { wait.until - wait.from } else { 0 }
   })
+}
+
+// Whether the member wasn't ready in some minute that the train was late leaving, whoever was
+// charged with that minute.
+pub fn Day.was_unready(self, position: Size, role: Role) -> Bool {
+  train = @plan.trains[position]
+  member_holds(train, role, @plan.rosters.of(role), @trips[..position])
+    .any(hold => max(hold.from, train.departs) < min(hold.until, @trips[position].departs))
 }
 
 pub fn Day.minutes_lost(self) -> Int {

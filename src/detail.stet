@@ -1,6 +1,6 @@
 // The panel that explains one departure.
 import extra/term_ui as ui
-import extra/tui { Run, Style }
+import extra/tui { Color, Run, Style }
 import ./app { App }
 import ./blame { Blame }
 import ./day { Day, Place }
@@ -51,15 +51,18 @@ fn reason_runs(day: Day, train: Size, blame: Blame, is_traced: Bool) -> List<Run
 
 fn member_line(day: Day, train: Size, role: Role) {
   waited = day.minutes_waited_for(train, role)
+  (verdict, color): (Text, Color) = if waited > 0 {
+    ("waited {waited} min", :red)
+  } else if day.was_unready(train, role) {
+    ("also not ready", :yellow)
+  } else {
+    ("ready", :green)
+  }
+
   ui.row(gap: 1, () => {
     ui.label(words.role_title(role), width: :fixed(9))
     ui.label(day.plan.rosters.of(role).member_on(train).name, width: :percent(20))
-    if waited > 0 {
-      ui.label("waited {waited} min", style: Style { color: :red }, width: :fixed(15))
-    } else {
-      ui.label("no wait", style: Style { color: :green }, width: :fixed(15))
-    }
-
+    ui.label(verdict, style: Style { color }, width: :fixed(15))
     ui.label(words.whereabouts(day, train, role), style: dim, width: :fill)
   })
 }

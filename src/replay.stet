@@ -101,7 +101,7 @@ fn delay_holds(train: Train) -> List<Hold> {
   holds
 }
 
-fn member_holds(train: Train, role: Role, roster: Roster, earlier: [Trip]) -> List<Hold> {
+pub fn member_holds(train: Train, role: Role, roster: Roster, earlier: [Trip]) -> List<Hold> {
   proved require every at, job in roster.jobs {
     if job.previous is some(before) { before < at }
   }

@@ -42,9 +42,9 @@ test "a departure shows which of its vehicle, driver and conductor it waited for
   screen = screen_after("  ")
   expect screen.contains("2S01 Marlow 07:56 → Saltby 08:29")
   expect screen.contains("Left at 08:21 and arrived at 08:54, 25 min late.")
-  expect screen.contains("Vehicle 156-02 no wait starts the day here")
+  expect screen.contains("Vehicle 156-02 ready starts the day here")
   expect screen.contains("Driver Ann waited 25 min off 2F02, in at 08:16")
-  expect screen.contains("Conductor Kofi no wait off 2F02, in at 08:16")
+  expect screen.contains("Conductor Kofi also not ready off 2F02, in at 08:16")
   expect screen.contains("25 min Driver Ann came in late on 2F02")
   expect screen_after("").contains("Ran on time.")
 }
@@ -96,7 +96,7 @@ test "it says where the spares are if there's none here" {
 
 test "a spare who's sent in works the train, and isn't offered again" {
   screen = screen_after(mid_morning() + "s\r")
-  expect screen.contains("Conductor Tess no wait signs on here at 10:00")
+  expect screen.contains("Conductor Tess ready signs on here at 10:00")
     and screen.contains("Ran on time.")
   expect screen.contains("Relief saves 494 min")
   expect screen_after(mid_morning() + "s\rs").contains("Spare conductors: none")
