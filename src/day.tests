@@ -1,3 +1,4 @@
+import ./plan { Relief }
 import ./roster { Rule }
 import ./sketch { Loop, plan_of, round_trip, sample_plan }
 
@@ -138,4 +139,26 @@ test "a plan that works on time is never blamed" (draws: List<Draw>, limits: Lis
   expect Day.new(plan_of(rebooked, rules))
     .minutes_by_origin()
     .all((origin, _) => origin.delay is not none)
+}
+
+test "a spare's day agrees with watching the clock, and leaves earlier trains alone" (
+  draws: List<Draw>,
+  limits: List<(Few, Few)>,
+  at: u8,
+) {
+  runs = runs_of(draws)
+  if runs.is_empty() { return }
+  train = at % runs.size
+  rules = rules_of(limits)
+  booked = Day.new(plan_of(runs, rules))
+  day = Day.new(booked.plan.with_relief(Relief { train, conductor: 4 }))
+
+  var relieved = copy runs
+  for edit run in relieved[train..] {
+    if run.conductor == runs[train].conductor { run.conductor = 4 }
+  }
+
+  expect day.trips.map(trip => (trip.departs, trip.arrives)) == watch_the_clock(relieved, rules, 0)
+  expect day.trips[..train] == booked.trips[..train]
+    and day.shares[..train] == booked.shares[..train]
 }

@@ -1,5 +1,6 @@
 // A Session runs the view with no terminal.
-import ./sketch { sample_plan }
+import ./load { Files, load }
+import ./sketch { sample_files, sample_plan }
 
 const right = "\x1b[C"
 const left = "\x1b[D"
@@ -122,4 +123,33 @@ test "c compares the minutes lost, by where they began" {
 
 test "the list shows how late a train was before the spare" {
   expect screen_after("w\r").contains("10:28 10:28 2F05 Marlow → Fellside +23")
+}
+
+test "any keys on any screen leave a day that adds up, and undoing restores it" (
+  choices: List<u8>,
+  columns: u8,
+  rows: u8,
+) {
+  var app = App.new(sample_plan()), session = ui.Session.new((columns % 128, rows % 48))
+  _ = render(edit session, edit app)
+  for choice in choices.first_items(30) {
+    events = session.active_events()
+    session.send_event(events[choice % events.size])
+    _ = render(edit session, edit app)
+    if session.has_quit() { break }
+    expect app.traced?.train == if app.day().lateness(app.train) > 0 { app.train } else { none }
+    expect 0 <= app.minutes_lost_so_far() <= app.day().minutes_lost()
+  }
+
+  while not app.trials.is_empty() { app.undo_relief() }
+  expect app.day().trips == app.booked.trips
+}
+
+test "a name can't send commands to the terminal" {
+  files = sample_files()
+  plan = load(Files { ..files, delays: files.delays.replace("Points", "\x1b[2J") })
+  var app = App.new(plan), session = ui.Session.new((80, 24))
+  session.send_keys(" ")
+  text = render(edit session, edit app).text()
+  expect text.contains("failure") and not text.contains("\x1b")
 }
