@@ -14,3 +14,20 @@
 5. Every late minute is attributed exactly once.
 6. A train is only said to wait for something that really wasn't ready, and it leaves as soon as it can.
 7. Sending in a spare doesn't change the trains that were due before, and taking the spare back restores the day.
+
+## Other rules
+- Each person and vehicle works their trains in the booked order. Nothing is canceled or swapped, and no train makes up time on the way.
+- Any gap between an arrival and the member's next departure counts as a break if it's long enough, even one spent waiting for a late train. Changing trains happens within it. Standing by isn't work.
+- Whether a break is due is judged at departure, by the train's booked running time. A delay on the route can still carry someone over the limit, and they then rest before their next train.
+- A train that by itself runs longer than a rule's `max_work` is refused. A rule with a break of 0 asks for nothing.
+- A changeover or a break that's booked too short isn't refused. The train waits, and those minutes have the origin "Tight plan", as do those spent waiting for someone to sign on.
+- A vehicle is ready from 00:00 at the station where its first train starts.
+- Two delays at the start of one train overlap, and two on its route add up.
+- When several things aren't ready, the train waits out the first of its own delay, its vehicle, its driver and its conductor, and then looks again. The others are only charged with what's left, and show as "also not ready" if that's nothing.
+- Slack absorbs a late train's oldest minutes, so its newest are the ones passed on.
+- A break that wouldn't have been due on time is charged to the lateness that made it due. So a delay of one minute can cost thirty.
+- The minutes lost "so far" count each train that has left, with all the lateness that it arrives with.
+- Each spare is sent once. They keep the same break rules, and the train waits for them if they haven't signed on.
+- Spares build on each other. One who's sent in before another on the same duty works up to where the other takes over.
+- `w` tries one spare of each role for a train: of those at its station in time, the one who signed on last, or else the next to sign on. It lists a whole crew only where that beats either alone.
+- Names of trains, people and stations have to match exactly, apart from spaces around them.
