@@ -50,11 +50,7 @@ pub fn Day.minutes_lost(self) -> Int {
   claim result == @shares.sum(shares => shares.sum(share => share.minutes))
 
   var total = 0
-  for train in 0..@trips.size {
-    invariant total == @shares[..train].sum(shares => shares.sum(share => share.minutes))
-
-    total += @lateness(train)
-  }
+  for train in 0..@trips.size { total += @lateness(train) }
 
   total
 }

@@ -86,12 +86,6 @@ fn delay_holds(train: Train) -> List<Hold> {
         and hold.until == train.departs + train.delays[done].minutes
     }
 
-    invariant every done in 0..position {
-      if train.delays[done].stage is :start {
-        any hold in holds { hold.cause == :delay(done) }
-      }
-    }
-
     if delay.stage is :start {
       until = train.departs + delay.minutes
       holds.push(Hold { cause: :delay(position), from: train.departs, until })

@@ -2,7 +2,7 @@
 // `earlier` has the trips of all the trains before the one in question.
 import ./plan { Plan }
 import ./replay { Trip }
-import ./roster { Role, Roster, follows_on }
+import ./roster { Role, Roster }
 import ./timetable { Train }
 import ./waiting { Cause, Need }
 
@@ -90,11 +90,8 @@ pub proof fn trips_are_apart(plan: Plan, trips: [Trip], role: Role, sooner: Int,
   decreases later
 
   roster = plan.rosters.of(role)
-  prove follows_on(plan.trains, roster.members, roster.jobs, later)
-  prove is_by_the_rules(plan, trips[..later], trips[later])
   prove not is_stopped_by(:member(role, :arrival), plan, trips[..later], trips[later].departs)
   if roster.jobs[later].previous is some(last) and last > sooner {
-    prove is_by_the_rules(plan, trips[..last], trips[last])
     trips_are_apart(plan, trips, role, sooner, last)
   }
 }

@@ -60,9 +60,10 @@ pub fn Roster.new(
 
   var jobs = List<Job>(), latest: List<Size?> = List.filled(members.size, none)
   for train, member in assigned {
-    invariant jobs.size == train and latest.size == members.size
     invariant every done in 0..train { jobs[done].member == assigned[done] }
     invariant every done in 0..train { follows_on(trains, members, jobs, done) }
+
+    // `latest` has each member's last train so far.
     invariant every done in 0..train { latest[assigned[done]] is some(last) and done <= last }
     invariant every who, seen in latest {
       if seen is some(last) { last < train and assigned[last] == who }

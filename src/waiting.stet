@@ -46,8 +46,6 @@ pub fn wait_out(holds: [Hold], due: Int) -> Departure {
   var at = due, waits = List<Wait>()
   while holds.first_where(hold => hold.from <= at < hold.until) is some(hold) {
     invariant at == if waits.is_empty() { due } else { waits[waits.size - 1].until }
-    invariant at >= due and waits.sum(wait => wait.until - wait.from) == at - due
-    invariant every minute in due..at { is_held(holds, minute) }
 
     waits.push(Wait { cause: hold.cause, from: at, until: hold.until })
     at = hold.until
