@@ -38,7 +38,7 @@ Put five CSV files in a folder, as in [sample/](sample). Their rows can be in an
 A plan that books someone on two trains at once, or from a station where they won't be, is refused with the reason. [NOTES.md](NOTES.md) has the finer rules, such as who is charged when two things are late at once.
 
 ## What's proved
-For any plan, with or without spares:
+For any plan that's accepted, with or without spares:
 - No train leaves before it's due, or before its vehicle, driver and conductor have arrived or signed on, and have rested as the rules require. It leaves in the first minute that it can, and whatever it waited for really wasn't ready.
 - Nobody works two trains at once, or starts from a station that they haven't reached.
 - A train's shares of lateness add up to exactly the minutes that it arrived late. So do the totals by origin, on both sides of the comparison.
@@ -46,8 +46,8 @@ For any plan, with or without spares:
 - A spare takes the chosen train and the rest of that one duty, and nothing else.
 
 ## What's only tested
-- Reading the files into a plan, and that a plan which can be worked is accepted.
-- Which origin each minute is given, and that a share names the same thing as the wait that it came from.
+- Reading the files into a plan, that each person has one role, and that a plan which can be worked is accepted.
+- Which origin each minute is given, and that a share names the same thing as the wait that it came from. That a share is at least one minute is checked as the program runs.
 - Which spares are offered, the savings shown for them, and that earlier trains are left alone.
 - The screen, its wording and its keys, including undo.
 

@@ -1,5 +1,5 @@
 // A plan together with how it turned out.
-import ./blame { Blame, Origin, Share, attribute }
+import ./blame { Blame, Origin, Share, attribute, leads_back }
 import ./plan { Plan }
 import ./replay { Trip, member_holds, replay }
 import ./roster { Role }
@@ -15,6 +15,9 @@ pub type Day {
   // Every late minute is in exactly one share.
   claim every train, shares in @shares {
     shares.sum(share => share.minutes) == @trips[train].arrives - @plan.trains[train].arrives
+  }
+  claim every train, shares in @shares {
+    every share in shares { leads_back(share.blame, @shares[..train]) }
   }
 
 pub fn Day.new(take plan: Plan) -> Day {

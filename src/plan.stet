@@ -1,5 +1,5 @@
 // A timetable, and who is to work it.
-import ./roster { Role, Roster, is_workable }
+import ./roster { Role, Roster, is_relieved, is_workable }
 import ./timetable { Train }
 
 pub data Rosters { vehicles: Roster, drivers: Roster, conductors: Roster }
@@ -25,10 +25,20 @@ pub fn Plan.new(take trains: List<Train>, take rosters: Rosters) -> Plan {
 // A spare driver, a spare conductor or both, who take over from that train on.
 pub data Relief { train: Size, driver: Size? = none, conductor: Size? = none }
 
+spec fn is_handed_over(before: Roster, after: Roster, train: Int, spare: Size?) -> Bool {
+  if spare is some(member) { is_relieved(before, after, train, member) } else { after == before }
+}
+
 // Fails if a spare can't be at the train's station.
 pub fn Plan.with_relief(self, relief: Relief) -> Plan {
   claim if succeeds {
     result.trains == @trains and result.rosters.vehicles == @rosters.vehicles
+  }
+
+  claim if succeeds {
+    after = result.rosters
+    is_handed_over(@rosters.drivers, after.drivers, relief.train, relief.driver)
+      and is_handed_over(@rosters.conductors, after.conductors, relief.train, relief.conductor)
   }
 
   rosters = Rosters {

@@ -96,16 +96,21 @@ pub fn Roster.idle_members(self) -> List<Size> {
   idle
 }
 
-// Gives `spare` the train `first`, and all the later ones of whoever was to work that.
+// `spare` has the train `first`, and all the later ones of whoever was to work that. Every other
+// train has the member that it had.
+pub spec fn is_relieved(before: Roster, after: Roster, first: Int, spare: Int) -> Bool {
+  0 <= first < before.jobs.size
+    and after.jobs.size == before.jobs.size
+    and every train, job in before.jobs {
+      is_taken_over = train >= first and job.member == before.jobs[first].member
+      after.jobs[train].member == if is_taken_over { spare } else { job.member }
+    }
+}
+
 pub fn Roster.relieved(self, trains: [Train], first: Size, spare: Size) -> Roster {
   claim if succeeds { is_workable(trains, result) }
   claim if succeeds { result.members == @members and result.rules == @rules }
-  claim if succeeds {
-    every train, job in @jobs {
-      result.jobs[train].member
-        == if train >= first and job.member == @jobs[first].member { spare } else { job.member }
-    }
-  }
+  claim if succeeds { is_relieved(self, result, first, spare) }
 
   relieved = @jobs[first].member
   var assigned = @jobs.map(job => job.member)
