@@ -1,3 +1,5 @@
+import ./drawn { Railway, Run, position_of, railways }
+
 const good = Files {
   timetable: "train,vehicle,from,departs,to,arrives\nback,U1,Bay,24:00,Hub,24:30\nout,U1,Hub,23:20,Bay,23:50\n",
   crew: "name,role,station,signs_on\nAnn,Driver,Hub,23:00\nBo,conductor,Hub,23:00\nCy,driver,Bay,9:00\n",
@@ -88,4 +90,68 @@ test "damaged files never crash it" (which: u8, at: u8, removed: u8, added: Text
   texts[which % 5] = text[..from] + added + text[min(from + removed % 8, text.size)..]
   [timetable, crew, duties, breaks, delays] = texts
   _ = refusal(Files { timetable, crew, duties, breaks, delays })
+}
+
+test "each train, delay, duty, sign-on time and rule reaches the right place" (seed: u64) {
+  for order, railway in railways(seed) {
+    plan = load(railway.files(order))
+    expect plan.trains.size == railway.runs.size
+    expect plan.trains.map(train => train.departs).is_sorted()
+    for run in railway.runs {
+      position = position_of(plan, run.name)
+      Run { name, from, departs, to, arrives, delays, .. } = run
+      expect plan.trains[position] == Train { name, from, departs, to, arrives, delays }
+      for role in Role.all {
+        expect plan.rosters.of(role).member_on(position).name == run.worker(role)
+      }
+    }
+
+    for role in Role.all {
+      roster = plan.rosters.of(role)
+      members = railway.workers.filter(worker => worker.role == role).map(worker => Member {
+        name: worker.name,
+        station: worker.station,
+        starts: worker.signs_on,
+      })
+
+      expect roster.members.sorted_by(each => each.name[..])
+        == members.sorted_by(each => each.name[..])
+      expect roster.rules == railway.rules_for(role).sorted_by(rule => -rule.rest)
+    }
+  }
+}
+
+// Follows each worker through their day, as it was booked.
+fn can_be_worked(railway: Railway) -> Bool {
+  railway.workers.all(worker => {
+    duty = railway.runs.filter(run => run.team.has(worker.name))
+    var station = worker.station, free = 0
+    for at, run in duty {
+      // A vehicle starts wherever its first train does.
+      is_there = run.from == station or (at == 0 and worker.role is :vehicle)
+      if not is_there or run.departs < free { return false }
+      (station, free) = (run.to, run.arrives)
+    }
+
+    true
+  })
+}
+
+test "a train can be given to someone else just if everyone can still work their day" (
+  seed: u64,
+  pick: u8,
+) {
+  for order, railway in railways(seed, 3) {
+    at = pick % railway.runs.size
+    for worker in railway.workers {
+      var changed = copy railway
+      changed.runs[at].team[Int(worker.role)] = worker.name
+      verdict = refusal(changed.files(order))
+      expect if can_be_worked(changed) {
+        verdict == "accepted"
+      } else {
+        verdict.contains(" is booked on ")
+      }
+    }
+  }
 }

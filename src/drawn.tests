@@ -1,0 +1,171 @@
+// Draws whole railway days at random, and writes them out as the planner's five files. Everything
+// here goes by name, as it does for her, so the tests don't depend on how a plan numbers things.
+import random
+import ./load { Files }
+import ./plan { Plan }
+import ./roster { Role, Rule }
+import ./timetable { Delay, Stage }
+
+// A person or a vehicle. No two have the same name.
+pub data Worker { name: Text, role: Role, station: Text, signs_on: Int }
+
+pub data Run {
+  name: Text,
+  from: Text,
+  departs: Int,
+  to: Text,
+  arrives: Int,
+  // Who works it, in the order of `Role.all`.
+  team: List<Text>,
+  // No two in a day have the same reason.
+  delays: List<Delay>,
+}
+
+pub fn Run.worker(self, role: Role) -> Str { @team[Int(role)] }
+
+// The runs are in order of departure. The rules, and each run's delays, keep their order in the
+// files, since that settles ties.
+pub data Railway { runs: List<Run>, workers: List<Worker>, rules: List<(Role, Rule)> }
+
+pub fn Railway.worker(self, name: Str) -> read Worker {
+  @workers.first_where(worker => worker.name == name) else panic("nobody is called {name}")
+}
+
+pub fn Railway.rules_for(self, role: Role) -> List<Rule> {
+  @rules.filter(row => row.0 == role and row.1.rest > 0).map(row => row.1)
+}
+
+// Where the plan has the train of that name.
+pub fn position_of(plan: Plan, name: Str) -> Size {
+  plan.trains.find_where(train => train.name == name) else panic("no train is called {name}")
+}
+
+// A test's generated seeds are few, and lean toward small numbers, so each gives many days.
+pub fn railways(seed: u64, count: Size = 20) -> List<Railway> {
+  var rng = random.new(seed), days = List<Railway>()
+  for _ in 0..count { days.push(draw_railway(edit rng)) }
+  days
+}
+
+// The numbers are small, so that rules, delays and sign-on times often meet.
+const longest_run = 12
+const all_stations: List<Text> = ["Hub", "Bay, North", "Ynys Môn"]
+
+// From `low` to `high`, with both included.
+fn roll(edit rng: random.Rng, low: Int, high: Int) -> Int { low + rng.below(high - low + 1) }
+
+fn draw_railway(edit rng: random.Rng) -> Railway {
+  stations = all_stations[..roll(edit rng, 1, 3)]
+  var railway = Railway { runs: [], workers: [], rules: draw_rules(edit rng) }
+  dawn = if rng.chance(0.2) { 23 * 60 + 30 } else { 5 * 60 }
+  var now = dawn
+  for _ in 0..roll(edit rng, 1, 14) {
+    // Most trains leave soon after a recent one gets in, so that they can share its crew.
+    var from: Text = stations[rng.below(stations.size)]
+    if rng.chance(0.8) and rng.choice(railway.runs.last_items(2)) is some(recent) {
+      (from, now) = (recent.to, max(now, recent.arrives + roll(edit rng, 0, 12)))
+    }
+
+    railway.book(edit rng, from, now, stations[rng.below(stations.size)])
+  }
+
+  for _ in 0..roll(edit rng, 0, 6) {
+    role: Role = if rng.chance(0.5) { :driver } else { :conductor }
+    signs_on = if rng.chance(0.5) { dawn } else { roll(edit rng, dawn, now + 10) }
+    _ = railway.hire(role, stations[rng.below(stations.size)], signs_on)
+  }
+
+  railway
+}
+
+fn draw_rules(edit rng: random.Rng) -> List<(Role, Rule)> {
+  var rules = List<(Role, Rule)>()
+  for role in Role.all {
+    for _ in 0..roll(edit rng, 0, 2) {
+      rules.push((role, Rule { max_work: 0, rest: roll(edit rng, 0, 5) }))
+    }
+
+    for _ in 0..roll(edit rng, 0, if role is :vehicle { 1 } else { 2 }) {
+      max_work = roll(edit rng, longest_run, 4 * longest_run)
+      rules.push((role, Rule { max_work, rest: roll(edit rng, 0, 16) }))
+    }
+  }
+
+  rng.shuffle(edit rules)
+  rules
+}
+
+fn Railway.hire(edit self, role: Role, station: Str, signs_on: Int) -> Text {
+  name = "{role.name} {@workers.size}"
+  @workers.push(Worker { name, role, station, signs_on })
+  name
+}
+
+// Whether, if everything runs on time, the worker is at the station and not on a train.
+fn Railway.is_free(self, worker: Worker, station: Str, now: Int) -> Bool {
+  match @runs.last_where(run => run.team.has(worker.name)) {
+    some(last) => last.to == station and last.arrives <= now
+    none => worker.station == station
+  }
+}
+
+fn Railway.book(edit self, edit rng: random.Rng, from: Str, departs: Int, to: Str) {
+  var team = List<Text>(), delays = List<Delay>()
+  for role in Role.all {
+    free = @workers.filter(worker => worker.role == role and @is_free(worker, from, departs))
+    if rng.chance(0.85) and rng.choice(free) is some(worker) {
+      team.push(worker.name)
+    } else {
+      signs_on = if role is :vehicle { 0 } else { departs + roll(edit rng, -20, 3) }
+      team.push(@hire(role, from, signs_on))
+    }
+  }
+
+  name = "T{@runs.size}"
+  while rng.chance(0.3) {
+    stage: Stage = if rng.chance(0.5) { :start } else { :route }
+    minutes = roll(edit rng, 0, if rng.chance(0.7) { 6 } else { 40 })
+    delays.push(Delay { stage, minutes, reason: "fault {delays.size} of {name}" })
+  }
+
+  arrives = departs + roll(edit rng, 1, longest_run)
+  @runs.push(Run { name, from, departs, to, arrives, team, delays })
+}
+
+fn time_cell(time: Int) -> Text { "{time / 60}:{(time % 60).zero_pad(2)}" }
+
+// Each of `groups` is some rows that stay together. The groups go in any order.
+fn sheet(header: Str, take groups: List<Text>, edit rng: random.Rng) -> Text {
+  rng.shuffle(edit groups)
+  "{header}\n{groups.join("")}"
+}
+
+// The rows are shuffled, in a way that depends on `order`.
+pub fn Railway.files(self, order: Int = 0) -> Files {
+  var rng = random.new(order)
+  trains = @runs.map(run => {
+    start = "\"{run.from}\",{time_cell(run.departs)}"
+    "{run.name},{run.worker(:vehicle)},{start},\"{run.to}\",{time_cell(run.arrives)}\n"
+  })
+
+  people = @workers
+    .filter(worker => worker.role is not :vehicle)
+    .map(each => "{each.name},{each.role.name},\"{each.station}\",{time_cell(each.signs_on)}\n")
+  duties = @runs.flat_map(run => run.team[1..].map(name => "{name},{run.name}\n"))
+  rules = @rules.map(((role, rule)) => {
+    max_work = if rule.max_work == 0 { "" } else { "{rule.max_work}" }
+    "{role.name},{max_work},{rule.rest}\n"
+  })
+
+  delays = @runs.map(run => {
+    run.delays.map(each => "{run.name},{each.stage.name},{each.minutes},{each.reason}\n").join("")
+  })
+
+  Files {
+    timetable: sheet("train,vehicle,from,departs,to,arrives", trains, edit rng),
+    crew: sheet("name,role,station,signs_on", people, edit rng),
+    duties: sheet("name,train", duties, edit rng),
+    breaks: "role,max_work,break\n{rules.join("")}",
+    delays: sheet("train,where,minutes,reason", delays, edit rng),
+  }
+}
