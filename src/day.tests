@@ -1,3 +1,6 @@
+import ./drawn { position_of, railways }
+import ./load { load }
+import ./model { Model, is_rested }
 import ./plan { Relief }
 import ./roster { Rule }
 import ./sketch { Loop, plan_of, round_trip, sample_plan }
@@ -45,18 +48,6 @@ fn runs_of(draws: [Draw]) -> List<Loop> {
   }
 
   runs
-}
-
-// Whether someone who has worked these spans may now work `length` minutes more.
-fn is_rested(worked: [(Int, Int)], now: Int, length: Int, rule: Rule) -> Bool {
-  var began = now
-  for (from, to) in reverse worked {
-    if began - to >= rule.rest { return true }
-    began = from
-    if now + length - began > rule.max_work { return false }
-  }
-
-  true
 }
 
 // A plain model, which watches the clock and lets each train go as soon as it can.
@@ -161,4 +152,24 @@ test "a spare's day agrees with watching the clock, and leaves earlier trains al
   expect day.trips.map(trip => (trip.departs, trip.arrives)) == watch_the_clock(relieved, rules, 0)
   expect day.trips[..train] == booked.trips[..train]
     and day.shares[..train] == booked.shares[..train]
+}
+
+test "from the five files, each train runs when the model says, and waits for the same people" (
+  seed: u64,
+) {
+  for order, railway in railways(seed) {
+    (day, model) = (Day.new(load(railway.files(order))), Model.new(railway))
+    for at, run in railway.runs {
+      train = position_of(day.plan, run.name)
+      expect (day.trips[train].departs, day.trips[train].arrives) == model.span(at)
+      waited_for = model.waited_for(at)
+      for role in Role.all {
+        expect day.minutes_waited_for(train, role) == waited_for.count(snag => snag.role() == role)
+        expect day.was_unready(train, role) == model.was_unready(at, role)
+      }
+    }
+
+    expect day.order.map(train => day.trips[train].departs).is_sorted()
+    expect Set.of(day.order).size == railway.runs.size
+  }
 }
