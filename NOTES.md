@@ -24,8 +24,8 @@
 - A vehicle is ready from 00:00 at the station where its first train starts.
 - Two delays at the start of one train overlap, and two on its route add up.
 - When several things aren't ready, the train waits out the first of its own delay, its vehicle, its driver and its conductor, and then looks again. The others are only charged with what's left, and show as "also not ready" if that's nothing.
-- Slack absorbs a late train's oldest minutes, so its newest are the ones passed on.
-- A break that wouldn't have been due on time is charged to the lateness that made it due. So a delay of one minute can cost thirty.
+- Slack absorbs a late train's oldest minutes, so its newest are the ones passed on. A person or a vehicle passes each of them on once at most, but two who come off the same train can both pass on the same minute.
+- A break that wouldn't have been due on time is charged to the lateness that made it due. So a delay of one minute can cost thirty. It only counts from when the member would have been ready without it, after their changeover and any shorter break that was due anyway.
 - The minutes lost "so far" count each train that has left, with all the lateness that it arrives with.
 - Each spare is sent once. They keep the same break rules, and the train waits for them if they haven't signed on.
 - Spares build on each other. One who's sent in before another on the same duty works up to where the other takes over.

@@ -77,6 +77,10 @@ fn own_share(train: Size, delay: Size, minutes: Int) -> Share {
   Share { minutes, blame: Blame { cause: :delay(delay), origin: Origin { train, delay } } }
 }
 
+fn tight_share(train: Size, cause: Cause, minutes: Int) -> Share {
+  Share { minutes, blame: Blame { cause, origin: Origin { train, delay: none } } }
+}
+
 // What's known about the train that comes after those whose shares are in `earlier`.
 type Context { plan: read Plan, trips: [Trip], on_time: [Trip], earlier: [List<Share>] }
 
@@ -95,93 +99,93 @@ fn Context.divide(self, wait: Wait, so_far: Blame?) -> List<Share> {
   claim result.sum(share => share.minutes) == wait.until - wait.from
   claim every share in result { leads_back(share.blame, @earlier) }
 
+  train = @earlier.size
   minutes = wait.until - wait.from
   (role, need) = match wait.cause {
-    :delay(position) => return [own_share(@earlier.size, position, minutes)]
+    :delay(position) => return [own_share(train, position, minutes)]
     :member(role, need) => (role, need)
   }
 
-  if need is :rest(position) and not @is_due_on_time(role, position) {
-    // The break only adds the minutes after the member would have been ready without it.
-    (usual_need, ready) = @ready_without_break(@plan.rosters.of(role))
-    extra = wait.until - max(ready, wait.from)
-    if extra > 0 {
-      usual = @usual_shares(role, usual_need, minutes - extra)
-      blame = @extra_break(role, position, usual.last()?.blame else so_far)
-      return usual + [Share { minutes: extra, blame }]
+  roster = @plan.rosters.of(role)
+  last = roster.jobs[train].previous else return [tight_share(train, wait.cause, minutes)]
+  (usual_need, ready) = @usually_ready(roster, last)
+  if wait.until <= ready { return @usual_shares(wait, last, ready) }
+
+  // An extra break only adds the minutes after the member would have been ready without it.
+  :rest(position) = need else panic("only a break keeps a member after they're usually ready")
+  began = max(ready, wait.from)
+  usual_wait = Wait { cause: :member(role, usual_need), from: wait.from, until: began }
+  usual = @usual_shares(usual_wait, last, ready)
+  blame = @extra_break(role, position, last, usual.last()?.blame else so_far)
+  usual + [Share { minutes: wait.until - began, blame }]
+}
+
+// Returns when the member off the train `last` was ready but for any extra break, and the need that
+// lasted till then. That's after their arrival, their changeover, and any break that they needed
+// and would also have needed on time.
+fn Context.usually_ready(self, roster: Roster, last: Size) -> (Need, Int) {
+  train = @earlier.size
+  booked = @plan.trains[train]
+  arrived = @trips[last].arrives
+  var need = Need.arrival, ready = arrived
+  for position, rule in roster.rules {
+    rested = arrived + rule.rest
+    if not (ready < rested <= @trips[train].departs) { continue }
+    began = @trips[spell_first(roster, @trips, rule.rest, last)].departs
+    booked_start = @on_time[spell_first(roster, @on_time, rule.rest, last)].departs
+    was_needed = rested - 1 + booked.running_time() - began > rule.max_work
+    if was_needed and booked.arrives - booked_start > rule.max_work {
+      (need, ready) = (:rest(position), rested)
     }
   }
 
-  @usual_shares(role, need, minutes)
+  (need, ready)
 }
 
-// Blames a wait on the lateness of the member's last train, as far as that explains it.
-fn Context.usual_shares(self, role: Role, need: Need, minutes: Int) -> List<Share> {
-  claim result.sum(share => share.minutes) == minutes
+// Blames a wait on the lateness of the member's last train, as far as that explains it. The minute
+// before `ready` is that train's newest, and so on back. So slack in the plan absorbs its oldest
+// minutes, and none is passed on twice if the train waits for the member more than once.
+fn Context.usual_shares(self, wait: Wait, last: Size, ready: Int) -> List<Share> {
+  claim result.sum(share => share.minutes) == wait.until - wait.from
   claim every share in result { leads_back(share.blame, @earlier) }
 
-  train = @earlier.size
-  cause = Cause.member(role, need)
-  last = @plan.rosters.of(role).jobs[train].previous
-  passed_on = if last is some(link) { @passed_on(link, cause, minutes) } else { [] }
+  ready_on_time = ready - @earlier[last].sum(share => share.minutes)
+  passed_on = @passed_on(last, wait.cause, wait.from - ready_on_time, wait.until - ready_on_time)
 
   // These would have been lost even if the last train had been on time.
-  unexplained = minutes - passed_on.sum(share => share.minutes)
-  if unexplained == 0 { return passed_on }
-  blame = Blame { cause, origin: Origin { train, delay: none } }
-  [Share { minutes: unexplained, blame }] + passed_on
+  unexplained = min(wait.until, ready_on_time) - wait.from
+  if unexplained <= 0 { return passed_on }
+  [tight_share(@earlier.size, wait.cause, unexplained)] + passed_on
 }
 
-// Returns up to `minutes` of the lateness of the train `link`. Slack in the plan absorbs its oldest
-// minutes, so it's the newest that are passed on.
-fn Context.passed_on(self, link: Size, cause: Cause, minutes: Int) -> List<Share> {
+// Returns the late minutes `from..until` of the train `link`, as far as it has them. Its oldest
+// is 0.
+fn Context.passed_on(self, link: Size, cause: Cause, from: Int, until: Int) -> List<Share> {
   claim every share in result { leads_back(share.blame, @earlier) }
 
-  var left = minutes, shares = List<Share>()
-  for share in reverse @earlier[link] {
-    if left == 0 { break }
-    taken = min(left, share.minutes)
+  var start = 0, shares = List<Share>()
+  for share in @earlier[link] {
+    minutes = min(start + share.minutes, until) - max(start, from)
+    start += share.minutes
+    if minutes <= 0 { continue }
     blame = Blame { cause, origin: share.blame.origin, link }
     if shares.last()?.blame == blame {
-      shares[shares.size - 1].minutes += taken
+      shares[shares.size - 1].minutes += minutes
     } else {
-      shares.push(Share { minutes: taken, blame })
+      shares.push(Share { minutes, blame })
     }
-
-    left -= taken
   }
 
-  shares.reverse()
   shares
 }
 
-fn Context.last_train(self, roster: Roster) -> Size {
-  roster.jobs[@earlier.size].previous else panic("nobody rests before their first train")
-}
-
-// Whether the rule would ask for a rest before this train if everything ran on time.
-fn Context.is_due_on_time(self, role: Role, position: Size) -> Bool {
-  roster = @plan.rosters.of(role)
-  rule = roster.rules[position]
-  first = spell_first(roster, @on_time, rule.rest, @last_train(roster))
-  @on_time[@earlier.size].arrives - @on_time[first].departs > rule.max_work
-}
-
-// Returns when the member had arrived and changed trains, and the need that lasted till then.
-fn Context.ready_without_break(self, roster: Roster) -> (Need, Int) {
-  arrived = @trips[@last_train(roster)].arrives
-  position = roster.rules.find_where(rule => rule.is_changeover()) else return (:arrival, arrived)
-  (:rest(position), arrived + roster.rules[position].rest)
-}
-
 // A minute's delay can make a long break due. That break is blamed on the lateness that did it.
-fn Context.extra_break(self, role: Role, position: Size, so_far: Blame?) -> Blame {
+fn Context.extra_break(self, role: Role, position: Size, last: Size, so_far: Blame?) -> Blame {
   proved require if so_far is some(blame) { leads_back(blame, @earlier) }
   claim leads_back(result, @earlier)
 
   roster = @plan.rosters.of(role)
   rule = roster.rules[position]
-  last = @last_train(roster)
   cause = Cause.member(role, :rest(position))
   first = spell_first(roster, @trips, rule.rest, last)
   if @on_time[@earlier.size].arrives - @trips[first].departs <= rule.max_work {

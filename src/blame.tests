@@ -94,3 +94,22 @@ test "nor does a vehicle that was less late than the driver" {
 
   expect last_shares(runs, [meal]) == [(1, fault(1), 1), (9, fault(0), 0), (30, fault(0), 0)]
 }
+
+test "a very late train passes each of its minutes on once" {
+  // The next train is so short that it waits for the arrival, and then for the changeover.
+  first = round_trip((0, 40), (0, 0, 0), held: 55, slowed: 5)
+  expect last_shares([first, round_trip((45, 50), (1, 0, 1))], [changeover])
+    == [(55, fault(0, 0), 0), (5, fault(0, 1), 0)]
+  expect last_shares([first, round_trip((42, 47), (1, 0, 1))], [changeover])
+    == [(3, tight(1), none), (55, fault(0, 0), 0), (5, fault(0, 1), 0)]
+}
+
+test "an extra break doesn't take the blame for a shorter one that was due anyway" {
+  coffee = Rule { max_work: 90, rest: 20 }
+  runs = [round_trip((0, 50), (0, 0, 0)), round_trip((55, 100), (1, 0, 1))]
+  expect last_shares(runs, [meal, coffee]) == [(15, tight(1), none), (10, tight(1), none)]
+
+  // The train leaves no later for being held a minute, so that's all that the delay is charged.
+  expect last_shares([runs[0], Loop { ..runs[1], held: 1 }], [meal, coffee])
+    == [(1, fault(1), none), (14, tight(1), none), (10, tight(1), none)]
+}
