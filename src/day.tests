@@ -1,6 +1,6 @@
-import ./drawn { position_of, railways }
+import ./drawn { Railway, Run, position_of, railways }
 import ./load { load }
-import ./model { Model, is_rested }
+import ./model { Model, expect_as_modeled, is_rested }
 import ./plan { Relief }
 import ./roster { Rule }
 import ./sketch { Loop, plan_of, round_trip, sample_plan }
@@ -172,4 +172,69 @@ test "from the five files, each train runs when the model says, and waits for th
     expect day.order.map(train => day.trips[train].departs).is_sorted()
     expect Set.of(day.order).size == railway.runs.size
   }
+}
+
+test "each late minute has the person, the origin and the link that the model gives it" (
+  seed: u64,
+) {
+  for order, railway in railways(seed) {
+    expect_as_modeled(Day.new(load(railway.files(order))), railway)
+  }
+}
+
+// The next two hold whatever the rules of attribution are, so they don't use the model's.
+
+test "nobody passes on more of an origin's minutes than their last train had" (seed: u64) {
+  for railway in railways(seed) {
+    day = Day.new(load(railway.files()))
+    for shares in day.shares {
+      var passed = Map<(Role, Size, Origin), Int>()
+      for share in shares {
+        Blame { cause, origin, link, is_extra_break } = share.blame
+        if cause is :member(role, _) and link is some(last) and not is_extra_break {
+          passed.get_or_insert((role, last, origin), 0) += share.minutes
+        }
+      }
+
+      for (_, last, origin), minutes in passed {
+        expect minutes
+          <= day.shares[last].filter(each => each.blame.origin == origin).sum(each => each.minutes)
+      }
+    }
+  }
+}
+
+test "a minute's origin and its links are among the trains that could have passed it on" (
+  seed: u64,
+) {
+  for railway in railways(seed) {
+    day = Day.new(load(railway.files()))
+    run_of = day.plan.trains.map(
+      train => railway.runs.find_where(run => run.name == train.name) else panic("it's booked")
+    )
+    for train, shares in day.shares {
+      for share in 0..shares.size {
+        chain = day.chain(Place { train, share }).map(place => railway.runs[run_of[place.train]])
+        expect chain[0].name == day.plan.trains[shares[share].blame.origin.train].name
+        for step in 1..chain.size {
+          (sooner, later) = (chain[step - 1], chain[step])
+          expect sooner.arrives <= later.departs and sooner.team.any(name => later.team.has(name))
+        }
+      }
+    }
+  }
+}
+
+test "the drawn days have every kind of late minute" {
+  var kinds = Map<Text, Int>()
+  for railway in railways(0, 1000) {
+    for minute in Model.new(railway).late_minutes().flat_map(minutes => minutes) {
+      who = minute.role?.name else "delay"
+      how = if minute.is_extra_break { "break" } else { "wait" }
+      kinds.increment("{who} {how} {minute.link is none} {minute.origin.starts_with("tight")}")
+    }
+  }
+
+  // A train's own delays, and for each role, a wait of three kinds and an extra break of four.
+  expect kinds.size == 1 + 3 * (3 + 4)
 }

@@ -56,7 +56,7 @@ fn roll(edit rng: random.Rng, low: Int, high: Int) -> Int { low + rng.below(high
 
 fn draw_railway(edit rng: random.Rng) -> Railway {
   stations = all_stations[..roll(edit rng, 1, 3)]
-  var railway = Railway { runs: [], workers: [], rules: draw_rules(edit rng) }
+  var railway = Railway { runs: [], workers: [], rules: [] }
   dawn = if rng.chance(0.2) { 23 * 60 + 30 } else { 5 * 60 }
   var now = dawn
   for _ in 0..roll(edit rng, 1, 14) {
@@ -69,6 +69,7 @@ fn draw_railway(edit rng: random.Rng) -> Railway {
     railway.book(edit rng, from, now, stations[rng.below(stations.size)])
   }
 
+  railway.rules = draw_rules(edit rng, railway.runs)
   for _ in 0..roll(edit rng, 0, 6) {
     role: Role = if rng.chance(0.5) { :driver } else { :conductor }
     signs_on = if rng.chance(0.5) { dawn } else { roll(edit rng, dawn, now + 10) }
@@ -78,15 +79,19 @@ fn draw_railway(edit rng: random.Rng) -> Railway {
   railway
 }
 
-fn draw_rules(edit rng: random.Rng) -> List<(Role, Rule)> {
+fn draw_rules(edit rng: random.Rng, runs: [Run]) -> List<(Role, Rule)> {
   var rules = List<(Role, Rule)>()
   for role in Role.all {
     for _ in 0..roll(edit rng, 0, 2) {
       rules.push((role, Rule { max_work: 0, rest: roll(edit rng, 0, 5) }))
     }
 
-    for _ in 0..roll(edit rng, 0, if role is :vehicle { 1 } else { 2 }) {
-      max_work = roll(edit rng, longest_run, 4 * longest_run)
+    for _ in 0..roll(edit rng, 0, if role is :vehicle { 1 } else { 3 }) {
+      // The limit is close to what someone is booked to work, so a small delay can cross it.
+      end = runs[rng.below(runs.size)]
+      duty = runs.filter(run => run.worker(role) == end.worker(role) and run.departs <= end.departs)
+      worked = end.arrives - duty[rng.below(duty.size)].departs
+      max_work = max(worked + roll(edit rng, -2, 4), longest_run)
       rules.push((role, Rule { max_work, rest: roll(edit rng, 0, 16) }))
     }
   }

@@ -1,6 +1,8 @@
 // A slow, plain model of a day, written from NOTES.md. It goes a minute at a time, and calls none
 // of the code that it checks. A train is known by its position among the railway's runs.
-import ./drawn { Railway }
+import ./blame { Blame }
+import ./day { Day }
+import ./drawn { Railway, position_of }
 import ./roster { Role, Rule }
 import ./timetable { Delay }
 
@@ -115,4 +117,128 @@ pub fn Model.was_unready(self, train: Size, role: Role) -> Bool {
   }
 
   false
+}
+
+// One late minute.
+pub data Minute {
+  // Who is charged with it, or none for the train's own delay.
+  role: Role?,
+  // A delay's reason, or "tight" and the name of a train.
+  origin: Text,
+  // The name of the train that passed it on.
+  link: Text? = none,
+  is_extra_break: Bool = false,
+}
+
+// Returns each train's late minutes, oldest first.
+pub fn Model.late_minutes(self) -> List<List<Minute>> {
+  var all = List<List<Minute>>()
+  for train, run in @railway.runs {
+    var minutes = List<Minute>()
+    for late, snag in @waited_for(train) {
+      minutes.push(@explain(snag, train, run.departs + late, all, minutes))
+    }
+
+    for delay in run.delays.filter(each => each.stage is :route) {
+      minutes += List.filled(delay.minutes, Minute { role: none, origin: delay.reason })
+    }
+
+    all.push(minutes)
+  }
+
+  all
+}
+
+// `so_far` has the train's minutes before `now`.
+fn Model.explain(
+  self,
+  snag: Snag,
+  train: Size,
+  now: Int,
+  earlier: [List<Minute>],
+  so_far: [Minute],
+) -> Minute {
+  if snag is :delay(delay) { return Minute { role: none, origin: delay.reason } }
+  role = snag.role() else panic("it isn't a delay")
+  run = @railway.runs[train]
+  tight = Minute { role, origin: "tight {run.name}" }
+  duty = duty_before(@railway, train, role)
+  last = duty.last() else return tight
+
+  // Had the last train been on time, how long ago would the worker have been ready?
+  overdue = now - (@railway.runs[last].arrives + @usual_rest(train, role))
+  if overdue < 0 { return tight }
+  if earlier[last].get(overdue) is some(minute) {
+    return Minute { role, origin: minute.origin, link: @railway.runs[last].name }
+  }
+
+  // They'd be ready by now, but for an extra break. If they had none to take when the train was
+  // due, it was the wait that brought it on.
+  :rest(_, rule) = snag else panic("nothing else keeps them so long")
+  length = run.arrives - run.departs
+  began = @span(duty[last_spell(duty.map(at => @span(at)), rule)]).0
+  if run.departs + length - began <= rule.max_work {
+    return Minute { ..so_far[so_far.size - 1], role, is_extra_break: true }
+  }
+
+  // Otherwise the train before their last booked break cut it short.
+  culprit = duty[last_spell(duty.map(at => @booked(at)), rule) - 1]
+  origin = earlier[culprit][earlier[culprit].size - 1].origin
+  Minute { role, origin, link: @railway.runs[culprit].name, is_extra_break: true }
+}
+
+fn Model.booked(self, train: Size) -> Span {
+  (@railway.runs[train].departs, @railway.runs[train].arrives)
+}
+
+// Which of the spans is the first since the rule's last break.
+fn last_spell(worked: [Span], rule: Rule) -> Size {
+  var first = 0
+  for at in 1..worked.size {
+    if worked[at].0 - worked[at - 1].1 >= rule.rest { first = at }
+  }
+
+  first
+}
+
+// The longest rest that the worker had to finish before this train, and would have had to on time.
+fn Model.usual_rest(self, train: Size, role: Role) -> Int {
+  run = @railway.runs[train]
+  duty = duty_before(@railway, train, role)
+  booked = duty.map(at => @booked(at))
+  arrived = @span(duty[duty.size - 1]).1
+  usual = @railway.rules_for(role).filter(rule => {
+    run.arrives - booked[last_spell(booked, rule)].0 > rule.max_work
+      and arrived + rule.rest <= @span(train).0
+      and @keeps(:rest(role, rule), train, arrived + rule.rest - 1)
+  })
+
+  usual.map(rule => Int(rule.rest)).max() else 0
+}
+
+// Fails the test unless the day went as the model says: when each train ran, and for each late
+// minute, who is charged, where it began and which train passed it on.
+pub fn expect_as_modeled(day: Day, railway: Railway) {
+  model = Model.new(railway)
+  minutes = model.late_minutes()
+  for at, run in railway.runs {
+    train = position_of(day.plan, run.name)
+    expect (day.trips[train].departs, day.trips[train].arrives) == model.span(at)
+    expect day.shares[train].flat_map(
+      share => List.filled(share.minutes, minute_of(day, share.blame))
+    ) == minutes[at]
+  }
+}
+
+fn minute_of(day: Day, blame: Blame) -> Minute {
+  began_on = day.plan.trains[blame.origin.train]
+  Minute {
+    role: if blame.cause is :member(role, _) { role } else { none },
+    origin: match blame.origin.delay {
+      some(position) => began_on.delays[position].reason
+      none => "tight {began_on.name}"
+    },
+    link: blame.link.map(train => copy day.plan.trains[train].name),
+    is_extra_break: blame.is_extra_break,
+  }
 }
