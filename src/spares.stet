@@ -2,7 +2,7 @@
 import ./day { Day }
 import ./plan { Plan, Relief }
 import ./replay { replay }
-import ./roster { Role }
+import ./roster { Role, Roster }
 
 // `saves` is negative if the relief would make the day worse.
 pub data Offer { relief: Relief, saves: Int }
@@ -10,16 +10,15 @@ pub data Offer { relief: Relief, saves: Int }
 // The members of each role who have no booked duty, and haven't been sent in.
 pub data Spares { drivers: List<Size>, conductors: List<Size> }
 
-pub fn Spares.new(booked: Plan, current: Plan) -> Spares {
+pub fn Spares.new(booked: Plan, sent: [Relief] = []) -> Spares {
   Spares {
-    drivers: unused(booked, current, :driver),
-    conductors: unused(booked, current, :conductor),
+    drivers: unused(booked.rosters.drivers, sent.filter_map(relief => relief.driver)),
+    conductors: unused(booked.rosters.conductors, sent.filter_map(relief => relief.conductor)),
   }
 }
 
-fn unused(booked: Plan, current: Plan, role: Role) -> List<Size> {
-  idle = Set.of(current.rosters.of(role).idle_members())
-  booked.rosters.of(role).idle_members().filter(member => idle.has(member))
+fn unused(booked: Roster, sent: [Size]) -> List<Size> {
+  booked.idle_members().filter(member => not sent.has(member))
 }
 
 // Returns those at the train's station, best first: whoever can be there soonest, and of those who

@@ -3,13 +3,13 @@ import ./sketch { plan_of, round_trip, sample_plan }
 fn sample_offers(name: Str) -> List<Offer> {
   day = Day.new(sample_plan())
   train = day.plan.trains.find_where(train => train.name == name) else panic("it's in the sample")
-  Spares.new(day.plan, day.plan).offers_for(day, train)
+  Spares.new(day.plan).offers_for(day, train)
 }
 
 test "an offer saves what it says" {
   day = Day.new(sample_plan())
   for train in day.order {
-    for offer in Spares.new(day.plan, day.plan).offers_for(day, train) {
+    for offer in Spares.new(day.plan).offers_for(day, train) {
       expect Day.new(apply(day.plan, offer.relief)).minutes_lost()
         == day.minutes_lost() - offer.saves
     }
@@ -30,19 +30,19 @@ test "when both of a crew are late, it takes both spares" {
     round_trip((0, 40), (0, 0, 0), held: 20),
     round_trip((45, 80), (1, 0, 0)),
   ]))
-  offers = Spares.new(day.plan, day.plan).offers_for(day, 1)
+  offers = Spares.new(day.plan).offers_for(day, 1)
   expect offers[0] == Offer { relief: Relief { train: 1, driver: 1, conductor: 1 }, saves: 15 }
   expect offers[1..].all(offer => offer.saves == 0)
 }
 
 test "a spare is used once, and someone who's relieved doesn't become one" {
   booked = plan_of([round_trip((0, 40), (0, 0, 0))])
-  expect Spares.new(booked, apply(booked, Relief { train: 0, driver: 2 }))
+  expect Spares.new(booked, [Relief { train: 0, driver: 2 }])
     == Spares { drivers: [1, 3, 4], conductors: [1, 2, 3, 4] }
 }
 
 fn best_places(day: Day) -> List<Offer> {
-  var search = Search.new(Spares.new(day.plan, day.plan), day)
+  var search = Search.new(Spares.new(day.plan), day)
   loop {
     if search.advance(day, 5) is some(offers) { return offers }
   }
@@ -50,7 +50,7 @@ fn best_places(day: Day) -> List<Offer> {
 
 test "the best place is as good as any offer on any train" {
   day = Day.new(sample_plan())
-  spares = Spares.new(day.plan, day.plan)
+  spares = Spares.new(day.plan)
   offers = day.order.flat_map(train => spares.offers_for(day, train))
   places = best_places(day)
   expect places[0].saves == offers.map(offer => offer.saves).max()
