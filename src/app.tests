@@ -1,3 +1,8 @@
+import random
+import ./drawn { Railway, Worker, position_of, railways }
+import ./load { load }
+import ./model { expect_as_modeled, relieved }
+import ./roster { Role }
 import ./sketch { plan_of, round_trip }
 
 fn offers(app: App) -> List<Offer> {
@@ -19,4 +24,81 @@ test "a spare who's relieved at their first train is stood down like anyone else
   expect app.spares().drivers == [3, 4]
   app.undo_relief()
   expect app.spares().drivers == [2, 3, 4]
+}
+
+// The planner at work on a drawn day, beside what the model takes that day to be.
+type Desk { app: App, railway: Railway, standing_by: List<Worker> }
+
+fn Desk.new(railway: Railway, order: Int) -> Desk {
+  standing_by =
+    railway.workers.filter(worker => not railway.runs.any(run => run.team.has(worker.name)))
+  Desk { app: App.new(load(railway.files(order))), railway, standing_by }
+}
+
+// Returns the model's position for the relief's train, and the people who are sent.
+fn Desk.named(self, relief: Relief) -> (Size, List<Worker>) {
+  plan = @app.day().plan
+  train = @railway.runs.find_where(run => run.name == plan.trains[relief.train].name)
+    else panic("it's booked")
+  var names = List<Text>()
+  if relief.driver is some(spare) { names.push(plan.rosters.drivers.members[spare].name) }
+  if relief.conductor is some(spare) { names.push(plan.rosters.conductors.members[spare].name) }
+  (train, names.map(name => copy @railway.worker(name)))
+}
+
+// Goes to any departure, and accepts any of its offers. Returns none if there's nobody there.
+fn Desk.send_any(edit self, edit rng: random.Rng) -> Relief? {
+  @app.go_to(rng.below(@railway.runs.size))
+  @app.open_offers()
+  relief = (try rng.choice(offers(@app))).relief
+  (train, spares) = @named(relief)
+  send(edit @app, relief)
+  @railway = relieved(@railway, train, spares)
+  @standing_by.retain(worker => not spares.has(worker))
+  relief
+}
+
+test "drivers, conductors and whole crews, one after another, give the model's day" (seed: u64) {
+  var rng = random.new(seed)
+  for order, railway in railways(seed, 5) {
+    var desk = Desk.new(railway, order)
+    for _ in 0..5 {
+      if desk.send_any(edit rng) is none { continue }
+      day = desk.app.day()
+      expect_as_modeled(day, desk.railway)
+      for run in desk.railway.runs {
+        train = position_of(day.plan, run.name)
+        expect Role.all.map(role => day.plan.rosters.of(role).member_on(train).name) == run.team
+      }
+    }
+  }
+}
+
+test "no spare changes a train that was due before, and each undo restores the day" (seed: u64) {
+  var rng = random.new(seed)
+  for order, railway in railways(seed) {
+    var desk = Desk.new(railway, order), past = List<(Day, Spares)>()
+    for _ in 0..8 {
+      (before, spares) = (copy desk.app.day(), desk.app.spares())
+      relief = desk.send_any(edit rng) else continue
+      after = desk.app.day()
+      for position, train in before.plan.trains.value {
+        if train.departs < before.plan.trains[relief.train].departs {
+          expect after.trips[position] == before.trips[position]
+          expect after.shares[position] == before.shares[position]
+        }
+      }
+
+      past.push((before, spares))
+    }
+
+    for (day, spares) in reverse past {
+      desk.app.undo_relief()
+      now = desk.app.day()
+      expect now.plan.rosters == day.plan.rosters and desk.app.spares() == spares
+      expect now.trips == day.trips and now.shares == day.shares and now.order == day.order
+    }
+
+    expect desk.app.trials.is_empty()
+  }
 }

@@ -2,7 +2,7 @@
 // of the code that it checks. A train is known by its position among the railway's runs.
 import ./blame { Blame }
 import ./day { Day }
-import ./drawn { Railway, position_of }
+import ./drawn { Railway, Worker, position_of }
 import ./roster { Role, Rule }
 import ./timetable { Delay }
 
@@ -241,4 +241,17 @@ fn minute_of(day: Day, blame: Blame) -> Minute {
     link: blame.link.map(train => copy day.plan.trains[train].name),
     is_extra_break: blame.is_extra_break,
   }
+}
+
+// Each of the spares takes this train, and the later ones of whoever was to work it.
+pub fn relieved(railway: Railway, train: Size, spares: [Worker]) -> Railway {
+  var changed = copy railway
+  for spare in spares {
+    stood_down = railway.runs[train].worker(spare.role)
+    for edit run in changed.runs[train..] {
+      if run.worker(spare.role) == stood_down { run.team[Int(spare.role)] = spare.name }
+    }
+  }
+
+  changed
 }
