@@ -1,7 +1,8 @@
 import random
+import ./blame { Origin }
 import ./drawn { Railway, Worker, position_of, railways }
 import ./load { load }
-import ./model { expect_as_modeled, relieved }
+import ./model { expect_as_modeled, first_choice, minutes_lost, relieved, saving }
 import ./roster { Role }
 import ./sketch { plan_of, round_trip }
 
@@ -101,4 +102,65 @@ test "no spare changes a train that was due before, and each undo restores the d
 
     expect desk.app.trials.is_empty()
   }
+}
+
+// A drawn day, on which up to two spares have been sent in already.
+fn desk_under_way(railway: Railway, order: Int, edit rng: random.Rng) -> Desk {
+  var desk = Desk.new(railway, order)
+  for _ in 0..rng.below(3) { _ = desk.send_any(edit rng) }
+  desk
+}
+
+// Spares of one role who sign on together at one station are interchangeable.
+fn sign_ons(spares: [Worker]) -> List<(Int, Int)> {
+  spares.map(spare => (Int(spare.role), spare.signs_on))
+}
+
+test "s offers everyone who stands by at the station, and each saves what it says" (seed: u64) {
+  var rng = random.new(seed)
+  for order, railway in railways(seed, 3) {
+    var desk = desk_under_way(railway, order, edit rng)
+    at = rng.below(railway.runs.size)
+    run = railway.runs[at]
+    desk.app.select(position_of(desk.app.day().plan, run.name))
+    desk.app.open_offers()
+    listed = offers(desk.app)
+    expect listed.map(offer => -offer.saves).is_sorted()
+
+    var alone = List<Text>(), together = List<List<(Int, Int)>>()
+    for offer in listed {
+      (train, spares) = desk.named(offer.relief)
+      expect train == at and offer.saves == saving(desk.railway, at, spares)
+      expect spares.all(spare => desk.standing_by.has(spare) and spare.station == run.from)
+      if spares is [spare] { alone.push(spare.name) } else { together.push(sign_ons(spares)) }
+    }
+
+    here = desk.standing_by.filter(worker => worker.station == run.from)
+    expect alone.sorted() == here.map(worker => copy worker.name).sorted()
+    crew = [Role.driver, :conductor].filter_map(role => first_choice(here, run, role))
+    expect together == if crew.size == 2 { [sign_ons(crew)] } else { [] }
+  }
+}
+
+test "the comparison and the heading show the minutes that the model loses" (seed: u64) {
+  var rng = random.new(seed)
+  for order, railway in railways(seed, 3) {
+    var desk = desk_under_way(railway, order, edit rng)
+    (before, after) = (minutes_lost(railway), minutes_lost(desk.railway))
+    expect desk.app.minutes_saved() == before - after
+    desk.app.open_comparison()
+    some(:comparison(lines)) = desk.app.dialog else panic("it was opened")
+    expect (lines.sum(line => line.before), lines.sum(line => line.after)) == (before, after)
+    expect Set.of(lines.map(line => line.origin)).size == lines.size
+    for line in lines.value {
+      expect line.before == minutes_from(desk.app.booked.value, line.origin)
+      expect line.after == minutes_from(desk.app.day(), line.origin)
+    }
+  }
+}
+
+fn minutes_from(day: Day, origin: Origin) -> Int {
+  day.shares.sum(
+    shares => shares.filter(share => share.blame.origin == origin).sum(share => share.minutes)
+  )
 }

@@ -2,7 +2,7 @@
 // of the code that it checks. A train is known by its position among the railway's runs.
 import ./blame { Blame }
 import ./day { Day }
-import ./drawn { Railway, Worker, position_of }
+import ./drawn { Railway, Run, Worker, position_of }
 import ./roster { Role, Rule }
 import ./timetable { Delay }
 
@@ -254,4 +254,20 @@ pub fn relieved(railway: Railway, train: Size, spares: [Worker]) -> Railway {
   }
 
   changed
+}
+
+// The minutes of lateness that sending the spares to this train takes off the whole day.
+pub fn saving(railway: Railway, train: Size, spares: [Worker]) -> Int {
+  minutes_lost(railway) - minutes_lost(relieved(railway, train, spares))
+}
+
+pub fn minutes_lost(railway: Railway) -> Int {
+  run_the_day(railway).sum(span => span.1) - railway.runs.sum(run => run.arrives)
+}
+
+// Of those at the train's station in time, whoever signed on last, or else the next to sign on.
+pub fn first_choice(standing_by: [Worker], run: Run, role: Role) -> Worker? {
+  here = standing_by.filter(worker => worker.role == role and worker.station == run.from)
+  in_time = here.filter(worker => worker.signs_on <= run.departs)
+  in_time.max_by(worker => worker.signs_on) else here.min_by(worker => worker.signs_on)
 }
