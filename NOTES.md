@@ -27,7 +27,7 @@
 - Slack absorbs a late train's oldest minutes, so its newest are the ones passed on. A person or a vehicle passes each of them on once at most, but two who come off the same train can both pass on the same minute.
 - A break that wouldn't have been due on time is charged to the lateness that made it due. So a delay of one minute can cost thirty. It only counts from when the member would have been ready without it, after their changeover and any shorter break that was due anyway.
 - The minutes lost "so far" count each train that has left, with all the lateness that it arrives with.
-- Each spare is sent once. They keep the same break rules, and the train waits for them if they haven't signed on.
+- Each spare is sent once, even if another then takes all of their trains. They keep the same break rules, and the train waits for them if they haven't signed on.
 - Spares build on each other. One who's sent in before another on the same duty works up to where the other takes over.
-- `w` tries one spare of each role for a train: of those at its station in time, the one who signed on last, or else the next to sign on. It lists a whole crew only where that beats either alone.
+- `w` tries one spare of each role for a train: of those at its station in time, the one who signed on last, or else the next to sign on. It lists a whole crew only where that beats either alone. Waiting for a spare to sign on can save time, by giving someone else their break, so `s` can now and then show a larger saving from a spare whom `w` doesn't try.
 - Names of trains, people and stations have to match exactly, apart from spaces around them.

@@ -164,3 +164,38 @@ fn minutes_from(day: Day, origin: Origin) -> Int {
     shares => shares.filter(share => share.blame.origin == origin).sum(share => share.minutes)
   )
 }
+
+// What `w` should list, found by trying the spares on every train.
+fn Desk.places_that_save(self) -> List<(Int, Int, List<(Int, Int)>)> {
+  var places = List<(Int, Int, List<(Int, Int)>)>()
+  for train, run in @railway.runs {
+    crew = [Role.driver, :conductor].filter_map(role => first_choice(@standing_by, run, role))
+    var best = 0
+    for spare in crew {
+      saves = saving(@railway, train, [spare])
+      if saves > 0 { places.push((saves, train, sign_ons([spare]))) }
+      best = max(best, saves)
+    }
+
+    if crew.size == 2 and saving(@railway, train, crew) > best {
+      places.push((saving(@railway, train, crew), train, sign_ons(crew)))
+    }
+  }
+
+  places
+}
+
+test "w lists every place where a spare saves time, with the best first" (seed: u64) {
+  var rng = random.new(seed)
+  for order, railway in railways(seed, 2) {
+    var desk = desk_under_way(railway, order, edit rng)
+    desk.app.start_search()
+    listed = offers(desk.app).map(offer => {
+      (train, spares) = desk.named(offer.relief)
+      (offer.saves, Int(train), sign_ons(spares))
+    })
+
+    expect listed.map(place => -place.0).is_sorted()
+    expect listed.sorted() == desk.places_that_save().sorted()
+  }
+}

@@ -60,6 +60,7 @@ pub type Search {
   spares: Spares,
   awaited_drivers: List<Bool>,
   awaited_conductors: List<Bool>,
+  before_breaks: List<Bool>,
   pub readonly trains_done: Size = 0,
   found: List<Offer> = [],
 }
@@ -69,6 +70,7 @@ pub fn Search.new(take spares: Spares, day: Day) -> Search {
     spares,
     awaited_drivers: has_wait_to_come(day, :driver),
     awaited_conductors: has_wait_to_come(day, :conductor),
+    before_breaks: has_break_to_come(day),
   }
 }
 
@@ -85,11 +87,11 @@ fn Search.offers_for(self, day: Day, train: Size) -> List<Offer> {
   driver = at_station(@spares.drivers, day.plan, :driver, train).first()
   conductor = at_station(@spares.conductors, day.plan, :conductor, train).first()
   var offers = List<Offer>()
-  if @awaited_drivers[train] and driver is not none {
+  if driver is some(spare) and @might_help(day, train, :driver, spare) {
     offers.push(try_out(day, Relief { train, driver }))
   }
 
-  if @awaited_conductors[train] and conductor is not none {
+  if conductor is some(spare) and @might_help(day, train, :conductor, spare) {
     offers.push(try_out(day, Relief { train, conductor }))
   }
 
@@ -101,6 +103,14 @@ fn Search.offers_for(self, day: Day, train: Size) -> List<Offer> {
   offers.filter(offer => offer.saves > 0)
 }
 
+// A spare helps by relieving someone who keeps a train waiting. One who signs on too late can help
+// as well, since the wait for them may be long enough to count as somebody's break.
+fn Search.might_help(self, day: Day, train: Size, role: Role, spare: Size) -> Bool {
+  is_awaited = if role is :driver { @awaited_drivers[train] } else { @awaited_conductors[train] }
+  is_too_late = day.plan.rosters.of(role).members[spare].starts > day.trips[train].departs
+  is_awaited or (is_too_late and @before_breaks[train])
+}
+
 // For each train, whether it or a later one waits for the member that it has in this role.
 fn has_wait_to_come(day: Day, role: Role) -> List<Bool> {
   var is_awaited = List.filled(day.trips.size, false)
@@ -110,4 +120,21 @@ fn has_wait_to_come(day: Day, role: Role) -> List<Bool> {
   }
 
   is_awaited
+}
+
+// For each train, whether it or one that its lateness could reach waits for a break.
+fn has_break_to_come(day: Day) -> List<Bool> {
+  var has_break = day.trips.map(trip => trip.waits.any(wait => {
+    wait.cause is :member(role, :rest(position))
+      and not day.plan.rosters.of(role).rules[position].is_changeover()
+  }))
+
+  for train in reverse 0..day.trips.size {
+    if not has_break[train] { continue }
+    for role in Role.all {
+      if day.plan.rosters.of(role).jobs[train].previous is some(last) { has_break[last] = true }
+    }
+  }
+
+  has_break
 }

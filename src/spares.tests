@@ -1,3 +1,6 @@
+import ./load { Files, load }
+import ./drawn { railways }
+import ./plan { Rosters }
 import ./sketch { plan_of, round_trip, sample_plan }
 
 fn sample_offers(name: Str) -> List<Offer> {
@@ -41,10 +44,10 @@ test "a spare is used once, and someone who's relieved doesn't become one" {
     == Spares { drivers: [1, 3, 4], conductors: [1, 2, 3, 4] }
 }
 
-fn best_places(day: Day) -> List<Offer> {
+fn best_places(day: Day, slice: Size = 5) -> List<Offer> {
   var search = Search.new(Spares.new(day.plan), day)
   loop {
-    if search.advance(day, 5) is some(offers) { return offers }
+    if search.advance(day, slice) is some(offers) { return offers }
   }
 }
 
@@ -73,4 +76,50 @@ test "no spare helps a train that waits for its vehicle" {
     round_trip((45, 80), (0, 0, 0)),
   ]))
   expect best_places(day).is_empty()
+}
+
+// Bo has 29 minutes before `two`, which is a minute short of a break, so `three` waits 25 for one.
+fn nearly_a_break(spares: Str) -> Day {
+  Day.new(load(Files {
+    timetable: """
+      train,vehicle,from,departs,to,arrives
+      one,U1,Hub,8:00,Hub,8:50
+      two,U1,Hub,9:19,Hub,9:30
+      three,U1,Hub,9:35,Hub,10:00
+      """,
+    crew: "name,role,station,signs_on\nAnn,driver,Hub,8:00\nBo,conductor,Hub,8:00\n{spares}",
+    duties: "name,train\nAnn,one\nAnn,two\nAnn,three\nBo,one\nBo,two\nBo,three\n",
+    breaks: "role,max_work,break\nconductor,100,30\n",
+    delays: "train,where,minutes,reason\n",
+  }))
+}
+
+test "waiting for a spare saves time if it gives someone else their break" {
+  expect best_places(nearly_a_break("Sam,driver,Hub,9:20\n"))
+    == [Offer { relief: Relief { train: 1, driver: 1 }, saves: 24 }]
+}
+
+test "but the search doesn't wait for one spare when another is there in time" {
+  day = nearly_a_break("Sam,driver,Hub,9:20\nUma,driver,Hub,8:00\n")
+  expect best_places(day).is_empty()
+  expect Spares.new(day.plan).offers_for(day, 1)[0].saves == 24
+}
+
+test "on drawn days, the best place is as good as any spare who's there in time" (seed: u64) {
+  for order, railway in railways(seed) {
+    day = Day.new(load(railway.files(order)))
+    places = best_places(day)
+    expect best_places(day, slice: 1) == places and best_places(day, slice: 99) == places
+    for offer in day.order.flat_map(train => Spares.new(day.plan).offers_for(day, train)) {
+      Relief { train, driver, conductor } = offer.relief
+      Rosters { drivers, conductors, .. } = day.plan.rosters
+      starts = max(
+        driver.map(spare => drivers.members[spare].starts) else 0,
+        conductor.map(spare => conductors.members[spare].starts) else 0,
+      )
+      if starts <= day.plan.trains[train].departs {
+        expect offer.saves <= (places.first()?.saves else 0)
+      }
+    }
+  }
 }
