@@ -109,13 +109,27 @@ fn carriers(day: Day, chain: [Place]) -> List<Text> {
     (from, to) = (chain[step - 1].train, chain[step].train)
     has_stayed = carrier is some(last) and day.plan.rosters.of(last).jobs[to].previous == from
     if has_stayed and step < chain.size - 1 { continue }
-    :member(role, _) = day.blame_at(chain[step]).cause else panic("only a member has a link")
+    role = carrier_of(day, chain[step])
     carrier = role
     names.push(day.plan.rosters.of(role).member_on(to).name)
   }
 
   names.dedup()
   names
+}
+
+// Who brought these minutes from the linked train. An extra break can be brought on by a wait for
+// someone else, and then it wasn't the one who took the break.
+fn carrier_of(day: Day, place: Place) -> Role {
+  blame = day.blame_at(place)
+  link = blame.link else panic("only a share with a link was carried")
+  for share in reverse day.shares[place.train][..=place.share] {
+    :member(role, _) = share.blame.cause else continue
+    jobs = day.plan.rosters.of(role).jobs
+    if jobs[link].member == jobs[place.train].member { return role }
+  }
+
+  panic("someone who was waited for worked the linked train")
 }
 
 // As in "driver Sam, conductor Tess".
