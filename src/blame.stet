@@ -2,7 +2,7 @@
 import ./plan { Plan }
 import ./replay { Trip, spell_first }
 import ./replay_spec { is_by_the_rules }
-import ./roster { Role, Roster }
+import ./roster { Role }
 import ./timetable { Delay }
 import ./waiting { Cause, Need, Wait }
 
@@ -85,6 +85,7 @@ fn tight_share(train: Size, cause: Cause, minutes: Int) -> Share {
 type Context { plan: read Plan, trips: [Trip], on_time: [Trip], earlier: [List<Share>] }
 
 fn Context.wait_shares(self, waits: [Wait]) -> List<Share> {
+  proved require every wait in waits { wait.from < wait.until }
   claim result.sum(share => share.minutes) == waits.sum(wait => wait.until - wait.from)
   claim every share in result { leads_back(share.blame, @earlier) }
 
@@ -95,6 +96,7 @@ fn Context.wait_shares(self, waits: [Wait]) -> List<Share> {
 
 // `so_far` is the blame for the minute before the wait, if the train was late by then.
 fn Context.divide(self, wait: Wait, so_far: Blame?) -> List<Share> {
+  proved require wait.from < wait.until
   proved require if so_far is some(blame) { leads_back(blame, @earlier) }
   claim result.sum(share => share.minutes) == wait.until - wait.from
   claim every share in result { leads_back(share.blame, @earlier) }
@@ -106,24 +108,24 @@ fn Context.divide(self, wait: Wait, so_far: Blame?) -> List<Share> {
     :member(role, need) => (role, need)
   }
 
-  roster = @plan.rosters.of(role)
-  last = roster.jobs[train].previous else return [tight_share(train, wait.cause, minutes)]
-  (usual_need, ready) = @usually_ready(roster, last)
+  last = @plan.rosters.of(role).jobs[train].previous
+    else return [tight_share(train, wait.cause, minutes)]
+  (usual_need, ready) = @usually_ready(role, last)
   if wait.until <= ready { return @usual_shares(wait, last, ready) }
 
   // An extra break only adds the minutes after the member would have been ready without it.
   :rest(position) = need else panic("only a break keeps a member after they're usually ready")
-  began = max(ready, wait.from)
-  usual_wait = Wait { cause: :member(role, usual_need), from: wait.from, until: began }
-  usual = @usual_shares(usual_wait, last, ready)
+  usual_wait = Wait { cause: :member(role, usual_need), from: wait.from, until: ready }
+  usual = if wait.from < ready { @usual_shares(usual_wait, last, ready) } else { [] }
   blame = @extra_break(role, position, last, usual.last()?.blame else so_far)
-  usual + [Share { minutes: wait.until - began, blame }]
+  usual + [Share { minutes: wait.until - max(ready, wait.from), blame }]
 }
 
 // Returns when the member off the train `last` was ready but for any extra break, and the need that
 // lasted till then. That's after their arrival, their changeover, and any break that they needed
 // and would also have needed on time.
-fn Context.usually_ready(self, roster: Roster, last: Size) -> (Need, Int) {
+fn Context.usually_ready(self, role: Role, last: Size) -> (Need, Int) {
+  roster = @plan.rosters.of(role)
   train = @earlier.size
   booked = @plan.trains[train]
   arrived = @trips[last].arrives
@@ -146,6 +148,7 @@ fn Context.usually_ready(self, roster: Roster, last: Size) -> (Need, Int) {
 // before `ready` is that train's newest, and so on back. So slack in the plan absorbs its oldest
 // minutes, and none is passed on twice if the train waits for the member more than once.
 fn Context.usual_shares(self, wait: Wait, last: Size, ready: Int) -> List<Share> {
+  proved require wait.from <= wait.until <= ready
   claim result.sum(share => share.minutes) == wait.until - wait.from
   claim every share in result { leads_back(share.blame, @earlier) }
 
@@ -161,10 +164,15 @@ fn Context.usual_shares(self, wait: Wait, last: Size, ready: Int) -> List<Share>
 // Returns the late minutes `from..until` of the train `link`, as far as it has them. Its oldest
 // is 0.
 fn Context.passed_on(self, link: Size, cause: Cause, from: Int, until: Int) -> List<Share> {
+  claim result.sum(share => share.minutes)
+    == max(min(@earlier[link].sum(share => share.minutes), until) - max(from, 0), 0)
   claim every share in result { leads_back(share.blame, @earlier) }
 
   var start = 0, shares = List<Share>()
-  for share in @earlier[link] {
+  for at, share in @earlier[link] {
+    invariant start == @earlier[link][..at].sum(done => done.minutes)
+    invariant shares.sum(done => done.minutes) == max(min(start, until) - max(from, 0), 0)
+
     minutes = min(start + share.minutes, until) - max(start, from)
     start += share.minutes
     if minutes <= 0 { continue }
