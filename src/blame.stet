@@ -1,4 +1,5 @@
 // Divides each train's lateness into shares, and traces each share to where it began.
+import ./blame_spec { is_fair, is_own, leads_back }
 import ./plan { Plan }
 import ./replay { Trip, spell_first }
 import ./replay_spec { is_by_the_rules }
@@ -22,16 +23,6 @@ pub data Blame {
 
 pub data Share { minutes: Int, blame: Blame } where minutes > 0
 
-// The link leads to an earlier train that has a share with the same origin. With no link, the
-// origin is this train, which comes after those in `earlier`.
-pub spec fn leads_back(blame: Blame, earlier: [List<Share>]) -> Bool {
-  match blame.link {
-    some(link) => link < earlier.size
-      and any share in earlier[link] { share.blame.origin == blame.origin }
-    none => blame.origin.train == earlier.size
-  }
-}
-
 // Returns each train's shares, in the order in which it lost the minutes.
 pub fn attribute(plan: Plan, trips: [Trip]) -> List<List<Share>> {
   proved require trips.size == plan.trains.size
@@ -43,6 +34,10 @@ pub fn attribute(plan: Plan, trips: [Trip]) -> List<List<Share>> {
 
   claim every train, shares in result {
     every share in shares { leads_back(share.blame, result[..train]) }
+  }
+
+  claim every train, shares in result {
+    every share in shares { is_fair(share.blame, plan, train) }
   }
 
   on_time = plan.trains.map(train => Trip { departs: train.departs, arrives: train.arrives })
@@ -60,7 +55,9 @@ fn route_shares(train: Size, delays: [Delay]) -> List<Share> {
   claim result.sum(share => share.minutes)
     == delays.sum(delay => if delay.stage is :route { delay.minutes } else { 0 })
   claim every share in result {
-    share.blame.link is none and share.blame.origin.train == train
+    share.blame.cause is :delay(position)
+      and position < delays.size
+      and is_own(share.blame, train, position)
   }
 
   var shares = List<Share>()
@@ -83,11 +80,22 @@ fn tight_share(train: Size, cause: Cause, minutes: Int) -> Share {
 
 // What's known about the train that comes after those whose shares are in `earlier`.
 type Context { plan: read Plan, trips: [Trip], on_time: [Trip], earlier: [List<Share>] }
+  claim @earlier.size < @plan.trains.size
+
+fn Context.last_train(self, role: Role) -> Size? {
+  @plan.rosters.of(role).jobs[@earlier.size].previous
+}
+
+spec fn Context.is_possible(self, wait: Wait) -> Bool {
+  wait.from < wait.until
+    and if wait.cause is :delay(position) { position < @plan.trains[@earlier.size].delays.size }
+}
 
 fn Context.wait_shares(self, waits: [Wait]) -> List<Share> {
-  proved require every wait in waits { wait.from < wait.until }
+  proved require every wait in waits { @is_possible(wait) }
   claim result.sum(share => share.minutes) == waits.sum(wait => wait.until - wait.from)
   claim every share in result { leads_back(share.blame, @earlier) }
+  claim every share in result { is_fair(share.blame, @plan, @earlier.size) }
 
   var shares = List<Share>()
   for wait in waits { shares += @divide(wait, shares.last()?.blame) }
@@ -96,10 +104,14 @@ fn Context.wait_shares(self, waits: [Wait]) -> List<Share> {
 
 // `so_far` is the blame for the minute before the wait, if the train was late by then.
 fn Context.divide(self, wait: Wait, so_far: Blame?) -> List<Share> {
-  proved require wait.from < wait.until
-  proved require if so_far is some(blame) { leads_back(blame, @earlier) }
+  proved require @is_possible(wait)
+  proved require if so_far is some(blame) {
+    leads_back(blame, @earlier) and is_fair(blame, @plan, @earlier.size)
+  }
+
   claim result.sum(share => share.minutes) == wait.until - wait.from
   claim every share in result { leads_back(share.blame, @earlier) }
+  claim every share in result { is_fair(share.blame, @plan, @earlier.size) }
 
   train = @earlier.size
   minutes = wait.until - wait.from
@@ -149,8 +161,10 @@ fn Context.usually_ready(self, role: Role, last: Size) -> (Need, Int) {
 // minutes, and none is passed on twice if the train waits for the member more than once.
 fn Context.usual_shares(self, wait: Wait, last: Size, ready: Int) -> List<Share> {
   proved require wait.from <= wait.until <= ready
+  proved require wait.cause is :member(role, _) and @last_train(role) == last
   claim result.sum(share => share.minutes) == wait.until - wait.from
   claim every share in result { leads_back(share.blame, @earlier) }
+  claim every share in result { is_fair(share.blame, @plan, @earlier.size) }
 
   ready_on_time = ready - @earlier[last].sum(share => share.minutes)
   passed_on = @passed_on(last, wait.cause, wait.from - ready_on_time, wait.until - ready_on_time)
@@ -167,6 +181,9 @@ fn Context.passed_on(self, link: Size, cause: Cause, from: Int, until: Int) -> L
   claim result.sum(share => share.minutes)
     == max(min(@earlier[link].sum(share => share.minutes), until) - max(from, 0), 0)
   claim every share in result { leads_back(share.blame, @earlier) }
+  claim every share in result {
+    share.blame.cause == cause and share.blame.link == link and not share.blame.is_extra_break
+  }
 
   var start = 0, shares = List<Share>()
   for at, share in @earlier[link] {
@@ -189,8 +206,12 @@ fn Context.passed_on(self, link: Size, cause: Cause, from: Int, until: Int) -> L
 
 // A minute's delay can make a long break due. That break is blamed on the lateness that did it.
 fn Context.extra_break(self, role: Role, position: Size, last: Size, so_far: Blame?) -> Blame {
-  proved require if so_far is some(blame) { leads_back(blame, @earlier) }
-  claim leads_back(result, @earlier)
+  proved require if so_far is some(blame) {
+    leads_back(blame, @earlier) and is_fair(blame, @plan, @earlier.size)
+  }
+
+  proved require @last_train(role) == last
+  claim leads_back(result, @earlier) and is_fair(result, @plan, @earlier.size)
 
   roster = @plan.rosters.of(role)
   rule = roster.rules[position]

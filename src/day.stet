@@ -1,5 +1,6 @@
 // A plan together with how it turned out.
-import ./blame { Blame, Origin, Share, attribute, leads_back }
+import ./blame { Blame, Origin, Share, attribute }
+import ./blame_spec { is_fair, leads_back }
 import ./plan { Plan }
 import ./replay { Trip, member_holds, replay }
 import ./roster { Role }
@@ -17,7 +18,9 @@ pub type Day {
     shares.sum(share => share.minutes) == @trips[train].arrives - @plan.trains[train].arrives
   }
   claim every train, shares in @shares {
-    every share in shares { leads_back(share.blame, @shares[..train]) }
+    every share in shares {
+      leads_back(share.blame, @shares[..train]) and is_fair(share.blame, @plan, train)
+    }
   }
 
 pub fn Day.new(take plan: Plan) -> Day {

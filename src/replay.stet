@@ -3,7 +3,7 @@ import ./plan { Plan }
 import ./replay_spec {
   is_by_the_rules, is_delayed_by, is_needed, is_stopped_by, spell_start, trips_are_apart,
 }
-import ./roster { Role, Roster }
+import ./roster { Role, Roster, works_both }
 import ./timetable { Train }
 import ./waiting { Cause, Hold, Need, Wait, is_held_by, wait_out }
 
@@ -97,7 +97,7 @@ fn delay_holds(train: Train) -> List<Hold> {
 
 pub fn member_holds(train: Train, role: Role, roster: Roster, earlier: [Trip]) -> List<Hold> {
   proved require every at, job in roster.jobs {
-    if job.previous is some(before) { before < at }
+    if job.previous is some(before) { works_both(roster, before, at) }
   }
 
   claim every hold in result { hold.cause is :member(whose, _) and whose == role }
@@ -135,10 +135,11 @@ pub fn member_holds(train: Train, role: Role, roster: Roster, earlier: [Trip]) -
 pub fn spell_first(roster: Roster, trips: [Trip], rest: Int, last: Size) -> Size {
   require last < trips.size and last < roster.jobs.size
   proved require every train, job in roster.jobs {
-    if job.previous is some(before) { before < train }
+    if job.previous is some(before) { works_both(roster, before, train) }
   }
 
   claim result <= last and trips[result].departs == spell_start(roster, trips, rest, last)
+  claim roster.jobs[result].member == roster.jobs[last].member
 
   var first = last
   while roster.jobs[first].previous is some(before)

@@ -43,6 +43,10 @@ pub spec fn is_workable(trains: [Train], roster: Roster) -> Bool {
     and every train in 0..trains.size { follows_on(trains, roster.members, roster.jobs, train) }
 }
 
+pub spec fn works_both(roster: Roster, sooner: Int, later: Int) -> Bool {
+  0 <= sooner < later < roster.jobs.size and roster.jobs[sooner].member == roster.jobs[later].member
+}
+
 // `assigned` has the position in `members` of whoever works each train.
 pub fn Roster.new(
   trains: [Train],
