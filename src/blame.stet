@@ -1,5 +1,9 @@
 // Divides each train's lateness into shares, and traces each share to where it began.
-import ./blame_spec { is_fair, is_own, leads_back }
+import ./blame_spec {
+  as_booked, blame_for, blame_for_joined, blame_for_newer, blame_for_within, trip_is_explained,
+  explain_route, explain_trip, explain_waits, is_blame_for_waiting, is_brought_on, is_fair, is_own,
+  is_passed_on, is_tight, leads_back, usual_rest,
+}
 import ./plan { Plan }
 import ./replay { Trip, spell_first }
 import ./replay_spec { is_by_the_rules }
@@ -40,12 +44,18 @@ pub fn attribute(plan: Plan, trips: [Trip]) -> List<List<Share>> {
     every share in shares { is_fair(share.blame, plan, train) }
   }
 
+  claim every train, shares in result { explain_trip(shares, plan, trips, result[..train]) }
+
   on_time = plan.trains.map(train => Trip { departs: train.departs, arrives: train.arrives })
   var all = List<List<Share>>()
   for train, trip in trips {
+    invariant every done, shares in all { explain_trip(shares, plan, trips, all[..done]) }
+
     context = Context { plan, trips, on_time, earlier: all }
-    shares = context.wait_shares(trip.waits) + route_shares(train, plan.trains[train].delays)
-    all.push(shares)
+    waited = context.wait_shares(trip.waits)
+    slowed = route_shares(train, plan.trains[train].delays)
+    proof trip_is_explained(waited, slowed, plan, trips, all)
+    all.push(waited + slowed)
   }
 
   all
@@ -59,6 +69,8 @@ fn route_shares(train: Size, delays: [Delay]) -> List<Share> {
       and position < delays.size
       and is_own(share.blame, train, position)
   }
+
+  claim explain_route(result, 0, delays, train)
 
   var shares = List<Share>()
   for position, delay in delays {
@@ -81,6 +93,10 @@ fn tight_share(train: Size, cause: Cause, minutes: Int) -> Share {
 // What's known about the train that comes after those whose shares are in `earlier`.
 type Context { plan: read Plan, trips: [Trip], on_time: [Trip], earlier: [List<Share>] }
   claim @earlier.size < @plan.trains.size
+  claim @trips.size == @plan.trains.size and @on_time == as_booked(@plan)
+  claim every train, shares in @earlier {
+    shares.sum(share => share.minutes) == @trips[train].arrives - @plan.trains[train].arrives
+  }
 
 fn Context.last_train(self, role: Role) -> Size? {
   @plan.rosters.of(role).jobs[@earlier.size].previous
@@ -93,12 +109,32 @@ spec fn Context.is_possible(self, wait: Wait) -> Bool {
 
 fn Context.wait_shares(self, waits: [Wait]) -> List<Share> {
   proved require every wait in waits { @is_possible(wait) }
+  proved require every i, wait in waits {
+    wait.from == if i == 0 { @plan.trains[@earlier.size].departs } else { waits[i - 1].until }
+  }
+
+  claim explain_waits(result, waits, @plan, @trips, @earlier)
   claim result.sum(share => share.minutes) == waits.sum(wait => wait.until - wait.from)
   claim every share in result { leads_back(share.blame, @earlier) }
   claim every share in result { is_fair(share.blame, @plan, @earlier.size) }
 
   var shares = List<Share>()
-  for wait in waits { shares += @divide(wait, shares.last()?.blame) }
+  for at, wait in waits {
+    invariant shares.sum(share => share.minutes)
+      == if at == 0 { 0 } else { waits[at - 1].until - @plan.trains[@earlier.size].departs }
+    invariant shares.sum(share => share.minutes) == waits[..at].sum(done => done.until - done.from)
+    invariant every done in waits[..at] {
+      done.until - @plan.trains[@earlier.size].departs <= shares.sum(share => share.minutes)
+    }
+
+    invariant explain_waits(shares, waits[..at], @plan, @trips, @earlier)
+
+    added = @divide(wait, shares.last()?.blame)
+    proof blame_for_joined(shares, added)
+    prove shares.last()?.blame == blame_for(shares, shares.sum(share => share.minutes) - 1)
+    shares += added
+  }
+
   shares
 }
 
@@ -112,6 +148,19 @@ fn Context.divide(self, wait: Wait, so_far: Blame?) -> List<Share> {
   claim result.sum(share => share.minutes) == wait.until - wait.from
   claim every share in result { leads_back(share.blame, @earlier) }
   claim every share in result { is_fair(share.blame, @plan, @earlier.size) }
+  claim every minute in wait.from..wait.until {
+    late = minute - wait.from
+    before = if late == 0 { so_far } else { blame_for(result, late - 1) }
+    is_blame_for_waiting(
+      blame_for(result, late),
+      before,
+      wait.cause,
+      minute,
+      @plan,
+      @trips,
+      @earlier,
+    )
+  }
 
   train = @earlier.size
   minutes = wait.until - wait.from
@@ -137,12 +186,19 @@ fn Context.divide(self, wait: Wait, so_far: Blame?) -> List<Share> {
 // lasted till then. That's after their arrival, their changeover, and any break that they needed
 // and would also have needed on time.
 fn Context.usually_ready(self, role: Role, last: Size) -> (Need, Int) {
+  proved require @last_train(role) == last
+  claim result.1
+    == @trips[last].arrives
+      + usual_rest(@plan, @trips, role, last, @earlier.size, @plan.rosters.of(role).rules.size)
+
   roster = @plan.rosters.of(role)
   train = @earlier.size
   booked = @plan.trains[train]
   arrived = @trips[last].arrives
   var need = Need.arrival, ready = arrived
   for position, rule in roster.rules {
+    invariant ready == arrived + usual_rest(@plan, @trips, role, last, train, position)
+
     rested = arrived + rule.rest
     if not (ready < rested <= @trips[train].departs) { continue }
     began = @trips[spell_first(roster, @trips, rule.rest, last)].departs
@@ -165,6 +221,17 @@ fn Context.usual_shares(self, wait: Wait, last: Size, ready: Int) -> List<Share>
   claim result.sum(share => share.minutes) == wait.until - wait.from
   claim every share in result { leads_back(share.blame, @earlier) }
   claim every share in result { is_fair(share.blame, @plan, @earlier.size) }
+  claim every minute in wait.from..wait.until {
+    overdue = minute - ready + @earlier[last].sum(share => share.minutes)
+    blame_for(result, minute - wait.from) is some(blame)
+      and blame.cause == wait.cause
+      and not blame.is_extra_break
+      and if overdue < 0 {
+        is_tight(blame, @earlier.size)
+      } else {
+        is_passed_on(blame, @earlier, last, overdue)
+      }
+  }
 
   ready_on_time = ready - @earlier[last].sum(share => share.minutes)
   passed_on = @passed_on(last, wait.cause, wait.from - ready_on_time, wait.until - ready_on_time)
@@ -172,7 +239,24 @@ fn Context.usual_shares(self, wait: Wait, last: Size, ready: Int) -> List<Share>
   // These would have been lost even if the last train had been on time.
   unexplained = min(wait.until, ready_on_time) - wait.from
   if unexplained <= 0 { return passed_on }
-  [tight_share(@earlier.size, wait.cause, unexplained)] + passed_on
+  tight = tight_share(@earlier.size, wait.cause, unexplained)
+  proof blame_for_joined([tight], passed_on)
+  prove every minute in ready_on_time..wait.until {
+    blame_for([tight] + passed_on, minute - wait.from)
+      == blame_for(passed_on, minute - ready_on_time)
+  } by {
+    prove [tight].sum(share => share.minutes) == ready_on_time - wait.from
+    blame_for_newer([tight], passed_on, minute - wait.from)
+  }
+
+  prove every late in 0..wait.until - ready_on_time {
+    blame_for(passed_on, late) is some(blame)
+      and blame.cause == wait.cause
+      and not blame.is_extra_break
+      and is_passed_on(blame, @earlier, last, late)
+  }
+
+  [tight] + passed_on
 }
 
 // Returns the late minutes `from..until` of the train `link`, as far as it has them. Its oldest
@@ -185,11 +269,24 @@ fn Context.passed_on(self, link: Size, cause: Cause, from: Int, until: Int) -> L
     share.blame.cause == cause and share.blame.link == link and not share.blame.is_extra_break
   }
 
+  claim every late in max(from, 0)..min(@earlier[link].sum(share => share.minutes), until) {
+    blame_for(result, late - max(from, 0)) is some(blame)
+      and blame.cause == cause
+      and not blame.is_extra_break
+      and is_passed_on(blame, @earlier, link, late)
+  }
+
   var start = 0, shares = List<Share>()
   for at, share in @earlier[link] {
     invariant start == @earlier[link][..at].sum(done => done.minutes)
     invariant shares.sum(done => done.minutes) == max(min(start, until) - max(from, 0), 0)
+    invariant every late in max(from, 0)..min(start, until) {
+      blame_for(shares, late - max(from, 0)) is some(blame)
+        and is_passed_on(blame, @earlier, link, late)
+    }
 
+    proof blame_for_within(@earlier[link], at)
+    spec before = shares
     minutes = min(start + share.minutes, until) - max(start, from)
     start += share.minutes
     if minutes <= 0 { continue }
@@ -199,6 +296,10 @@ fn Context.passed_on(self, link: Size, cause: Cause, from: Int, until: Int) -> L
     } else {
       shares.push(Share { minutes, blame })
     }
+
+    spec passed = before.sum(done => done.minutes)
+    prove every late in 0..passed { blame_for(shares, late) == blame_for(before, late) }
+    prove every late in passed..passed + minutes { blame_for(shares, late) == blame }
   }
 
   shares
@@ -212,6 +313,8 @@ fn Context.extra_break(self, role: Role, position: Size, last: Size, so_far: Bla
 
   proved require @last_train(role) == last
   claim leads_back(result, @earlier) and is_fair(result, @plan, @earlier.size)
+  claim result.is_extra_break and result.cause == :member(role, :rest(position))
+  claim is_brought_on(result, so_far, @plan, @trips, @earlier, role, position, last)
 
   roster = @plan.rosters.of(role)
   rule = roster.rules[position]

@@ -2,7 +2,11 @@
 // is run. `earlier` has the shares of all the trains before the one in question.
 import ./blame { Blame, Share }
 import ./plan { Plan }
-import ./roster { Role, works_both }
+import ./replay { Trip }
+import ./replay_spec { before_break, spell_start }
+import ./roster { Role, Roster, works_both }
+import ./timetable { Delay }
+import ./waiting { Cause, Wait }
 
 // The link leads to an earlier train that has a share with the same origin. With no link, the
 // origin is this train, which comes after those in `earlier`.
@@ -41,4 +45,256 @@ pub spec fn is_own(blame: Blame, train: Int, position: Size) -> Bool {
     and blame.origin.delay == position
     and blame.link is none
     and not blame.is_extra_break
+}
+
+// The blame for one of a train's late minutes, of which the oldest is 0.
+pub spec fn blame_for(shares: [Share], late: Int) -> Blame? {
+  claim (result is not none) == (0 <= late < shares.sum(share => share.minutes))
+
+  newest = shares.last() else return none
+  older = shares[..shares.size - 1]
+  began = older.sum(share => share.minutes)
+  if late < began { return blame_for(older, late) }
+  if late < began + newest.minutes { newest.blame } else { none }
+}
+
+pub spec fn as_booked(plan: Plan) -> [Trip] {
+  plan.trains.map(train => Trip { departs: train.departs, arrives: train.arrives })
+}
+
+// The longest rest, by the first `count` rules, that the member off `last` had to finish before the
+// train left, and would have needed on time too.
+pub spec fn usual_rest(
+  plan: Plan,
+  trips: [Trip],
+  role: Role,
+  last: Int,
+  train: Int,
+  count: Int,
+) -> Int {
+  claim result >= 0
+  decreases max(count, 0)
+
+  roster = plan.rosters.of(role)
+  rule = roster.rules.get(count - 1) else return 0
+  if not (0 <= last < train < trips.size <= plan.trains.size) { return 0 }
+  booked = plan.trains[train]
+  rested = trips[last].arrives + rule.rest
+  is_usual = rested <= trips[train].departs
+    and rested - 1 + (booked.arrives - booked.departs) - spell_start(roster, trips, rule.rest, last)
+      > rule.max_work
+    and booked.arrives - spell_start(roster, as_booked(plan), rule.rest, last) > rule.max_work
+  max(
+    usual_rest(plan, trips, role, last, train, count - 1),
+    if is_usual { Int(rule.rest) } else { 0 },
+  )
+}
+
+// The minute would have been lost even if every earlier train had run on time.
+pub spec fn is_tight(blame: Blame, train: Int) -> Bool {
+  blame.origin.train == train
+    and blame.origin.delay is none
+    and blame.link is none
+    and not blame.is_extra_break
+}
+
+// The minute was passed on from that late minute of the train `link`.
+pub spec fn is_passed_on(blame: Blame, earlier: [List<Share>], link: Int, late: Int) -> Bool {
+  blame.link is some(linked)
+    and linked == link
+    and link < earlier.size
+    and blame_for(earlier[link], late) is some(passed)
+    and blame.origin == passed.origin
+}
+
+// The minute is charged to whatever made the break at `position` due for the member off `last`.
+// `before` is the blame for the train's previous minute.
+pub spec fn is_brought_on(
+  blame: Blame,
+  before: Blame?,
+  plan: Plan,
+  trips: [Trip],
+  earlier: [List<Share>],
+  role: Role,
+  position: Int,
+  last: Int,
+) -> Bool {
+  roster = plan.rosters.of(role)
+  rule = roster.rules.get(position) else return false
+  booked = plan.trains.get(earlier.size) else return false
+  if booked.arrives - spell_start(roster, trips, rule.rest, last) <= rule.max_work {
+    // They could have left on time, so it was this train's own lateness.
+    return before is some(pushed) and blame.origin == pushed.origin and blame.link == pushed.link
+  }
+
+  // Their last booked break was cut short, by the newest minute of the train before it.
+  before_break(roster, as_booked(plan), rule.rest, last) is some(link)
+    and link < earlier.size
+    and is_passed_on(blame, earlier, link, earlier[link].sum(share => share.minutes) - 1)
+}
+
+// The blame is the one that the rules give a minute in which the train waited for `cause`.
+pub spec fn is_blame_for_waiting(
+  blame: Blame?,
+  before: Blame?,
+  cause: Cause,
+  minute: Int,
+  plan: Plan,
+  trips: [Trip],
+  earlier: [List<Share>],
+) -> Bool {
+  opaque
+
+  train = earlier.size
+  given = blame else return false
+  (role, need) = match cause {
+    :delay(position) => return is_own(given, train, position)
+    :member(role, need) => (role, need)
+  }
+
+  // It's charged to the member who was waited for.
+  if not (given.cause is :member(whose, _) and whose == role) { return false }
+  roster = plan.rosters.of(role)
+  job = roster.jobs.get(train) else return false
+  last = job.previous else return is_tight(given, train)
+  if last >= train { return false }
+
+  // This is how long the member would have been ready for, had their last train been on time.
+  overdue = minute
+    - plan.trains[last].arrives
+    - usual_rest(plan, trips, role, last, train, roster.rules.size)
+  if overdue < 0 { return is_tight(given, train) }
+  if overdue < earlier[last].sum(share => share.minutes) {
+    return not given.is_extra_break and is_passed_on(given, earlier, last, overdue)
+  }
+
+  given.is_extra_break
+    and given.cause == cause
+    and need is :rest(position)
+    and is_brought_on(given, before, plan, trips, earlier, role, position, last)
+}
+
+// Each minute of the waits has the right blame in the shares, which begin when the train was due.
+pub spec fn explain_waits(
+  shares: [Share],
+  waits: [Wait],
+  plan: Plan,
+  trips: [Trip],
+  earlier: [List<Share>],
+) -> Bool {
+  booked = plan.trains.get(earlier.size) else return false
+  every wait in waits {
+    every minute in wait.from..wait.until {
+      late = minute - booked.departs
+      is_blame_for_waiting(
+        blame_for(shares, late),
+        blame_for(shares, late - 1),
+        wait.cause,
+        minute,
+        plan,
+        trips,
+        earlier,
+      )
+    }
+  }
+}
+
+pub spec fn lost_on_route(delays: [Delay]) -> Int {
+  delays.sum(delay => if delay.stage is :route { delay.minutes } else { 0 })
+}
+
+// After the first `waited` minutes, each delay on the route has its own, in the order of the
+// delays.
+pub spec fn explain_route(shares: [Share], waited: Int, delays: [Delay], train: Int) -> Bool {
+  every position, delay in delays {
+    every late: Int {
+      began = waited + lost_on_route(delays[..position])
+      if delay.stage is :route and began <= late < began + delay.minutes {
+        blame_for(shares, late) is some(blame) and is_own(blame, train, position)
+      }
+    }
+  }
+}
+
+// Every late minute of the train has the person, the origin and the link that the rules give it.
+pub spec fn explain_trip(
+  shares: [Share],
+  plan: Plan,
+  trips: [Trip],
+  earlier: [List<Share>],
+) -> Bool {
+  opaque
+
+  booked = plan.trains.get(earlier.size) else return false
+  trip = trips.get(earlier.size) else return false
+  explain_waits(shares, trip.waits, plan, trips, earlier)
+    and explain_route(shares, trip.departs - booked.departs, booked.delays, earlier.size)
+}
+
+pub proof fn blame_for_joined(older: [Share], newer: [Share]) {
+  claim every late: Int {
+    began = older.sum(share => share.minutes)
+    blame_for(older + newer, late)
+      == if late < began { blame_for(older, late) } else { blame_for(newer, late - began) }
+  }
+}
+
+pub proof fn blame_for_newer(older: [Share], newer: [Share], late: Int) {
+  require late >= older.sum(share => share.minutes)
+  claim blame_for(older + newer, late) == blame_for(newer, late - older.sum(share => share.minutes))
+}
+
+pub proof fn blame_for_within(shares: [Share], at: Int) {
+  require 0 <= at < shares.size
+  claim every late in shares[..at].sum(share => share.minutes)..shares[..=at].sum(
+    share => share.minutes
+  ) {
+    blame_for(shares, late) == shares[at].blame
+  }
+
+  blame_for_joined(shares[..=at], shares[at + 1..])
+  prove shares[..=at] + shares[at + 1..] == shares
+}
+
+pub proof fn trip_is_explained(
+  waited: [Share],
+  slowed: [Share],
+  plan: Plan,
+  trips: [Trip],
+  earlier: [List<Share>],
+) {
+  require earlier.size < trips.size and trips.size == plan.trains.size
+  require waited.sum(share => share.minutes)
+    == trips[earlier.size].departs - plan.trains[earlier.size].departs
+  require explain_waits(waited, trips[earlier.size].waits, plan, trips, earlier)
+  require explain_route(slowed, 0, plan.trains[earlier.size].delays, earlier.size)
+  claim explain_trip(waited + slowed, plan, trips, earlier)
+
+  blame_for_joined(waited, slowed)
+  prove every wait in trips[earlier.size].waits {
+    every minute in wait.from..wait.until {
+      blame_for(waited, minute - plan.trains[earlier.size].departs) is not none
+    }
+  }
+
+  prove explain_waits(waited + slowed, trips[earlier.size].waits, plan, trips, earlier)
+  route_is_shifted(waited, slowed, plan.trains[earlier.size].delays, earlier.size)
+}
+
+proof fn route_is_shifted(waited: [Share], slowed: [Share], delays: [Delay], train: Int) {
+  require explain_route(slowed, 0, delays, train)
+  claim explain_route(waited + slowed, waited.sum(share => share.minutes), delays, train)
+
+  blame_for_joined(waited, slowed)
+  total = waited.sum(share => share.minutes)
+  prove every position, delay in delays {
+    every late: Int {
+      began = total + lost_on_route(delays[..position])
+      if delay.stage is :route and began <= late < began + delay.minutes {
+        blame_for(waited + slowed, late) is some(blame) and is_own(blame, train, position)
+      }
+    }
+  } by {
+    prove blame_for(slowed, late - total) is some(blame) and is_own(blame, train, position)
+  }
 }

@@ -1,8 +1,9 @@
 // A plan together with how it turned out.
 import ./blame { Blame, Origin, Share, attribute }
-import ./blame_spec { is_fair, leads_back }
+import ./blame_spec { explain_trip, is_fair, leads_back }
 import ./plan { Plan }
 import ./replay { Trip, member_holds, replay }
+import ./replay_spec { is_by_the_rules }
 import ./roster { Role }
 
 pub type Day {
@@ -22,6 +23,8 @@ pub type Day {
       leads_back(share.blame, @shares[..train]) and is_fair(share.blame, @plan, train)
     }
   }
+  claim every train, trip in @trips { is_by_the_rules(@plan, @trips[..train], trip) }
+  claim every train, shares in @shares { explain_trip(shares, @plan, @trips, @shares[..train]) }
 
 pub fn Day.new(take plan: Plan) -> Day {
   claim result.plan == plan and result.trips == replay(plan)

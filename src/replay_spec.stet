@@ -20,6 +20,19 @@ pub spec fn spell_start(roster: Roster, earlier: [Trip], rest: Int, last: Int) -
   earlier[last].departs
 }
 
+// The train that the member on `last` worked just before that break, unless they've had none.
+pub spec fn before_break(roster: Roster, earlier: [Trip], rest: Int, last: Int) -> Size? {
+  decreases max(last, 0)
+
+  if not (0 <= last < earlier.size and last < roster.jobs.size) { return none }
+  before = roster.jobs[last].previous else return none
+  if before < last and earlier[last].departs - earlier[before].arrives < rest {
+    return before_break(roster, earlier, rest, before)
+  }
+
+  before
+}
+
 // Whether the train's member in this roster still has that need at `minute`.
 pub spec fn is_needed(
   need: Need,
