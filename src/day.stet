@@ -3,7 +3,7 @@ import ./blame { Blame, Origin, Share, attribute }
 import ./blame_spec { explain_trip, is_fair, leads_back }
 import ./plan { Plan }
 import ./replay { Trip, member_holds, replay }
-import ./replay_spec { is_by_the_rules }
+import ./replay_spec { is_by_the_rules, waits_in_turn }
 import ./roster { Role }
 
 pub type Day {
@@ -24,6 +24,7 @@ pub type Day {
     }
   }
   claim every train, trip in @trips { is_by_the_rules(@plan, @trips[..train], trip) }
+  claim every train, trip in @trips { waits_in_turn(@plan, @trips[..train], trip) }
   claim every train, shares in @shares { explain_trip(shares, @plan, @trips, @shares[..train]) }
 
 pub fn Day.new(take plan: Plan) -> Day {

@@ -1,8 +1,8 @@
 // Works out when each train really ran.
 import ./plan { Plan }
 import ./replay_spec {
-  before_break, is_by_the_rules, is_delayed_by, is_needed, is_stopped_by, spell_start,
-  trips_are_apart,
+  are_in_order, before_break, first_hold_goes_first, goes_before, is_by_the_rules, is_delayed_by,
+  is_needed, is_stopped_by, spell_start, trips_are_apart, waits_in_turn,
 }
 import ./roster { Role, Roster, works_both }
 import ./timetable { Train }
@@ -15,6 +15,7 @@ pub data Trip { departs: Int, arrives: Int, waits: List<Wait> = [] }
 pub fn replay(plan: Plan) -> List<Trip> {
   claim result.size == plan.trains.size
   claim every train, trip in result { is_by_the_rules(plan, result[..train], trip) }
+  claim every train, trip in result { waits_in_turn(plan, result[..train], trip) }
 
   // Nobody works two trains at once.
   claim every role: Role {
@@ -39,10 +40,26 @@ pub fn replay(plan: Plan) -> List<Trip> {
 fn next_trip(plan: Plan, earlier: [Trip]) -> Trip {
   require earlier.size < plan.trains.size
   claim is_by_the_rules(plan, earlier, result)
+  claim waits_in_turn(plan, earlier, result)
 
   train = plan.trains[earlier.size]
   holds = holds_on(plan, earlier)
   departure = wait_out(holds, train.departs)
+  prove every wait in departure.waits { train.departs <= wait.from < wait.until }
+  prove every wait in departure.waits {
+    not is_stopped_by(wait.cause, plan, earlier, wait.until)
+  } by {
+    first_hold_goes_first(holds, wait)
+  }
+
+  prove every wait in departure.waits {
+    every cause: Cause {
+      if goes_before(cause, wait.cause) { not is_stopped_by(cause, plan, earlier, wait.from) }
+    }
+  } by {
+    first_hold_goes_first(holds, wait)
+  }
+
   lost_on_route = train.delays.sum(delay => if delay.stage is :route { delay.minutes } else { 0 })
   arrives = departure.at + train.running_time() + lost_on_route
   Trip { departs: departure.at, arrives, waits: take departure.waits }
@@ -52,6 +69,7 @@ fn next_trip(plan: Plan, earlier: [Trip]) -> Trip {
 // gone, and not with those in which it had no vehicle anyway.
 fn holds_on(plan: Plan, earlier: [Trip]) -> List<Hold> {
   require earlier.size < plan.trains.size
+  claim are_in_order(result)
   claim every cause: Cause {
     every minute: Int {
       if minute >= plan.trains[earlier.size].departs {
@@ -68,6 +86,7 @@ fn holds_on(plan: Plan, earlier: [Trip]) -> List<Hold> {
 }
 
 fn delay_holds(train: Train) -> List<Hold> {
+  claim are_in_order(result)
   claim every hold in result { hold.cause is :delay(_) }
   claim every position: Size {
     every minute: Int {
@@ -101,6 +120,7 @@ pub fn member_holds(train: Train, role: Role, roster: Roster, earlier: [Trip]) -
     if job.previous is some(before) { works_both(roster, before, at) }
   }
 
+  claim are_in_order(result)
   claim every hold in result { hold.cause is :member(whose, _) and whose == role }
   claim every need: Need {
     every minute: Int {

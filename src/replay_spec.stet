@@ -4,7 +4,7 @@ import ./plan { Plan }
 import ./replay { Trip }
 import ./roster { Role, Roster }
 import ./timetable { Train }
-import ./waiting { Cause, Need }
+import ./waiting { Cause, Hold, Need, Wait, is_held_by }
 
 // When the member on `last` set off after their latest break of `rest` minutes or more.
 pub spec fn spell_start(roster: Roster, earlier: [Trip], rest: Int, last: Int) -> Int {
@@ -92,6 +92,51 @@ pub spec fn is_by_the_rules(plan: Plan, earlier: [Trip], trip: Trip) -> Bool {
     and every wait in trip.waits {
       every minute in wait.from..wait.until { is_stopped_by(wait.cause, plan, earlier, minute) }
     }
+}
+
+// The order in which things are waited for: the train's own delays, and then its vehicle, its
+// driver and its conductor. For each member, the rules come in their order, and then the arrival.
+pub spec fn goes_before(one: Cause, other: Cause) -> Bool {
+  match (one, other) {
+    (:delay(position), :delay(later)) => position < later
+    (:delay(_), :member(_, _)) => true
+    (:member(_, _), :delay(_)) => false
+    (:member(role, need), :member(other_role, other_need)) => if role != other_role {
+      role is :vehicle or other_role is :conductor
+    } else if need is :rest(position) {
+      if other_need is :rest(later) { position < later } else { true }
+    } else {
+      need is :arrival and other_need is :start
+    }
+  }
+}
+
+pub spec fn are_in_order(holds: [Hold]) -> Bool {
+  every later in 0..holds.size {
+    every sooner in 0..later { goes_before(holds[sooner].cause, holds[later].cause) }
+  }
+}
+
+// Each wait is for the first of the things that stopped the train as it began, and lasts until that
+// stops it no more.
+pub spec fn waits_in_turn(plan: Plan, earlier: [Trip], trip: Trip) -> Bool {
+  every wait in trip.waits {
+    not is_stopped_by(wait.cause, plan, earlier, wait.until) and every cause: Cause {
+      if goes_before(cause, wait.cause) { not is_stopped_by(cause, plan, earlier, wait.from) }
+    }
+  }
+}
+
+// Taking the first hold in the list is taking the first in that order.
+pub proof fn first_hold_goes_first(holds: [Hold], wait: Wait) {
+  require are_in_order(holds)
+  require holds.find_where(hold => hold.from <= wait.from < hold.until) is some(first)
+    and holds[first].cause == wait.cause
+    and holds[first].until == wait.until
+  claim not is_held_by(holds, wait.cause, wait.until)
+  claim every cause: Cause {
+    if goes_before(cause, wait.cause) { not is_held_by(holds, cause, wait.from) }
+  }
 }
 
 // Waiting for a member's last train is enough to be clear of all their earlier ones.

@@ -43,6 +43,13 @@ pub fn wait_out(holds: [Hold], due: Int) -> Departure {
     }
   }
 
+  // It was the first in the list to hold the train as the wait began.
+  claim every wait in result.waits {
+    holds.find_where(hold => hold.from <= wait.from < hold.until) is some(first)
+      and holds[first].cause == wait.cause
+      and holds[first].until == wait.until
+  }
+
   var at = due, waits = List<Wait>()
   while holds.first_where(hold => hold.from <= at < hold.until) is some(hold) {
     invariant at == if waits.is_empty() { due } else { waits[waits.size - 1].until }
