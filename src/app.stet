@@ -2,7 +2,7 @@
 import ./comparison { Line, compare }
 import ./day { Day, Place }
 import ./plan { Plan, Relief }
-import ./spares { Offer, Search, Spares, apply }
+import ./spares { Offer, Search, Spares, send_in }
 
 // Between two looks at the keyboard, a search tries this many trains, divided by the day's size.
 const search_slice = 50_000
@@ -135,7 +135,7 @@ pub fn App.accept_offer(edit self) {
   some(:offers(_, offers)) = @dialog else return
   offer = offers.get(@choice) else return
   relief = offer.relief
-  @trials.push(Trial { relief, day: Frozen.of(Day.new(apply(@day().plan, relief))) })
+  @trials.push(Trial { relief, day: Frozen.of(send_in(@day(), relief)) })
   @select(relief.train)
   @close_dialog()
 }

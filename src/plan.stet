@@ -1,6 +1,7 @@
 // A timetable, and who is to work it.
+import ./relief_spec { begin_alike }
 import ./roster { Role, Roster, is_relieved, is_workable }
-import ./timetable { Train }
+import ./timetable { Train, is_in_order }
 
 pub data Rosters { vehicles: Roster, drivers: Roster, conductors: Roster }
 
@@ -15,9 +16,11 @@ pub fn Rosters.of(self, role: Role) -> read Roster {
 pub type Plan { pub readonly trains: Frozen<List<Train>>, pub readonly rosters: Rosters }
   // Nobody is ever to start from a station that they haven't reached.
   claim every role: Role { is_workable(@trains, @rosters.of(role)) }
+  claim is_in_order(@trains)
 
 pub fn Plan.new(take trains: List<Train>, take rosters: Rosters) -> Plan {
   proved require every role: Role { is_workable(trains, rosters.of(role)) }
+  proved require is_in_order(trains)
 
   Plan { trains: Frozen.of(trains), rosters }
 }
@@ -40,6 +43,8 @@ pub fn Plan.with_relief(self, relief: Relief) -> Plan {
     is_handed_over(@rosters.drivers, after.drivers, relief.train, relief.driver)
       and is_handed_over(@rosters.conductors, after.conductors, relief.train, relief.conductor)
   }
+
+  claim if succeeds and relief.train <= @trains.size { begin_alike(self, result, relief.train) }
 
   rosters = Rosters {
     vehicles: @rosters.vehicles,

@@ -111,10 +111,19 @@ pub spec fn is_relieved(before: Roster, after: Roster, first: Int, spare: Int) -
     }
 }
 
+// The rosters have the same members and rules, and the same jobs on the first `count` trains.
+pub spec fn starts_alike(one: Roster, other: Roster, count: Int) -> Bool {
+  one.members == other.members
+    and one.rules == other.rules
+    and count <= min(one.jobs.size, other.jobs.size)
+    and every train in 0..count { one.jobs[train] == other.jobs[train] }
+}
+
 pub fn Roster.relieved(self, trains: [Train], first: Size, spare: Size) -> Roster {
   claim if succeeds { is_workable(trains, result) }
   claim if succeeds { result.members == @members and result.rules == @rules }
   claim if succeeds { is_relieved(self, result, first, spare) }
+  claim if succeeds and is_workable(trains, self) { starts_alike(self, result, first) }
 
   relieved = @jobs[first].member
   var assigned = @jobs.map(job => job.member)

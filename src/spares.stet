@@ -1,6 +1,7 @@
 // Who could be sent in, and what that would save.
 import ./day { Day }
 import ./plan { Plan, Relief }
+import ./relief_spec { days_begin_alike }
 import ./replay { replay }
 import ./roster { Role, Roster }
 
@@ -47,6 +48,23 @@ pub fn Spares.offers_for(self, day: Day, train: Size) -> List<Offer> {
 
 pub fn apply(plan: Plan, relief: Relief) -> Plan {
   plan.with_relief(relief) catch _ { panic("a spare is only offered at their own station") }
+}
+
+// Returns the day as it turns out with the relief.
+pub fn send_in(day: Day, relief: Relief) -> Day {
+  require relief.train < day.trips.size
+  claim result.plan == apply(day.plan, relief)
+
+  // The trains that were due before run just as they did, and wait for the same things.
+  claim every position, train in day.plan.trains.value {
+    if train.departs < day.plan.trains[relief.train].departs {
+      result.trips[position] == day.trips[position]
+    }
+  }
+
+  relieved = Day.new(apply(day.plan, relief))
+  proof days_begin_alike(day.plan, relieved.plan, day.trips, relieved.trips, relief.train)
+  relieved
 }
 
 fn try_out(day: Day, relief: Relief) -> Offer {

@@ -21,6 +21,12 @@ pub data Train {
 
 pub fn Train.running_time(self) -> Int { @arrives - @departs }
 
+pub spec fn is_in_order(trains: [Train]) -> Bool {
+  every later in 0..trains.size {
+    every sooner in 0..later { trains[sooner].departs <= trains[later].departs }
+  }
+}
+
 // Reads H:MM or HH:MM.
 pub fn read_time(text: Str) -> Time? {
   (hour_digits, some(minute_digits)) = text.cut(':') else return none
