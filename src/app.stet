@@ -132,6 +132,10 @@ pub fn App.close_dialog(edit self) { @dialog = none }
 
 // Sends in the spares of the selected offer, and goes to the train that they take over.
 pub fn App.accept_offer(edit self) {
+  // The days so far are kept as they were, so taking the spares back restores them.
+  claim @booked == old @booked and (old @trials).is_prefix_of(@trials)
+  claim @trials.size <= (old @trials).size + 1
+
   some(:offers(_, offers)) = @dialog else return
   offer = offers.get(@choice) else return
   relief = offer.relief
@@ -141,6 +145,8 @@ pub fn App.accept_offer(edit self) {
 }
 
 pub fn App.undo_relief(edit self) {
+  claim @booked == old @booked and @trials == (old @trials)[..max((old @trials).size - 1, 0)]
+
   trial = @trials.pop() else return
   @select(trial.relief.train)
 }

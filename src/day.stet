@@ -56,8 +56,13 @@ pub fn Day.was_unready(self, position: Size, role: Role) -> Bool {
     .any(hold => max(hold.from, train.departs) < min(hold.until, @trips[position].departs))
 }
 
+pub spec fn total_lateness(day: Day) -> Int {
+  day.trips.sum(trip => trip.arrives) - day.plan.trains.sum(train => train.arrives)
+}
+
 pub fn Day.minutes_lost(self) -> Int {
   claim result == @shares.sum(shares => shares.sum(share => share.minutes))
+  claim result == total_lateness(self)
 
   var total = 0
   for train in 0..@trips.size { total += @lateness(train) }

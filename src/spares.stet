@@ -1,5 +1,5 @@
 // Who could be sent in, and what that would save.
-import ./day { Day }
+import ./day { Day, total_lateness }
 import ./plan { Plan, Relief }
 import ./relief_spec { days_begin_alike }
 import ./replay { replay }
@@ -35,6 +35,13 @@ fn at_station(spares: [Size], plan: Plan, role: Role, position: Size) -> List<Si
 // Returns an offer for each spare at the train's station, and one for a whole crew. Those that save
 // most come first.
 pub fn Spares.offers_for(self, day: Day, train: Size) -> List<Offer> {
+  claim every offer in result {
+    offer.relief.train == train
+      and if send_in(day, offer.relief) returns after {
+        offer.saves == total_lateness(day) - total_lateness(after)
+      }
+  }
+
   drivers = at_station(@drivers, day.plan, :driver, train)
   conductors = at_station(@conductors, day.plan, :conductor, train)
   var reliefs = drivers.map(driver => Relief { train, driver })
@@ -53,7 +60,7 @@ pub fn apply(plan: Plan, relief: Relief) -> Plan {
 // Returns the day as it turns out with the relief.
 pub fn send_in(day: Day, relief: Relief) -> Day {
   require relief.train < day.trips.size
-  claim result.plan == apply(day.plan, relief)
+  claim result.plan == apply(day.plan, relief) and result.trips == replay(result.plan)
 
   // The trains that were due before run just as they did, and wait for the same things.
   claim every position, train in day.plan.trains.value {
@@ -68,6 +75,12 @@ pub fn send_in(day: Day, relief: Relief) -> Day {
 }
 
 fn try_out(day: Day, relief: Relief) -> Offer {
+  require relief.train < day.trips.size
+  claim result.relief == relief
+  claim if send_in(day, relief) returns after {
+    result.saves == total_lateness(day) - total_lateness(after)
+  }
+
   arrivals = replay(apply(day.plan, relief)).sum(trip => trip.arrives)
   Offer { relief, saves: day.trips.sum(trip => trip.arrives) - arrivals }
 }
@@ -102,6 +115,14 @@ pub fn Search.advance(edit self, day: Day, trains: Size) -> List<Offer>? {
 
 // A whole crew is only offered where it does better than either of them alone.
 fn Search.offers_for(self, day: Day, train: Size) -> List<Offer> {
+  claim every offer in result {
+    offer.relief.train == train
+      and offer.saves > 0
+      and if send_in(day, offer.relief) returns after {
+        offer.saves == total_lateness(day) - total_lateness(after)
+      }
+  }
+
   driver = at_station(@spares.drivers, day.plan, :driver, train).first()
   conductor = at_station(@spares.conductors, day.plan, :conductor, train).first()
   var offers = List<Offer>()
