@@ -1,6 +1,10 @@
 // A Session runs the view with no terminal.
+import ./drawn { position_of, railways }
 import ./load { Files, load }
+import ./model { Model }
+import ./roster { Role }
 import ./sketch { sample_files, sample_plan }
+import ./spares { send_in }
 
 const right = "\x1b[C"
 const left = "\x1b[D"
@@ -12,9 +16,9 @@ fn render(edit session: ui.Session, edit app: App) -> tui.Frame {
   session.render((edit provider) => with ui.View = edit provider { show(edit app) })
 }
 
-// Returns the sample day's screen after these keys are typed, with single spaces between words.
-fn screen_after(keys: Str) -> Text {
-  var app = App.new(sample_plan()), session = ui.Session.new((80, 24))
+// Returns the screen after these keys are typed, with single spaces between words.
+fn screen_of(take app: App, keys: Str) -> Text {
+  var session = ui.Session.new((80, 24))
   session.send_keys(keys, uses_alt: false)
   render(edit session, edit app)
     .text()
@@ -22,6 +26,8 @@ fn screen_after(keys: Str) -> Text {
     .map(line => line.words().list().join(" "))
     .join("\n")
 }
+
+fn screen_after(keys: Str) -> Text { screen_of(App.new(sample_plan()), keys) }
 
 test "the day opens at its first departure" {
   screen = screen_after("")
@@ -152,4 +158,75 @@ test "a name can't send commands to the terminal" {
   session.send_keys(" ")
   text = render(edit session, edit app).text()
   expect text.contains("failure") and not text.contains("\x1b")
+}
+
+test "on a drawn day, a departure shows the people, times and waits that the model has" (
+  seed: u64,
+  pick: u8,
+) {
+  railway = railways(seed, 1)[0]
+  (model, at) = (Model.new(railway), pick % railway.runs.size)
+  run = railway.runs[at]
+  var app = App.new(load(railway.files()))
+  app.go_to(app.day().order.find(position_of(app.day().plan, run.name)) else panic("it leaves"))
+  screen = screen_of(app, "")
+
+  (left_at, arrived) = model.span(at)
+  expect screen.contains(
+    if arrived == run.arrives {
+      "Ran on time."
+    } else {
+      "Left at {clock(left_at)} and arrived at {clock(arrived)}, {arrived - run.arrives} min late."
+    }
+  )
+
+  for role in Role.all {
+    waited = model.waited_for(at).count(snag => snag.role() == role)
+    verdict: Text = if waited > 0 {
+      "waited {waited} min"
+    } else if model.was_unready(at, role) {
+      "also not ready"
+    } else {
+      "ready"
+    }
+
+    expect screen.contains("{words.role_title(role)} {run.worker(role)} {verdict}")
+  }
+}
+
+test "whatever is pressed on a drawn day, the open offers are for the day as it stands" (
+  seed: u64,
+  choices: List<u8>,
+) {
+  var app = App.new(load(railways(seed, 1)[0].files())), session = ui.Session.new((80, 24))
+  keys: List<Text> = [
+    "s",
+    "w",
+    "\r",
+    "s\r",
+    "u",
+    "c",
+    "o",
+    "\t",
+    right,
+    down,
+    end,
+    escape,
+    backspace,
+  ]
+  for choice in choices.first_items(20) {
+    session.send_keys(keys[choice % keys.size], uses_alt: false)
+    _ = render(edit session, edit app)
+    if app.dialog is some(:offers(_, offers)) {
+      for offer in offers.value {
+        expect send_in(app.day(), offer.relief).minutes_lost()
+          == app.day().minutes_lost() - offer.saves
+      }
+    }
+
+    sent = app.trials.map(trial => trial.relief)
+    for spares in [sent.filter_map(each => each.driver), sent.filter_map(each => each.conductor)] {
+      expect Set.of(spares).size == spares.size
+    }
+  }
 }
