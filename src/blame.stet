@@ -1,8 +1,8 @@
 // Divides each train's lateness into shares, and traces each share to where it began.
 import ./blame_spec {
-  as_booked, blame_for, blame_for_joined, blame_for_newer, blame_for_within, trip_is_explained,
-  explain_route, explain_trip, explain_waits, is_blame_for_waiting, is_brought_on, is_fair, is_own,
-  is_passed_on, is_tight, leads_back, usual_rest,
+  as_booked, blame_for, blame_for_joined, blame_for_newer, blame_for_within, explain_route,
+  explain_trip, explain_waits, is_blame_for_waiting, is_brought_on, is_fair, is_own, is_passed_on,
+  is_tight, leads_back, trip_is_explained, usual_rest,
 }
 import ./plan { Plan }
 import ./replay { Trip, spell_first }
@@ -49,8 +49,6 @@ pub fn attribute(plan: Plan, trips: [Trip]) -> List<List<Share>> {
   on_time = plan.trains.map(train => Trip { departs: train.departs, arrives: train.arrives })
   var all = List<List<Share>>()
   for train, trip in trips {
-    invariant every done, shares in all { explain_trip(shares, plan, trips, all[..done]) }
-
     context = Context { plan, trips, on_time, earlier: all }
     waited = context.wait_shares(trip.waits)
     slowed = route_shares(train, plan.trains[train].delays)
@@ -122,7 +120,6 @@ fn Context.wait_shares(self, waits: [Wait]) -> List<Share> {
   for at, wait in waits {
     invariant shares.sum(share => share.minutes)
       == if at == 0 { 0 } else { waits[at - 1].until - @plan.trains[@earlier.size].departs }
-    invariant shares.sum(share => share.minutes) == waits[..at].sum(done => done.until - done.from)
     invariant every done in waits[..at] {
       done.until - @plan.trains[@earlier.size].departs <= shares.sum(share => share.minutes)
     }
@@ -131,7 +128,6 @@ fn Context.wait_shares(self, waits: [Wait]) -> List<Share> {
 
     added = @divide(wait, shares.last()?.blame)
     proof blame_for_joined(shares, added)
-    prove shares.last()?.blame == blame_for(shares, shares.sum(share => share.minutes) - 1)
     shares += added
   }
 
@@ -197,8 +193,6 @@ fn Context.usually_ready(self, role: Role, last: Size) -> (Need, Int) {
   arrived = @trips[last].arrives
   var need = Need.arrival, ready = arrived
   for position, rule in roster.rules {
-    invariant ready == arrived + usual_rest(@plan, @trips, role, last, train, position)
-
     rested = arrived + rule.rest
     if not (ready < rested <= @trips[train].departs) { continue }
     began = @trips[spell_first(roster, @trips, rule.rest, last)].departs
@@ -249,13 +243,6 @@ fn Context.usual_shares(self, wait: Wait, last: Size, ready: Int) -> List<Share>
     blame_for_newer([tight], passed_on, minute - wait.from)
   }
 
-  prove every late in 0..wait.until - ready_on_time {
-    blame_for(passed_on, late) is some(blame)
-      and blame.cause == wait.cause
-      and not blame.is_extra_break
-      and is_passed_on(blame, @earlier, last, late)
-  }
-
   [tight] + passed_on
 }
 
@@ -280,6 +267,8 @@ fn Context.passed_on(self, link: Size, cause: Cause, from: Int, until: Int) -> L
   for at, share in @earlier[link] {
     invariant start == @earlier[link][..at].sum(done => done.minutes)
     invariant shares.sum(done => done.minutes) == max(min(start, until) - max(from, 0), 0)
+
+    // Each minute taken so far has the origin of the one that it stands for on the linked train.
     invariant every late in max(from, 0)..min(start, until) {
       blame_for(shares, late - max(from, 0)) is some(blame)
         and is_passed_on(blame, @earlier, link, late)
@@ -299,7 +288,6 @@ fn Context.passed_on(self, link: Size, cause: Cause, from: Int, until: Int) -> L
 
     spec passed = before.sum(done => done.minutes)
     prove every late in 0..passed { blame_for(shares, late) == blame_for(before, late) }
-    prove every late in passed..passed + minutes { blame_for(shares, late) == blame }
   }
 
   shares

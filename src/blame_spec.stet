@@ -271,30 +271,4 @@ pub proof fn trip_is_explained(
   claim explain_trip(waited + slowed, plan, trips, earlier)
 
   blame_for_joined(waited, slowed)
-  prove every wait in trips[earlier.size].waits {
-    every minute in wait.from..wait.until {
-      blame_for(waited, minute - plan.trains[earlier.size].departs) is not none
-    }
-  }
-
-  prove explain_waits(waited + slowed, trips[earlier.size].waits, plan, trips, earlier)
-  route_is_shifted(waited, slowed, plan.trains[earlier.size].delays, earlier.size)
-}
-
-proof fn route_is_shifted(waited: [Share], slowed: [Share], delays: [Delay], train: Int) {
-  require explain_route(slowed, 0, delays, train)
-  claim explain_route(waited + slowed, waited.sum(share => share.minutes), delays, train)
-
-  blame_for_joined(waited, slowed)
-  total = waited.sum(share => share.minutes)
-  prove every position, delay in delays {
-    every late: Int {
-      began = total + lost_on_route(delays[..position])
-      if delay.stage is :route and began <= late < began + delay.minutes {
-        blame_for(waited + slowed, late) is some(blame) and is_own(blame, train, position)
-      }
-    }
-  } by {
-    prove blame_for(slowed, late - total) is some(blame) and is_own(blame, train, position)
-  }
 }

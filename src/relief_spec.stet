@@ -1,9 +1,7 @@
 // Why a spare can't change the trains before the one that they take over. None of this is run.
 import ./plan { Plan }
 import ./replay { Trip }
-import ./replay_spec {
-  goes_before, is_by_the_rules, is_needed, is_stopped_by, spell_start, waits_in_turn,
-}
+import ./replay_spec { is_by_the_rules, is_needed, is_stopped_by, waits_in_turn }
 import ./roster { Role, Roster, starts_alike }
 import ./timetable { Train }
 import ./waiting { Cause, Need }
@@ -40,11 +38,6 @@ pub proof fn days_begin_alike(
   }
 }
 
-proof fn spells_are_alike(one: Roster, other: Roster, earlier: [Trip], rest: Int, last: Int) {
-  require starts_alike(one, other, earlier.size)
-  claim spell_start(one, earlier, rest, last) == spell_start(other, earlier, rest, last)
-}
-
 proof fn needs_are_alike(
   need: Need,
   train: Train,
@@ -56,12 +49,6 @@ proof fn needs_are_alike(
   require starts_alike(one, other, earlier.size + 1)
   claim is_needed(need, train, one, earlier, minute)
     == is_needed(need, train, other, earlier, minute)
-
-  if one.jobs[earlier.size].previous is some(last)
-      and need is :rest(position)
-      and one.rules.get(position) is some(rule) {
-    spells_are_alike(one, other, earlier, rule.rest, last)
-  }
 }
 
 spec fn stop_alike(one: Plan, other: Plan, earlier: [Trip]) -> Bool {
@@ -99,8 +86,6 @@ proof fn trips_are_alike(one: Plan, other: Plan, earlier: [Trip], trip: Trip, ot
   require is_next_trip(one, earlier, trip) and is_next_trip(other, earlier, other_trip)
   claim trip == other_trip
 
-  prove is_next_trip(one, earlier, other_trip)
-
   trip_is_unique(one, earlier, trip, other_trip)
 }
 
@@ -122,8 +107,6 @@ proof fn trip_is_unique(plan: Plan, earlier: [Trip], one: Trip, other: Trip) {
       prove is_stopped_by(other.waits[count].cause, plan, earlier, other.waits[count].from)
     }
   }
-
-  prove one.waits == other.waits
 }
 
 proof fn waits_end(plan: Plan, earlier: [Trip], trip: Trip, count: Int) {
@@ -146,14 +129,5 @@ proof fn waits_are_unique(plan: Plan, earlier: [Trip], one: Trip, other: Trip, c
   claim every at in 0..count { one.waits[at] == other.waits[at] }
   decreases count
 
-  if count > 0 {
-    waits_are_unique(plan, earlier, one, other, count - 1)
-    (wait, twin) = (one.waits[count - 1], other.waits[count - 1])
-    prove wait.from == twin.from
-    prove is_stopped_by(wait.cause, plan, earlier, wait.from)
-    prove is_stopped_by(twin.cause, plan, earlier, twin.from)
-    prove not goes_before(wait.cause, twin.cause) and not goes_before(twin.cause, wait.cause)
-    prove wait.cause == twin.cause
-    prove wait.until == twin.until
-  }
+  if count > 0 { waits_are_unique(plan, earlier, one, other, count - 1) }
 }

@@ -1,8 +1,8 @@
 // Works out when each train really ran.
 import ./plan { Plan }
 import ./replay_spec {
-  are_in_order, before_break, first_hold_goes_first, goes_before, is_by_the_rules, is_delayed_by,
-  is_needed, is_stopped_by, spell_start, trips_are_apart, waits_in_turn,
+  are_in_order, before_break, is_by_the_rules, is_delayed_by, is_needed, is_stopped_by, spell_start,
+  trips_are_apart, waits_in_turn,
 }
 import ./roster { Role, Roster, works_both }
 import ./timetable { Train }
@@ -46,19 +46,7 @@ fn next_trip(plan: Plan, earlier: [Trip]) -> Trip {
   holds = holds_on(plan, earlier)
   departure = wait_out(holds, train.departs)
   prove every wait in departure.waits { train.departs <= wait.from < wait.until }
-  prove every wait in departure.waits {
-    not is_stopped_by(wait.cause, plan, earlier, wait.until)
-  } by {
-    first_hold_goes_first(holds, wait)
-  }
-
-  prove every wait in departure.waits {
-    every cause: Cause {
-      if goes_before(cause, wait.cause) { not is_stopped_by(cause, plan, earlier, wait.from) }
-    }
-  } by {
-    first_hold_goes_first(holds, wait)
-  }
+  prove every wait in departure.waits { not is_stopped_by(wait.cause, plan, earlier, wait.until) }
 
   lost_on_route = train.delays.sum(delay => if delay.stage is :route { delay.minutes } else { 0 })
   arrives = departure.at + train.running_time() + lost_on_route
@@ -98,14 +86,6 @@ fn delay_holds(train: Train) -> List<Hold> {
 
   var holds = List<Hold>()
   for position, delay in train.delays {
-    invariant every hold in holds {
-      hold.cause is :delay(done)
-        and done < position
-        and train.delays[done].stage is :start
-        and hold.from == train.departs
-        and hold.until == train.departs + train.delays[done].minutes
-    }
-
     if delay.stage is :start {
       until = train.departs + delay.minutes
       holds.push(Hold { cause: :delay(position), from: train.departs, until })

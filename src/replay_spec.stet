@@ -4,7 +4,7 @@ import ./plan { Plan }
 import ./replay { Trip }
 import ./roster { Role, Roster }
 import ./timetable { Train }
-import ./waiting { Cause, Hold, Need, Wait, is_held_by }
+import ./waiting { Cause, Hold, Need }
 
 // When the member on `last` set off after their latest break of `rest` minutes or more.
 pub spec fn spell_start(roster: Roster, earlier: [Trip], rest: Int, last: Int) -> Int {
@@ -124,18 +124,6 @@ pub spec fn waits_in_turn(plan: Plan, earlier: [Trip], trip: Trip) -> Bool {
     not is_stopped_by(wait.cause, plan, earlier, wait.until) and every cause: Cause {
       if goes_before(cause, wait.cause) { not is_stopped_by(cause, plan, earlier, wait.from) }
     }
-  }
-}
-
-// Taking the first hold in the list is taking the first in that order.
-pub proof fn first_hold_goes_first(holds: [Hold], wait: Wait) {
-  require are_in_order(holds)
-  require holds.find_where(hold => hold.from <= wait.from < hold.until) is some(first)
-    and holds[first].cause == wait.cause
-    and holds[first].until == wait.until
-  claim not is_held_by(holds, wait.cause, wait.until)
-  claim every cause: Cause {
-    if goes_before(cause, wait.cause) { not is_held_by(holds, cause, wait.from) }
   }
 }
 

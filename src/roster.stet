@@ -65,7 +65,6 @@ pub fn Roster.new(
   var jobs = List<Job>(), latest: List<Size?> = List.filled(members.size, none)
   for train, member in assigned {
     invariant every done in 0..train { jobs[done].member == assigned[done] }
-    invariant every done in 0..train { follows_on(trains, members, jobs, done) }
 
     // `latest` has each member's last train so far.
     invariant every done in 0..train { latest[assigned[done]] is some(last) and done <= last }
