@@ -238,3 +238,15 @@ test "the drawn days have every kind of late minute" {
   // A train's own delays, and for each role, a wait of three kinds and an extra break of four.
   expect kinds.size == 1 + 3 * (3 + 4)
 }
+
+test "where an origin reached a train in two ways, a link follows the newer" {
+  day = Day.new(plan_of([
+    round_trip((0, 40), (0, 0, 0), held: 20),
+    round_trip((40, 45), (1, 0, 1)),
+    round_trip((50, 80), (0, 2, 1)),
+    round_trip((92, 100), (2, 2, 2)),
+  ]))
+
+  expect day.shares[2].map(share => share.blame.link) == [0, 1]
+  expect day.chain(Place { train: 3, share: 0 }).map(place => place.train) == [0, 1, 2, 3]
+}

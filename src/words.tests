@@ -75,3 +75,11 @@ test "those who are said to have carried a delay worked the trains that it passe
     }
   }
 }
+
+test "a break that was due anyway is named before the extra one" {
+  runs = [round_trip((0, 50), (0, 0, 0)), round_trip((55, 100), (1, 0, 1), held: 1)]
+  expect last_reasons(plan_of(runs, [rules[0], Rule { max_work: 90, rest: 20 }]))[1..] == [
+    "Driver M0 needed a 20 min break that the plan has no room for",
+    "Driver M0 needed an extra 30 min break, as this train was held",
+  ]
+}
