@@ -5,6 +5,7 @@
 - **What is a late minute?** Here it is a minute by which a train arrives late. A train is one run from one station to another with one vehicle, one driver and one conductor. A service that changes crew on the way has to be listed as two trains.
 - **How does a spare get to the train?** Here they don't travel: a spare can only take over at the station where they stand by. Nobody rides as a passenger or takes a taxi, in a booked duty either.
 - **How much does a spare take over?** Here, all that is left of the duty. The person relieved is stood down.
+- **Should two who come off the same late train pass its minutes on together?** Here each does so separately, from its newest minutes. So if a train waits for its vehicle and then for the same last train's driver to change over, a fault of 5 minutes can be charged with 10, and an older one with 5 fewer. The totals are still exact.
 
 ## Rules that must always hold
 1. No train leaves before it is due, or before its vehicle, its driver and its conductor are all there.
@@ -22,10 +23,11 @@
 - A train that by itself runs longer than a rule's `max_work` is refused. A rule with a break of 0 asks for nothing.
 - A changeover or a break that's booked too short isn't refused. The train waits, and those minutes have the origin "Tight plan", as do those spent waiting for someone to sign on.
 - A vehicle is ready from 00:00 at the station where its first train starts.
-- Two delays at the start of one train overlap, and two on its route add up.
+- Two delays at the start of one train overlap, and the first in delays.csv is charged with the minutes that they share. Two on its route add up, and the later in the file is the newer.
 - When several things aren't ready, the train waits out the first of its own delay, its vehicle, its driver and its conductor, and then looks again. The others are only charged with what's left, and show as "also not ready" if that's nothing.
-- Slack absorbs a late train's oldest minutes, so its newest are the ones passed on. A person or a vehicle passes each of them on once at most, but two who come off the same train can both pass on the same minute.
+- Slack absorbs a late train's oldest minutes, so its newest are the ones passed on. A person or a vehicle passes each of them on once at most, apart from an extra break.
 - A break that wouldn't have been due on time is charged to the lateness that made it due. So a delay of one minute can cost thirty. It only counts from when the member would have been ready without it, after their changeover and any shorter break that was due anyway.
+- Following a link goes to that train's newest share from the same origin.
 - The minutes lost "so far" count each train that has left, with all the lateness that it arrives with.
 - Each spare is sent once, even if another then takes all of their trains. They keep the same break rules, and the train waits for them if they haven't signed on.
 - Spares build on each other. One who's sent in before another on the same duty works up to where the other takes over.

@@ -25,7 +25,7 @@ In the sample, points fail at Fellside at 07:18, and the 19:20 to Saltby leaves 
 It's laid out for 80 columns by 24 rows or more, and it changes no file.
 
 ## Your own day
-Put five CSV files in a folder, as in [sample/](sample). Their rows can be in any order. Times run from 00:00 to 47:59, so ten past midnight is 24:10, and minutes run from 0 to 1440.
+Put five CSV files in a folder, as in [sample/](sample). Their rows can be in any order, which only matters for settling a tie. Times run from 00:00 to 47:59, so ten past midnight is 24:10, and minutes run from 0 to 1440.
 
 | File | Columns | A row is |
 |-|-|-|
@@ -38,17 +38,31 @@ Put five CSV files in a folder, as in [sample/](sample). Their rows can be in an
 A plan that books someone on two trains at once, or from a station where they won't be, is refused with the reason. [NOTES.md](NOTES.md) has the finer rules, such as who is charged when two things are late at once.
 
 ## What's proved
+The proofs begin at the plan that has been read from the files, and end at the numbers that are handed to the screen. They cover the calls that finish: they don't show that the program never panics.
+
 For any plan that's accepted, with or without spares:
 - No train leaves before it's due, or before its vehicle, driver and conductor have arrived or signed on, and have rested as the rules require. It leaves in the first minute that it can, and whatever it waited for really wasn't ready.
+- When several things aren't ready, it waits out the first of its own delays, its vehicle, its driver and its conductor, and then looks again.
 - Nobody works two trains at once, or starts from a station that they haven't reached.
 - A train's shares of lateness add up to exactly the minutes that it arrived late. So do the totals by origin, on both sides of the comparison.
-- A link always leads to an earlier train that has lateness from the same origin.
-- A spare takes the chosen train and the rest of that one duty, and nothing else.
+- Each late minute is charged to the delay, vehicle or person that the train was waiting for in that minute, or to the delay that slowed it. It has the origin and the link that the rules in NOTES.md give it.
+- A link leads to an earlier train that has lateness from the same origin. It's the last train that the one who's charged worked, or for an extra break, one that this train's vehicle, driver or conductor worked.
+- A spare takes the chosen train and the rest of that one duty, and nothing else. The trains that were due before leave and arrive as they did, and wait for the same things.
+- The saving that's worked out for an offer, by `s` or by `w`, is just what sending those spares takes off the minutes lost on the day that it was worked out for.
+- Sending a spare keeps the earlier days as they were, and undoing drops only the latest.
 
 ## What's only tested
-- Reading the files into a plan, that each person has one role, and that a plan which can be worked is accepted.
-- Which origin each minute is given, and that a share names the same thing as the wait that it came from. That a share is at least one minute is checked as the program runs.
-- Which spares are offered, the savings shown for them, and that earlier trains are left alone.
-- The screen, its wording and its keys, including undo.
+Most of this is tested on days that are drawn at random and written out as the five files. They have up to 14 trains and three stations, their own rules for each role, turnarounds, and a sign-on time for each person. The results are compared with a plain model that goes a minute at a time (src/model.tests), which also checks the proved rules from the files onward.
+- That each train, delay, duty, rule and sign-on time in the files reaches the right train or person, that each person has one role, and that a plan is accepted just if it can be worked.
+- That a spare leaves the shares of earlier trains alone, and that each spare is sent once.
+- Who is offered, in what order, and that the offers on the screen are for the day as it stands.
+- That `w` lists every place where the spares that it tries save time. No spare who's there in time does better. One who signs on late can, as NOTES.md says.
+- That each line of the comparison has its own origin's minutes.
+- Whether a share names an arrival, a changeover or a break, which share a link leads to, and who is said to have carried a delay.
+- The screen, its wording and its keys.
 
-The replay is also tested against a plain model that watches the clock. A day of 2,000 trains, all of them late, opens at once, and `w` searches it in about a second. At 8,000 trains that search takes about 17 seconds, and Esc stops it.
+## What's checked as it runs
+The program panics, and doesn't show a wrong answer, if a share would have no minutes, if nothing is found to have brought on an extra break, or if a spare is sent to a station where they aren't. No test has made any of those happen.
+
+## Speed
+A day of 2,000 trains, all of them late, opens at once, and `w` searches it in about a second. At 8,000 trains that search takes about 17 seconds, and Esc stops it.
