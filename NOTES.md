@@ -1,10 +1,6 @@
 # Notes
 
 ## Open questions about the spec
-- **What form do the break rules take?** Here a rule says "no more than so many minutes from a departure to a later arrival without a break of so many minutes". There is no limit on the length of a whole duty, and nobody signs off, so a spare can be used at any time after signing on.
-- **What is a late minute?** Here it is a minute by which a train arrives late. A train is one run from one station to another with one vehicle, one driver and one conductor. A service that changes crew on the way has to be listed as two trains.
-- **How does a spare get to the train?** Here they don't travel: a spare can only take over at the station where they stand by. Nobody rides as a passenger or takes a taxi, in a booked duty either.
-- **How much does a spare take over?** Here, all that is left of the duty. The person relieved is stood down.
 - **Should two who come off the same late train pass its minutes on together?** Here each does so separately, from its newest minutes. So if a train waits for its vehicle and then for the same last train's driver to change over, a fault of 5 minutes can be charged with 10, and an older one with 5 fewer. The totals are still exact.
 
 ## Rules that must always hold
@@ -17,6 +13,9 @@
 7. Sending in a spare doesn't change the trains that were due before, and taking the spare back restores the day.
 
 ## Other rules
+- A train is one run from one station to another with one vehicle, one driver and one conductor. A service that changes crew on the way has to be listed as two trains.
+- A late minute is a minute by which a train arrives late.
+- A break rule says "no more than so many minutes from a departure to a later arrival without a break of so many minutes". There is no limit on the length of a whole duty, and nobody signs off, so a spare can be used at any time after signing on.
 - Each person and vehicle works their trains in the booked order. Nothing is canceled or swapped, and no train makes up time on the way.
 - Any gap between an arrival and the member's next departure counts as a break if it's long enough, even one spent waiting for a late train. Changing trains happens within it. Standing by isn't work.
 - Whether a break is due is judged at departure, by the train's booked running time. A delay on the route can still carry someone over the limit, and they then rest before their next train.
@@ -29,6 +28,8 @@
 - A break that wouldn't have been due on time is charged to the lateness that made it due. So a delay of one minute can cost thirty. It only counts from when the member would have been ready without it, after their changeover and any shorter break that was due anyway.
 - Following a link goes to that train's newest share from the same origin.
 - The minutes lost "so far" count each train that has left, with all the lateness that it arrives with.
+- Spares don't travel: a spare can only take over at the station where they stand by. Nobody rides as a passenger or takes a taxi, in a booked duty either.
+- A spare takes over all that is left of the duty. The person relieved is stood down.
 - Each spare is sent once, even if another then takes all of their trains. They keep the same break rules, and the train waits for them if they haven't signed on.
 - Spares build on each other. One who's sent in before another on the same duty works up to where the other takes over.
 - `w` tries one spare of each role for a train: of those at its station in time, the one who signed on last, or else the next to sign on. It lists a whole crew only where that beats either alone. Waiting for a spare to sign on can save time, by giving someone else their break, so `s` can now and then show a larger saving from a spare whom `w` doesn't try.
