@@ -2,7 +2,7 @@
 import ./blame_spec {
   as_booked, blame_for, blame_for_joined, blame_for_newer, blame_for_within, explain_route,
   explain_trip, explain_waits, is_blame_for_waiting, is_brought_on, is_fair, is_own, is_passed_on,
-  is_tight, leads_back, trip_is_explained, usual_rest,
+  is_tight, leads_back, never_grows, trip_is_explained, usual_rest,
 }
 import ./plan { Plan }
 import ./replay { Trip, spell_first }
@@ -45,6 +45,9 @@ pub fn attribute(plan: Plan, trips: [Trip]) -> List<List<Share>> {
   }
 
   claim every train, shares in result { explain_trip(shares, plan, trips, result[..train]) }
+  claim every train, shares in result {
+    never_grows(shares, trips[train].waits, plan, result[..train])
+  }
 
   on_time = plan.trains.map(train => Trip { departs: train.departs, arrives: train.arrives })
   var all = List<List<Share>>()

@@ -1,6 +1,6 @@
 // Where a late minute came from, in the words that the attribution is proved against. None of this
 // is run. `earlier` has the shares of all the trains before the one in question.
-import ./blame { Blame, Share }
+import ./blame { Blame, Origin, Share }
 import ./plan { Plan }
 import ./replay { Trip }
 import ./replay_spec { before_break, spell_start }
@@ -34,6 +34,37 @@ pub spec fn is_fair(blame: Blame, plan: Plan, train: Int) -> Bool {
       plan.rosters.of(role).jobs.get(train) is some(job) and job.previous == link
     } else {
       blame.origin.delay is none
+    }
+  }
+}
+
+pub spec fn minutes_from(shares: [Share], origin: Origin) -> Int {
+  shares.sum(share => if share.blame.origin == origin { share.minutes } else { 0 })
+}
+
+// The minutes from that origin that earlier trains passed on, apart from any extra break.
+pub spec fn taken_over(shares: [Share], origin: Origin) -> Int {
+  shares.sum(share => {
+    is_taken_over = share.blame.link is not none and not share.blame.is_extra_break
+    if is_taken_over and share.blame.origin == origin { share.minutes } else { 0 }
+  })
+}
+
+// The train takes over no more minutes from an origin than one of the trains that it waited for had
+// from that origin.
+pub spec fn never_grows(
+  shares: [Share],
+  waits: [Wait],
+  plan: Plan,
+  earlier: [List<Share>],
+) -> Bool {
+  every origin: Origin {
+    taken_over(shares, origin) == 0 or any wait in waits {
+      wait.cause is :member(role, _)
+        and plan.rosters.of(role).jobs.get(earlier.size) is some(job)
+        and job.previous is some(last)
+        and last < earlier.size
+        and taken_over(shares, origin) <= minutes_from(earlier[last], origin)
     }
   }
 }

@@ -182,7 +182,7 @@ test "each late minute has the person, the origin and the link that the model gi
   }
 }
 
-// The next two hold whatever the rules of attribution are, so they don't use the model's.
+// The next three hold whatever the rules of attribution are, so they don't use the model's.
 
 test "nobody passes on more of an origin's minutes than their last train had" (seed: u64) {
   for railway in railways(seed) {
@@ -202,6 +202,30 @@ test "nobody passes on more of an origin's minutes than their last train had" (s
       }
     }
   }
+}
+
+test "a train takes over no more from an origin than one of those that it waited for had" (
+  seed: u64,
+) {
+  for railway in railways(seed) {
+    day = Day.new(load(railway.files()))
+    for train, shares in day.shares {
+      waited_for = Role.all
+        .filter(role => day.minutes_waited_for(train, role) > 0)
+        .filter_map(role => day.plan.rosters.of(role).jobs[train].previous)
+      taken =
+        shares.filter(share => share.blame.link is not none and not share.blame.is_extra_break)
+      for origin in taken.map(share => share.blame.origin) {
+        expect waited_for.any(
+          last => minutes_of(taken, origin) <= minutes_of(day.shares[last], origin)
+        )
+      }
+    }
+  }
+}
+
+fn minutes_of(shares: [Share], origin: Origin) -> Int {
+  shares.filter(share => share.blame.origin == origin).sum(share => share.minutes)
 }
 
 test "a minute's origin and its links are among the trains that could have passed it on" (
