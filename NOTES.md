@@ -1,16 +1,17 @@
 # Notes
 
 ## Open questions about the spec
-- **Should two who come off the same late train pass its minutes on together?** Here each does so separately, from its newest minutes. So if a train waits for its vehicle and then for the same last train's driver to change over, a fault of 5 minutes can be charged with 10, and an older one with 5 fewer. The totals are still exact.
+None.
 
 ## Rules that must always hold
 1. No train leaves before it is due, or before its vehicle, its driver and its conductor are all there.
 2. No train leaves until its crew has had the breaks that the rules require.
 3. Nobody works two trains at once.
 4. Nobody starts from a station that they haven't reached.
-5. Every late minute is attributed exactly once.
+5. Every late minute is attributed exactly once, and every link leads to a train that had minutes from the same origin.
 6. A train is only said to wait for something that really wasn't ready, and it leaves as soon as it can.
 7. Sending in a spare doesn't change the trains that were due before, and taking the spare back restores the day.
+8. Passing lateness on never makes it grow. Apart from an extra break, a train takes over no more minutes from an origin than one of the trains that it waited for had from that origin.
 
 ## Other rules
 - A train is one run from one station to another with one vehicle, one driver and one conductor. A service that changes crew on the way has to be listed as two trains.
@@ -24,7 +25,8 @@
 - A vehicle is ready from 00:00 at the station where its first train starts.
 - Two delays at the start of one train overlap, and the first in delays.csv is charged with the minutes that they share. Two on its route add up, and the later in the file is the newer.
 - When several things aren't ready, the train waits out the first of its own delay, its vehicle, its driver and its conductor, and then looks again. The others are only charged with what's left, and show as "also not ready" if that's nothing.
-- Slack absorbs a late train's oldest minutes, so its newest are the ones passed on. A person or a vehicle passes each of them on once at most, apart from an extra break.
+- Slack absorbs a late train's oldest minutes, so its newest are the ones passed on. If just one person or vehicle brings its delays, and the train breaks off waiting for them to wait for someone else, the minutes that they'd have passed on meanwhile are skipped.
+- Those who come off the same late train pass its newest minutes on together: once, and from oldest to newest, in the order in which they're waited for. If it has too few, the rest of the wait is "Tight plan", charged to whoever is waited for later. Within one wait, those minutes come before any that are passed on.
 - A break that wouldn't have been due on time is charged to the lateness that made it due. So a delay of one minute can cost thirty. It only counts from when the member would have been ready without it, after their changeover and any shorter break that was due anyway.
 - Following a link goes to that train's newest share from the same origin.
 - The minutes lost "so far" count each train that has left, with all the lateness that it arrives with.

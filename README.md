@@ -37,6 +37,11 @@ Put five CSV files in a folder, as in [sample/](sample). Their rows can be in an
 
 A plan that books someone on two trains at once, or from a station where they won't be, is refused with the reason. [NOTES.md](NOTES.md) has the finer rules, such as who is charged when two things are late at once.
 
+## When two bring the same delay
+Those who come off the same late train pass its newest minutes on together, once and in order, as if one person had carried them all.
+
+A delay can also reach a train by way of two different trains. Then **whoever is waited for first brings it, and whoever is waited for later brings the newest minutes of their own last train that haven't been brought already.** Minutes count as the same if they have the same origin. Say that two trains each have 20 minutes from a door fault and then 2 from a signal, and a third waits 17 minutes for its vehicle off one and 5 more for its driver off the other. The vehicle brings 15 from the door and the signal's 2, and the driver brings the door's other 5. If there aren't enough left, the plan gave that person too little time, and the rest is "Tight plan".
+
 ## What's proved
 The proofs begin at the plan that has been read from the files, and end at the numbers that are handed to the screen. They cover the calls that finish: they don't show that the program never panics.
 

@@ -4,6 +4,7 @@ import ./blame_spec {
   explain_trip, explain_waits, is_blame_for_waiting, is_brought_on, is_fair, is_own, is_passed_on,
   is_tight, leads_back, never_grows, trip_is_explained, usual_rest,
 }
+import ./carrying { Carry, pass_on }
 import ./plan { Plan }
 import ./replay { Trip, spell_first }
 import ./replay_spec { is_by_the_rules }
@@ -119,6 +120,7 @@ fn Context.wait_shares(self, waits: [Wait]) -> List<Share> {
   claim every share in result { leads_back(share.blame, @earlier) }
   claim every share in result { is_fair(share.blame, @plan, @earlier.size) }
 
+  passed_on = pass_on(waits.map(wait => @carry(wait)), @earlier)
   var shares = List<Share>()
   for at, wait in waits {
     invariant shares.sum(share => share.minutes)
@@ -129,7 +131,7 @@ fn Context.wait_shares(self, waits: [Wait]) -> List<Share> {
 
     invariant explain_waits(shares, waits[..at], @plan, @trips, @earlier)
 
-    added = @divide(wait, shares.last()?.blame)
+    added = @divide(wait, passed_on[at], shares.last()?.blame)
     proof blame_for_joined(shares, added)
     shares += added
   }
@@ -137,8 +139,23 @@ fn Context.wait_shares(self, waits: [Wait]) -> List<Share> {
   shares
 }
 
-// `so_far` is the blame for the minute before the wait, if the train was late by then.
-fn Context.divide(self, wait: Wait, so_far: Blame?) -> List<Share> {
+// Returns the part of a wait that the lateness of the member's last train could explain. The minute
+// before they're usually ready is that train's newest, and so on back. So slack in the plan absorbs
+// its oldest minutes.
+fn Context.carry(self, wait: Wait) -> Carry? {
+  :member(role, need) = wait.cause else return none
+  last = try @last_train(role)
+  (usual_need, ready) = @usually_ready(role, last)
+  ready_on_time = ready - @earlier[last].sum(share => share.minutes)
+  from = max(wait.from, ready_on_time) - ready_on_time
+  until = min(wait.until, ready) - ready_on_time
+  if from >= until { return none }
+  Carry { role, need: if wait.until <= ready { need } else { usual_need }, link: last, from, until }
+}
+
+// `passed_on` has the minutes that the member's last train passes on in this wait. `so_far` is the
+// blame for the minute before the wait, if the train was late by then.
+fn Context.divide(self, wait: Wait, passed_on: [Share], so_far: Blame?) -> List<Share> {
   proved require @is_possible(wait)
   proved require if so_far is some(blame) {
     leads_back(blame, @earlier) and is_fair(blame, @plan, @earlier.size)
@@ -171,12 +188,12 @@ fn Context.divide(self, wait: Wait, so_far: Blame?) -> List<Share> {
   last = @plan.rosters.of(role).jobs[train].previous
     else return [tight_share(train, wait.cause, minutes)]
   (usual_need, ready) = @usually_ready(role, last)
-  if wait.until <= ready { return @usual_shares(wait, last, ready) }
+  if wait.until <= ready { return @usual_shares(wait, passed_on) }
 
   // An extra break only adds the minutes after the member would have been ready without it.
   :rest(position) = need else panic("only a break keeps a member after they're usually ready")
   usual_wait = Wait { cause: :member(role, usual_need), from: wait.from, until: ready }
-  usual = if wait.from < ready { @usual_shares(usual_wait, last, ready) } else { [] }
+  usual = if wait.from < ready { @usual_shares(usual_wait, passed_on) } else { [] }
   blame = @extra_break(role, position, last, usual.last()?.blame else so_far)
   usual + [Share { minutes: wait.until - max(ready, wait.from), blame }]
 }
@@ -209,91 +226,11 @@ fn Context.usually_ready(self, role: Role, last: Size) -> (Need, Int) {
   (need, ready)
 }
 
-// Blames a wait on the lateness of the member's last train, as far as that explains it. The minute
-// before `ready` is that train's newest, and so on back. So slack in the plan absorbs its oldest
-// minutes, and none is passed on twice if the train waits for the member more than once.
-fn Context.usual_shares(self, wait: Wait, last: Size, ready: Int) -> List<Share> {
-  proved require wait.from <= wait.until <= ready
-  proved require wait.cause is :member(role, _) and @last_train(role) == last
-  claim result.sum(share => share.minutes) == wait.until - wait.from
-  claim every share in result { leads_back(share.blame, @earlier) }
-  claim every share in result { is_fair(share.blame, @plan, @earlier.size) }
-  claim every minute in wait.from..wait.until {
-    overdue = minute - ready + @earlier[last].sum(share => share.minutes)
-    blame_for(result, minute - wait.from) is some(blame)
-      and blame.cause == wait.cause
-      and not blame.is_extra_break
-      and if overdue < 0 {
-        is_tight(blame, @earlier.size)
-      } else {
-        is_passed_on(blame, @earlier, last, overdue)
-      }
-  }
-
-  ready_on_time = ready - @earlier[last].sum(share => share.minutes)
-  passed_on = @passed_on(last, wait.cause, wait.from - ready_on_time, wait.until - ready_on_time)
-
-  // These would have been lost even if the last train had been on time.
-  unexplained = min(wait.until, ready_on_time) - wait.from
-  if unexplained <= 0 { return passed_on }
-  tight = tight_share(@earlier.size, wait.cause, unexplained)
-  proof blame_for_joined([tight], passed_on)
-  prove every minute in ready_on_time..wait.until {
-    blame_for([tight] + passed_on, minute - wait.from)
-      == blame_for(passed_on, minute - ready_on_time)
-  } by {
-    prove [tight].sum(share => share.minutes) == ready_on_time - wait.from
-    blame_for_newer([tight], passed_on, minute - wait.from)
-  }
-
-  [tight] + passed_on
-}
-
-// Returns the late minutes `from..until` of the train `link`, as far as it has them. Its oldest
-// is 0.
-fn Context.passed_on(self, link: Size, cause: Cause, from: Int, until: Int) -> List<Share> {
-  claim result.sum(share => share.minutes)
-    == max(min(@earlier[link].sum(share => share.minutes), until) - max(from, 0), 0)
-  claim every share in result { leads_back(share.blame, @earlier) }
-  claim every share in result {
-    share.blame.cause == cause and share.blame.link == link and not share.blame.is_extra_break
-  }
-
-  claim every late in max(from, 0)..min(@earlier[link].sum(share => share.minutes), until) {
-    blame_for(result, late - max(from, 0)) is some(blame)
-      and blame.cause == cause
-      and not blame.is_extra_break
-      and is_passed_on(blame, @earlier, link, late)
-  }
-
-  var start = 0, shares = List<Share>()
-  for at, share in @earlier[link] {
-    invariant start == @earlier[link][..at].sum(done => done.minutes)
-    invariant shares.sum(done => done.minutes) == max(min(start, until) - max(from, 0), 0)
-
-    // Each minute taken so far has the origin of the one that it stands for on the linked train.
-    invariant every late in max(from, 0)..min(start, until) {
-      blame_for(shares, late - max(from, 0)) is some(blame)
-        and is_passed_on(blame, @earlier, link, late)
-    }
-
-    proof blame_for_within(@earlier[link], at)
-    spec before = shares
-    minutes = min(start + share.minutes, until) - max(start, from)
-    start += share.minutes
-    if minutes <= 0 { continue }
-    blame = Blame { cause, origin: share.blame.origin, link }
-    if shares.last()?.blame == blame {
-      shares[shares.size - 1].minutes += minutes
-    } else {
-      shares.push(Share { minutes, blame })
-    }
-
-    spec passed = before.sum(done => done.minutes)
-    prove every late in 0..passed { blame_for(shares, late) == blame_for(before, late) }
-  }
-
-  shares
+// Whatever part of a wait the member's last train doesn't explain is the plan's, and comes first.
+fn Context.usual_shares(self, wait: Wait, passed_on: [Share]) -> List<Share> {
+  unexplained = wait.until - wait.from - passed_on.sum(share => share.minutes)
+  if unexplained == 0 { return passed_on }
+  [tight_share(@earlier.size, wait.cause, unexplained)] + passed_on
 }
 
 // A minute's delay can make a long break due. That break is blamed on the lateness that did it.

@@ -113,3 +113,15 @@ test "an extra break doesn't take the blame for a shorter one that was due anywa
   expect last_shares([runs[0], Loop { ..runs[1], held: 1 }], [meal, coffee])
     == [(1, fault(1), none), (14, tight(1), none), (10, tight(1), none)]
 }
+
+test "someone's newest minutes aren't passed on if the train spends them waiting for another" {
+  // The conductor gets in at 100. By then the driver needs a break, which hides the changeover.
+  runs = [
+    round_trip((0, 40), (0, 0, 0), held: 55, slowed: 5),
+    round_trip((0, 40), (1, 1, 1)),
+    round_trip((45, 50), (2, 1, 0)),
+  ]
+
+  expect last_shares(runs, [Rule { max_work: 90, rest: 70 }, changeover])
+    == [(55, fault(0, 0), 0), (10, fault(0, 0), 0)]
+}

@@ -130,3 +130,54 @@ test "a delay that comes by way of two trains is counted once" {
     == 2
   expect totals(day) == "Door fault 80, Signal 8"
 }
+
+test "a minute that has already come by way of another train gives way to an older one" {
+  // T2 has only the signal's minutes. T3 has those, and older ones from the door.
+  day = day_after_t1(
+    ["T2,V1,Bb,08:50,Cc,09:10", "T3,V2,Bb,08:35,Cc,09:05", "T4,V1,Cc,09:10,Aa,09:40"],
+    others: [("T2", "Eve", "Flo")],
+  )
+
+  expect origins(day, "T2") == "Signal 2" and origins(day, "T3") == "Door fault 20, Signal 2"
+  expect charges(day, "T4") == ["vehicle: Signal 2", "driver: Door fault 20"]
+}
+
+test "with no older one left, the changeover was too short anyway" {
+  day = day_after_t1(
+    ["T2,V1,Bb,08:30,Cc,09:10", "T3,V2,Bb,08:35,Cc,09:08", "T4,V1,Cc,09:10,Aa,09:40"],
+    others: [("T2", "Eve", "Flo")],
+  )
+
+  expect charges(day, "T4")
+    == ["vehicle: Door fault 20", "vehicle: Signal 2", "driver: Tight plan 3"]
+}
+
+test "two off one train pass on its newest minutes, though a third is waited for between them" {
+  day = day_after_t1(
+    ["T2,V2,Bb,07:00,Bb,08:30", "T3,V1,Bb,08:50,Aa,09:20"],
+    "conductor,,9\n",
+    "{door_and_signal}T2,route,30,Sheep\n",
+    [("T2", "Eve", "Flo"), ("T3", "Eve", "Cal")],
+  )
+
+  expect charges(day, "T3")
+    == ["vehicle: Door fault 1", "vehicle: Signal 1", "driver: Sheep 8", "conductor: Signal 1"]
+}
+
+test "and they keep its order if the third brings the same delays" {
+  day = day_after_t1(
+    ["T2,V1,Bb,08:39,Cc,09:09", "T3,V2,Bb,08:30,Cc,09:13", "T4,V1,Cc,09:30,Aa,09:50"],
+    "conductor,,9\n",
+    "T1,start,20,Door fault\nT1,route,4,Signal\n",
+    [("T2", "Eve", "Cal"), ("T3", "Dee", "Flo")],
+  )
+
+  expect origins(day, each("T2", "T3")) == "Door fault 20, Signal 4"
+  expect charges(day, "T4") == [
+    "vehicle: Door fault 3",
+    "driver: Door fault 3",
+    "driver: Signal 1",
+    "conductor: Door fault 2",
+    "conductor: Signal 3",
+  ]
+}

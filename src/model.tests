@@ -135,8 +135,10 @@ pub fn Model.late_minutes(self) -> List<List<Minute>> {
   var all = List<List<Minute>>()
   for train, run in @railway.runs {
     var minutes = List<Minute>()
+    passed_on = @passed_on(train, all)
     for late, snag in @waited_for(train) {
-      minutes.push(@explain(snag, train, run.departs + late, all, minutes))
+      now = run.departs + late
+      minutes.push(passed_on.get(now) else @explain(snag, train, now, all, minutes))
     }
 
     for delay in run.delays.filter(each => each.stage is :route) {
@@ -149,7 +151,72 @@ pub fn Model.late_minutes(self) -> List<List<Minute>> {
   all
 }
 
-// `so_far` has the train's minutes before `now`.
+// Had the worker's last train been on time, how long ago would they have been ready?
+fn Model.overdue(self, train: Size, role: Role, last: Size, now: Int) -> Int {
+  now - (@railway.runs[last].arrives + @usual_rest(train, role))
+}
+
+// A minute of waiting for someone, which the lateness of their last train could explain.
+data Opening { now: Int, snag: Snag, role: Role, last: Size, overdue: Int }
+
+fn Model.openings(self, train: Size, earlier: [List<Minute>]) -> List<Opening> {
+  var openings = List<Opening>()
+  for late, snag in @waited_for(train) {
+    role = snag.role() else continue
+    last = duty_before(@railway, train, role).last() else continue
+    now = @railway.runs[train].departs + late
+    overdue = @overdue(train, role, last, now)
+    if 0 <= overdue < earlier[last].size {
+      openings.push(Opening { now, snag, role, last, overdue })
+    }
+  }
+
+  openings
+}
+
+// The minutes that earlier trains passed on to this one, by the time on the clock.
+fn Model.passed_on(self, train: Size, earlier: [List<Minute>]) -> Map<Int, Minute> {
+  openings = @openings(train, earlier)
+  waits = openings.chunks_by(opening => opening.snag).map(wait => copy wait)
+
+  // Choose minutes of the last trains, each as the train and how old it is, and openings to fill.
+  var chosen = List<(Size, Int)>(), filled = List<Opening>()
+  for wait in waits {
+    Opening { role, last, .. } = wait[0]
+    origins = earlier[last].map(minute => copy minute.origin)
+    is_shared = waits.any(other => {
+      other[0].role != role and earlier[other[0].last].any(minute => origins.has(minute.origin))
+    })
+
+    // Each minute that has been chosen rules out the newest from its origin, on any train.
+    var left = List.filled_by(origins.size, late => late)
+    for (from, late) in chosen {
+      origin = earlier[from][late].origin
+      if left.find_last_where(at => origins[at] == origin) is some(at) { _ = left.remove(at) }
+    }
+
+    picks = if is_shared { copy left.last_items(wait.size) } else { wait.map(each => each.overdue) }
+    chosen += picks.map(late => (last, late))
+    filled.extend(wait.last_items(picks.size))
+  }
+
+  // Each train's minutes fill its openings from oldest to newest.
+  chosen.sort()
+  filled.sort_by(opening => opening.last)
+  var minutes = Map<Int, Minute>()
+  for at, (last, late) in chosen {
+    origin = earlier[last][late].origin
+    minutes[filled[at].now] = Minute {
+      role: filled[at].role,
+      origin,
+      link: @railway.runs[last].name,
+    }
+  }
+
+  minutes
+}
+
+// Explains a minute that no earlier train passed on. `so_far` has the train's minutes before `now`.
 fn Model.explain(
   self,
   snag: Snag,
@@ -164,13 +231,7 @@ fn Model.explain(
   tight = Minute { role, origin: "tight {run.name}" }
   duty = duty_before(@railway, train, role)
   last = duty.last() else return tight
-
-  // Had the last train been on time, how long ago would the worker have been ready?
-  overdue = now - (@railway.runs[last].arrives + @usual_rest(train, role))
-  if overdue < 0 { return tight }
-  if earlier[last].get(overdue) is some(minute) {
-    return Minute { role, origin: minute.origin, link: @railway.runs[last].name }
-  }
+  if @overdue(train, role, last, now) < earlier[last].size { return tight }
 
   // They'd be ready by now, but for an extra break. If they had none to take when the train was
   // due, it was the wait that brought it on.
