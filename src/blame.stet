@@ -1,10 +1,17 @@
 // Divides each train's lateness into shares, and traces each share to where it began.
+part blame_proof
+
 import ./blame_spec {
-  as_booked, blame_for, blame_for_joined, blame_for_newer, blame_for_within, explain_route,
-  explain_trip, explain_waits, is_blame_for_waiting, is_brought_on, is_fair, is_own, is_passed_on,
-  is_tight, leads_back, never_grows, trip_is_explained, usual_rest,
+  minutes_from, ready_on_time, stretch_in, stretches_in, taken_over, as_booked, blame_for,
+  blame_for_joined, blame_for_newer, explain_route, explain_trip, explain_waits,
+  is_blame_for_waiting, is_brought_on, is_fair, is_own, is_passed_on, is_tight, leads_back,
+  never_grows, trip_is_explained, usual_rest,
 }
 import ./carrying { Carry, pass_on }
+import ./carrying_spec {
+  are_possible, by_minute, first_passed, is_handed_on, one_had, part, stretch_of, stretches_of,
+  waited,
+}
 import ./plan { Plan }
 import ./replay { Trip, spell_first }
 import ./replay_spec { is_by_the_rules }
@@ -54,10 +61,10 @@ pub fn attribute(plan: Plan, trips: [Trip]) -> List<List<Share>> {
   var all = List<List<Share>>()
   for train, trip in trips {
     context = Context { plan, trips, on_time, earlier: all }
-    waited = context.wait_shares(trip.waits)
+    waiting = context.wait_shares(trip.waits)
     slowed = route_shares(train, plan.trains[train].delays)
-    proof trip_is_explained(waited, slowed, plan, trips, all)
-    all.push(waited + slowed)
+    proof trip_is_explained(waiting, slowed, plan, trips, all)
+    all.push(waiting + slowed)
   }
 
   all
@@ -115,12 +122,17 @@ fn Context.wait_shares(self, waits: [Wait]) -> List<Share> {
     wait.from == if i == 0 { @plan.trains[@earlier.size].departs } else { waits[i - 1].until }
   }
 
-  claim explain_waits(result, waits, @plan, @trips, @earlier)
+  claim explain_waits(result, waits, waits.size, @plan, @trips, @earlier)
+  claim never_grows(result, waits, @plan, @earlier)
   claim result.sum(share => share.minutes) == waits.sum(wait => wait.until - wait.from)
   claim every share in result { leads_back(share.blame, @earlier) }
   claim every share in result { is_fair(share.blame, @plan, @earlier.size) }
 
-  passed_on = pass_on(waits.map(wait => @carry(wait)), @earlier)
+  carries = waits.map(wait => @carry(wait))
+  spec stretches = stretches_in(waits, @plan, @trips, @earlier)
+  prove stretches_of(carries) == stretches
+  proof stretches_are_possible(waits, @plan, @trips, @earlier)
+  passed_on = pass_on(carries, @earlier)
   var shares = List<Share>()
   for at, wait in waits {
     invariant shares.sum(share => share.minutes)
@@ -129,13 +141,18 @@ fn Context.wait_shares(self, waits: [Wait]) -> List<Share> {
       done.until - @plan.trains[@earlier.size].departs <= shares.sum(share => share.minutes)
     }
 
-    invariant explain_waits(shares, waits[..at], @plan, @trips, @earlier)
+    invariant explain_waits(shares, waits, at, @plan, @trips, @earlier)
+    invariant every origin: Origin {
+      taken_over(shares, origin) == passed_on[..at].sum(done => minutes_from(done, origin))
+    }
 
+    proof handed_on_fits(passed_on[at], carries, waits, at, @plan, @trips, @earlier)
     added = @divide(wait, passed_on[at], shares.last()?.blame)
-    proof blame_for_joined(shares, added)
+    proof wait_is_explained(shares, added, passed_on[at], waits, at, @plan, @trips, @earlier)
     shares += added
   }
 
+  proof none_grew(shares, waits, @plan, @trips, @earlier)
   shares
 }
 
@@ -143,12 +160,14 @@ fn Context.wait_shares(self, waits: [Wait]) -> List<Share> {
 // before they're usually ready is that train's newest, and so on back. So slack in the plan absorbs
 // its oldest minutes.
 fn Context.carry(self, wait: Wait) -> Carry? {
+  claim stretch_of(result) == stretch_in(wait, @plan, @trips, @earlier)
+
   :member(role, need) = wait.cause else return none
   last = try @last_train(role)
   (usual_need, ready) = @usually_ready(role, last)
-  ready_on_time = ready - @earlier[last].sum(share => share.minutes)
-  from = max(wait.from, ready_on_time) - ready_on_time
-  until = min(wait.until, ready) - ready_on_time
+  on_time = ready - @earlier[last].sum(share => share.minutes)
+  from = max(wait.from, on_time) - on_time
+  until = min(wait.until, ready) - on_time
   if from >= until { return none }
   Carry { role, need: if wait.until <= ready { need } else { usual_need }, link: last, from, until }
 }
@@ -156,7 +175,7 @@ fn Context.carry(self, wait: Wait) -> Carry? {
 // `passed_on` has the minutes that the member's last train passes on in this wait. `so_far` is the
 // blame for the minute before the wait, if the train was late by then.
 fn Context.divide(self, wait: Wait, passed_on: [Share], so_far: Blame?) -> List<Share> {
-  proved require @is_possible(wait)
+  proved require @is_possible(wait) and fits(passed_on, wait, @plan, @trips, @earlier)
   proved require if so_far is some(blame) {
     leads_back(blame, @earlier) and is_fair(blame, @plan, @earlier.size)
   }
@@ -164,20 +183,13 @@ fn Context.divide(self, wait: Wait, passed_on: [Share], so_far: Blame?) -> List<
   claim result.sum(share => share.minutes) == wait.until - wait.from
   claim every share in result { leads_back(share.blame, @earlier) }
   claim every share in result { is_fair(share.blame, @plan, @earlier.size) }
-  claim every minute in wait.from..wait.until {
-    late = minute - wait.from
-    before = if late == 0 { so_far } else { blame_for(result, late - 1) }
-    is_blame_for_waiting(
-      blame_for(result, late),
-      before,
-      wait.cause,
-      minute,
-      @plan,
-      @trips,
-      @earlier,
-    )
+  claim every origin: Origin {
+    taken_over(result, origin) == minutes_from(passed_on, origin)
   }
 
+  claim is_divided(result, so_far, wait, passed_on, @plan, @trips, @earlier)
+
+  proof fitting_leads_back(passed_on, wait, @plan, @trips, @earlier)
   train = @earlier.size
   minutes = wait.until - wait.from
   (role, need) = match wait.cause {
@@ -228,9 +240,36 @@ fn Context.usually_ready(self, role: Role, last: Size) -> (Need, Int) {
 
 // Whatever part of a wait the member's last train doesn't explain is the plan's, and comes first.
 fn Context.usual_shares(self, wait: Wait, passed_on: [Share]) -> List<Share> {
+  spec short = wait.until - wait.from - passed_on.sum(share => share.minutes)
+  proved require short >= 0
+  claim result.sum(share => share.minutes) == wait.until - wait.from
+  claim every share in result {
+    passed_on.has(share)
+      or (share.blame.cause == wait.cause and is_tight(share.blame, @earlier.size))
+  }
+
+  claim every origin: Origin { taken_over(result, origin) == taken_over(passed_on, origin) }
+  claim every late in 0..wait.until - wait.from {
+    if late < short {
+      blame_for(result, late) is some(blame)
+        and blame.cause == wait.cause
+        and is_tight(blame, @earlier.size)
+    } else {
+      blame_for(result, late) == blame_for(passed_on, late - short)
+    }
+  }
+
   unexplained = wait.until - wait.from - passed_on.sum(share => share.minutes)
   if unexplained == 0 { return passed_on }
-  [tight_share(@earlier.size, wait.cause, unexplained)] + passed_on
+  tight = tight_share(@earlier.size, wait.cause, unexplained)
+  prove every late in short..wait.until - wait.from {
+    blame_for([tight] + passed_on, late) == blame_for(passed_on, late - short)
+  } by {
+    blame_for_newer([tight], passed_on, late)
+  }
+
+  proof blame_for_joined([tight], passed_on)
+  [tight] + passed_on
 }
 
 // A minute's delay can make a long break due. That break is blamed on the lateness that did it.

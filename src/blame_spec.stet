@@ -1,12 +1,13 @@
 // Where a late minute came from, in the words that the attribution is proved against. None of this
 // is run. `earlier` has the shares of all the trains before the one in question.
 import ./blame { Blame, Origin, Share }
+import ./carrying_spec { Stretch, first_passed }
 import ./plan { Plan }
 import ./replay { Trip }
 import ./replay_spec { before_break, spell_start }
 import ./roster { Role, Roster, works_both }
 import ./timetable { Delay }
-import ./waiting { Cause, Wait }
+import ./waiting { Wait }
 
 // The link leads to an earlier train that has a share with the same origin. With no link, the
 // origin is this train, which comes after those in `earlier`.
@@ -58,6 +59,8 @@ pub spec fn never_grows(
   plan: Plan,
   earlier: [List<Share>],
 ) -> Bool {
+  opaque
+
   every origin: Origin {
     taken_over(shares, origin) == 0 or any wait in waits {
       wait.cause is :member(role, _)
@@ -164,11 +167,40 @@ pub spec fn is_brought_on(
     and is_passed_on(blame, earlier, link, earlier[link].sum(share => share.minutes) - 1)
 }
 
-// The blame is the one that the rules give a minute in which the train waited for `cause`.
+// When the member off `last` would have been ready, had that train been on time.
+pub spec fn ready_on_time(plan: Plan, trips: [Trip], role: Role, last: Int, train: Int) -> Int {
+  booked = plan.trains.get(last) else return 0
+  booked.arrives + usual_rest(plan, trips, role, last, train, plan.rosters.of(role).rules.size)
+}
+
+// The part of a wait that the lateness of the member's last train could explain.
+pub spec fn stretch_in(wait: Wait, plan: Plan, trips: [Trip], earlier: [List<Share>]) -> Stretch? {
+  :member(role, _) = wait.cause else return none
+  job = plan.rosters.of(role).jobs.get(earlier.size) else return none
+  last = job.previous else return none
+  if last >= earlier.size { return none }
+  ready = ready_on_time(plan, trips, role, last, earlier.size)
+  from = max(wait.from - ready, 0)
+  until = min(wait.until - ready, earlier[last].sum(share => share.minutes))
+  if from < until { Stretch { role, link: last, from, until } } else { none }
+}
+
+pub spec fn stretches_in(
+  waits: [Wait],
+  plan: Plan,
+  trips: [Trip],
+  earlier: [List<Share>],
+) -> [Stretch?] {
+  waits.map(wait => stretch_in(wait, plan, trips, earlier))
+}
+
+// The blame is the one that the rules give that minute of the wait. `first` is the first of the
+// last train's minutes that the wait passes on, unless a delay that comes two ways leaves a choice.
 pub spec fn is_blame_for_waiting(
   blame: Blame?,
   before: Blame?,
-  cause: Cause,
+  wait: Wait,
+  first: Int?,
   minute: Int,
   plan: Plan,
   trips: [Trip],
@@ -178,7 +210,7 @@ pub spec fn is_blame_for_waiting(
 
   train = earlier.size
   given = blame else return false
-  (role, need) = match cause {
+  (role, need) = match wait.cause {
     :delay(position) => return is_own(given, train, position)
     :member(role, need) => (role, need)
   }
@@ -191,36 +223,52 @@ pub spec fn is_blame_for_waiting(
   if last >= train { return false }
 
   // This is how long the member would have been ready for, had their last train been on time.
-  overdue = minute
-    - plan.trains[last].arrives
-    - usual_rest(plan, trips, role, last, train, roster.rules.size)
+  ready = ready_on_time(plan, trips, role, last, train)
+  overdue = minute - ready
   if overdue < 0 { return is_tight(given, train) }
-  if overdue < earlier[last].sum(share => share.minutes) {
-    return not given.is_extra_break and is_passed_on(given, earlier, last, overdue)
+  lateness = earlier[last].sum(share => share.minutes)
+  if overdue < lateness {
+    // The plan is only blamed if they'd have kept the train waiting anyway.
+    is_plans_fault =
+      is_tight(given, train) and plan.trains.get(train) is some(booked) and ready > booked.departs
+    is_carried = given.link == last and not given.is_extra_break
+    start = first else return is_plans_fault or is_carried
+
+    // The minutes run from `start` as far as the train has them, and fill the wait from its end.
+    (from, until) = (max(wait.from - ready, 0), min(wait.until - ready, lateness))
+    late = min(start + until - from, lateness) - (until - overdue)
+    return if late < start {
+      is_plans_fault
+    } else {
+      is_carried and is_passed_on(given, earlier, last, late)
+    }
   }
 
   given.is_extra_break
-    and given.cause == cause
+    and given.cause == wait.cause
     and need is :rest(position)
     and is_brought_on(given, before, plan, trips, earlier, role, position, last)
 }
 
-// Each minute of the waits has the right blame in the shares, which begin when the train was due.
+// Each minute of the first `count` waits has the right blame in the shares, which begin when the
+// train was due.
 pub spec fn explain_waits(
   shares: [Share],
   waits: [Wait],
+  count: Int,
   plan: Plan,
   trips: [Trip],
   earlier: [List<Share>],
 ) -> Bool {
   booked = plan.trains.get(earlier.size) else return false
-  every wait in waits {
-    every minute in wait.from..wait.until {
+  every at in 0..min(count, waits.size) {
+    every minute in waits[at].from..waits[at].until {
       late = minute - booked.departs
       is_blame_for_waiting(
         blame_for(shares, late),
         blame_for(shares, late - 1),
-        wait.cause,
+        waits[at],
+        first_passed(stretches_in(waits, plan, trips, earlier), at, earlier),
         minute,
         plan,
         trips,
@@ -258,7 +306,7 @@ pub spec fn explain_trip(
 
   booked = plan.trains.get(earlier.size) else return false
   trip = trips.get(earlier.size) else return false
-  explain_waits(shares, trip.waits, plan, trips, earlier)
+  explain_waits(shares, trip.waits, trip.waits.size, plan, trips, earlier)
     and explain_route(shares, trip.departs - booked.departs, booked.delays, earlier.size)
 }
 
@@ -275,18 +323,6 @@ pub proof fn blame_for_newer(older: [Share], newer: [Share], late: Int) {
   claim blame_for(older + newer, late) == blame_for(newer, late - older.sum(share => share.minutes))
 }
 
-pub proof fn blame_for_within(shares: [Share], at: Int) {
-  require 0 <= at < shares.size
-  claim every late in shares[..at].sum(share => share.minutes)..shares[..=at].sum(
-    share => share.minutes
-  ) {
-    blame_for(shares, late) == shares[at].blame
-  }
-
-  blame_for_joined(shares[..=at], shares[at + 1..])
-  prove shares[..=at] + shares[at + 1..] == shares
-}
-
 pub proof fn trip_is_explained(
   waited: [Share],
   slowed: [Share],
@@ -297,9 +333,23 @@ pub proof fn trip_is_explained(
   require earlier.size < trips.size and trips.size == plan.trains.size
   require waited.sum(share => share.minutes)
     == trips[earlier.size].departs - plan.trains[earlier.size].departs
-  require explain_waits(waited, trips[earlier.size].waits, plan, trips, earlier)
+  require explain_waits(
+    waited,
+    trips[earlier.size].waits,
+    trips[earlier.size].waits.size,
+    plan,
+    trips,
+    earlier,
+  )
   require explain_route(slowed, 0, plan.trains[earlier.size].delays, earlier.size)
+  require never_grows(waited, trips[earlier.size].waits, plan, earlier)
+  require every share in slowed { share.blame.link is none }
   claim explain_trip(waited + slowed, plan, trips, earlier)
+  claim never_grows(waited + slowed, trips[earlier.size].waits, plan, earlier) by {
+    prove every origin: Origin {
+      taken_over(waited + slowed, origin) == taken_over(waited, origin)
+    }
+  }
 
   blame_for_joined(waited, slowed)
 }

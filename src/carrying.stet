@@ -1,6 +1,14 @@
 // Decides which of their last trains' late minutes a train's vehicle and crew pass on to it, so
 // that none is counted twice.
+part carrying_proof
+
 import ./blame { Blame, Origin, Share }
+import ./blame_spec { minutes_from }
+import ./carrying_spec {
+  Stretch, are_possible, by_minute, first_passed, is_charged, is_handed_on, is_sole_carrier,
+  is_sole_way, one_had, overlap, part, repeated, shares_of, stretch_of, stretches_of, waited,
+  waited_off,
+}
 import ./roster { Role }
 import ./waiting { Cause, Need }
 
@@ -10,31 +18,61 @@ pub data Carry { role: Role, need: Need, link: Size, from: Int, until: Int } whe
 
 fn Carry.minutes(self) -> Int { @until - @from }
 
+// The minutes that each last train has yet to pass on, oldest first.
+type Pools = Map<Size, List<Share>>
+
 // `carries` has an item for each of a train's waits, and `earlier` has the shares of the trains
 // before it. Returns the minutes that are passed on in each wait, which may be too few to fill it.
 pub fn pass_on(carries: [Carry?], earlier: [List<Share>]) -> List<List<Share>> {
+  proved require are_possible(stretches_of(carries), earlier)
+  claim result.size == carries.size
+  claim every at, shares in result { is_handed_on(shares, carries, at, earlier) }
+  claim every origin: Origin {
+    one_had(
+      result.sum(shares => minutes_from(shares, origin)),
+      origin,
+      stretches_of(carries),
+      earlier,
+    )
+  }
+
   var pools = pool_minutes(carries, earlier), all = List<List<Share>>()
-  for item in carries {
+  spec full = pools
+  proof dealing_begins(full, carries, earlier)
+  for at, item in carries {
+    invariant all.size == at and is_dealt(all, pools, full, carries, earlier)
+
     carry = item else {
+      proof none_is_dealt(all, pools, full, carries, earlier)
       all.push([])
       continue
     }
 
     if is_alone(carry, carries, earlier) {
-      all.push(carry.relay(earlier[carry.link], carry.from, carry.until))
+      passed = carry.relay(earlier[carry.link], carry.from, carry.until)
+      proof own_is_dealt(carry, passed, all, pools, full, carries, earlier)
+      all.push(passed)
     } else {
       // Those off the same train take turns at its pool, which keeps its minutes in order.
+      spec before = pools
       edit pool = pools[carry.link]
-      all.push(carry.relay(pool, 0, carry.minutes()))
+      passed = carry.relay(pool, 0, carry.minutes())
       pool = carry.relay(pool, carry.minutes(), length(pool))
+      proof pool_is_dealt(carry, passed, pools, all, before, full, carries, earlier)
+      all.push(passed)
     }
   }
 
+  proof dealing_ends(all, pools, full, carries, earlier)
   all
 }
 
 // Whether nobody else comes off a train that has minutes from any of the same origins.
 fn is_alone(carry: Carry, carries: [Carry?], earlier: [List<Share>]) -> Bool {
+  proved require are_possible(stretches_of(carries), earlier) and carry.link < earlier.size
+  claim stretch_of(carry) is some(stretch)
+    and result == is_sole_carrier(stretch, stretches_of(carries), earlier)
+
   carries.all(item => {
     other = item else return true
     other.role == carry.role or not have_common_origin(earlier[carry.link], earlier[other.link])
@@ -42,21 +80,45 @@ fn is_alone(carry: Carry, carries: [Carry?], earlier: [List<Share>]) -> Bool {
 }
 
 fn have_common_origin(one: [Share], other: [Share]) -> Bool {
+  claim result == any origin: Origin {
+    minutes_from(one, origin) > 0 and minutes_from(other, origin) > 0
+  }
+
   origins = Set.of(one.map(share => share.blame.origin))
   other.any(share => origins.has(share.blame.origin))
 }
 
-// Returns the minutes that each last train has to pass on, oldest first. Each wait in its turn adds
-// the newest that haven't been taken yet, so one is only left short if the plan is too tight.
-fn pool_minutes(carries: [Carry?], earlier: [List<Share>]) -> Map<Size, List<Share>> {
-  var pools = Map<Size, List<Share>>(), taken = List<Share>()
-  for item in carries {
+// Each wait in its turn adds to the pool of its last train
+// the newest minutes that haven't been taken yet, so one is only left short if the plan is too
+// tight.
+fn pool_minutes(carries: [Carry?], earlier: [List<Share>]) -> Pools {
+  proved require are_possible(stretches_of(carries), earlier)
+  claim is_pooled(result, stretches_of(carries), carries.size, earlier)
+
+  var pools = Pools(), taken = List<Share>()
+  for at, item in carries {
+    invariant is_pooled(pools, stretches_of(carries), at, earlier)
+    invariant is_taken(taken, pools, stretches_of(carries), at, earlier)
+
     carry = item else continue
     left = without_newest(earlier[carry.link], taken)
     newest = carry.relay(left, length(left) - carry.minutes(), length(left))
-    taken += newest
+    spec before = pools
     edit pool = pools.get_or_insert(carry.link, [])
     pool = newest + pool
+    proof pool_grows(
+      left,
+      newest,
+      pools,
+      taken,
+      before,
+      carry.link,
+      carry.minutes(),
+      stretches_of(carries),
+      at,
+      earlier,
+    )
+    taken += newest
   }
 
   pools
@@ -64,20 +126,34 @@ fn pool_minutes(carries: [Carry?], earlier: [List<Share>]) -> Map<Size, List<Sha
 
 // Leaves out the newest minutes from each origin, as many as `taken` has.
 fn without_newest(shares: [Share], taken: [Share]) -> List<Share> {
+  claim is_left(result, shares, taken)
+
   var to_drop = Map<Origin, Int>(), left = List<Share>()
-  for share in taken {
+  for at, share in taken {
+    invariant is_owed(to_drop, taken[..at], [])
+    invariant to_drop.values().sum() == taken[..at].sum(done => done.minutes)
+
     to_drop.get_or_insert(share.blame.origin, 0) += share.minutes
   }
 
-  for share in reverse shares {
+  for at, share in reverse shares {
+    invariant is_owed(to_drop, taken, shares[at..]) and is_left_of(left, shares, at, taken)
+    invariant left.sum(done => done.minutes) - to_drop.values().sum()
+      == shares[at..].sum(done => done.minutes) - taken.sum(done => done.minutes)
+
     edit owed = to_drop.get_or_insert(share.blame.origin, 0)
     dropped = min(owed, share.minutes)
     owed -= dropped
+    spec before = left
     if dropped < share.minutes {
       left.push(Share { ..share, minutes: share.minutes - dropped })
     }
+
+    proof share_is_cut(left, before, dropped, shares, at, taken)
   }
 
+  prove to_drop.values().sum() >= 0
+  prove left.reversed().sum(done => done.minutes) == left.sum(done => done.minutes)
   left.reversed()
 }
 
@@ -85,17 +161,29 @@ fn length(shares: [Share]) -> Int { shares.sum(share => share.minutes) }
 
 // Returns the minutes `from..until` of the shares, as far as they have them, charged to the member.
 fn Carry.relay(self, source: [Share], from: Int, until: Int) -> List<Share> {
+  claim by_minute(result) == part(by_minute(source), from, until)
+  claim every share in result { is_charged(share.blame, self) }
+
   var start = 0, shares = List<Share>()
-  for share in source {
+  for at, share in source {
+    invariant start == source[..at].sum(done => done.minutes)
+    invariant by_minute(shares) == part(by_minute(source[..at]), from, until)
+
+    proof part_grows(source, at, from, until)
+    spec before = shares
     minutes = min(start + share.minutes, until) - max(start, from)
     start += share.minutes
     if minutes <= 0 { continue }
     blame = Blame { cause: Cause.member(@role, @need), origin: share.blame.origin, link: @link }
     if shares.last()?.blame == blame {
+      proof repeated_joined(blame.origin, shares[shares.size - 1].minutes, minutes)
       shares[shares.size - 1].minutes += minutes
+      prove shares[..shares.size - 1] == before[..shares.size - 1]
     } else {
       shares.push(Share { minutes, blame })
     }
+
+    prove by_minute(shares) == by_minute(before) + repeated(blame.origin, minutes)
   }
 
   shares

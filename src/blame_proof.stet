@@ -1,0 +1,274 @@
+// Why the minutes that carrying passes on give each wait the right shares. None of this is run.
+part of blame
+
+spec fn are_in_turn(waits: [Wait], due: Int) -> Bool {
+  every at, wait in waits {
+    wait.from < wait.until and wait.from == if at == 0 { due } else { waits[at - 1].until }
+  }
+}
+
+proof fn waits_are_apart(waits: [Wait], due: Int, sooner: Int, later: Int) {
+  require are_in_turn(waits, due) and 0 <= sooner < later < waits.size
+  claim waits[sooner].until <= waits[later].from
+  decreases later
+
+  if sooner < later - 1 { waits_are_apart(waits, due, sooner, later - 1) }
+}
+
+proof fn stretches_are_possible(waits: [Wait], plan: Plan, trips: [Trip], earlier: [List<Share>]) {
+  require earlier.size < plan.trains.size and are_in_turn(waits, plan.trains[earlier.size].departs)
+  claim are_possible(stretches_in(waits, plan, trips, earlier), earlier)
+
+  prove every later in 0..waits.size {
+    every sooner in 0..later { waits[sooner].until <= waits[later].from }
+  } by {
+    waits_are_apart(waits, plan.trains[earlier.size].departs, sooner, later)
+  }
+}
+
+proof fn waited_no_longer(
+  waits: [Wait],
+  at: Int,
+  plan: Plan,
+  trips: [Trip],
+  earlier: [List<Share>],
+) {
+  require earlier.size < plan.trains.size and are_in_turn(waits, plan.trains[earlier.size].departs)
+  require 0 <= at < waits.size
+  claim waited(stretches_in(waits, plan, trips, earlier)[..at])
+    <= waits[at].from - plan.trains[earlier.size].departs
+  decreases at
+
+  if at > 0 { waited_no_longer(waits, at - 1, plan, trips, earlier) }
+}
+
+// The shares are minutes of the member's last train, and only fall short if the plan is too tight.
+spec fn fits(
+  passed: [Share],
+  wait: Wait,
+  plan: Plan,
+  trips: [Trip],
+  earlier: [List<Share>],
+) -> Bool {
+  stretch = stretch_in(wait, plan, trips, earlier) else return passed.is_empty()
+  booked = plan.trains.get(earlier.size) else return false
+  source = earlier.get(stretch.link) else return false
+  length = passed.sum(share => share.minutes)
+  (every share in passed {
+    share.blame.cause is :member(role, _)
+      and role == stretch.role
+      and share.blame.link is some(link)
+      and link == stretch.link
+      and not share.blame.is_extra_break
+  })
+    and (every origin: Origin { minutes_from(passed, origin) <= minutes_from(source, origin) })
+    and length <= stretch.until - stretch.from
+    and (length == stretch.until - stretch.from
+      or ready_on_time(plan, trips, stretch.role, stretch.link, earlier.size) > booked.departs)
+}
+
+// The shares are the last train's minutes from `first` on, if that's known.
+spec fn start_at(
+  passed: [Share],
+  first: Int?,
+  wait: Wait,
+  plan: Plan,
+  trips: [Trip],
+  earlier: [List<Share>],
+) -> Bool {
+  stretch = stretch_in(wait, plan, trips, earlier) else return true
+  start = first else return true
+  source = earlier.get(stretch.link) else return false
+  start >= 0
+    and by_minute(passed) == part(by_minute(source), start, start + stretch.until - stretch.from)
+}
+
+proof fn handed_on_fits(
+  passed: [Share],
+  carries: [Carry?],
+  waits: [Wait],
+  at: Int,
+  plan: Plan,
+  trips: [Trip],
+  earlier: [List<Share>],
+) {
+  spec stretches = stretches_in(waits, plan, trips, earlier)
+
+  require earlier.size < plan.trains.size and are_in_turn(waits, plan.trains[earlier.size].departs)
+  require 0 <= at < waits.size and stretches_of(carries) == stretches
+  require is_handed_on(passed, carries, at, earlier)
+
+  claim fits(passed, waits[at], plan, trips, earlier)
+  claim start_at(passed, first_passed(stretches, at, earlier), waits[at], plan, trips, earlier)
+
+  prove stretch_of(carries[at]) == stretch_in(waits[at], plan, trips, earlier)
+  waited_no_longer(waits, at, plan, trips, earlier)
+}
+
+proof fn fitting_leads_back(
+  passed: [Share],
+  wait: Wait,
+  plan: Plan,
+  trips: [Trip],
+  earlier: [List<Share>],
+) {
+  require fits(passed, wait, plan, trips, earlier)
+  claim every share in passed { leads_back(share.blame, earlier) } by {
+    prove minutes_from(passed, share.blame.origin) > 0
+  }
+
+  claim every share in passed { is_fair(share.blame, plan, earlier.size) }
+  claim every origin: Origin { taken_over(passed, origin) == minutes_from(passed, origin) }
+}
+
+// Each minute of the wait has its blame, given that `passed` is what the last train passes on.
+spec fn is_divided(
+  shares: [Share],
+  so_far: Blame?,
+  wait: Wait,
+  passed: [Share],
+  plan: Plan,
+  trips: [Trip],
+  earlier: [List<Share>],
+) -> Bool {
+  every minute in wait.from..wait.until {
+    late = minute - wait.from
+    before = if late == 0 { so_far } else { blame_for(shares, late - 1) }
+    is_divided_at(blame_for(shares, late), before, wait, passed, minute, plan, trips, earlier)
+  }
+}
+
+spec fn is_divided_at(
+  blame: Blame?,
+  before: Blame?,
+  wait: Wait,
+  passed: [Share],
+  minute: Int,
+  plan: Plan,
+  trips: [Trip],
+  earlier: [List<Share>],
+) -> Bool {
+  if stretch_in(wait, plan, trips, earlier) is some(stretch) {
+    overdue = minute - ready_on_time(plan, trips, stretch.role, stretch.link, earlier.size)
+    late = passed.sum(share => share.minutes) - (stretch.until - overdue)
+    if 0 <= overdue < stretch.until {
+      if late >= 0 { return blame == blame_for(passed, late) }
+      return blame is some(given)
+        and given.cause is :member(role, _)
+        and role == stretch.role
+        and is_tight(given, earlier.size)
+    }
+  }
+
+  is_blame_for_waiting(blame, before, wait, none, minute, plan, trips, earlier)
+}
+
+proof fn minute_is_in_a_share(shares: [Share], late: Int) {
+  require 0 <= late < by_minute(shares).size
+  claim blame_for(shares, late) is some(blame) and blame.origin == by_minute(shares)[late]
+  claim any share in shares { blame_for(shares, late) == share.blame }
+  decreases shares.size
+
+  older = shares[..shares.size - 1]
+  if late < by_minute(older).size { minute_is_in_a_share(older, late) }
+}
+
+proof fn minute_is_explained(
+  blame: Blame?,
+  before: Blame?,
+  wait: Wait,
+  passed: [Share],
+  first: Int?,
+  minute: Int,
+  plan: Plan,
+  trips: [Trip],
+  earlier: [List<Share>],
+) {
+  require wait.from <= minute < wait.until
+    and is_divided_at(blame, before, wait, passed, minute, plan, trips, earlier)
+  require fits(passed, wait, plan, trips, earlier)
+    and start_at(passed, first, wait, plan, trips, earlier)
+  claim is_blame_for_waiting(blame, before, wait, first, minute, plan, trips, earlier)
+
+  stretch = stretch_in(wait, plan, trips, earlier) else return
+  overdue = minute - ready_on_time(plan, trips, stretch.role, stretch.link, earlier.size)
+  late = passed.sum(share => share.minutes) - (stretch.until - overdue)
+  if 0 <= overdue < stretch.until and late >= 0 {
+    minute_is_in_a_share(passed, late)
+    if first is some(start) { minute_is_in_a_share(earlier[stretch.link], start + late) }
+  }
+}
+
+proof fn wait_is_explained(
+  shares: [Share],
+  added: [Share],
+  passed: [Share],
+  waits: [Wait],
+  at: Int,
+  plan: Plan,
+  trips: [Trip],
+  earlier: [List<Share>],
+) {
+  require earlier.size < plan.trains.size and 0 <= at < waits.size
+
+  spec due = plan.trains[earlier.size].departs
+  spec first = first_passed(stretches_in(waits, plan, trips, earlier), at, earlier)
+
+  require are_in_turn(waits, due) and shares.sum(share => share.minutes) == waits[at].from - due
+  require explain_waits(shares, waits, at, plan, trips, earlier)
+  require is_divided(added, shares.last()?.blame, waits[at], passed, plan, trips, earlier)
+  require fits(passed, waits[at], plan, trips, earlier)
+    and start_at(passed, first, waits[at], plan, trips, earlier)
+
+  claim explain_waits(shares + added, waits, at + 1, plan, trips, earlier)
+
+  blame_for_joined(shares, added)
+  prove every sooner in 0..at { waits[sooner].until <= waits[at].from } by {
+    waits_are_apart(waits, due, sooner, at)
+  }
+
+  prove explain_waits(shares + added, waits, at, plan, trips, earlier)
+  prove every minute in waits[at].from..waits[at].until {
+    is_blame_for_waiting(
+      blame_for(shares + added, minute - due),
+      blame_for(shares + added, minute - due - 1),
+      waits[at],
+      first,
+      minute,
+      plan,
+      trips,
+      earlier,
+    )
+  } by {
+    spec late = minute - waits[at].from
+    spec before = if late == 0 { shares.last()?.blame } else { blame_for(added, late - 1) }
+    blame_for_newer(shares, added, minute - due)
+    if late > 0 { blame_for_newer(shares, added, minute - due - 1) }
+    prove blame_for(shares + added, minute - due - 1) == before
+    minute_is_explained(
+      blame_for(added, late),
+      before,
+      waits[at],
+      passed,
+      first,
+      minute,
+      plan,
+      trips,
+      earlier,
+    )
+  }
+}
+
+proof fn none_grew(
+  shares: [Share],
+  waits: [Wait],
+  plan: Plan,
+  trips: [Trip],
+  earlier: [List<Share>],
+) {
+  require every origin: Origin {
+    one_had(taken_over(shares, origin), origin, stretches_in(waits, plan, trips, earlier), earlier)
+  }
+
+  claim never_grows(shares, waits, plan, earlier)
+}

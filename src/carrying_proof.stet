@@ -1,0 +1,638 @@
+// What the loops in carrying keep true, and why each step keeps it. None of this is run.
+part of carrying
+
+proof fn repeated_joined(origin: Origin, one: Int, other: Int) {
+  require one >= 0 and other >= 0
+  claim repeated(origin, one + other) == repeated(origin, one) + repeated(origin, other)
+}
+
+proof fn by_minute_joined(older: [Share], newer: [Share]) {
+  claim by_minute(older + newer) == by_minute(older) + by_minute(newer)
+}
+
+proof fn part_joined(older: [Origin], origin: Origin, count: Int, from: Int, until: Int) {
+  require count >= 0
+  claim part(older + repeated(origin, count), from, until)
+    == part(older, from, until)
+      + repeated(origin, min(older.size + count, until) - max(older.size, from))
+}
+
+proof fn part_grows(shares: [Share], at: Int, from: Int, until: Int) {
+  require 0 <= at < shares.size
+
+  spec older = by_minute(shares[..at])
+  claim part(by_minute(shares[..=at]), from, until)
+    == part(older, from, until) + repeated(
+      shares[at].blame.origin,
+      min(older.size + shares[at].minutes, until) - max(older.size, from),
+    )
+
+  part_joined(older, shares[at].blame.origin, shares[at].minutes, from, until)
+}
+
+proof fn part_has_fewer(minutes: [Origin], from: Int, until: Int) {
+  claim every origin: Origin {
+    part(minutes, from, until).count_of(origin) <= minutes.count_of(origin)
+  }
+}
+
+proof fn parts_joined(minutes: [Origin], from: Int, until: Int) {
+  require from <= until
+  claim part(minutes, 0, from) + part(minutes, from, until) == part(minutes, 0, until)
+}
+
+// Leaving out what has been taken.
+
+spec fn newest_of(minutes: [Origin], count: Int) -> [Origin] {
+  part(minutes, minutes.size - count, minutes.size)
+}
+
+// `taken` has just the shares' newest `count` minutes, and any from origins that they don't have.
+spec fn has_newest(taken: [Share], shares: [Share], count: Int) -> Bool {
+  every origin: Origin {
+    if minutes_from(shares, origin) > 0 {
+      minutes_from(taken, origin) == newest_of(by_minute(shares), count).count_of(origin)
+    }
+  }
+}
+
+spec fn is_left(left: [Share], shares: [Share], taken: [Share]) -> Bool {
+  minutes = by_minute(shares)
+  (every origin: Origin {
+    minutes_from(left, origin) == max(minutes_from(shares, origin) - minutes_from(taken, origin), 0)
+  })
+    and by_minute(left).size >= minutes.size - by_minute(taken).size
+    and every count in 0..=minutes.size {
+      if has_newest(taken, shares, count) {
+        by_minute(left) == part(minutes, 0, minutes.size - count)
+      }
+    }
+}
+
+spec fn is_owed(to_drop: Map<Origin, Int>, taken: [Share], seen: [Share]) -> Bool {
+  every origin: Origin {
+    (to_drop.get(origin) else 0) == max(minutes_from(taken, origin) - minutes_from(seen, origin), 0)
+  }
+}
+
+// `left` has what's left of the shares from `at` on, newest first.
+spec fn is_left_of(left: [Share], shares: [Share], at: Int, taken: [Share]) -> Bool {
+  minutes = by_minute(shares)
+  0 <= at <= shares.size
+    and (every origin: Origin {
+      minutes_from(left, origin)
+        == max(minutes_from(shares[at..], origin) - minutes_from(taken, origin), 0)
+    })
+    and every count in 0..=minutes.size {
+      if has_newest(taken, shares, count) {
+        by_minute(left.reversed())
+          == part(minutes, by_minute(shares[..at]).size, minutes.size - count)
+      }
+    }
+}
+
+proof fn run_is_cut(older: [Origin], origin: Origin, run: Int, newer: [Origin], count: Int) {
+  require run >= 0
+
+  spec all = older + repeated(origin, run) + newer
+  spec dropped = min(max(count - newer.size, 0), run)
+  claim min(max(newest_of(all, count).count_of(origin) - newer.count_of(origin), 0), run) == dropped
+  claim part(all, older.size, all.size - count)
+    == repeated(origin, run - dropped) + part(all, older.size + run, all.size - count)
+
+  if count <= newer.size {
+    prove newest_of(all, count) == newest_of(newer, count)
+  } else if count <= newer.size + run {
+    prove newest_of(all, count) == repeated(origin, count - newer.size) + newer
+  } else {
+    prove newest_of(all, count)
+      == newest_of(older, count - newer.size - run) + repeated(origin, run) + newer
+  }
+}
+
+proof fn share_is_cut(
+  after: [Share],
+  left: [Share],
+  dropped: Int,
+  shares: [Share],
+  at: Int,
+  taken: [Share],
+) {
+  require 0 <= at < shares.size and is_left_of(left, shares, at + 1, taken)
+
+  spec origin = shares[at].blame.origin
+  spec run = shares[at].minutes
+
+  require dropped
+    == min(max(minutes_from(taken, origin) - minutes_from(shares[at + 1..], origin), 0), run)
+  require if dropped == run {
+    after == left
+  } else {
+    after.last() is some(kept)
+      and after == left + [kept]
+      and kept.blame.origin == origin
+      and kept.minutes == run - dropped
+  }
+
+  claim is_left_of(after, shares, at, taken)
+
+  if after.last() is some(kept) and dropped < run {
+    prove after.reversed() == [kept] + left.reversed()
+    by_minute_joined([kept], left.reversed())
+  }
+
+  prove by_minute(after.reversed()) == repeated(origin, run - dropped) + by_minute(left.reversed())
+  by_minute_joined(shares[..=at], shares[at + 1..])
+  prove shares[..=at] + shares[at + 1..] == shares
+  prove by_minute(shares[..=at]) == by_minute(shares[..at]) + repeated(origin, run)
+  prove minutes_from(shares, origin) > 0
+  prove every count in 0..=by_minute(shares).size {
+    if has_newest(taken, shares, count) {
+      by_minute(after.reversed())
+        == part(by_minute(shares), by_minute(shares[..at]).size, by_minute(shares).size - count)
+    }
+  } by {
+    run_is_cut(by_minute(shares[..at]), origin, run, by_minute(shares[at + 1..]), count)
+  }
+}
+
+// Filling the pools.
+
+spec fn pooled(pools: Pools, origin: Origin) -> Int {
+  pools.values().sum(pool => minutes_from(pool, origin))
+}
+
+spec fn pool_of(pools: Pools, link: Size) -> [Share] {
+  if pools.get(link) is some(pool) { pool } else { [] }
+}
+
+// The pools differ in just that one.
+spec fn is_changed(after: Pools, pools: Pools, link: Size) -> Bool {
+  (every other: Size {
+    other == link or pool_of(after, other) == pool_of(pools, other)
+  })
+    and every origin: Origin {
+      pooled(after, origin) - minutes_from(pool_of(after, link), origin)
+        == pooled(pools, origin) - minutes_from(pool_of(pools, link), origin)
+    }
+}
+
+// The pool has enough for the first `count` stretches, unless they outlast its train's lateness.
+spec fn is_enough(
+  pools: Pools,
+  link: Size,
+  stretches: [Stretch?],
+  count: Int,
+  earlier: [List<Share>],
+) -> Bool {
+  0 <= count <= stretches.size
+    and (waited_off(link, stretches[..count]) <= by_minute(pool_of(pools, link)).size
+      or by_minute(shares_of(earlier, link)).size < waited(stretches[..count]))
+}
+
+// The first `count` stretches have added to the pools.
+spec fn is_pooled(pools: Pools, stretches: [Stretch?], count: Int, earlier: [List<Share>]) -> Bool {
+  0 <= count <= stretches.size
+    and (every origin: Origin { one_had(pooled(pools, origin), origin, stretches, earlier) })
+    and (every link: Size {
+      every origin: Origin {
+        minutes_from(pool_of(pools, link), origin) <= minutes_from(shares_of(earlier, link), origin)
+      }
+    })
+    and (every link: Size {
+      every done in 0..=count { is_enough(pools, link, stretches, done, earlier) }
+    })
+    and every link: Size {
+      if is_sole_way(link, stretches, earlier) {
+        by_minute(pool_of(pools, link))
+          == newest_of(by_minute(shares_of(earlier, link)), waited_off(link, stretches[..count]))
+      }
+    }
+}
+
+spec fn is_taken(
+  taken: [Share],
+  pools: Pools,
+  stretches: [Stretch?],
+  count: Int,
+  earlier: [List<Share>],
+) -> Bool {
+  0 <= count <= stretches.size
+    and by_minute(taken).size <= waited(stretches[..count])
+    and (every origin: Origin { pooled(pools, origin) == minutes_from(taken, origin) })
+    and (every link: Size {
+      every origin: Origin {
+        minutes_from(pool_of(pools, link), origin) <= minutes_from(taken, origin)
+      }
+    })
+    and every link: Size {
+      if is_sole_way(link, stretches, earlier) {
+        has_newest(taken, shares_of(earlier, link), waited_off(link, stretches[..count]))
+      }
+    }
+}
+
+proof fn newest_grows(minutes: [Origin], count: Int, more: Int) {
+  require count >= 0 and more >= 0
+  claim newest_of(minutes, count + more)
+    == newest_of(part(minutes, 0, minutes.size - count), more) + newest_of(minutes, count)
+}
+
+proof fn pool_grows(
+  left: [Share],
+  newest: [Share],
+  after: Pools,
+  taken: [Share],
+  pools: Pools,
+  link: Size,
+  wanted: Int,
+  stretches: [Stretch?],
+  at: Int,
+  earlier: [List<Share>],
+) {
+  require are_possible(stretches, earlier) and 0 <= at < stretches.size and link < earlier.size
+  require stretches[at] is some(stretch)
+    and stretch.link == link
+    and stretch.until - stretch.from == wanted
+  require is_pooled(pools, stretches, at, earlier)
+    and is_taken(taken, pools, stretches, at, earlier)
+  require is_left(left, earlier[link], taken)
+    and by_minute(newest) == newest_of(by_minute(left), wanted)
+  require is_changed(after, pools, link) and pool_of(after, link) == newest + pool_of(pools, link)
+  claim is_pooled(after, stretches, at + 1, earlier)
+  claim is_taken(taken + newest, after, stretches, at + 1, earlier)
+
+  spec minutes = by_minute(earlier[link])
+  spec sooner = waited_off(link, stretches[..at])
+  prove every origin: Origin { minutes_from(newest, origin) <= minutes_from(left, origin) }
+  by_minute_joined(newest, pool_of(pools, link))
+  prove every other: Size {
+    waited_off(other, stretches[..=at])
+      == waited_off(other, stretches[..at]) + if other == link { wanted } else { 0 }
+  }
+
+  prove waited(stretches[..=at]) == waited(stretches[..at]) + wanted
+  prove every other: Size { is_enough(after, other, stretches, at + 1, earlier) } by {
+    prove is_enough(pools, other, stretches, at, earlier)
+  }
+
+  prove every other: Size {
+    every done in 0..=at { is_enough(after, other, stretches, done, earlier) }
+  }
+
+  prove if is_sole_way(link, stretches, earlier) {
+    newest_of(minutes, sooner + wanted) == by_minute(newest) + newest_of(minutes, sooner)
+  } by {
+    prove sooner >= 0
+    prove has_newest(taken, earlier[link], min(sooner, minutes.size))
+    prove by_minute(left) == part(minutes, 0, minutes.size - sooner)
+    newest_grows(minutes, sooner, wanted)
+  }
+
+  prove every other: Size {
+    if is_sole_way(other, stretches, earlier) {
+      has_newest(taken + newest, shares_of(earlier, other), waited_off(other, stretches[..=at]))
+    }
+  } by {
+    prove has_newest(taken, shares_of(earlier, other), waited_off(other, stretches[..at]))
+    prove every origin: Origin {
+      minutes_from(taken + newest, origin)
+        == minutes_from(taken, origin) + by_minute(newest).count_of(origin)
+    }
+
+    if other == link {
+      prove has_newest(taken + newest, earlier[link], sooner + wanted)
+    } else {
+      prove not overlap(earlier, other, link)
+      prove every origin: Origin {
+        if minutes_from(shares_of(earlier, other), origin) > 0 { minutes_from(newest, origin) == 0 }
+      }
+
+      prove has_newest(
+        taken + newest,
+        shares_of(earlier, other),
+        waited_off(other, stretches[..at]),
+      )
+    }
+  }
+}
+
+// Dealing the minutes out.
+
+spec fn is_sole_at(stretches: [Stretch?], at: Int, earlier: [List<Share>]) -> Bool {
+  stretches.get(at) is some(some(stretch)) and is_sole_carrier(stretch, stretches, earlier)
+}
+
+// A sole carrier comes off a train that has minutes from the origin.
+spec fn is_brought_alone(origin: Origin, stretches: [Stretch?], earlier: [List<Share>]) -> Bool {
+  any at, item in stretches {
+    item is some(stretch)
+      and is_sole_at(stretches, at, earlier)
+      and minutes_from(shares_of(earlier, stretch.link), origin) > 0
+  }
+}
+
+spec fn dealt(all: [List<Share>], origin: Origin) -> Int {
+  all.sum(shares => minutes_from(shares, origin))
+}
+
+// Each pool that's still to be drawn on has lost just what the first `count` stretches asked of it.
+spec fn are_drawn(
+  pools: Pools,
+  full: Pools,
+  carries: [Carry?],
+  count: Int,
+  earlier: [List<Share>],
+) -> Bool {
+  0 <= count <= carries.size and every later in count..carries.size {
+    if carries[later] is some(carry) and not is_sole_at(stretches_of(carries), later, earlier) {
+      minutes = by_minute(pool_of(full, carry.link))
+      by_minute(pool_of(pools, carry.link))
+        == part(minutes, waited_off(carry.link, stretches_of(carries)[..count]), minutes.size)
+    }
+  }
+}
+
+// Minutes that are shared only move from the pools to the waits.
+spec fn is_kept(
+  all: [List<Share>],
+  pools: Pools,
+  full: Pools,
+  stretches: [Stretch?],
+  earlier: [List<Share>],
+) -> Bool {
+  every origin: Origin {
+    is_brought_alone(origin, stretches, earlier)
+      or dealt(all, origin) + pooled(pools, origin) == pooled(full, origin)
+  }
+}
+
+// A sole carrier has only passed on minutes that come before those of their next wait.
+spec fn is_in_turn(all: [List<Share>], stretches: [Stretch?], earlier: [List<Share>]) -> Bool {
+  every at, item in stretches {
+    every origin: Origin {
+      if item is some(stretch)
+          and is_sole_at(stretches, at, earlier)
+          and minutes_from(shares_of(earlier, stretch.link), origin) > 0 {
+        minutes = by_minute(shares_of(earlier, stretch.link))
+        dealt(all, origin)
+          <= part(minutes, 0, if at >= all.size { stretch.from } else { minutes.size })
+            .count_of(origin)
+      }
+    }
+  }
+}
+
+spec fn is_dealt(
+  all: [List<Share>],
+  pools: Pools,
+  full: Pools,
+  carries: [Carry?],
+  earlier: [List<Share>],
+) -> Bool {
+  opaque
+
+  stretches = stretches_of(carries)
+  are_possible(stretches, earlier)
+    and is_pooled(full, stretches, carries.size, earlier)
+    and (every at, shares in all { is_handed_on(shares, carries, at, earlier) })
+    and are_drawn(pools, full, carries, all.size, earlier)
+    and is_kept(all, pools, full, stretches, earlier)
+    and is_in_turn(all, stretches, earlier)
+}
+
+// Any wait is either for the sole carrier too, or has nothing to do with their train.
+proof fn sole_stands_apart(stretches: [Stretch?], sole: Int, at: Int, earlier: [List<Share>]) {
+  require are_possible(stretches, earlier)
+    and is_sole_at(stretches, sole, earlier)
+    and 0 <= at < stretches.size
+  claim if stretches[sole] is some(one) and stretches[at] is some(other) {
+    if one.role == other.role {
+      one.link == other.link and is_sole_at(stretches, at, earlier)
+    } else {
+      one.link != other.link and not overlap(earlier, one.link, other.link)
+    }
+  }
+
+  if stretches[sole] is some(one) {
+    prove minutes_from(earlier[one.link], by_minute(earlier[one.link])[0]) > 0
+    prove overlap(earlier, one.link, one.link)
+  }
+}
+
+proof fn dealing_begins(full: Pools, carries: [Carry?], earlier: [List<Share>]) {
+  require are_possible(stretches_of(carries), earlier)
+    and is_pooled(full, stretches_of(carries), carries.size, earlier)
+  claim is_dealt([], full, full, carries, earlier)
+}
+
+proof fn none_is_dealt(
+  all: [List<Share>],
+  pools: Pools,
+  full: Pools,
+  carries: [Carry?],
+  earlier: [List<Share>],
+) {
+  require is_dealt(all, pools, full, carries, earlier)
+    and all.size < carries.size
+    and carries[all.size] is none
+
+  spec nothing = List<Share>()
+  claim is_dealt(all + [nothing], pools, full, carries, earlier)
+
+  spec stretches = stretches_of(carries)
+  prove every origin: Origin { dealt(all + [nothing], origin) == dealt(all, origin) }
+  prove are_drawn(pools, full, carries, all.size + 1, earlier)
+  prove is_kept(all + [nothing], pools, full, stretches, earlier)
+  prove is_in_turn(all + [nothing], stretches, earlier)
+}
+
+proof fn own_is_dealt(
+  carry: Carry,
+  passed: List<Share>,
+  all: [List<Share>],
+  pools: Pools,
+  full: Pools,
+  carries: [Carry?],
+  earlier: [List<Share>],
+) {
+  spec stretches = stretches_of(carries)
+  spec at = all.size
+  spec minutes = by_minute(shares_of(earlier, carry.link))
+
+  require is_dealt(all, pools, full, carries, earlier)
+    and at < carries.size
+    and carries[at] == carry
+  require is_sole_at(stretches, at, earlier)
+  require by_minute(passed) == part(minutes, carry.from, carry.until)
+  require every share in passed { is_charged(share.blame, carry) }
+
+  claim is_dealt(all + [passed], pools, full, carries, earlier)
+
+  prove are_possible(stretches, earlier)
+  part_has_fewer(minutes, carry.from, carry.until)
+  prove every origin: Origin {
+    minutes_from(passed, origin) <= minutes_from(shares_of(earlier, carry.link), origin)
+  }
+
+  prove is_handed_on(passed, carries, at, earlier)
+  prove every origin: Origin {
+    dealt(all + [passed], origin) == dealt(all, origin) + minutes_from(passed, origin)
+  }
+
+  prove every later in at + 1..carries.size {
+    if carries[later] is some(other) and not is_sole_at(stretches, later, earlier) {
+      waited_off(other.link, stretches[..=at]) == waited_off(other.link, stretches[..at])
+    }
+  } by {
+    sole_stands_apart(stretches, at, later, earlier)
+  }
+
+  prove are_drawn(pools, full, carries, at + 1, earlier)
+  prove every origin: Origin {
+    is_brought_alone(origin, stretches, earlier) or minutes_from(passed, origin) == 0
+  }
+
+  prove is_kept(all + [passed], pools, full, stretches, earlier)
+  prove is_in_turn(all, stretches, earlier)
+  own_is_in_turn(passed, all, stretches, earlier)
+}
+
+proof fn own_is_in_turn(
+  passed: List<Share>,
+  all: [List<Share>],
+  stretches: [Stretch?],
+  earlier: [List<Share>],
+) {
+  require are_possible(stretches, earlier)
+    and is_in_turn(all, stretches, earlier)
+    and is_sole_at(stretches, all.size, earlier)
+  require stretches[all.size] is some(own)
+    and by_minute(passed) == part(by_minute(shares_of(earlier, own.link)), own.from, own.until)
+  claim is_in_turn(all + [passed], stretches, earlier)
+
+  own = stretches[all.size] else return
+  spec minutes = by_minute(shares_of(earlier, own.link))
+  parts_joined(minutes, own.from, own.until)
+  part_has_fewer(minutes, own.from, own.until)
+  prove every origin: Origin {
+    dealt(all + [passed], origin) == dealt(all, origin) + minutes_from(passed, origin)
+  }
+
+  prove every at, item in stretches {
+    every origin: Origin {
+      if item is some(stretch)
+          and is_sole_at(stretches, at, earlier)
+          and minutes_from(shares_of(earlier, stretch.link), origin) > 0 {
+        theirs = by_minute(shares_of(earlier, stretch.link))
+        dealt(all + [passed], origin)
+          <= part(theirs, 0, if at > all.size { stretch.from } else { theirs.size })
+            .count_of(origin)
+      }
+    }
+  } by {
+    sole_stands_apart(stretches, all.size, at, earlier)
+    if item is some(stretch) and stretch.role == own.role {
+      prove dealt(all, origin) <= part(minutes, 0, own.from).count_of(origin)
+      prove dealt(all + [passed], origin) <= part(minutes, 0, own.until).count_of(origin)
+      parts_joined(minutes, own.until, if at > all.size { stretch.from } else { minutes.size })
+    } else {
+      prove minutes_from(passed, origin) == 0
+    }
+  }
+}
+
+proof fn pool_is_dealt(
+  carry: Carry,
+  passed: List<Share>,
+  after: Pools,
+  all: [List<Share>],
+  pools: Pools,
+  full: Pools,
+  carries: [Carry?],
+  earlier: [List<Share>],
+) {
+  spec stretches = stretches_of(carries)
+  spec at = all.size
+  spec pool = by_minute(pool_of(pools, carry.link))
+  spec wanted = carry.until - carry.from
+
+  require is_dealt(all, pools, full, carries, earlier)
+    and at < carries.size
+    and carries[at] == carry
+  require not is_sole_at(stretches, at, earlier) and is_changed(after, pools, carry.link)
+  require by_minute(passed) == part(pool, 0, wanted)
+  require by_minute(pool_of(after, carry.link)) == part(pool, wanted, pool.size)
+  require every share in passed { is_charged(share.blame, carry) }
+
+  claim is_dealt(all + [passed], after, full, carries, earlier)
+
+  spec whole = by_minute(pool_of(full, carry.link))
+  spec sooner = waited_off(carry.link, stretches[..at])
+  prove are_possible(stretches, earlier) and is_pooled(full, stretches, carries.size, earlier)
+  prove sooner >= 0
+  prove every other: Size {
+    waited_off(other, stretches[..=at])
+      == waited_off(other, stretches[..at]) + if other == carry.link { wanted } else { 0 }
+  }
+
+  prove pool == part(whole, sooner, whole.size)
+  prove by_minute(passed) == part(whole, sooner, sooner + wanted)
+  prove by_minute(pool_of(after, carry.link)) == part(whole, sooner + wanted, whole.size)
+  part_has_fewer(whole, sooner, sooner + wanted)
+  prove every origin: Origin {
+    minutes_from(passed, origin) <= minutes_from(shares_of(earlier, carry.link), origin)
+  }
+
+  prove is_enough(full, carry.link, stretches, at + 1, earlier)
+  prove if first_passed(stretches, at, earlier) is some(first) {
+    by_minute(passed) == part(by_minute(shares_of(earlier, carry.link)), first, first + wanted)
+  } by {
+    prove whole
+      == newest_of(by_minute(shares_of(earlier, carry.link)), waited_off(carry.link, stretches))
+  }
+
+  prove is_handed_on(passed, carries, at, earlier)
+  prove are_drawn(after, full, carries, at + 1, earlier)
+  prove every origin: Origin {
+    dealt(all + [passed], origin) == dealt(all, origin) + minutes_from(passed, origin)
+  }
+
+  prove pool == by_minute(passed) + by_minute(pool_of(after, carry.link))
+  prove every origin: Origin {
+    minutes_from(passed, origin) + pooled(after, origin) == pooled(pools, origin)
+  }
+
+  prove is_kept(all + [passed], after, full, stretches, earlier)
+  prove every sole, item in stretches {
+    every origin: Origin {
+      if item is some(stretch)
+          and is_sole_at(stretches, sole, earlier)
+          and minutes_from(shares_of(earlier, stretch.link), origin) > 0 {
+        minutes_from(passed, origin) == 0
+      }
+    }
+  } by {
+    sole_stands_apart(stretches, sole, at, earlier)
+  }
+
+  prove is_in_turn(all + [passed], stretches, earlier)
+}
+
+proof fn dealing_ends(
+  all: [List<Share>],
+  pools: Pools,
+  full: Pools,
+  carries: [Carry?],
+  earlier: [List<Share>],
+) {
+  require is_dealt(all, pools, full, carries, earlier) and all.size == carries.size
+  claim every at, shares in all { is_handed_on(shares, carries, at, earlier) }
+  claim every origin: Origin {
+    one_had(dealt(all, origin), origin, stretches_of(carries), earlier)
+  } by {
+    prove pooled(pools, origin) >= 0 and dealt(all, origin) >= 0
+    prove one_had(pooled(full, origin), origin, stretches_of(carries), earlier)
+    cases is_brought_alone(origin, stretches_of(carries), earlier)
+  }
+}

@@ -1,0 +1,151 @@
+// Which minutes are passed on, in the words that carrying is proved against. None of this is run.
+import ./blame { Blame, Origin, Share }
+import ./blame_spec { minutes_from }
+import ./carrying { Carry }
+import ./roster { Role }
+import ./waiting { Cause }
+
+// The origin of each minute in the shares, from oldest to newest.
+pub spec fn by_minute(shares: [Share]) -> [Origin] {
+  claim result.size == shares.sum(share => share.minutes)
+  claim every origin: Origin { result.count_of(origin) == minutes_from(shares, origin) }
+
+  newest = shares.last() else return []
+  by_minute(shares[..shares.size - 1]) + repeated(newest.blame.origin, newest.minutes)
+}
+
+pub spec fn repeated(origin: Origin, count: Int) -> [Origin] {
+  claim result.size == max(count, 0)
+  claim every item in result { item == origin }
+  claim every other: Origin {
+    result.count_of(other) == if other == origin { result.size } else { 0 }
+  }
+
+  decreases max(count, 0)
+
+  if count <= 0 { [] } else { repeated(origin, count - 1) + [origin] }
+}
+
+// The minutes `from..until`, as far as there are any.
+pub spec fn part(minutes: [Origin], from: Int, until: Int) -> [Origin] {
+  start = min(max(from, 0), minutes.size)
+  minutes[start..max(min(until, minutes.size), start)]
+}
+
+// A Carry, with numbers of any size.
+pub spec data Stretch { role: Role, link: Int, from: Int, until: Int }
+
+pub spec fn stretch_of(item: Carry?) -> Stretch? {
+  carry = item else return none
+  Stretch { role: carry.role, link: carry.link, from: carry.from, until: carry.until }
+}
+
+pub spec fn stretches_of(carries: [Carry?]) -> [Stretch?] { carries.map(item => stretch_of(item)) }
+
+pub spec fn shares_of(earlier: [List<Share>], train: Int) -> [Share] {
+  if 0 <= train < earlier.size { earlier[train] } else { [] }
+}
+
+// The stretches are minutes that their trains have. Each member comes off one train, and goes
+// through its minutes in order.
+pub spec fn are_possible(stretches: [Stretch?], earlier: [List<Share>]) -> Bool {
+  every at, item in stretches {
+    if item is some(stretch) {
+      0 <= stretch.link < earlier.size
+        and 0 <= stretch.from < stretch.until <= by_minute(earlier[stretch.link]).size
+        and every sooner in 0..at {
+          if stretches[sooner] is some(other) and other.role == stretch.role {
+            other.link == stretch.link and other.until <= stretch.from
+          }
+        }
+    }
+  }
+}
+
+pub spec fn overlap(earlier: [List<Share>], one: Int, other: Int) -> Bool {
+  any origin: Origin {
+    minutes_from(shares_of(earlier, one), origin) > 0
+      and minutes_from(shares_of(earlier, other), origin) > 0
+  }
+}
+
+// Nobody else brings any of the same delays.
+pub spec fn is_sole_carrier(
+  stretch: Stretch,
+  stretches: [Stretch?],
+  earlier: [List<Share>],
+) -> Bool {
+  every item in stretches {
+    if item is some(other) and other.role != stretch.role {
+      not overlap(earlier, stretch.link, other.link)
+    }
+  }
+}
+
+// No other train brings any of the same delays.
+pub spec fn is_sole_way(link: Int, stretches: [Stretch?], earlier: [List<Share>]) -> Bool {
+  every item in stretches {
+    if item is some(other) and other.link != link { not overlap(earlier, link, other.link) }
+  }
+}
+
+pub spec fn waited(stretches: [Stretch?]) -> Int {
+  stretches.sum(item => if item is some(stretch) { stretch.until - stretch.from } else { 0 })
+}
+
+pub spec fn waited_off(link: Int, stretches: [Stretch?]) -> Int {
+  stretches.sum(item => {
+    if item is some(stretch) and stretch.link == link { stretch.until - stretch.from } else { 0 }
+  })
+}
+
+// The first of its train's late minutes that the stretch at `at` passes on. This is none if one of
+// that train's delays also comes by way of another.
+pub spec fn first_passed(stretches: [Stretch?], at: Int, earlier: [List<Share>]) -> Int? {
+  some(some(stretch)) = stretches.get(at) else return none
+  if is_sole_carrier(stretch, stretches, earlier) { return stretch.from }
+  if not is_sole_way(stretch.link, stretches, earlier) { return none }
+
+  // They pass on the newest together, and those who were waited for sooner have the older of them.
+  lateness = by_minute(shares_of(earlier, stretch.link)).size
+  max(lateness - waited_off(stretch.link, stretches), 0) + waited_off(stretch.link, stretches[..at])
+}
+
+pub spec fn is_charged(blame: Blame, carry: Carry) -> Bool {
+  blame.cause == Cause.member(carry.role, carry.need)
+    and blame.link == carry.link
+    and not blame.is_extra_break
+}
+
+// The shares are the minutes that are passed on in the wait at `at`.
+pub spec fn is_handed_on(
+  shares: [Share],
+  carries: [Carry?],
+  at: Int,
+  earlier: [List<Share>],
+) -> Bool {
+  some(some(carry)) = carries.get(at) else return shares.is_empty()
+  stretches = stretches_of(carries)
+  source = by_minute(shares_of(earlier, carry.link))
+  wanted = carry.until - carry.from
+  (every share in shares { is_charged(share.blame, carry) })
+    and (every origin: Origin { minutes_from(shares, origin) <= source.count_of(origin) })
+    and by_minute(shares).size <= wanted
+    // They only fall short if the train waits for longer than the last one was late.
+    and (by_minute(shares).size == wanted or source.size < waited(stretches[..=at]))
+    and if first_passed(stretches, at, earlier) is some(first) {
+      by_minute(shares) == part(source, first, first + wanted)
+    }
+}
+
+// One of the trains had at least that many minutes from the origin.
+pub spec fn one_had(
+  minutes: Int,
+  origin: Origin,
+  stretches: [Stretch?],
+  earlier: [List<Share>],
+) -> Bool {
+  minutes == 0 or any item in stretches {
+    item is some(stretch) and minutes <= minutes_from(shares_of(earlier, stretch.link), origin)
+  }
+}
