@@ -2,15 +2,15 @@
 part blame_proof
 
 import ./blame_spec {
-  minutes_from, ready_on_time, stretch_in, stretches_in, taken_over, as_booked, blame_for,
-  blame_for_joined, blame_for_newer, explain_route, explain_trip, explain_waits,
-  is_blame_for_waiting, is_brought_on, is_fair, is_own, is_passed_on, is_tight, leads_back,
-  never_grows, trip_is_explained, usual_rest,
+  as_booked, blame_for, blame_for_joined, blame_for_newer, explain_route, explain_trip,
+  explain_waits, is_blame_for_waiting, is_brought_on, is_fair, is_own, is_passed_on, is_tight,
+  leads_back, minutes_from, never_grows, ready_on_time, stretch_in, stretches_in, taken_over,
+  trip_is_explained, usual_rest,
 }
 import ./carrying { Carry, pass_on }
 import ./carrying_spec {
-  are_possible, by_minute, first_passed, is_handed_on, one_had, part, stretch_of, stretches_of,
-  waited,
+  are_possible, by_minute, first_passed, is_handed_on, minutes_waited, one_had, part, stretch_of,
+  stretches_of,
 }
 import ./plan { Plan }
 import ./replay { Trip, spell_first }
@@ -61,10 +61,10 @@ pub fn attribute(plan: Plan, trips: [Trip]) -> List<List<Share>> {
   var all = List<List<Share>>()
   for train, trip in trips {
     context = Context { plan, trips, on_time, earlier: all }
-    waiting = context.wait_shares(trip.waits)
+    waited = context.wait_shares(trip.waits)
     slowed = route_shares(train, plan.trains[train].delays)
-    proof trip_is_explained(waiting, slowed, plan, trips, all)
-    all.push(waiting + slowed)
+    proof trip_is_explained(waited, slowed, plan, trips, all)
+    all.push(waited + slowed)
   }
 
   all
@@ -135,13 +135,6 @@ fn Context.wait_shares(self, waits: [Wait]) -> List<Share> {
   passed_on = pass_on(carries, @earlier)
   var shares = List<Share>()
   for at, wait in waits {
-    invariant shares.sum(share => share.minutes)
-      == if at == 0 { 0 } else { waits[at - 1].until - @plan.trains[@earlier.size].departs }
-    invariant every done in waits[..at] {
-      done.until - @plan.trains[@earlier.size].departs <= shares.sum(share => share.minutes)
-    }
-
-    invariant explain_waits(shares, waits, at, @plan, @trips, @earlier)
     invariant every origin: Origin {
       taken_over(shares, origin) == passed_on[..at].sum(done => minutes_from(done, origin))
     }
@@ -262,11 +255,6 @@ fn Context.usual_shares(self, wait: Wait, passed_on: [Share]) -> List<Share> {
   unexplained = wait.until - wait.from - passed_on.sum(share => share.minutes)
   if unexplained == 0 { return passed_on }
   tight = tight_share(@earlier.size, wait.cause, unexplained)
-  prove every late in short..wait.until - wait.from {
-    blame_for([tight] + passed_on, late) == blame_for(passed_on, late - short)
-  } by {
-    blame_for_newer([tight], passed_on, late)
-  }
 
   proof blame_for_joined([tight], passed_on)
   [tight] + passed_on

@@ -7,22 +7,12 @@ spec fn are_in_turn(waits: [Wait], due: Int) -> Bool {
   }
 }
 
-proof fn waits_are_apart(waits: [Wait], due: Int, sooner: Int, later: Int) {
-  require are_in_turn(waits, due) and 0 <= sooner < later < waits.size
-  claim waits[sooner].until <= waits[later].from
-  decreases later
-
-  if sooner < later - 1 { waits_are_apart(waits, due, sooner, later - 1) }
-}
-
 proof fn stretches_are_possible(waits: [Wait], plan: Plan, trips: [Trip], earlier: [List<Share>]) {
   require earlier.size < plan.trains.size and are_in_turn(waits, plan.trains[earlier.size].departs)
   claim are_possible(stretches_in(waits, plan, trips, earlier), earlier)
 
   prove every later in 0..waits.size {
     every sooner in 0..later { waits[sooner].until <= waits[later].from }
-  } by {
-    waits_are_apart(waits, plan.trains[earlier.size].departs, sooner, later)
   }
 }
 
@@ -35,7 +25,7 @@ proof fn waited_no_longer(
 ) {
   require earlier.size < plan.trains.size and are_in_turn(waits, plan.trains[earlier.size].departs)
   require 0 <= at < waits.size
-  claim waited(stretches_in(waits, plan, trips, earlier)[..at])
+  claim minutes_waited(stretches_in(waits, plan, trips, earlier)[..at])
     <= waits[at].from - plan.trains[earlier.size].departs
   decreases at
 
@@ -113,9 +103,7 @@ proof fn fitting_leads_back(
   earlier: [List<Share>],
 ) {
   require fits(passed, wait, plan, trips, earlier)
-  claim every share in passed { leads_back(share.blame, earlier) } by {
-    prove minutes_from(passed, share.blame.origin) > 0
-  }
+  claim every share in passed { leads_back(share.blame, earlier) }
 
   claim every share in passed { is_fair(share.blame, plan, earlier.size) }
   claim every origin: Origin { taken_over(passed, origin) == minutes_from(passed, origin) }
@@ -223,11 +211,8 @@ proof fn wait_is_explained(
   claim explain_waits(shares + added, waits, at + 1, plan, trips, earlier)
 
   blame_for_joined(shares, added)
-  prove every sooner in 0..at { waits[sooner].until <= waits[at].from } by {
-    waits_are_apart(waits, due, sooner, at)
-  }
+  prove every sooner in 0..at { waits[sooner].until <= waits[at].from }
 
-  prove explain_waits(shares + added, waits, at, plan, trips, earlier)
   prove every minute in waits[at].from..waits[at].until {
     is_blame_for_waiting(
       blame_for(shares + added, minute - due),
@@ -242,9 +227,6 @@ proof fn wait_is_explained(
   } by {
     spec late = minute - waits[at].from
     spec before = if late == 0 { shares.last()?.blame } else { blame_for(added, late - 1) }
-    blame_for_newer(shares, added, minute - due)
-    if late > 0 { blame_for_newer(shares, added, minute - due - 1) }
-    prove blame_for(shares + added, minute - due - 1) == before
     minute_is_explained(
       blame_for(added, late),
       before,

@@ -345,11 +345,7 @@ pub proof fn trip_is_explained(
   require never_grows(waited, trips[earlier.size].waits, plan, earlier)
   require every share in slowed { share.blame.link is none }
   claim explain_trip(waited + slowed, plan, trips, earlier)
-  claim never_grows(waited + slowed, trips[earlier.size].waits, plan, earlier) by {
-    prove every origin: Origin {
-      taken_over(waited + slowed, origin) == taken_over(waited, origin)
-    }
-  }
+  claim never_grows(waited + slowed, trips[earlier.size].waits, plan, earlier)
 
   blame_for_joined(waited, slowed)
 }

@@ -10,13 +10,6 @@ proof fn by_minute_joined(older: [Share], newer: [Share]) {
   claim by_minute(older + newer) == by_minute(older) + by_minute(newer)
 }
 
-proof fn part_joined(older: [Origin], origin: Origin, count: Int, from: Int, until: Int) {
-  require count >= 0
-  claim part(older + repeated(origin, count), from, until)
-    == part(older, from, until)
-      + repeated(origin, min(older.size + count, until) - max(older.size, from))
-}
-
 proof fn part_grows(shares: [Share], at: Int, from: Int, until: Int) {
   require 0 <= at < shares.size
 
@@ -26,8 +19,6 @@ proof fn part_grows(shares: [Share], at: Int, from: Int, until: Int) {
       shares[at].blame.origin,
       min(older.size + shares[at].minutes, until) - max(older.size, from),
     )
-
-  part_joined(older, shares[at].blame.origin, shares[at].minutes, from, until)
 }
 
 proof fn part_has_fewer(minutes: [Origin], from: Int, until: Int) {
@@ -100,9 +91,7 @@ proof fn run_is_cut(older: [Origin], origin: Origin, run: Int, newer: [Origin], 
   claim part(all, older.size, all.size - count)
     == repeated(origin, run - dropped) + part(all, older.size + run, all.size - count)
 
-  if count <= newer.size {
-    prove newest_of(all, count) == newest_of(newer, count)
-  } else if count <= newer.size + run {
+  if count <= newer.size {} else if count <= newer.size + run {
     prove newest_of(all, count) == repeated(origin, count - newer.size) + newer
   } else {
     prove newest_of(all, count)
@@ -141,7 +130,6 @@ proof fn share_is_cut(
     by_minute_joined([kept], left.reversed())
   }
 
-  prove by_minute(after.reversed()) == repeated(origin, run - dropped) + by_minute(left.reversed())
   by_minute_joined(shares[..=at], shares[at + 1..])
   prove shares[..=at] + shares[at + 1..] == shares
   prove by_minute(shares[..=at]) == by_minute(shares[..at]) + repeated(origin, run)
@@ -187,7 +175,7 @@ spec fn is_enough(
 ) -> Bool {
   0 <= count <= stretches.size
     and (waited_off(link, stretches[..count]) <= by_minute(pool_of(pools, link)).size
-      or by_minute(shares_of(earlier, link)).size < waited(stretches[..count]))
+      or by_minute(shares_of(earlier, link)).size < minutes_waited(stretches[..count]))
 }
 
 // The first `count` stretches have added to the pools.
@@ -218,7 +206,7 @@ spec fn is_taken(
   earlier: [List<Share>],
 ) -> Bool {
   0 <= count <= stretches.size
-    and by_minute(taken).size <= waited(stretches[..count])
+    and by_minute(taken).size <= minutes_waited(stretches[..count])
     and (every origin: Origin { pooled(pools, origin) == minutes_from(taken, origin) })
     and (every link: Size {
       every origin: Origin {
@@ -271,7 +259,7 @@ proof fn pool_grows(
       == waited_off(other, stretches[..at]) + if other == link { wanted } else { 0 }
   }
 
-  prove waited(stretches[..=at]) == waited(stretches[..at]) + wanted
+  prove minutes_waited(stretches[..=at]) == minutes_waited(stretches[..at]) + wanted
   prove every other: Size { is_enough(after, other, stretches, at + 1, earlier) } by {
     prove is_enough(pools, other, stretches, at, earlier)
   }
@@ -413,11 +401,6 @@ proof fn sole_stands_apart(stretches: [Stretch?], sole: Int, at: Int, earlier: [
       one.link != other.link and not overlap(earlier, one.link, other.link)
     }
   }
-
-  if stretches[sole] is some(one) {
-    prove minutes_from(earlier[one.link], by_minute(earlier[one.link])[0]) > 0
-    prove overlap(earlier, one.link, one.link)
-  }
 }
 
 proof fn dealing_begins(full: Pools, carries: [Carry?], earlier: [List<Share>]) {
@@ -469,16 +452,11 @@ proof fn own_is_dealt(
 
   claim is_dealt(all + [passed], pools, full, carries, earlier)
 
-  prove are_possible(stretches, earlier)
-  part_has_fewer(minutes, carry.from, carry.until)
   prove every origin: Origin {
     minutes_from(passed, origin) <= minutes_from(shares_of(earlier, carry.link), origin)
   }
 
   prove is_handed_on(passed, carries, at, earlier)
-  prove every origin: Origin {
-    dealt(all + [passed], origin) == dealt(all, origin) + minutes_from(passed, origin)
-  }
 
   prove every later in at + 1..carries.size {
     if carries[later] is some(other) and not is_sole_at(stretches, later, earlier) {
@@ -488,13 +466,10 @@ proof fn own_is_dealt(
     sole_stands_apart(stretches, at, later, earlier)
   }
 
-  prove are_drawn(pools, full, carries, at + 1, earlier)
   prove every origin: Origin {
     is_brought_alone(origin, stretches, earlier) or minutes_from(passed, origin) == 0
   }
 
-  prove is_kept(all + [passed], pools, full, stretches, earlier)
-  prove is_in_turn(all, stretches, earlier)
   own_is_in_turn(passed, all, stretches, earlier)
 }
 
@@ -632,7 +607,5 @@ proof fn dealing_ends(
     one_had(dealt(all, origin), origin, stretches_of(carries), earlier)
   } by {
     prove pooled(pools, origin) >= 0 and dealt(all, origin) >= 0
-    prove one_had(pooled(full, origin), origin, stretches_of(carries), earlier)
-    cases is_brought_alone(origin, stretches_of(carries), earlier)
   }
 }

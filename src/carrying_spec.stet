@@ -89,7 +89,7 @@ pub spec fn is_sole_way(link: Int, stretches: [Stretch?], earlier: [List<Share>]
   }
 }
 
-pub spec fn waited(stretches: [Stretch?]) -> Int {
+pub spec fn minutes_waited(stretches: [Stretch?]) -> Int {
   stretches.sum(item => if item is some(stretch) { stretch.until - stretch.from } else { 0 })
 }
 
@@ -132,7 +132,7 @@ pub spec fn is_handed_on(
     and (every origin: Origin { minutes_from(shares, origin) <= source.count_of(origin) })
     and by_minute(shares).size <= wanted
     // They only fall short if the train waits for longer than the last one was late.
-    and (by_minute(shares).size == wanted or source.size < waited(stretches[..=at]))
+    and (by_minute(shares).size == wanted or source.size < minutes_waited(stretches[..=at]))
     and if first_passed(stretches, at, earlier) is some(first) {
       by_minute(shares) == part(source, first, first + wanted)
     }
