@@ -50,7 +50,9 @@ For any plan that's accepted, with or without spares:
 - When several things aren't ready, it waits out the first of its own delays, its vehicle, its driver and its conductor, and then looks again.
 - Nobody works two trains at once, or starts from a station that they haven't reached.
 - A train's shares of lateness add up to exactly the minutes that it arrived late. So do the totals by origin, on both sides of the comparison.
-- Each late minute is charged to the delay, vehicle or person that the train was waiting for in that minute, or to the delay that slowed it. It has the origin and the link that the rules in NOTES.md give it.
+- Each late minute is charged to the delay, vehicle or person that the train was waiting for in that minute, or to the delay that slowed it. It has the origin and the link that the rules in NOTES.md give it, so those who come off the same train pass on its newest minutes, once and in order. Where two of the trains that were waited for have minutes from the same origin, it's only proved that a minute which they could explain is either passed on by that person's last train, or is "Tight plan".
+- Passing lateness on never makes it grow. Apart from an extra break, a train takes over no more minutes from an origin than one of the trains that it waited for had from that origin.
+- Apart from an extra break, a wait for someone off another train is only charged to this train's "Tight plan" if they'd have kept it waiting even had their last train been on time.
 - A link leads to an earlier train that has lateness from the same origin. It's the last train that the one who's charged worked, or for an extra break, one that this train's vehicle, driver or conductor worked.
 - A spare takes the chosen train and the rest of that one duty, and nothing else. The trains that were due before leave and arrive as they did, and wait for the same things.
 - The saving that's worked out for an offer, by `s` or by `w`, is just what sending those spares takes off the minutes lost on the day that it was worked out for.
@@ -59,6 +61,7 @@ For any plan that's accepted, with or without spares:
 ## What's only tested
 Most of this is tested on days that are drawn at random and written out as the five files. They have up to 14 trains and three stations, their own rules for each role, turnarounds, and a sign-on time for each person. The results are compared with a plain model that goes a minute at a time (src/model.tests), which also checks the proved rules from the files onward.
 - That each train, delay, duty, rule and sign-on time in the files reaches the right train or person, that each person has one role, and that a plan is accepted just if it can be worked.
+- Which minutes are passed on, and how many are left as "Tight plan", where two of the trains that were waited for have minutes from the same origin.
 - That a spare leaves the shares of earlier trains alone, and that each spare is sent once.
 - Who is offered, in what order, and that the offers on the screen are for the day as it stands.
 - That `w` lists every place where the spares that it tries save time. No spare who's there in time does better. One who signs on late can, as NOTES.md says.

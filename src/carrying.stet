@@ -49,6 +49,7 @@ pub fn pass_on(carries: [Carry?], earlier: [List<Share>]) -> List<List<Share>> {
     }
 
     if is_alone(carry, carries, earlier) {
+      // These aren't always the newest, as the train may go on to wait for someone else's break.
       passed = carry.relay(earlier[carry.link], carry.from, carry.until)
       proof own_is_dealt(carry, passed, all, pools, full, carries, earlier)
       all.push(passed)
@@ -88,9 +89,8 @@ fn have_common_origin(one: [Share], other: [Share]) -> Bool {
   other.any(share => origins.has(share.blame.origin))
 }
 
-// Each wait in its turn adds to the pool of its last train
-// the newest minutes that haven't been taken yet, so one is only left short if the plan is too
-// tight.
+// Each wait adds to its last train's pool the newest minutes that haven't been taken yet. They go
+// in the order in which they happened, so that one is only left short if the plan is too tight.
 fn pool_minutes(carries: [Carry?], earlier: [List<Share>]) -> Pools {
   proved require are_possible(stretches_of(carries), earlier)
   claim is_pooled(result, stretches_of(carries), carries.size, earlier)

@@ -124,10 +124,8 @@ test "a delay that comes by way of two trains is counted once" {
   )
 
   expect day.lateness(each(0..4)) == 22 and waits(day, "T4") == [17, 5, 0]
-  expect day.shares[3]
-      .filter(share => origin_title(day, share.blame.origin) == "Signal")
-      .sum(share => share.minutes)
-    == 2
+  expect charges(day, "T4")
+    == ["vehicle: Door fault 15", "vehicle: Signal 2", "driver: Door fault 5"]
   expect totals(day) == "Door fault 80, Signal 8"
 }
 
