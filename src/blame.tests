@@ -1,6 +1,7 @@
 import ./replay { replay }
 import ./roster { Rule }
 import ./sketch { Loop, plan_of, round_trip }
+import ./timetable { Minutes }
 
 const changeover = Rule { max_work: 0, rest: 5 }
 const meal = Rule { max_work: 100, rest: 30 }
@@ -93,6 +94,42 @@ test "nor does a vehicle that was less late than the driver" {
   ]
 
   expect last_shares(runs, [meal]) == [(1, fault(1), 1), (9, fault(0), 0), (30, fault(0), 0)]
+}
+
+// The last train's vehicle comes off a train with these delays. Its conductor is on time, and can
+// leave up to five minutes late without a break.
+fn after_late_vehicle(held: Minutes, slowed: Minutes, driver: Size = 2) -> List<Loop> {
+  [
+    round_trip((0, 50), (1, 1, 1)),
+    round_trip((40, 55), (0, 0, 0), held, slowed),
+    round_trip((55, 95), (0, driver, 1)),
+  ]
+}
+
+test "an extra break isn't blamed on a small delay that follows the one that made it due" {
+  expect last_shares(after_late_vehicle(held: 20, slowed: 2), [meal])
+    == [(20, fault(1, 0), 1), (2, fault(1, 1), 1), (3, fault(1, 0), 1)]
+}
+
+test "nor on a changeover that's a minute too short" {
+  runs = after_late_vehicle(held: 10, slowed: 0, driver: 0)
+  expect last_shares(runs, [meal, Rule { max_work: 0, rest: 1 }])
+    == [(10, fault(1), 1), (1, tight(2), none), (14, fault(1), 1)]
+}
+
+test "nor on a small delay that follows the one that cut a break short" {
+  runs = [
+    round_trip((0, 40), (0, 0, 0), held: 20, slowed: 2),
+    round_trip((75, 105), (1, 0, 1)),
+    round_trip((115, 155), (2, 0, 2)),
+  ]
+
+  expect last_shares(runs, [meal]) == [(20, fault(0, 0), 0)]
+}
+
+test "but a small delay does take the blame if there'd have been no break without it" {
+  expect last_shares(after_late_vehicle(held: 5, slowed: 1), [meal])
+    == [(5, fault(1, 0), 1), (1, fault(1, 1), 1), (19, fault(1, 1), 1)]
 }
 
 test "a very late train passes each of its minutes on once" {

@@ -82,6 +82,14 @@ test "a two-minute delay isn't blamed for most of the day" {
   expect origins(day, "2F16") == "Points failure 15, Signal 2"
 }
 
+test "nor for the breaks that another delay had already made due" {
+  points = "train,where,minutes,reason\n2S05,start,20,Points failure\n"
+  sample = Files { ..sample_files(), delays: points }
+  expect totals(Day.new(load(sample))) == "Points failure 949"
+  expect totals(Day.new(load(Files { ..sample, delays: "{points}2S05,route,2,Signal\n" })))
+    == "Points failure 973, Signal 28"
+}
+
 test "the sample's minutes have these origins" {
   expect totals(Day.new(load(sample_files())))
     == "Points failure 602, Sheep on the line 206, Sticking door 6"
