@@ -5,7 +5,7 @@ import ./blame_spec {
   as_booked, blame_for, blame_for_joined, blame_for_newer, explain_route, explain_trip,
   explain_waits, is_blame_for_waiting, is_brought_on, is_fair, is_own, is_passed_on, is_tight,
   leads_back, minutes_from, never_grows, ready_on_time, stretch_in, stretches_in, taken_over,
-  trip_is_explained, usual_rest,
+  trace_breaks, trip_is_explained, usual_rest,
 }
 import ./carrying { Carry, pass_on }
 import ./carrying_spec {
@@ -53,6 +53,7 @@ pub fn attribute(plan: Plan, trips: [Trip]) -> List<List<Share>> {
   }
 
   claim every train, shares in result { explain_trip(shares, plan, trips, result[..train]) }
+  claim every train, shares in result { trace_breaks(shares, plan, trips, result[..train]) }
   claim every train, shares in result {
     never_grows(shares, trips[train].waits, plan, result[..train])
   }

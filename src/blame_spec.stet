@@ -167,6 +167,77 @@ pub spec fn is_brought_on(
     and is_passed_on(blame, earlier, link, earlier[link].sum(share => share.minutes) - 1)
 }
 
+// Some of the share's minutes come after the first `slack`.
+pub spec fn is_over(shares: [Share], at: Int, slack: Int) -> Bool {
+  0 <= at < shares.size and shares[..=at].sum(share => share.minutes) > slack
+}
+
+// Of the shares that go over the slack, it's the newest of those whose origin has most minutes.
+pub spec fn is_culprit(shares: [Share], at: Int, slack: Int) -> Bool {
+  is_over(shares, at, slack) and every other, share in shares {
+    if is_over(shares, other, slack) {
+      minutes_from(shares, share.blame.origin) + (if other > at { 1 } else { 0 })
+        <= minutes_from(shares, shares[at].blame.origin)
+    }
+  }
+}
+
+// The origin isn't one that the slack had room for, if there's another that it hadn't.
+pub spec fn is_no_scapegoat(origin: Origin, shares: [Share], slack: Int) -> Bool {
+  minutes_from(shares, origin) > slack
+    or every other: Origin { minutes_from(shares, other) <= slack }
+}
+
+pub spec fn is_to_blame(shares: [Share], at: Int, slack: Int) -> Bool {
+  is_culprit(shares, at, slack) and is_no_scapegoat(shares[at].blame.origin, shares, slack)
+}
+
+// The extra break is charged to what made it due. `so_far` has the train's shares before it.
+pub spec fn is_traced(
+  blame: Blame,
+  so_far: [Share],
+  plan: Plan,
+  trips: [Trip],
+  earlier: [List<Share>],
+) -> Bool {
+  opaque
+
+  :member(role, :rest(position)) = blame.cause else return false
+  roster = plan.rosters.of(role)
+  rule = roster.rules.get(position) else return false
+  booked = plan.trains.get(earlier.size) else return false
+  job = roster.jobs.get(earlier.size) else return false
+  last = job.previous else return false
+  slack = rule.max_work - (booked.arrives - spell_start(roster, trips, rule.rest, last))
+  if slack >= 0 {
+    // They could have left on time, so it was this train's own lateness.
+    return any at, share in so_far {
+      is_to_blame(so_far, at, slack)
+        and blame.origin == share.blame.origin
+        and blame.link == share.blame.link
+    }
+  }
+
+  // Their last booked break was cut short, by the train before it.
+  link = before_break(roster, as_booked(plan), rule.rest, last) else return false
+  if not (link < earlier.size and blame.link == link) { return false }
+  gap = spell_start(roster, as_booked(plan), rule.rest, last) - plan.trains[link].arrives
+  any at, share in earlier[link] {
+    is_to_blame(earlier[link], at, gap - rule.rest) and blame.origin == share.blame.origin
+  }
+}
+
+pub spec fn trace_breaks(
+  shares: [Share],
+  plan: Plan,
+  trips: [Trip],
+  earlier: [List<Share>],
+) -> Bool {
+  every at, share in shares {
+    if share.blame.is_extra_break { is_traced(share.blame, shares[..at], plan, trips, earlier) }
+  }
+}
+
 // When the member off `last` would have been ready, had that train been on time.
 pub spec fn ready_on_time(plan: Plan, trips: [Trip], role: Role, last: Int, train: Int) -> Int {
   booked = plan.trains.get(last) else return 0

@@ -1,6 +1,6 @@
 // A plan together with how it turned out.
 import ./blame { Blame, Origin, Share, attribute }
-import ./blame_spec { explain_trip, is_fair, leads_back, never_grows }
+import ./blame_spec { explain_trip, is_fair, leads_back, never_grows, trace_breaks }
 import ./plan { Plan }
 import ./replay { Trip, member_holds, replay }
 import ./replay_spec { is_by_the_rules, waits_in_turn }
@@ -26,6 +26,7 @@ pub type Day {
   claim every train, trip in @trips { is_by_the_rules(@plan, @trips[..train], trip) }
   claim every train, trip in @trips { waits_in_turn(@plan, @trips[..train], trip) }
   claim every train, shares in @shares { explain_trip(shares, @plan, @trips, @shares[..train]) }
+  claim every train, shares in @shares { trace_breaks(shares, @plan, @trips, @shares[..train]) }
   claim every train, shares in @shares {
     never_grows(shares, @trips[train].waits, @plan, @shares[..train])
   }

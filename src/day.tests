@@ -1,9 +1,9 @@
 import ./drawn { Railway, Run, position_of, railways }
-import ./load { load }
+import ./load { Files, load }
 import ./model { Model, expect_as_modeled, is_rested }
 import ./plan { Relief }
 import ./roster { Rule }
-import ./sketch { Loop, plan_of, round_trip, sample_plan }
+import ./sketch { Loop, plan_of, round_trip, sample_files, sample_plan }
 
 test "the day's minutes are totaled by where they began" {
   day = Day.new(plan_of([
@@ -182,7 +182,7 @@ test "each late minute has the person, the origin and the link that the model gi
   }
 }
 
-// The next three hold whatever the rules of attribution are, so they don't use the model's.
+// The next four hold whatever the rules of attribution are, so they don't use the model's.
 
 test "nobody passes on more of an origin's minutes than their last train had" (seed: u64) {
   for railway in railways(seed) {
@@ -221,6 +221,21 @@ test "a train takes over no more from an origin than one of those that it waited
         )
       }
     }
+  }
+}
+
+test "wherever it strikes a held train in the sample, a small delay is only charged with its cost" {
+  sample = sample_files()
+  trains = sample_plan().trains
+  held = each(3, 10, 15, 20, 26, 45)
+  for position, train in trains.value {
+    points = "train,where,minutes,reason\n{train.name},start,{held},Points failure\n"
+    without = Day.new(load(Files { ..sample, delays: points }))
+    day = Day.new(load(Files { ..sample, delays: "{points}{train.name},route,2,Signal\n" }))
+    added = max(day.minutes_lost() - without.minutes_lost(), 0)
+
+    // Slack absorbs older minutes first, so its own two may stand in for others on any train.
+    expect day.minutes_by_origin()[Origin { train: position, delay: 1 }] <= added + 2 * trains.size
   }
 }
 

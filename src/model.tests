@@ -238,14 +238,23 @@ fn Model.explain(
   :rest(_, rule) = snag else panic("nothing else keeps them so long")
   length = run.arrives - run.departs
   began = @span(duty[last_spell(duty.map(at => @span(at)), rule)]).0
-  if run.departs + length - began <= rule.max_work {
-    return Minute { ..so_far[so_far.size - 1], role, is_extra_break: true }
+  slack = rule.max_work - (run.departs + length - began)
+  if slack >= 0 {
+    return Minute { ..most_to_blame(so_far, slack), role, is_extra_break: true }
   }
 
   // Otherwise the train before their last booked break cut it short.
-  culprit = duty[last_spell(duty.map(at => @booked(at)), rule) - 1]
-  origin = earlier[culprit][earlier[culprit].size - 1].origin
+  after_break = last_spell(duty.map(at => @booked(at)), rule)
+  culprit = duty[after_break - 1]
+  gap = @booked(duty[after_break]).0 - @booked(culprit).1
+  origin = most_to_blame(earlier[culprit], gap - rule.rest).origin
   Minute { role, origin, link: @railway.runs[culprit].name, is_extra_break: true }
+}
+
+// Of the minutes after the first `slack`, the newest from the origin that has most in all.
+fn most_to_blame(minutes: [Minute], slack: Int) -> Minute {
+  ranked = minutes[slack..].sorted_by(minute => minutes.count(each => each.origin == minute.origin))
+  ranked[ranked.size - 1]
 }
 
 fn Model.booked(self, train: Size) -> Span {
