@@ -3,9 +3,10 @@ part blame_proof
 
 import ./blame_spec {
   as_booked, blame_for, blame_for_joined, blame_for_newer, explain_route, explain_trip,
-  explain_waits, is_blame_for_waiting, is_brought_on, is_fair, is_own, is_passed_on, is_tight,
-  leads_back, minutes_from, never_grows, ready_on_time, stretch_in, stretches_in, taken_over,
-  trace_breaks, trip_is_explained, usual_rest,
+  explain_waits, is_blame_for_waiting, is_culprit, is_over, is_to_blame, is_traced, break_is_added,
+  no_break_is_added, culprit_is_no_scapegoat, is_fair, is_own, is_passed_on, is_tight, leads_back,
+  minutes_from, never_grows, ready_on_time, stretch_in, stretches_in, taken_over, trace_breaks,
+  trip_is_explained, usual_rest,
 }
 import ./carrying { Carry, pass_on }
 import ./carrying_spec {
@@ -124,6 +125,7 @@ fn Context.wait_shares(self, waits: [Wait]) -> List<Share> {
   }
 
   claim explain_waits(result, waits, waits.size, @plan, @trips, @earlier)
+  claim trace_breaks(result, @plan, @trips, @earlier)
   claim never_grows(result, waits, @plan, @earlier)
   claim result.sum(share => share.minutes) == waits.sum(wait => wait.until - wait.from)
   claim every share in result { leads_back(share.blame, @earlier) }
@@ -141,7 +143,7 @@ fn Context.wait_shares(self, waits: [Wait]) -> List<Share> {
     }
 
     proof handed_on_fits(passed_on[at], carries, waits, at, @plan, @trips, @earlier)
-    added = @divide(wait, passed_on[at], shares.last()?.blame)
+    added = @divide(wait, passed_on[at], shares)
     proof wait_is_explained(shares, added, passed_on[at], waits, at, @plan, @trips, @earlier)
     shares += added
   }
@@ -166,14 +168,17 @@ fn Context.carry(self, wait: Wait) -> Carry? {
   Carry { role, need: if wait.until <= ready { need } else { usual_need }, link: last, from, until }
 }
 
-// `passed_on` has the minutes that the member's last train passes on in this wait. `so_far` is the
-// blame for the minute before the wait, if the train was late by then.
-fn Context.divide(self, wait: Wait, passed_on: [Share], so_far: Blame?) -> List<Share> {
+// `passed_on` has the minutes that the member's last train passes on in this wait. `so_far` has the
+// train's shares before it.
+fn Context.divide(self, wait: Wait, passed_on: [Share], so_far: [Share]) -> List<Share> {
   proved require @is_possible(wait) and fits(passed_on, wait, @plan, @trips, @earlier)
-  proved require if so_far is some(blame) {
-    leads_back(blame, @earlier) and is_fair(blame, @plan, @earlier.size)
+  proved require every share in so_far {
+    leads_back(share.blame, @earlier) and is_fair(share.blame, @plan, @earlier.size)
   }
 
+  proved require trace_breaks(so_far, @plan, @trips, @earlier)
+
+  claim trace_breaks(so_far + result, @plan, @trips, @earlier)
   claim result.sum(share => share.minutes) == wait.until - wait.from
   claim every share in result { leads_back(share.blame, @earlier) }
   claim every share in result { is_fair(share.blame, @plan, @earlier.size) }
@@ -181,7 +186,7 @@ fn Context.divide(self, wait: Wait, passed_on: [Share], so_far: Blame?) -> List<
     taken_over(result, origin) == minutes_from(passed_on, origin)
   }
 
-  claim is_divided(result, so_far, wait, passed_on, @plan, @trips, @earlier)
+  claim is_divided(result, wait, passed_on, @plan, @trips, @earlier)
 
   proof fitting_leads_back(passed_on, wait, @plan, @trips, @earlier)
   train = @earlier.size
@@ -200,8 +205,11 @@ fn Context.divide(self, wait: Wait, passed_on: [Share], so_far: Blame?) -> List<
   :rest(position) = need else panic("only a break keeps a member after they're usually ready")
   usual_wait = Wait { cause: :member(role, usual_need), from: wait.from, until: ready }
   usual = if wait.from < ready { @usual_shares(usual_wait, passed_on) } else { [] }
-  blame = @extra_break(role, position, last, usual.last()?.blame else so_far)
-  usual + [Share { minutes: wait.until - max(ready, wait.from), blame }]
+  blame = @extra_break(role, position, last, so_far + usual)
+  extra = Share { minutes: wait.until - max(ready, wait.from), blame }
+  proof no_break_is_added(so_far, usual, @plan, @trips, @earlier)
+  proof break_is_added(so_far + usual, extra, @plan, @trips, @earlier)
+  usual + [extra]
 }
 
 // Returns when the member off the train `last` was ready but for any extra break, and the need that
@@ -262,29 +270,74 @@ fn Context.usual_shares(self, wait: Wait, passed_on: [Share]) -> List<Share> {
 }
 
 // A minute's delay can make a long break due. That break is blamed on the lateness that did it.
-fn Context.extra_break(self, role: Role, position: Size, last: Size, so_far: Blame?) -> Blame {
-  proved require if so_far is some(blame) {
-    leads_back(blame, @earlier) and is_fair(blame, @plan, @earlier.size)
+fn Context.extra_break(self, role: Role, position: Size, last: Size, so_far: [Share]) -> Blame {
+  proved require every share in so_far {
+    leads_back(share.blame, @earlier) and is_fair(share.blame, @plan, @earlier.size)
   }
 
   proved require @last_train(role) == last
   claim leads_back(result, @earlier) and is_fair(result, @plan, @earlier.size)
   claim result.is_extra_break and result.cause == :member(role, :rest(position))
-  claim is_brought_on(result, so_far, @plan, @trips, @earlier, role, position, last)
+  claim is_traced(result, so_far, @plan, @trips, @earlier)
 
   roster = @plan.rosters.of(role)
   rule = roster.rules[position]
   cause = Cause.member(role, :rest(position))
   first = spell_first(roster, @trips, rule.rest, last)
-  if @on_time[@earlier.size].arrives - @trips[first].departs <= rule.max_work {
+  slack = rule.max_work - (@on_time[@earlier.size].arrives - @trips[first].departs)
+  if slack >= 0 {
     // The member could have left on time, so it's this train's own lateness that did it.
-    pushed = so_far else panic("a break that isn't due on time follows another wait")
+    pushed = so_far[find_culprit(so_far, slack)].blame
     return Blame { cause, origin: pushed.origin, link: pushed.link, is_extra_break: true }
   }
 
   // The member's last booked break was cut short, by the train before it.
   booked_first = spell_first(roster, @on_time, rule.rest, last)
   link = roster.jobs[booked_first].previous else panic("a booked break follows a train")
-  share = @earlier[link].last() else panic("only a late train cuts a break short")
+  gap = @on_time[booked_first].departs - @on_time[link].arrives
+  share = @earlier[link][find_culprit(@earlier[link], gap - rule.rest)]
   Blame { cause, origin: share.blame.origin, link, is_extra_break: true }
+}
+
+// The first `slack` minutes of the shares would have brought on no break. Of the origins that the
+// rest came from, this finds the one with most minutes in all, and returns its newest share.
+fn find_culprit(shares: [Share], slack: Int) -> Size {
+  claim is_to_blame(shares, result, slack)
+
+  var totals = Map<Origin, Int>()
+  for at, share in shares {
+    invariant every origin: Origin {
+      (totals.get(origin) else 0) == minutes_from(shares[..at], origin)
+    }
+
+    totals.get_or_insert(share.blame.origin, 0) += share.minutes
+  }
+
+  var culprit: Size? = none, most = 0, end = 0
+  for at, share in shares {
+    invariant end == shares[..at].sum(done => done.minutes)
+    invariant if culprit is some(best) {
+      best < at
+        and is_over(shares, best, slack)
+        and most == minutes_from(shares, shares[best].blame.origin)
+    } else {
+      most == 0
+    }
+
+    invariant every other in 0..at {
+      if is_over(shares, other, slack) {
+        culprit is some(best)
+          and minutes_from(shares, shares[other].blame.origin) + (if other > best { 1 } else { 0 })
+            <= most
+      }
+    }
+
+    end += share.minutes
+    total = totals[share.blame.origin]
+    if end > slack and total >= most { (culprit, most) = (at, total) }
+  }
+
+  found = culprit else panic("an extra break only follows lateness that goes over the slack")
+  proof culprit_is_no_scapegoat(shares, found, slack)
+  found
 }

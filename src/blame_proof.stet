@@ -112,7 +112,6 @@ proof fn fitting_leads_back(
 // Each minute of the wait has its blame, given that `passed` is what the last train passes on.
 spec fn is_divided(
   shares: [Share],
-  so_far: Blame?,
   wait: Wait,
   passed: [Share],
   plan: Plan,
@@ -120,15 +119,12 @@ spec fn is_divided(
   earlier: [List<Share>],
 ) -> Bool {
   every minute in wait.from..wait.until {
-    late = minute - wait.from
-    before = if late == 0 { so_far } else { blame_for(shares, late - 1) }
-    is_divided_at(blame_for(shares, late), before, wait, passed, minute, plan, trips, earlier)
+    is_divided_at(blame_for(shares, minute - wait.from), wait, passed, minute, plan, trips, earlier)
   }
 }
 
 spec fn is_divided_at(
   blame: Blame?,
-  before: Blame?,
   wait: Wait,
   passed: [Share],
   minute: Int,
@@ -148,7 +144,7 @@ spec fn is_divided_at(
     }
   }
 
-  is_blame_for_waiting(blame, before, wait, none, minute, plan, trips, earlier)
+  is_blame_for_waiting(blame, wait, none, minute, plan, trips, earlier)
 }
 
 proof fn minute_is_in_a_share(shares: [Share], late: Int) {
@@ -163,7 +159,6 @@ proof fn minute_is_in_a_share(shares: [Share], late: Int) {
 
 proof fn minute_is_explained(
   blame: Blame?,
-  before: Blame?,
   wait: Wait,
   passed: [Share],
   first: Int?,
@@ -173,10 +168,10 @@ proof fn minute_is_explained(
   earlier: [List<Share>],
 ) {
   require wait.from <= minute < wait.until
-    and is_divided_at(blame, before, wait, passed, minute, plan, trips, earlier)
+    and is_divided_at(blame, wait, passed, minute, plan, trips, earlier)
   require fits(passed, wait, plan, trips, earlier)
     and start_at(passed, first, wait, plan, trips, earlier)
-  claim is_blame_for_waiting(blame, before, wait, first, minute, plan, trips, earlier)
+  claim is_blame_for_waiting(blame, wait, first, minute, plan, trips, earlier)
 
   stretch = stretch_in(wait, plan, trips, earlier) else return
   overdue = minute - ready_on_time(plan, trips, stretch.role, stretch.link, earlier.size)
@@ -204,7 +199,7 @@ proof fn wait_is_explained(
 
   require are_in_turn(waits, due) and shares.sum(share => share.minutes) == waits[at].from - due
   require explain_waits(shares, waits, at, plan, trips, earlier)
-  require is_divided(added, shares.last()?.blame, waits[at], passed, plan, trips, earlier)
+  require is_divided(added, waits[at], passed, plan, trips, earlier)
   require fits(passed, waits[at], plan, trips, earlier)
     and start_at(passed, first, waits[at], plan, trips, earlier)
 
@@ -216,7 +211,6 @@ proof fn wait_is_explained(
   prove every minute in waits[at].from..waits[at].until {
     is_blame_for_waiting(
       blame_for(shares + added, minute - due),
-      blame_for(shares + added, minute - due - 1),
       waits[at],
       first,
       minute,
@@ -225,11 +219,8 @@ proof fn wait_is_explained(
       earlier,
     )
   } by {
-    spec late = minute - waits[at].from
-    spec before = if late == 0 { shares.last()?.blame } else { blame_for(added, late - 1) }
     minute_is_explained(
-      blame_for(added, late),
-      before,
+      blame_for(added, minute - waits[at].from),
       waits[at],
       passed,
       first,

@@ -141,32 +141,6 @@ pub spec fn is_passed_on(blame: Blame, earlier: [List<Share>], link: Int, late: 
     and blame.origin == passed.origin
 }
 
-// The minute is charged to whatever made the break at `position` due for the member off `last`.
-// `before` is the blame for the train's previous minute.
-pub spec fn is_brought_on(
-  blame: Blame,
-  before: Blame?,
-  plan: Plan,
-  trips: [Trip],
-  earlier: [List<Share>],
-  role: Role,
-  position: Int,
-  last: Int,
-) -> Bool {
-  roster = plan.rosters.of(role)
-  rule = roster.rules.get(position) else return false
-  booked = plan.trains.get(earlier.size) else return false
-  if booked.arrives - spell_start(roster, trips, rule.rest, last) <= rule.max_work {
-    // They could have left on time, so it was this train's own lateness.
-    return before is some(pushed) and blame.origin == pushed.origin and blame.link == pushed.link
-  }
-
-  // Their last booked break was cut short, by the newest minute of the train before it.
-  before_break(roster, as_booked(plan), rule.rest, last) is some(link)
-    and link < earlier.size
-    and is_passed_on(blame, earlier, link, earlier[link].sum(share => share.minutes) - 1)
-}
-
 // Some of the share's minutes come after the first `slack`.
 pub spec fn is_over(shares: [Share], at: Int, slack: Int) -> Bool {
   0 <= at < shares.size and shares[..=at].sum(share => share.minutes) > slack
@@ -269,7 +243,6 @@ pub spec fn stretches_in(
 // last train's minutes that the wait passes on, unless a delay that comes two ways leaves a choice.
 pub spec fn is_blame_for_waiting(
   blame: Blame?,
-  before: Blame?,
   wait: Wait,
   first: Int?,
   minute: Int,
@@ -315,10 +288,8 @@ pub spec fn is_blame_for_waiting(
     }
   }
 
-  given.is_extra_break
-    and given.cause == wait.cause
-    and need is :rest(position)
-    and is_brought_on(given, before, plan, trips, earlier, role, position, last)
+  // Its origin and its link are given by `trace_breaks`.
+  given.is_extra_break and given.cause == wait.cause and need is :rest(_)
 }
 
 // Each minute of the first `count` waits has the right blame in the shares, which begin when the
@@ -337,7 +308,6 @@ pub spec fn explain_waits(
       late = minute - booked.departs
       is_blame_for_waiting(
         blame_for(shares, late),
-        blame_for(shares, late - 1),
         waits[at],
         first_passed(stretches_in(waits, plan, trips, earlier), at, earlier),
         minute,
@@ -394,6 +364,60 @@ pub proof fn blame_for_newer(older: [Share], newer: [Share], late: Int) {
   claim blame_for(older + newer, late) == blame_for(newer, late - older.sum(share => share.minutes))
 }
 
+pub proof fn no_break_is_added(
+  older: [Share],
+  newer: [Share],
+  plan: Plan,
+  trips: [Trip],
+  earlier: [List<Share>],
+) {
+  require trace_breaks(older, plan, trips, earlier)
+  require every share in newer { not share.blame.is_extra_break }
+  claim trace_breaks(older + newer, plan, trips, earlier)
+
+  prove every at in 0..older.size { (older + newer)[..at] == older[..at] }
+}
+
+pub proof fn break_is_added(
+  older: [Share],
+  share: Share,
+  plan: Plan,
+  trips: [Trip],
+  earlier: [List<Share>],
+) {
+  require trace_breaks(older, plan, trips, earlier)
+  require is_traced(share.blame, older, plan, trips, earlier)
+  claim trace_breaks(older + [share], plan, trips, earlier)
+
+  prove every at in 0..=older.size { (older + [share])[..at] == older[..at] }
+}
+
+pub proof fn culprit_is_no_scapegoat(shares: [Share], at: Int, slack: Int) {
+  require is_culprit(shares, at, slack)
+  claim is_no_scapegoat(shares[at].blame.origin, shares, slack)
+
+  prove every origin: Origin {
+    if minutes_from(shares, origin) > max(slack, 0) {
+      minutes_from(shares, shares[at].blame.origin) > slack
+    }
+  } by {
+    large_goes_over(shares, origin, slack)
+  }
+}
+
+proof fn large_goes_over(shares: [Share], origin: Origin, slack: Int) {
+  require minutes_from(shares, origin) > max(slack, 0)
+  claim any at, share in shares { share.blame.origin == origin and is_over(shares, at, slack) }
+  decreases shares.size
+
+  newest = shares.size - 1
+  if shares[newest].blame.origin != origin {
+    large_goes_over(shares[..newest], origin, slack)
+  } else {
+    prove is_over(shares, newest, slack)
+  }
+}
+
 pub proof fn trip_is_explained(
   waited: [Share],
   slowed: [Share],
@@ -414,9 +438,12 @@ pub proof fn trip_is_explained(
   )
   require explain_route(slowed, 0, plan.trains[earlier.size].delays, earlier.size)
   require never_grows(waited, trips[earlier.size].waits, plan, earlier)
-  require every share in slowed { share.blame.link is none }
+  require trace_breaks(waited, plan, trips, earlier)
+  require every share in slowed { share.blame.link is none and not share.blame.is_extra_break }
   claim explain_trip(waited + slowed, plan, trips, earlier)
+  claim trace_breaks(waited + slowed, plan, trips, earlier)
   claim never_grows(waited + slowed, trips[earlier.size].waits, plan, earlier)
 
   blame_for_joined(waited, slowed)
+  no_break_is_added(waited, slowed, plan, trips, earlier)
 }
