@@ -151,14 +151,16 @@ test "an extra break doesn't take the blame for a shorter one that was due anywa
     == [(1, fault(1), none), (14, tight(1), none), (10, tight(1), none)]
 }
 
-test "someone's newest minutes aren't passed on if the train spends them waiting for another" {
-  // The conductor gets in at 100. By then the driver needs a break, which hides the changeover.
+test "the newest minutes are passed on even if the train breaks off to wait for another" {
+  // The conductor gets in at 100. By then the driver needs a break, which hides some of the
+  // changeover. It makes no difference whether the vehicle came with the conductor.
   runs = [
     round_trip((0, 40), (0, 0, 0), held: 55, slowed: 5),
     round_trip((0, 40), (1, 1, 1)),
-    round_trip((45, 50), (2, 1, 0)),
+    round_trip((45, 50), (each(0, 2), 1, 0)),
   ]
 
-  expect last_shares(runs, [Rule { max_work: 90, rest: 70 }, changeover])
-    == [(55, fault(0, 0), 0), (10, fault(0, 0), 0)]
+  shares = last_shares(runs, [Rule { max_work: 90, rest: 63 }, changeover])
+  expect shares
+    == [(52, fault(0, 0), 0), (3, fault(0, 1), 0), (3, fault(0, 0), 0), (2, fault(0, 1), 0)]
 }
