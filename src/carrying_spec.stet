@@ -103,7 +103,6 @@ pub spec fn waited_off(link: Int, stretches: [Stretch?]) -> Int {
 // that train's delays also comes by way of another.
 pub spec fn first_passed(stretches: [Stretch?], at: Int, earlier: [List<Share>]) -> Int? {
   some(some(stretch)) = stretches.get(at) else return none
-  if is_sole_carrier(stretch, stretches, earlier) { return stretch.from }
   if not is_sole_way(stretch.link, stretches, earlier) { return none }
 
   // They pass on the newest together, and those who were waited for sooner have the older of them.

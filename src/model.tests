@@ -157,7 +157,7 @@ fn Model.overdue(self, train: Size, role: Role, last: Size, now: Int) -> Int {
 }
 
 // A minute of waiting for someone, which the lateness of their last train could explain.
-data Opening { now: Int, snag: Snag, role: Role, last: Size, overdue: Int }
+data Opening { now: Int, snag: Snag, role: Role, last: Size }
 
 fn Model.openings(self, train: Size, earlier: [List<Minute>]) -> List<Opening> {
   var openings = List<Opening>()
@@ -165,9 +165,8 @@ fn Model.openings(self, train: Size, earlier: [List<Minute>]) -> List<Opening> {
     role = snag.role() else continue
     last = duty_before(@railway, train, role).last() else continue
     now = @railway.runs[train].departs + late
-    overdue = @overdue(train, role, last, now)
-    if 0 <= overdue < earlier[last].size {
-      openings.push(Opening { now, snag, role, last, overdue })
+    if 0 <= @overdue(train, role, last, now) < earlier[last].size {
+      openings.push(Opening { now, snag, role, last })
     }
   }
 
@@ -182,11 +181,8 @@ fn Model.passed_on(self, train: Size, earlier: [List<Minute>]) -> Map<Int, Minut
   // Choose minutes of the last trains, each as the train and how old it is, and openings to fill.
   var chosen = List<(Size, Int)>(), filled = List<Opening>()
   for wait in waits {
-    Opening { role, last, .. } = wait[0]
+    last = wait[0].last
     origins = earlier[last].map(minute => copy minute.origin)
-    is_shared = waits.any(other => {
-      other[0].role != role and earlier[other[0].last].any(minute => origins.has(minute.origin))
-    })
 
     // Each minute that has been chosen rules out the newest from its origin, on any train.
     var left = List.filled_by(origins.size, late => late)
@@ -195,7 +191,7 @@ fn Model.passed_on(self, train: Size, earlier: [List<Minute>]) -> Map<Int, Minut
       if left.find_last_where(at => origins[at] == origin) is some(at) { _ = left.remove(at) }
     }
 
-    picks = if is_shared { copy left.last_items(wait.size) } else { wait.map(each => each.overdue) }
+    picks = left.last_items(wait.size)
     chosen += picks.map(late => (last, late))
     filled.extend(wait.last_items(picks.size))
   }
