@@ -25,7 +25,7 @@ None.
 - A vehicle is ready from 00:00 at the station where its first train starts.
 - Two delays at the start of one train overlap, and the first in delays.csv is charged with the minutes that they share. Two on its route add up, and the later in the file is the newer.
 - When several things aren't ready, the train waits out the first of its own delay, its vehicle, its driver and its conductor, and then looks again. The others are only charged with what's left, and show as "also not ready" if that's nothing.
-- Slack absorbs a late train's oldest minutes, so its newest are the ones passed on. If just one person or vehicle brings its delays, and the train breaks off waiting for them to wait for someone else, the minutes that they'd have passed on meanwhile are skipped.
+- Slack absorbs a late train's oldest minutes, so its newest are the ones passed on.
 - Those who come off the same late train pass its newest minutes on together: once, and from oldest to newest, in the order in which they're waited for. If it has too few, the rest of the wait is "Tight plan", charged to whoever is waited for later. Within one wait, those minutes come before any that are passed on.
 - A break that wouldn't have been due on time is charged to the lateness that made it due. So a delay of one minute can cost thirty. It only counts from when the member would have been ready without it, after their changeover and any shorter break that was due anyway.
 - That lateness is the train's own, or if the member couldn't even have left on time, that of the train which cut their last booked break short. Its oldest minutes use up the slack that the break rule had. Of the origins that the rest came from, the one with most minutes on that train is charged with the whole break, and the newer wins a tie.

@@ -134,7 +134,6 @@ fn Context.wait_shares(self, waits: [Wait]) -> List<Share> {
   carries = waits.map(wait => @carry(wait))
   spec stretches = stretches_in(waits, @plan, @trips, @earlier)
   prove stretches_of(carries) == stretches
-  proof stretches_are_possible(waits, @plan, @trips, @earlier)
   passed_on = pass_on(carries, @earlier)
   var shares = List<Share>()
   for at, wait in waits {

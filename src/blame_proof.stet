@@ -7,15 +7,6 @@ spec fn are_in_turn(waits: [Wait], due: Int) -> Bool {
   }
 }
 
-proof fn stretches_are_possible(waits: [Wait], plan: Plan, trips: [Trip], earlier: [List<Share>]) {
-  require earlier.size < plan.trains.size and are_in_turn(waits, plan.trains[earlier.size].departs)
-  claim are_possible(stretches_in(waits, plan, trips, earlier), earlier)
-
-  prove every later in 0..waits.size {
-    every sooner in 0..later { waits[sooner].until <= waits[later].from }
-  }
-}
-
 proof fn waited_no_longer(
   waits: [Wait],
   at: Int,

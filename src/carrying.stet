@@ -5,15 +5,14 @@ part carrying_proof
 import ./blame { Blame, Origin, Share }
 import ./blame_spec { minutes_from }
 import ./carrying_spec {
-  Stretch, are_possible, by_minute, first_passed, is_charged, is_handed_on, is_sole_carrier,
-  is_sole_way, minutes_waited, one_had, overlap, part, repeated, shares_of, stretch_of,
-  stretches_of, waited_off,
+  Stretch, are_possible, by_minute, first_passed, is_charged, is_handed_on, is_sole_way,
+  minutes_waited, one_had, overlap, part, repeated, shares_of, stretch_of, stretches_of, waited_off,
 }
 import ./roster { Role }
 import ./waiting { Cause, Need }
 
-// A wait for a member that the lateness of their last train, `link`, could explain. By themselves,
-// they would pass on its late minutes `from..until`, of which the oldest is 0.
+// A wait for a member that the lateness of their last train, `link`, could explain. It runs from
+// `from` to `until` minutes after they'd have been ready, had that train been on time.
 pub data Carry { role: Role, need: Need, link: Size, from: Int, until: Int } where 0 <= from < until
 
 fn Carry.minutes(self) -> Int { @until - @from }
@@ -48,45 +47,17 @@ pub fn pass_on(carries: [Carry?], earlier: [List<Share>]) -> List<List<Share>> {
       continue
     }
 
-    if is_alone(carry, carries, earlier) {
-      // These aren't always the newest, as the train may go on to wait for someone else's break.
-      passed = carry.relay(earlier[carry.link], carry.from, carry.until)
-      proof own_is_dealt(carry, passed, all, pools, full, carries, earlier)
-      all.push(passed)
-    } else {
-      // Those off the same train take turns at its pool, which keeps its minutes in order.
-      spec before = pools
-      edit pool = pools[carry.link]
-      passed = carry.relay(pool, 0, carry.minutes())
-      pool = carry.relay(pool, carry.minutes(), length(pool))
-      proof pool_is_dealt(carry, passed, pools, all, before, full, carries, earlier)
-      all.push(passed)
-    }
+    // Those off the same train take turns at its pool, which keeps its minutes in order.
+    spec before = pools
+    edit pool = pools[carry.link]
+    passed = carry.relay(pool, 0, carry.minutes())
+    pool = carry.relay(pool, carry.minutes(), length(pool))
+    proof pool_is_dealt(carry, passed, pools, all, before, full, carries, earlier)
+    all.push(passed)
   }
 
   proof dealing_ends(all, pools, full, carries, earlier)
   all
-}
-
-// Whether nobody else comes off a train that has minutes from any of the same origins.
-fn is_alone(carry: Carry, carries: [Carry?], earlier: [List<Share>]) -> Bool {
-  proved require are_possible(stretches_of(carries), earlier) and carry.link < earlier.size
-  claim stretch_of(carry) is some(stretch)
-    and result == is_sole_carrier(stretch, stretches_of(carries), earlier)
-
-  carries.all(item => {
-    other = item else return true
-    other.role == carry.role or not have_common_origin(earlier[carry.link], earlier[other.link])
-  })
-}
-
-fn have_common_origin(one: [Share], other: [Share]) -> Bool {
-  claim result == any origin: Origin {
-    minutes_from(one, origin) > 0 and minutes_from(other, origin) > 0
-  }
-
-  origins = Set.of(one.map(share => share.blame.origin))
-  other.any(share => origins.has(share.blame.origin))
 }
 
 // Each wait adds to its last train's pool the newest minutes that haven't been taken yet. They go

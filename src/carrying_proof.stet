@@ -27,11 +27,6 @@ proof fn part_has_fewer(minutes: [Origin], from: Int, until: Int) {
   }
 }
 
-proof fn parts_joined(minutes: [Origin], from: Int, until: Int) {
-  require from <= until
-  claim part(minutes, 0, from) + part(minutes, from, until) == part(minutes, 0, until)
-}
-
 // Leaving out what has been taken.
 
 spec fn newest_of(minutes: [Origin], count: Int) -> [Origin] {
@@ -307,33 +302,14 @@ proof fn pool_grows(
 
 // Dealing the minutes out.
 
-spec fn is_sole_at(stretches: [Stretch?], at: Int, earlier: [List<Share>]) -> Bool {
-  stretches.get(at) is some(some(stretch)) and is_sole_carrier(stretch, stretches, earlier)
-}
-
-// A sole carrier comes off a train that has minutes from the origin.
-spec fn is_brought_alone(origin: Origin, stretches: [Stretch?], earlier: [List<Share>]) -> Bool {
-  any at, item in stretches {
-    item is some(stretch)
-      and is_sole_at(stretches, at, earlier)
-      and minutes_from(shares_of(earlier, stretch.link), origin) > 0
-  }
-}
-
 spec fn dealt(all: [List<Share>], origin: Origin) -> Int {
   all.sum(shares => minutes_from(shares, origin))
 }
 
 // Each pool that's still to be drawn on has lost just what the first `count` stretches asked of it.
-spec fn are_drawn(
-  pools: Pools,
-  full: Pools,
-  carries: [Carry?],
-  count: Int,
-  earlier: [List<Share>],
-) -> Bool {
+spec fn are_drawn(pools: Pools, full: Pools, carries: [Carry?], count: Int) -> Bool {
   0 <= count <= carries.size and every later in count..carries.size {
-    if carries[later] is some(carry) and not is_sole_at(stretches_of(carries), later, earlier) {
+    if carries[later] is some(carry) {
       minutes = by_minute(pool_of(full, carry.link))
       by_minute(pool_of(pools, carry.link))
         == part(minutes, waited_off(carry.link, stretches_of(carries)[..count]), minutes.size)
@@ -341,33 +317,10 @@ spec fn are_drawn(
   }
 }
 
-// Minutes that are shared only move from the pools to the waits.
-spec fn is_kept(
-  all: [List<Share>],
-  pools: Pools,
-  full: Pools,
-  stretches: [Stretch?],
-  earlier: [List<Share>],
-) -> Bool {
+// Minutes only move from the pools to the waits.
+spec fn is_kept(all: [List<Share>], pools: Pools, full: Pools) -> Bool {
   every origin: Origin {
-    is_brought_alone(origin, stretches, earlier)
-      or dealt(all, origin) + pooled(pools, origin) == pooled(full, origin)
-  }
-}
-
-// A sole carrier has only passed on minutes that come before those of their next wait.
-spec fn is_in_turn(all: [List<Share>], stretches: [Stretch?], earlier: [List<Share>]) -> Bool {
-  every at, item in stretches {
-    every origin: Origin {
-      if item is some(stretch)
-          and is_sole_at(stretches, at, earlier)
-          and minutes_from(shares_of(earlier, stretch.link), origin) > 0 {
-        minutes = by_minute(shares_of(earlier, stretch.link))
-        dealt(all, origin)
-          <= part(minutes, 0, if at >= all.size { stretch.from } else { minutes.size })
-            .count_of(origin)
-      }
-    }
+    dealt(all, origin) + pooled(pools, origin) == pooled(full, origin)
   }
 }
 
@@ -384,23 +337,8 @@ spec fn is_dealt(
   are_possible(stretches, earlier)
     and is_pooled(full, stretches, carries.size, earlier)
     and (every at, shares in all { is_handed_on(shares, carries, at, earlier) })
-    and are_drawn(pools, full, carries, all.size, earlier)
-    and is_kept(all, pools, full, stretches, earlier)
-    and is_in_turn(all, stretches, earlier)
-}
-
-// Any wait is either for the sole carrier too, or has nothing to do with their train.
-proof fn sole_stands_apart(stretches: [Stretch?], sole: Int, at: Int, earlier: [List<Share>]) {
-  require are_possible(stretches, earlier)
-    and is_sole_at(stretches, sole, earlier)
-    and 0 <= at < stretches.size
-  claim if stretches[sole] is some(one) and stretches[at] is some(other) {
-    if one.role == other.role {
-      one.link == other.link and is_sole_at(stretches, at, earlier)
-    } else {
-      one.link != other.link and not overlap(earlier, one.link, other.link)
-    }
-  }
+    and are_drawn(pools, full, carries, all.size)
+    and is_kept(all, pools, full)
 }
 
 proof fn dealing_begins(full: Pools, carries: [Carry?], earlier: [List<Share>]) {
@@ -423,98 +361,9 @@ proof fn none_is_dealt(
   spec nothing = List<Share>()
   claim is_dealt(all + [nothing], pools, full, carries, earlier)
 
-  spec stretches = stretches_of(carries)
   prove every origin: Origin { dealt(all + [nothing], origin) == dealt(all, origin) }
-  prove are_drawn(pools, full, carries, all.size + 1, earlier)
-  prove is_kept(all + [nothing], pools, full, stretches, earlier)
-  prove is_in_turn(all + [nothing], stretches, earlier)
-}
-
-proof fn own_is_dealt(
-  carry: Carry,
-  passed: List<Share>,
-  all: [List<Share>],
-  pools: Pools,
-  full: Pools,
-  carries: [Carry?],
-  earlier: [List<Share>],
-) {
-  spec stretches = stretches_of(carries)
-  spec at = all.size
-  spec minutes = by_minute(shares_of(earlier, carry.link))
-
-  require is_dealt(all, pools, full, carries, earlier)
-    and at < carries.size
-    and carries[at] == carry
-  require is_sole_at(stretches, at, earlier)
-  require by_minute(passed) == part(minutes, carry.from, carry.until)
-  require every share in passed { is_charged(share.blame, carry) }
-
-  claim is_dealt(all + [passed], pools, full, carries, earlier)
-
-  prove every origin: Origin {
-    minutes_from(passed, origin) <= minutes_from(shares_of(earlier, carry.link), origin)
-  }
-
-  prove is_handed_on(passed, carries, at, earlier)
-
-  prove every later in at + 1..carries.size {
-    if carries[later] is some(other) and not is_sole_at(stretches, later, earlier) {
-      waited_off(other.link, stretches[..=at]) == waited_off(other.link, stretches[..at])
-    }
-  } by {
-    sole_stands_apart(stretches, at, later, earlier)
-  }
-
-  prove every origin: Origin {
-    is_brought_alone(origin, stretches, earlier) or minutes_from(passed, origin) == 0
-  }
-
-  own_is_in_turn(passed, all, stretches, earlier)
-}
-
-proof fn own_is_in_turn(
-  passed: List<Share>,
-  all: [List<Share>],
-  stretches: [Stretch?],
-  earlier: [List<Share>],
-) {
-  require are_possible(stretches, earlier)
-    and is_in_turn(all, stretches, earlier)
-    and is_sole_at(stretches, all.size, earlier)
-  require stretches[all.size] is some(own)
-    and by_minute(passed) == part(by_minute(shares_of(earlier, own.link)), own.from, own.until)
-  claim is_in_turn(all + [passed], stretches, earlier)
-
-  own = stretches[all.size] else return
-  spec minutes = by_minute(shares_of(earlier, own.link))
-  parts_joined(minutes, own.from, own.until)
-  part_has_fewer(minutes, own.from, own.until)
-  prove every origin: Origin {
-    dealt(all + [passed], origin) == dealt(all, origin) + minutes_from(passed, origin)
-  }
-
-  prove every at, item in stretches {
-    every origin: Origin {
-      if item is some(stretch)
-          and is_sole_at(stretches, at, earlier)
-          and minutes_from(shares_of(earlier, stretch.link), origin) > 0 {
-        theirs = by_minute(shares_of(earlier, stretch.link))
-        dealt(all + [passed], origin)
-          <= part(theirs, 0, if at > all.size { stretch.from } else { theirs.size })
-            .count_of(origin)
-      }
-    }
-  } by {
-    sole_stands_apart(stretches, all.size, at, earlier)
-    if item is some(stretch) and stretch.role == own.role {
-      prove dealt(all, origin) <= part(minutes, 0, own.from).count_of(origin)
-      prove dealt(all + [passed], origin) <= part(minutes, 0, own.until).count_of(origin)
-      parts_joined(minutes, own.until, if at > all.size { stretch.from } else { minutes.size })
-    } else {
-      prove minutes_from(passed, origin) == 0
-    }
-  }
+  prove are_drawn(pools, full, carries, all.size + 1)
+  prove is_kept(all + [nothing], pools, full)
 }
 
 proof fn pool_is_dealt(
@@ -535,7 +384,7 @@ proof fn pool_is_dealt(
   require is_dealt(all, pools, full, carries, earlier)
     and at < carries.size
     and carries[at] == carry
-  require not is_sole_at(stretches, at, earlier) and is_changed(after, pools, carry.link)
+  require is_changed(after, pools, carry.link)
   require by_minute(passed) == part(pool, 0, wanted)
   require by_minute(pool_of(after, carry.link)) == part(pool, wanted, pool.size)
   require every share in passed { is_charged(share.blame, carry) }
@@ -568,7 +417,7 @@ proof fn pool_is_dealt(
   }
 
   prove is_handed_on(passed, carries, at, earlier)
-  prove are_drawn(after, full, carries, at + 1, earlier)
+  prove are_drawn(after, full, carries, at + 1)
   prove every origin: Origin {
     dealt(all + [passed], origin) == dealt(all, origin) + minutes_from(passed, origin)
   }
@@ -578,20 +427,7 @@ proof fn pool_is_dealt(
     minutes_from(passed, origin) + pooled(after, origin) == pooled(pools, origin)
   }
 
-  prove is_kept(all + [passed], after, full, stretches, earlier)
-  prove every sole, item in stretches {
-    every origin: Origin {
-      if item is some(stretch)
-          and is_sole_at(stretches, sole, earlier)
-          and minutes_from(shares_of(earlier, stretch.link), origin) > 0 {
-        minutes_from(passed, origin) == 0
-      }
-    }
-  } by {
-    sole_stands_apart(stretches, sole, at, earlier)
-  }
-
-  prove is_in_turn(all + [passed], stretches, earlier)
+  prove is_kept(all + [passed], after, full)
 }
 
 proof fn dealing_ends(

@@ -46,18 +46,12 @@ pub spec fn shares_of(earlier: [List<Share>], train: Int) -> [Share] {
   if 0 <= train < earlier.size { earlier[train] } else { [] }
 }
 
-// The stretches are minutes that their trains have. Each member comes off one train, and goes
-// through its minutes in order.
+// Each stretch lies within the lateness of an earlier train.
 pub spec fn are_possible(stretches: [Stretch?], earlier: [List<Share>]) -> Bool {
-  every at, item in stretches {
+  every item in stretches {
     if item is some(stretch) {
       0 <= stretch.link < earlier.size
         and 0 <= stretch.from < stretch.until <= by_minute(earlier[stretch.link]).size
-        and every sooner in 0..at {
-          if stretches[sooner] is some(other) and other.role == stretch.role {
-            other.link == stretch.link and other.until <= stretch.from
-          }
-        }
     }
   }
 }
@@ -66,19 +60,6 @@ pub spec fn overlap(earlier: [List<Share>], one: Int, other: Int) -> Bool {
   any origin: Origin {
     minutes_from(shares_of(earlier, one), origin) > 0
       and minutes_from(shares_of(earlier, other), origin) > 0
-  }
-}
-
-// Nobody else brings any of the same delays.
-pub spec fn is_sole_carrier(
-  stretch: Stretch,
-  stretches: [Stretch?],
-  earlier: [List<Share>],
-) -> Bool {
-  every item in stretches {
-    if item is some(other) and other.role != stretch.role {
-      not overlap(earlier, stretch.link, other.link)
-    }
   }
 }
 
