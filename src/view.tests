@@ -131,6 +131,16 @@ test "the list shows how late a train was before the spare" {
   expect screen_after("w\r").contains("10:28 10:28 2F05 Marlow → Fellside +23")
 }
 
+// The sample, with these rows in place of its delays.
+fn sample_with(delays: Str) -> App {
+  App.new(load(Files { ..sample_files(), delays: "train,where,minutes,reason\n{delays}" }))
+}
+
+test "the list shows a lateness of four digits" {
+  expect screen_of(sample_with("2F02,start,1440,Flood\n"), "")
+    .contains("07:18 31:18 2F02 Fellside → Marlow +1440 own delay")
+}
+
 test "any keys on any screen leave a day that adds up, and undoing restores it" (
   choices: List<u8>,
   columns: u8,
