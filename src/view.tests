@@ -141,6 +141,48 @@ test "the list shows a lateness of four digits" {
     .contains("07:18 31:18 2F02 Fellside → Marlow +1440 own delay")
 }
 
+// Finds the departure's row in the list, by its times and its name.
+fn selected_row(app: App) -> Text {
+  (booked, trip) = (app.day().plan.trains[app.train], app.day().trips[app.train])
+  start = "{clock(booked.departs)} {clock(trip.departs)} {booked.name}"
+  screen_of(app, "").lines().first_where(line => line.contains(start))
+    else panic("no row has {start}")
+}
+
+test "no number is cut short, however late the day runs" {
+  // The first train loses from one to six digits of minutes, and passes them on.
+  (minutes, count) = each((9, 1), (99, 1), (999, 1), (1440, 1), (1440, 7), (1440, 70))
+  var app = sample_with("2F02,route,{minutes},Flood\n".repeat(count))
+  day = app.booked
+  for position, train in day.order {
+    if position % 6 != 0 { continue }
+    app.go_to(position)
+    screen = screen_of(app, "")
+    if day.lateness(train) > 0 {
+      expect selected_row(app).words().has("+{day.lateness(train)}")
+    }
+
+    for role in Role.all {
+      waited = day.minutes_waited_for(train, role)
+      if waited > 0 { expect screen.contains("waited {waited} min") }
+    }
+
+    if app.traced is some(place) {
+      expect screen.contains("▸ {day.shares[train][place.share].minutes} min ")
+    }
+  }
+
+  app.start_search()
+  some(:offers(_, offers)) = copy app.dialog else panic("the sample is searched at once")
+  best = offers[0]
+  expect screen_of(app, "").contains("saves {best.saves} min")
+
+  app.accept_offer()
+  expect selected_row(app).words().has("+{day.lateness(app.train)}")
+  lost = day.minutes_lost()
+  expect screen_of(app, "c").contains("The whole day {lost} {lost - best.saves} {best.saves}")
+}
+
 test "any keys on any screen leave a day that adds up, and undoing restores it" (
   choices: List<u8>,
   columns: u8,
