@@ -27,12 +27,13 @@ pub fn show(app: App) {
 // Shows the traced share and those beside it.
 fn share_lines(day: Day, traced: Place) {
   shares = day.shares[traced.train]
+  width = max(shares.map(share => "{share.minutes} min".size).max() else 0, 8)
   first = max(traced.share + 1 - share_rows, 0)
   for position in first..min(first + share_rows, shares.size) {
     is_traced = position == traced.share
     ui.row(gap: 1, () => {
       ui.label(if is_traced { "▸" } else { " " }, style: Style { color: :yellow })
-      ui.label("{shares[position].minutes} min", align: :right, width: :fixed(8))
+      ui.label("{shares[position].minutes} min", align: :right, width: :fixed(width))
       reason = reason_runs(day, traced.train, shares[position].blame, is_traced)
       ui.styled_text(reason, wraps: false, width: :fill)
       if is_traced and shares.size > 1 { ui.label("{position + 1}/{shares.size}", style: dim) }
@@ -62,7 +63,7 @@ fn member_line(day: Day, train: Size, role: Role) {
   ui.row(gap: 1, () => {
     ui.label(words.role_title(role), width: :fixed(9))
     ui.label(day.plan.rosters.of(role).member_on(train).name, width: :percent(20))
-    ui.label(verdict, style: Style { color }, width: :fixed(15))
+    ui.label(verdict, style: Style { color }, width: :fixed(max(verdict.size, 15)))
     ui.label(words.whereabouts(day, train, role), style: dim, width: :fill)
   })
 }

@@ -51,7 +51,7 @@ const offer_columns = [
   ui.TableColumn { title: "Train", width: :fixed(8) },
   ui.TableColumn { title: "From", width: :fill },
   ui.TableColumn { title: "Send in", width: :weighted(4) },
-  ui.TableColumn { title: "Over the day", width: :fixed(15), align: :right },
+  ui.TableColumn { title: "Over the day", width: :fit, align: :right },
 ]
 
 fn offer_dialog(edit app: App, title: Str, offers: [Offer], if_empty: Str) {
@@ -110,9 +110,9 @@ fn spare_line(title: Str, names: [Text]) {
 
 const comparison_columns = [
   ui.TableColumn { title: "Where it began", width: :fill },
-  ui.TableColumn { title: "Booked", width: :fixed(6), align: :right },
-  ui.TableColumn { title: "Now", width: :fixed(6), align: :right },
-  ui.TableColumn { title: "Saved", width: :fixed(6), align: :right },
+  ui.TableColumn { title: "Booked", width: :fit, align: :right },
+  ui.TableColumn { title: "Now", width: :fit, align: :right },
+  ui.TableColumn { title: "Saved", width: :fit, align: :right },
 ]
 
 fn comparison_dialog(edit app: App, lines: [Line]) {

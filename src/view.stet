@@ -10,11 +10,11 @@ import ./words
 table Column | title: Str | width: ui.Length | align: ui.Align {
   mark       | ""         | :fixed(1)        | :left
   due        | "Due"      | :fixed(5)        | :left
-  left       | "Left"     | :fixed(5)        | :left
+  left       | "Left"     | :fit             | :left
   train      | "Train"    | :fixed(8)        | :left
   route      | "Route"    | :fill            | :left
-  late       | "Late"     | :fixed(4)        | :right
-  was        | "Was"      | :fixed(4)        | :right
+  late       | "Late"     | :fit             | :right
+  was        | "Was"      | :fit             | :right
   cause      | "Lost to"  | :fill            | :left
 }
 
