@@ -74,3 +74,19 @@ pub fn sample_files() -> Files {
 }
 
 pub fn sample_plan() -> Plan { load(sample_files()) }
+
+// Bo has 29 minutes before `two`, which is a minute short of a break, so `three` waits 25 for one.
+pub fn nearly_a_break(spares: Str) -> Plan {
+  load(Files {
+    timetable: """
+      train,vehicle,from,departs,to,arrives
+      one,U1,Hub,8:00,Hub,8:50
+      two,U1,Hub,9:19,Hub,9:30
+      three,U1,Hub,9:35,Hub,10:00
+      """,
+    crew: "name,role,station,signs_on\nAnn,driver,Hub,8:00\nBo,conductor,Hub,8:00\n{spares}",
+    duties: "name,train\nAnn,one\nAnn,two\nAnn,three\nBo,one\nBo,two\nBo,three\n",
+    breaks: "role,max_work,break\nconductor,100,30\n",
+    delays: "train,where,minutes,reason\n",
+  })
+}

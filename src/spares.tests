@@ -1,7 +1,7 @@
-import ./load { Files, load }
+import ./load { load }
 import ./drawn { railways }
 import ./plan { Rosters }
-import ./sketch { plan_of, round_trip, sample_plan }
+import ./sketch { nearly_a_break, plan_of, round_trip, sample_plan }
 
 fn sample_offers(name: Str) -> List<Offer> {
   day = Day.new(sample_plan())
@@ -78,29 +78,13 @@ test "no spare helps a train that waits for its vehicle" {
   expect best_places(day).is_empty()
 }
 
-// Bo has 29 minutes before `two`, which is a minute short of a break, so `three` waits 25 for one.
-fn nearly_a_break(spares: Str) -> Day {
-  Day.new(load(Files {
-    timetable: """
-      train,vehicle,from,departs,to,arrives
-      one,U1,Hub,8:00,Hub,8:50
-      two,U1,Hub,9:19,Hub,9:30
-      three,U1,Hub,9:35,Hub,10:00
-      """,
-    crew: "name,role,station,signs_on\nAnn,driver,Hub,8:00\nBo,conductor,Hub,8:00\n{spares}",
-    duties: "name,train\nAnn,one\nAnn,two\nAnn,three\nBo,one\nBo,two\nBo,three\n",
-    breaks: "role,max_work,break\nconductor,100,30\n",
-    delays: "train,where,minutes,reason\n",
-  }))
-}
-
 test "waiting for a spare saves time if it gives someone else their break" {
-  expect best_places(nearly_a_break("Sam,driver,Hub,9:20\n"))
+  expect best_places(Day.new(nearly_a_break("Sam,driver,Hub,9:20\n")))
     == [Offer { relief: Relief { train: 1, driver: 1 }, saves: 24 }]
 }
 
 test "but the search doesn't wait for one spare when another is there in time" {
-  day = nearly_a_break("Sam,driver,Hub,9:20\nUma,driver,Hub,8:00\n")
+  day = Day.new(nearly_a_break("Sam,driver,Hub,9:20\nUma,driver,Hub,8:00\n"))
   expect best_places(day).is_empty()
   expect Spares.new(day.plan).offers_for(day, 1)[0].saves == 24
 }

@@ -3,7 +3,7 @@ import ./drawn { position_of, railways }
 import ./load { Files, load }
 import ./model { Model }
 import ./roster { Role }
-import ./sketch { sample_files, sample_plan }
+import ./sketch { nearly_a_break, sample_files, sample_plan }
 import ./spares { send_in }
 
 const right = "\x1b[C"
@@ -116,6 +116,13 @@ test "u takes the spare back, and restores the day" {
 test "w finds the best place in the day, and Enter sends the spare there" {
   expect screen_after("w").contains("10:28 2F05 Marlow conductor Tess saves 494 min")
   expect screen_after("w\r") == screen_after(mid_morning() + "s\r")
+}
+
+test "w doesn't say that no spare would help, when s finds one who does" {
+  // Waiting a minute for Sam gives Bo a break. But w only tries Uma, who's there in time.
+  app = App.new(nearly_a_break("Sam,driver,Hub,9:20\nUma,driver,Hub,8:00\n"))
+  expect screen_of(app, " s").contains("driver Sam saves 24 min")
+  expect screen_of(app, "w").contains("No spare who's there in time would save any minutes.")
 }
 
 test "c compares the minutes lost, by where they began" {
