@@ -2,16 +2,14 @@
 part blame_proof
 
 import ./blame_spec {
-  as_booked, blame_for, blame_for_joined, blame_for_newer, explain_route, explain_trip,
-  explain_waits, is_blame_for_waiting, is_culprit, is_over, is_to_blame, is_traced, break_is_added,
-  no_break_is_added, culprit_is_no_scapegoat, is_fair, is_own, is_passed_on, is_tight, leads_back,
-  minutes_from, never_grows, ready_on_time, stretch_in, stretches_in, taken_over, trace_breaks,
-  trip_is_explained, usual_rest,
+  as_booked, blame_for, blame_for_joined, break_is_added, culprit_is_no_scapegoat, explain_route,
+  explain_trip, explain_waits, is_blame_for_waiting, is_fair, is_over, is_own, is_tight,
+  is_to_blame, is_traced, leads_back, minutes_from, never_grows, no_break_is_added, ready_on_time,
+  stretch_in, stretches_in, taken_over, trace_breaks, trip_is_explained, usual_rest,
 }
 import ./carrying { Carry, pass_on }
 import ./carrying_spec {
-  are_possible, by_minute, first_passed, is_handed_on, minutes_waited, one_had, part, stretch_of,
-  stretches_of,
+  by_minute, first_passed, is_handed_on, minutes_waited, one_had, part, stretch_of, stretches_of,
 }
 import ./plan { Plan }
 import ./replay { Trip, spell_first }
@@ -176,7 +174,6 @@ fn Context.divide(self, wait: Wait, passed_on: [Share], so_far: [Share]) -> List
   }
 
   proved require trace_breaks(so_far, @plan, @trips, @earlier)
-
   claim trace_breaks(so_far + result, @plan, @trips, @earlier)
   claim result.sum(share => share.minutes) == wait.until - wait.from
   claim every share in result { leads_back(share.blame, @earlier) }

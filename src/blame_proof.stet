@@ -197,7 +197,6 @@ proof fn wait_is_explained(
   claim explain_waits(shares + added, waits, at + 1, plan, trips, earlier)
 
   blame_for_joined(shares, added)
-  prove every sooner in 0..at { waits[sooner].until <= waits[at].from }
 
   prove every minute in waits[at].from..waits[at].until {
     is_blame_for_waiting(

@@ -374,8 +374,6 @@ pub proof fn no_break_is_added(
   require trace_breaks(older, plan, trips, earlier)
   require every share in newer { not share.blame.is_extra_break }
   claim trace_breaks(older + newer, plan, trips, earlier)
-
-  prove every at in 0..older.size { (older + newer)[..at] == older[..at] }
 }
 
 pub proof fn break_is_added(
@@ -388,8 +386,6 @@ pub proof fn break_is_added(
   require trace_breaks(older, plan, trips, earlier)
   require is_traced(share.blame, older, plan, trips, earlier)
   claim trace_breaks(older + [share], plan, trips, earlier)
-
-  prove every at in 0..=older.size { (older + [share])[..at] == older[..at] }
 }
 
 pub proof fn culprit_is_no_scapegoat(shares: [Share], at: Int, slack: Int) {
@@ -411,11 +407,7 @@ proof fn large_goes_over(shares: [Share], origin: Origin, slack: Int) {
   decreases shares.size
 
   newest = shares.size - 1
-  if shares[newest].blame.origin != origin {
-    large_goes_over(shares[..newest], origin, slack)
-  } else {
-    prove is_over(shares, newest, slack)
-  }
+  if shares[newest].blame.origin != origin { large_goes_over(shares[..newest], origin, slack) }
 }
 
 pub proof fn trip_is_explained(
@@ -445,5 +437,4 @@ pub proof fn trip_is_explained(
   claim never_grows(waited + slowed, trips[earlier.size].waits, plan, earlier)
 
   blame_for_joined(waited, slowed)
-  no_break_is_added(waited, slowed, plan, trips, earlier)
 }

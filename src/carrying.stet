@@ -6,7 +6,7 @@ import ./blame { Blame, Origin, Share }
 import ./blame_spec { minutes_from }
 import ./carrying_spec {
   Stretch, are_possible, by_minute, first_passed, is_charged, is_handed_on, is_sole_way,
-  minutes_waited, one_had, overlap, part, repeated, shares_of, stretch_of, stretches_of, waited_off,
+  minutes_waited, one_had, overlap, part, repeated, shares_of, stretches_of, waited_off,
 }
 import ./roster { Role }
 import ./waiting { Cause, Need }

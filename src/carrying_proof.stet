@@ -411,23 +411,13 @@ proof fn pool_is_dealt(
   prove is_enough(full, carry.link, stretches, at + 1, earlier)
   prove if first_passed(stretches, at, earlier) is some(first) {
     by_minute(passed) == part(by_minute(shares_of(earlier, carry.link)), first, first + wanted)
-  } by {
-    prove whole
-      == newest_of(by_minute(shares_of(earlier, carry.link)), waited_off(carry.link, stretches))
   }
 
-  prove is_handed_on(passed, carries, at, earlier)
   prove are_drawn(after, full, carries, at + 1)
-  prove every origin: Origin {
-    dealt(all + [passed], origin) == dealt(all, origin) + minutes_from(passed, origin)
-  }
 
-  prove pool == by_minute(passed) + by_minute(pool_of(after, carry.link))
   prove every origin: Origin {
     minutes_from(passed, origin) + pooled(after, origin) == pooled(pools, origin)
   }
-
-  prove is_kept(all + [passed], after, full)
 }
 
 proof fn dealing_ends(
