@@ -1,7 +1,8 @@
 # Notes
 
 ## Open questions about the spec
-None.
+- **When several delays lead up to an extra break, which is charged with it?** Here the largest of those that took the train over the limit is charged with all of it, going by their minutes on that train. So if slack has absorbed 19 minutes of a 20-minute fault, a later one of 2 can still take a break that the first would have made due alone. The break could instead be split between them, or the day replayed without each.
+- **Should `w` try every spare who signs on late?** Here it tries one only if nobody of that role is there in time, so on about 1 drawn day in 2,500, `s` shows a larger saving than `w` finds. Trying them all would make the search several times slower at a station with many spares.
 
 ## Rules that must always hold
 1. No train leaves before it is due, or before its vehicle, its driver and its conductor are all there.

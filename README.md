@@ -50,7 +50,7 @@ For any plan that's accepted, with or without spares:
 - When several things aren't ready, it waits out the first of its own delays, its vehicle, its driver and its conductor, and then looks again.
 - Nobody works two trains at once, or starts from a station that they haven't reached.
 - A train's shares of lateness add up to exactly the minutes that it arrived late. So do the totals by origin, on both sides of the comparison.
-- Each late minute is charged to the delay, vehicle or person that the train was waiting for in that minute, or to the delay that slowed it. It has the origin and the link that the rules in NOTES.md give it, so those who come off the same train pass on its newest minutes, once and in order. Where two of the trains that were waited for have minutes from the same origin, it's only proved that a minute which they could explain is either passed on by that person's last train, or is "Tight plan".
+- Each late minute is charged to the delay, vehicle or person that the train was waiting for in that minute, or to the delay that slowed it. It has the origin and the link that the rules in NOTES.md give it, so whoever comes off a train, alone or together, passes on its newest minutes, once and in order. Where two of the trains that were waited for have minutes from the same origin, it's only proved that a minute which they could explain is either passed on by that person's last train, or is "Tight plan".
 - Passing lateness on never makes it grow. Apart from an extra break, a train takes over no more minutes from an origin than one of the trains that it waited for had from that origin.
 - An extra break isn't charged to a delay whose minutes on the late train were too few to make it due, if another's were enough.
 - Apart from an extra break, a wait for someone off another train is only charged to this train's "Tight plan" if they'd have kept it waiting even had their last train been on time.
