@@ -1,23 +1,24 @@
 # Notes
 
 ## Open questions about the spec
-- **When several delays lead up to an extra break, which is charged with it?** Here the largest of those that took the train over the limit is charged with all of it, going by their minutes on that train. So if slack has absorbed 19 minutes of a 20-minute fault, a later one of 2 can still take a break that the first would have made due alone. The break could instead be split between them, or the day replayed without each.
-- **Should `w` try every spare who signs on late?** Here it tries one only if nobody of that role is there in time, so on about 1 drawn day in 2,500, `s` shows a larger saving than `w` finds. Trying them all would make the search several times slower at a station with many spares.
+- **How many trains does a whole crew cover, when a tie has to be settled?** Here the two covers are added up, so a train that both spares work counts twice. It could count once.
 
 ## Rules that must always hold
 1. No train leaves before it is due, or before its vehicle, its driver and its conductor are all there.
-2. No train leaves until its crew has had the breaks that the rules require.
+2. No train leaves until its crew has had the breaks that the rules require, over all their trains.
 3. Nobody works two trains at once.
 4. Nobody starts from a station that they haven't reached.
 5. Every late minute is attributed exactly once, and every link leads to a train that had minutes from the same origin.
 6. A train is only said to wait for something that really wasn't ready, and it leaves as soon as it can.
 7. Sending in a spare doesn't change the trains that were due before, and taking the spare back restores the day.
 8. Passing lateness on never makes it grow. Apart from an extra break, a train takes over no more minutes from an origin than one of the trains that it waited for had from that origin.
+9. No spare ever arrives after signing off, whatever is sent or taken back later.
+10. An offer's saving is just what sending it takes off the day.
 
 ## Other rules
 - A train is one run from one station to another with one vehicle, one driver and one conductor. A service that changes crew on the way has to be listed as two trains.
 - A late minute is a minute by which a train arrives late.
-- A break rule says "no more than so many minutes from a departure to a later arrival without a break of so many minutes". There is no limit on the length of a whole duty, and nobody signs off, so a spare can be used at any time after signing on.
+- A break rule says "no more than so many minutes from a departure to a later arrival without a break of so many minutes". There is no limit on the length of a booked duty, whenever its person signs off.
 - Each person and vehicle works their trains in the booked order. Nothing is canceled or swapped, and no train makes up time on the way.
 - Any gap between an arrival and the member's next departure counts as a break if it's long enough, even one spent waiting for a late train. Changing trains happens within it. Standing by isn't work.
 - Whether a break is due is judged at departure, by the train's booked running time. A delay on the route can still carry someone over the limit, and they then rest before their next train.
@@ -32,9 +33,15 @@
 - That lateness is the train's own, or if the member couldn't even have left on time, that of the train which cut their last booked break short. Its oldest minutes use up the slack that the break rule had. Of the origins that the rest came from, the one with most minutes on that train is charged with the whole break, and the newer wins a tie.
 - Following a link goes to that train's newest share from the same origin.
 - The minutes lost "so far" count each train that has left, with all the lateness that it arrives with.
-- Spares don't travel: a spare can only take over at the station where they stand by. Nobody rides as a passenger or takes a taxi, in a booked duty either.
-- A spare takes over all that is left of the duty. The person relieved is stood down.
-- Each spare is sent once, even if another then takes all of their trains. They keep the same break rules, and the train waits for them if they haven't signed on.
-- Spares build on each other. One who's sent in before another on the same duty works up to where the other takes over.
-- `w` tries one spare of each role for a train: of those at its station in time, the one who signed on last, or else the next to sign on. It lists a whole crew only where that beats either alone. Waiting for a spare to sign on can save time, by giving someone else their break, so `s` can now and then show a larger saving from a spare whom `w` doesn't try.
+- Spares don't travel: a spare stands by at their own station, and after a cover, where it ended. Nobody rides as a passenger or takes a taxi, in a booked duty either.
+- A cover takes one or more trains in a row from whoever now works the first of them, who may be another spare. The row is among the trains that this person has now, so it passes over any that are covered already.
+- The person relieved waits at that station, and takes their duty back after the cover. So a cover ends where their next train leaves from that station, or with their last train. Booked crew never become spares.
+- A spare can be sent again, earlier or later in the day, if all their trains still join up, from station to station and with no overlap by the timetable. One who has lost all their trains to another stands by at their own station again.
+- Spares keep the same changeovers and breaks as booked crew, and the train waits for them if they haven't signed on.
+- Nothing is offered that would have any spare arrive after signing off, in the day as it would then run. Arriving in that minute is fine, at any station.
+- If hours alone leave a spare with no offer, `s` names everyone whose hours one of their covers would break. A spare who's in the whole crew has an offer.
+- `s` lists every cover that each spare could take. It adds the best whole crew if that saves more than every offer of one spare, or if there's no other offer. A whole crew can have a cover that hours would rule out alone.
+- The largest saving comes first, and a tie goes to fewer trains covered. Then drivers come before conductors, and whoever signs on soonest comes first, but of those who have signed on in time, whoever did so last. Whole crews that still tie go by their driver, then their conductor, and then the shorter cover for the driver.
+- `w` lists the first offer of `s` for each departure where that saves time, in the same order. A tie that's left goes to the train that's due first.
+- A spare is said to cover for the person whom they took that train from. `c` lists the covers as they were sent, and the list of spares shows what's left of them.
 - Names of trains, people and stations have to match exactly, apart from spaces around them.
