@@ -7,7 +7,7 @@ import ./roster { Role, Rule }
 import ./timetable { Delay, Stage }
 
 // A person or a vehicle. No two have the same name.
-pub data Worker { name: Text, role: Role, station: Text, signs_on: Int }
+pub data Worker { name: Text, role: Role, station: Text, signs_on: Int, signs_off: Int? = none }
 
 pub data Run {
   name: Text,
@@ -74,6 +74,13 @@ fn draw_railway(edit rng: random.Rng) -> Railway {
     role: Role = if rng.chance(0.5) { :driver } else { :conductor }
     signs_on = if rng.chance(0.5) { dawn } else { roll(edit rng, dawn, now + 10) }
     _ = railway.hire(role, stations[rng.below(stations.size)], signs_on)
+  }
+
+  // Some sign off close to when a train is due in, so that a small delay can make it too late.
+  for edit worker in railway.workers {
+    if worker.role is :vehicle or rng.chance(0.5) { continue }
+    due = railway.runs[rng.below(railway.runs.size)].arrives
+    worker.signs_off = max(due + roll(edit rng, 0, 10), worker.signs_on + 1)
   }
 
   railway
@@ -153,9 +160,11 @@ pub fn Railway.files(self, order: Int = 0) -> Files {
     "{run.name},{run.worker(:vehicle)},{start},\"{run.to}\",{time_cell(run.arrives)}\n"
   })
 
-  people = @workers
-    .filter(worker => worker.role is not :vehicle)
-    .map(each => "{each.name},{each.role.name},\"{each.station}\",{time_cell(each.signs_on)}\n")
+  people = @workers.filter(worker => worker.role is not :vehicle).map(each => {
+    hours = "{time_cell(each.signs_on)},{each.signs_off.map(time => time_cell(time)) else ""}"
+    "{each.name},{each.role.name},\"{each.station}\",{hours}\n"
+  })
+
   duties = @runs.flat_map(run => run.team[1..].map(name => "{name},{run.name}\n"))
   rules = @rules.map(((role, rule)) => {
     max_work = if rule.max_work == 0 { "" } else { "{rule.max_work}" }
@@ -168,7 +177,7 @@ pub fn Railway.files(self, order: Int = 0) -> Files {
 
   Files {
     timetable: sheet("train,vehicle,from,departs,to,arrives", trains, edit rng),
-    crew: sheet("name,role,station,signs_on", people, edit rng),
+    crew: sheet("name,role,station,signs_on,signs_off", people, edit rng),
     duties: sheet("name,train", duties, edit rng),
     breaks: "role,max_work,break\n{rules.join("")}",
     delays: sheet("train,where,minutes,reason", delays, edit rng),

@@ -98,11 +98,7 @@ fn read_crews(timetable: Timetable, crew: Str, duties: Str) -> (Bookings, Bookin
     if role is :vehicle { fail row.mistake("vehicles belong in timetable.csv") }
     edit bookings = if role is :driver { drivers } else { conductors }
     people[name] = (role, bookings.members.size)
-    bookings.members.push(Member {
-      name,
-      station: row.text("station"),
-      starts: row.time("signs_on"),
-    })
+    bookings.members.push(read_person(row))
   }
 
   for row in read_rows("duties.csv", duties, ["name", "train"]) {
@@ -119,6 +115,22 @@ fn read_crews(timetable: Timetable, crew: Str, duties: Str) -> (Bookings, Bookin
   }
 
   (drivers, conductors)
+}
+
+fn read_person(row: Row) -> Member {
+  person = Member {
+    name: row.text("name"),
+    station: row.text("station"),
+    starts: row.time("signs_on"),
+  }
+
+  if row.is_empty("signs_off") { return person }
+  ends = row.time("signs_off")
+  if ends <= person.starts {
+    fail row.mistake("signs_off must be after signs_on (for ten past midnight, write 24:10)")
+  }
+
+  Member { ..person, ends }
 }
 
 fn read_role(row: Row) -> Role {

@@ -1,3 +1,6 @@
+import ./day { Day }
+import ./sketch { sample_signing_off }
+import ./timetable { Time }
 import ./drawn { Railway, Run, position_of, railways }
 
 const good = Files {
@@ -56,6 +59,24 @@ test "a wrong crew list is refused" {
   expect refusal(Files { ..good, crew: good.crew + row }) == "crew.csv, line 5: {message}"
 }
 
+test "signs_off has to be a time after signs_on, unless it's empty" {
+  (time, verdict) = each(
+    ("soon", "crew.csv, line 13: signs_off must be a time from 00:00 to 47:59"),
+    ("48:00", "crew.csv, line 13: signs_off must be a time from 00:00 to 47:59"),
+    ("10:00", "crew.csv, line 13: signs_off must be after signs_on"),
+    ("9:59", "crew.csv, line 13: signs_off must be after signs_on"),
+    ("10:01", "accepted"),
+    (" ", "accepted"),
+  )
+
+  expect refusal(sample_signing_off("Tess", time)).starts_with(verdict)
+}
+
+test "it's checked for booked crew too, but changes nothing else for them" {
+  expect refusal(sample_signing_off("Mo", "9:02")).starts_with("crew.csv, line 9: signs_off must")
+  expect Day.new(load(sample_signing_off("Mo", "10:00"))).minutes_lost() == 814
+}
+
 test "wrong duties are refused" {
   (from, to, message) = each(
     ("Ann,out", "Di,out", ", line 3: Di isn't in crew.csv"),
@@ -112,6 +133,7 @@ test "each train, delay, duty, sign-on time and rule reaches the right place" (s
         name: worker.name,
         station: worker.station,
         starts: worker.signs_on,
+        ends: worker.signs_off.map(time => Time(time)),
       })
 
       expect roster.members.sorted_by(each => each.name[..])

@@ -4,8 +4,8 @@ import ./timetable { Minutes, Time, Train }
 
 pub type Role = vehicle | driver | conductor
 
-// A vehicle or a person, and where and when their day begins.
-pub data Member { name: Text, station: Text, starts: Time }
+// A vehicle or a person, where and when their day begins, and when they sign off, if they do.
+pub data Member { name: Text, station: Text, starts: Time, ends: Time? = none }
 
 // Nobody sets off on a train that would take them past `max_work` minutes without a break of `rest`
 // minutes. With a `max_work` of 0, that's the time needed between any two trains.

@@ -38,7 +38,10 @@ fn parse(file: Str, text: Str, columns: [Str]) -> List<Row> {
 
 pub fn Row.mistake(self, message: Str) -> Mistake { Mistake { file: @file, line: @line, message } }
 
-pub fn Row.is_empty(self, column: Str) -> Bool { @cells[column].is_empty() }
+// This is also true of an optional column that the file leaves out.
+pub fn Row.is_empty(self, column: Str) -> Bool {
+  not @cells.has(column) or @cells[column].is_empty()
+}
 
 pub fn Row.text(self, column: Str) -> Str {
   if @is_empty(column) { fail @mistake("{column} is empty") }

@@ -73,6 +73,23 @@ pub fn sample_files() -> Files {
   }
 }
 
+// The sample, with a column signs_off that has a time for just the one person.
+pub fn sample_signing_off(name: Str, time: Str) -> Files {
+  rows = sample_crew.lines().map(row => {
+    cell = if row.starts_with("name,") {
+      "signs_off"
+    } else if row.starts_with("{name},") {
+      time
+    } else {
+      ""
+    }
+
+    "{row},{cell}\n"
+  })
+
+  Files { ..sample_files(), crew: rows.join("") }
+}
+
 pub fn sample_plan() -> Plan { load(sample_files()) }
 
 // Bo has 29 minutes before `two`, which is a minute short of a break, so `three` waits 25 for one.
