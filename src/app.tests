@@ -4,7 +4,7 @@ import ./drawn { Railway, Worker, position_of, railways }
 import ./load { load }
 import ./model { expect_as_modeled, first_choice, minutes_lost, relieved, saving }
 import ./roster { Role }
-import ./sketch { plan_of, round_trip }
+import ./sketch { cover, plan_of, round_trip }
 
 fn offers(app: App) -> List<Offer> {
   some(:offers(_, listed)) = app.dialog else panic("no offers are open")
@@ -20,8 +20,8 @@ fn send(edit app: App, relief: Relief) {
 
 test "a spare who's relieved at their first train is stood down like anyone else" {
   var app = App.new(plan_of([round_trip((0, 40), (0, 0, 0))]))
-  send(edit app, Relief { train: 0, driver: 1 })
-  send(edit app, Relief { train: 0, driver: 2 })
+  send(edit app, Relief { train: 0, driver: cover(1, last: 0) })
+  send(edit app, Relief { train: 0, driver: cover(2, last: 0) })
   expect app.spares().drivers == [3, 4]
   app.undo_relief()
   expect app.spares().drivers == [2, 3, 4]
@@ -42,8 +42,11 @@ fn Desk.named(self, relief: Relief) -> (Size, List<Worker>) {
   train = @railway.runs.find_where(run => run.name == plan.trains[relief.train].name)
     else panic("it's booked")
   var names = List<Text>()
-  if relief.driver is some(spare) { names.push(plan.rosters.drivers.members[spare].name) }
-  if relief.conductor is some(spare) { names.push(plan.rosters.conductors.members[spare].name) }
+  if relief.driver?.spare is some(spare) { names.push(plan.rosters.drivers.members[spare].name) }
+  if relief.conductor?.spare is some(spare) {
+    names.push(plan.rosters.conductors.members[spare].name)
+  }
+
   (train, names.map(name => copy @railway.worker(name)))
 }
 

@@ -3,7 +3,7 @@ import ./load { Files, load }
 import ./model { Model, expect_as_modeled, is_rested }
 import ./plan { Relief }
 import ./roster { Rule }
-import ./sketch { Loop, plan_of, round_trip, sample_files, sample_plan }
+import ./sketch { Loop, cover, plan_of, round_trip, sample_files, sample_plan }
 
 test "the day's minutes are totaled by where they began" {
   day = Day.new(plan_of([
@@ -136,16 +136,19 @@ test "a spare's day agrees with watching the clock, and leaves earlier trains al
   draws: List<Draw>,
   limits: List<(Few, Few)>,
   at: u8,
+  length: u8,
 ) {
   runs = runs_of(draws)
   if runs.is_empty() { return }
   train = at % runs.size
   rules = rules_of(limits)
   booked = Day.new(plan_of(runs, rules))
-  day = Day.new(booked.plan.with_relief(Relief { train, conductor: 4 }))
+  duty = booked.plan.rosters.conductors.duty_from(train)
+  last = duty[duty.size - 1 - length % duty.size]
+  day = Day.new(booked.plan.with_relief(Relief { train, conductor: cover(4, last) }))
 
   var relieved = copy runs
-  for edit run in relieved[train..] {
+  for edit run in relieved[train..=last] {
     if run.conductor == runs[train].conductor { run.conductor = 4 }
   }
 

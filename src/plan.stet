@@ -1,6 +1,6 @@
 // A timetable, and who is to work it.
 import ./relief_spec { begin_alike }
-import ./roster { Role, Roster, is_relieved, is_workable }
+import ./roster { Cover, Role, Roster, is_relieved, is_workable }
 import ./timetable { Train, is_in_order }
 
 pub data Rosters { vehicles: Roster, drivers: Roster, conductors: Roster }
@@ -25,14 +25,14 @@ pub fn Plan.new(take trains: List<Train>, take rosters: Rosters) -> Plan {
   Plan { trains: Frozen.of(trains), rosters }
 }
 
-// A spare driver, a spare conductor or both, who take over from that train on.
-pub data Relief { train: Size, driver: Size? = none, conductor: Size? = none }
+// A spare driver, a spare conductor or both, each with a cover that begins with that train.
+pub data Relief { train: Size, driver: Cover? = none, conductor: Cover? = none }
 
-spec fn is_handed_over(before: Roster, after: Roster, train: Int, spare: Size?) -> Bool {
-  if spare is some(member) { is_relieved(before, after, train, member) } else { after == before }
+spec fn is_handed_over(before: Roster, after: Roster, train: Int, sent: Cover?) -> Bool {
+  if sent is some(cover) { is_relieved(before, after, train, cover) } else { after == before }
 }
 
-// Fails if a spare can't be at the train's station.
+// Fails unless everyone's trains still join up.
 pub fn Plan.with_relief(self, relief: Relief) -> Plan {
   claim if succeeds {
     result.trains == @trains and result.rosters.vehicles == @rosters.vehicles
@@ -55,7 +55,7 @@ pub fn Plan.with_relief(self, relief: Relief) -> Plan {
   Plan { trains: @trains, rosters }
 }
 
-fn Plan.relieved(self, role: Role, train: Size, spare: Size?) -> Roster {
+fn Plan.relieved(self, role: Role, train: Size, sent: Cover?) -> Roster {
   roster = @rosters.of(role)
-  if spare is some(member) { roster.relieved(@trains.value, train, member) } else { roster }
+  if sent is some(cover) { roster.relieved(@trains.value, train, cover) } else { roster }
 }

@@ -99,14 +99,27 @@ pub fn Roster.idle_members(self) -> List<Size> {
   idle
 }
 
-// `spare` has the train `first`, and all the later ones of whoever was to work that. Every other
-// train has the member that it had.
-pub spec fn is_relieved(before: Roster, after: Roster, first: Int, spare: Int) -> Bool {
+// The train `first`, and the later ones of whoever works it.
+pub fn Roster.duty_from(self, first: Size) -> List<Size> {
+  var duty = List<Size>()
+  for train in first..@jobs.size {
+    if @jobs[train].member == @jobs[first].member { duty.push(train) }
+  }
+
+  duty
+}
+
+// A spare takes over someone's trains, from one that's given with this up to `last`.
+pub data Cover { spare: Size, last: Size }
+
+// The spare has the train `first`, and those of whoever was to work that up to the cover's last.
+// Every other train has the member that it had.
+pub spec fn is_relieved(before: Roster, after: Roster, first: Int, cover: Cover) -> Bool {
   0 <= first < before.jobs.size
     and after.jobs.size == before.jobs.size
     and every train, job in before.jobs {
-      is_taken_over = train >= first and job.member == before.jobs[first].member
-      after.jobs[train].member == if is_taken_over { spare } else { job.member }
+      is_taken_over = first <= train <= cover.last and job.member == before.jobs[first].member
+      after.jobs[train].member == if is_taken_over { cover.spare } else { job.member }
     }
 }
 
@@ -118,16 +131,17 @@ pub spec fn starts_alike(one: Roster, other: Roster, count: Int) -> Bool {
     and every train in 0..count { one.jobs[train] == other.jobs[train] }
 }
 
-pub fn Roster.relieved(self, trains: [Train], first: Size, spare: Size) -> Roster {
+// Fails unless both the spare's trains and those of the person relieved still join up.
+pub fn Roster.relieved(self, trains: [Train], first: Size, cover: Cover) -> Roster {
   claim if succeeds { is_workable(trains, result) }
   claim if succeeds { result.members == @members and result.rules == @rules }
-  claim if succeeds { is_relieved(self, result, first, spare) }
+  claim if succeeds { is_relieved(self, result, first, cover) }
   claim if succeeds and is_workable(trains, self) { starts_alike(self, result, first) }
 
   relieved = @jobs[first].member
   var assigned = @jobs.map(job => job.member)
-  for edit member in assigned[first..] {
-    if member == relieved { member = spare }
+  for edit member in assigned[first..=cover.last] {
+    if member == relieved { member = cover.spare }
   }
 
   Roster.new(trains, @members, @rules, assigned)

@@ -1,7 +1,7 @@
 // Builds small days for the tests.
 import ./load { Files, load }
 import ./plan { Plan, Rosters }
-import ./roster { Member, Role, Roster, Rule }
+import ./roster { Cover, Member, Role, Roster, Rule }
 import ./timetable { Delay, Minutes, Time, Train }
 
 // A train that begins and ends at the one station, and the members who work it.
@@ -56,6 +56,8 @@ pub fn plan_of(
 
   Plan.new(trains, rosters)
 }
+
+pub fn cover(spare: Size, last: Size) -> Cover { Cover { spare, last } }
 
 const sample_timetable: Str = embed "../sample/timetable.csv"
 const sample_crew: Str = embed "../sample/crew.csv"

@@ -3,7 +3,7 @@ import ./day { Day, total_lateness }
 import ./plan { Plan, Relief }
 import ./relief_spec { days_begin_alike }
 import ./replay { replay }
-import ./roster { Role, Roster }
+import ./roster { Cover, Role, Roster }
 
 // `saves` is negative if the relief would make the day worse.
 pub data Offer { relief: Relief, saves: Int }
@@ -13,8 +13,11 @@ pub data Spares { drivers: List<Size>, conductors: List<Size> }
 
 pub fn Spares.new(booked: Plan, sent: [Relief] = []) -> Spares {
   Spares {
-    drivers: unused(booked.rosters.drivers, sent.filter_map(relief => relief.driver)),
-    conductors: unused(booked.rosters.conductors, sent.filter_map(relief => relief.conductor)),
+    drivers: unused(booked.rosters.drivers, sent.filter_map(relief => relief.driver?.spare)),
+    conductors: unused(
+      booked.rosters.conductors,
+      sent.filter_map(relief => relief.conductor?.spare),
+    ),
   }
 }
 
@@ -24,12 +27,14 @@ fn unused(booked: Roster, sent: [Size]) -> List<Size> {
 
 // Returns those at the train's station, best first: whoever can be there soonest, and of those who
 // are there in time, whoever signed on last. That keeps the others for earlier trains.
-fn at_station(spares: [Size], plan: Plan, role: Role, position: Size) -> List<Size> {
+fn at_station(spares: [Size], plan: Plan, role: Role, position: Size) -> List<Cover> {
   train = plan.trains[position]
+  duty = plan.rosters.of(role).duty_from(position)
   members = plan.rosters.of(role).members
   spares
     .filter(spare => members[spare].station == train.from)
     .sorted_by(spare => (max(members[spare].starts, train.departs), -members[spare].starts))
+    .map(spare => Cover { spare, last: duty[duty.size - 1] })
 }
 
 // Returns an offer for each spare at the train's station, and one for a whole crew. Those that save
@@ -126,11 +131,11 @@ fn Search.offers_for(self, day: Day, train: Size) -> List<Offer> {
   driver = at_station(@spares.drivers, day.plan, :driver, train).first()
   conductor = at_station(@spares.conductors, day.plan, :conductor, train).first()
   var offers = List<Offer>()
-  if driver is some(spare) and @might_help(day, train, :driver, spare) {
+  if driver is some(cover) and @might_help(day, train, :driver, cover.spare) {
     offers.push(try_out(day, Relief { train, driver }))
   }
 
-  if conductor is some(spare) and @might_help(day, train, :conductor, spare) {
+  if conductor is some(cover) and @might_help(day, train, :conductor, cover.spare) {
     offers.push(try_out(day, Relief { train, conductor }))
   }
 

@@ -1,7 +1,7 @@
 import ./load { load }
 import ./drawn { railways }
 import ./plan { Rosters }
-import ./sketch { nearly_a_break, plan_of, round_trip, sample_plan }
+import ./sketch { cover, nearly_a_break, plan_of, round_trip, sample_plan }
 
 fn sample_offers(name: Str) -> List<Offer> {
   day = Day.new(sample_plan())
@@ -34,13 +34,17 @@ test "when both of a crew are late, it takes both spares" {
     round_trip((45, 80), (1, 0, 0)),
   ]))
   offers = Spares.new(day.plan).offers_for(day, 1)
-  expect offers[0] == Offer { relief: Relief { train: 1, driver: 1, conductor: 1 }, saves: 15 }
+  expect offers[0] == Offer {
+    relief: Relief { train: 1, driver: cover(1, last: 1), conductor: cover(1, last: 1) },
+    saves: 15,
+  }
+
   expect offers[1..].all(offer => offer.saves == 0)
 }
 
 test "a spare is used once, and someone who's relieved doesn't become one" {
   booked = plan_of([round_trip((0, 40), (0, 0, 0))])
-  expect Spares.new(booked, [Relief { train: 0, driver: 2 }])
+  expect Spares.new(booked, [Relief { train: 0, driver: cover(2, last: 0) }])
     == Spares { drivers: [1, 3, 4], conductors: [1, 2, 3, 4] }
 }
 
@@ -66,8 +70,12 @@ test "a crew that's late together is relieved together" {
     round_trip((0, 40), (0, 0, 0), held: 20),
     round_trip((45, 80), (1, 0, 0)),
   ]))
-  expect best_places(day)
-    == [Offer { relief: Relief { train: 1, driver: 1, conductor: 1 }, saves: 15 }]
+  expect best_places(day) == [
+    Offer {
+      relief: Relief { train: 1, driver: cover(1, last: 1), conductor: cover(1, last: 1) },
+      saves: 15,
+    },
+  ]
 }
 
 test "no spare helps a train that waits for its vehicle" {
@@ -80,7 +88,7 @@ test "no spare helps a train that waits for its vehicle" {
 
 test "waiting for a spare saves time if it gives someone else their break" {
   expect best_places(Day.new(nearly_a_break("Sam,driver,Hub,9:20\n")))
-    == [Offer { relief: Relief { train: 1, driver: 1 }, saves: 24 }]
+    == [Offer { relief: Relief { train: 1, driver: cover(1, last: 2) }, saves: 24 }]
 }
 
 test "but the search doesn't wait for one spare when another is there in time" {
@@ -98,8 +106,8 @@ test "on drawn days, the best place is as good as any spare who's there in time"
       Relief { train, driver, conductor } = offer.relief
       Rosters { drivers, conductors, .. } = day.plan.rosters
       starts = max(
-        driver.map(spare => drivers.members[spare].starts) else 0,
-        conductor.map(spare => conductors.members[spare].starts) else 0,
+        driver.map(sent => drivers.members[sent.spare].starts) else 0,
+        conductor.map(sent => conductors.members[sent.spare].starts) else 0,
       )
       if starts <= day.plan.trains[train].departs {
         expect offer.saves <= (places.first()?.saves else 0)

@@ -284,7 +284,10 @@ test "whatever is pressed on a drawn day, the open offers are for the day as it 
     }
 
     sent = app.trials.map(trial => trial.relief)
-    for spares in [sent.filter_map(each => each.driver), sent.filter_map(each => each.conductor)] {
+    for spares in [
+      sent.filter_map(each => each.driver?.spare),
+      sent.filter_map(each => each.conductor?.spare),
+    ] {
       expect Set.of(spares).size == spares.size
     }
   }

@@ -135,11 +135,11 @@ fn carrier_of(day: Day, place: Place) -> Role {
 // As in "driver Sam, conductor Tess".
 pub fn spare_names(plan: Plan, relief: Relief) -> Text {
   var names = List<Text>()
-  if relief.driver is some(spare) {
+  if relief.driver?.spare is some(spare) {
     names.push("driver {plan.rosters.drivers.members[spare].name}")
   }
 
-  if relief.conductor is some(spare) {
+  if relief.conductor?.spare is some(spare) {
     names.push("conductor {plan.rosters.conductors.members[spare].name}")
   }
 
