@@ -4,8 +4,8 @@ import ./day { Day, Place }
 import ./plan { Plan, Relief }
 import ./spares { Offer, Search, Spares, send_in }
 
-// Between two looks at the keyboard, a search tries this many trains, divided by the day's size.
-const search_slice = 50_000
+// Between two looks at the keyboard, a search makes this many tries, divided by the day's size.
+const search_slice = 500_000
 
 // A relief that she has sent in, and the day as it then turned out.
 pub data Trial { relief: Relief, day: Frozen<Day> }
@@ -109,7 +109,7 @@ pub fn App.open_offers(edit self) {
 }
 
 pub fn App.start_search(edit self) {
-  @open(:searching(Search.new(@spares(), @day())))
+  @open(:searching(Search.new(@spares())))
   @continue_search()
 }
 

@@ -2,7 +2,7 @@ import random
 import ./blame { Origin }
 import ./drawn { Railway, Worker, position_of, railways }
 import ./load { load }
-import ./model { expect_as_modeled, first_choice, minutes_lost, relieved, saving }
+import ./model { Bid, Stint, bids_for, duty_from, expect_as_modeled, minutes_lost, relieved }
 import ./roster { Role }
 import ./sketch { cover, plan_of, round_trip }
 
@@ -31,23 +31,32 @@ test "a spare who's relieved at their first train is stood down like anyone else
 type Desk { app: App, railway: Railway, standing_by: List<Worker> }
 
 fn Desk.new(railway: Railway, order: Int) -> Desk {
-  standing_by =
-    railway.workers.filter(worker => not railway.runs.any(run => run.team.has(worker.name)))
-  Desk { app: App.new(load(railway.files(order))), railway, standing_by }
+  files = railway.files(order)
+  standing_by = railway.workers
+    .filter(worker => not railway.runs.any(run => run.team.has(worker.name)))
+    .sorted_by(worker => files.crew.find_bytes("\n{worker.name},") else panic("they're listed"))
+  Desk { app: App.new(load(files)), railway, standing_by }
 }
 
-// Returns the model's position for the relief's train, and the people who are sent.
-fn Desk.named(self, relief: Relief) -> (Size, List<Worker>) {
-  plan = @app.day().plan
-  train = @railway.runs.find_where(run => run.name == plan.trains[relief.train].name)
+// The model's position for the plan's train.
+fn Desk.run_of(self, train: Size) -> Size {
+  @railway.runs.find_where(run => run.name == @app.day().plan.trains[train].name)
     else panic("it's booked")
-  var names = List<Text>()
-  if relief.driver?.spare is some(spare) { names.push(plan.rosters.drivers.members[spare].name) }
-  if relief.conductor?.spare is some(spare) {
-    names.push(plan.rosters.conductors.members[spare].name)
-  }
+}
 
-  (train, names.map(name => copy @railway.worker(name)))
+// The relief, in the model's terms.
+fn Desk.stints(self, relief: Relief) -> List<Stint> {
+  [(Role.driver, relief.driver), (Role.conductor, relief.conductor)].filter_map(((role, sent)) => {
+    taken = try sent
+    name = @app.day().plan.rosters.of(role).members[taken.spare].name
+    duty = duty_from(@railway, @run_of(relief.train), role)
+    Stint { spare: @railway.worker(name), trains: duty.filter(at => at <= @run_of(taken.last)) }
+  })
+}
+
+// The open offers, in the model's terms.
+fn Desk.bids(self) -> List<Bid> {
+  offers(@app).map(offer => Bid { stints: @stints(offer.relief), saves: offer.saves })
 }
 
 // Goes to any departure, and accepts any of its offers. Returns none if there's nobody there.
@@ -55,10 +64,10 @@ fn Desk.send_any(edit self, edit rng: random.Rng) -> Relief? {
   @app.go_to(rng.below(@railway.runs.size))
   @app.open_offers()
   relief = (try rng.choice(offers(@app))).relief
-  (train, spares) = @named(relief)
+  stints = @stints(relief)
   send(edit @app, relief)
-  @railway = relieved(@railway, train, spares)
-  @standing_by.retain(worker => not spares.has(worker))
+  @railway = relieved(@railway, stints)
+  @standing_by.retain(worker => not stints.any(stint => stint.spare == worker))
   relief
 }
 
@@ -114,34 +123,13 @@ fn desk_under_way(railway: Railway, order: Int, edit rng: random.Rng) -> Desk {
   desk
 }
 
-// Spares of one role who sign on together at one station are interchangeable.
-fn sign_ons(spares: [Worker]) -> List<(Int, Int)> {
-  spares.map(spare => (Int(spare.role), spare.signs_on))
-}
-
-test "s offers everyone who stands by at the station, and each saves what it says" (seed: u64) {
+test "s lists the model's offers, in its order, and each saves what it says" (seed: u64) {
   var rng = random.new(seed)
   for order, railway in railways(seed, 3) {
     var desk = desk_under_way(railway, order, edit rng)
-    at = rng.below(railway.runs.size)
-    run = railway.runs[at]
-    desk.app.select(position_of(desk.app.day().plan, run.name))
+    desk.app.go_to(rng.below(railway.runs.size))
     desk.app.open_offers()
-    listed = offers(desk.app)
-    expect listed.map(offer => -offer.saves).is_sorted()
-
-    var alone = List<Text>(), together = List<List<(Int, Int)>>()
-    for offer in listed {
-      (train, spares) = desk.named(offer.relief)
-      expect train == at and offer.saves == saving(desk.railway, at, spares)
-      expect spares.all(spare => desk.standing_by.has(spare) and spare.station == run.from)
-      if spares is [spare] { alone.push(spare.name) } else { together.push(sign_ons(spares)) }
-    }
-
-    here = desk.standing_by.filter(worker => worker.station == run.from)
-    expect alone.sorted() == here.map(worker => copy worker.name).sorted()
-    crew = [Role.driver, :conductor].filter_map(role => first_choice(here, run, role))
-    expect together == if crew.size == 2 { [sign_ons(crew)] } else { [] }
+    expect desk.bids() == bids_for(desk.railway, desk.standing_by, desk.run_of(desk.app.train))
   }
 }
 
@@ -168,37 +156,15 @@ fn minutes_from(day: Day, origin: Origin) -> Int {
   )
 }
 
-// What `w` should list, found by trying the spares on every train.
-fn Desk.places_that_save(self) -> List<(Int, Int, List<(Int, Int)>)> {
-  var places = List<(Int, Int, List<(Int, Int)>)>()
-  for train, run in @railway.runs {
-    crew = [Role.driver, :conductor].filter_map(role => first_choice(@standing_by, run, role))
-    var best = 0
-    for spare in crew {
-      saves = saving(@railway, train, [spare])
-      if saves > 0 { places.push((saves, train, sign_ons([spare]))) }
-      best = max(best, saves)
-    }
-
-    if crew.size == 2 and saving(@railway, train, crew) > best {
-      places.push((saving(@railway, train, crew), train, sign_ons(crew)))
-    }
-  }
-
-  places
-}
-
-test "w lists every place where a spare saves time, with the best first" (seed: u64) {
+test "w lists each departure's first offer if it saves time, with the best first" (seed: u64) {
   var rng = random.new(seed)
   for order, railway in railways(seed, 2) {
-    var desk = desk_under_way(railway, order, edit rng)
-    desk.app.start_search()
-    listed = offers(desk.app).map(offer => {
-      (train, spares) = desk.named(offer.relief)
-      (offer.saves, Int(train), sign_ons(spares))
-    })
+    var desk = desk_under_way(railway, order, edit rng), firsts = List<Bid>()
+    for train in 0..railway.runs.size {
+      firsts.extend(bids_for(desk.railway, desk.standing_by, desk.run_of(train)).first_items(1))
+    }
 
-    expect listed.map(place => -place.0).is_sorted()
-    expect listed.sorted() == desk.places_that_save().sorted()
+    desk.app.start_search()
+    expect desk.bids() == firsts.filter(bid => bid.saves > 0).sorted_by(bid => bid.rank())
   }
 }

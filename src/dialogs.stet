@@ -22,12 +22,7 @@ pub fn show(edit app: App) {
     }
     some(:offers(:whole_day, offers)) => {
       title = "Where a spare would save most"
-      offer_dialog(
-        edit app,
-        title,
-        offers.value,
-        "No spare who's there in time would save any minutes.",
-      )
+      offer_dialog(edit app, title, offers.value, "No spare would save any time.")
     }
     some(:searching(search)) => search_dialog(edit app, search.trains_done)
     some(:comparison(lines)) => comparison_dialog(edit app, lines.value)

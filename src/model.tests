@@ -309,31 +309,72 @@ fn minute_of(day: Day, blame: Blame) -> Minute {
   }
 }
 
-// Each of the spares takes this train, and the later ones of whoever was to work it.
-pub fn relieved(railway: Railway, train: Size, spares: [Worker]) -> Railway {
+// A spare who's sent, and the trains that they take.
+pub data Stint { spare: Worker, trains: List<Size> }
+
+pub fn relieved(railway: Railway, stints: [Stint]) -> Railway {
   var changed = copy railway
-  for spare in spares {
-    stood_down = railway.runs[train].worker(spare.role)
-    for edit run in changed.runs[train..] {
-      if run.worker(spare.role) == stood_down { run.team[Int(spare.role)] = spare.name }
+  for stint in stints {
+    for train in stint.trains {
+      changed.runs[train].team[Int(stint.spare.role)] = stint.spare.name
     }
   }
 
   changed
 }
 
-// The minutes of lateness that sending the spares to this train takes off the whole day.
-pub fn saving(railway: Railway, train: Size, spares: [Worker]) -> Int {
-  minutes_lost(railway) - minutes_lost(relieved(railway, train, spares))
-}
-
 pub fn minutes_lost(railway: Railway) -> Int {
   run_the_day(railway).sum(span => span.1) - railway.runs.sum(run => run.arrives)
 }
 
-// Of those at the train's station in time, whoever signed on last, or else the next to sign on.
-pub fn first_choice(standing_by: [Worker], run: Run, role: Role) -> Worker? {
-  here = standing_by.filter(worker => worker.role == role and worker.station == run.from)
-  in_time = here.filter(worker => worker.signs_on <= run.departs)
-  in_time.max_by(worker => worker.signs_on) else here.min_by(worker => worker.signs_on)
+// The train, and the later ones of whoever works it in that role.
+pub fn duty_from(railway: Railway, train: Size, role: Role) -> List<Size> {
+  name = railway.runs[train].worker(role)
+  List
+    .filled_by(railway.runs.size, at => Size(at))
+    .filter(at => at >= train and railway.runs[at].worker(role) == name)
+}
+
+// What the spare could take, beginning with this train.
+fn stints_for(railway: Railway, spare: Worker, train: Size) -> List<Stint> {
+  if spare.station != railway.runs[train].from { return [] }
+  [Stint { spare, trains: duty_from(railway, train, spare.role) }]
+}
+
+// One spare or a whole crew, and the minutes that sending them takes off the whole day.
+pub data Bid { stints: List<Stint>, saves: Int }
+
+fn bid(railway: Railway, stints: [Stint]) -> Bid {
+  Bid { stints, saves: minutes_lost(railway) - minutes_lost(relieved(railway, stints)) }
+}
+
+// A bid with a lower rank is listed sooner.
+pub fn Bid.rank(self) -> List<Int> { [-@saves] }
+
+// What settles a tie between two bids for one train. Spares of one role who sign on together are
+// left to the order of the file.
+pub fn Bid.preference(self, run: Run) -> List<Int> {
+  @stints.flat_map(stint => {
+    Worker { role, signs_on, .. } = stint.spare
+    [Int(role), max(signs_on, run.departs), -signs_on]
+  })
+}
+
+// What `s` should list. `spares` are in the order of crew.csv.
+pub fn bids_for(railway: Railway, spares: [Worker], train: Size) -> List<Bid> {
+  stints = spares.flat_map(spare => stints_for(railway, spare, train))
+  var alone = stints.map(stint => bid(railway, [stint])), crews = List<Bid>()
+  for driver in stints.filter(stint => stint.spare.role is :driver) {
+    for conductor in stints.filter(stint => stint.spare.role is :conductor) {
+      crews.push(bid(railway, [driver, conductor]))
+    }
+  }
+
+  run = railway.runs[train]
+  if crews.min_by(crew => crew.rank() + crew.preference(run)) is some(best)
+      and alone.all(each => best.saves > each.saves) {
+    alone.push(best)
+  }
+
+  alone.sorted_by(each => each.rank() + each.preference(run))
 }

@@ -1,6 +1,5 @@
 import ./load { load }
 import ./drawn { railways }
-import ./plan { Rosters }
 import ./sketch { cover, nearly_a_break, plan_of, round_trip, sample_plan }
 
 fn sample_offers(name: Str) -> List<Offer> {
@@ -20,7 +19,7 @@ test "an offer saves what it says" {
 }
 
 test "only the spares at the train's station are offered" {
-  expect sample_offers("2F05").size == 3 and sample_offers("2S12").size == 1
+  expect sample_offers("2F05").size == 2 and sample_offers("2S12").size == 1
   expect sample_offers("2F02").is_empty()
 }
 
@@ -49,7 +48,7 @@ test "a spare is used once, and someone who's relieved doesn't become one" {
 }
 
 fn best_places(day: Day, slice: Size = 5) -> List<Offer> {
-  var search = Search.new(Spares.new(day.plan), day)
+  var search = Search.new(Spares.new(day.plan))
   loop {
     if search.advance(day, slice) is some(offers) { return offers }
   }
@@ -91,27 +90,18 @@ test "waiting for a spare saves time if it gives someone else their break" {
     == [Offer { relief: Relief { train: 1, driver: cover(1, last: 2) }, saves: 24 }]
 }
 
-test "but the search doesn't wait for one spare when another is there in time" {
+test "the search tries that spare even when another is there in time" {
   day = Day.new(nearly_a_break("Sam,driver,Hub,9:20\nUma,driver,Hub,8:00\n"))
-  expect best_places(day).is_empty()
-  expect Spares.new(day.plan).offers_for(day, 1)[0].saves == 24
+  expect best_places(day).map(place => place.saves) == [24]
 }
 
-test "on drawn days, the best place is as good as any spare who's there in time" (seed: u64) {
+test "on drawn days, the best place is as good as any offer, however it's sliced" (seed: u64) {
   for order, railway in railways(seed) {
     day = Day.new(load(railway.files(order)))
     places = best_places(day)
     expect best_places(day, slice: 1) == places and best_places(day, slice: 99) == places
     for offer in day.order.flat_map(train => Spares.new(day.plan).offers_for(day, train)) {
-      Relief { train, driver, conductor } = offer.relief
-      Rosters { drivers, conductors, .. } = day.plan.rosters
-      starts = max(
-        driver.map(sent => drivers.members[sent.spare].starts) else 0,
-        conductor.map(sent => conductors.members[sent.spare].starts) else 0,
-      )
-      if starts <= day.plan.trains[train].departs {
-        expect offer.saves <= (places.first()?.saves else 0)
-      }
+      expect offer.saves <= (places.first()?.saves else 0)
     }
   }
 }

@@ -118,11 +118,12 @@ test "w finds the best place in the day, and Enter sends the spare there" {
   expect screen_after("w\r") == screen_after(mid_morning() + "s\r")
 }
 
-test "w doesn't say that no spare would help, when s finds one who does" {
-  // Waiting a minute for Sam gives Bo a break. But w only tries Uma, who's there in time.
+test "w finds what s finds, and says so if there's nothing" {
+  // Waiting a minute for Sam gives Bo a break, though Uma is there in time.
   app = App.new(nearly_a_break("Sam,driver,Hub,9:20\nUma,driver,Hub,8:00\n"))
-  expect screen_of(app, " s").contains("driver Sam saves 24 min")
-  expect screen_of(app, "w").contains("No spare who's there in time would save any minutes.")
+  expect screen_of(app, each(" s", "w")).contains("driver Sam saves 24 min")
+  expect screen_of(App.new(nearly_a_break("Uma,driver,Hub,8:00\n")), "w")
+    .contains("No spare would save any time.")
 }
 
 test "c compares the minutes lost, by where they began" {
