@@ -46,8 +46,7 @@ fn Desk.run_of(self, train: Size) -> Size {
 
 // The relief, in the model's terms.
 fn Desk.stints(self, relief: Relief) -> List<Stint> {
-  [(Role.driver, relief.driver), (Role.conductor, relief.conductor)].filter_map(((role, sent)) => {
-    taken = try sent
+  relief.covers().map(((role, taken)) => {
     name = @app.day().plan.rosters.of(role).members[taken.spare].name
     duty = duty_from(@railway, @run_of(relief.train), role)
     Stint { spare: @railway.worker(name), trains: duty.filter(at => at <= @run_of(taken.last)) }
@@ -56,7 +55,11 @@ fn Desk.stints(self, relief: Relief) -> List<Stint> {
 
 // The open offers, in the model's terms.
 fn Desk.bids(self) -> List<Bid> {
-  offers(@app).map(offer => Bid { stints: @stints(offer.relief), saves: offer.saves })
+  offers(@app).map(offer => Bid {
+    stints: @stints(offer.relief),
+    saves: offer.saves,
+    arrivals: offer.arrivals,
+  })
 }
 
 // Goes to any departure, and accepts any of its offers. Returns none if there's nobody there.

@@ -3,6 +3,7 @@ import extra/term_ui as ui
 import extra/tui { Style }
 import ./app { App }
 import ./comparison { Line }
+import ./plan { Plan }
 import ./spares { Offer }
 import ./timetable { clock }
 import ./words
@@ -46,46 +47,62 @@ fn search_dialog(edit app: App, trains_done: Size) {
   })
 }
 
-const offer_columns = [
-  ui.TableColumn { title: "Due", width: :fixed(5) },
-  ui.TableColumn { title: "Train", width: :fixed(8) },
-  ui.TableColumn { title: "From", width: :fill },
-  ui.TableColumn { title: "Send in", width: :weighted(4) },
-  ui.TableColumn { title: "Over the day", width: :fit, align: :right },
-]
+table OfferColumn | title: Str     | width: ui.Length | align: ui.Align {
+  due             | "Due"          | :fixed(5)        | :left
+  train           | "Train"        | :at_most(12)     | :left
+  from            | "From"         | :fill            | :left
+  spare           | "Send in"      | :weighted(3)     | :left
+  last            | "To"           | :at_most(12)     | :left
+  arrives         | "In at"        | :fit             | :left
+  saves           | "Over the day" | :fit             | :right
+}
 
 fn offer_dialog(edit app: App, title: Str, offers: [Offer], if_empty: Str) {
   ui.dialog("offers", title, width: width, gap: 1, () => {
-    if offers.is_empty() {
-      ui.text(if_empty)
-    } else {
-      height = ui.Length.fixed(min(offers.size, max_rows) + 1)
-      app.choice = ui.table_list(
-        "offers",
-        offer_columns,
-        offers.size,
-        app.choice,
-        height: height,
-        (row, column) => offer_cell(app, offers[row], column),
-      )
-      if ui.is_pressed(:enter, help: "send in") { app.accept_offer() }
-    }
-
+    if offers.is_empty() { ui.text(if_empty) } else { offer_list(edit app, offers) }
     spare_list(app)
     closing_keys(edit app)
   })
 }
 
-fn offer_cell(app: App, offer: Offer, column: Size) {
-  plan = app.day().plan
+fn offer_list(edit app: App, offers: [Offer]) {
+  columns = OfferColumn.all.map(column => ui.TableColumn {
+    title: column.title,
+    width: column.width,
+    align: column.align,
+  })
+
+  rows = offers.sum(offer => offer.arrivals.size)
+  app.choice = ui.table_list(
+    "offers",
+    columns,
+    offers.size,
+    app.choice,
+    height: :fixed(min(rows, max_rows) + 1),
+    (row, column) => offer_cell(app.day().plan, offers[row], OfferColumn.all[column]),
+  )
+
+  if ui.is_pressed(:enter, help: "send in") { app.accept_offer() }
+}
+
+// A whole crew takes a line for each of its covers.
+fn offer_cell(plan: Plan, offer: Offer, column: OfferColumn) {
   train = plan.trains[offer.relief.train]
-  match column {
-    0 => ui.label(clock(train.departs))
-    1 => ui.label(train.name)
-    2 => ui.label(train.from)
-    3 => ui.label(words.spare_names(plan, offer.relief))
-    else => ui.label(words.saving(offer.saves), style: saving_style(offer.saves), align: :right)
+  covers = offer.relief.covers()
+  lines: List<Text> = match column {
+    :due => [clock(train.departs)]
+    :train => [train.name]
+    :from => [train.from]
+    :spare => covers.map(((role, cover)) => words.spare_name(plan, role, cover.spare))
+    :last => covers.map(((_, cover)) => copy plan.trains[cover.last].name)
+    :arrives => offer.arrivals.map(time => clock(time))
+    :saves => [words.saving(offer.saves)]
   }
+
+  style = if column is :saves { saving_style(offer.saves) } else { Style {} }
+  ui.column(() => {
+    for line in lines { ui.label(line, style: style, align: column.align) }
+  })
 }
 
 fn spare_list(app: App) {
@@ -164,8 +181,9 @@ fn relief_list(app: App) {
   ui.column(() => {
     if app.trials.is_empty() { ui.label("No spare has been sent in.") }
     for trial in app.trials {
-      train = plan.trains[trial.relief.train]
-      ui.label("Sent to {train.name} at {train.from}: {words.spare_names(plan, trial.relief)}")
+      for (role, cover) in trial.relief.covers() {
+        ui.text(words.sending(plan, trial.relief.train, role, cover))
+      }
     }
   })
 }

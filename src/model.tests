@@ -335,21 +335,45 @@ pub fn duty_from(railway: Railway, train: Size, role: Role) -> List<Size> {
     .filter(at => at >= train and railway.runs[at].worker(role) == name)
 }
 
-// What the spare could take, beginning with this train.
-fn stints_for(railway: Railway, spare: Worker, train: Size) -> List<Stint> {
-  if spare.station != railway.runs[train].from { return [] }
-  [Stint { spare, trains: duty_from(railway, train, spare.role) }]
+// Whether the person's trains follow on, from station to station, by the timetable.
+fn joins_up(railway: Railway, person: Worker) -> Bool {
+  var station = person.station, free = 0
+  for run in railway.runs.filter(run => run.team.has(person.name)) {
+    if run.from != station or run.departs < free { return false }
+    (station, free) = (run.to, run.arrives)
+  }
+
+  true
 }
 
-// One spare or a whole crew, and the minutes that sending them takes off the whole day.
-pub data Bid { stints: List<Stint>, saves: Int }
+// What the spare could take, beginning with this train.
+fn stints_for(railway: Railway, spare: Worker, train: Size) -> List<Stint> {
+  duty = duty_from(railway, train, spare.role)
+  var stints = List<Stint>()
+  for count in 1..=duty.size {
+    stint = Stint { spare, trains: duty[..count] }
+    hands_back = count == duty.size or railway.runs[duty[count]].from == railway.runs[train].from
+    if hands_back and joins_up(relieved(railway, [stint]), spare) { stints.push(stint) }
+  }
+
+  stints
+}
+
+// One spare or a whole crew, the minutes that sending them takes off the whole day, and when their
+// last trains would arrive.
+pub data Bid { stints: List<Stint>, saves: Int, arrivals: List<Int> }
 
 fn bid(railway: Railway, stints: [Stint]) -> Bid {
-  Bid { stints, saves: minutes_lost(railway) - minutes_lost(relieved(railway, stints)) }
+  (before, after) = (run_the_day(railway), run_the_day(relieved(railway, stints)))
+  Bid {
+    stints,
+    saves: before.sum(span => span.1) - after.sum(span => span.1),
+    arrivals: stints.map(stint => after[stint.trains[stint.trains.size - 1]].1),
+  }
 }
 
 // A bid with a lower rank is listed sooner.
-pub fn Bid.rank(self) -> List<Int> { [-@saves] }
+pub fn Bid.rank(self) -> List<Int> { [-@saves, @stints.sum(stint => stint.trains.size)] }
 
 // What settles a tie between two bids for one train. Spares of one role who sign on together are
 // left to the order of the file.

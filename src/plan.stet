@@ -28,6 +28,13 @@ pub fn Plan.new(take trains: List<Train>, take rosters: Rosters) -> Plan {
 // A spare driver, a spare conductor or both, each with a cover that begins with that train.
 pub data Relief { train: Size, driver: Cover? = none, conductor: Cover? = none }
 
+pub fn Relief.covers(self) -> List<(Role, Cover)> {
+  var covers = List<(Role, Cover)>()
+  if @driver is some(cover) { covers.push((:driver, cover)) }
+  if @conductor is some(cover) { covers.push((:conductor, cover)) }
+  covers
+}
+
 pub fn Relief.is_whole_crew(self) -> Bool { @driver is not none and @conductor is not none }
 
 spec fn is_handed_over(before: Roster, after: Roster, train: Int, sent: Cover?) -> Bool {

@@ -3,10 +3,17 @@ import ./day { Day, total_lateness }
 import ./plan { Plan, Relief }
 import ./relief_spec { days_begin_alike }
 import ./replay { replay }
-import ./roster { Cover, Role, Roster }
+import ./roster { Clash, Cover, Role, Roster }
 
-// `saves` is negative if the relief would make the day worse.
-pub data Offer { relief: Relief, saves: Int }
+pub data Offer {
+  relief: Relief,
+  // This is negative if the relief would make the day worse.
+  saves: Int,
+  // For a whole crew, the two covers are added up.
+  trains_covered: Size,
+  // When each cover's last train would arrive, in the order of `relief.covers()`.
+  arrivals: List<Int>,
+}
 
 // The members of each role who have no booked duty, and haven't been sent in.
 pub data Spares { drivers: List<Size>, conductors: List<Size> }
@@ -27,24 +34,38 @@ fn unused(booked: Roster, sent: [Size]) -> List<Size> {
 
 // Returns those at the train's station, best first: whoever can be there soonest, and of those who
 // are there in time, whoever signed on last. That keeps the others for earlier trains.
-fn at_station(spares: [Size], plan: Plan, role: Role, position: Size) -> List<Cover> {
+fn at_station(spares: [Size], plan: Plan, role: Role, position: Size) -> List<Size> {
   train = plan.trains[position]
-  duty = plan.rosters.of(role).duty_from(position)
   members = plan.rosters.of(role).members
   spares
     .filter(spare => members[spare].station == train.from)
     .sorted_by(spare => (max(members[spare].starts, train.departs), -members[spare].starts))
-    .map(spare => Cover { spare, last: duty[duty.size - 1] })
+}
+
+// For each of the spares at the train's station, the covers that leave everyone's trains joined up.
+fn covers_by_spare(spares: [Size], plan: Plan, role: Role, train: Size) -> List<List<Cover>> {
+  roster = plan.rosters.of(role)
+  at_station(spares, plan, role, train).map(spare => {
+    roster.duty_from(train).filter_map(last => {
+      cover = Cover { spare, last }
+      _ = roster.relieved(plan.trains.value, train, cover) catch Clash(_) { return none }
+      cover
+    })
+  })
 }
 
 // Every way to send one spare or a whole crew to the train, in the order that settles a tie.
 fn Spares.reliefs_for(self, plan: Plan, train: Size) -> List<Relief> {
-  drivers = at_station(@drivers, plan, :driver, train)
-  conductors = at_station(@conductors, plan, :conductor, train)
-  var reliefs = drivers.map(driver => Relief { train, driver })
-    + conductors.map(conductor => Relief { train, conductor })
-  for driver in drivers {
-    for conductor in conductors { reliefs.push(Relief { train, driver, conductor }) }
+  drivers = covers_by_spare(@drivers, plan, :driver, train)
+  conductors = covers_by_spare(@conductors, plan, :conductor, train)
+  var reliefs = drivers.flat_map(covers => covers.map(driver => Relief { train, driver }))
+    + conductors.flat_map(covers => covers.map(conductor => Relief { train, conductor }))
+  for driving in drivers {
+    for conducting in conductors {
+      for driver in driving {
+        for conductor in conducting { reliefs.push(Relief { train, driver, conductor }) }
+      }
+    }
   }
 
   reliefs
@@ -62,7 +83,7 @@ pub fn Spares.offers_for(self, day: Day, train: Size) -> List<Offer> {
 }
 
 // Returns an offer for each relief by one spare, and for the best whole crew if that beats them
-// all. Those that save most come first.
+// all.
 fn weigh(day: Day, reliefs: [Relief]) -> List<Offer> {
   ranked = best_first(reliefs.map(relief => try_out(day, relief)))
   var offers = ranked.filter(offer => not offer.relief.is_whole_crew())
@@ -74,10 +95,14 @@ fn weigh(day: Day, reliefs: [Relief]) -> List<Offer> {
   offers
 }
 
-fn best_first(offers: [Offer]) -> List<Offer> { offers.sorted_by(offer => -offer.saves) }
+fn best_first(offers: [Offer]) -> List<Offer> {
+  offers.sorted_by(offer => (-offer.saves, offer.trains_covered))
+}
 
 pub fn apply(plan: Plan, relief: Relief) -> Plan {
-  plan.with_relief(relief) catch _ { panic("a spare is only offered at their own station") }
+  plan.with_relief(relief) catch _ {
+    panic("a cover is only offered if everyone's trains join up")
+  }
 }
 
 // Returns the day as it turns out with the relief.
@@ -104,8 +129,16 @@ fn try_out(day: Day, relief: Relief) -> Offer {
     result.saves == total_lateness(day) - total_lateness(after)
   }
 
-  arrivals = replay(apply(day.plan, relief)).sum(trip => trip.arrives)
-  Offer { relief, saves: day.trips.sum(trip => trip.arrives) - arrivals }
+  trips = replay(apply(day.plan, relief))
+  covers = relief.covers()
+  Offer {
+    relief,
+    saves: day.trips.sum(trip => trip.arrives) - trips.sum(trip => trip.arrives),
+    trains_covered: covers.sum(((role, cover)) => {
+      day.plan.rosters.of(role).duty_from(relief.train).count(train => train <= cover.last)
+    }),
+    arrivals: covers.map(((_, cover)) => trips[cover.last].arrives),
+  }
 }
 
 // Finds the best offer for every train. Each try replays the whole day, so this works a slice at a

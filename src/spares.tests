@@ -19,12 +19,17 @@ test "an offer saves what it says" {
 }
 
 test "only the spares at the train's station are offered" {
-  expect sample_offers("2F05").size == 2 and sample_offers("2S12").size == 1
+  expect sample_offers("2F05").size == 10 and sample_offers("2S12").size == 1
   expect sample_offers("2F02").is_empty()
 }
 
 test "waiting for a spare to sign on makes things worse" {
   expect sample_offers("2F01").all(offer => offer.saves < 0)
+}
+
+fn both_spares() -> Offer {
+  relief = Relief { train: 1, driver: cover(1, last: 1), conductor: cover(1, last: 1) }
+  Offer { relief, saves: 15, trains_covered: 2, arrivals: [80, 80] }
 }
 
 test "when both of a crew are late, it takes both spares" {
@@ -33,11 +38,7 @@ test "when both of a crew are late, it takes both spares" {
     round_trip((45, 80), (1, 0, 0)),
   ]))
   offers = Spares.new(day.plan).offers_for(day, 1)
-  expect offers[0] == Offer {
-    relief: Relief { train: 1, driver: cover(1, last: 1), conductor: cover(1, last: 1) },
-    saves: 15,
-  }
-
+  expect offers[0] == both_spares()
   expect offers[1..].all(offer => offer.saves == 0)
 }
 
@@ -69,12 +70,11 @@ test "a crew that's late together is relieved together" {
     round_trip((0, 40), (0, 0, 0), held: 20),
     round_trip((45, 80), (1, 0, 0)),
   ]))
-  expect best_places(day) == [
-    Offer {
-      relief: Relief { train: 1, driver: cover(1, last: 1), conductor: cover(1, last: 1) },
-      saves: 15,
-    },
-  ]
+
+  // Spares can also work the held train, and leave the booked crew to be ready for the next.
+  held = Relief { train: 0, driver: cover(1, last: 0), conductor: cover(1, last: 0) }
+  expect best_places(day)
+    == [Offer { ..both_spares(), relief: held, arrivals: [60, 60] }, both_spares()]
 }
 
 test "no spare helps a train that waits for its vehicle" {
@@ -86,8 +86,14 @@ test "no spare helps a train that waits for its vehicle" {
 }
 
 test "waiting for a spare saves time if it gives someone else their break" {
-  expect best_places(Day.new(nearly_a_break("Sam,driver,Hub,9:20\n")))
-    == [Offer { relief: Relief { train: 1, driver: cover(1, last: 2) }, saves: 24 }]
+  expect best_places(Day.new(nearly_a_break("Sam,driver,Hub,9:20\n"))) == [
+    Offer {
+      relief: Relief { train: 1, driver: cover(1, last: 1) },
+      saves: 24,
+      trains_covered: 1,
+      arrivals: [9 * 60 + 31],
+    },
+  ]
 }
 
 test "the search tries that spare even when another is there in time" {

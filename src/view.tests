@@ -88,10 +88,29 @@ fn mid_morning() -> Text { right.repeat(10) }
 
 const escape = "\x1b"
 
-test "s offers the spares at the station, with what each would save" {
+// The screen's rows that have an offer for the departure, from the spare's role on.
+fn offers_on(screen: Str, departure: Str) -> List<Text> {
+  screen.lines().filter_map(line => {
+    rest = try line.cut_text("│ {departure} ").1
+    copy rest.cut_text(" │").0
+  })
+}
+
+test "s offers every cover by the spares at the station, with what each would save" {
   screen = screen_after(mid_morning() + "s")
-  expect screen.contains("10:28 2F05 Marlow conductor Tess saves 494 min")
-  expect screen.contains("10:28 2F05 Marlow driver Sam saves nothing")
+  expect offers_on(screen, "10:28 2F05 Marlow") == [
+    "conductor Tess 2F12 17:19 saves 673 min",
+    "conductor Tess 2N08 15:52 saves 619 min",
+    "conductor Tess 2F06 11:38 saves 494 min",
+    "conductor Tess 2S06 12:54 saves 494 min",
+    "conductor Tess 2S12 18:59 saves 494 min",
+    "driver Sam 2S06 13:16 saves 404 min",
+    "driver Sam 2N06 14:31 saves 182 min",
+    "driver Sam 2F06 12:01 saves 115 min",
+    "driver Sam 2N08 16:11 saves nothing",
+    "driver Sam 2F12 17:37 saves nothing",
+  ]
+
   expect screen_after(mid_morning() + "s" + escape) == screen_after(mid_morning())
 }
 
@@ -105,7 +124,7 @@ test "a spare who's sent in works the train, and isn't offered again" {
   screen = screen_after(mid_morning() + "s\r")
   expect screen.contains("Conductor Tess ready signs on here at 10:00")
     and screen.contains("Ran on time.")
-  expect screen.contains("Relief saves 494 min")
+  expect screen.contains("Relief saves 673 min")
   expect screen_after(mid_morning() + "s\rs").contains("Spare conductors: none")
 }
 
@@ -114,24 +133,28 @@ test "u takes the spare back, and restores the day" {
 }
 
 test "w finds the best place in the day, and Enter sends the spare there" {
-  expect screen_after("w").contains("10:28 2F05 Marlow conductor Tess saves 494 min")
+  rows = screen_after("w").lines()
+  top = rows.find_where(row => row.contains("Over the day")) else panic("the list has a header")
+  expect rows[top + 1].contains("10:28 2F05 Marlow conductor Tess 2F12 17:19 saves 673 min")
+  expect rows[top + 2].contains("11:44 2S05 Marlow driver Sam 2S06 12:54 saves 627 min")
+  expect rows[top + 3].contains("│ conductor Tess 2F12 17:19")
   expect screen_after("w\r") == screen_after(mid_morning() + "s\r")
 }
 
 test "w finds what s finds, and says so if there's nothing" {
   // Waiting a minute for Sam gives Bo a break, though Uma is there in time.
   app = App.new(nearly_a_break("Sam,driver,Hub,9:20\nUma,driver,Hub,8:00\n"))
-  expect screen_of(app, each(" s", "w")).contains("driver Sam saves 24 min")
+  expect screen_of(app, each(" s", "w")).contains("driver Sam two 09:31 saves 24 min")
   expect screen_of(App.new(nearly_a_break("Uma,driver,Hub,8:00\n")), "w")
     .contains("No spare would save any time.")
 }
 
 test "c compares the minutes lost, by where they began" {
   screen = screen_after("w\rc")
-  expect screen.contains("The whole day 814 320 494")
+  expect screen.contains("The whole day 814 141 673")
   expect screen.contains("Points failure on 2F02, 07:18 from Fellside 602 124 478")
-  expect screen.contains("Sheep on the line on 2F12, 16:36 from Fellside 206 190 16")
-  expect screen.contains("Sent to 2F05 at Marlow: conductor Tess")
+  expect screen.contains("Sheep on the line on 2F12, 16:36 from Fellside 206 11 195")
+  expect screen.contains("Sent conductor Tess from 2F05 at Marlow to 2F12")
   expect screen_after("c").contains("The whole day 814 814 0")
 }
 

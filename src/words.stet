@@ -1,8 +1,8 @@
 // Puts a day's events into the planner's words.
 import ./blame { Blame, Origin }
 import ./day { Day, Place }
-import ./plan { Plan, Relief }
-import ./roster { Member, Role }
+import ./plan { Plan }
+import ./roster { Cover, Member, Role }
 import ./timetable { clock }
 import ./waiting { Cause, Need }
 
@@ -132,18 +132,14 @@ fn carrier_of(day: Day, place: Place) -> Role {
   panic("someone who was waited for worked the linked train")
 }
 
-// As in "driver Sam, conductor Tess".
-pub fn spare_names(plan: Plan, relief: Relief) -> Text {
-  var names = List<Text>()
-  if relief.driver?.spare is some(spare) {
-    names.push("driver {plan.rosters.drivers.members[spare].name}")
-  }
+// As in "driver Sam".
+pub fn spare_name(plan: Plan, role: Role, spare: Size) -> Text {
+  "{role.name} {plan.rosters.of(role).members[spare].name}"
+}
 
-  if relief.conductor?.spare is some(spare) {
-    names.push("conductor {plan.rosters.conductors.members[spare].name}")
-  }
-
-  names.join(", ")
+pub fn sending(plan: Plan, first: Size, role: Role, cover: Cover) -> Text {
+  (from, to) = (plan.trains[first], plan.trains[cover.last])
+  "Sent {spare_name(plan, role, cover.spare)} from {from.name} at {from.from} to {to.name}"
 }
 
 pub fn standby(member: Member) -> Text {

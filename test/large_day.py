@@ -43,7 +43,7 @@ print(f"loaded and traced after {time.monotonic() - began:.1f} s")
 # A search can be given up, and begun again.
 terminal.press("w", then="Trying the spares")
 terminal.press("q", then="It began on this train")
-terminal.press("w", then="driver Sam, conductor Tess")
+terminal.press("w", then="saves 180 min")
 print(f"searched after {time.monotonic() - began:.1f} s")
 terminal.press("\r", then="Relief saves 180 min")
 terminal.quit()
