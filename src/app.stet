@@ -102,7 +102,7 @@ pub fn App.traced_trains(self) -> Set<Size> {
   Set.of((@day().chain(place) + @trail).map(step => step.train))
 }
 
-pub fn App.spares(self) -> Spares { Spares.new(@booked.plan, @trials.map(trial => trial.relief)) }
+pub fn App.spares(self) -> Spares { Spares.new(@booked.plan) }
 
 pub fn App.open_offers(edit self) {
   @open(:offers(:this_train, Frozen.of(@spares().offers_for(@day(), @train))))

@@ -2,7 +2,9 @@ import random
 import ./blame { Origin }
 import ./drawn { Railway, Worker, position_of, railways }
 import ./load { load }
-import ./model { Bid, Stint, bids_for, duty_from, expect_as_modeled, minutes_lost, relieved }
+import ./model {
+  Bid, Stint, bids_for, duty_from, expect_as_modeled, joins_up, minutes_lost, relieved,
+}
 import ./roster { Role }
 import ./sketch { cover, plan_of, round_trip }
 
@@ -18,24 +20,30 @@ fn send(edit app: App, relief: Relief) {
   app.accept_offer()
 }
 
-test "a spare who's relieved at their first train is stood down like anyone else" {
+// The spare drivers who are offered for the departure.
+fn drivers_offered(take app: App) -> List<Size> {
+  app.open_offers()
+  offers(app).filter_map(offer => offer.relief.driver?.spare)
+}
+
+test "a spare who loses all their trains to another stands by again" {
   var app = App.new(plan_of([round_trip((0, 40), (0, 0, 0))]))
   send(edit app, Relief { train: 0, driver: cover(1, last: 0) })
   send(edit app, Relief { train: 0, driver: cover(2, last: 0) })
-  expect app.spares().drivers == [3, 4]
+  expect drivers_offered(app) == [1, 3, 4]
   app.undo_relief()
-  expect app.spares().drivers == [2, 3, 4]
+  expect drivers_offered(app) == [2, 3, 4]
 }
 
 // The planner at work on a drawn day, beside what the model takes that day to be.
-type Desk { app: App, railway: Railway, standing_by: List<Worker> }
+type Desk { app: App, railway: Railway, spares: List<Worker> }
 
 fn Desk.new(railway: Railway, order: Int) -> Desk {
   files = railway.files(order)
-  standing_by = railway.workers
+  spares = railway.workers
     .filter(worker => not railway.runs.any(run => run.team.has(worker.name)))
     .sorted_by(worker => files.crew.find_bytes("\n{worker.name},") else panic("they're listed"))
-  Desk { app: App.new(load(files)), railway, standing_by }
+  Desk { app: App.new(load(files)), railway, spares }
 }
 
 // The model's position for the plan's train.
@@ -70,7 +78,6 @@ fn Desk.send_any(edit self, edit rng: random.Rng) -> Relief? {
   stints = @stints(relief)
   send(edit @app, relief)
   @railway = relieved(@railway, stints)
-  @standing_by.retain(worker => not stints.any(stint => stint.spare == worker))
   relief
 }
 
@@ -82,6 +89,7 @@ test "drivers, conductors and whole crews, one after another, give the model's d
       if desk.send_any(edit rng) is none { continue }
       day = desk.app.day()
       expect_as_modeled(day, desk.railway)
+      expect desk.railway.workers.all(worker => joins_up(desk.railway, worker))
       for run in desk.railway.runs {
         train = position_of(day.plan, run.name)
         expect Role.all.map(role => day.plan.rosters.of(role).member_on(train).name) == run.team
@@ -93,9 +101,9 @@ test "drivers, conductors and whole crews, one after another, give the model's d
 test "no spare changes a train that was due before, and each undo restores the day" (seed: u64) {
   var rng = random.new(seed)
   for order, railway in railways(seed) {
-    var desk = Desk.new(railway, order), past = List<(Day, Spares)>()
+    var desk = Desk.new(railway, order), past = List<Day>()
     for _ in 0..8 {
-      (before, spares) = (copy desk.app.day(), desk.app.spares())
+      before = copy desk.app.day()
       relief = desk.send_any(edit rng) else continue
       after = desk.app.day()
       for position, train in before.plan.trains.value {
@@ -105,13 +113,13 @@ test "no spare changes a train that was due before, and each undo restores the d
         }
       }
 
-      past.push((before, spares))
+      past.push(before)
     }
 
-    for (day, spares) in reverse past {
+    for day in reverse past {
       desk.app.undo_relief()
       now = desk.app.day()
-      expect now.plan.rosters == day.plan.rosters and desk.app.spares() == spares
+      expect now.plan.rosters == day.plan.rosters
       expect now.trips == day.trips and now.shares == day.shares and now.order == day.order
     }
 
@@ -119,10 +127,10 @@ test "no spare changes a train that was due before, and each undo restores the d
   }
 }
 
-// A drawn day, on which up to two spares have been sent in already.
+// A drawn day, on which spares have been sent in up to four times already.
 fn desk_under_way(railway: Railway, order: Int, edit rng: random.Rng) -> Desk {
   var desk = Desk.new(railway, order)
-  for _ in 0..rng.below(3) { _ = desk.send_any(edit rng) }
+  for _ in 0..rng.below(5) { _ = desk.send_any(edit rng) }
   desk
 }
 
@@ -132,7 +140,7 @@ test "s lists the model's offers, in its order, and each saves what it says" (se
     var desk = desk_under_way(railway, order, edit rng)
     desk.app.go_to(rng.below(railway.runs.size))
     desk.app.open_offers()
-    expect desk.bids() == bids_for(desk.railway, desk.standing_by, desk.run_of(desk.app.train))
+    expect desk.bids() == bids_for(desk.railway, desk.spares, desk.run_of(desk.app.train))
   }
 }
 
@@ -164,7 +172,7 @@ test "w lists each departure's first offer if it saves time, with the best first
   for order, railway in railways(seed, 2) {
     var desk = desk_under_way(railway, order, edit rng), firsts = List<Bid>()
     for train in 0..railway.runs.size {
-      firsts.extend(bids_for(desk.railway, desk.standing_by, desk.run_of(train)).first_items(1))
+      firsts.extend(bids_for(desk.railway, desk.spares, desk.run_of(train)).first_items(1))
     }
 
     desk.app.start_search()

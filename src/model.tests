@@ -336,7 +336,7 @@ pub fn duty_from(railway: Railway, train: Size, role: Role) -> List<Size> {
 }
 
 // Whether the person's trains follow on, from station to station, by the timetable.
-fn joins_up(railway: Railway, person: Worker) -> Bool {
+pub fn joins_up(railway: Railway, person: Worker) -> Bool {
   var station = person.station, free = 0
   for run in railway.runs.filter(run => run.team.has(person.name)) {
     if run.from != station or run.departs < free { return false }
@@ -348,6 +348,7 @@ fn joins_up(railway: Railway, person: Worker) -> Bool {
 
 // What the spare could take, beginning with this train.
 fn stints_for(railway: Railway, spare: Worker, train: Size) -> List<Stint> {
+  if railway.runs[train].team.has(spare.name) { return [] }
   duty = duty_from(railway, train, spare.role)
   var stints = List<Stint>()
   for count in 1..=duty.size {

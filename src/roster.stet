@@ -88,6 +88,14 @@ pub fn Roster.new(
 
 pub fn Roster.member_on(self, train: Size) -> read Member { @members[@jobs[train].member] }
 
+// Where the member's earlier trains leave them, or where they begin if there are none.
+pub fn Roster.station_before(self, trains: [Train], member: Size, train: Size) -> Str {
+  match @jobs[..train].find_last_where(job => job.member == member) {
+    some(last) => trains[last].to
+    none => @members[member].station
+  }
+}
+
 // The members who work no train.
 pub fn Roster.idle_members(self) -> List<Size> {
   var is_working = List.filled(@members.size, false), idle = List<Size>()

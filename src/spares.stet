@@ -15,30 +15,26 @@ pub data Offer {
   arrivals: List<Int>,
 }
 
-// The members of each role who have no booked duty, and haven't been sent in.
+// The members of each role who have no booked duty. They stay spares however often they're sent.
 pub data Spares { drivers: List<Size>, conductors: List<Size> }
 
-pub fn Spares.new(booked: Plan, sent: [Relief] = []) -> Spares {
+pub fn Spares.new(booked: Plan) -> Spares {
   Spares {
-    drivers: unused(booked.rosters.drivers, sent.filter_map(relief => relief.driver?.spare)),
-    conductors: unused(
-      booked.rosters.conductors,
-      sent.filter_map(relief => relief.conductor?.spare),
-    ),
+    drivers: booked.rosters.drivers.idle_members(),
+    conductors: booked.rosters.conductors.idle_members(),
   }
 }
 
-fn unused(booked: Roster, sent: [Size]) -> List<Size> {
-  booked.idle_members().filter(member => not sent.has(member))
-}
-
-// Returns those at the train's station, best first: whoever can be there soonest, and of those who
-// are there in time, whoever signed on last. That keeps the others for earlier trains.
+// Returns those whose last train leaves them at this one's station, or who begin there. Whoever
+// signs on soonest comes first, but of those who sign on in time, whoever does so last. That keeps
+// the others for earlier trains.
 fn at_station(spares: [Size], plan: Plan, role: Role, position: Size) -> List<Size> {
   train = plan.trains[position]
-  members = plan.rosters.of(role).members
+  roster = plan.rosters.of(role)
+  members = roster.members
   spares
-    .filter(spare => members[spare].station == train.from)
+    .filter(spare => spare != roster.jobs[position].member)
+    .filter(spare => roster.station_before(plan.trains.value, spare, position) == train.from)
     .sorted_by(spare => (max(members[spare].starts, train.departs), -members[spare].starts))
 }
 

@@ -42,10 +42,11 @@ test "when both of a crew are late, it takes both spares" {
   expect offers[1..].all(offer => offer.saves == 0)
 }
 
-test "a spare is used once, and someone who's relieved doesn't become one" {
+test "someone who's relieved doesn't become a spare" {
   booked = plan_of([round_trip((0, 40), (0, 0, 0))])
-  expect Spares.new(booked, [Relief { train: 0, driver: cover(2, last: 0) }])
-    == Spares { drivers: [1, 3, 4], conductors: [1, 2, 3, 4] }
+  day = send_in(Day.new(booked), Relief { train: 0, driver: cover(2, last: 0) })
+  expect Spares.new(booked).offers_for(day, 0).filter_map(offer => offer.relief.driver?.spare)
+    == [1, 3, 4]
 }
 
 fn best_places(day: Day, slice: Size = 5) -> List<Offer> {

@@ -120,12 +120,120 @@ test "it says where the spares are if there's none here" {
   expect screen.contains("Spare drivers: Sam (Marlow, 10:00), Uma (Saltby, 12:00)")
 }
 
-test "a spare who's sent in works the train, and isn't offered again" {
+test "a spare who's sent in works the train, and isn't offered for it again" {
   screen = screen_after(mid_morning() + "s\r")
   expect screen.contains("Conductor Tess ready signs on here at 10:00")
     and screen.contains("Ran on time.")
   expect screen.contains("Relief saves 673 min")
-  expect screen_after(mid_morning() + "s\rs").contains("Spare conductors: none")
+  expect not screen_after(mid_morning() + "s\rs").contains("conductor Tess")
+}
+
+// Goes to that train's departure.
+fn at(take app: App, train: Str) -> App {
+  app.go_to(app.day().order.find(position_of(app.day().plan, train)) else panic("it leaves"))
+  app
+}
+
+// The rows of s at that train, from the spare's role on.
+fn offers_at(app: App, name: Str) -> List<Text> {
+  train = app.day().plan.trains[position_of(app.day().plan, name)]
+  offers_on(screen_of(at(app, name), "s"), "{clock(train.departs)} {name} {train.from}")
+}
+
+// Chooses the row of s that has that spare going from `first` to `last`.
+fn sending(app: App, spare: Str, first: Str, last: Str) -> App {
+  row = offers_at(app, first).find_where(offer => offer.contains(" {spare} {last} "))
+    else panic("{spare} isn't offered from {first} to {last}")
+  after_keys(at(app, first), "s" + down.repeat(row) + "\r")
+}
+
+fn after_keys(take app: App, keys: Str) -> App {
+  var session = ui.Session.new((80, 24))
+  session.send_keys(keys, uses_alt: false)
+  _ = render(edit session, edit app)
+  app
+}
+
+test "a spare covers two trains, hands back, and covers two more later" {
+  once = sending(App.new(sample_plan()), "Tess", "2F05", "2F06")
+  expect once.day().minutes_lost() == 320
+  handed_back = screen_of(at(once, "2S05"), "")
+  expect handed_back.contains("Conductor Mo ready") and handed_back.contains("Ran on time.")
+  expect not offers_at(once, "2N03").any(offer => offer.contains("Tess"))
+  expect offers_at(once, "2S11").has("conductor Tess 2S12 18:24 saves 179 min")
+
+  twice = sending(once, "Tess", "2S11", "2S12")
+  compared = screen_of(twice, "c")
+  expect compared.contains("The whole day 814 141 673")
+  expect compared.contains("Points failure on 2F02, 07:18 from Fellside 602 124 478")
+  expect compared.contains("Sheep on the line on 2F12, 16:36 from Fellside 206 11 195")
+  expect compared.contains("Sticking door on 2N03, 10:54 from Marlow 6 6 0")
+  expect compared.contains("Sent conductor Tess from 2F05 at Marlow to 2F06")
+  expect compared.contains("Sent conductor Tess from 2S11 at Marlow to 2S12")
+  expect after_keys(twice, "u").day().minutes_lost() == 320
+  expect after_keys(twice, "uu").day().minutes_lost() == 814
+}
+
+test "a spare can be sent again earlier in the day" {
+  once = sending(App.new(sample_plan()), "Tess", "2S11", "2S12")
+  expect once.day().minutes_lost() == 527
+  expect offers_at(once, "2F05").has("conductor Tess 2F06 11:38 saves 386 min")
+  expect sending(once, "Tess", "2F05", "2F06").day().minutes_lost() == 141
+}
+
+// Dee and Cal work T1 to T3 on V1, and Sue is a spare conductor at Aa. The
+// arguments are more rows for the files.
+fn shuttle(train: Str, crew: Str, duties: Str, rule: Str, delay: Str = "") -> App {
+  App.new(load(Files {
+    timetable: """
+      train,vehicle,from,departs,to,arrives
+      T1,V1,Aa,08:00,Bb,08:30
+      T2,V1,Bb,08:35,Aa,09:05
+      T3,V1,Aa,09:10,Bb,09:40
+      {train}
+      """,
+    crew: "name,role,station,signs_on\nDee,driver,Aa,07:00\nSue,conductor,Aa,07:00\n{crew}",
+    duties: "name,train\nDee,T1\nDee,T2\nDee,T3\nCal,T1\nCal,T2\nCal,T3\n{duties}",
+    breaks: "role,max_work,break\n{rule}",
+    delays: "train,where,minutes,reason\n{delay}",
+  }))
+}
+
+test "a spare stands by where a cover ended, and keeps their breaks over all their trains" {
+  app = shuttle(
+    train: "T4,V2,Bb,09:45,Aa,10:15",
+    crew: "Cal,conductor,Aa,07:00\nEve,driver,Bb,07:00\nFlo,conductor,Bb,07:00",
+    duties: "Eve,T4\nFlo,T4",
+    rule: "conductor,120,30",
+  )
+
+  expect offers_at(app, "T1")
+    == ["conductor Sue T2 09:05 saves nothing", "conductor Sue T3 09:40 saves nothing"]
+  expect offers_at(app, "T4").is_empty()
+
+  once = sending(app, "Sue", "T1", "T3")
+  expect offers_at(once, "T4") == ["conductor Sue T4 10:40 costs 25 min"]
+  screen = screen_of(sending(once, "Sue", "T4", "T4"), "c")
+  expect screen.starts_with("10:10 ")
+    and screen.contains("Tight plan on T4, 09:45 from Bb 0 25 -25")
+}
+
+test "someone who's still late when they take their duty back passes that on" {
+  app = shuttle(
+    train: "T0,V2,Bb,07:20,Aa,07:50",
+    crew: "Cal,conductor,Bb,07:00\nEve,driver,Bb,07:00",
+    duties: "Eve,T0\nCal,T0",
+    rule: "conductor,,5",
+    delay: "T0,route,90,Tree",
+  )
+
+  expect app.day().minutes_lost() == 345
+  expect offers_at(app, "T1")
+    == ["conductor Sue T3 09:40 saves 255 min", "conductor Sue T2 09:05 saves 240 min"]
+  last = at(sending(app, "Sue", "T1", "T2"), "T3")
+  expect screen_of(last, "").contains("Conductor Cal waited 15 min off T0, in at 09:20")
+  expect screen_of(last, "").contains("▸ 15 min Conductor Cal came in late on T0 (Tree)")
+  expect screen_of(last, "\r").contains("T0 Bb 07:20 → Aa 07:50")
 }
 
 test "u takes the spare back, and restores the day" {
@@ -305,14 +413,6 @@ test "whatever is pressed on a drawn day, the open offers are for the day as it 
         expect send_in(app.day(), offer.relief).minutes_lost()
           == app.day().minutes_lost() - offer.saves
       }
-    }
-
-    sent = app.trials.map(trial => trial.relief)
-    for spares in [
-      sent.filter_map(each => each.driver?.spare),
-      sent.filter_map(each => each.conductor?.spare),
-    ] {
-      expect Set.of(spares).size == spares.size
     }
   }
 }
