@@ -2,7 +2,7 @@
 import ./comparison { Line, compare }
 import ./day { Day, Place }
 import ./plan { Plan, Relief }
-import ./spares { Offer, Search, Spares, send_in }
+import ./spares { Choices, Offer, RuledOut, Search, Spares, send_in }
 
 // Between two looks at the keyboard, a search makes this many tries, divided by the day's size.
 const search_slice = 500_000
@@ -16,7 +16,7 @@ pub type Dialog =
   | searching(Search)
   | comparison(Frozen<List<Line>>)
 
-pub type Scope = this_train | whole_day
+pub type Scope = this_train(List<RuledOut>) | whole_day
 
 pub type App {
   // The screen copies the App for each key, so the days are shared.
@@ -105,7 +105,8 @@ pub fn App.traced_trains(self) -> Set<Size> {
 pub fn App.spares(self) -> Spares { Spares.new(@booked.plan) }
 
 pub fn App.open_offers(edit self) {
-  @open(:offers(:this_train, Frozen.of(@spares().offers_for(@day(), @train))))
+  Choices { offers, ruled_out } = @spares().choices_for(@day(), @train)
+  @open(:offers(:this_train(ruled_out), Frozen.of(offers)))
 }
 
 pub fn App.start_search(edit self) {

@@ -3,9 +3,11 @@ import ./blame { Origin }
 import ./drawn { Railway, Worker, position_of, railways }
 import ./load { load }
 import ./model {
-  Bid, Stint, bids_for, duty_from, expect_as_modeled, joins_up, minutes_lost, relieved,
+  Bid, Stint, bids_for, duty_from, expect_as_modeled, hours_in_the_way, joins_up, kept_late,
+  minutes_lost, relieved,
 }
 import ./roster { Role }
+import ./spares { Person }
 import ./sketch { cover, plan_of, round_trip }
 
 fn offers(app: App) -> List<Offer> {
@@ -90,6 +92,7 @@ test "drivers, conductors and whole crews, one after another, give the model's d
       day = desk.app.day()
       expect_as_modeled(day, desk.railway)
       expect desk.railway.workers.all(worker => joins_up(desk.railway, worker))
+      expect kept_late(desk.railway, desk.spares).is_empty()
       for run in desk.railway.runs {
         train = position_of(day.plan, run.name)
         expect Role.all.map(role => day.plan.rosters.of(role).member_on(train).name) == run.team
@@ -141,6 +144,25 @@ test "s lists the model's offers, in its order, and each saves what it says" (se
     desk.app.go_to(rng.below(railway.runs.size))
     desk.app.open_offers()
     expect desk.bids() == bids_for(desk.railway, desk.spares, desk.run_of(desk.app.train))
+  }
+}
+
+fn Desk.name_of(self, person: Person) -> Text {
+  @app.day().plan.rosters.of(person.role).members[person.member].name
+}
+
+test "s says whose hours leave a spare with no offer" (seed: u64) {
+  var rng = random.new(seed)
+  for order, railway in railways(seed, 3) {
+    var desk = desk_under_way(railway, order, edit rng)
+    desk.app.go_to(rng.below(railway.runs.size))
+    desk.app.open_offers()
+    some(:offers(:this_train(ruled_out), _)) = desk.app.dialog else panic("it was opened")
+    named = Map.of(ruled_out, each => {
+      (desk.name_of(each.spare), Set.of(each.hours_of.map(person => desk.name_of(person))))
+    })
+
+    expect named == hours_in_the_way(desk.railway, desk.spares, desk.run_of(desk.app.train))
   }
 }
 

@@ -16,18 +16,31 @@ const max_rows = 10
 pub fn show(edit app: App) {
   match copy app.dialog {
     none => {}
-    some(:offers(:this_train, offers)) => {
-      train = app.day().plan.trains[app.train]
-      title = "Send a spare to {train.name} at {train.from}"
-      offer_dialog(edit app, title, offers.value, "Nobody is standing by at this station.")
+    some(:offers(:this_train(ruled_out), offers)) => {
+      plan = app.day().plan
+      train = plan.trains[app.train]
+      var notes = ruled_out.map(spare => words.no_offer(plan, spare))
+      if offers.is_empty() and notes.is_empty() { notes.push(nobody_here(app)) }
+      offer_dialog(edit app, "Send a spare to {train.name} at {train.from}", offers.value, notes)
     }
     some(:offers(:whole_day, offers)) => {
-      title = "Where a spare would save most"
-      offer_dialog(edit app, title, offers.value, "No spare would save any time.")
+      notes: List<Text> = if offers.is_empty() {
+        ["No cover that can be sent would save any time."]
+      } else {
+        []
+      }
+
+      offer_dialog(edit app, "Where a spare would save most", offers.value, notes)
     }
     some(:searching(search)) => search_dialog(edit app, search.trains_done)
     some(:comparison(lines)) => comparison_dialog(edit app, lines.value)
   }
+}
+
+// Once spares have been sent, one may be at the station and not be free.
+fn nobody_here(app: App) -> Str {
+  if app.trials.is_empty() { return "Nobody is standing by at this station." }
+  "No spare is here and free to cover this train."
 }
 
 pub fn saving_style(minutes: Int) -> Style {
@@ -57,9 +70,10 @@ table OfferColumn | title: Str     | width: ui.Length | align: ui.Align {
   saves           | "Over the day" | :fit             | :right
 }
 
-fn offer_dialog(edit app: App, title: Str, offers: [Offer], if_empty: Str) {
+fn offer_dialog(edit app: App, title: Str, offers: [Offer], notes: [Text]) {
   ui.dialog("offers", title, width: width, gap: 1, () => {
-    if offers.is_empty() { ui.text(if_empty) } else { offer_list(edit app, offers) }
+    if not offers.is_empty() { offer_list(edit app, offers) }
+    if not notes.is_empty() { ui.text(notes.join("\n")) }
     spare_list(app)
     closing_keys(edit app)
   })

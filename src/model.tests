@@ -385,6 +385,19 @@ pub fn Bid.preference(self, run: Run) -> List<Int> {
   })
 }
 
+// The names of those spares who work a train that gets in after they sign off.
+pub fn kept_late(railway: Railway, spares: [Worker]) -> List<Text> {
+  ran = run_the_day(railway)
+  var names = List<Text>()
+  for at, run in railway.runs {
+    for spare in spares.filter(spare => run.team.has(spare.name)) {
+      if spare.signs_off is some(time) and ran[at].1 > time { names.push(spare.name) }
+    }
+  }
+
+  names
+}
+
 // What `s` should list. `spares` are in the order of crew.csv.
 pub fn bids_for(railway: Railway, spares: [Worker], train: Size) -> List<Bid> {
   stints = spares.flat_map(spare => stints_for(railway, spare, train))
@@ -395,6 +408,8 @@ pub fn bids_for(railway: Railway, spares: [Worker], train: Size) -> List<Bid> {
     }
   }
 
+  alone.retain(each => kept_late(relieved(railway, each.stints), spares).is_empty())
+  crews.retain(each => kept_late(relieved(railway, each.stints), spares).is_empty())
   run = railway.runs[train]
   if crews.min_by(crew => crew.rank() + crew.preference(run)) is some(best)
       and alone.all(each => best.saves > each.saves) {
@@ -402,4 +417,18 @@ pub fn bids_for(railway: Railway, spares: [Worker], train: Size) -> List<Bid> {
   }
 
   alone.sorted_by(each => each.rank() + each.preference(run))
+}
+
+// For each spare who could take the train and has no offer, whose hours are in the way.
+pub fn hours_in_the_way(railway: Railway, spares: [Worker], train: Size) -> Map<Text, Set<Text>> {
+  offered =
+    bids_for(railway, spares, train).flat_map(each => each.stints.map(stint => copy stint.spare))
+  var hours = Map<Text, Set<Text>>()
+  for spare in spares.filter(spare => not offered.has(spare)) {
+    for stint in stints_for(railway, spare, train) {
+      hours.get_or_insert(spare.name, Set()).extend(kept_late(relieved(railway, [stint]), spares))
+    }
+  }
+
+  hours
 }

@@ -2,7 +2,7 @@
 import ./day { Day, total_lateness }
 import ./plan { Plan, Relief }
 import ./relief_spec { days_begin_alike }
-import ./replay { replay }
+import ./replay { Trip, replay }
 import ./roster { Clash, Cover, Role, Roster }
 
 pub data Offer {
@@ -15,6 +15,14 @@ pub data Offer {
   arrivals: List<Int>,
 }
 
+pub data Person { role: Role, member: Size }
+
+// A spare who could take a train, but for the hours of these spares.
+pub data RuledOut { spare: Person, hours_of: List<Person> }
+
+// What can be done at one departure.
+pub data Choices { offers: List<Offer>, ruled_out: List<RuledOut> }
+
 // The members of each role who have no booked duty. They stay spares however often they're sent.
 pub data Spares { drivers: List<Size>, conductors: List<Size> }
 
@@ -23,6 +31,30 @@ pub fn Spares.new(booked: Plan) -> Spares {
     drivers: booked.rosters.drivers.idle_members(),
     conductors: booked.rosters.conductors.idle_members(),
   }
+}
+
+pub fn Spares.of(self, role: Role) -> [Size] {
+  match role {
+    :vehicle => []
+    :driver => @drivers
+    :conductor => @conductors
+  }
+}
+
+// The spares who'd arrive after signing off, on a day with these trips.
+fn Spares.over_hours(self, plan: Plan, trips: [Trip]) -> List<Person> {
+  var people = List<Person>()
+  for role in Role.all {
+    roster = plan.rosters.of(role)
+    for train, job in roster.jobs {
+      ends = roster.members[job.member].ends else continue
+      if trips[train].arrives > ends and @of(role).has(job.member) {
+        people.push_unique(Person { role, member: job.member })
+      }
+    }
+  }
+
+  people
 }
 
 // Returns those whose last train leaves them at this one's station, or who begin there. Whoever
@@ -67,28 +99,48 @@ fn Spares.reliefs_for(self, plan: Plan, train: Size) -> List<Relief> {
   reliefs
 }
 
-pub fn Spares.offers_for(self, day: Day, train: Size) -> List<Offer> {
-  claim every offer in result {
+pub fn Spares.choices_for(self, day: Day, train: Size) -> Choices {
+  claim every offer in result.offers {
     offer.relief.train == train
       and if send_in(day, offer.relief) returns after {
         offer.saves == total_lateness(day) - total_lateness(after)
       }
   }
 
-  weigh(day, @reliefs_for(day.plan, train))
+  @weigh(day, @reliefs_for(day.plan, train))
 }
 
-// Returns an offer for each relief by one spare, and for the best whole crew if that beats them
-// all.
-fn weigh(day: Day, reliefs: [Relief]) -> List<Offer> {
-  ranked = best_first(reliefs.map(relief => try_out(day, relief)))
+// Of the reliefs that keep to everyone's hours, this offers each by one spare, and the best whole
+// crew if that beats them all. Two together may be in time where either alone would be too late.
+fn Spares.weigh(self, day: Day, reliefs: [Relief]) -> Choices {
+  attempts = reliefs.map(relief => @try_out(day, relief))
+  in_hours = attempts.filter(attempt => attempt.over_hours.is_empty())
+  ranked = best_first(in_hours.map(attempt => copy attempt.offer))
   var offers = ranked.filter(offer => not offer.relief.is_whole_crew())
   if ranked.first_where(offer => offer.relief.is_whole_crew()) is some(crew)
       and offers.all(alone => crew.saves > alone.saves) {
     offers.insert(0, crew)
   }
 
-  offers
+  ruled_out = left_out(attempts, offers)
+  Choices { offers, ruled_out }
+}
+
+// The spares who were tried and are in none of the offers.
+fn left_out(attempts: [Attempt], offers: [Offer]) -> List<RuledOut> {
+  offered = offers.flat_map(offer => people_in(offer.relief))
+  var hours = Map<Person, Set<Person>>()
+  for attempt in attempts {
+    if people_in(attempt.offer.relief) is [spare] and not offered.has(spare) {
+      hours.get_or_insert(spare, Set()).extend(attempt.over_hours)
+    }
+  }
+
+  hours.map((spare, people) => RuledOut { spare, hours_of: people.keys() })
+}
+
+fn people_in(relief: Relief) -> List<Person> {
+  relief.covers().map(((role, cover)) => Person { role, member: cover.spare })
 }
 
 fn best_first(offers: [Offer]) -> List<Offer> {
@@ -118,16 +170,20 @@ pub fn send_in(day: Day, relief: Relief) -> Day {
   relieved
 }
 
-fn try_out(day: Day, relief: Relief) -> Offer {
+// A relief that has been tried. It can only be offered if nobody is over their hours.
+data Attempt { offer: Offer, over_hours: List<Person> }
+
+fn Spares.try_out(self, day: Day, relief: Relief) -> Attempt {
   require relief.train < day.trips.size
-  claim result.relief == relief
+  claim result.offer.relief == relief
   claim if send_in(day, relief) returns after {
-    result.saves == total_lateness(day) - total_lateness(after)
+    result.offer.saves == total_lateness(day) - total_lateness(after)
   }
 
-  trips = replay(apply(day.plan, relief))
+  plan = apply(day.plan, relief)
+  trips = replay(plan)
   covers = relief.covers()
-  Offer {
+  offer = Offer {
     relief,
     saves: day.trips.sum(trip => trip.arrives) - trips.sum(trip => trip.arrives),
     trains_covered: covers.sum(((role, cover)) => {
@@ -135,6 +191,8 @@ fn try_out(day: Day, relief: Relief) -> Offer {
     }),
     arrivals: covers.map(((_, cover)) => trips[cover.last].arrives),
   }
+
+  Attempt { offer, over_hours: @over_hours(plan, trips) }
 }
 
 // Finds the best offer for every train. Each try replays the whole day, so this works a slice at a
@@ -150,7 +208,10 @@ pub fn Search.advance(edit self, day: Day, tries: Size) -> List<Offer>? {
   while @trains_done < day.trips.size {
     if tried >= tries { return none }
     reliefs = @spares.reliefs_for(day.plan, @trains_done)
-    if weigh(day, reliefs).first() is some(best) and best.saves > 0 { @found.push(best) }
+    if @spares.weigh(day, reliefs).offers.first() is some(best) and best.saves > 0 {
+      @found.push(best)
+    }
+
     @trains_done += 1
     tried += 1 + reliefs.size  // Looking for spares counts as a try.
   }

@@ -1,17 +1,17 @@
-import ./load { load }
+import ./load { Files, load }
 import ./drawn { railways }
 import ./sketch { cover, nearly_a_break, plan_of, round_trip, sample_plan }
 
 fn sample_offers(name: Str) -> List<Offer> {
   day = Day.new(sample_plan())
   train = day.plan.trains.find_where(train => train.name == name) else panic("it's in the sample")
-  Spares.new(day.plan).offers_for(day, train)
+  Spares.new(day.plan).choices_for(day, train).offers
 }
 
 test "an offer saves what it says" {
   day = Day.new(sample_plan())
   for train in day.order {
-    for offer in Spares.new(day.plan).offers_for(day, train) {
+    for offer in Spares.new(day.plan).choices_for(day, train).offers {
       expect Day.new(apply(day.plan, offer.relief)).minutes_lost()
         == day.minutes_lost() - offer.saves
     }
@@ -37,15 +37,36 @@ test "when both of a crew are late, it takes both spares" {
     round_trip((0, 40), (0, 0, 0), held: 20),
     round_trip((45, 80), (1, 0, 0)),
   ]))
-  offers = Spares.new(day.plan).offers_for(day, 1)
+  offers = Spares.new(day.plan).choices_for(day, 1).offers
   expect offers[0] == both_spares()
   expect offers[1..].all(offer => offer.saves == 0)
+}
+
+test "a whole crew can be in time where neither of them would be alone" {
+  day = Day.new(load(Files {
+    timetable: "train,vehicle,from,departs,to,arrives\none,U1,Hub,8:00,Hub,8:30\ntwo,U2,Hub,8:35,Hub,9:00",
+    crew: """
+      name,role,station,signs_on,signs_off
+      Ann,driver,Hub,8:00,
+      Bo,conductor,Hub,8:00,
+      Sam,driver,Hub,8:00,9:00
+      Tess,conductor,Hub,8:00,9:00
+      """,
+    duties: "name,train\nAnn,one\nAnn,two\nBo,one\nBo,two",
+    breaks: "role,max_work,break",
+    delays: "train,where,minutes,reason\none,route,20,Cows",
+  }))
+
+  expect Spares.new(day.plan).choices_for(day, 1)
+    == Choices { offers: [Offer { ..both_spares(), arrivals: [540, 540] }], ruled_out: [] }
 }
 
 test "someone who's relieved doesn't become a spare" {
   booked = plan_of([round_trip((0, 40), (0, 0, 0))])
   day = send_in(Day.new(booked), Relief { train: 0, driver: cover(2, last: 0) })
-  expect Spares.new(booked).offers_for(day, 0).filter_map(offer => offer.relief.driver?.spare)
+  expect Spares.new(booked)
+      .choices_for(day, 0).offers
+      .filter_map(offer => offer.relief.driver?.spare)
     == [1, 3, 4]
 }
 
@@ -59,7 +80,7 @@ fn best_places(day: Day, slice: Size = 5) -> List<Offer> {
 test "the best place is as good as any offer on any train" {
   day = Day.new(sample_plan())
   spares = Spares.new(day.plan)
-  offers = day.order.flat_map(train => spares.offers_for(day, train))
+  offers = day.order.flat_map(train => spares.choices_for(day, train).offers)
   places = best_places(day)
   expect places[0].saves == offers.map(offer => offer.saves).max()
   expect places.all(place => place.saves > 0 and offers.has(place))
@@ -107,7 +128,7 @@ test "on drawn days, the best place is as good as any offer, however it's sliced
     day = Day.new(load(railway.files(order)))
     places = best_places(day)
     expect best_places(day, slice: 1) == places and best_places(day, slice: 99) == places
-    for offer in day.order.flat_map(train => Spares.new(day.plan).offers_for(day, train)) {
+    for offer in day.order.flat_map(train => Spares.new(day.plan).choices_for(day, train).offers) {
       expect offer.saves <= (places.first()?.saves else 0)
     }
   }

@@ -3,7 +3,7 @@ import ./drawn { position_of, railways }
 import ./load { Files, load }
 import ./model { Model }
 import ./roster { Role }
-import ./sketch { nearly_a_break, sample_files, sample_plan }
+import ./sketch { nearly_a_break, sample_files, sample_plan, sample_signing_off }
 import ./spares { send_in }
 
 const right = "\x1b[C"
@@ -160,6 +160,7 @@ test "a spare covers two trains, hands back, and covers two more later" {
   handed_back = screen_of(at(once, "2S05"), "")
   expect handed_back.contains("Conductor Mo ready") and handed_back.contains("Ran on time.")
   expect not offers_at(once, "2N03").any(offer => offer.contains("Tess"))
+  expect screen_of(at(once, "2F06"), "s").contains("No spare is here and free to cover this train.")
   expect offers_at(once, "2S11").has("conductor Tess 2S12 18:24 saves 179 min")
 
   twice = sending(once, "Tess", "2S11", "2S12")
@@ -179,6 +180,36 @@ test "a spare can be sent again earlier in the day" {
   expect once.day().minutes_lost() == 527
   expect offers_at(once, "2F05").has("conductor Tess 2F06 11:38 saves 386 min")
   expect sending(once, "Tess", "2F05", "2F06").day().minutes_lost() == 141
+}
+
+fn covers_by(app: App, spare: Str, train: Str) -> List<Text> {
+  offers_at(app, train).filter(offer => offer.contains(" {spare} "))
+}
+
+test "a spare may arrive in the minute that they sign off, and no later" {
+  in_time = App.new(load(sample_signing_off("Tess", "11:38")))
+  expect covers_by(in_time, "Tess", "2F05") == ["conductor Tess 2F06 11:38 saves 494 min"]
+  expect not screen_of(at(in_time, "2F05"), "s").contains("No offer")
+
+  too_late = App.new(load(sample_signing_off("Tess", "11:37")))
+  expect covers_by(too_late, "Tess", "2F05").is_empty()
+  expect screen_of(at(too_late, "2F05"), "s")
+    .contains("No offer for Tess, because of Tess's hours (off at 11:37).")
+}
+
+test "nobody is offered who would keep another spare past their hours" {
+  files = sample_signing_off("Tess", "11:38")
+  app = App.new(load(Files {
+    ..files,
+    crew: files.crew.replace("Sam,driver,Marlow,10:00", "Sam,driver,Marlow,10:30"),
+  }))
+
+  expect covers_by(app, "Sam", "2F05").size == 5
+  expect covers_by(app, "Sam", "2F05")[0].ends_with("saves 404 min")
+
+  once = sending(app, "Tess", "2F05", "2F06")
+  expect offers_at(once, "2F05").is_empty()
+  expect screen_of(once, "s").contains("No offer for Sam, because of Tess's hours (off at 11:38).")
 }
 
 // Dee and Cal work T1 to T3 on V1, and Sue is a spare conductor at Aa. The
@@ -254,7 +285,7 @@ test "w finds what s finds, and says so if there's nothing" {
   app = App.new(nearly_a_break("Sam,driver,Hub,9:20\nUma,driver,Hub,8:00\n"))
   expect screen_of(app, each(" s", "w")).contains("driver Sam two 09:31 saves 24 min")
   expect screen_of(App.new(nearly_a_break("Uma,driver,Hub,8:00\n")), "w")
-    .contains("No spare would save any time.")
+    .contains("No cover that can be sent would save any time.")
 }
 
 test "c compares the minutes lost, by where they began" {

@@ -3,6 +3,7 @@ import ./blame { Blame, Origin }
 import ./day { Day, Place }
 import ./plan { Plan }
 import ./roster { Cover, Member, Role }
+import ./spares { RuledOut }
 import ./timetable { clock }
 import ./waiting { Cause, Need }
 
@@ -140,6 +141,17 @@ pub fn spare_name(plan: Plan, role: Role, spare: Size) -> Text {
 pub fn sending(plan: Plan, first: Size, role: Role, cover: Cover) -> Text {
   (from, to) = (plan.trains[first], plan.trains[cover.last])
   "Sent {spare_name(plan, role, cover.spare)} from {from.name} at {from.from} to {to.name}"
+}
+
+pub fn no_offer(plan: Plan, ruled_out: RuledOut) -> Text {
+  hours = ruled_out.hours_of.map(person => {
+    member = plan.rosters.of(person.role).members[person.member]
+    ends = member.ends else panic("only someone who signs off can be over their hours")
+    "{member.name}'s hours (off at {clock(ends)})"
+  })
+
+  spare = plan.rosters.of(ruled_out.spare.role).members[ruled_out.spare.member]
+  "No offer for {spare.name}, because of {hours.join(" and ")}."
 }
 
 pub fn standby(member: Member) -> Text {
