@@ -1,6 +1,7 @@
 // Where the planner is in the day, and what she can do there. This knows nothing about the screen.
 import ./comparison { Line, compare }
 import ./day { Day, Place }
+import ./handover { Handover, handovers_in }
 import ./plan { Plan, Relief }
 import ./spares { Choices, Offer, RuledOut, Search, Spares, send_in }
 
@@ -8,7 +9,7 @@ import ./spares { Choices, Offer, RuledOut, Search, Spares, send_in }
 const search_slice = 500_000
 
 // A relief that she has sent in, and the day as it then turned out.
-pub data Trial { relief: Relief, day: Frozen<Day> }
+pub data Trial { relief: Relief, handovers: List<Handover>, day: Frozen<Day> }
 
 // What's open in front of the departures.
 pub type Dialog =
@@ -104,6 +105,8 @@ pub fn App.traced_trains(self) -> Set<Size> {
 
 pub fn App.spares(self) -> Spares { Spares.new(@booked.plan) }
 
+pub fn App.handovers(self) -> List<Handover> { @trials.flat_map(trial => trial.handovers) }
+
 pub fn App.open_offers(edit self) {
   Choices { offers, ruled_out } = @spares().choices_for(@day(), @train)
   @open(:offers(:this_train(ruled_out), Frozen.of(offers)))
@@ -140,7 +143,8 @@ pub fn App.accept_offer(edit self) {
   some(:offers(_, offers)) = @dialog else return
   offer = offers.get(@choice) else return
   relief = offer.relief
-  @trials.push(Trial { relief, day: Frozen.of(send_in(@day(), relief)) })
+  handovers = handovers_in(relief, @day().plan)
+  @trials.push(Trial { relief, handovers, day: Frozen.of(send_in(@day(), relief)) })
   @select(relief.train)
   @close_dialog()
 }

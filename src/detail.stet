@@ -9,14 +9,25 @@ import ./words
 
 // The panel keeps its height, so that the list above it doesn't jump at each step.
 const height = 11
+
+// Once a spare has been sent, there's also a row to say who's covering in each role.
+const cover_rows = 2
 const share_rows = 3
 const dim = Style { dim: true }
 
 pub fn show(app: App) {
   day = app.day()
-  ui.panel(words.booking(day, app.train), height: :fixed(height), padding: (1, 0), () => {
+  rows = if app.trials.is_empty() { height } else { height + cover_rows }
+  ui.panel(words.booking(day, app.train), height: :fixed(rows), padding: (1, 0), () => {
     ui.label(words.outcome(day, app.train), style: Style { bold: true })
     for role in Role.all { member_line(day, app.train, role) }
+    for role in Role.all {
+      if words.cover_note(app.handovers(), app.booked.plan, day.plan, role, app.train)
+          is some(note) {
+        ui.label(note, style: Style { color: :cyan })
+      }
+    }
+
     if app.traced is some(place) {
       share_lines(day, place)
       ui.text(words.history(day, place), style: Style { color: :yellow })

@@ -182,6 +182,52 @@ test "a spare can be sent again earlier in the day" {
   expect sending(once, "Tess", "2F05", "2F06").day().minutes_lost() == 141
 }
 
+// What the train's panel says of covers.
+fn cover_notes(app: App, train: Str) -> List<Text> {
+  screen_of(at(app, train), "")
+    .lines()
+    .filter(line => line.contains(" is covering ") or line.contains(" is taking "))
+    .map(line => copy line.trim_prefix("│ ").trim_suffix(" │"))
+}
+
+test "a panel says whom a spare is covering for, and who's taking their duty back" {
+  app = sending(sending(App.new(sample_plan()), "Tess", "2F05", "2F06"), "Sam", "2F05", "2S06")
+  expect cover_notes(app, each("2F05", "2F06"))
+    == ["Sam is covering for Carys.", "Tess is covering for Mo."]
+  expect cover_notes(app, "2S05") == ["Sam is covering for Carys.", "Mo is taking their duty back."]
+  expect cover_notes(app, "2N05") == ["Carys is taking their duty back."]
+  expect cover_notes(app, each("2N02", "2N03", "2N06", "2N07")).is_empty()
+}
+
+test "Mo only takes his duty back after the last of two covers in a row" {
+  (first, second) = each((("2F05", "2F06"), ("2S05", "2S06")), (("2S05", "2S06"), ("2F05", "2F06")))
+  app = sending(
+    sending(App.new(sample_plan()), "Tess", first.0, first.1),
+    "Tess",
+    second.0,
+    second.1,
+  )
+  expect cover_notes(app, "2S05") == ["Tess is covering for Mo."]
+  expect cover_notes(app, "2N07") == ["Mo is taking their duty back."]
+}
+
+// The sample, with more rows in crew.csv.
+fn sample_with_crew(rows: Str) -> App {
+  files = sample_files()
+  App.new(load(Files { ..files, crew: files.crew + rows }))
+}
+
+test "a spare can cover for another, who then takes the duty back" {
+  tess = sending(sample_with_crew("Vic,conductor,Marlow,10:00"), "Tess", "2F05", "2F12")
+  vic = sending(tess, "Vic", "2S05", "2S06")
+  expect cover_notes(vic, "2S05") == ["Vic is covering for Tess, on Mo's duty."]
+  expect cover_notes(vic, "2N07") == ["Tess is taking their duty back, and covering for Mo."]
+
+  tess_again = sending(vic, "Tess", "2S05", "2S06")
+  expect cover_notes(tess_again, "2S05") == ["Tess is covering for Vic, on Mo's duty."]
+  expect cover_notes(tess_again, "2N07") == ["Tess is covering for Mo."]
+}
+
 fn covers_by(app: App, spare: Str, train: Str) -> List<Text> {
   offers_at(app, train).filter(offer => offer.contains(" {spare} "))
 }

@@ -1,6 +1,7 @@
 // Puts a day's events into the planner's words.
 import ./blame { Blame, Origin }
 import ./day { Day, Place }
+import ./handover { Handover, find_cover, is_resumed }
 import ./plan { Plan }
 import ./roster { Cover, Member, Role }
 import ./spares { RuledOut }
@@ -47,6 +48,33 @@ pub fn whereabouts(day: Day, train: Size, role: Role) -> Text {
     none if role is :vehicle => "starts the day here"
     none => "signs on here at {clock(member.starts)}"
   }
+}
+
+// Says whom the train's member in this role is covering for, and if they're taking their duty back.
+pub fn cover_note(
+  handovers: [Handover],
+  booked: Plan,
+  plan: Plan,
+  role: Role,
+  train: Size,
+) -> Text? {
+  roster = plan.rosters.of(role)
+  var doings = List<Text>()
+  if is_resumed(handovers, plan, role, train) { doings.push("taking their duty back") }
+  if find_cover(handovers, role, train) is some(at) {
+    relieved = roster.members[handovers[at].relieved].name
+    owner = booked.rosters.of(role).member_on(train).name
+    doings.push(
+      if relieved == owner {
+        "covering for {owner}"
+      } else {
+        "covering for {relieved}, on {owner}'s duty"
+      }
+    )
+  }
+
+  if doings.is_empty() { return none }
+  "{roster.member_on(train).name} is {doings.join(", and ")}."
 }
 
 // Says why the train lost the minutes that have this blame.
