@@ -1,9 +1,10 @@
 // What opens in front of the departures.
 import extra/term_ui as ui
-import extra/tui { Style }
+import extra/tui { Run, Style }
 import ./app { App }
 import ./comparison { Line }
 import ./plan { Plan }
+import ./roster { Role }
 import ./spares { Offer }
 import ./timetable { clock }
 import ./words
@@ -12,6 +13,9 @@ const width: ui.Length = :percent(92)
 
 // A longer list scrolls.
 const max_rows = 10
+
+// So do more notes than this. It's enough for a dozen spares, and at 24 rows leaves four offers.
+const max_note_rows = 14
 
 pub fn show(edit app: App) {
   match copy app.dialog {
@@ -52,6 +56,25 @@ fn closing_keys(edit app: App) {
   ui.key_help()
 }
 
+// Shows the notes in full below the list, which gives up rows to them if the screen is short.
+fn with_notes(notes: [Text], list: fn()) {
+  ui.with_size(height: :fit, (columns, _) => ui.column(gap: 1, () => {
+    list()
+
+    // The last column is left for a scrollbar.
+    rows = notes.flat_map(text => tui.wrap([Run { text }], max(columns - 1, 1)))
+    height = ui.Length.fixed(min(rows.size, max_note_rows))
+    ui.scroll_list("notes", rows.size, takes_focus: false, height: height, row => {
+      ui.styled_text(rows[row], wraps: false)
+    })
+
+    if rows.size > max_note_rows {
+      if ui.is_pressed(:right, help: "more") { ui.scroll_by("notes", max_note_rows) }
+      if ui.is_pressed(:left, help: "back") { ui.scroll_by("notes", -max_note_rows) }
+    }
+  }))
+}
+
 fn search_dialog(edit app: App, trains_done: Size) {
   ui.dialog("search", "Trying the spares on each train", gap: 1, () => {
     ui.progress_bar(trains_done, app.day().trips.size)
@@ -63,18 +86,19 @@ fn search_dialog(edit app: App, trains_done: Size) {
 table OfferColumn | title: Str     | width: ui.Length | align: ui.Align {
   due             | "Due"          | :fixed(5)        | :left
   train           | "Train"        | :at_most(12)     | :left
-  from            | "From"         | :fill            | :left
-  spare           | "Send in"      | :weighted(3)     | :left
+  from            | "From"         | :at_most(12)     | :left
+  spare           | "Send in"      | :fill            | :left
   last            | "To"           | :at_most(12)     | :left
   arrives         | "In at"        | :fit             | :left
   saves           | "Over the day" | :fit             | :right
 }
 
 fn offer_dialog(edit app: App, title: Str, offers: [Offer], notes: [Text]) {
-  ui.dialog("offers", title, width: width, gap: 1, () => {
-    if not offers.is_empty() { offer_list(edit app, offers) }
-    if not notes.is_empty() { ui.text(notes.join("\n")) }
-    spare_list(app)
+  ui.dialog("offers", title, width: :percent(100), gap: 1, () => {
+    with_notes(notes + spare_lines(app), () => {
+      if not offers.is_empty() { offer_list(edit app, offers) }
+    })
+
     closing_keys(edit app)
   })
 }
@@ -86,13 +110,12 @@ fn offer_list(edit app: App, offers: [Offer]) {
     align: column.align,
   })
 
-  rows = offers.sum(offer => offer.arrivals.size)
   app.choice = ui.table_list(
     "offers",
     columns,
     offers.size,
     app.choice,
-    height: :fixed(min(rows, max_rows) + 1),
+    height: :at_most(max_rows + 1),
     (row, column) => offer_cell(app.day().plan, offers[row], OfferColumn.all[column]),
   )
 
@@ -119,24 +142,13 @@ fn offer_cell(plan: Plan, offer: Offer, column: OfferColumn) {
   })
 }
 
-fn spare_list(app: App) {
-  spares = app.spares()
-  rosters = app.day().plan.rosters
-  ui.column(() => {
-    spare_line(
-      "drivers",
-      spares.drivers.map(spare => words.standby(rosters.drivers.members[spare])),
-    )
-    spare_line(
-      "conductors",
-      spares.conductors.map(spare => words.standby(rosters.conductors.members[spare])),
-    )
+fn spare_lines(app: App) -> List<Text> {
+  (spares, handovers) = (app.spares(), app.handovers())
+  lines = Role.all.flat_map(role => {
+    spares.of(role).map(spare => words.standby(handovers, app.day().plan, role, spare))
   })
-}
 
-fn spare_line(title: Str, names: [Text]) {
-  listed = if names.is_empty() { "none" } else { names.join(", ") }
-  ui.label("Spare {title}: {listed}", style: Style { dim: true })
+  if lines.is_empty() { ["There are no spares."] } else { lines }
 }
 
 const comparison_columns = [
@@ -148,37 +160,32 @@ const comparison_columns = [
 
 fn comparison_dialog(edit app: App, lines: [Line]) {
   ui.dialog("comparison", "Minutes lost", width: width, gap: 1, () => {
-    rows = lines.size + 1
-    height = ui.Length.fixed(min(rows, max_rows) + 1)
-    app.choice = ui.table_list(
-      "origins",
-      comparison_columns,
-      rows,
-      app.choice,
-      height: height,
-      (row, column) => {
-        if row == 0 {
-          comparison_cell(
-            "The whole day",
-            app.booked.minutes_lost(),
-            app.day().minutes_lost(),
-            column,
-          )
-        } else {
-          line = lines[row - 1]
-          comparison_cell(
-            words.origin_name(app.day(), line.origin),
-            line.before,
-            line.after,
-            column,
-          )
-        }
-      },
-    )
-
-    relief_list(app)
+    with_notes(cover_lines(app), () => origin_list(edit app, lines))
     closing_keys(edit app)
   })
+}
+
+fn origin_list(edit app: App, lines: [Line]) {
+  app.choice = ui.table_list(
+    "origins",
+    comparison_columns,
+    lines.size + 1,
+    app.choice,
+    height: :at_most(max_rows + 1),
+    (row, column) => {
+      if row == 0 {
+        comparison_cell(
+          "The whole day",
+          app.booked.minutes_lost(),
+          app.day().minutes_lost(),
+          column,
+        )
+      } else {
+        line = lines[row - 1]
+        comparison_cell(words.origin_name(app.day(), line.origin), line.before, line.after, column)
+      }
+    },
+  )
 }
 
 fn comparison_cell(title: Str, before: Int, after: Int, column: Size) {
@@ -190,14 +197,7 @@ fn comparison_cell(title: Str, before: Int, after: Int, column: Size) {
   }
 }
 
-fn relief_list(app: App) {
-  plan = app.day().plan
-  ui.column(() => {
-    if app.trials.is_empty() { ui.label("No spare has been sent in.") }
-    for trial in app.trials {
-      for (role, cover) in trial.relief.covers() {
-        ui.text(words.sending(plan, trial.relief.train, role, cover))
-      }
-    }
-  })
+fn cover_lines(app: App) -> List<Text> {
+  if app.trials.is_empty() { return ["No spare has been sent in."] }
+  app.handovers().map(handover => words.sending(app.day().plan, handover))
 }

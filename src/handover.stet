@@ -44,3 +44,17 @@ pub fn is_resumed(handovers: [Handover], plan: Plan, role: Role, train: Size) ->
       and plan.rosters.of(role).jobs[handover.last()].member != handover.relieved
   })
 }
+
+// The first and last train of each piece of the spare's covers that they still have, in the order
+// of the day.
+pub fn covers_left(handovers: [Handover], role: Role, spare: Size) -> List<(Size, Size)> {
+  var covers = List<(Size, Size)>()
+  for at, handover in handovers {
+    if handover.role != role or handover.spare != spare { continue }
+    for piece in handover.trains.split_where(train => find_cover(handovers, role, train) != at) {
+      if not piece.is_empty() { covers.push((piece[0], piece[piece.size - 1])) }
+    }
+  }
+
+  covers.sorted()
+}

@@ -117,7 +117,8 @@ test "s offers every cover by the spares at the station, with what each would sa
 test "it says where the spares are if there's none here" {
   screen = screen_after(" s\r")
   expect screen.contains("Nobody is standing by at this station.")
-  expect screen.contains("Spare drivers: Sam (Marlow, 10:00), Uma (Saltby, 12:00)")
+  expect screen.contains("Sam, driver at Marlow, from 10:00")
+  expect screen.contains("Uma, driver at Saltby, from 12:00")
 }
 
 test "a spare who's sent in works the train, and isn't offered for it again" {
@@ -226,6 +227,45 @@ test "a spare can cover for another, who then takes the duty back" {
   tess_again = sending(vic, "Tess", "2S05", "2S06")
   expect cover_notes(tess_again, "2S05") == ["Tess is covering for Vic, on Mo's duty."]
   expect cover_notes(tess_again, "2N07") == ["Tess is covering for Mo."]
+}
+
+test "the list of spares has their hours, and what's left of their covers" {
+  files = sample_signing_off("Tess", "19:30")
+  app = App.new(load(Files { ..files, crew: "{files.crew}Vic,conductor,Marlow,10:00," }))
+  relieved = sending(sending(app, "Tess", "2F05", "2F12"), "Vic", "2S05", "2S06")
+  screen = screen_of(relieved, each("s", "w"))
+  expect screen.contains("Tess, conductor at Marlow, 10:00 to 19:30: covers 2F05 to 2F06, 2N07 to")
+  expect screen.contains("Vic, conductor at Marlow, from 10:00: covers 2S05 to 2S06 │")
+
+  away = sending(app, "Uma", "2S14", "2S14")
+  expect screen_of(away, "s")
+    .contains("Uma, driver at Saltby, from 12:00: covers 2S14, then at Marlow")
+}
+
+fn with_more_spares(count: Size) -> App {
+  sample_with_crew(
+    List.filled_by(count, at => "Christopher Williams {at},conductor,Marlow,10:00\n").join("")
+  )
+}
+
+test "a dozen spares are all on the screen, below the best offers" {
+  screen = screen_of(at(with_more_spares(9), "2F05"), each("s", "w"))
+  expect screen.contains("Christopher Williams {each(0..9)}, conductor at Marlow, from 10:00")
+  expect screen.contains("Sam, driver") and screen.contains("Uma, driver")
+  expect screen.contains("Tess, conductor") and screen.contains("escape close")
+  expect screen.contains("conductor Tess 2F12 17:19 saves 673 min")
+}
+
+test "more spares than fit can be scrolled to, and so can more covers" {
+  var app = at(with_more_spares(17), "2S11")
+  last = "Christopher Williams 16, conductor"
+  expect not screen_of(app, "s").contains(last) and screen_of(app, "s").contains("right more")
+  expect screen_of(app, "s" + right).contains(last)
+  expect screen_of(app, "s" + right + left) == screen_of(app, "s")
+
+  app = sending(after_keys(app, "s\r".repeat(19)), "Uma", "2S14", "2S14")
+  expect screen_of(app, "c").contains("The whole day 814")
+  expect screen_of(app, "c" + right).contains("Sent driver Uma from 2S14 at Saltby to 2S14")
 }
 
 fn covers_by(app: App, spare: Str, train: Str) -> List<Text> {

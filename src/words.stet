@@ -1,9 +1,9 @@
 // Puts a day's events into the planner's words.
 import ./blame { Blame, Origin }
 import ./day { Day, Place }
-import ./handover { Handover, find_cover, is_resumed }
+import ./handover { Handover, covers_left, find_cover, is_resumed }
 import ./plan { Plan }
-import ./roster { Cover, Member, Role }
+import ./roster { Role }
 import ./spares { RuledOut }
 import ./timetable { clock }
 import ./waiting { Cause, Need }
@@ -166,9 +166,10 @@ pub fn spare_name(plan: Plan, role: Role, spare: Size) -> Text {
   "{role.name} {plan.rosters.of(role).members[spare].name}"
 }
 
-pub fn sending(plan: Plan, first: Size, role: Role, cover: Cover) -> Text {
-  (from, to) = (plan.trains[first], plan.trains[cover.last])
-  "Sent {spare_name(plan, role, cover.spare)} from {from.name} at {from.from} to {to.name}"
+pub fn sending(plan: Plan, handover: Handover) -> Text {
+  (first, last) = (plan.trains[handover.trains[0]], plan.trains[handover.last()])
+  spare = spare_name(plan, handover.role, handover.spare)
+  "Sent {spare} from {first.name} at {first.from} to {last.name}"
 }
 
 pub fn no_offer(plan: Plan, ruled_out: RuledOut) -> Text {
@@ -182,8 +183,24 @@ pub fn no_offer(plan: Plan, ruled_out: RuledOut) -> Text {
   "No offer for {spare.name}, because of {hours.join(" and ")}."
 }
 
-pub fn standby(member: Member) -> Text {
-  "{member.name} ({member.station}, {clock(member.starts)})"
+// As in "Tess, conductor at Marlow, 10:00 to 18:30: covers 2F05 to 2F06, 2S11, then at Saltby".
+pub fn standby(handovers: [Handover], plan: Plan, role: Role, spare: Size) -> Text {
+  member = plan.rosters.of(role).members[spare]
+  hours: Text = match member.ends {
+    some(ends) => "{clock(member.starts)} to {clock(ends)}"
+    none => "from {clock(member.starts)}"
+  }
+
+  who = "{member.name}, {role.name} at {member.station}, {hours}"
+  covers = covers_left(handovers, role, spare).map(((first, last)) => {
+    (from, to) = (plan.trains[first].name, plan.trains[last].name)
+    if first == last { copy from } else { "{from} to {to}" }
+  })
+
+  if covers.is_empty() { return who }
+  station = plan.rosters.of(role).station_before(plan.trains.value, spare, plan.trains.size)
+  then: Text = if station == member.station { "" } else { ", then at {station}" }
+  "{who}: covers {covers.join(", ")}{then}"
 }
 
 pub fn saving(minutes: Int) -> Text {
