@@ -1,5 +1,6 @@
 // Who could be sent in, and what that would save.
 import ./day { Day, total_lateness }
+import ./forecast { forecast }
 import ./plan { Plan, Relief }
 import ./relief_spec { days_begin_alike }
 import ./replay { Trip, replay }
@@ -41,16 +42,14 @@ pub fn Spares.of(self, role: Role) -> [Size] {
   }
 }
 
-// The spares who'd arrive after signing off, on a day with these trips.
-fn Spares.over_hours(self, plan: Plan, trips: [Trip]) -> List<Person> {
+// The spares in that role who'd arrive after signing off, on a day with this roster and these
+// trips.
+fn Spares.over_hours(self, role: Role, roster: Roster, trips: [Trip]) -> List<Person> {
   var people = List<Person>()
-  for role in Role.all {
-    roster = plan.rosters.of(role)
-    for train, job in roster.jobs {
-      ends = roster.members[job.member].ends else continue
-      if trips[train].arrives > ends and @of(role).has(job.member) {
-        people.push_unique(Person { role, member: job.member })
-      }
+  for train, job in roster.jobs {
+    ends = roster.members[job.member].ends else continue
+    if trips[train].arrives > ends and @of(role).has(job.member) {
+      people.push_unique(Person { role, member: job.member })
     }
   }
 
@@ -70,33 +69,58 @@ fn at_station(spares: [Size], plan: Plan, role: Role, position: Size) -> List<Si
     .sorted_by(spare => (max(members[spare].starts, train.departs), -members[spare].starts))
 }
 
+// A role's roster with a cover made in it, or with none. Each is tried in many whole crews, so it's
+// only built once.
+data Staffing { cover: Cover?, roster: Roster, trains_covered: Size }
+
 // For each of the spares at the train's station, the covers that leave everyone's trains joined up.
-fn covers_by_spare(spares: [Size], plan: Plan, role: Role, train: Size) -> List<List<Cover>> {
-  roster = plan.rosters.of(role)
-  at_station(spares, plan, role, train).map(spare => {
-    roster.duty_from(train).filter_map(last => {
+fn Spares.staffings(self, plan: Plan, role: Role, train: Size) -> List<List<Staffing>> {
+  before = plan.rosters.of(role)
+  at_station(@of(role), plan, role, train).map(spare => {
+    var staffings = List<Staffing>()
+    for at, last in before.duty_from(train) {
       cover = Cover { spare, last }
-      _ = roster.relieved(plan.trains.value, train, cover) catch Clash(_) { return none }
-      cover
-    })
+      roster = before.relieved(plan.trains.value, train, cover) catch Clash(_) { continue }
+      staffings.push(Staffing { cover, roster, trains_covered: at + 1 })
+    }
+
+    staffings
   })
 }
 
-// Every way to send one spare or a whole crew to the train, in the order that settles a tie.
-fn Spares.reliefs_for(self, plan: Plan, train: Size) -> List<Relief> {
-  drivers = covers_by_spare(@drivers, plan, :driver, train)
-  conductors = covers_by_spare(@conductors, plan, :conductor, train)
-  var reliefs = drivers.flat_map(covers => covers.map(driver => Relief { train, driver }))
-    + conductors.flat_map(covers => covers.map(conductor => Relief { train, conductor }))
+// Tries every way to send one spare or a whole crew to the train, in the order that settles a tie.
+fn Spares.try_all(self, day: Day, train: Size) -> List<Attempt> {
+  drivers = @staffings(day.plan, :driver, train)
+  conductors = @staffings(day.plan, :conductor, train)
+  if drivers.is_empty() and conductors.is_empty() { return [] }
+
+  same_driver = [Staffing { cover: none, roster: day.plan.rosters.drivers, trains_covered: 0 }]
+  same_conductor = [
+    Staffing { cover: none, roster: day.plan.rosters.conductors, trains_covered: 0 },
+  ]
+  var attempts = List<Attempt>()
+  for driving in drivers { attempts += @try_each(day, train, driving, same_conductor) }
+  for conducting in conductors { attempts += @try_each(day, train, same_driver, conducting) }
   for driving in drivers {
-    for conducting in conductors {
-      for driver in driving {
-        for conductor in conducting { reliefs.push(Relief { train, driver, conductor }) }
-      }
-    }
+    for conducting in conductors { attempts += @try_each(day, train, driving, conducting) }
   }
 
-  reliefs
+  attempts
+}
+
+fn Spares.try_each(
+  self,
+  day: Day,
+  train: Size,
+  drivers: [Staffing],
+  conductors: [Staffing],
+) -> List<Attempt> {
+  var attempts = List<Attempt>()
+  for driver in drivers {
+    for conductor in conductors { attempts.push(@try_out(day, train, driver, conductor)) }
+  }
+
+  attempts
 }
 
 pub fn Spares.choices_for(self, day: Day, train: Size) -> Choices {
@@ -107,13 +131,12 @@ pub fn Spares.choices_for(self, day: Day, train: Size) -> Choices {
       }
   }
 
-  @weigh(day, @reliefs_for(day.plan, train))
+  choose(@try_all(day, train))
 }
 
 // Of the reliefs that keep to everyone's hours, this offers each by one spare, and the best whole
 // crew if that beats them all. Two together may be in time where either alone would be too late.
-fn Spares.weigh(self, day: Day, reliefs: [Relief]) -> Choices {
-  attempts = reliefs.map(relief => @try_out(day, relief))
+fn choose(attempts: [Attempt]) -> Choices {
   in_hours = attempts.filter(attempt => attempt.over_hours.is_empty())
   ranked = best_first(in_hours.map(attempt => copy attempt.offer))
   var offers = ranked.filter(offer => not offer.relief.is_whole_crew())
@@ -173,30 +196,23 @@ pub fn send_in(day: Day, relief: Relief) -> Day {
 // A relief that has been tried. It can only be offered if nobody is over their hours.
 data Attempt { offer: Offer, over_hours: List<Person> }
 
-fn Spares.try_out(self, day: Day, relief: Relief) -> Attempt {
-  require relief.train < day.trips.size
-  claim result.offer.relief == relief
-  claim if send_in(day, relief) returns after {
-    result.offer.saves == total_lateness(day) - total_lateness(after)
+fn Spares.try_out(self, day: Day, train: Size, driver: Staffing, conductor: Staffing) -> Attempt {
+  relief = Relief { train, driver: driver.cover, conductor: conductor.cover }
+  trips = forecast(day, driver.roster, conductor.roster)
+  Attempt {
+    offer: Offer {
+      relief,
+      saves: day.trips.sum(trip => trip.arrives) - trips.sum(trip => trip.arrives),
+      trains_covered: driver.trains_covered + conductor.trains_covered,
+      arrivals: relief.covers().map(((_, cover)) => trips[cover.last].arrives),
+    },
+    over_hours: @over_hours(:driver, driver.roster, trips)
+      + @over_hours(:conductor, conductor.roster, trips),
   }
-
-  plan = apply(day.plan, relief)
-  trips = replay(plan)
-  covers = relief.covers()
-  offer = Offer {
-    relief,
-    saves: day.trips.sum(trip => trip.arrives) - trips.sum(trip => trip.arrives),
-    trains_covered: covers.sum(((role, cover)) => {
-      day.plan.rosters.of(role).duty_from(relief.train).count(train => train <= cover.last)
-    }),
-    arrivals: covers.map(((_, cover)) => trips[cover.last].arrives),
-  }
-
-  Attempt { offer, over_hours: @over_hours(plan, trips) }
 }
 
-// Finds the best offer for every train. Each try replays the whole day, so this works a slice at a
-// time, and a long day doesn't freeze the screen.
+// Finds the best offer for every train. Each try goes through the whole day, so this works a slice
+// at a time, and a long day doesn't freeze the screen.
 pub type Search { spares: Spares, pub readonly trains_done: Size = 0, found: List<Offer> = [] }
 
 pub fn Search.new(take spares: Spares) -> Search { Search { spares } }
@@ -207,13 +223,11 @@ pub fn Search.advance(edit self, day: Day, tries: Size) -> List<Offer>? {
   var tried = 0
   while @trains_done < day.trips.size {
     if tried >= tries { return none }
-    reliefs = @spares.reliefs_for(day.plan, @trains_done)
-    if @spares.weigh(day, reliefs).offers.first() is some(best) and best.saves > 0 {
-      @found.push(best)
-    }
+    attempts = @spares.try_all(day, @trains_done)
+    if choose(attempts).offers.first() is some(best) and best.saves > 0 { @found.push(best) }
 
     @trains_done += 1
-    tried += 1 + reliefs.size  // Looking for spares counts as a try.
+    tried += 1 + attempts.size  // Looking for spares counts as a try.
   }
 
   best_first(@found)

@@ -3,19 +3,10 @@
 import sys
 import time
 
+from day_files import clock, write
 from terminal import Terminal
 
 LINES = int(sys.argv[1]) if len(sys.argv) > 1 else 100
-
-
-def clock(minute):
-    return f"{minute // 60}:{minute % 60:02}"
-
-
-def write(name, header, rows):
-    with open(name, "w") as file:
-        file.write("\n".join([header, *rows]) + "\n")
-
 
 # Each line's crew works out and back ten times with no slack, and has a fresh vehicle each time. So
 # its first train's delay reaches all twenty, and a whole spare crew can save the last eighteen.

@@ -34,6 +34,11 @@ class Terminal:
         os.write(self.keyboard, (keys + REDRAW).encode())
         self.wait_for(then)
 
+    def escape(self, then):
+        """Esc is sent alone, or it would be read as Alt with the next key."""
+        os.write(self.keyboard, b"\x1b")
+        self.wait_for(then)
+
     def quit(self):
         os.write(self.keyboard, b"q")
         try:
