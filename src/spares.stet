@@ -73,25 +73,60 @@ fn at_station(spares: [Size], plan: Plan, role: Role, position: Size) -> List<Si
 // only built once.
 data Staffing { cover: Cover?, roster: Roster, trains_covered: Size }
 
-// For each of the spares at the train's station, the covers that leave everyone's trains joined up.
-fn Spares.staffings(self, plan: Plan, role: Role, train: Size) -> List<List<Staffing>> {
-  before = plan.rosters.of(role)
-  at_station(@of(role), plan, role, train).map(spare => {
-    var staffings = List<Staffing>()
-    for at, last in before.duty_from(train) {
-      cover = Cover { spare, last }
-      roster = before.relieved(plan.trains.value, train, cover) catch Clash(_) { continue }
-      staffings.push(Staffing { cover, roster, trains_covered: at + 1 })
-    }
-
-    staffings
-  })
+// A spare at the train's station, with the covers that leave everyone's trains joined up.
+data Candidate {
+  staffings: List<Staffing>,
+  // Someone who comes before them would do just as well in any whole crew.
+  is_outdone: Bool,
 }
 
-// Tries every way to send one spare or a whole crew to the train, in the order that settles a tie.
+fn Spares.candidates(self, plan: Plan, role: Role, train: Size) -> List<Candidate> {
+  roster = plan.rosters.of(role)
+  here = at_station(@of(role), plan, role, train)
+  var candidates = List<Candidate>()
+  for at, spare in here {
+    candidates.push(Candidate {
+      staffings: staffings_by(spare, plan, role, train),
+      is_outdone: here[..at].any(
+        other => does_as_well(roster, other, spare, plan.trains[train].departs)
+      ),
+    })
+  }
+
+  candidates
+}
+
+fn staffings_by(spare: Size, plan: Plan, role: Role, train: Size) -> List<Staffing> {
+  before = plan.rosters.of(role)
+  var staffings = List<Staffing>()
+  for at, last in before.duty_from(train) {
+    cover = Cover { spare, last }
+    roster = before.relieved(plan.trains.value, train, cover) catch Clash(_) { continue }
+    staffings.push(Staffing { cover, roster, trains_covered: at + 1 })
+  }
+
+  staffings
+}
+
+// Two spares at one station, who have signed on and have no trains, differ only in their hours.
+fn does_as_well(roster: Roster, one: Size, other: Size, now: Int) -> Bool {
+  (first, second) = (roster.members[one], roster.members[other])
+  stays_as_long = if first.ends is some(ends) {
+    second.ends is some(sooner) and sooner <= ends
+  } else {
+    true
+  }
+
+  stays_as_long
+    and max(first.starts, second.starts) <= now
+    and roster.jobs.all(job => job.member != one and job.member != other)
+}
+
+// Tries every cover by one spare, and every whole crew that could be the best, in the order that
+// settles a tie.
 fn Spares.try_all(self, day: Day, train: Size) -> List<Attempt> {
-  drivers = @staffings(day.plan, :driver, train)
-  conductors = @staffings(day.plan, :conductor, train)
+  drivers = @candidates(day.plan, :driver, train)
+  conductors = @candidates(day.plan, :conductor, train)
   if drivers.is_empty() and conductors.is_empty() { return [] }
 
   same_driver = [Staffing { cover: none, roster: day.plan.rosters.drivers, trains_covered: 0 }]
@@ -99,10 +134,19 @@ fn Spares.try_all(self, day: Day, train: Size) -> List<Attempt> {
     Staffing { cover: none, roster: day.plan.rosters.conductors, trains_covered: 0 },
   ]
   var attempts = List<Attempt>()
-  for driving in drivers { attempts += @try_each(day, train, driving, same_conductor) }
-  for conducting in conductors { attempts += @try_each(day, train, same_driver, conducting) }
-  for driving in drivers {
-    for conducting in conductors { attempts += @try_each(day, train, driving, conducting) }
+  for driver in drivers {
+    attempts += @try_each(day, train, driver.staffings, same_conductor)
+  }
+
+  for conductor in conductors {
+    attempts += @try_each(day, train, same_driver, conductor.staffings)
+  }
+
+  for driver in drivers {
+    for conductor in conductors {
+      if driver.is_outdone or conductor.is_outdone { continue }
+      attempts += @try_each(day, train, driver.staffings, conductor.staffings)
+    }
   }
 
   attempts

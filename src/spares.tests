@@ -42,23 +42,28 @@ test "when both of a crew are late, it takes both spares" {
   expect offers[1..].all(offer => offer.saves == 0)
 }
 
-test "a whole crew can be in time where neither of them would be alone" {
-  day = Day.new(load(Files {
+// Ann and Bo get in 15 minutes too late for the train `two`, which is due in at 9:00.
+fn late_crew(spares: Str) -> Day {
+  Day.new(load(Files {
     timetable: "train,vehicle,from,departs,to,arrives\none,U1,Hub,8:00,Hub,8:30\ntwo,U2,Hub,8:35,Hub,9:00",
-    crew: """
-      name,role,station,signs_on,signs_off
-      Ann,driver,Hub,8:00,
-      Bo,conductor,Hub,8:00,
-      Sam,driver,Hub,8:00,9:00
-      Tess,conductor,Hub,8:00,9:00
-      """,
+    crew: "name,role,station,signs_on,signs_off\nAnn,driver,Hub,8:00,\nBo,conductor,Hub,8:00,\n{spares}",
     duties: "name,train\nAnn,one\nAnn,two\nBo,one\nBo,two",
     breaks: "role,max_work,break",
     delays: "train,where,minutes,reason\none,route,20,Cows",
   }))
+}
 
+test "a whole crew can be in time where neither of them would be alone" {
+  day = late_crew("Sam,driver,Hub,8:00,9:00\nTess,conductor,Hub,8:00,9:00")
   expect Spares.new(day.plan).choices_for(day, 1)
     == Choices { offers: [Offer { ..both_spares(), arrivals: [540, 540] }], ruled_out: [] }
+}
+
+test "a whole crew has the second choice, if the first signs off too soon" {
+  (sam, uma, chosen) = each(("8:59", "9:00", 2), ("8:59", "", 2), ("9:00", "", 1), ("", "9:00", 1))
+  day = late_crew("Sam,driver,Hub,7:30,{sam}\nUma,driver,Hub,7:00,{uma}\nTess,conductor,Hub,8:00,")
+  best = Spares.new(day.plan).choices_for(day, 1).offers[0]
+  expect best.saves == 15 and best.relief.driver?.spare == chosen
 }
 
 test "someone who's relieved doesn't become a spare" {

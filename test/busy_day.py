@@ -1,11 +1,16 @@
 #!/usr/bin/env python3
-"""Times w on 500 trains, in duties of ten, with six spares."""
+"""Times w on 500 trains, in duties of ten, with six spares.
+
+The argument is the hour from which the spares sign on. It's slowest if that's after most trains.
+"""
+import sys
 import time
 
 from day_files import clock, write
 from terminal import Terminal
 
 DUTIES = 50
+HOUR = int(sys.argv[1]) if len(sys.argv) > 1 else 5
 
 # Every train ends where it began, so each spare can take every cover and there's most to try. The
 # teams are mixed afresh for each round of trains, so a change reaches much of the day.
@@ -20,7 +25,7 @@ for leg in range(10):
 
 roles = ["driver", "conductor"]
 crew = [f"{role[0].upper()}{number},{role},Hub,5:00," for role in roles for number in range(DUTIES)]
-spares = [f"Spare {role} {hour},{role},Hub,{hour}:00,23:00" for role in roles for hour in (5, 6, 7)]
+spares = [f"Spare {role} {hour},{role},Hub,{hour}:00,23:00" for role in roles for hour in range(HOUR, HOUR + 3)]
 rules = [f"{role},{rule}" for role in roles for rule in (",5", "240,20", "330,40")]
 
 write("timetable.csv", "train,vehicle,from,departs,to,arrives", timetable)
