@@ -113,14 +113,14 @@ pub fn App.open_offers(edit self) {
 }
 
 pub fn App.start_search(edit self) {
-  @open(:searching(Search.new(@spares())))
+  @open(:searching(Search.new()))
   @continue_search()
 }
 
 pub fn App.continue_search(edit self) {
   some(:searching(so_far)) = @dialog else return
   var search = so_far
-  match search.advance(@day(), search_slice.ceil_div(@day().trips.size)) {
+  match search.advance(@spares(), @day(), search_slice.ceil_div(@day().trips.size)) {
     some(offers) => @open(:offers(:whole_day, Frozen.of(offers)))
     none => @open(:searching(search))
   }

@@ -1,6 +1,6 @@
 // A timetable, and who is to work it.
 import ./relief_spec { begin_alike }
-import ./roster { Cover, Role, Roster, is_relieved, is_workable }
+import ./roster { Cover, Role, Roster, is_relieved, is_reworked, is_workable }
 import ./timetable { Train, is_in_order }
 
 pub data Rosters { vehicles: Roster, drivers: Roster, conductors: Roster }
@@ -37,22 +37,28 @@ pub fn Relief.covers(self) -> List<(Role, Cover)> {
 
 pub fn Relief.is_whole_crew(self) -> Bool { @driver is not none and @conductor is not none }
 
-spec fn is_handed_over(before: Roster, after: Roster, train: Int, sent: Cover?) -> Bool {
-  if sent is some(cover) { is_relieved(before, after, train, cover) } else { after == before }
+// The roster is the plan's for that role, with the cover made in it if there is one.
+pub spec fn is_staffed(plan: Plan, role: Role, train: Int, sent: Cover?, roster: Roster) -> Bool {
+  before = plan.rosters.of(role)
+  is_reworked(plan.trains.value, before, roster)
+    and if sent is some(cover) {
+      is_relieved(before, roster, train, cover)
+    } else {
+      roster == before
+    }
+}
+
+// `after` is the plan with the relief made in it, and nothing else changed.
+pub spec fn is_outcome(plan: Plan, relief: Relief, after: Plan) -> Bool {
+  after.trains == plan.trains
+    and after.rosters.vehicles == plan.rosters.vehicles
+    and is_staffed(plan, :driver, relief.train, relief.driver, after.rosters.drivers)
+    and is_staffed(plan, :conductor, relief.train, relief.conductor, after.rosters.conductors)
 }
 
 // Fails unless everyone's trains still join up.
 pub fn Plan.with_relief(self, relief: Relief) -> Plan {
-  claim if succeeds {
-    result.trains == @trains and result.rosters.vehicles == @rosters.vehicles
-  }
-
-  claim if succeeds {
-    after = result.rosters
-    is_handed_over(@rosters.drivers, after.drivers, relief.train, relief.driver)
-      and is_handed_over(@rosters.conductors, after.conductors, relief.train, relief.conductor)
-  }
-
+  claim if succeeds { is_outcome(self, relief, result) }
   claim if succeeds and relief.train <= @trains.size { begin_alike(self, result, relief.train) }
 
   rosters = Rosters {

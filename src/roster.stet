@@ -43,6 +43,11 @@ pub spec fn is_workable(trains: [Train], roster: Roster) -> Bool {
     and every train in 0..trains.size { follows_on(trains, roster.members, roster.jobs, train) }
 }
 
+// `after` can be worked, by the same members under the same rules.
+pub spec fn is_reworked(trains: [Train], before: Roster, after: Roster) -> Bool {
+  is_workable(trains, after) and after.members == before.members and after.rules == before.rules
+}
+
 pub spec fn works_both(roster: Roster, sooner: Int, later: Int) -> Bool {
   0 <= sooner < later < roster.jobs.size and roster.jobs[sooner].member == roster.jobs[later].member
 }
@@ -96,11 +101,28 @@ pub fn Roster.station_before(self, trains: [Train], member: Size, train: Size) -
   }
 }
 
+pub spec fn is_idle(roster: Roster, member: Int) -> Bool {
+  0 <= member < roster.members.size and every job in roster.jobs { job.member != member }
+}
+
 // The members who work no train.
 pub fn Roster.idle_members(self) -> List<Size> {
+  claim every member: Size { result.has(member) == is_idle(self, member) }
+
   var is_working = List.filled(@members.size, false), idle = List<Size>()
-  for job in @jobs { is_working[job.member] = true }
+  for train, job in @jobs {
+    invariant every member, works in is_working {
+      works == any done in @jobs[..train] { done.member == member }
+    }
+
+    is_working[job.member] = true
+  }
+
   for member, works in is_working {
+    invariant every other: Size {
+      idle.has(other) == (other < member and not is_working[other])
+    }
+
     if not works { idle.push(member) }
   }
 

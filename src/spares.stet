@@ -1,10 +1,11 @@
 // Who could be sent in, and what that would save.
 import ./day { Day, total_lateness }
 import ./forecast { forecast }
-import ./plan { Plan, Relief }
+import ./offer_spec { forecast_comes_true, is_sound, is_within_hours, keeps_hours }
+import ./plan { Plan, Relief, is_outcome, is_staffed }
 import ./relief_spec { days_begin_alike }
 import ./replay { Trip, replay }
-import ./roster { Clash, Cover, Role, Roster }
+import ./roster { Clash, Cover, Role, Roster, is_idle }
 
 pub data Offer {
   relief: Relief,
@@ -27,7 +28,16 @@ pub data Choices { offers: List<Offer>, ruled_out: List<RuledOut> }
 // The members of each role who have no booked duty. They stay spares however often they're sent.
 pub data Spares { drivers: List<Size>, conductors: List<Size> }
 
+pub spec fn Spares.are_all_in(self, booked: Plan) -> Bool {
+  every member: Size {
+    @drivers.has(member) == is_idle(booked.rosters.drivers, member)
+      and @conductors.has(member) == is_idle(booked.rosters.conductors, member)
+  }
+}
+
 pub fn Spares.new(booked: Plan) -> Spares {
+  claim result.are_all_in(booked)
+
   Spares {
     drivers: booked.rosters.drivers.idle_members(),
     conductors: booked.rosters.conductors.idle_members(),
@@ -45,6 +55,8 @@ pub fn Spares.of(self, role: Role) -> [Size] {
 // The spares in that role who'd arrive after signing off, on a day with this roster and these
 // trips.
 fn Spares.over_hours(self, role: Role, roster: Roster, trips: [Trip]) -> List<Person> {
+  claim result.is_empty() == is_within_hours(@of(role), roster, trips)
+
   var people = List<Person>()
   for train, job in roster.jobs {
     ends = roster.members[job.member].ends else continue
@@ -73,6 +85,12 @@ fn at_station(spares: [Size], plan: Plan, role: Role, position: Size) -> List<Si
 // only built once.
 data Staffing { cover: Cover?, roster: Roster, trains_covered: Size }
 
+spec fn are_for(staffings: [Staffing], plan: Plan, role: Role, train: Int) -> Bool {
+  every staffing in staffings {
+    is_staffed(plan, role, train, staffing.cover, staffing.roster)
+  }
+}
+
 // A spare at the train's station, with the covers that leave everyone's trains joined up.
 data Candidate {
   staffings: List<Staffing>,
@@ -81,6 +99,8 @@ data Candidate {
 }
 
 fn Spares.candidates(self, plan: Plan, role: Role, train: Size) -> List<Candidate> {
+  claim every candidate in result { are_for(candidate.staffings, plan, role, train) }
+
   roster = plan.rosters.of(role)
   here = at_station(@of(role), plan, role, train)
   var candidates = List<Candidate>()
@@ -97,6 +117,8 @@ fn Spares.candidates(self, plan: Plan, role: Role, train: Size) -> List<Candidat
 }
 
 fn staffings_by(spare: Size, plan: Plan, role: Role, train: Size) -> List<Staffing> {
+  claim are_for(result, plan, role, train)
+
   before = plan.rosters.of(role)
   var staffings = List<Staffing>()
   for at, last in before.duty_from(train) {
@@ -125,6 +147,8 @@ fn does_as_well(roster: Roster, one: Size, other: Size, now: Int) -> Bool {
 // Tries every cover by one spare, and every whole crew that could be the best, in the order that
 // settles a tie.
 fn Spares.try_all(self, day: Day, train: Size) -> List<Attempt> {
+  claim @are_true(result, day, train)
+
   drivers = @candidates(day.plan, :driver, train)
   conductors = @candidates(day.plan, :conductor, train)
   if drivers.is_empty() and conductors.is_empty() { return [] }
@@ -159,6 +183,10 @@ fn Spares.try_each(
   drivers: [Staffing],
   conductors: [Staffing],
 ) -> List<Attempt> {
+  proved require are_for(drivers, day.plan, :driver, train)
+  proved require are_for(conductors, day.plan, :conductor, train)
+  claim @are_true(result, day, train)
+
   var attempts = List<Attempt>()
   for driver in drivers {
     for conductor in conductors { attempts.push(@try_out(day, train, driver, conductor)) }
@@ -168,12 +196,7 @@ fn Spares.try_each(
 }
 
 pub fn Spares.choices_for(self, day: Day, train: Size) -> Choices {
-  claim every offer in result.offers {
-    offer.relief.train == train
-      and if send_in(day, offer.relief) returns after {
-        offer.saves == total_lateness(day) - total_lateness(after)
-      }
-  }
+  claim every offer in result.offers { offer.relief.train == train and is_sound(offer, self, day) }
 
   choose(@try_all(day, train))
 }
@@ -181,6 +204,10 @@ pub fn Spares.choices_for(self, day: Day, train: Size) -> Choices {
 // Of the reliefs that keep to everyone's hours, this offers each by one spare, and the best whole
 // crew if that beats them all. Two together may be in time where either alone would be too late.
 fn choose(attempts: [Attempt]) -> Choices {
+  claim every offer in result.offers {
+    any attempt in attempts { attempt.offer == offer and attempt.over_hours.is_empty() }
+  }
+
   in_hours = attempts.filter(attempt => attempt.over_hours.is_empty())
   ranked = best_first(in_hours.map(attempt => copy attempt.offer))
   var offers = ranked.filter(offer => not offer.relief.is_whole_crew())
@@ -223,6 +250,7 @@ pub fn apply(plan: Plan, relief: Relief) -> Plan {
 // Returns the day as it turns out with the relief.
 pub fn send_in(day: Day, relief: Relief) -> Day {
   require relief.train < day.trips.size
+  claim is_outcome(day.plan, relief, result.plan)
   claim result.plan == apply(day.plan, relief) and result.trips == replay(result.plan)
 
   // The trains that were due before run just as they did, and wait for the same things.
@@ -240,34 +268,59 @@ pub fn send_in(day: Day, relief: Relief) -> Day {
 // A relief that has been tried. It can only be offered if nobody is over their hours.
 data Attempt { offer: Offer, over_hours: List<Person> }
 
+spec fn Spares.are_true(self, attempts: [Attempt], day: Day, train: Int) -> Bool {
+  every attempt in attempts {
+    attempt.offer.relief.train == train
+      and if attempt.over_hours.is_empty() { is_sound(attempt.offer, self, day) }
+  }
+}
+
 fn Spares.try_out(self, day: Day, train: Size, driver: Staffing, conductor: Staffing) -> Attempt {
+  proved require is_staffed(day.plan, :driver, train, driver.cover, driver.roster)
+  proved require is_staffed(day.plan, :conductor, train, conductor.cover, conductor.roster)
+  claim result.offer.relief.train == train
+  claim if result.over_hours.is_empty() { is_sound(result.offer, self, day) }
+
   relief = Relief { train, driver: driver.cover, conductor: conductor.cover }
   trips = forecast(day, driver.roster, conductor.roster)
-  Attempt {
-    offer: Offer {
-      relief,
-      saves: day.trips.sum(trip => trip.arrives) - trips.sum(trip => trip.arrives),
-      trains_covered: driver.trains_covered + conductor.trains_covered,
-      arrivals: relief.covers().map(((_, cover)) => trips[cover.last].arrives),
-    },
-    over_hours: @over_hours(:driver, driver.roster, trips)
-      + @over_hours(:conductor, conductor.roster, trips),
+  saves = day.trips.sum(trip => trip.arrives) - trips.sum(trip => trip.arrives)
+  over_hours =
+    @over_hours(:driver, driver.roster, trips) + @over_hours(:conductor, conductor.roster, trips)
+  prove every after: Day {
+    if is_outcome(day.plan, relief, after.plan) {
+      saves == total_lateness(day) - total_lateness(after)
+        and over_hours.is_empty() == keeps_hours(self, after)
+    }
+  } by {
+    forecast_comes_true(trips, driver.roster, conductor.roster, day, relief, after)
   }
+
+  trains_covered = driver.trains_covered + conductor.trains_covered
+  arrivals = relief.covers().map(((_, cover)) => trips[cover.last].arrives)
+  Attempt { offer: Offer { relief, saves, trains_covered, arrivals }, over_hours }
 }
 
 // Finds the best offer for every train. Each try goes through the whole day, so this works a slice
 // at a time, and a long day doesn't freeze the screen.
-pub type Search { spares: Spares, pub readonly trains_done: Size = 0, found: List<Offer> = [] }
+pub type Search { pub readonly trains_done: Size = 0, pub readonly found: List<Offer> = [] }
 
-pub fn Search.new(take spares: Spares) -> Search { Search { spares } }
+pub fn Search.new() -> Search { Search {} }
 
 // Goes on from train to train until it has made that many tries. After the last train, it returns
 // the offers that save time, best first.
-pub fn Search.advance(edit self, day: Day, tries: Size) -> List<Offer>? {
+pub fn Search.advance(edit self, spares: Spares, day: Day, tries: Size) -> List<Offer>? {
+  claim every offer in @found {
+    (old @found).has(offer) or (offer.saves > 0 and is_sound(offer, spares, day))
+  }
+
+  claim if result is some(offers) {
+    every offer in offers { @found.has(offer) }
+  }
+
   var tried = 0
   while @trains_done < day.trips.size {
     if tried >= tries { return none }
-    attempts = @spares.try_all(day, @trains_done)
+    attempts = spares.try_all(day, @trains_done)
     if choose(attempts).offers.first() is some(best) and best.saves > 0 { @found.push(best) }
 
     @trains_done += 1

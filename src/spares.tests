@@ -76,9 +76,9 @@ test "someone who's relieved doesn't become a spare" {
 }
 
 fn best_places(day: Day, slice: Size = 5) -> List<Offer> {
-  var search = Search.new(Spares.new(day.plan))
+  var search = Search.new()
   loop {
-    if search.advance(day, slice) is some(offers) { return offers }
+    if search.advance(Spares.new(day.plan), day, slice) is some(offers) { return offers }
   }
 }
 
