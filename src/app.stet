@@ -1,7 +1,8 @@
 // Where the planner is in the day, and what she can do there. This knows nothing about the screen.
 import ./comparison { Line, compare }
-import ./day { Day, Place }
+import ./day { Day, Place, total_lateness }
 import ./handover { Handover, handovers_in }
+import ./offer_spec { is_sound, keeps_hours }
 import ./plan { Plan, Relief }
 import ./spares { Choices, Offer, RuledOut, Search, Spares, send_in }
 
@@ -22,6 +23,7 @@ pub type Scope = this_train(List<RuledOut>) | whole_day
 pub type App {
   // The screen copies the App for each key, so the days are shared.
   pub readonly booked: Frozen<Day>,
+  pub readonly spares: Spares,
   // Each builds on the one before.
   pub readonly trials: List<Trial> = [],
   // The train whose departure she's looking at.
@@ -34,13 +36,31 @@ pub type App {
   // The selected row of the dialog's list.
   pub choice: Size = 0,
 }
+  // No spare ever arrives after signing off, whatever is sent or taken back.
+  claim @spares.are_all_in(@booked.plan) and keeps_hours(@spares, @booked.value)
+  claim every trial in @trials { keeps_hours(@spares, trial.day.value) }
+  // Whatever is on offer was worked out for the day as it stands.
+  claim if @dialog is some(dialog) { is_current(dialog, @spares, latest(@booked.value, @trials)) }
+
+spec fn latest(booked: Day, trials: [Trial]) -> Day {
+  if trials.last() is some(trial) { trial.day.value } else { booked }
+}
+
+spec fn is_current(dialog: Dialog, spares: Spares, day: Day) -> Bool {
+  match dialog {
+    :offers(_, offers) => every offer in offers.value { is_sound(offer, spares, day) }
+    :searching(search) => every offer in search.found { is_sound(offer, spares, day) }
+    :comparison(_) => true
+  }
+}
 
 // Begins at the day's first departure.
 pub fn App.new(take plan: Plan) -> App {
   booked = Day.new(plan)
   train = booked.order.first() else panic("a plan with no trains is refused as it's loaded")
   traced = booked.main_share(train)
-  App { booked: Frozen.of(booked), train, traced }
+  spares = Spares.new(booked.plan)
+  App { booked: Frozen.of(booked), spares, train, traced }
 }
 
 // The day with all the spares that have been sent in.
@@ -103,12 +123,10 @@ pub fn App.traced_trains(self) -> Set<Size> {
   Set.of((@day().chain(place) + @trail).map(step => step.train))
 }
 
-pub fn App.spares(self) -> Spares { Spares.new(@booked.plan) }
-
 pub fn App.handovers(self) -> List<Handover> { @trials.flat_map(trial => trial.handovers) }
 
 pub fn App.open_offers(edit self) {
-  Choices { offers, ruled_out } = @spares().choices_for(@day(), @train)
+  Choices { offers, ruled_out } = @spares.choices_for(@day(), @train)
   @open(:offers(:this_train(ruled_out), Frozen.of(offers)))
 }
 
@@ -120,7 +138,7 @@ pub fn App.start_search(edit self) {
 pub fn App.continue_search(edit self) {
   some(:searching(so_far)) = @dialog else return
   var search = so_far
-  match search.advance(@spares(), @day(), search_slice.ceil_div(@day().trips.size)) {
+  match search.advance(@spares, @day(), search_slice.ceil_div(@day().trips.size)) {
     some(offers) => @open(:offers(:whole_day, Frozen.of(offers)))
     none => @open(:searching(search))
   }
@@ -130,7 +148,11 @@ pub fn App.open_comparison(edit self) {
   @open(:comparison(Frozen.of(compare(@booked.value, @day()))))
 }
 
-fn App.open(edit self, take dialog: Dialog) { (@dialog, @choice) = (dialog, 0) }
+fn App.open(edit self, take dialog: Dialog) {
+  proved require is_current(dialog, @spares, latest(@booked.value, @trials))
+
+  (@dialog, @choice) = (dialog, 0)
+}
 
 pub fn App.close_dialog(edit self) { @dialog = none }
 
@@ -140,18 +162,26 @@ pub fn App.accept_offer(edit self) {
   claim @booked == old @booked and (old @trials).is_prefix_of(@trials)
   claim @trials.size <= (old @trials).size + 1
 
+  // The day loses just as many fewer minutes as the offer said.
+  claim if (old @dialog) is some(:offers(_, listed)) and listed.get(old @choice) is some(chosen) {
+    total_lateness(latest(@booked.value, @trials))
+      == total_lateness(latest(@booked.value, old @trials)) - chosen.saves
+  }
+
   some(:offers(_, offers)) = @dialog else return
   offer = offers.get(@choice) else return
   relief = offer.relief
   handovers = handovers_in(relief, @day().plan)
-  @trials.push(Trial { relief, handovers, day: Frozen.of(send_in(@day(), relief)) })
-  @select(relief.train)
+  day = send_in(@day(), relief)
   @close_dialog()
+  @trials.push(Trial { relief, handovers, day: Frozen.of(day) })
+  @select(relief.train)
 }
 
 pub fn App.undo_relief(edit self) {
   claim @booked == old @booked and @trials == (old @trials)[..max((old @trials).size - 1, 0)]
 
+  @close_dialog()
   trial = @trials.pop() else return
   @select(trial.relief.train)
 }

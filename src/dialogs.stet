@@ -143,7 +143,7 @@ fn offer_cell(plan: Plan, offer: Offer, column: OfferColumn) {
 }
 
 fn spare_lines(app: App) -> List<Text> {
-  (spares, handovers) = (app.spares(), app.handovers())
+  (spares, handovers) = (app.spares, app.handovers())
   lines = Role.all.flat_map(role => {
     spares.of(role).map(spare => words.standby(handovers, app.day().plan, role, spare))
   })
