@@ -5,8 +5,9 @@ part carrying_proof
 import ./blame { Blame, Origin, Share }
 import ./blame_spec { minutes_from }
 import ./carrying_spec {
-  Stretch, are_possible, by_minute, first_passed, is_charged, is_handed_on, is_sole_way,
-  minutes_waited, one_had, overlap, part, repeated, shares_of, stretches_of, waited_off,
+  Stretch, all_brought, brought_in, brought_off, newest_of, not_brought, passed_in, are_possible,
+  by_minute, first_passed, is_charged, is_handed_on, is_sole_way, minutes_waited, one_had, overlap,
+  part, repeated, shares_of, stretches_of, waited_off,
 }
 import ./roster { Role }
 import ./waiting { Cause, Need }
@@ -26,6 +27,10 @@ pub fn pass_on(carries: [Carry?], earlier: [List<Share>]) -> List<List<Share>> {
   proved require are_possible(stretches_of(carries), earlier)
   claim result.size == carries.size
   claim every at, shares in result { is_handed_on(shares, carries, at, earlier) }
+  claim every at, shares in result {
+    by_minute(shares) == passed_in(stretches_of(carries), at, earlier)
+  }
+
   claim every origin: Origin {
     one_had(
       result.sum(shares => minutes_from(shares, origin)),
@@ -40,9 +45,13 @@ pub fn pass_on(carries: [Carry?], earlier: [List<Share>]) -> List<List<Share>> {
   proof dealing_begins(full, carries, earlier)
   for at, item in carries {
     invariant all.size == at and is_dealt(all, pools, full, carries, earlier)
+    invariant every done, shares in all {
+      by_minute(shares) == passed_in(stretches_of(carries), done, earlier)
+    }
 
     carry = item else {
       proof none_is_dealt(all, pools, full, carries, earlier)
+      prove passed_in(stretches_of(carries), at, earlier).is_empty()
       all.push([])
       continue
     }
@@ -53,6 +62,7 @@ pub fn pass_on(carries: [Carry?], earlier: [List<Share>]) -> List<List<Share>> {
     passed = carry.relay(pool, 0, carry.minutes())
     pool = carry.relay(pool, carry.minutes(), length(pool))
     proof pool_is_dealt(carry, passed, pools, all, before, full, carries, earlier)
+    proof turn_is_passed(carry, before, full, all, carries, earlier)
     all.push(passed)
   }
 
@@ -65,13 +75,20 @@ pub fn pass_on(carries: [Carry?], earlier: [List<Share>]) -> List<List<Share>> {
 fn pool_minutes(carries: [Carry?], earlier: [List<Share>]) -> Pools {
   proved require are_possible(stretches_of(carries), earlier)
   claim is_pooled(result, stretches_of(carries), carries.size, earlier)
+  claim have_brought(result, stretches_of(carries), earlier)
 
   var pools = Pools(), taken = List<Share>()
   for at, item in carries {
     invariant is_pooled(pools, stretches_of(carries), at, earlier)
     invariant is_taken(taken, pools, stretches_of(carries), at, earlier)
+    invariant have_brought(pools, stretches_of(carries)[..at], earlier)
+    invariant by_minute(taken) == all_brought(stretches_of(carries)[..at], earlier)
 
-    carry = item else continue
+    carry = item else {
+      proof none_is_brought(pools, stretches_of(carries), at, earlier)
+      continue
+    }
+
     left = without_newest(earlier[carry.link], taken)
     newest = carry.relay(left, length(left) - carry.minutes(), length(left))
     spec before = pools
@@ -89,6 +106,16 @@ fn pool_minutes(carries: [Carry?], earlier: [List<Share>]) -> Pools {
       at,
       earlier,
     )
+    proof more_is_brought(
+      newest,
+      pools,
+      taken,
+      before,
+      carry.link,
+      stretches_of(carries),
+      at,
+      earlier,
+    )
     taken += newest
   }
 
@@ -98,6 +125,7 @@ fn pool_minutes(carries: [Carry?], earlier: [List<Share>]) -> Pools {
 // Leaves out the newest minutes from each origin, as many as `taken` has.
 fn without_newest(shares: [Share], taken: [Share]) -> List<Share> {
   claim is_left(result, shares, taken)
+  claim by_minute(result) == not_brought(by_minute(shares), by_minute(taken))
 
   var to_drop = Map<Origin, Int>(), left = List<Share>()
   for at, share in taken {
@@ -111,6 +139,7 @@ fn without_newest(shares: [Share], taken: [Share]) -> List<Share> {
     invariant is_owed(to_drop, taken, shares[at..]) and is_left_of(left, shares, at, taken)
     invariant left.sum(done => done.minutes) - to_drop.values().sum()
       == shares[at..].sum(done => done.minutes) - taken.sum(done => done.minutes)
+    invariant by_minute(left.reversed()) == not_brought(by_minute(shares[at..]), by_minute(taken))
 
     edit owed = to_drop.get_or_insert(share.blame.origin, 0)
     dropped = min(owed, share.minutes)
@@ -121,6 +150,7 @@ fn without_newest(shares: [Share], taken: [Share]) -> List<Share> {
     }
 
     proof share_is_cut(left, before, dropped, shares, at, taken)
+    proof share_is_not_brought(shares, at, taken)
   }
 
   prove to_drop.values().sum() >= 0

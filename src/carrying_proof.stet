@@ -29,10 +29,6 @@ proof fn part_has_fewer(minutes: [Origin], from: Int, until: Int) {
 
 // Leaving out what has been taken.
 
-spec fn newest_of(minutes: [Origin], count: Int) -> [Origin] {
-  part(minutes, minutes.size - count, minutes.size)
-}
-
 // `taken` has just the shares' newest `count` minutes, and any from origins that they don't have.
 spec fn has_newest(taken: [Share], shares: [Share], count: Int) -> Bool {
   every origin: Origin {
@@ -119,6 +115,7 @@ proof fn share_is_cut(
   }
 
   claim is_left_of(after, shares, at, taken)
+  claim by_minute(after.reversed()) == repeated(origin, run - dropped) + by_minute(left.reversed())
 
   if after.last() is some(kept) and dropped < run {
     prove after.reversed() == [kept] + left.reversed()
@@ -137,6 +134,39 @@ proof fn share_is_cut(
   } by {
     run_is_cut(by_minute(shares[..at]), origin, run, by_minute(shares[at + 1..]), count)
   }
+}
+
+proof fn run_is_not_brought(origin: Origin, run: Int, newer: [Origin], brought: [Origin]) {
+  require run >= 0
+
+  spec dropped = min(max(brought.count_of(origin) - newer.count_of(origin), 0), run)
+  claim not_brought(repeated(origin, run) + newer, brought)
+    == repeated(origin, run - dropped) + not_brought(newer, brought)
+
+  decreases run
+
+  if run == 0 { return }
+  run_is_not_brought(origin, run - 1, newer, brought)
+  spec all = repeated(origin, run) + newer
+  prove all[0] == origin and all[1..] == repeated(origin, run - 1) + newer
+  prove all.count_of(origin) == run + newer.count_of(origin)
+  if dropped < run { repeated_joined(origin, 1, run - 1 - dropped) }
+}
+
+proof fn share_is_not_brought(shares: [Share], at: Int, taken: [Share]) {
+  require 0 <= at < shares.size
+
+  spec origin = shares[at].blame.origin
+  spec run = shares[at].minutes
+  spec dropped =
+    min(max(minutes_from(taken, origin) - minutes_from(shares[at + 1..], origin), 0), run)
+  claim not_brought(by_minute(shares[at..]), by_minute(taken))
+    == repeated(origin, run - dropped) + not_brought(by_minute(shares[at + 1..]), by_minute(taken))
+
+  by_minute_joined([shares[at]], shares[at + 1..])
+  prove shares[at..] == [shares[at]] + shares[at + 1..]
+  prove by_minute(shares[at..]) == repeated(origin, run) + by_minute(shares[at + 1..])
+  run_is_not_brought(origin, run, by_minute(shares[at + 1..]), by_minute(taken))
 }
 
 // Filling the pools.
@@ -300,6 +330,48 @@ proof fn pool_grows(
   }
 }
 
+// Each pool has just what these stretches bring off its train.
+spec fn have_brought(pools: Pools, stretches: [Stretch?], earlier: [List<Share>]) -> Bool {
+  opaque
+
+  every link: Size {
+    by_minute(pool_of(pools, link)) == brought_off(link, stretches, earlier)
+  }
+}
+
+proof fn none_is_brought(pools: Pools, stretches: [Stretch?], at: Int, earlier: [List<Share>]) {
+  require 0 <= at < stretches.size and stretches[at] is none
+  require have_brought(pools, stretches[..at], earlier)
+  claim have_brought(pools, stretches[..=at], earlier)
+  claim all_brought(stretches[..=at], earlier) == all_brought(stretches[..at], earlier)
+
+  prove stretches[..=at][..at] == stretches[..at]
+}
+
+proof fn more_is_brought(
+  newest: [Share],
+  after: Pools,
+  taken: [Share],
+  pools: Pools,
+  link: Size,
+  stretches: [Stretch?],
+  at: Int,
+  earlier: [List<Share>],
+) {
+  require 0 <= at < stretches.size and stretches[at] is some(stretch) and stretch.link == link
+  require have_brought(pools, stretches[..at], earlier)
+  require by_minute(taken) == all_brought(stretches[..at], earlier)
+  require by_minute(newest) == brought_in(stretches[at], by_minute(taken), earlier)
+  require is_changed(after, pools, link) and pool_of(after, link) == newest + pool_of(pools, link)
+  claim have_brought(after, stretches[..=at], earlier)
+  claim by_minute(taken + newest) == all_brought(stretches[..=at], earlier)
+
+  prove stretches[..=at][..at] == stretches[..at]
+
+  by_minute_joined(taken, newest)
+  by_minute_joined(newest, pool_of(pools, link))
+}
+
 // Dealing the minutes out.
 
 spec fn dealt(all: [List<Share>], origin: Origin) -> Int {
@@ -418,6 +490,30 @@ proof fn pool_is_dealt(
   prove every origin: Origin {
     minutes_from(passed, origin) + pooled(after, origin) == pooled(pools, origin)
   }
+}
+
+proof fn turn_is_passed(
+  carry: Carry,
+  pools: Pools,
+  full: Pools,
+  all: [List<Share>],
+  carries: [Carry?],
+  earlier: [List<Share>],
+) {
+  require is_dealt(all, pools, full, carries, earlier)
+  require all.size < carries.size and carries[all.size] == carry
+  require have_brought(full, stretches_of(carries), earlier)
+  claim part(by_minute(pool_of(pools, carry.link)), 0, carry.until - carry.from)
+    == passed_in(stretches_of(carries), all.size, earlier)
+
+  spec whole = by_minute(pool_of(full, carry.link))
+  spec sooner = waited_off(carry.link, stretches_of(carries)[..all.size])
+  prove are_possible(stretches_of(carries), earlier) and are_drawn(pools, full, carries, all.size)
+  prove sooner >= 0
+  prove whole == brought_off(carry.link, stretches_of(carries), earlier)
+  prove by_minute(pool_of(pools, carry.link)) == part(whole, sooner, whole.size)
+  prove part(by_minute(pool_of(pools, carry.link)), 0, carry.until - carry.from)
+    == part(whole, sooner, sooner + carry.until - carry.from)
 }
 
 proof fn dealing_ends(

@@ -32,6 +32,10 @@ pub spec fn part(minutes: [Origin], from: Int, until: Int) -> [Origin] {
   minutes[start..max(min(until, minutes.size), start)]
 }
 
+pub spec fn newest_of(minutes: [Origin], count: Int) -> [Origin] {
+  part(minutes, minutes.size - count, minutes.size)
+}
+
 // A Carry, with numbers of any size.
 pub spec data Stretch { role: Role, link: Int, from: Int, until: Int }
 
@@ -80,8 +84,52 @@ pub spec fn waited_off(link: Int, stretches: [Stretch?]) -> Int {
   })
 }
 
-// The first of its train's late minutes that the stretch at `at` passes on. This is none if one of
-// that train's delays also comes by way of another.
+// Each minute that has been brought rules out the newest of these that has the same origin.
+pub spec fn not_brought(minutes: [Origin], brought: [Origin]) -> [Origin] {
+  oldest = minutes.first() else return []
+  newer = not_brought(minutes[1..], brought)
+  if minutes.count_of(oldest) > brought.count_of(oldest) { [oldest] + newer } else { newer }
+}
+
+// Whoever is waited for brings the newest minutes of their own last train that haven't been brought
+// already, as far as there are any.
+pub spec fn brought_in(item: Stretch?, brought: [Origin], earlier: [List<Share>]) -> [Origin] {
+  stretch = item else return []
+  left = not_brought(by_minute(shares_of(earlier, stretch.link)), brought)
+  newest_of(left, stretch.until - stretch.from)
+}
+
+pub spec fn all_brought(stretches: [Stretch?], earlier: [List<Share>]) -> [Origin] {
+  item = stretches.last() else return []
+  sooner = all_brought(stretches[..stretches.size - 1], earlier)
+  sooner + brought_in(item, sooner, earlier)
+}
+
+// What's brought by all those who come off the train `link`, from oldest to newest. Each of them
+// finds only older minutes left than the one before did.
+pub spec fn brought_off(link: Int, stretches: [Stretch?], earlier: [List<Share>]) -> [Origin] {
+  item = stretches.last() else return []
+  sooner = stretches[..stretches.size - 1]
+  newer = brought_off(link, sooner, earlier)
+  if item is some(stretch) and stretch.link == link {
+    brought_in(item, all_brought(sooner, earlier), earlier) + newer
+  } else {
+    newer
+  }
+}
+
+// The origin of each minute that the stretch at `at` passes on. Those who come off one train pass
+// on what they bring together, in the order in which they're waited for.
+pub spec fn passed_in(stretches: [Stretch?], at: Int, earlier: [List<Share>]) -> [Origin] {
+  opaque
+
+  some(some(stretch)) = stretches.get(at) else return []
+  sooner = waited_off(stretch.link, stretches[..at])
+  part(brought_off(stretch.link, stretches, earlier), sooner, sooner + stretch.until - stretch.from)
+}
+
+// Where none of a train's delays also comes by way of another, there's a plainer rule. This is the
+// first of that train's late minutes that the stretch at `at` then passes on.
 pub spec fn first_passed(stretches: [Stretch?], at: Int, earlier: [List<Share>]) -> Int? {
   some(some(stretch)) = stretches.get(at) else return none
   if not is_sole_way(stretch.link, stretches, earlier) { return none }
