@@ -3,13 +3,14 @@ part blame_proof
 
 import ./blame_spec {
   as_booked, blame_for, blame_for_joined, break_is_added, culprit_is_no_scapegoat, explain_route,
-  explain_trip, explain_waits, is_blame_for_waiting, is_fair, is_over, is_own, is_tight,
-  is_to_blame, is_traced, leads_back, minutes_from, never_grows, no_break_is_added, ready_on_time,
-  stretch_in, stretches_in, taken_over, trace_breaks, trip_is_explained, usual_rest,
+  explain_trip, explain_waits, has_its_origin, is_blame_for_waiting, is_fair, is_over, is_own,
+  is_tight, is_to_blame, is_traced, leads_back, minutes_from, never_grows, no_break_is_added,
+  ready_on_time, stretch_in, stretches_in, taken_over, trace_breaks, trip_is_explained, usual_rest,
 }
 import ./carrying { Carry, pass_on }
 import ./carrying_spec {
-  by_minute, first_passed, is_handed_on, minutes_waited, one_had, part, stretch_of, stretches_of,
+  by_minute, first_passed, is_handed_on, minutes_waited, one_had, part, passed_in, stretch_of,
+  stretches_of,
 }
 import ./plan { Plan }
 import ./replay { Trip, spell_first }

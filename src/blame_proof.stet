@@ -163,6 +163,7 @@ proof fn minute_is_explained(
   require fits(passed, wait, plan, trips, earlier)
     and start_at(passed, first, wait, plan, trips, earlier)
   claim is_blame_for_waiting(blame, wait, first, minute, plan, trips, earlier)
+  claim has_its_origin(blame, wait, by_minute(passed), minute, plan, trips, earlier)
 
   stretch = stretch_in(wait, plan, trips, earlier) else return
   overdue = minute - ready_on_time(plan, trips, stretch.role, stretch.link, earlier.size)
@@ -193,6 +194,7 @@ proof fn wait_is_explained(
   require is_divided(added, waits[at], passed, plan, trips, earlier)
   require fits(passed, waits[at], plan, trips, earlier)
     and start_at(passed, first, waits[at], plan, trips, earlier)
+  require by_minute(passed) == passed_in(stretches_in(waits, plan, trips, earlier), at, earlier)
 
   claim explain_waits(shares + added, waits, at + 1, plan, trips, earlier)
 
@@ -208,6 +210,15 @@ proof fn wait_is_explained(
       trips,
       earlier,
     )
+      and has_its_origin(
+        blame_for(shares + added, minute - due),
+        waits[at],
+        by_minute(passed),
+        minute,
+        plan,
+        trips,
+        earlier,
+      )
   } by {
     minute_is_explained(
       blame_for(added, minute - waits[at].from),

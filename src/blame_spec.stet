@@ -1,7 +1,7 @@
 // Where a late minute came from, in the words that the attribution is proved against. None of this
 // is run. `earlier` has the shares of all the trains before the one in question.
 import ./blame { Blame, Origin, Share }
-import ./carrying_spec { Stretch, first_passed }
+import ./carrying_spec { Stretch, first_passed, passed_in }
 import ./plan { Plan }
 import ./replay { Trip }
 import ./replay_spec { before_break, spell_start }
@@ -240,7 +240,8 @@ pub spec fn stretches_in(
 }
 
 // The blame is the one that the rules give that minute of the wait. `first` is the first of the
-// last train's minutes that the wait passes on, unless a delay that comes two ways leaves a choice.
+// last train's minutes that the wait passes on. If a delay comes two ways, that's none, and only
+// `has_its_origin` says which they are.
 pub spec fn is_blame_for_waiting(
   blame: Blame?,
   wait: Wait,
@@ -292,6 +293,32 @@ pub spec fn is_blame_for_waiting(
   given.is_extra_break and given.cause == wait.cause and need is :rest(_)
 }
 
+// If the lateness of the member's last train could explain the minute, it has just the origin that
+// the rules give it. `passed` has the origins of the minutes that the wait passes on. They fill the
+// stretch from its end, and any minutes before them are "Tight plan".
+pub spec fn has_its_origin(
+  blame: Blame?,
+  wait: Wait,
+  passed: [Origin],
+  minute: Int,
+  plan: Plan,
+  trips: [Trip],
+  earlier: [List<Share>],
+) -> Bool {
+  opaque
+
+  stretch = stretch_in(wait, plan, trips, earlier) else return true
+  overdue = minute - ready_on_time(plan, trips, stretch.role, stretch.link, earlier.size)
+  if not (0 <= overdue < stretch.until) { return true }
+  given = blame else return false
+  late = passed.size - (stretch.until - overdue)
+  if late < 0 { return is_tight(given, earlier.size) }
+  given.origin == passed[late]
+    and given.link is some(link)
+    and link == stretch.link
+    and not given.is_extra_break
+}
+
 // Each minute of the first `count` waits has the right blame in the shares, which begin when the
 // train was due.
 pub spec fn explain_waits(
@@ -315,6 +342,15 @@ pub spec fn explain_waits(
         trips,
         earlier,
       )
+        and has_its_origin(
+          blame_for(shares, late),
+          waits[at],
+          passed_in(stretches_in(waits, plan, trips, earlier), at, earlier),
+          minute,
+          plan,
+          trips,
+          earlier,
+        )
     }
   }
 }
