@@ -5,9 +5,9 @@ part carrying_proof
 import ./blame { Blame, Origin, Share }
 import ./blame_spec { minutes_from }
 import ./carrying_spec {
-  Stretch, all_brought, brought_in, brought_off, newest_of, not_brought, passed_in, are_possible,
-  by_minute, first_passed, is_charged, is_handed_on, is_sole_way, minutes_waited, one_had, overlap,
-  part, repeated, shares_of, stretches_of, waited_off,
+  Stretch, all_brought, are_possible, brought_in, brought_off, by_minute, first_passed, is_charged,
+  is_handed_on, is_sole_way, minutes_waited, newest_of, not_brought, one_had, overlap, part,
+  passed_in, repeated, shares_of, stretches_of, waited_off,
 }
 import ./roster { Role }
 import ./waiting { Cause, Need }

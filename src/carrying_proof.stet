@@ -147,10 +147,6 @@ proof fn run_is_not_brought(origin: Origin, run: Int, newer: [Origin], brought: 
 
   if run == 0 { return }
   run_is_not_brought(origin, run - 1, newer, brought)
-  spec all = repeated(origin, run) + newer
-  prove all[0] == origin and all[1..] == repeated(origin, run - 1) + newer
-  prove all.count_of(origin) == run + newer.count_of(origin)
-  if dropped < run { repeated_joined(origin, 1, run - 1 - dropped) }
 }
 
 proof fn share_is_not_brought(shares: [Share], at: Int, taken: [Share]) {
@@ -164,8 +160,6 @@ proof fn share_is_not_brought(shares: [Share], at: Int, taken: [Share]) {
     == repeated(origin, run - dropped) + not_brought(by_minute(shares[at + 1..]), by_minute(taken))
 
   by_minute_joined([shares[at]], shares[at + 1..])
-  prove shares[at..] == [shares[at]] + shares[at + 1..]
-  prove by_minute(shares[at..]) == repeated(origin, run) + by_minute(shares[at + 1..])
   run_is_not_brought(origin, run, by_minute(shares[at + 1..]), by_minute(taken))
 }
 
@@ -344,8 +338,6 @@ proof fn none_is_brought(pools: Pools, stretches: [Stretch?], at: Int, earlier: 
   require have_brought(pools, stretches[..at], earlier)
   claim have_brought(pools, stretches[..=at], earlier)
   claim all_brought(stretches[..=at], earlier) == all_brought(stretches[..at], earlier)
-
-  prove stretches[..=at][..at] == stretches[..at]
 }
 
 proof fn more_is_brought(
@@ -366,9 +358,6 @@ proof fn more_is_brought(
   claim have_brought(after, stretches[..=at], earlier)
   claim by_minute(taken + newest) == all_brought(stretches[..=at], earlier)
 
-  prove stretches[..=at][..at] == stretches[..at]
-
-  by_minute_joined(taken, newest)
   by_minute_joined(newest, pool_of(pools, link))
 }
 
@@ -506,14 +495,8 @@ proof fn turn_is_passed(
   claim part(by_minute(pool_of(pools, carry.link)), 0, carry.until - carry.from)
     == passed_in(stretches_of(carries), all.size, earlier)
 
-  spec whole = by_minute(pool_of(full, carry.link))
   spec sooner = waited_off(carry.link, stretches_of(carries)[..all.size])
-  prove are_possible(stretches_of(carries), earlier) and are_drawn(pools, full, carries, all.size)
   prove sooner >= 0
-  prove whole == brought_off(carry.link, stretches_of(carries), earlier)
-  prove by_minute(pool_of(pools, carry.link)) == part(whole, sooner, whole.size)
-  prove part(by_minute(pool_of(pools, carry.link)), 0, carry.until - carry.from)
-    == part(whole, sooner, sooner + carry.until - carry.from)
 }
 
 proof fn dealing_ends(

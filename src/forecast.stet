@@ -2,8 +2,8 @@
 // reliefs that it can't afford a whole replay for each.
 import ./day { Day }
 import ./forecast_spec {
-  are_timed, has_same_times, is_held_at_start, is_kept, is_linked, is_timed, is_unready,
-  rosters_are_linked, times_are_kept,
+  are_timed, has_same_times, is_held_at_start, is_linked, is_timed, is_unready, rosters_are_linked,
+  times_are_kept,
 }
 import ./replay { Trip, spell_first }
 import ./roster { Roster, is_reworked }
@@ -27,7 +27,6 @@ pub fn forecast(day: Day, drivers: Roster, conductors: Roster) -> List<Trip> {
   trips.reserve(day.trips.size)
   for train, booked in day.plan.trains.value {
     invariant trips.size == train
-    invariant are_timed(trips, day.plan.trains.value, before.vehicles, drivers, conductors)
     invariant vehicles_changed.is_right(before.vehicles, before.vehicles, trips, day.trips)
     invariant drivers_changed.is_right(drivers, before.drivers, trips, day.trips)
     invariant conductors_changed.is_right(conductors, before.conductors, trips, day.trips)
@@ -99,12 +98,8 @@ fn next_times(
   claim is_timed(result, train, vehicles, drivers, conductors, earlier)
 
   var departs = Int(train.departs)
-  for at, delay in train.delays {
+  for delay in train.delays {
     invariant departs == train.departs or is_held_at_start(train, departs - 1)
-    invariant departs >= train.departs
-    invariant every done in train.delays[..at] {
-      if done.stage is :start { train.departs + done.minutes <= departs }
-    }
 
     if delay.stage is :start { departs = max(departs, train.departs + delay.minutes) }
   }
@@ -112,9 +107,6 @@ fn next_times(
   // A wait for one member can make a break due for another, so go round until nobody needs one.
   loop {
     invariant departs >= train.departs and not is_held_at_start(train, departs)
-    invariant every minute in train.departs..departs {
-      is_kept(train, vehicles, drivers, conductors, earlier, minute)
-    }
 
     with_vehicle = wait_for(vehicles, train, earlier, departs)
     with_driver = wait_for(drivers, train, earlier, with_vehicle)

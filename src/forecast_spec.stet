@@ -6,7 +6,7 @@ import ./replay { Trip }
 import ./replay_spec { is_by_the_rules, is_needed, is_stopped_by, spell_start }
 import ./roster { Role, Roster, works_both }
 import ./timetable { Train }
-import ./waiting { Cause, Need }
+import ./waiting { Need }
 
 // Whether the train's member in this roster has any need at `minute`.
 pub spec fn is_unready(train: Train, roster: Roster, earlier: [Trip], minute: Int) -> Bool {
@@ -180,14 +180,6 @@ proof fn waits_cover(plan: Plan, earlier: [Trip], trip: Trip, count: Int) {
 
   if count == 0 { return }
   waits_cover(plan, earlier, trip, count - 1)
-  wait = trip.waits[count - 1]
-  prove every minute in wait.from..wait.until {
-    is_kept(
-      train, plan.rosters.vehicles, plan.rosters.drivers, plan.rosters.conductors, earlier, minute,
-    )
-  } by {
-    prove is_stopped_by(wait.cause, plan, earlier, minute)
-  }
 }
 
 pub proof fn replay_is_timed(plan: Plan, earlier: [Trip], trip: Trip) {
@@ -203,7 +195,6 @@ pub proof fn replay_is_timed(plan: Plan, earlier: [Trip], trip: Trip) {
     not is_stopped_by(:delay(position), plan, earlier, trip.departs)
   }
 
-  prove not is_held_at_start(train, trip.departs)
   prove every role: Role {
     not is_unready(train, plan.rosters.of(role), earlier, trip.departs)
   } by {
@@ -215,10 +206,6 @@ pub proof fn replay_is_timed(plan: Plan, earlier: [Trip], trip: Trip) {
 
     unready_has_a_need(train, plan.rosters.of(role), earlier, trip.departs)
   }
-
-  prove not is_unready(train, plan.rosters.of(:vehicle), earlier, trip.departs)
-  prove not is_unready(train, plan.rosters.of(:driver), earlier, trip.departs)
-  prove not is_unready(train, plan.rosters.of(:conductor), earlier, trip.departs)
 }
 
 // A train keeps the times that it had in a replay, if nothing has changed for those who work it.
@@ -245,30 +232,6 @@ pub proof fn times_are_kept(
   is_ready_alike(plan.trains[train], before.vehicles, before.vehicles, earlier, replayed[..train])
   is_ready_alike(plan.trains[train], drivers, before.drivers, earlier, replayed[..train])
   is_ready_alike(plan.trains[train], conductors, before.conductors, earlier, replayed[..train])
-  prove every minute: Int {
-    is_kept(plan.trains[train], before.vehicles, drivers, conductors, earlier, minute) == is_kept(
-      plan.trains[train],
-      before.vehicles,
-      before.drivers,
-      before.conductors,
-      replayed[..train],
-      minute,
-    )
-  }
-}
-
-proof fn times_are_unique(
-  one: Trip,
-  other: Trip,
-  train: Train,
-  vehicles: Roster,
-  drivers: Roster,
-  conductors: Roster,
-  earlier: [Trip],
-) {
-  require is_timed(one, train, vehicles, drivers, conductors, earlier)
-  require is_timed(other, train, vehicles, drivers, conductors, earlier)
-  claim has_same_times(one, other)
 }
 
 // The first `count` trips of a forecast have the times that a replay gives them.
@@ -287,7 +250,6 @@ pub proof fn forecast_is_right(trips: [Trip], plan: Plan, replayed: [Trip], coun
   if count == 0 { return }
   train = count - 1
   forecast_is_right(trips, plan, replayed, train)
-  rosters_are_linked(plan)
   times_are_kept(
     replayed[train],
     rosters.drivers,
@@ -296,23 +258,10 @@ pub proof fn forecast_is_right(trips: [Trip], plan: Plan, replayed: [Trip], coun
     plan,
     replayed,
   )
-  times_are_unique(
-    trips[train],
-    replayed[train],
-    plan.trains[train],
-    rosters.vehicles,
-    rosters.drivers,
-    rosters.conductors,
-    trips[..train],
-  )
 }
 
 pub proof fn rosters_are_linked(plan: Plan) {
   claim is_linked(plan.rosters.vehicles) and plan.rosters.vehicles.jobs.size == plan.trains.size
   claim is_linked(plan.rosters.drivers) and plan.rosters.drivers.jobs.size == plan.trains.size
   claim is_linked(plan.rosters.conductors) and plan.rosters.conductors.jobs.size == plan.trains.size
-
-  prove is_linked(plan.rosters.of(:vehicle))
-  prove is_linked(plan.rosters.of(:driver))
-  prove is_linked(plan.rosters.of(:conductor))
 }

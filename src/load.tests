@@ -1,7 +1,7 @@
 import ./day { Day }
+import ./drawn { Railway, Run, position_of, railways }
 import ./sketch { sample_signing_off }
 import ./timetable { Time }
-import ./drawn { Railway, Run, position_of, railways }
 
 const good = Files {
   timetable: "train,vehicle,from,departs,to,arrives\nback,U1,Bay,24:00,Hub,24:30\nout,U1,Hub,23:20,Bay,23:50\n",

@@ -3,7 +3,7 @@ import ./day { Day, total_lateness }
 import ./forecast_spec { are_timed, forecast_is_right, has_same_times }
 import ./plan { Plan, Relief, is_outcome, is_staffed }
 import ./replay { Trip }
-import ./roster { Cover, Role, Roster, follows_on }
+import ./roster { Cover, Role, Roster }
 import ./spares { Offer, Spares }
 
 // No train that one of these spares works arrives after they sign off.
@@ -44,12 +44,6 @@ proof fn staffing_is_unique(
 ) {
   require is_staffed(plan, role, train, cover, one) and is_staffed(plan, role, train, cover, other)
   claim one == other
-
-  prove every at in 0..one.jobs.size { one.jobs[at].member == other.jobs[at].member }
-  prove every at in 0..one.jobs.size { one.jobs[at] == other.jobs[at] } by {
-    prove follows_on(plan.trains.value, one.members, one.jobs, at)
-    prove follows_on(plan.trains.value, other.members, other.jobs, at)
-  }
 }
 
 // What a forecast shows of a relief is true of the day that sending it gives.

@@ -119,10 +119,6 @@ pub fn Roster.idle_members(self) -> List<Size> {
   }
 
   for member, works in is_working {
-    invariant every other: Size {
-      idle.has(other) == (other < member and not is_working[other])
-    }
-
     if not works { idle.push(member) }
   }
 
