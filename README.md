@@ -5,7 +5,7 @@ Replays a railway day in the terminal, to show lateness passing between trains t
     stet build
     tmp/main sample
 
-In the sample, points fail at Fellside at 07:18, and the 19:20 to Saltby leaves late. Press End and then ← four times to reach it, and `o` to go back to the fault. Then press `w`, Enter and `c`: one spare conductor saves 494 of the day's 814 minutes.
+In the sample, points fail at Fellside at 07:18, and the 19:20 to Saltby leaves late. Press End and then ← four times to reach it, and `o` to go back to the fault. Then press `w`, Enter and `c`: one spare conductor covers eight trains, and saves 673 of the day's 814 minutes.
 
 | Key | What it does |
 |-|-|
@@ -15,14 +15,22 @@ In the sample, points fail at Fellside at 07:18, and the 19:20 to Saltby leaves 
 | `o` | Follow the links all the way to the origin |
 | Backspace | Come back along a link |
 | Tab | Trace another share of this train's lateness |
-| `s` | Send a spare to this departure |
-| `w` | List where in the day a spare would save most, and send one there |
-| `u` | Take back the last spare |
-| `c` | Compare the minutes lost with and without the spares |
-| Esc | Close a list |
+| `s` | List the covers that the spares could take from this departure, and send one |
+| `w` | List each departure's best offer, where that saves time, and send one |
+| `u` | Take back the latest sending |
+| `c` | Compare the minutes lost with and without the spares, and list the covers sent |
+| → ← in a list | Scroll the spares or the covers below it, if there are too many to fit |
+| Esc | Close a list, or stop `w` |
 | `q` | Close a list, or quit |
 
 It's laid out for 80 columns by 24 rows or more, and it changes no file.
+
+**The minutes charged to a delay aren't what removing it would save.** They say where each late minute came from. Without that delay, another may have held the same train, and a delay can even help the day by giving someone a break. Only an offer's saving is worked out by running the day again.
+
+## Covers
+A spare covers one or more trains in a row for whoever works them, who may be another spare. That person waits at the station and takes their duty back, so a cover ends where their next train leaves from that station, or with their last train. The spare then stands by where it ended, and can be sent again, earlier or later in the day, as long as all their trains join up. In the sample, Tess can cover 2F05 to 2F06 and then 2S11 to 2S12, and save the same 673 minutes with four trains.
+
+Each offer shows its last train, when that would be in, and the saving. A whole crew is offered if it beats every spare alone. Nothing is offered that would bring any spare in after they sign off, and `s` says whose hours leave a spare with no offer. Below the offers is every spare's station, hours and covers.
 
 ## Your own day
 Put five CSV files in a folder, as in [sample/](sample). Their rows can be in any order, which only matters for settling a tie. Times run from 00:00 to 47:59, so ten past midnight is 24:10, and minutes run from 0 to 1440.
@@ -30,7 +38,7 @@ Put five CSV files in a folder, as in [sample/](sample). Their rows can be in an
 | File | Columns | A row is |
 |-|-|-|
 | timetable.csv | train, vehicle, from, departs, to, arrives | One run between two stations, with a name of its own |
-| crew.csv | name, role, station, signs_on | A `driver` or a `conductor`. Anyone with no duty is a spare |
+| crew.csv | name, role, station, signs_on, signs_off | A `driver` or a `conductor`. Anyone with no duty is a spare. `signs_off` only limits spares, and can be empty or left out |
 | duties.csv | name, train | A train that this person works. Each train needs one driver and one conductor |
 | breaks.csv | role, max_work, break | A rule. `driver,250,30` means no more than 250 minutes without a break of 30. `driver,,5` means 5 minutes between any two trains, and `vehicle,,5` is a turnaround. A role can have several |
 | delays.csv | train, where, minutes, reason | An original delay. At the `start`, it holds the train until that long after it was due. On the `route`, it lengthens the journey |
@@ -45,33 +53,34 @@ A delay can also reach a train by way of two different trains. Then **whoever is
 ## What's proved
 The proofs begin at the plan that has been read from the files, and end at the numbers that are handed to the screen. They cover the calls that finish: they don't show that the program never panics.
 
-For any plan that's accepted, with or without spares:
+For any plan that's accepted, and through every cover and hand-back:
 - No train leaves before it's due, or before its vehicle, driver and conductor have arrived or signed on, and have rested as the rules require. It leaves in the first minute that it can, and whatever it waited for really wasn't ready.
 - When several things aren't ready, it waits out the first of its own delays, its vehicle, its driver and its conductor, and then looks again.
 - Nobody works two trains at once, or starts from a station that they haven't reached.
 - A train's shares of lateness add up to exactly the minutes that it arrived late. So do the totals by origin, on both sides of the comparison.
-- Each late minute is charged to the delay, vehicle or person that the train was waiting for in that minute, or to the delay that slowed it. It has the origin and the link that the rules in NOTES.md give it, so whoever comes off a train, alone or together, passes on its newest minutes, once and in order. Where two of the trains that were waited for have minutes from the same origin, it's only proved that a minute which they could explain is either passed on by that person's last train, or is "Tight plan".
+- Each late minute is charged to the delay, vehicle or person that the train was waiting for in that minute, or to the delay that slowed it. It has the origin and the link that the rules in NOTES.md give it, so whoever comes off a train, alone or together, passes on its newest minutes, once and in order. Where two trains bring the same delay, the rule above gives which minute has which origin, and how many are "Tight plan".
 - Passing lateness on never makes it grow. Apart from an extra break, a train takes over no more minutes from an origin than one of the trains that it waited for had from that origin.
 - An extra break isn't charged to a delay whose minutes on the late train were too few to make it due, if another's were enough.
 - Apart from an extra break, a wait for someone off another train is only charged to this train's "Tight plan" if they'd have kept it waiting even had their last train been on time.
 - A link leads to an earlier train that has lateness from the same origin. It's the last train that the one who's charged worked, or for an extra break, one that this train's vehicle, driver or conductor worked.
-- A spare takes the chosen train and the rest of that one duty, and nothing else. The trains that were due before leave and arrive as they did, and wait for the same things.
-- The saving that's worked out for an offer, by `s` or by `w`, is just what sending those spares takes off the minutes lost on the day that it was worked out for.
+- A spare takes that one person's trains, from the chosen one to the cover's last, and nothing else changes hands. The trains that were due before leave and arrive as they did, and wait for the same things.
+- No spare ever arrives after signing off, whatever is sent or taken back. A spare here is anyone with no booked duty.
+- Every offer that's open, from `s` or `w`, is for the day as it stands, and its saving is just what sending it takes off the minutes lost.
 - Sending a spare keeps the earlier days as they were, and undoing drops only the latest.
 
 ## What's only tested
-Most of this is tested on days that are drawn at random and written out as the five files. They have up to 14 trains and three stations, their own rules for each role, turnarounds, and a sign-on time for each person. The results are compared with a plain model that goes a minute at a time (src/model.tests), which also checks the proved rules from the files onward.
-- That each train, delay, duty, rule and sign-on time in the files reaches the right train or person, that each person has one role, and that a plan is accepted just if it can be worked.
-- Which minutes are passed on, and how many are left as "Tight plan", where two of the trains that were waited for have minutes from the same origin.
-- That a spare leaves the shares of earlier trains alone, and that each spare is sent once.
-- Who is offered, in what order, and that the offers on the screen are for the day as it stands.
-- That `w` lists every place where the spares that it tries save time. No spare who's there in time does better. One who signs on late can, as NOTES.md says.
+Most of this is tested on days that are drawn at random and written out as the five files. They have up to 14 trains and three stations, their own rules for each role, turnarounds, and hours for each person. The results are compared with a plain model that goes a minute at a time (src/model.tests), which also checks the proved rules from the files onward.
+- That each train, delay, duty, rule and time of signing on or off in the files reaches the right train or person, that each person has one role, and that a plan is accepted just if it can be worked.
+- That a spare leaves the shares of earlier trains alone.
+- Who is offered: that only spares are, that `s` leaves out no cover that could be taken, that its whole crew is the best, and whose hours it names. So are the order of the offers, and the arrival times that they show.
+- That `w` lists the first offer of `s` for every departure where that saves time.
+- Who is said to be covering for whom or taking their duty back, and the lists of covers. These are tested on the sample.
 - That each line of the comparison has its own origin's minutes.
 - Whether a share names an arrival, a changeover or a break, which share a link leads to, and who is said to have carried a delay.
 - The screen, its wording and its keys.
 
 ## What's checked as it runs
-The program panics, and doesn't show a wrong answer, if a share would have no minutes, if nothing is found to have brought on an extra break, or if a spare is sent to a station where they aren't. No test has made any of those happen.
+The program panics, and doesn't show a wrong answer, if a share would have no minutes, if nothing is found to have brought on an extra break, or if a cover is sent that leaves someone's trains not joining up. No test has made any of those happen.
 
 ## Speed
-A day of 2,000 trains, all of them late, opens at once, and `w` searches it in about a second. At 8,000 trains that search takes about 17 seconds, and Esc stops it.
+`w` searches 500 trains, in duties of ten, with six spares in one or two seconds. It takes up to about six if every spare could take every cover and none has signed on in time. A day of 2,000 trains in duties of twenty, all of them late, opens at once, and `w` searches it with two spares in about three seconds. At 8,000 trains that search takes about 45 seconds, and Esc stops it.
