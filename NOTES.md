@@ -1,7 +1,7 @@
 # Notes
 
 ## Open questions about the spec
-- **How many trains does a whole crew cover, when a tie has to be settled?** Here the two covers are added up, so a train that both spares work counts twice. It could count once.
+- **What should `t` do when the other sendings can't do without one?** Taking it back could leave someone at the wrong station or on two trains at once, or bring a spare in after signing off. Rules 3, 4 and 9 forbid those, so here `t` lists that sending with the reason in place of a cost, and Enter leaves it. It could offer to take back the sendings that depend on it too.
 
 ## Rules that must always hold
 1. No train leaves before it is due, or before its vehicle, its driver and its conductor are all there.
@@ -10,10 +10,12 @@
 4. Nobody starts from a station that they haven't reached.
 5. Every late minute is attributed exactly once, and every link leads to a train that had minutes from the same origin.
 6. A train is only said to wait for something that really wasn't ready, and it leaves as soon as it can.
-7. Sending in a spare doesn't change the trains that were due before, and taking the spare back restores the day.
+7. Sending in a spare doesn't change the trains that were due before, and taking the spare straight back restores the day.
 8. Passing lateness on never makes it grow. Apart from an extra break, a train takes over no more minutes from an origin than one of the trains that it waited for had from that origin.
 9. No spare ever arrives after signing off, whatever is sent or taken back later.
 10. An offer's saving is just what sending it takes off the day.
+11. Taking a sending back changes the minutes lost by just what `t` showed.
+12. Pressing `u` straight afterwards restores the day and its sendings as they were.
 
 ## Other rules
 - A train is one run from one station to another with one vehicle, one driver and one conductor. A service that changes crew on the way has to be listed as two trains.
@@ -41,7 +43,11 @@
 - Nothing is offered that would have any spare arrive after signing off, in the day as it would then run. Arriving in that minute is fine, at any station.
 - If hours alone leave a spare with no offer, `s` names everyone whose hours one of their covers would break. A spare who's in the whole crew has an offer.
 - `s` lists every cover that each spare could take. It adds the best whole crew if that saves more than every offer of one spare, or if there's no other offer. A whole crew can have a cover that hours would rule out alone.
-- The largest saving comes first, and a tie goes to fewer trains covered. Then drivers come before conductors, and whoever signs on soonest comes first, but of those who have signed on in time, whoever did so last. Whole crews that still tie go by their driver, then their conductor, and then the shorter cover for the driver.
+- The largest saving comes first, and a tie goes to fewer trains covered, where a train that both spares work counts twice. Then drivers come before conductors, and whoever signs on soonest comes first, but of those who have signed on in time, whoever did so last. Whole crews that still tie go by their driver, then their conductor, and then the shorter cover for the driver.
 - `w` lists the first offer of `s` for each departure where that saves time, in the same order. A tie that's left goes to the train that's due first.
-- A spare is said to cover for the person whom they took that train from. `c` lists the covers as they were sent, and the list of spares shows what's left of them.
+- A sending keeps just the trains that it took. Each train is worked by the spare of the latest standing sending that took it, or else by its booked person. A sending still stands when later ones have taken all its trains.
+- A sending can be taken back just if everyone's trains would still join up, and no spare would arrive after signing off. Only the day that's left is judged, and not whether the other sendings could have been sent in that order.
+- A spare is said to cover for the person whom they took that train from, going by the sendings that stand, and never for themselves.
+- `c` and `t` list the standing covers as they were sent, and the list of spares shows what's left of them. There a cover is in pieces if a taking back has left it with trains that aren't in a row, or aren't all from one person.
+- `u` undoes the latest sending or taking back, and goes to that sending's first train. Once every sending has been taken back, the screen is as it was before any, but for the keys `t` and `u`.
 - Names of trains, people and stations have to match exactly, apart from spaces around them.
