@@ -3,14 +3,21 @@ import ./comparison { Line, compare }
 import ./day { Day, Place, total_lateness }
 import ./handover { Handover, handovers_in }
 import ./offer_spec { is_sound, keeps_hours }
-import ./plan { Plan, Relief }
+import ./plan { Plan }
+import ./sending { Sending }
 import ./spares { Choices, Offer, RuledOut, Search, Spares, send_in }
 
 // Between two looks at the keyboard, a search makes this many tries, divided by the day's size.
 const search_slice = 500_000
 
-// A relief that she has sent in, and the day as it then turned out.
-pub data Trial { relief: Relief, handovers: List<Handover>, day: Frozen<Day> }
+// How things stood after one of her changes.
+pub data Trial {
+  // The first train of the sending that the change was about.
+  train: Size,
+  sendings: Frozen<List<Sending>>,
+  handovers: Frozen<List<Handover>>,
+  day: Frozen<Day>,
+}
 
 // What's open in front of the departures.
 pub type Dialog =
@@ -123,7 +130,14 @@ pub fn App.traced_trains(self) -> Set<Size> {
   Set.of((@day().chain(place) + @trail).map(step => step.train))
 }
 
-pub fn App.handovers(self) -> List<Handover> { @trials.flat_map(trial => trial.handovers) }
+// The sendings that stand.
+pub fn App.sendings(self) -> [Sending] {
+  if @trials.is_empty() { [] } else { @trials[@trials.size - 1].sendings.value }
+}
+
+pub fn App.handovers(self) -> [Handover] {
+  if @trials.is_empty() { [] } else { @trials[@trials.size - 1].handovers.value }
+}
 
 pub fn App.open_offers(edit self) {
   Choices { offers, ruled_out } = @spares.choices_for(@day(), @train)
@@ -171,11 +185,17 @@ pub fn App.accept_offer(edit self) {
   some(:offers(_, offers)) = @dialog else return
   offer = offers.get(@choice) else return
   relief = offer.relief
-  handovers = handovers_in(relief, @day().plan)
-  day = send_in(@day(), relief)
+  sendings = @sendings() + [Sending.new(relief, @day().plan)]
+  @change_to(sendings, Frozen.of(send_in(@day(), relief)), relief.train)
+}
+
+fn App.change_to(edit self, take sendings: List<Sending>, take day: Frozen<Day>, train: Size) {
+  proved require keeps_hours(@spares, day.value)
+
+  handovers = Frozen.of(handovers_in(sendings, @booked.plan))
   @close_dialog()
-  @trials.push(Trial { relief, handovers, day: Frozen.of(day) })
-  @select(relief.train)
+  @trials.push(Trial { train, sendings: Frozen.of(sendings), handovers, day })
+  @select(train)
 }
 
 pub fn App.undo_relief(edit self) {
@@ -183,7 +203,7 @@ pub fn App.undo_relief(edit self) {
 
   @close_dialog()
   trial = @trials.pop() else return
-  @select(trial.relief.train)
+  @select(trial.train)
 }
 
 pub fn App.minutes_saved(self) -> Int { @booked.minutes_lost() - @day().minutes_lost() }

@@ -6,6 +6,7 @@ import ./model {
   Bid, Stint, bids_for, duty_from, expect_as_modeled, hours_in_the_way, joins_up, kept_late,
   minutes_lost, relieved,
 }
+import ./plan { Relief }
 import ./roster { Role }
 import ./spares { Person }
 import ./sketch { cover, plan_of, round_trip }

@@ -17,7 +17,7 @@ const dim = Style { dim: true }
 
 pub fn show(app: App) {
   day = app.day()
-  rows = if app.trials.is_empty() { height } else { height + cover_rows }
+  rows = if app.sendings().is_empty() { height } else { height + cover_rows }
   ui.panel(words.booking(day, app.train), height: :fixed(rows), padding: (1, 0), () => {
     ui.label(words.outcome(day, app.train), style: Style { bold: true })
     for role in Role.all { member_line(day, app.train, role) }

@@ -43,7 +43,7 @@ pub fn show(edit app: App) {
 
 // Once spares have been sent, one may be at the station and not be free.
 fn nobody_here(app: App) -> Str {
-  if app.trials.is_empty() { return "Nobody is standing by at this station." }
+  if app.sendings().is_empty() { return "Nobody is standing by at this station." }
   "No spare is here and free to cover this train."
 }
 
@@ -198,6 +198,8 @@ fn comparison_cell(title: Str, before: Int, after: Int, column: Size) {
 }
 
 fn cover_lines(app: App) -> List<Text> {
-  if app.trials.is_empty() { return ["No spare has been sent in."] }
-  app.handovers().map(handover => words.sending(app.day().plan, handover))
+  if app.sendings().is_empty() { return ["No spare has been sent in."] }
+  app.sendings()
+    .flat_map(sending => sending.postings())
+    .map(((role, posting)) => words.sending(app.day().plan, role, posting))
 }

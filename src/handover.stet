@@ -1,6 +1,7 @@
-// Who took which trains from whom. A list of handovers is in the order in which they were sent.
-import ./plan { Plan, Relief }
+// Who took which trains from whom. In a list, a role's handovers are in the order of sending.
+import ./plan { Plan }
 import ./roster { Role }
+import ./sending { Posting, Sending }
 
 pub data Handover {
   role: Role,
@@ -13,19 +14,37 @@ pub data Handover {
 
 pub fn Handover.last(self) -> Size { @trains[@trains.size - 1] }
 
-// Returns one for each cover of a relief that's about to be made to the plan.
-pub fn handovers_in(relief: Relief, plan: Plan) -> List<Handover> {
-  relief.covers().map(((role, cover)) => {
-    roster = plan.rosters.of(role)
-    duty = roster.duty_from(relief.train)
-    Handover {
-      role,
-      spare: cover.spare,
-      relieved: roster.jobs[relief.train].member,
-      trains: duty.filter(train => train <= cover.last),
-      resumes: duty.first_where(train => train > cover.last),
+// Goes through the sendings from the booked plan. Each cover gives one handover, unless an earlier
+// sending has been taken back. Then it gives one for each row of trains that it takes from one
+// person, and none for those that its spare has already.
+pub fn handovers_in(sendings: [Sending], booked: Plan) -> List<Handover> {
+  var handovers = List<Handover>()
+  for role in Role.all {
+    var members = booked.rosters.of(role).jobs.map(job => job.member)
+    for sending in sendings {
+      if sending.of(role) is some(posting) { handovers += hand_over(edit members, role, posting) }
     }
-  })
+  }
+
+  handovers
+}
+
+// `members` has whoever works each train.
+fn hand_over(edit members: List<Size>, role: Role, posting: Posting) -> List<Handover> {
+  var handovers = List<Handover>()
+  for train in posting.trains {
+    relieved = replace(edit members[train], posting.spare)
+    if relieved == posting.spare { continue }
+    resumes = members[train..].find(relieved).map(later => Size(train + later))
+    var trains: List<Size> = [train]
+    if handovers.last()?.resumes == train and handovers.pop() is some(so_far) {
+      trains = so_far.trains + trains
+    }
+
+    handovers.push(Handover { role, spare: posting.spare, relieved, trains, resumes })
+  }
+
+  handovers
 }
 
 // Finds the handover that gave the train to the spare who now works it, if one does.

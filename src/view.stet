@@ -34,7 +34,7 @@ fn heading(app: App) {
     ui.label(clock(day.trips[app.train].departs), style: Style { ..bar, bold: true })
     ui.label("Departure {app.position() + 1} of {day.order.size}", style: bar)
     ui.spacer()
-    if not app.trials.is_empty() {
+    if not app.sendings().is_empty() {
       ui.label("Relief {words.saving(app.minutes_saved())}", style: Style { ..bar, bold: true })
     }
 
@@ -45,7 +45,7 @@ fn heading(app: App) {
 fn departures(edit app: App) {
   now = app.position()
   traced = app.traced_trains()
-  shown = Column.all.filter(column => column is not :was or not app.trials.is_empty())
+  shown = Column.all.filter(column => column is not :was or not app.sendings().is_empty())
   columns = shown.map(column => ui.TableColumn {
     title: column.title,
     width: column.width,

@@ -4,6 +4,7 @@ import ./day { Day, Place }
 import ./handover { Handover, covers_left, find_cover, is_resumed }
 import ./plan { Plan }
 import ./roster { Role }
+import ./sending { Posting }
 import ./spares { RuledOut }
 import ./timetable { clock }
 import ./waiting { Cause, Need }
@@ -166,9 +167,9 @@ pub fn spare_name(plan: Plan, role: Role, spare: Size) -> Text {
   "{role.name} {plan.rosters.of(role).members[spare].name}"
 }
 
-pub fn sending(plan: Plan, handover: Handover) -> Text {
-  (first, last) = (plan.trains[handover.trains[0]], plan.trains[handover.last()])
-  spare = spare_name(plan, handover.role, handover.spare)
+pub fn sending(plan: Plan, role: Role, posting: Posting) -> Text {
+  (first, last) = (plan.trains[posting.trains[0]], plan.trains[posting.last()])
+  spare = spare_name(plan, role, posting.spare)
   "Sent {spare} from {first.name} at {first.from} to {last.name}"
 }
 
