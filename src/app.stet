@@ -6,6 +6,7 @@ import ./offer_spec { is_sound, keeps_hours }
 import ./plan { Plan }
 import ./sending { Sending }
 import ./spares { Choices, Offer, RuledOut, Search, Spares, send_in }
+import ./take_back { TakeBack, take_backs, without }
 
 // Between two looks at the keyboard, a search makes this many tries, divided by the day's size.
 const search_slice = 500_000
@@ -23,6 +24,8 @@ pub data Trial {
 pub type Dialog =
   | offers(Scope, Frozen<List<Offer>>)
   | searching(Search)
+  // There's one for each sending that stands.
+  | take_backs(Frozen<List<TakeBack>>)
   | comparison(Frozen<List<Line>>)
 
 pub type Scope = this_train(List<RuledOut>) | whole_day
@@ -31,7 +34,7 @@ pub type App {
   // The screen copies the App for each key, so the days are shared.
   pub readonly booked: Frozen<Day>,
   pub readonly spares: Spares,
-  // Each builds on the one before.
+  // One for each sending or taking back that she hasn't undone.
   pub readonly trials: List<Trial> = [],
   // The train whose departure she's looking at.
   pub readonly train: Size,
@@ -57,7 +60,7 @@ spec fn is_current(dialog: Dialog, spares: Spares, day: Day) -> Bool {
   match dialog {
     :offers(_, offers) => every offer in offers.value { is_sound(offer, spares, day) }
     :searching(search) => every offer in search.found { is_sound(offer, spares, day) }
-    :comparison(_) => true
+    :take_backs(_) | :comparison(_) => true
   }
 }
 
@@ -162,6 +165,11 @@ pub fn App.open_comparison(edit self) {
   @open(:comparison(Frozen.of(compare(@booked.value, @day()))))
 }
 
+pub fn App.open_take_backs(edit self) {
+  @open(:take_backs(Frozen.of(take_backs(@booked.plan, @spares, @sendings(), @day()))))
+  @choice = max(@sendings().size - 1, 0)
+}
+
 fn App.open(edit self, take dialog: Dialog) {
   proved require is_current(dialog, @spares, latest(@booked.value, @trials))
 
@@ -189,6 +197,13 @@ pub fn App.accept_offer(edit self) {
   @change_to(sendings, Frozen.of(send_in(@day(), relief)), relief.train)
 }
 
+// Takes back the selected sending if that's allowed, and goes to its first train.
+pub fn App.accept_take_back(edit self) {
+  some(:take_backs(listed)) = @dialog else return
+  some(:allowed(_, day)) = listed.get(@choice) else return
+  @change_to(without(@sendings(), @choice), day, @sendings()[@choice].train)
+}
+
 fn App.change_to(edit self, take sendings: List<Sending>, take day: Frozen<Day>, train: Size) {
   proved require keeps_hours(@spares, day.value)
 
@@ -198,7 +213,7 @@ fn App.change_to(edit self, take sendings: List<Sending>, take day: Frozen<Day>,
   @select(train)
 }
 
-pub fn App.undo_relief(edit self) {
+pub fn App.undo(edit self) {
   claim @booked == old @booked and @trials == (old @trials)[..max((old @trials).size - 1, 0)]
 
   @close_dialog()

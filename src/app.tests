@@ -3,8 +3,8 @@ import ./blame { Origin }
 import ./drawn { Railway, Worker, position_of, railways }
 import ./load { load }
 import ./model {
-  Bid, Stint, bids_for, duty_from, expect_as_modeled, hours_in_the_way, joins_up, kept_late,
-  minutes_lost, relieved,
+  Bid, Stint, bids_for, duty_from, expect_as_modeled, hours_in_the_way, joins_up, keeping,
+  kept_late, minutes_lost, relieved,
 }
 import ./plan { Relief }
 import ./roster { Role }
@@ -34,19 +34,25 @@ test "a spare who loses all their trains to another stands by again" {
   send(edit app, Relief { train: 0, driver: cover(1, last: 0) })
   send(edit app, Relief { train: 0, driver: cover(2, last: 0) })
   expect drivers_offered(app) == [1, 3, 4]
-  app.undo_relief()
+  app.undo()
   expect drivers_offered(app) == [2, 3, 4]
 }
 
 // The planner at work on a drawn day, beside what the model takes that day to be.
-type Desk { app: App, railway: Railway, spares: List<Worker> }
+type Desk {
+  app: App,
+  booked: Railway,
+  railway: Railway,
+  spares: List<Worker>,
+  sent: List<List<Stint>> = [],
+}
 
 fn Desk.new(railway: Railway, order: Int) -> Desk {
   files = railway.files(order)
   spares = railway.workers
     .filter(worker => not railway.runs.any(run => run.team.has(worker.name)))
     .sorted_by(worker => files.crew.find_bytes("\n{worker.name},") else panic("they're listed"))
-  Desk { app: App.new(load(files)), railway, spares }
+  Desk { app: App.new(load(files)), booked: railway, railway, spares }
 }
 
 // The model's position for the plan's train.
@@ -81,7 +87,38 @@ fn Desk.send_any(edit self, edit rng: random.Rng) -> Relief? {
   stints = @stints(relief)
   send(edit @app, relief)
   @railway = relieved(@railway, stints)
+  @sent.push(stints)
   relief
+}
+
+// The model's day with all the sendings but that one.
+fn Desk.railway_without(self, at: Size) -> Railway {
+  keeping(@booked, @sent[..at] + @sent[at + 1..])
+}
+
+// Presses Enter on any row of t. Returns whether that sending was taken back.
+fn Desk.take_back_any(edit self, edit rng: random.Rng) -> Bool {
+  if @sent.is_empty() { return false }
+  at = rng.below(@sent.size)
+  @app.open_take_backs()
+  @app.choice = at
+  @app.accept_take_back()
+  if @app.dialog is not none { return false }
+  @railway = @railway_without(at)
+  _ = @sent.remove(at)
+  true
+}
+
+// The app has the model's crews and times, and nobody is where or when they can't be.
+fn Desk.expect_in_step(self) {
+  day = @app.day()
+  expect_as_modeled(day, @railway)
+  expect @railway.workers.all(worker => joins_up(@railway, worker))
+  expect kept_late(@railway, @spares).is_empty()
+  for run in @railway.runs {
+    train = position_of(day.plan, run.name)
+    expect Role.all.map(role => day.plan.rosters.of(role).member_on(train).name) == run.team
+  }
 }
 
 test "drivers, conductors and whole crews, one after another, give the model's day" (seed: u64) {
@@ -89,15 +126,7 @@ test "drivers, conductors and whole crews, one after another, give the model's d
   for order, railway in railways(seed, 5) {
     var desk = Desk.new(railway, order)
     for _ in 0..5 {
-      if desk.send_any(edit rng) is none { continue }
-      day = desk.app.day()
-      expect_as_modeled(day, desk.railway)
-      expect desk.railway.workers.all(worker => joins_up(desk.railway, worker))
-      expect kept_late(desk.railway, desk.spares).is_empty()
-      for run in desk.railway.runs {
-        train = position_of(day.plan, run.name)
-        expect Role.all.map(role => day.plan.rosters.of(role).member_on(train).name) == run.team
-      }
+      if desk.send_any(edit rng) is not none { desk.expect_in_step() }
     }
   }
 }
@@ -121,7 +150,7 @@ test "no spare changes a train that was due before, and each undo restores the d
     }
 
     for day in reverse past {
-      desk.app.undo_relief()
+      desk.app.undo()
       now = desk.app.day()
       expect now.plan.rosters == day.plan.rosters
       expect now.trips == day.trips and now.shares == day.shares and now.order == day.order
@@ -131,10 +160,12 @@ test "no spare changes a train that was due before, and each undo restores the d
   }
 }
 
-// A drawn day, on which spares have been sent in up to four times already.
+// A drawn day, on which spares have been sent in up to four times already, and one may have been
+// taken back.
 fn desk_under_way(railway: Railway, order: Int, edit rng: random.Rng) -> Desk {
   var desk = Desk.new(railway, order)
   for _ in 0..rng.below(5) { _ = desk.send_any(edit rng) }
+  if rng.chance(0.3) { _ = desk.take_back_any(edit rng) }
   desk
 }
 
@@ -200,5 +231,104 @@ test "w lists each departure's first offer if it saves time, with the best first
 
     desk.app.start_search()
     expect desk.bids() == firsts.filter(bid => bid.saves > 0).sorted_by(bid => bid.rank())
+  }
+}
+
+// A drawn day after a dozen tries at sending a spare or taking one back.
+fn busy_desk(railway: Railway, order: Int, edit rng: random.Rng) -> Desk {
+  var desk = Desk.new(railway, order)
+  for _ in 0..12 {
+    if rng.chance(0.8) { _ = desk.send_any(edit rng) } else { _ = desk.take_back_any(edit rng) }
+  }
+
+  desk
+}
+
+fn listed_by_t(take app: App) -> List<TakeBack> {
+  app.open_take_backs()
+  some(:take_backs(listed)) = app.dialog else panic("it was opened")
+  listed.value
+}
+
+test "t has the model's cost for each sending, and only refuses what breaks a rule" (seed: u64) {
+  var rng = random.new(seed)
+  for order, railway in railways(seed, 5) {
+    desk = busy_desk(railway, order, edit rng)
+    listed = listed_by_t(desk.app)
+    expect listed.size == desk.sent.size
+    for at, take_back in listed {
+      after = desk.railway_without(at)
+      stranded =
+        after.workers.filter(worker => not joins_up(after, worker)).map(worker => copy worker.name)
+      match take_back {
+        :allowed(saves, _) => {
+          expect stranded.is_empty() and kept_late(after, desk.spares).is_empty()
+          expect saves == minutes_lost(desk.railway) - minutes_lost(after)
+        }
+        :clash(misfit) => {
+          expect stranded.has(desk.name_of(Person {
+            role: misfit.role,
+            member: misfit.clash.member,
+          }))
+        }
+        :over_hours(people) => {
+          expect stranded.is_empty() and not people.is_empty()
+          expect Set.of(people.map(person => desk.name_of(person)))
+            == Set.of(kept_late(after, desk.spares))
+        }
+      }
+    }
+  }
+}
+
+test "the drawn days have sendings that can be taken back, and each kind that can't" {
+  var rng = random.new(0), kinds = Set<Text>()
+  for order, railway in railways(0, 300) {
+    for take_back in listed_by_t(busy_desk(railway, order, edit rng).app) {
+      kinds.add(match take_back {
+        :allowed(saves, _) => "{saves.sign()}"
+        :clash(misfit) => "{misfit.role.name} {misfit.clash.reason is :still_on(_)}"
+        :over_hours(people) => people[0].role.name
+      })
+    }
+  }
+
+  // A cost, a saving and neither, and for each role, two kinds of clash and hours.
+  expect kinds.size == 3 + 2 * 3
+}
+
+fn is_restored(app: App, before: App) -> Bool {
+  (now, was) = (app.day(), before.day())
+  now.plan.rosters == was.plan.rosters
+    and (now.trips == was.trips and now.shares == was.shares and now.order == was.order)
+    and (app.sendings() == before.sendings() and app.handovers() == before.handovers())
+}
+
+test "sendings and takings back in any order give the model's day, and u undoes each" (seed: u64) {
+  var rng = random.new(seed)
+  for order, railway in railways(seed, 3) {
+    var desk = Desk.new(railway, order), past = List<App>()
+    for _ in 0..12 {
+      before = copy desk.app
+      has_changed = if rng.chance(0.7) {
+        desk.send_any(edit rng) is not none
+      } else {
+        desk.take_back_any(edit rng)
+      }
+
+      if has_changed {
+        desk.expect_in_step()
+        past.push(before)
+      } else {
+        expect is_restored(desk.app, before)
+      }
+    }
+
+    for before in reverse past {
+      desk.app.undo()
+      expect is_restored(desk.app, before)
+    }
+
+    expect desk.app.trials.is_empty()
   }
 }

@@ -37,6 +37,7 @@ pub fn show(edit app: App) {
       offer_dialog(edit app, "Where a spare would save most", offers.value, notes)
     }
     some(:searching(search)) => search_dialog(edit app, search.trains_done)
+    some(:take_backs(_)) => {}
     some(:comparison(lines)) => comparison_dialog(edit app, lines.value)
   }
 }

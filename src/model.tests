@@ -432,3 +432,19 @@ pub fn hours_in_the_way(railway: Railway, spares: [Worker], train: Size) -> Map<
 
   hours
 }
+
+// The day with just these sendings. Each train has the spare of the latest that took it, or else
+// its booked person.
+pub fn keeping(booked: Railway, sent: [List<Stint>]) -> Railway {
+  var railway = copy booked
+  latest_first = sent.reversed().flat_map(stints => stints)
+  for train in 0..railway.runs.size {
+    for role in Role.all {
+      stint = latest_first.first_where(each => each.spare.role == role and each.trains.has(train))
+        else continue
+      railway.runs[train].team[Int(role)] = stint.spare.name
+    }
+  }
+
+  railway
+}

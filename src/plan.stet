@@ -25,6 +25,12 @@ pub fn Plan.new(take trains: List<Train>, take rosters: Rosters) -> Plan {
   Plan { trains: Frozen.of(trains), rosters }
 }
 
+pub fn Plan.with_crews(self, take drivers: Roster, take conductors: Roster) -> Plan {
+  proved require is_workable(@trains, drivers) and is_workable(@trains, conductors)
+
+  Plan { trains: @trains, rosters: Rosters { vehicles: @rosters.vehicles, drivers, conductors } }
+}
+
 // A spare driver, a spare conductor or both, each with a cover that begins with that train.
 pub data Relief { train: Size, driver: Cover? = none, conductor: Cover? = none }
 

@@ -54,7 +54,7 @@ pub fn Spares.of(self, role: Role) -> [Size] {
 
 // The spares in that role who'd arrive after signing off, on a day with this roster and these
 // trips.
-fn Spares.over_hours(self, role: Role, roster: Roster, trips: [Trip]) -> List<Person> {
+pub fn Spares.over_hours(self, role: Role, roster: Roster, trips: [Trip]) -> List<Person> {
   claim result.is_empty() == is_within_hours(@of(role), roster, trips)
 
   var people = List<Person>()

@@ -102,7 +102,7 @@ fn keys(edit app: App) {
   if ui.is_pressed(:char('s'), help: "spare") { app.open_offers() }
   if ui.is_pressed(:char('w'), help: "where") { app.start_search() }
   if ui.is_pressed(:char('c'), help: "compare") { app.open_comparison() }
-  if not app.trials.is_empty() and ui.is_pressed(:char('u'), help: "undo") { app.undo_relief() }
+  if not app.trials.is_empty() and ui.is_pressed(:char('u'), help: "undo") { app.undo() }
   if ui.is_pressed(:char('q'), help: "quit") { ui.quit() }
 
   // The help can run to two rows, and the list would jump if it only took them then.

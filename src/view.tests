@@ -455,7 +455,7 @@ test "any keys on any screen leave a day that adds up, and undoing restores it" 
     expect 0 <= app.minutes_lost_so_far() <= app.day().minutes_lost()
   }
 
-  while not app.trials.is_empty() { app.undo_relief() }
+  while not app.trials.is_empty() { app.undo() }
   expect app.day().trips == app.booked.trips
 }
 

@@ -1,0 +1,53 @@
+// What would come of taking one sending back, and keeping the rest.
+import ./day { Day }
+import ./plan { Plan }
+import ./roster { Clash, Role, Roster }
+import ./sending { Sending }
+import ./spares { Person, Spares }
+
+pub type TakeBack =
+  // The minutes that it would save, which are negative for a cost, and the day that it would leave.
+  | allowed(Int, Frozen<Day>)
+  // Someone's trains would no longer join up.
+  | clash(Misfit)
+  // These spares would arrive after signing off.
+  | over_hours(List<Person>)
+
+pub data Misfit { role: Role, clash: Clash }
+
+pub fn without(sendings: [Sending], at: Size) -> List<Sending> {
+  sendings[..at] + sendings[at + 1..]
+}
+
+// Returns one for each of the sendings that `day` has.
+pub fn take_backs(booked: Plan, spares: Spares, sendings: [Sending], day: Day) -> List<TakeBack> {
+  List.filled_by(sendings.size, at => try_keeping(without(sendings, at), booked, spares, day))
+}
+
+fn try_keeping(kept: [Sending], booked: Plan, spares: Spares, day: Day) -> TakeBack {
+  drivers = roster_with(kept, booked, :driver) catch Clash(clash) {
+    return :clash(Misfit { role: :driver, clash })
+  }
+
+  conductors = roster_with(kept, booked, :conductor) catch Clash(clash) {
+    return :clash(Misfit { role: :conductor, clash })
+  }
+
+  after = Day.new(booked.with_crews(drivers, conductors))
+  late = spares.over_hours(:driver, after.plan.rosters.drivers, after.trips)
+    + spares.over_hours(:conductor, after.plan.rosters.conductors, after.trips)
+  if not late.is_empty() { return :over_hours(late) }
+  :allowed(day.minutes_lost() - after.minutes_lost(), Frozen.of(after))
+}
+
+// Fails unless everyone's trains join up in the end. They needn't after each sending.
+fn roster_with(sendings: [Sending], booked: Plan, role: Role) -> Roster {
+  roster = booked.rosters.of(role)
+  var assigned = roster.jobs.map(job => job.member)
+  for sending in sendings {
+    posting = sending.of(role) else continue
+    for train in posting.trains { assigned[train] = posting.spare }
+  }
+
+  Roster.new(booked.trains.value, roster.members, roster.rules, assigned)
+}
