@@ -5,7 +5,9 @@ import ./app { App }
 import ./comparison { Line }
 import ./plan { Plan }
 import ./roster { Role }
+import ./sending { Sending }
 import ./spares { Offer }
+import ./take_back { TakeBack }
 import ./timetable { clock }
 import ./words
 
@@ -37,7 +39,7 @@ pub fn show(edit app: App) {
       offer_dialog(edit app, "Where a spare would save most", offers.value, notes)
     }
     some(:searching(search)) => search_dialog(edit app, search.trains_done)
-    some(:take_backs(_)) => {}
+    some(:take_backs(listed)) => take_back_dialog(edit app, listed.value)
     some(:comparison(lines)) => comparison_dialog(edit app, lines.value)
   }
 }
@@ -138,8 +140,12 @@ fn offer_cell(plan: Plan, offer: Offer, column: OfferColumn) {
   }
 
   style = if column is :saves { saving_style(offer.saves) } else { Style {} }
+  cell_lines(lines, style, column.align)
+}
+
+fn cell_lines(lines: [Text], style: Style, align: ui.Align) {
   ui.column(() => {
-    for line in lines { ui.label(line, style: style, align: column.align) }
+    for line in lines { ui.label(line, style: style, align: align) }
   })
 }
 
@@ -150,6 +156,71 @@ fn spare_lines(app: App) -> List<Text> {
   })
 
   if lines.is_empty() { ["There are no spares."] } else { lines }
+}
+
+table SendingColumn | title: Str       | width: ui.Length | align: ui.Align {
+  due               | "Due"            | :fixed(5)        | :left
+  spare             | "Sent"           | :fill            | :left
+  first             | "From"           | :at_most(12)     | :left
+  last              | "To"             | :at_most(12)     | :left
+  saves             | "Taking it back" | :fit             | :right
+}
+
+fn take_back_dialog(edit app: App, listed: [TakeBack]) {
+  ui.dialog("take_backs", "Take back a sending", width: :percent(100), gap: 1, () => {
+    if listed.is_empty() {
+      ui.label("There is no sending to take back.")
+    } else {
+      sending_list(edit app, listed)
+      if words.refusal(app.day().plan, listed[app.choice]) is some(why) { ui.text(why) }
+    }
+
+    closing_keys(edit app)
+  })
+}
+
+fn sending_list(edit app: App, listed: [TakeBack]) {
+  columns = SendingColumn.all.map(column => ui.TableColumn {
+    title: column.title,
+    width: column.width,
+    align: column.align,
+  })
+
+  app.choice = ui.table_list(
+    "sendings",
+    columns,
+    listed.size,
+    app.choice,
+    height: :fit,
+    (row, column) => {
+      sending_cell(app.day().plan, app.sendings()[row], listed[row], SendingColumn.all[column])
+    },
+  )
+
+  if listed[app.choice] is :allowed(_, _) and ui.is_pressed(:enter, help: "take back") {
+    app.accept_take_back()
+  }
+}
+
+// A whole crew takes a line for each of its spares.
+fn sending_cell(plan: Plan, sending: Sending, take_back: TakeBack, column: SendingColumn) {
+  train = plan.trains[sending.train]
+  postings = sending.postings()
+  lines: List<Text> = match column {
+    :due => [clock(train.departs)]
+    :spare => postings.map(((role, posting)) => words.spare_name(plan, role, posting.spare))
+    :first => postings.map(_ => copy train.name)
+    :last => postings.map(((_, posting)) => copy plan.trains[posting.last()].name)
+    :saves => [words.taking_back(take_back)]
+  }
+
+  style = if column is :saves and take_back is :allowed(saves, _) {
+    saving_style(saves)
+  } else {
+    Style {}
+  }
+
+  cell_lines(lines, style, column.align)
 }
 
 const comparison_columns = [

@@ -105,6 +105,11 @@ fn keys(edit app: App) {
   if not app.trials.is_empty() and ui.is_pressed(:char('u'), help: "undo") { app.undo() }
   if ui.is_pressed(:char('q'), help: "quit") { ui.quit() }
 
+  // The help wraps at any space. As one word, and last, this stays with its key at 80 columns.
+  if ui.is_pressed(:char('t'), help: if app.trials.is_empty() { "" } else { "takeback" }) {
+    app.open_take_backs()
+  }
+
   // The help can run to two rows, and the list would jump if it only took them then.
   ui.column(height: :fixed(2), () => ui.key_help())
 }

@@ -2,12 +2,14 @@
 import ./drawn { position_of, railways }
 import ./load { Files, load }
 import ./model { Model }
+import ./plan { Relief }
 import ./roster { Role }
-import ./sketch { nearly_a_break, sample_files, sample_plan, sample_signing_off }
+import ./sketch { cover, nearly_a_break, sample_files, sample_plan, sample_signing_off }
 import ./spares { send_in }
 
 const right = "\x1b[C"
 const left = "\x1b[D"
+const up = "\x1b[A"
 const down = "\x1b[B"
 const home = "\x1b[H"
 const end = "\x1b[F"
@@ -513,6 +515,9 @@ test "whatever is pressed on a drawn day, the open offers are for the day as it 
     "\r",
     "s\r",
     "u",
+    "t",
+    "t\r",
+    up,
     "c",
     "o",
     "\t",
@@ -532,4 +537,149 @@ test "whatever is pressed on a drawn day, the open offers are for the day as it 
       }
     }
   }
+}
+
+// The rows of the list that t shows, after these further keys.
+fn rows_of_t(app: App, keys: Str = "") -> List<Text> {
+  screen_of(app, "t" + keys)
+    .lines()
+    .filter(line => line.contains(" driver ") or line.contains(" conductor "))
+    .filter_map(
+      line => copy (try line.strip_prefix("│ ")).trim_suffix(" │").trim_suffix("┃").trim()
+    )
+}
+
+// Moves up that many rows from the latest sending, and presses Enter.
+fn taking_back(app: App, rows_up: Size) -> App { after_keys(app, "t" + up.repeat(rows_up) + "\r") }
+
+fn covers_in_c(app: App) -> List<Text> {
+  screen_of(app, "c")
+    .lines()
+    .filter_map(line => copy (try line.cut_text("│ Sent ").1).cut_text(" │").0)
+}
+
+fn crew_of(app: App, name: Str) -> List<Text> {
+  (rosters, train) = (app.day().plan.rosters, position_of(app.day().plan, name))
+  [rosters.drivers.member_on(train).name, rosters.conductors.member_on(train).name]
+}
+
+test "t shows that an early sending isn't needed, and takes it back" {
+  app = sending(sending(App.new(sample_plan()), "Sam", "2F05", "2S06"), "Tess", "2F05", "2F12")
+  expect app.day().minutes_lost() == 141
+  expect rows_of_t(app)
+    == ["10:28 driver Sam 2F05 2S06 costs nothing", "10:28 conductor Tess 2F05 2F12 costs 269 min"]
+  expect screen_of(app, "t" + up + escape) == screen_of(app, "")
+  expect after_keys(app, "t" + up + down + "\r").day().minutes_lost() == 141 + 269
+
+  freed = taking_back(app, 1)
+  expect freed.day().minutes_lost() == 141 and crew_of(freed, "2F05") == ["Carys", "Tess"]
+  expect covers_in_c(freed) == ["conductor Tess from 2F05 at Marlow to 2F12"]
+  expect cover_notes(freed, "2F05") == ["Tess is covering for Mo."]
+  expect cover_notes(freed, "2N05").is_empty()
+  expect screen_of(freed, "s").contains("Sam, driver at Marlow, from 10:00 │")
+}
+
+test "t goes to the sending's first train, w works from the new day, and u undoes each change" {
+  app = sending(sending(App.new(sample_plan()), "Tess", "2F05", "2F06"), "Tess", "2S11", "2S12")
+  expect rows_of_t(app) == [
+    "10:28 conductor Tess 2F05 2F06 costs 386 min",
+    "17:14 conductor Tess 2S11 2S12 costs 179 min",
+  ]
+
+  freed = taking_back(app, 1)
+  screen = screen_of(freed, "")
+  expect screen.contains("╭ 2F05 Marlow 10:28") and screen.contains("Left at 10:51")
+  expect screen.contains("Conductor Mo waited") and screen.contains("of 527 min lost")
+  expect screen_of(freed, "w").cut_text("Over the day │\n").1?.lines().first()
+    == "│ 10:28 2F05 Marlow conductor Tess 2F06 11:38 saves 386 min┃ │"
+
+  undone = after_keys(freed, "w" + escape + "u")
+  expect undone.day().minutes_lost() == 141 and covers_in_c(undone).size == 2
+  expect screen_of(undone, "t") == screen_of(at(app, "2F05"), "t")
+  expect after_keys(undone, "u").day().minutes_lost() == 320
+  expect after_keys(undone, "uu").day().minutes_lost() == 814
+}
+
+test "a whole crew is one sending" {
+  app = sending(sending(App.new(sample_plan()), "Sam", "2S05", "2S06"), "Tess", "2F05", "2F06")
+  expect rows_of_t(app) == [
+    "11:44 driver Sam 2S05 2S06 costs 179 min",
+    "conductor Tess 2S05 2F12",
+    "10:28 conductor Tess 2F05 2F06 costs 46 min",
+  ]
+
+  freed = taking_back(app, 1)
+  expect crew_of(freed, "2S05") == ["Carys", "Mo"] and freed.day().minutes_lost() == 320
+}
+
+test "taking a sending back can save time" {
+  files = sample_files()
+  crew = files.crew.replace("Sam,driver,Marlow,10:00", "Sam,driver,Marlow,10:30")
+  sam = sending(App.new(load(Files { ..files, crew })), "Sam", "2F05", "2F06")
+  app = sending(sam, "Tess", "2F05", "2F12")
+  expect app.day().minutes_lost() == 147
+  expect rows_of_t(app)[0] == "10:28 driver Sam 2F05 2F06 saves 6 min"
+  expect taking_back(app, 1).day().minutes_lost() == 141
+}
+
+fn with_vic() -> App { sample_with_crew("Vic,conductor,Marlow,10:00") }
+
+test "a spare who covered for another then covers for the booked person" {
+  app = sending(sending(with_vic(), "Tess", "2F05", "2F12"), "Vic", "2S05", "2S06")
+  expect rows_of_t(app)[0] == "10:28 conductor Tess 2F05 2F12 costs 673 min"
+
+  freed = taking_back(app, 1)
+  expect crew_of(freed, each("2S05", "2S06"))[1] == "Vic" and crew_of(freed, "2F05")[1] == "Mo"
+  expect cover_notes(freed, "2S05") == ["Vic is covering for Mo."]
+  expect cover_notes(freed, "2N07") == ["Mo is taking their duty back."]
+  expect freed.day().minutes_lost() == 814
+}
+
+test "a cover doesn't gain the trains that it passed over" {
+  // This offer is too far down the list to be on the first screen.
+  tess = after_keys(at(with_vic(), "2S05"), "s")
+  some(:offers(_, offers)) = tess.dialog else panic("it was opened")
+  wanted = Relief { train: tess.train, conductor: cover(5, position_of(tess.day().plan, "2S06")) }
+  row = offers.find_where(offer => offer.relief == wanted) else panic("it's offered")
+  app = sending(after_keys(tess, down.repeat(row) + "\r"), "Vic", "2F05", "2F12")
+  expect rows_of_t(app)[0] == "11:44 conductor Tess 2S05 2S06 costs nothing"
+
+  freed = taking_back(app, 1)
+  expect ["2S05", "2S06"].all(train => crew_of(freed, train)[1] == "Mo")
+  expect ["2F05", "2F06", "2N07", "2N08", "2F11", "2F12"].all(
+    train => crew_of(freed, train)[1] == "Vic"
+  )
+  expect freed.day().minutes_lost() == 141
+  expect cover_notes(freed, "2S05") == ["Mo is taking their duty back."]
+  expect covers_in_c(freed) == ["conductor Vic from 2F05 at Marlow to 2F12"]
+  expect screen_of(freed, "s").contains("from 10:00: covers 2F05 to 2F06, 2N07 to 2F12 │")
+}
+
+test "t says so if no sending stands, and is only listed once one has been sent" {
+  app = at(App.new(sample_plan()), "2F05")
+  expect not screen_of(app, "").contains("takeback")
+  expect screen_of(app, each("t", "t\r")).contains("There is no sending to take back.")
+  expect screen_of(app, "t\r" + escape) == screen_of(app, "")
+
+  sent = sending(app, "Tess", "2F05", "2F12")
+  freed = taking_back(sent, 0)
+  expect screen_of(freed, "").contains("t takeback")
+  expect freed.day().minutes_lost() == 814 and covers_in_c(freed).is_empty()
+  expect screen_of(freed, "").lines()[..22] == screen_of(app, "").lines()[..22]
+  expect screen_of(freed, "t").contains("There is no sending to take back.")
+  expect after_keys(freed, "u").day().minutes_lost() == 141
+}
+
+test "a spare who took their own trains back isn't said to cover for themselves" {
+  vic = sending(sending(with_vic(), "Tess", "2F05", "2F12"), "Vic", "2S05", "2S06")
+  freed = taking_back(sending(vic, "Tess", "2S05", "2S06"), 1)
+  expect cover_notes(freed, each("2S05", "2N07")) == ["Tess is covering for Mo."]
+  expect screen_of(freed, "s")
+    .contains("Tess, conductor at Marlow, from 10:00: covers 2F05 to 2F12 │")
+}
+
+test "the key t is shown whole, whichever other keys are" {
+  app = sending(App.new(sample_plan()), "Uma", "2S14", "2S14")
+  keys = each("", right, "  ", "  o", evening, evening + "\r", evening + "\to")
+  expect screen_of(app, home + keys).contains("t takeback")
 }

@@ -5,7 +5,8 @@ import ./handover { Handover, covers_left, find_cover, is_resumed }
 import ./plan { Plan }
 import ./roster { Role }
 import ./sending { Posting }
-import ./spares { RuledOut }
+import ./spares { Person, RuledOut }
+import ./take_back { Misfit, TakeBack }
 import ./timetable { clock }
 import ./waiting { Cause, Need }
 
@@ -173,11 +174,17 @@ pub fn sending(plan: Plan, role: Role, posting: Posting) -> Text {
   "Sent {spare} from {first.name} at {first.from} to {last.name}"
 }
 
+// The name of someone who'd be over their hours, and when they sign off.
+fn signing_off(plan: Plan, person: Person) -> (Text, Text) {
+  member = plan.rosters.of(person.role).members[person.member]
+  ends = member.ends else panic("only someone who signs off can be over their hours")
+  (member.name, clock(ends))
+}
+
 pub fn no_offer(plan: Plan, ruled_out: RuledOut) -> Text {
   hours = ruled_out.hours_of.map(person => {
-    member = plan.rosters.of(person.role).members[person.member]
-    ends = member.ends else panic("only someone who signs off can be over their hours")
-    "{member.name}'s hours (off at {clock(ends)})"
+    (name, time) = signing_off(plan, person)
+    "{name}'s hours (off at {time})"
   })
 
   spare = plan.rosters.of(ruled_out.spare.role).members[ruled_out.spare.member]
@@ -209,5 +216,36 @@ pub fn saving(minutes: Int) -> Text {
     1 => "saves {minutes} min"
     0 => "saves nothing"
     else => "costs {-minutes} min"
+  }
+}
+
+pub fn taking_back(take_back: TakeBack) -> Text {
+  match take_back {
+    :allowed(0, _) => "costs nothing"
+    :allowed(saves, _) => saving(saves)
+    :clash(_) | :over_hours(_) => "not possible"
+  }
+}
+
+// Says why a sending can't be taken back, unless it can.
+pub fn refusal(plan: Plan, take_back: TakeBack) -> Text? {
+  harms: List<Text> = match take_back {
+    :allowed(_, _) => return none
+    :clash(misfit) => [misfit_reason(plan, misfit)]
+    :over_hours(people) => people.map(person => {
+      (name, time) = signing_off(plan, person)
+      "{name} would arrive after signing off at {time}"
+    })
+  }
+
+  "Without this sending, {harms.join(", and ")}."
+}
+
+fn misfit_reason(plan: Plan, misfit: Misfit) -> Text {
+  name = plan.rosters.of(misfit.role).members[misfit.clash.member].name
+  train = plan.trains[misfit.clash.train]
+  match misfit.clash.reason {
+    :still_on(other) => "{name} would be on {plan.trains[other].name} and {train.name} at once"
+    :elsewhere(station) => "{name} would be at {station} when {train.name} leaves {train.from}"
   }
 }
