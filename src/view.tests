@@ -683,3 +683,95 @@ test "the key t is shown whole, whichever other keys are" {
   keys = each("", right, "  ", "  o", evening, evening + "\r", evening + "\to")
   expect screen_of(app, home + keys).contains("t takeback")
 }
+
+// t lists the first of two sendings with this reason, and Enter leaves it standing.
+fn expect_refused(app: App, why: Str) {
+  expect rows_of_t(app)[0].ends_with("not possible")
+  expect not screen_of(app, "t").contains("Without this sending")
+  screen = screen_of(app, "t" + up + each("", "\r"))
+  expect screen.contains("│ Without this sending, {why}. │")
+    and not screen.contains("enter take back")
+  expect screen_of(app, "t" + up + "\r" + escape) == screen_of(app, "")
+}
+
+test "a sending stays if it brought a spare to the station of a later one" {
+  app = shuttle(
+    train: "T4,V2,Bb,09:45,Aa,10:15",
+    crew: "Cal,conductor,Aa,07:00\nEve,driver,Bb,07:00\nFlo,conductor,Bb,07:00",
+    duties: "Eve,T4\nFlo,T4",
+    rule: "",
+  )
+
+  twice = sending(sending(app, "Sue", "T1", "T3"), "Sue", "T4", "T4")
+  expect_refused(twice, "Sue would be at Aa when T4 leaves Bb")
+  expect taking_back(taking_back(twice, 0), 0).sendings().is_empty()
+}
+
+test "a sending stays if it freed a spare for another train" {
+  vic = sending(sending(with_vic(), "Tess", "2F05", "2F06"), "Vic", "2F05", "2F06")
+  app = sending(vic, "Tess", "2N03", "2N04")
+  expect rows_of_t(app)[1].ends_with("not possible")
+  expect screen_of(app, "t" + up + "\r").contains("Tess would be on 2F05 and 2N03 at once.")
+
+  // Once Tess's first sending has gone, Vic's can go too.
+  freed = taking_back(taking_back(app, 2), 1)
+  expect covers_in_c(freed) == ["conductor Tess from 2N03 at Marlow to 2N04"]
+}
+
+test "a sending stays if it gets another spare in before they sign off" {
+  tess = sending(App.new(load(sample_signing_off("Sam", "11:38"))), "Tess", "2F05", "2F06")
+  expect_refused(
+    sending(tess, "Sam", "2F05", "2F06"),
+    "Sam would arrive after signing off at 11:38",
+  )
+}
+
+// Each of twelve booked crews comes in late for its second train, which goes on to the station of
+// the next. One spare crew is sent to them all, so only the last sending can be taken back.
+fn a_dozen_crews() -> App {
+  var files = Files {
+    timetable: "train,vehicle,from,departs,to,arrives\n",
+    crew: "name,role,station,signs_on\n",
+    duties: "name,train\n",
+    breaks: "role,max_work,break\n",
+    delays: "train,where,minutes,reason\n",
+  }
+
+  for hour in 10..22 {
+    (here, next) = ("Long Station Name {hour}", "Long Station Name {hour + 1}")
+    files.timetable.add("A{hour},U{hour},{here},{hour}:00,{here},{hour}:20\n")
+    files.timetable.add("B{hour},V{hour},{here},{hour}:20,{next},{hour}:50\n")
+    files.crew.add("D{hour},driver,{here},8:00\nC{hour},conductor,{here},8:00\n")
+    files.duties.add("D{hour},A{hour}\nD{hour},B{hour}\nC{hour},A{hour}\nC{hour},B{hour}\n")
+    files.delays.add("A{hour},route,5,Cows\n")
+  }
+
+  files.crew.add("Christopher Williams,driver,Long Station Name 10,8:00\n")
+  files.crew.add("Alexandra Richardson,conductor,Long Station Name 10,8:00\n")
+  var app = App.new(load(files))
+  for hour in 10..22 { app = after_keys(at(app, "B{hour}"), "s\r") }
+  app
+}
+
+test "a dozen sendings are all on the screen" {
+  rows = rows_of_t(after_keys(at(with_more_spares(1), "2S11"), "s\r".repeat(12)))
+  expect rows.size == 12 and rows.all(row => row.ends_with("2S11 2S12 costs nothing"))
+  expect rows[2] == "17:14 conductor Christopher Williams 0 2S11 2S12 costs nothing"
+}
+
+test "a dozen whole crews scroll, with the selected one and its reason in full" {
+  app = a_dozen_crews()
+  for hour in 10..22 {
+    keys = up.repeat(21 - hour)
+    (rows, screen) = (rows_of_t(app, keys), screen_of(app, "t" + keys))
+    verdict = if hour == 21 { "costs 5 min" } else { "not possible" }
+    expect rows.has("{hour}:20 driver Christopher Williams B{hour} B{hour} {verdict}")
+    expect rows.has("conductor Alexandra Richardson B{hour} B{hour}")
+    expect screen.contains("escape close")
+    if hour < 21 {
+      expect screen.replace(" │\n│ ", " ").contains(
+        "would be at Long Station Name {hour} when B{hour + 1} leaves Long Station Name {hour + 1}."
+      )
+    }
+  }
+}
