@@ -1,5 +1,5 @@
 #!/usr/bin/env python3
-"""Times w on 500 trains, in duties of ten, with six spares.
+"""Times w and t on 500 trains, in duties of ten, with six spares.
 
 The argument is the hour from which the spares sign on. It's slowest if that's after most trains.
 """
@@ -48,4 +48,14 @@ print(f"searched in {searched:.1f} s")
 assert stopped < 2 and searched < 10
 
 terminal.press("\r", then="Relief saves")
+
+# The spares relieve each other until a dozen sendings stand.
+terminal.press("s\r" * 11 + "c", then="Minutes lost")
+began = time.monotonic()
+terminal.press("qt", then="Take back a sending")
+listed = time.monotonic() - began
+print(f"listed the sendings in {listed:.1f} s")
+assert listed < 2
+
+terminal.press("\r", then="q quit")
 terminal.quit()

@@ -37,4 +37,7 @@ terminal.press("q", then="It began on this train")
 terminal.press("w", then="saves 180 min")
 print(f"searched after {time.monotonic() - began:.1f} s")
 terminal.press("\r", then="Relief saves 180 min")
+terminal.press("t", then="costs 180 min")
+terminal.press("\rc", then="No spare has been sent in")
+terminal.press("qu", then="Relief saves 180 min")
 terminal.quit()
