@@ -5,6 +5,7 @@ import ./handover { Handover, handovers_in }
 import ./offer_spec { is_sound, keeps_hours }
 import ./plan { Plan }
 import ./sending { Sending }
+import ./sending_spec { are_true, is_made_by, relief_is_sent }
 import ./spares { Choices, Offer, RuledOut, Search, Spares, send_in }
 import ./take_back { TakeBack, take_backs, without }
 
@@ -49,18 +50,28 @@ pub type App {
   // No spare ever arrives after signing off, whatever is sent or taken back.
   claim @spares.are_all_in(@booked.plan) and keeps_hours(@spares, @booked.value)
   claim every trial in @trials { keeps_hours(@spares, trial.day.value) }
+  // Each train has the spare of the latest standing sending that took it, or its booked person.
+  claim every trial in @trials {
+    is_made_by(trial.sendings.value, @booked.plan, trial.day.plan)
+  }
   // Whatever is on offer was worked out for the day as it stands.
-  claim if @dialog is some(dialog) { is_current(dialog, @spares, latest(@booked.value, @trials)) }
+  claim if @dialog is some(dialog) { is_current(dialog, @spares, @booked.value, @trials) }
 
 spec fn latest(booked: Day, trials: [Trial]) -> Day {
   if trials.last() is some(trial) { trial.day.value } else { booked }
 }
 
-spec fn is_current(dialog: Dialog, spares: Spares, day: Day) -> Bool {
+spec fn standing(trials: [Trial]) -> [Sending] {
+  if trials.last() is some(trial) { trial.sendings.value } else { [] }
+}
+
+spec fn is_current(dialog: Dialog, spares: Spares, booked: Day, trials: [Trial]) -> Bool {
+  day = latest(booked, trials)
   match dialog {
     :offers(_, offers) => every offer in offers.value { is_sound(offer, spares, day) }
     :searching(search) => every offer in search.found { is_sound(offer, spares, day) }
-    :take_backs(_) | :comparison(_) => true
+    :take_backs(listed) => are_true(listed.value, standing(trials), booked.plan, spares, day)
+    :comparison(_) => true
   }
 }
 
@@ -171,7 +182,7 @@ pub fn App.open_take_backs(edit self) {
 }
 
 fn App.open(edit self, take dialog: Dialog) {
-  proved require is_current(dialog, @spares, latest(@booked.value, @trials))
+  proved require is_current(dialog, @spares, @booked.value, @trials)
 
   (@dialog, @choice) = (dialog, 0)
 }
@@ -193,19 +204,44 @@ pub fn App.accept_offer(edit self) {
   some(:offers(_, offers)) = @dialog else return
   offer = offers.get(@choice) else return
   relief = offer.relief
-  sendings = @sendings() + [Sending.new(relief, @day().plan)]
-  @change_to(sendings, Frozen.of(send_in(@day(), relief)), relief.train)
+  sending = Sending.new(relief, @day().plan)
+  day = send_in(@day(), relief)
+  prove is_made_by(standing(@trials), @booked.plan, latest(@booked.value, @trials).plan)
+  proof relief_is_sent(
+    standing(@trials),
+    sending,
+    relief,
+    @booked.plan,
+    latest(@booked.value, @trials).plan,
+    day.plan,
+  )
+  @change_to(@sendings() + [sending], Frozen.of(day), relief.train)
 }
 
 // Takes back the selected sending if that's allowed, and goes to its first train.
 pub fn App.accept_take_back(edit self) {
+  claim @booked == old @booked
+  claim if (old @dialog) is some(:take_backs(shown))
+      and shown.get(old @choice) is some(:allowed(saves, _)) {
+    // The day loses just as many fewer minutes as was shown, and only that sending has gone.
+    total_lateness(latest(@booked.value, @trials))
+        == total_lateness(latest(@booked.value, old @trials)) - saves
+      and standing(@trials)
+        == standing(old @trials)[..old @choice] + standing(old @trials)[(old @choice) + 1..]
+      // One undo restores the days and the sendings as they were.
+      and @trials.size == (old @trials).size + 1
+      and (old @trials).is_prefix_of(@trials)
+  } else {
+    @trials == old @trials
+  }
+
   some(:take_backs(listed)) = @dialog else return
   some(:allowed(_, day)) = listed.get(@choice) else return
   @change_to(without(@sendings(), @choice), day, @sendings()[@choice].train)
 }
 
 fn App.change_to(edit self, take sendings: List<Sending>, take day: Frozen<Day>, train: Size) {
-  proved require keeps_hours(@spares, day.value)
+  proved require keeps_hours(@spares, day.value) and is_made_by(sendings, @booked.plan, day.plan)
 
   handovers = Frozen.of(handovers_in(sendings, @booked.plan))
   @close_dialog()

@@ -127,6 +127,10 @@ pub fn Roster.idle_members(self) -> List<Size> {
 
 // The train `first`, and the later ones of whoever works it.
 pub fn Roster.duty_from(self, first: Size) -> List<Size> {
+  claim every train, job in @jobs {
+    result.has(train) == (first <= train and job.member == @jobs[first].member)
+  }
+
   var duty = List<Size>()
   for train in first..@jobs.size {
     if @jobs[train].member == @jobs[first].member { duty.push(train) }

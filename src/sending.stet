@@ -2,6 +2,7 @@
 // in which they were sent.
 import ./plan { Plan, Relief }
 import ./roster { Cover, Role, Roster }
+import ./sending_spec { is_posted }
 
 // A spare, and the trains that they took when they were sent, in the order of the day.
 pub data Posting { spare: Size, trains: List<Size> } where trains.size > 0
@@ -13,6 +14,10 @@ pub data Sending { train: Size, driver: Posting? = none, conductor: Posting? = n
 
 // `plan` is as it was before the relief.
 pub fn Sending.new(relief: Relief, plan: Plan) -> Sending {
+  claim result.train == relief.train
+  claim is_posted(result.driver, relief.driver, plan.rosters.drivers, relief.train)
+  claim is_posted(result.conductor, relief.conductor, plan.rosters.conductors, relief.train)
+
   Sending {
     train: relief.train,
     driver: posting_for(relief.driver, plan.rosters.drivers, relief.train),
@@ -21,6 +26,8 @@ pub fn Sending.new(relief: Relief, plan: Plan) -> Sending {
 }
 
 fn posting_for(sent: Cover?, roster: Roster, first: Size) -> Posting? {
+  claim is_posted(result, sent, roster, first)
+
   cover = try sent
   trains = roster.duty_from(first).filter(train => train <= cover.last)
   Posting { spare: cover.spare, trains }

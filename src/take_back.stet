@@ -3,6 +3,7 @@ import ./day { Day }
 import ./plan { Plan }
 import ./roster { Clash, Role, Roster }
 import ./sending { Sending }
+import ./sending_spec { are_true, is_made_by, is_true, is_worked_by, worker }
 import ./spares { Person, Spares }
 
 pub type TakeBack =
@@ -21,10 +22,14 @@ pub fn without(sendings: [Sending], at: Size) -> List<Sending> {
 
 // Returns one for each of the sendings that `day` has.
 pub fn take_backs(booked: Plan, spares: Spares, sendings: [Sending], day: Day) -> List<TakeBack> {
+  claim are_true(result, sendings, booked, spares, day)
+
   List.filled_by(sendings.size, at => try_keeping(without(sendings, at), booked, spares, day))
 }
 
 fn try_keeping(kept: [Sending], booked: Plan, spares: Spares, day: Day) -> TakeBack {
+  claim is_true(result, kept, booked, spares, day)
+
   drivers = roster_with(kept, booked, :driver) catch Clash(clash) {
     return :clash(Misfit { role: :driver, clash })
   }
@@ -42,9 +47,16 @@ fn try_keeping(kept: [Sending], booked: Plan, spares: Spares, day: Day) -> TakeB
 
 // Fails unless everyone's trains join up in the end. They needn't after each sending.
 fn roster_with(sendings: [Sending], booked: Plan, role: Role) -> Roster {
+  claim if succeeds { is_worked_by(sendings, booked, role, result) }
+
   roster = booked.rosters.of(role)
   var assigned = roster.jobs.map(job => job.member)
-  for sending in sendings {
+  for done, sending in sendings {
+    invariant assigned.size == roster.jobs.size
+    invariant every train, job in roster.jobs {
+      assigned[train] == worker(job.member, sendings[..done], role, train)
+    }
+
     posting = sending.of(role) else continue
     for train in posting.trains { assigned[train] = posting.spare }
   }
