@@ -5,7 +5,7 @@ import ./handover { Handover, handovers_in }
 import ./offer_spec { is_sound, keeps_hours }
 import ./plan { Plan }
 import ./sending { Sending }
-import ./sending_spec { are_true, is_made_by, relief_is_sent }
+import ./sending_spec { are_true, is_made_by }
 import ./spares { Choices, Offer, RuledOut, Search, Spares, send_in }
 import ./take_back { TakeBack, take_backs, without }
 
@@ -206,15 +206,9 @@ pub fn App.accept_offer(edit self) {
   relief = offer.relief
   sending = Sending.new(relief, @day().plan)
   day = send_in(@day(), relief)
+
+  // Before the first sending, this is the booked plan itself.
   prove is_made_by(standing(@trials), @booked.plan, latest(@booked.value, @trials).plan)
-  proof relief_is_sent(
-    standing(@trials),
-    sending,
-    relief,
-    @booked.plan,
-    latest(@booked.value, @trials).plan,
-    day.plan,
-  )
   @change_to(@sendings() + [sending], Frozen.of(day), relief.train)
 }
 

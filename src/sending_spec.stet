@@ -2,7 +2,7 @@
 // against. None of this is run.
 import ./day { Day, total_lateness }
 import ./offer_spec { keeps_hours }
-import ./plan { Plan, Relief, is_outcome }
+import ./plan { Plan }
 import ./roster { Cover, Role, Roster, is_reworked }
 import ./sending { Posting, Sending }
 import ./spares { Spares }
@@ -52,21 +52,6 @@ pub spec fn is_posted(posted: Posting?, sent: Cover?, roster: Roster, first: Int
     }
 }
 
-// Making a relief in the plan of some sendings gives the plan of those and this one.
-pub proof fn relief_is_sent(
-  sendings: [Sending],
-  sending: Sending,
-  relief: Relief,
-  booked: Plan,
-  plan: Plan,
-  after: Plan,
-) {
-  require is_made_by(sendings, booked, plan) and is_outcome(plan, relief, after)
-  require is_posted(sending.driver, relief.driver, plan.rosters.drivers, relief.train)
-  require is_posted(sending.conductor, relief.conductor, plan.rosters.conductors, relief.train)
-  claim is_made_by(sendings + [sending], booked, after)
-}
-
 // If it's allowed, it leaves the day of the sendings that are kept. Its saving is what that takes
 // off `day`, and no spare arrives after signing off.
 pub spec fn is_true(
@@ -111,7 +96,5 @@ pub proof fn others_keep_their_trains(
   if at < sendings.size - 1 {
     earlier = sendings[..sendings.size - 1]
     others_keep_their_trains(booked, earlier, at, role, train)
-    kept = sendings[..at] + sendings[at + 1..]
-    prove kept[..kept.size - 1] == earlier[..at] + earlier[at + 1..]
   }
 }

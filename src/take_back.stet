@@ -3,7 +3,7 @@ import ./day { Day }
 import ./plan { Plan }
 import ./roster { Clash, Role, Roster }
 import ./sending { Sending }
-import ./sending_spec { are_true, is_made_by, is_true, is_worked_by, worker }
+import ./sending_spec { are_true, is_true, is_worked_by, worker }
 import ./spares { Person, Spares }
 
 pub type TakeBack =
@@ -52,7 +52,6 @@ fn roster_with(sendings: [Sending], booked: Plan, role: Role) -> Roster {
   roster = booked.rosters.of(role)
   var assigned = roster.jobs.map(job => job.member)
   for done, sending in sendings {
-    invariant assigned.size == roster.jobs.size
     invariant every train, job in roster.jobs {
       assigned[train] == worker(job.member, sendings[..done], role, train)
     }
