@@ -1,6 +1,7 @@
 import random
 import ./blame { Origin }
 import ./drawn { Railway, Worker, position_of, railways }
+import ./handover { find_cover, is_resumed }
 import ./load { load }
 import ./model {
   Bid, Stint, bids_for, duty_from, expect_as_modeled, hours_in_the_way, joins_up, keeping,
@@ -330,5 +331,38 @@ test "sendings and takings back in any order give the model's day, and u undoes 
     }
 
     expect desk.app.trials.is_empty()
+  }
+}
+
+// Whoever last had the train before its present worker, going by the sendings that stand.
+fn Desk.relieved_on(self, at: Size, role: Role) -> Text? {
+  workers = List.filled_by(
+    @sent.size + 1,
+    count => copy keeping(@booked, @sent[..count]).runs[at].worker(role),
+  )
+  copy try workers.last_where(name => name != @railway.runs[at].worker(role))
+}
+
+test "whatever is taken back, it's known who covers for whom, and who takes their duty back" (
+  seed: u64,
+) {
+  var rng = random.new(seed)
+  for order, railway in railways(seed, 3) {
+    desk = busy_desk(railway, order, edit rng)
+    (plan, handovers) = (desk.app.day().plan, desk.app.handovers())
+    for at, run in railway.runs {
+      train = position_of(plan, run.name)
+      for role in Role.all {
+        relieved = find_cover(handovers, role, train)
+          .map(found => desk.name_of(Person { role, member: handovers[found].relieved }))
+        expect relieved == desk.relieved_on(at, role)
+        if relieved is not none { continue }
+
+        // A booked person is back just if a spare has their train before this one.
+        last = railway.runs[..at].find_last_where(each => each.worker(role) == run.worker(role))
+        expect is_resumed(handovers, plan, role, train)
+          == (last is some(before) and desk.relieved_on(before, role) is not none)
+      }
+    }
   }
 }
