@@ -17,7 +17,8 @@ In the sample, points fail at Fellside at 07:18, and the 19:20 to Saltby leaves 
 | Tab | Trace another share of this train's lateness |
 | `s` | List the covers that the spares could take from this departure, and send one |
 | `w` | List each departure's best offer, where that saves time, and send one |
-| `u` | Take back the latest sending |
+| `t` | List the sendings that stand, and take one back |
+| `u` | Undo the latest sending or taking back |
 | `c` | Compare the minutes lost with and without the spares, and list the covers sent |
 | → ← in a list | Scroll the spares or the covers below it, if there are too many to fit |
 | Esc | Close a list, or stop `w` |
@@ -25,12 +26,17 @@ In the sample, points fail at Fellside at 07:18, and the 19:20 to Saltby leaves 
 
 It's laid out for 80 columns by 24 rows or more, and it changes no file.
 
-**The minutes charged to a delay aren't what removing it would save.** They say where each late minute came from. Without that delay, another may have held the same train, and a delay can even help the day by giving someone a break. Only an offer's saving is worked out by running the day again.
+**The minutes charged to a delay aren't what removing it would save.** They say where each late minute came from. Without that delay, another may have held the same train, and a delay can even help the day by giving someone a break. Only an offer's saving and the figures in `t` are worked out by running the day again.
 
 ## Covers
 A spare covers one or more trains in a row for whoever works them, who may be another spare. That person waits at the station and takes their duty back, so a cover ends where their next train leaves from that station, or with their last train. The spare then stands by where it ended, and can be sent again, earlier or later in the day, as long as all their trains join up. In the sample, Tess can cover 2F05 to 2F06 and then 2S11 to 2S12, and save the same 673 minutes with four trains.
 
 Each offer shows its last train, when that would be in, and the saving. A whole crew is offered if it beats every spare alone. Nothing is offered that would bring any spare in after they sign off, and `s` says whose hours leave a spare with no offer. Below the offers is every spare's station, hours and covers.
+
+## Taking a sending back
+`t` lists the sendings that stand, in the order in which they were sent, with what taking each back would cost or save over the day as it stands. A whole crew is one sending. ↑ and ↓ choose one, and Enter takes it back and goes to its first train. The others keep just the trains that they took, so each train is then worked by the spare of the latest remaining sending that took it, or else by its booked person. In the sample, send Sam from 2F05 to 2S06 and then Tess to 2F12, and `t` shows that Sam's costs nothing to take back.
+
+A sending is marked "not possible" if without it someone would be at the wrong station or on two trains at once, or a spare would arrive after signing off. Select it to see who and why. Taking back the sending that depends on it may free it, and `u` always works.
 
 ## Your own day
 Put five CSV files in a folder, as in [sample/](sample). Their rows can be in any order, which only matters for settling a tie. Times run from 00:00 to 47:59, so ten past midnight is 24:10, and minutes run from 0 to 1440.
@@ -53,7 +59,7 @@ A delay can also reach a train by way of two different trains. Then **whoever is
 ## What's proved
 The proofs begin at the plan that has been read from the files, and end at the numbers that are handed to the screen. They cover the calls that finish: they don't show that the program never panics.
 
-For any plan that's accepted, and through every cover and hand-back:
+For any plan that's accepted, and through every cover, hand-back and taking back:
 - No train leaves before it's due, or before its vehicle, driver and conductor have arrived or signed on, and have rested as the rules require. It leaves in the first minute that it can, and whatever it waited for really wasn't ready.
 - When several things aren't ready, it waits out the first of its own delays, its vehicle, its driver and its conductor, and then looks again.
 - Nobody works two trains at once, or starts from a station that they haven't reached.
@@ -66,7 +72,9 @@ For any plan that's accepted, and through every cover and hand-back:
 - A spare takes that one person's trains, from the chosen one to the cover's last, and nothing else changes hands. The trains that were due before leave and arrive as they did, and wait for the same things.
 - No spare ever arrives after signing off, whatever is sent or taken back. A spare here is anyone with no booked duty.
 - Every offer that's open, from `s` or `w`, is for the day as it stands, and its saving is just what sending it takes off the minutes lost.
-- Sending a spare keeps the earlier days as they were, and undoing drops only the latest.
+- Each train is worked by the spare of the latest standing sending that took it, or else by its booked person. So taking a sending back changes nobody on a train that it didn't take.
+- Taking a sending back removes just that one, and changes the minutes lost by just what `t` had for it. Choosing one that's not possible changes neither the day nor the sendings.
+- Sending a spare or taking one back keeps the earlier days and their sendings as they were, and undoing drops only the latest. So `u` straight after a taking back restores both.
 
 ## What's only tested
 Most of this is tested on days that are drawn at random and written out as the five files. They have up to 14 trains and three stations, their own rules for each role, turnarounds, and hours for each person. The results are compared with a plain model that goes a minute at a time (src/model.tests), which also checks the proved rules from the files onward.
@@ -74,7 +82,8 @@ Most of this is tested on days that are drawn at random and written out as the f
 - That a spare leaves the shares of earlier trains alone.
 - Who is offered: that only spares are, that `s` leaves out no cover that could be taken, that its whole crew is the best, and whose hours it names. So are the order of the offers, and the arrival times that they show.
 - That `w` lists the first offer of `s` for every departure where that saves time.
-- Who is said to be covering for whom or taking their duty back, and the lists of covers. These are tested on the sample.
+- That `t` only refuses a sending that the others can't do without, and whom it names.
+- Who is said to be covering for whom or taking their duty back, and the lists of covers. The lists, and a spare's taking their own duty back, are only tested on set cases.
 - That each line of the comparison has its own origin's minutes.
 - Whether a share names an arrival, a changeover or a break, which share a link leads to, and who is said to have carried a delay.
 - The screen, its wording and its keys.
@@ -83,4 +92,4 @@ Most of this is tested on days that are drawn at random and written out as the f
 The program panics, and doesn't show a wrong answer, if a share would have no minutes, if nothing is found to have brought on an extra break, or if a cover is sent that leaves someone's trains not joining up. No test has made any of those happen.
 
 ## Speed
-`w` searches 500 trains, in duties of ten, with six spares in one or two seconds. It takes up to about six if every spare could take every cover and none has signed on in time. A day of 2,000 trains in duties of twenty, all of them late, opens at once, and `w` searches it with two spares in about three seconds. At 8,000 trains that search takes about 45 seconds, and Esc stops it.
+`w` searches 500 trains, in duties of ten, with six spares in one or two seconds. It takes up to about six if every spare could take every cover and none has signed on in time. A day of 2,000 trains in duties of twenty, all of them late, opens at once, and `w` searches it with two spares in about three seconds. At 8,000 trains that search takes about 45 seconds, and Esc stops it. `t` runs the day once for each sending, which takes about a tenth of a second for a dozen on 8,000 trains.
