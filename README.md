@@ -57,24 +57,30 @@ Those who come off the same late train pass its newest minutes on together, once
 A delay can also reach a train by way of two different trains. Then **whoever is waited for first brings it, and whoever is waited for later brings the newest minutes of their own last train that haven't been brought already.** Minutes count as the same if they have the same origin. Say that two trains each have 20 minutes from a door fault and then 2 from a signal, and a third waits 17 minutes for its vehicle off one and 5 more for its driver off the other. The vehicle brings 15 from the door and the signal's 2, and the driver brings the door's other 5. If there aren't enough left, the plan gave that person too little time, and the rest is "Tight plan".
 
 ## What's proved
-The proofs begin at the plan that has been read from the files, and end at the numbers that are handed to the screen. They cover the calls that finish: they don't show that the program never panics.
+These hold for any plan that's accepted, through every sending and taking back. The proofs begin after the files have been read, and stop short of the screen. They don't show that the program never panics.
 
-For any plan that's accepted, and through every cover, hand-back and taking back:
-- No train leaves before it's due, or before its vehicle, driver and conductor have arrived or signed on, and have rested as the rules require. It leaves in the first minute that it can, and whatever it waited for really wasn't ready.
-- When several things aren't ready, it waits out the first of its own delays, its vehicle, its driver and its conductor, and then looks again.
+When trains run:
+- No train leaves before it's due, or before its vehicle, driver and conductor have arrived or signed on, and have had any break that's due. A break is judged by the train's booked running time, so a delay on the route can still take someone over their limit.
+- A train leaves in the first minute that it can, and whatever it waited for really wasn't ready.
+- When several things aren't ready, it waits for them in this order: its own delays, its vehicle, its driver, its conductor. After each wait it starts again from the first.
 - Nobody works two trains at once, or starts from a station that they haven't reached.
-- A train's shares of lateness add up to exactly the minutes that it arrived late. So do the totals by origin, on both sides of the comparison.
-- Each late minute is charged to the delay, vehicle or person that the train was waiting for in that minute, or to the delay that slowed it. It has the origin and the link that the rules in NOTES.md give it, so whoever comes off a train, alone or together, passes on its newest minutes, once and in order. Where two trains bring the same delay, the rule above gives which minute has which origin, and how many are "Tight plan".
-- Passing lateness on never makes it grow. Apart from an extra break, a train takes over no more minutes from an origin than one of the trains that it waited for had from that origin.
-- An extra break isn't charged to a delay whose minutes on the late train were too few to make it due, if another's were enough.
-- Apart from an extra break, a wait for someone off another train is only charged to this train's "Tight plan" if they'd have kept it waiting even had their last train been on time.
-- A link leads to an earlier train that has lateness from the same origin. It's the last train that the one who's charged worked, or for an extra break, one that this train's vehicle, driver or conductor worked.
-- A spare takes that one person's trains, from the chosen one to the cover's last, and nothing else changes hands. The trains that were due before leave and arrive as they did, and wait for the same things.
-- No spare ever arrives after signing off, whatever is sent or taken back. A spare here is anyone with no booked duty.
-- Every offer that's open, from `s` or `w`, is for the day as it stands, and its saving is just what sending it takes off the minutes lost.
+
+Where the late minutes came from:
+- A train's shares of lateness add up to exactly the minutes that it arrived late. A day's totals by origin add up to the minutes that it lost.
+- Each late minute is charged to the delay, vehicle or person that the train was waiting for in that minute, or to the delay that slowed it.
+- Each late minute has the origin and the link that NOTES.md and "When two bring the same delay" give it. So those who come off a late train pass on its newest minutes, once and in order.
+- A link leads to an earlier train that has lateness from the same origin. It's the last train of the vehicle or person who is charged.
+- Passing lateness on never makes it grow. A train takes over no more minutes from an origin than one of the trains that it waited for had from that origin.
+- A wait for someone off another train is only charged to this train's "Tight plan" if they'd have kept it waiting even had that train been on time.
+- An extra break, which wouldn't have been due on time, is the exception to the last three. It can cost more than the lateness that caused it, and can link to any earlier train of this one's vehicle, driver or conductor. If one delay alone was enough to make it due, it isn't charged to another that wasn't.
+
+Spares:
+- A cover takes one person's trains, from the chosen one to the cover's last, and nothing else changes hands. The trains that were due before it run as they did, and wait for the same things.
+- No spare ever arrives after signing off. A spare is anyone with no booked duty, and booked crew can be kept past their hours.
+- An offer's saving, in `s` or `w`, is just what sending it takes off the day as it stands.
 - Each train is worked by the spare of the latest standing sending that took it, or else by its booked person. So taking a sending back changes nobody on a train that it didn't take.
-- Taking a sending back removes just that one, and changes the minutes lost by just what `t` had for it. Choosing one that's not possible changes neither the day nor the sendings.
-- Sending a spare or taking one back keeps the earlier days and their sendings as they were, and undoing drops only the latest. So `u` straight after a taking back restores both.
+- Taking a sending back removes just that one, and changes the minutes lost by just the figure in `t`. Choosing one that's "not possible" changes nothing.
+- `u` straight after a sending or a taking back restores the day and its sendings as they were.
 
 ## What's only tested
 Most of this is tested on days that are drawn at random and written out as the five files. They have up to 14 trains and three stations, their own rules for each role, turnarounds, and hours for each person. The results are compared with a plain model that goes a minute at a time (src/model.tests), which also checks the proved rules from the files onward.
@@ -82,9 +88,11 @@ Most of this is tested on days that are drawn at random and written out as the f
 - That a spare leaves the shares of earlier trains alone.
 - Who is offered: that only spares are, that `s` leaves out no cover that could be taken, that its whole crew is the best, and whose hours it names. So are the order of the offers, and the arrival times that they show.
 - That `w` lists the first offer of `s` for every departure where that saves time.
+- That Enter sends the very spares and trains of the selected offer, and adds them to the end of the list in `t` with the other sendings unchanged.
 - That `t` only refuses a sending that the others can't do without, and whom it names.
 - Who is said to be covering for whom or taking their duty back, and the lists of covers. The lists, and a spare's taking their own duty back, are only tested on set cases.
-- That each line of the comparison has its own origin's minutes.
+- That `c` compares the booked day with the day as it stands, and that each line has its own origin's minutes.
+- The heading's saving and its minutes lost so far, and each "ready", "also not ready" or "waited" in a panel.
 - Whether a share names an arrival, a changeover or a break, which share a link leads to, and who is said to have carried a delay.
 - The screen, its wording and its keys.
 
