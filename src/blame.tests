@@ -117,6 +117,13 @@ test "nor on a changeover that's a minute too short" {
     == [(10, fault(1), 1), (1, tight(2), none), (14, fault(1), 1)]
 }
 
+test "nor on a changeover that's too short, if it took a delay as well to make the break due" {
+  // With no delays the last train waits four minutes, and its conductor can bear five.
+  runs = after_late_vehicle(held: 3, slowed: 0, driver: 0)
+  expect last_shares(runs, [meal, Rule { max_work: 0, rest: 4 }])
+    == [(3, fault(1), 1), (4, tight(2), none), (18, fault(1), 1)]
+}
+
 test "nor on a small delay that follows the one that cut a break short" {
   runs = [
     round_trip((0, 40), (0, 0, 0), held: 20, slowed: 2),

@@ -109,3 +109,21 @@ pub fn nearly_a_break(spares: Str) -> Plan {
     delays: "train,where,minutes,reason\n",
   })
 }
+
+// Ann's break before T2 is booked two minutes short. Once she has made that up, she can work on
+// until 09:10 without another.
+pub fn four_trains(delay: Str, t4_arrives: Str = "09:08") -> Files {
+  Files {
+    timetable: """
+      train,vehicle,from,departs,to,arrives
+      T1,V,A,06:00,B,07:00
+      T2,V,B,07:28,A,08:10
+      T3,V,A,08:15,B,08:35
+      T4,V,B,08:45,A,{t4_arrives}
+      """,
+    crew: "name,role,station,signs_on\nAnn,driver,A,05:00\nKofi,conductor,A,05:00\n",
+    duties: "name,train\nAnn,T1\nAnn,T2\nAnn,T3\nAnn,T4\nKofi,T1\nKofi,T2\nKofi,T3\nKofi,T4\n",
+    breaks: "role,max_work,break\ndriver,100,30\n",
+    delays: "train,where,minutes,reason\n{delay}",
+  }
+}

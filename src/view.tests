@@ -4,7 +4,9 @@ import ./load { Files, load }
 import ./model { Model }
 import ./plan { Relief }
 import ./roster { Role }
-import ./sketch { cover, nearly_a_break, sample_files, sample_plan, sample_signing_off }
+import ./sketch {
+  cover, four_trains, nearly_a_break, sample_files, sample_plan, sample_signing_off,
+}
 import ./spares { send_in }
 
 const right = "\x1b[C"
@@ -383,6 +385,58 @@ test "c compares the minutes lost, by where they began" {
   expect screen.contains("Sheep on the line on 2F12, 16:36 from Fellside 206 11 195")
   expect screen.contains("Sent conductor Tess from 2F05 at Marlow to 2F12")
   expect screen_after("c").contains("The whole day 814 814 0")
+}
+
+// Each origin in c, with the minutes that it cost the booked day.
+fn origins_in_c(app: App) -> List<Text> {
+  screen_of(app, "c").lines().filter_map(line => {
+    (before, after) = (try line.cut_text("│ ").1).cut_text(", ")
+    [_, "from", _, minutes, ..] = (try after).words().list() else return none
+    "{before} {minutes}"
+  })
+}
+
+test "a break that only a delay made due is the delay's, though an earlier one was booked short" {
+  slowed = App.new(load(four_trains("T3,route,13,Cow")))
+  expect origins_in_c(slowed) == ["Cow on T3 46", "Tight plan on T2 2"]
+  screen = screen_of(slowed, end)
+  expect screen.contains("Left at 09:18 and arrived at 09:41, 33 min late.")
+  expect screen.contains("3 min Vehicle V came in late on T3 (Cow)")
+  expect screen.contains("▸ 30 min Driver Ann needed an extra 30 min break, as T3 was late (Cow)")
+  expect screen_of(slowed, end + "o").contains("╭ T3 A 08:15")
+
+  held = App.new(load(four_trains("T4,start,3,Cow")))
+  expect origins_in_c(held) == ["Cow on T4 20", "Tight plan on T2 2"]
+  expect screen_of(held, end).contains("Left at 09:05")
+}
+
+test "a break that's needed with no delays is still the plan's" {
+  expect origins_in_c(App.new(load(four_trains("", t4_arrives: "09:15"))))
+    == ["Tight plan on T4 20", "Tight plan on T2 2"]
+  expect origins_in_c(App.new(load(four_trains("T3,route,13,Cow", t4_arrives: "09:15"))))
+    == ["Cow on T3 26", "Tight plan on T4 20", "Tight plan on T2 2"]
+}
+
+test "a break that's had while waiting for someone else counts in the day with no delays" {
+  app = App.new(load(Files {
+    ..four_trains("T2,route,45,Cow"),
+    timetable: """
+      train,vehicle,from,departs,to,arrives
+      T1,V,A,06:00,B,06:30
+      T2,V,B,06:55,A,07:25
+      T3,V,A,07:35,B,08:05
+      """,
+    crew: """
+      name,role,station,signs_on
+      Ann,driver,A,05:00
+      Kofi,conductor,A,05:00
+      Lena,conductor,B,07:00
+      """,
+    duties: "name,train\nAnn,T1\nAnn,T2\nAnn,T3\nKofi,T1\nLena,T2\nLena,T3\n",
+  }))
+
+  expect origins_in_c(app) == ["Cow on T2 115", "Tight plan on T2 5"]
+  expect screen_of(app, end).contains("Left at 08:45")
 }
 
 test "the list shows how late a train was before the spare" {
