@@ -1,6 +1,6 @@
 import ./drawn { Railway, Run, position_of, railways }
 import ./load { Files, load }
-import ./model { Model, expect_as_modeled, is_rested }
+import ./model { Model, Span, expect_as_modeled, is_rested, run_the_day }
 import ./plan { Relief }
 import ./roster { Rule }
 import ./sketch { Loop, cover, plan_of, round_trip, sample_files, sample_plan }
@@ -185,7 +185,40 @@ test "each late minute has the person, the origin and the link that the model gi
   }
 }
 
-// The next four hold whatever the rules of attribution are, so they don't use the model's.
+// The next five hold whatever the rules of attribution are, so they don't use the model's.
+
+// The longest break without which the worker would go over a limit on that train, if the day runs
+// at these times.
+fn longest_break_needed(railway: Railway, ran: [Span], train: Size, role: Role) -> Int {
+  name = railway.runs[train].worker(role)
+  duty = List.filled_by(train, at => at).filter(at => railway.runs[at].worker(role) == name)
+  worked = duty.map(at => ran[at])
+  free = worked.last()?.1 else return 0
+  needed =
+    railway.rules_for(role).filter(rule => not is_rested(worked, free, ran[train].1 - free, rule))
+  needed.map(rule => Int(rule.rest)).max() else 0
+}
+
+fn expect_plan_is_blamed_fairly(railway: Railway) {
+  day = Day.new(load(railway.files()))
+  (ran, undelayed) = (run_the_day(railway), run_the_day(railway.without_delays()))
+  for at, run in railway.runs {
+    // If a delay let someone start earlier, there may be no lateness to charge.
+    if ran[at].0 < undelayed[at].0 { return }
+    train = position_of(day.plan, run.name)
+    for share in day.shares[train] {
+      if share.blame.origin != (Origin { train, delay: none }) { continue }
+      expect undelayed[at].0 > run.departs
+      :member(role, :rest(position)) = share.blame.cause else continue
+      expect longest_break_needed(railway, undelayed, at, role)
+        >= day.plan.rosters.of(role).rules[position].rest
+    }
+  }
+}
+
+test "a train's own plan is only blamed for a break that it needs with no delays" (seed: u64) {
+  for railway in railways(seed) { expect_plan_is_blamed_fairly(railway) }
+}
 
 test "nobody passes on more of an origin's minutes than their last train had" (seed: u64) {
   for railway in railways(seed) {

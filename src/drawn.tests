@@ -35,6 +35,10 @@ pub fn Railway.rules_for(self, role: Role) -> List<Rule> {
   @rules.filter(row => row.0 == role and row.1.rest > 0).map(row => row.1)
 }
 
+pub fn Railway.without_delays(self) -> Railway {
+  Railway { ..self, runs: @runs.map(run => Run { ..run, delays: [] }) }
+}
+
 // Where the plan has the train of that name.
 pub fn position_of(plan: Plan, name: Str) -> Size {
   plan.trains.find_where(train => train.name == name) else panic("no train is called {name}")
