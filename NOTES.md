@@ -16,6 +16,7 @@
 10. An offer's saving is just what sending it takes off the day.
 11. Taking a sending back changes the minutes lost by just what `t` showed.
 12. Pressing `u` straight afterwards restores the day and its sendings as they were.
+13. A break is never the waiting train's own "Tight plan" if it wouldn't have been needed with no delays and lateness made it due.
 
 ## Other rules
 - A train is one run from one station to another with one vehicle, one driver and one conductor. A service that changes crew on the way has to be listed as two trains.
@@ -31,8 +32,11 @@
 - When several things aren't ready, the train waits out the first of its own delay, its vehicle, its driver and its conductor, and then looks again. The others are only charged with what's left, and show as "also not ready" if that's nothing.
 - Slack absorbs a late train's oldest minutes, so its newest are the ones passed on.
 - Those who come off the same late train pass its newest minutes on together: once, and from oldest to newest, in the order in which they're waited for. If it has too few, the rest of the wait is "Tight plan", charged to whoever is waited for later. Within one wait, those minutes come before any that are passed on.
-- A break that wouldn't have been due on time is charged to the lateness that made it due. So a delay of one minute can cost thirty. It only counts from when the member would have been ready without it, after their changeover and any shorter break that was due anyway.
-- That lateness is the train's own, or if the member couldn't even have left on time, that of the train which cut their last booked break short. Its oldest minutes use up the slack that the break rule had. Of the origins that the rest came from, the one with most minutes on that train is charged with the whole break, and the newer wins a tie.
+- A break is extra if it wouldn't have been due on time, or wouldn't have been needed there in the day with no delays and the same people on the trains. It's needed on a day if without it that train would take the member over the limit, at the times that it then runs.
+- An extra break is charged to the lateness that made it due. So a delay of one minute can cost thirty. It only counts from when the member would have been ready without it, after their changeover and any shorter break that was due anyway.
+- That lateness is the train's own, or if the member couldn't even have left on time, that of the train which cut their last break short. That's their last booked break, unless this one is due on time, and then it's the last that they have with no delays. If they left sooner after that one than with no delays, its slack runs to when they really left, unless that leaves no time for it.
+- The oldest minutes of that lateness use up the slack that the break rule had. Of the origins that the rest came from, the one with most minutes on that train is charged with the whole break, and the newer wins a tie. It can be an earlier train's "Tight plan".
+- If it would be the waiting train's own "Tight plan", and the break isn't needed with no delays, those minutes use up the slack first, and the train's other minutes are charged. If they're more than the slack by themselves, two others come before those: a train that cut short the member's last break of the day with no delays, and then one that made someone later than on that day for an extra break that this "Tight plan" brought on.
 - Following a link goes to that train's newest share from the same origin.
 - The minutes lost "so far" count each train that has left, with all the lateness that it arrives with.
 - Spares don't travel: a spare stands by at their own station, and after a cover, where it ended. Nobody rides as a passenger or takes a taxi, in a booked duty either.

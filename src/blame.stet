@@ -13,9 +13,9 @@ import ./carrying_spec {
   stretches_of,
 }
 import ./plan { Plan }
-import ./replay { Trip, spell_first }
+import ./replay { Trip, replay, spell_first }
 import ./replay_spec { is_by_the_rules }
-import ./roster { Role }
+import ./roster { Role, Rule }
 import ./timetable { Delay }
 import ./waiting { Cause, Need, Wait }
 
@@ -29,7 +29,7 @@ pub data Blame {
   origin: Origin,
   // The earlier train that passed the lateness on, unless it began on this one.
   link: Size? = none,
-  // The wait was for a break that wouldn't have been due on time.
+  // The wait was for a break that wouldn't have been due on time, or with no delays.
   is_extra_break: Bool = false,
 }
 
@@ -59,9 +59,10 @@ pub fn attribute(plan: Plan, trips: [Trip]) -> List<List<Share>> {
   }
 
   on_time = plan.trains.map(train => Trip { departs: train.departs, arrives: train.arrives })
+  undelayed = replay(plan.without_delays())
   var all = List<List<Share>>()
   for train, trip in trips {
-    context = Context { plan, trips, on_time, earlier: all }
+    context = Context { plan, trips, on_time, undelayed, earlier: all }
     waited = context.wait_shares(trip.waits)
     slowed = route_shares(train, plan.trains[train].delays)
     proof trip_is_explained(waited, slowed, plan, trips, all)
@@ -101,7 +102,14 @@ fn tight_share(train: Size, cause: Cause, minutes: Int) -> Share {
 }
 
 // What's known about the train that comes after those whose shares are in `earlier`.
-type Context { plan: read Plan, trips: [Trip], on_time: [Trip], earlier: [List<Share>] }
+type Context {
+  plan: read Plan,
+  trips: [Trip],
+  on_time: [Trip],
+  // How the day runs with no delays. That's not on time if the plan is too tight anywhere.
+  undelayed: [Trip],
+  earlier: [List<Share>],
+}
   claim @earlier.size < @plan.trains.size
   claim @trips.size == @plan.trains.size and @on_time == as_booked(@plan)
   claim every train, shares in @earlier {
@@ -210,8 +218,8 @@ fn Context.divide(self, wait: Wait, passed_on: [Share], so_far: [Share]) -> List
 }
 
 // Returns when the member off the train `last` was ready but for any extra break, and the need that
-// lasted till then. That's after their arrival, their changeover, and any break that they needed
-// and would also have needed on time.
+// lasted till then. That's after their arrival, their changeover, and any usual break that they
+// needed.
 fn Context.usually_ready(self, role: Role, last: Size) -> (Need, Int) {
   proved require @last_train(role) == last
   claim result.1
@@ -227,14 +235,58 @@ fn Context.usually_ready(self, role: Role, last: Size) -> (Need, Int) {
     rested = arrived + rule.rest
     if not (ready < rested <= @trips[train].departs) { continue }
     began = @trips[spell_first(roster, @trips, rule.rest, last)].departs
-    booked_start = @on_time[spell_first(roster, @on_time, rule.rest, last)].departs
     was_needed = rested - 1 + booked.running_time() - began > rule.max_work
-    if was_needed and booked.arrives - booked_start > rule.max_work {
-      (need, ready) = (:rest(position), rested)
-    }
+    if was_needed and @is_usual(role, rule, last) { (need, ready) = (:rest(position), rested) }
   }
 
   (need, ready)
+}
+
+// A break is usual if it's due both on time and with no delays. One that's only due on time is
+// usual too if there's no lateness to charge it to.
+fn Context.is_usual(self, role: Role, rule: Rule, last: Size) -> Bool {
+  proved require @last_train(role) == last
+
+  if not @is_due(role, rule, last, @on_time) { return false }
+  @is_due(role, rule, last, @undelayed)
+    or (@slack(role, rule, last) < 0 and @cut_break(role, rule, last, @undelayed) is none)
+}
+
+// Whether the member needs that break before this train, on a day that runs at these times.
+fn Context.is_due(self, role: Role, rule: Rule, last: Size, times: [Trip]) -> Bool {
+  proved require @last_train(role) == last
+
+  began = times[spell_first(@plan.rosters.of(role), times, rule.rest, last)].departs
+  times[@earlier.size].arrives - began > rule.max_work
+}
+
+// How late the train could have left without the member needing that break.
+fn Context.slack(self, role: Role, rule: Rule, last: Size) -> Int {
+  proved require @last_train(role) == last
+
+  began = @trips[spell_first(@plan.rosters.of(role), @trips, rule.rest, last)].departs
+  rule.max_work - (@plan.trains[@earlier.size].arrives - began)
+}
+
+// An earlier train that made a break due by being more than `slack` minutes late.
+data LateTrain { link: Size, slack: Int }
+
+// Returns the train before the last break that the member has on a day with these times, if its
+// lateness cut that break short.
+fn Context.cut_break(self, role: Role, rule: Rule, last: Size, times: [Trip]) -> LateTrain? {
+  proved require @last_train(role) == last
+
+  roster = @plan.rosters.of(role)
+  first = spell_first(roster, times, rule.rest, last)
+  link = try roster.jobs[first].previous
+  if spell_first(roster, @trips, rule.rest, last) >= first { return none }
+
+  // If they left sooner after it, the break had to begin sooner, unless that was never possible.
+  sooner = @trips[first].departs - rule.rest
+  usual = times[first].departs - rule.rest
+  latest = if times[link].arrives <= sooner < usual { sooner } else { usual }
+  if @trips[link].arrives <= latest { return none }
+  LateTrain { link, slack: latest - @plan.trains[link].arrives }
 }
 
 // Whatever part of a wait the member's last train doesn't explain is the plan's, and comes first.
@@ -277,23 +329,53 @@ fn Context.extra_break(self, role: Role, position: Size, last: Size, so_far: [Sh
   claim result.is_extra_break and result.cause == :member(role, :rest(position))
   claim is_traced(result, so_far, @plan, @trips, @earlier)
 
-  roster = @plan.rosters.of(role)
-  rule = roster.rules[position]
+  rule = @plan.rosters.of(role).rules[position]
   cause = Cause.member(role, :rest(position))
-  first = spell_first(roster, @trips, rule.rest, last)
-  slack = rule.max_work - (@on_time[@earlier.size].arrives - @trips[first].departs)
-  if slack >= 0 {
-    // The member could have left on time, so it's this train's own lateness that did it.
-    pushed = so_far[find_culprit(so_far, slack)].blame
-    return Blame { cause, origin: pushed.origin, link: pushed.link, is_extra_break: true }
+  slack = @slack(role, rule, last)
+  if slack < 0 {
+    // The member couldn't even have left on time, so they had missed a break.
+    times = if @is_due(role, rule, last, @on_time) { @undelayed } else { @on_time }
+    late = @cut_break(role, rule, last, times) else panic("lateness cut their last break short")
+    return @blame_on(late, cause)
   }
 
-  // The member's last booked break was cut short, by the train before it.
-  booked_first = spell_first(roster, @on_time, rule.rest, last)
-  link = roster.jobs[booked_first].previous else panic("a booked break follows a train")
-  gap = @on_time[booked_first].departs - @on_time[link].arrives
-  share = @earlier[link][find_culprit(@earlier[link], gap - rule.rest)]
-  Blame { cause, origin: share.blame.origin, link, is_extra_break: true }
+  // The member could have left on time, so it's this train's own lateness that did it.
+  pushed = so_far[find_culprit(so_far, slack)].blame
+  tight = Origin { train: @earlier.size, delay: none }
+  if pushed.origin != tight or @is_due(role, rule, last, @undelayed) {
+    return as_extra_break(pushed, cause)
+  }
+
+  // With no delays, its tight plan isn't enough to make the break due. So that only uses up slack.
+  others = so_far.filter(share => share.blame.origin != tight)
+  left = slack - so_far.sum(share => if share.blame.origin == tight { share.minutes } else { 0 })
+  if left < 0
+      and (@cut_break(role, rule, last, @undelayed) else @late_for_break(pushed)) is some(late) {
+    return @blame_on(late, cause)
+  }
+
+  if others.is_empty() { return as_extra_break(pushed, cause) }
+  as_extra_break(others[find_culprit(others, left)].blame, cause)
+}
+
+// If the blame is for an extra break, this returns the train that made it begin later than it does
+// with no delays.
+fn Context.late_for_break(self, blame: Blame) -> LateTrain? {
+  :member(role, _) = blame.cause else return none
+  link = try @last_train(role)
+  usual = @undelayed[link].arrives
+  if not blame.is_extra_break or @trips[link].arrives <= usual { return none }
+  LateTrain { link, slack: usual - @plan.trains[link].arrives }
+}
+
+fn Context.blame_on(self, late: LateTrain, cause: Cause) -> Blame {
+  shares = @earlier[late.link]
+  origin = shares[find_culprit(shares, late.slack)].blame.origin
+  Blame { cause, origin, link: late.link, is_extra_break: true }
+}
+
+fn as_extra_break(culprit: Blame, cause: Cause) -> Blame {
+  Blame { ..culprit, cause, is_extra_break: true }
 }
 
 // The first `slack` minutes of the shares would have brought on no break. Of the origins that the

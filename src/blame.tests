@@ -1,14 +1,18 @@
 import ./replay { replay }
 import ./roster { Rule }
 import ./sketch { Loop, plan_of, round_trip }
-import ./timetable { Minutes }
+import ./timetable { Minutes, Time }
 
 const changeover = Rule { max_work: 0, rest: 5 }
 const meal = Rule { max_work: 100, rest: 30 }
 
 // Returns the minutes, the origin and the link of each of the last train's shares.
-fn last_shares(runs: [Loop], rules: [Rule] = []) -> List<(Int, Origin, Size?)> {
-  plan = plan_of(runs, rules)
+fn last_shares(
+  runs: [Loop],
+  rules: [Rule] = [],
+  turnaround: Minutes = 0,
+) -> List<(Int, Origin, Size?)> {
+  plan = plan_of(runs, rules, [Rule { max_work: 0, rest: turnaround }])
   attribute(plan, replay(plan))[runs.size - 1]
     .map(share => (share.minutes, share.blame.origin, share.blame.link))
 }
@@ -170,4 +174,62 @@ test "the newest minutes are passed on even if the train breaks off to wait for 
   shares = last_shares(runs, [Rule { max_work: 90, rest: 63 }, changeover])
   expect shares
     == [(52, fault(0, 0), 0), (3, fault(0, 1), 0), (3, fault(0, 0), 0), (2, fault(0, 1), 0)]
+}
+
+// Driver 0 waits two minutes before the second train to finish a break, and so needs none before
+// the third. Holding the first train for ten minutes means that they needn't take it.
+fn skipping_a_break(last: Loop) -> List<Loop> {
+  [round_trip((0, 60), (0, 0, 0), held: 10), round_trip((88, 102), (1, 0, 1)), last]
+}
+
+test "a break is traced to the train that cut short the one that's had with no delays" {
+  expect last_shares(skipping_a_break(round_trip((110, 130), (2, 0, 2))), [meal])
+    == [(22, fault(0), 0)]
+}
+
+test "so it is if they could have left on time, but for a tight turnaround" {
+  runs = skipping_a_break(round_trip((102, 108), (1, 0, 2)))
+  expect last_shares(runs, [meal], turnaround: 4) == [(4, tight(2), none), (26, fault(0), 0)]
+}
+
+test "or to a train that made someone else late for the break that a tight turnaround made due" {
+  // With no delays the last train leaves at 80, and its conductor can bear leaving at 82.
+  runs = [
+    round_trip((0, 50), (0, 0, 0), slowed: 3),
+    round_trip((20, 55), (1, 1, 1)),
+    round_trip((40, 60), (2, 2, 2)),
+    round_trip((60, 98), (2, 0, 1)),
+  ]
+
+  expect last_shares(runs, [meal], turnaround: 4)
+    == [(4, tight(3), none), (19, tight(3), none), (2, fault(0), 0)]
+}
+
+// With no delays, the fourth train waits until 130 for conductor 0 to have a break. Holding the
+// third for a minute gives them one sooner, so the fourth leaves at 110 with driver 1, who is off a
+// train that's due in at `due_in`.
+fn starting_earlier(due_in: Time, slowed: Minutes = 0) -> List<Loop> {
+  [
+    round_trip((0, 50), (0, 0, 0)),
+    round_trip((50, due_in), (1, 1, 1), slowed: slowed),
+    round_trip((79, 100), (2, 2, 0), held: 1),
+    round_trip((110, 120), (3, 1, 0)),
+  ]
+}
+
+test "a break stays the plan's if it's only due because a delay let someone start earlier" {
+  // Driver 1's spell of work begins at 110 and not at 130.
+  runs = starting_earlier(due_in: 60) + [round_trip((145, 215), (4, 1, 4))]
+  expect last_shares(runs, [meal]) == [(5, tight(4), none)]
+}
+
+test "or because that left no time for the break before" {
+  runs = starting_earlier(due_in: 90, slowed: each(0, 10)) + [round_trip((145, 165), (4, 1, 4))]
+  expect last_shares(runs, [meal]) == [(5, tight(4), none)]
+}
+
+test "but not if a late train had a hand in cutting that one short" {
+  (due_in, slowed) = each((75, 6), (90, 11))
+  runs = starting_earlier(due_in, slowed) + [round_trip((145, 215), (4, 1, 4))]
+  expect last_shares(runs, [meal]) == [(5, fault(1), 1)]
 }

@@ -84,11 +84,12 @@ pub fn run_the_day(railway: Railway) -> List<Span> {
 }
 
 // A day that has been run, seen with hindsight.
-pub type Model { railway: Railway, ran: List<Span?> }
+pub type Model { railway: Railway, ran: List<Span?>, undelayed: List<Span> }
 
 pub fn Model.new(take railway: Railway) -> Model {
   ran: List<Span?> = run_the_day(railway).map(span => some(span))
-  Model { railway, ran }
+  undelayed = run_the_day(railway.without_delays())
+  Model { railway, ran, undelayed }
 }
 
 pub fn Model.span(self, train: Size) -> Span { @ran[train] else panic("every train has run") }
@@ -232,18 +233,86 @@ fn Model.explain(
   // They'd be ready by now, but for an extra break. If they had none to take when the train was
   // due, it was the wait that brought it on.
   :rest(_, rule) = snag else panic("nothing else keeps them so long")
-  length = run.arrives - run.departs
-  began = @span(duty[last_spell(duty.map(at => @span(at)), rule)]).0
-  slack = rule.max_work - (run.departs + length - began)
-  if slack >= 0 {
-    return Minute { ..most_to_blame(so_far, slack), role, is_extra_break: true }
+  slack = @slack(train, role, rule)
+  if slack < 0 {
+    // Otherwise they missed the break that's booked, or that they'd have had with no delays.
+    day = if @needs(@booked(), train, role, rule) { copy @undelayed } else { @booked() }
+    return @cut_short(day, train, role, rule, earlier) else panic("they missed a break")
   }
 
-  // Otherwise the train before their last booked break cut it short.
-  after_break = last_spell(duty.map(at => @booked(at)), rule)
-  culprit = duty[after_break - 1]
-  gap = @booked(duty[after_break]).0 - @booked(culprit).1
-  origin = most_to_blame(earlier[culprit], gap - rule.rest).origin
+  var culprit = most_to_blame(so_far, slack)
+  if culprit.origin == tight.origin and not @needs(@undelayed, train, role, rule) {
+    others = so_far.filter(minute => minute.origin != tight.origin)
+    own = so_far.size - others.size
+    if own > slack and @cut_short(@undelayed, train, role, rule, earlier) is some(minute) {
+      return minute
+    }
+
+    // The tight plan may have brought on someone else's break, which they were late for.
+    if own > slack and culprit.is_extra_break and culprit.role is some(other) {
+      theirs = duty_before(@railway, train, other).last() else panic("a break follows a train")
+      usually_late = @undelayed[theirs].1 - @railway.runs[theirs].arrives
+      if earlier[theirs].size > usually_late {
+        return @brought_on_by(theirs, usually_late, role, earlier)
+      }
+    }
+
+    if not others.is_empty() { culprit = most_to_blame(others, max(slack - own, 0)) }
+  }
+
+  Minute { ..culprit, role, is_extra_break: true }
+}
+
+// When the worker set off after the rule's last break before this train, on a day with these times.
+fn Model.began(self, day: [Span], train: Size, role: Role, rule: Rule) -> Int {
+  worked = duty_before(@railway, train, role).map(at => day[at])
+  worked[last_spell(worked, rule)].0
+}
+
+// Whether, on that day, the train would take them over the limit if they had no break before it.
+fn Model.needs(self, day: [Span], train: Size, role: Role, rule: Rule) -> Bool {
+  day[train].1 - @began(day, train, role, rule) > rule.max_work
+}
+
+// How late the train could have left without their needing the break.
+fn Model.slack(self, train: Size, role: Role, rule: Rule) -> Int {
+  began = @began(@ran.filter_map(span => span), train, role, rule)
+  began + rule.max_work - @railway.runs[train].arrives
+}
+
+// The train whose lateness cost them the last break that they have on that day, and how late it
+// could have been.
+fn Model.spoiler(self, day: [Span], train: Size, role: Role, rule: Rule) -> (Size, Int)? {
+  duty = duty_before(@railway, train, role)
+  after_break = last_spell(duty.map(at => day[at]), rule)
+  if last_spell(duty.map(at => @span(at)), rule) >= after_break { return none }
+  (before, after) = (duty[after_break - 1], duty[after_break])
+  ends = [day[after].0, @span(after).0].filter(end => end - day[before].1 >= rule.rest)
+  latest = (try ends.min()) - rule.rest
+  if @span(before).1 <= latest { return none }
+  (before, latest - @railway.runs[before].arrives)
+}
+
+fn Model.cut_short(
+  self,
+  day: [Span],
+  train: Size,
+  role: Role,
+  rule: Rule,
+  earlier: [List<Minute>],
+) -> Minute? {
+  (culprit, slack) = try @spoiler(day, train, role, rule)
+  @brought_on_by(culprit, slack, role, earlier)
+}
+
+fn Model.brought_on_by(
+  self,
+  culprit: Size,
+  slack: Int,
+  role: Role,
+  earlier: [List<Minute>],
+) -> Minute {
+  origin = most_to_blame(earlier[culprit], slack).origin
   Minute { role, origin, link: @railway.runs[culprit].name, is_extra_break: true }
 }
 
@@ -253,9 +322,7 @@ fn most_to_blame(minutes: [Minute], slack: Int) -> Minute {
   ranked[ranked.size - 1]
 }
 
-fn Model.booked(self, train: Size) -> Span {
-  (@railway.runs[train].departs, @railway.runs[train].arrives)
-}
+fn Model.booked(self) -> List<Span> { @railway.runs.map(run => (run.departs, run.arrives)) }
 
 // Which of the spans is the first since the rule's last break.
 fn last_spell(worked: [Span], rule: Rule) -> Size {
@@ -267,19 +334,24 @@ fn last_spell(worked: [Span], rule: Rule) -> Size {
   first
 }
 
-// The longest rest that the worker had to finish before this train, and would have had to on time.
+// The longest rest that the worker had to finish before this train, and that isn't an extra one.
 fn Model.usual_rest(self, train: Size, role: Role) -> Int {
-  run = @railway.runs[train]
   duty = duty_before(@railway, train, role)
-  booked = duty.map(at => @booked(at))
   arrived = @span(duty[duty.size - 1]).1
   usual = @railway.rules_for(role).filter(rule => {
-    run.arrives - booked[last_spell(booked, rule)].0 > rule.max_work
-      and arrived + rule.rest <= @span(train).0
+    arrived + rule.rest <= @span(train).0
       and @keeps(:rest(role, rule), train, arrived + rule.rest - 1)
+      and not @is_extra(train, role, rule)
   })
 
   usual.map(rule => Int(rule.rest)).max() else 0
+}
+
+fn Model.is_extra(self, train: Size, role: Role, rule: Rule) -> Bool {
+  has_lateness =
+    @slack(train, role, rule) >= 0 or @spoiler(@undelayed, train, role, rule) is not none
+  not @needs(@booked(), train, role, rule)
+    or (not @needs(@undelayed, train, role, rule) and has_lateness)
 }
 
 // Fails the test unless the day went as the model says: when each train ran, and for each late

@@ -31,6 +31,11 @@ pub fn Plan.with_crews(self, take drivers: Roster, take conductors: Roster) -> P
   Plan { trains: @trains, rosters: Rosters { vehicles: @rosters.vehicles, drivers, conductors } }
 }
 
+// The same trains and the same people, on a day when nothing goes wrong.
+pub fn Plan.without_delays(self) -> Plan {
+  Plan.new(@trains.map(train => Train { ..train, delays: [] }), @rosters)
+}
+
 // A spare driver, a spare conductor or both, each with a cover that begins with that train.
 pub data Relief { train: Size, driver: Cover? = none, conductor: Cover? = none }
 
