@@ -2,10 +2,12 @@
 part blame_proof
 
 import ./blame_spec {
-  as_booked, blame_for, blame_for_joined, break_is_added, culprit_is_no_scapegoat, explain_route,
-  explain_trip, explain_waits, has_its_origin, is_blame_for_waiting, is_fair, is_over, is_own,
-  is_tight, is_to_blame, is_traced, leads_back, minutes_from, never_grows, no_break_is_added,
-  ready_on_time, stretch_in, stretches_in, taken_over, trace_breaks, trip_is_explained, usual_rest,
+  Overrun, cut_short, is_brought_on_by, is_due, is_own_plan, is_usual, put_off, slack_for,
+  is_passed_over, besides_own_plan, with_no_delays, as_booked, blame_for, blame_for_joined,
+  break_is_added, culprit_is_no_scapegoat, explain_route, explain_trip, explain_waits,
+  has_its_origin, is_blame_for_waiting, is_fair, is_over, is_own, is_tight, is_to_blame, is_traced,
+  leads_back, minutes_from, never_grows, no_break_is_added, ready_on_time, stretch_in, stretches_in,
+  taken_over, trace_breaks, trip_is_explained, usual_rest,
 }
 import ./carrying { Carry, pass_on }
 import ./carrying_spec {
@@ -15,7 +17,7 @@ import ./carrying_spec {
 import ./plan { Plan }
 import ./replay { Trip, replay, spell_first }
 import ./replay_spec { is_by_the_rules }
-import ./roster { Role, Rule }
+import ./roster { Role, Rule, works_both }
 import ./timetable { Delay }
 import ./waiting { Cause, Need, Wait }
 
@@ -60,6 +62,7 @@ pub fn attribute(plan: Plan, trips: [Trip]) -> List<List<Share>> {
 
   on_time = plan.trains.map(train => Trip { departs: train.departs, arrives: train.arrives })
   undelayed = replay(plan.without_delays())
+  prove undelayed == with_no_delays(plan) by { unfold with_no_delays(plan) }
   var all = List<List<Share>>()
   for train, trip in trips {
     context = Context { plan, trips, on_time, undelayed, earlier: all }
@@ -112,6 +115,7 @@ type Context {
 }
   claim @earlier.size < @plan.trains.size
   claim @trips.size == @plan.trains.size and @on_time == as_booked(@plan)
+  claim @undelayed.size == @plan.trains.size and @undelayed == with_no_delays(@plan)
   claim every train, shares in @earlier {
     shares.sum(share => share.minutes) == @trips[train].arrives - @plan.trains[train].arrives
   }
@@ -246,6 +250,7 @@ fn Context.usually_ready(self, role: Role, last: Size) -> (Need, Int) {
 // usual too if there's no lateness to charge it to.
 fn Context.is_usual(self, role: Role, rule: Rule, last: Size) -> Bool {
   proved require @last_train(role) == last
+  claim result == is_usual(rule, @plan.rosters.of(role), last, @earlier.size, @plan, @trips)
 
   if not @is_due(role, rule, last, @on_time) { return false }
   @is_due(role, rule, last, @undelayed)
@@ -254,7 +259,8 @@ fn Context.is_usual(self, role: Role, rule: Rule, last: Size) -> Bool {
 
 // Whether the member needs that break before this train, on a day that runs at these times.
 fn Context.is_due(self, role: Role, rule: Rule, last: Size, times: [Trip]) -> Bool {
-  proved require @last_train(role) == last
+  proved require @last_train(role) == last and times.size == @trips.size
+  claim result == is_due(rule, @plan.rosters.of(role), times, last, @earlier.size)
 
   began = times[spell_first(@plan.rosters.of(role), times, rule.rest, last)].departs
   times[@earlier.size].arrives - began > rule.max_work
@@ -263,6 +269,7 @@ fn Context.is_due(self, role: Role, rule: Rule, last: Size, times: [Trip]) -> Bo
 // How late the train could have left without the member needing that break.
 fn Context.slack(self, role: Role, rule: Rule, last: Size) -> Int {
   proved require @last_train(role) == last
+  claim result == slack_for(rule, @plan.rosters.of(role), @trips, last, @plan.trains[@earlier.size])
 
   began = @trips[spell_first(@plan.rosters.of(role), @trips, rule.rest, last)].departs
   rule.max_work - (@plan.trains[@earlier.size].arrives - began)
@@ -271,10 +278,17 @@ fn Context.slack(self, role: Role, rule: Rule, last: Size) -> Int {
 // An earlier train that made a break due by being more than `slack` minutes late.
 data LateTrain { link: Size, slack: Int }
 
+spec fn overrun_of(item: LateTrain?) -> Overrun? {
+  late = item else return none
+  Overrun { link: late.link, slack: late.slack }
+}
+
 // Returns the train before the last break that the member has on a day with these times, if its
 // lateness cut that break short.
 fn Context.cut_break(self, role: Role, rule: Rule, last: Size, times: [Trip]) -> LateTrain? {
-  proved require @last_train(role) == last
+  proved require @last_train(role) == last and times.size == @trips.size
+  claim overrun_of(result) == cut_short(rule, @plan.rosters.of(role), times, last, @plan, @trips)
+  claim if result is some(late) { works_both(@plan.rosters.of(role), late.link, @earlier.size) }
 
   roster = @plan.rosters.of(role)
   first = spell_first(roster, times, rule.rest, last)
@@ -341,26 +355,43 @@ fn Context.extra_break(self, role: Role, position: Size, last: Size, so_far: [Sh
 
   // The member could have left on time, so it's this train's own lateness that did it.
   pushed = so_far[find_culprit(so_far, slack)].blame
+  blame = as_extra_break(pushed, cause)
   tight = Origin { train: @earlier.size, delay: none }
-  if pushed.origin != tight or @is_due(role, rule, last, @undelayed) {
-    return as_extra_break(pushed, cause)
-  }
+  if blame.origin != tight or @is_due(role, rule, last, @undelayed) { return blame }
 
-  // With no delays, its tight plan isn't enough to make the break due. So that only uses up slack.
-  others = so_far.filter(share => share.blame.origin != tight)
-  left = slack - so_far.sum(share => if share.blame.origin == tight { share.minutes } else { 0 })
-  if left < 0
-      and (@cut_break(role, rule, last, @undelayed) else @late_for_break(pushed)) is some(late) {
-    return @blame_on(late, cause)
-  }
+  late_train = @cut_break(role, rule, last, @undelayed) else @late_for_break(pushed)
+  @pass_over(blame, so_far, slack, late_train)
+}
 
-  if others.is_empty() { return as_extra_break(pushed, cause) }
-  as_extra_break(others[find_culprit(others, left)].blame, cause)
+// With no delays, the train's own tight plan isn't enough to make the break due. So it uses up the
+// slack first, and only keeps the blame if there's no other lateness.
+fn Context.pass_over(
+  self,
+  tight: Blame,
+  so_far: [Share],
+  slack: Int,
+  late_train: LateTrain?,
+) -> Blame {
+  proved require tight.is_extra_break and is_own_plan(tight.origin, @earlier.size)
+  claim is_passed_over(result, so_far, slack, overrun_of(late_train), @earlier)
+  claim result.cause == tight.cause and result.is_extra_break
+  claim result == tight
+    or (late_train is some(late) and result.link == late.link and leads_back(result, @earlier))
+    or any share in so_far { result == as_extra_break(share.blame, tight.cause) }
+
+  others = so_far.filter(share => share.blame.origin != tight.origin)
+  prove others == besides_own_plan(so_far, @earlier.size)
+  left = slack - (so_far.sum(share => share.minutes) - others.sum(share => share.minutes))
+  if left < 0 and late_train is some(late) { return @blame_on(late, tight.cause) }
+  if others.is_empty() { return tight }
+  as_extra_break(others[find_culprit(others, left)].blame, tight.cause)
 }
 
 // If the blame is for an extra break, this returns the train that made it begin later than it does
 // with no delays.
 fn Context.late_for_break(self, blame: Blame) -> LateTrain? {
+  claim overrun_of(result) == put_off(blame, @earlier.size, @plan, @trips)
+
   :member(role, _) = blame.cause else return none
   link = try @last_train(role)
   usual = @undelayed[link].arrives
@@ -369,6 +400,8 @@ fn Context.late_for_break(self, blame: Blame) -> LateTrain? {
 }
 
 fn Context.blame_on(self, late: LateTrain, cause: Cause) -> Blame {
+  claim is_brought_on_by(result, overrun_of(late), @earlier) and leads_back(result, @earlier)
+
   shares = @earlier[late.link]
   origin = shares[find_culprit(shares, late.slack)].blame.origin
   Blame { cause, origin, link: late.link, is_extra_break: true }

@@ -3,10 +3,10 @@
 import ./blame { Blame, Origin, Share }
 import ./carrying_spec { Stretch, first_passed, passed_in }
 import ./plan { Plan }
-import ./replay { Trip }
-import ./replay_spec { before_break, spell_start }
-import ./roster { Role, Roster, works_both }
-import ./timetable { Delay }
+import ./replay { Trip, replay }
+import ./replay_spec { after_break, before_break, spell_start }
+import ./roster { Role, Roster, Rule, works_both }
+import ./timetable { Delay, Train }
 import ./waiting { Wait }
 
 // The link leads to an earlier train that has a share with the same origin. With no link, the
@@ -96,8 +96,71 @@ pub spec fn as_booked(plan: Plan) -> [Trip] {
   plan.trains.map(train => Trip { departs: train.departs, arrives: train.arrives })
 }
 
-// The longest rest, by the first `count` rules, that the member off `last` had to finish before the
-// train left, and would have needed on time too.
+pub spec fn with_no_delays(plan: Plan) -> [Trip] {
+  opaque
+
+  replay(plan.without_delays())
+}
+
+// On a day with these times, the train would take the member off `last` over the rule's limit,
+// unless they had a break first.
+pub spec fn is_due(rule: Rule, roster: Roster, times: [Trip], last: Int, train: Int) -> Bool {
+  times.get(train) is some(trip)
+    and trip.arrives - spell_start(roster, times, rule.rest, last) > rule.max_work
+}
+
+// How late the train could have left without the member off `last` needing the rule's break.
+pub spec fn slack_for(rule: Rule, roster: Roster, trips: [Trip], last: Int, booked: Train) -> Int {
+  rule.max_work - (booked.arrives - spell_start(roster, trips, rule.rest, last))
+}
+
+// The earlier train `link` made a break due by being more than `slack` minutes late.
+pub spec data Overrun { link: Int, slack: Int }
+
+// The member off `last` missed the last break that they have on a day with these times, and the
+// train before it was too late for it.
+pub spec fn cut_short(
+  rule: Rule,
+  roster: Roster,
+  times: [Trip],
+  last: Int,
+  plan: Plan,
+  trips: [Trip],
+) -> Overrun? {
+  opaque
+
+  link = before_break(roster, times, rule.rest, last) else return none
+  if not (link < times.size and link < trips.size and link < plan.trains.size) { return none }
+  after = after_break(roster, times, rule.rest, last)
+  if after_break(roster, trips, rule.rest, last) >= after { return none }
+  if not (0 <= after < times.size and after < trips.size) { return none }
+  (sooner, usual) = (trips[after].departs - rule.rest, times[after].departs - rule.rest)
+  latest = if times[link].arrives <= sooner < usual { sooner } else { usual }
+  if trips[link].arrives <= latest { return none }
+  Overrun { link, slack: latest - plan.trains[link].arrives }
+}
+
+// The break is due on time. It's due with no delays too, or else the member couldn't have left on
+// time and no late train is the reason.
+pub spec fn is_usual(
+  rule: Rule,
+  roster: Roster,
+  last: Int,
+  train: Int,
+  plan: Plan,
+  trips: [Trip],
+) -> Bool {
+  opaque
+
+  booked = plan.trains.get(train) else return false
+  is_due(rule, roster, as_booked(plan), last, train)
+    and (is_due(rule, roster, with_no_delays(plan), last, train)
+      or (slack_for(rule, roster, trips, last, booked) < 0
+        and cut_short(rule, roster, with_no_delays(plan), last, plan, trips) is none))
+}
+
+// The longest usual rest, by the first `count` rules, that the member off `last` had to finish
+// before the train left.
 pub spec fn usual_rest(
   plan: Plan,
   trips: [Trip],
@@ -114,17 +177,20 @@ pub spec fn usual_rest(
   if not (0 <= last < train < trips.size <= plan.trains.size) { return 0 }
   booked = plan.trains[train]
   rested = trips[last].arrives + rule.rest
-  is_usual = rested <= trips[train].departs
+  was_needed = rested <= trips[train].departs
     and rested - 1 + (booked.arrives - booked.departs) - spell_start(roster, trips, rule.rest, last)
       > rule.max_work
-    and booked.arrives - spell_start(roster, as_booked(plan), rule.rest, last) > rule.max_work
   max(
     usual_rest(plan, trips, role, last, train, count - 1),
-    if is_usual { Int(rule.rest) } else { 0 },
+    if was_needed and is_usual(rule, roster, last, train, plan, trips) {
+      Int(rule.rest)
+    } else {
+      0
+    },
   )
 }
 
-// The minute would have been lost even if every earlier train had run on time.
+// The minute is charged to the train's own "Tight plan", and isn't part of an extra break.
 pub spec fn is_tight(blame: Blame, train: Int) -> Bool {
   blame.origin.train == train
     and blame.origin.delay is none
@@ -166,6 +232,41 @@ pub spec fn is_to_blame(shares: [Share], at: Int, slack: Int) -> Bool {
   is_culprit(shares, at, slack) and is_no_scapegoat(shares[at].blame.origin, shares, slack)
 }
 
+// The blame has the origin and the link of the share that's to blame.
+pub spec fn is_pushed_by(blame: Blame, shares: [Share], slack: Int) -> Bool {
+  any at, share in shares {
+    is_to_blame(shares, at, slack)
+      and blame.origin == share.blame.origin
+      and blame.link == share.blame.link
+  }
+}
+
+// The blame links to that train, and has the origin of the share there that's to blame.
+pub spec fn is_brought_on_by(blame: Blame, overrun: Overrun?, earlier: [List<Share>]) -> Bool {
+  late = overrun else return false
+  blame.link is some(link)
+    and link == late.link
+    and link < earlier.size
+    and any at, share in earlier[link] {
+      is_to_blame(earlier[link], at, late.slack) and blame.origin == share.blame.origin
+    }
+}
+
+// The blame is for an extra break, which began later than it does with no delays.
+pub spec fn put_off(blame: Blame, train: Int, plan: Plan, trips: [Trip]) -> Overrun? {
+  :member(role, _) = blame.cause else return none
+  job = plan.rosters.of(role).jobs.get(train) else return none
+  link = job.previous else return none
+  usual = with_no_delays(plan).get(link) else return none
+  if not (blame.is_extra_break and link < trips.size and link < plan.trains.size) { return none }
+  if trips[link].arrives <= usual.arrives { return none }
+  Overrun { link, slack: usual.arrives - plan.trains[link].arrives }
+}
+
+pub spec fn is_own_plan(origin: Origin, train: Int) -> Bool {
+  origin.train == train and origin.delay is none
+}
+
 // The extra break is charged to what made it due. `so_far` has the train's shares before it.
 pub spec fn is_traced(
   blame: Blame,
@@ -182,23 +283,49 @@ pub spec fn is_traced(
   booked = plan.trains.get(earlier.size) else return false
   job = roster.jobs.get(earlier.size) else return false
   last = job.previous else return false
-  slack = rule.max_work - (booked.arrives - spell_start(roster, trips, rule.rest, last))
-  if slack >= 0 {
-    // They could have left on time, so it was this train's own lateness.
-    return any at, share in so_far {
-      is_to_blame(so_far, at, slack)
-        and blame.origin == share.blame.origin
-        and blame.link == share.blame.link
-    }
+  train = earlier.size
+  slack = slack_for(rule, roster, trips, last, booked)
+  if slack < 0 {
+    // They missed a break that's booked, or that they have with no delays.
+    is_due_on_time = is_due(rule, roster, as_booked(plan), last, train)
+    times = if is_due_on_time { with_no_delays(plan) } else { as_booked(plan) }
+    return is_brought_on_by(blame, cut_short(rule, roster, times, last, plan, trips), earlier)
   }
 
-  // Their last booked break was cut short, by the train before it.
-  link = before_break(roster, as_booked(plan), rule.rest, last) else return false
-  if not (link < earlier.size and blame.link == link) { return false }
-  gap = spell_start(roster, as_booked(plan), rule.rest, last) - plan.trains[link].arrives
-  any at, share in earlier[link] {
-    is_to_blame(earlier[link], at, gap - rule.rest) and blame.origin == share.blame.origin
+  // They could have left on time, so it was this train's own lateness.
+  any at, share in so_far {
+    is_to_blame(so_far, at, slack)
+      and if not is_own_plan(share.blame.origin, train)
+          or is_due(rule, roster, with_no_delays(plan), last, train) {
+            blame.origin == share.blame.origin and blame.link == share.blame.link
+          } else {
+            missed = cut_short(rule, roster, with_no_delays(plan), last, plan, trips)
+            overrun = if missed is none { put_off(share.blame, train, plan, trips) } else { missed }
+            is_passed_over(blame, so_far, slack, overrun, earlier)
+          }
   }
+}
+
+pub spec fn besides_own_plan(shares: [Share], train: Int) -> [Share] {
+  shares.filter(share => not is_own_plan(share.blame.origin, train))
+}
+
+// The train's own "Tight plan" uses up the slack first, and is only charged if there's nothing
+// else.
+pub spec fn is_passed_over(
+  blame: Blame,
+  so_far: [Share],
+  slack: Int,
+  overrun: Overrun?,
+  earlier: [List<Share>],
+) -> Bool {
+  opaque
+
+  others = besides_own_plan(so_far, earlier.size)
+  left = slack - (so_far.sum(share => share.minutes) - others.sum(share => share.minutes))
+  if left < 0 and overrun is not none { return is_brought_on_by(blame, overrun, earlier) }
+  if others.is_empty() { return is_own_plan(blame.origin, earlier.size) }
+  is_pushed_by(blame, others, left)
 }
 
 pub spec fn trace_breaks(

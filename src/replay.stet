@@ -1,8 +1,8 @@
 // Works out when each train really ran.
 import ./plan { Plan }
 import ./replay_spec {
-  are_in_order, before_break, is_by_the_rules, is_delayed_by, is_needed, is_stopped_by, spell_start,
-  trips_are_apart, waits_in_turn,
+  after_break, are_in_order, before_break, is_by_the_rules, is_delayed_by, is_needed, is_stopped_by,
+  spell_start, trips_are_apart, waits_in_turn,
 }
 import ./roster { Role, Roster, works_both }
 import ./timetable { Train }
@@ -142,6 +142,7 @@ pub fn spell_first(roster: Roster, trips: [Trip], rest: Int, last: Size) -> Size
   claim result <= last and trips[result].departs == spell_start(roster, trips, rest, last)
   claim roster.jobs[result].member == roster.jobs[last].member
   claim roster.jobs[result].previous == before_break(roster, trips, rest, last)
+  claim result == after_break(roster, trips, rest, last)
 
   var first = last
   while roster.jobs[first].previous is some(before)

@@ -33,6 +33,19 @@ pub spec fn before_break(roster: Roster, earlier: [Trip], rest: Int, last: Int) 
   before
 }
 
+// The train that they worked just after it, or else their first.
+pub spec fn after_break(roster: Roster, earlier: [Trip], rest: Int, last: Int) -> Int {
+  decreases max(last, 0)
+
+  if not (0 <= last < earlier.size and last < roster.jobs.size) { return last }
+  before = roster.jobs[last].previous else return last
+  if before < last and earlier[last].departs - earlier[before].arrives < rest {
+    return after_break(roster, earlier, rest, before)
+  }
+
+  last
+}
+
 // Whether the train's member in this roster still has that need at `minute`.
 pub spec fn is_needed(
   need: Need,
