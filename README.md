@@ -76,8 +76,9 @@ Where the late minutes came from:
 - Each late minute has the origin and the link that NOTES.md and "When two bring the same delay" give it. So those who come off a late train pass on its newest minutes, once and in order.
 - A link leads to an earlier train that has lateness from the same origin. It's the last train of the vehicle or person who is charged.
 - Passing lateness on never makes it grow. A train takes over no more minutes from an origin than one of the trains that it waited for had from that origin.
-- A wait for someone off another train is only charged to this train's "Tight plan" if they'd have kept it waiting even had that train been on time.
-- An extra break, which wouldn't have been due on time, is the exception to the last three. It can cost more than the lateness that caused it, and can link to any earlier train of this one's vehicle, driver or conductor. If one delay alone was enough to make it due, it isn't charged to another that wasn't.
+- A wait for someone off another train is only charged to this train's "Tight plan" if the timetable leaves too little time between the two for a changeover or a break. They need that one in the day with no delays too, unless they've left sooner on one of their trains than they do on that day.
+- An extra break is the exception to the last three. It can cost more than the lateness that caused it, and can link to any earlier train of this one's vehicle, driver or conductor. If one delay on the train that it's traced to was enough by itself to make it due, it isn't charged to another there that wasn't.
+- An extra break is only charged to this train's "Tight plan" if it's needed in the day with no delays too, or if the train has so far lost time to nothing else.
 
 Spares:
 - A cover takes one person's trains, from the chosen one to the cover's last, and nothing else changes hands. The trains that were due before it run as they did, and wait for the same things.
@@ -90,6 +91,7 @@ Spares:
 ## What's only tested
 Most of this is tested on days that are drawn at random and written out as the five files. They have up to 14 trains and three stations, their own rules for each role, turnarounds, and hours for each person. The results are compared with a plain model that goes a minute at a time (src/model.tests), which also checks the proved rules from the files onward.
 - That each train, delay, duty, rule and time of signing on or off in the files reaches the right train or person, that each person has one role, and that a plan is accepted just if it can be worked.
+- That a train's own "Tight plan" is never charged with a break that isn't needed on that day, until a delay has let some train leave sooner.
 - That a spare leaves the shares of earlier trains alone.
 - Who is offered: that only spares are, that `s` leaves out no cover that could be taken, that its whole crew is the best, and whose hours it names. So are the order of the offers, and the arrival times that they show.
 - That `w` lists the first offer of `s` for every departure where that saves time.

@@ -18,6 +18,9 @@ import ./plan { Plan }
 import ./replay { Trip, replay, spell_first }
 import ./replay_spec { is_by_the_rules }
 import ./roster { Role, Rule, works_both }
+import ./tight_spec {
+  is_fair_break, is_fair_to_plan, is_replayed, traced_is_fair, unready_is_booked_short,
+}
 import ./timetable { Delay }
 import ./waiting { Cause, Need, Wait }
 
@@ -60,9 +63,20 @@ pub fn attribute(plan: Plan, trips: [Trip]) -> List<List<Share>> {
     never_grows(shares, trips[train].waits, plan, result[..train])
   }
 
+  claim every train, shares in result {
+    every share in shares { is_fair_to_plan(share.blame, train, plan, trips) }
+  }
+
+  claim every train, shares in result {
+    every at, share in shares { is_fair_break(share.blame, shares[..at], train, plan) }
+  } by {
+    traced_is_fair(share.blame, shares[..at], plan, trips, result[..train])
+  }
+
   on_time = plan.trains.map(train => Trip { departs: train.departs, arrives: train.arrives })
   undelayed = replay(plan.without_delays())
   prove undelayed == with_no_delays(plan) by { unfold with_no_delays(plan) }
+  prove is_replayed(plan, trips)
   var all = List<List<Share>>()
   for train, trip in trips {
     context = Context { plan, trips, on_time, undelayed, earlier: all }
@@ -116,6 +130,7 @@ type Context {
   claim @earlier.size < @plan.trains.size
   claim @trips.size == @plan.trains.size and @on_time == as_booked(@plan)
   claim @undelayed.size == @plan.trains.size and @undelayed == with_no_delays(@plan)
+  claim is_replayed(@plan, @trips)
   claim every train, shares in @earlier {
     shares.sum(share => share.minutes) == @trips[train].arrives - @plan.trains[train].arrives
   }
@@ -141,6 +156,7 @@ fn Context.wait_shares(self, waits: [Wait]) -> List<Share> {
   claim result.sum(share => share.minutes) == waits.sum(wait => wait.until - wait.from)
   claim every share in result { leads_back(share.blame, @earlier) }
   claim every share in result { is_fair(share.blame, @plan, @earlier.size) }
+  claim every share in result { is_fair_to_plan(share.blame, @earlier.size, @plan, @trips) }
 
   carries = waits.map(wait => @carry(wait))
   spec stretches = stretches_in(waits, @plan, @trips, @earlier)
@@ -182,6 +198,7 @@ fn Context.carry(self, wait: Wait) -> Carry? {
 // train's shares before it.
 fn Context.divide(self, wait: Wait, passed_on: [Share], so_far: [Share]) -> List<Share> {
   proved require @is_possible(wait) and fits(passed_on, wait, @plan, @trips, @earlier)
+  proved require wait.from >= @plan.trains[@earlier.size].departs
   proved require every share in so_far {
     leads_back(share.blame, @earlier) and is_fair(share.blame, @plan, @earlier.size)
   }
@@ -191,6 +208,7 @@ fn Context.divide(self, wait: Wait, passed_on: [Share], so_far: [Share]) -> List
   claim result.sum(share => share.minutes) == wait.until - wait.from
   claim every share in result { leads_back(share.blame, @earlier) }
   claim every share in result { is_fair(share.blame, @plan, @earlier.size) }
+  claim every share in result { is_fair_to_plan(share.blame, @earlier.size, @plan, @trips) }
   claim every origin: Origin {
     taken_over(result, origin) == minutes_from(passed_on, origin)
   }
@@ -205,6 +223,7 @@ fn Context.divide(self, wait: Wait, passed_on: [Share], so_far: [Share]) -> List
     :member(role, need) => (role, need)
   }
 
+  proof unready_is_booked_short(role, train, @plan, @trips)
   last = @plan.rosters.of(role).jobs[train].previous
     else return [tight_share(train, wait.cause, minutes)]
   (usual_need, ready) = @usually_ready(role, last)
@@ -313,6 +332,7 @@ fn Context.usual_shares(self, wait: Wait, passed_on: [Share]) -> List<Share> {
       or (share.blame.cause == wait.cause and is_tight(share.blame, @earlier.size))
   }
 
+  claim if short == 0 { result == passed_on }
   claim every origin: Origin { taken_over(result, origin) == taken_over(passed_on, origin) }
   claim every late in 0..wait.until - wait.from {
     if late < short {

@@ -5,6 +5,7 @@ import ./plan { Plan }
 import ./replay { Trip, member_holds, replay }
 import ./replay_spec { is_by_the_rules, waits_in_turn }
 import ./roster { Role }
+import ./tight_spec { is_fair_break, is_fair_to_plan }
 
 pub type Day {
   pub readonly plan: Plan,
@@ -29,6 +30,13 @@ pub type Day {
   claim every train, shares in @shares { trace_breaks(shares, @plan, @trips, @shares[..train]) }
   claim every train, shares in @shares {
     never_grows(shares, @trips[train].waits, @plan, @shares[..train])
+  }
+  // A train's own plan isn't blamed for a break that lateness made due.
+  claim every train, shares in @shares {
+    every share in shares { is_fair_to_plan(share.blame, train, @plan, @trips) }
+  }
+  claim every train, shares in @shares {
+    every at, share in shares { is_fair_break(share.blame, shares[..at], train, @plan) }
   }
 
 pub fn Day.new(take plan: Plan) -> Day {

@@ -33,6 +33,11 @@ pub fn Plan.with_crews(self, take drivers: Roster, take conductors: Roster) -> P
 
 // The same trains and the same people, on a day when nothing goes wrong.
 pub fn Plan.without_delays(self) -> Plan {
+  claim result.rosters == @rosters and result.trains.size == @trains.size
+  claim every at, train in result.trains.value {
+    train.delays.is_empty() and Train { ..train, delays: @trains[at].delays } == @trains[at]
+  }
+
   Plan.new(@trains.map(train => Train { ..train, delays: [] }), @rosters)
 }
 
