@@ -1,6 +1,6 @@
 import ./day { Day }
 import ./drawn { Railway, Run, position_of, railways }
-import ./sketch { sample_signing_off }
+import ./sketch { sample_plan, sample_signing_off, sample_with_columns }
 import ./timetable { Time }
 
 const good = Files {
@@ -75,6 +75,24 @@ test "signs_off has to be a time after signs_on, unless it's empty" {
 test "it's checked for booked crew too, but changes nothing else for them" {
   expect refusal(sample_signing_off("Mo", "9:02")).starts_with("crew.csv, line 9: signs_off must")
   expect Day.new(load(sample_signing_off("Mo", "10:00"))).minutes_lost() == 814
+}
+
+test "without signs_off, a column that has anything in it is refused by its heading" {
+  (headings, cells, named) = each(
+    ("signs off", "12:00", `column "signs off"`),
+    (" Signs Off ,notes", "12:00,", `column "Signs Off"`),
+    ("phone,ends", "555,12:00", `column "phone" and column "ends"`),
+    (",", "12:00,", "column 5"),
+  )
+
+  expect refusal(sample_with_columns(headings, cells))
+    == "crew.csv: there's no column called signs_off, so any hours in {named} would be lost "
+      + "(if nobody has hours, an empty signs_off column will do)"
+}
+
+test "an empty column is let be, and so is any beside signs_off" {
+  (headings, cells) = each(("", ""), (",", " ,"), ("signs off", ""), ("signs_off,phone", ",555"))
+  expect load(sample_with_columns(headings, cells)).rosters == sample_plan().rosters
 }
 
 test "wrong duties are refused" {

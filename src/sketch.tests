@@ -92,6 +92,24 @@ pub fn sample_signing_off(name: Str, time: Str) -> Files {
   Files { ..sample_files(), crew: rows.join("") }
 }
 
+// The sample, with more columns in crew.csv. They're empty but for Tess's row.
+pub fn sample_with_columns(headings: Str, for_tess: Str) -> Files {
+  empty = ",".repeat(headings.count(","))
+  rows = sample_crew.lines().map(row => {
+    cells = if row.starts_with("name,") {
+      headings
+    } else if row.starts_with("Tess,") {
+      for_tess
+    } else {
+      empty[..]
+    }
+
+    "{row},{cells}\n"
+  })
+
+  Files { ..sample_files(), crew: rows.join("") }
+}
+
 pub fn sample_plan() -> Plan { load(sample_files()) }
 
 // Bo has 29 minutes before `two`, which is a minute short of a break, so `three` waits 25 for one.

@@ -6,6 +6,7 @@ import ./plan { Relief }
 import ./roster { Role }
 import ./sketch {
   cover, four_trains, nearly_a_break, sample_files, sample_plan, sample_signing_off,
+  sample_with_columns,
 }
 import ./spares { send_in }
 
@@ -285,6 +286,15 @@ test "a spare may arrive in the minute that they sign off, and no later" {
   expect covers_by(too_late, "Tess", "2F05").is_empty()
   expect screen_of(at(too_late, "2F05"), "s")
     .contains("No offer for Tess, because of Tess's hours (off at 11:37).")
+}
+
+test "w keeps to the hours in signs_off, in any case and beside any other column" {
+  heading = each("signs_off", "Signs_Off")
+  files =
+    each(sample_with_columns(heading, "12:00"), sample_with_columns("{heading},phone", "12:00,555"))
+  rows = screen_of(App.new(load(files)), "w").lines()
+  top = rows.find_where(row => row.contains("Over the day")) else panic("the list has a header")
+  expect rows[top + 1].contains("10:28 2F05 Marlow conductor Tess 2F06 11:38 saves 494 min")
 }
 
 test "nobody is offered who would keep another spare past their hours" {
