@@ -195,3 +195,24 @@ test "a train can be given to someone else just if everyone can still work their
     }
   }
 }
+
+test "whatever the hours are headed, they reach the plan or the file is refused" (
+  seed: u64,
+  at: u8,
+  removed: u8,
+  added: Text,
+) {
+  right = "signs_off"
+  from = at % right.size
+  heading = right[..from] + added + right[min(from + removed, right.size)..]
+  for railway in railways(seed, 3) {
+    files = railway.files()
+    crew = files.crew.replace(right, "\"{heading.replace("\"", "\"\"")}\"")
+    plan = load(Files { ..files, crew }) catch e {
+      expect e.file == "crew.csv" and heading != right
+      continue
+    }
+
+    expect plan.rosters == load(files).rosters
+  }
+}
