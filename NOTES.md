@@ -55,3 +55,4 @@
 - `c` and `t` list the standing covers as they were sent, and the list of spares shows what's left of them. There a cover is in pieces if a taking back has left it with trains that aren't in a row, or aren't all from one person.
 - `u` undoes the latest sending or taking back, and goes to that sending's first train. Once every sending has been taken back, the screen is as it was before any, but for the keys `t` and `u`.
 - Names of trains, people and stations have to match exactly, apart from spaces around them.
+- In a crew.csv with no `signs_off`, a further column counts as empty if all its cells below the heading are blank, whatever that heading is. One that's refused and has no heading is named by its number.

@@ -49,7 +49,7 @@ Put five CSV files in a folder, as in [sample/](sample). Their rows can be in an
 | breaks.csv | role, max_work, break | A rule. `driver,250,30` means no more than 250 minutes without a break of 30. `driver,,5` means 5 minutes between any two trains, and `vehicle,,5` is a turnaround. A role can have several |
 | delays.csv | train, where, minutes, reason | An original delay. At the `start`, it holds the train until that long after it was due. On the `route`, it lengthens the journey |
 
-A plan that books someone on two trains at once, or from a station where they won't be, is refused with the reason. [NOTES.md](NOTES.md) has the finer rules, such as who is charged when two things are late at once.
+A plan that books someone on two trains at once, or from a station where they won't be, is refused with the reason. Other columns are ignored, but if crew.csv has no `signs_off` it's refused for any other column with something in it, which could be the hours under a misspelled heading. An empty `signs_off` column will do if nobody has hours. [NOTES.md](NOTES.md) has the finer rules, such as who is charged when two things are late at once.
 
 ## When two bring the same delay
 Those who come off the same late train pass its newest minutes on together, once and in order, as if one person had carried them all.

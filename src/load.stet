@@ -91,7 +91,9 @@ fn Timetable.vehicle_bookings(self) -> Bookings {
 fn read_crews(timetable: Timetable, crew: Str, duties: Str) -> (Bookings, Bookings) {
   nobody = Bookings { assigned: List.filled(timetable.trains.size, none) }
   var drivers = copy nobody, conductors = copy nobody, people = Map<Text, (Role, Size)>()
-  for row in read_rows("crew.csv", crew, ["name", "role", "station", "signs_on"]) {
+  rows = read_rows("crew.csv", crew, ["name", "role", "station", "signs_on"])
+  check_hours_column(rows)
+  for row in rows {
     name = row.text("name")
     if people.has(name) { fail row.mistake("there's already someone called {name}") }
     role = read_role(row)
@@ -115,6 +117,19 @@ fn read_crews(timetable: Timetable, crew: Str, duties: Str) -> (Bookings, Bookin
   }
 
   (drivers, conductors)
+}
+
+// signs_off can be left out, so a slip in its heading would otherwise drop everyone's hours.
+fn check_hours_column(rows: [Row]) {
+  var unknown = Set<Text>()
+  for row in rows {
+    if not row.has("signs_off") { unknown.extend(row.other_columns) }
+  }
+
+  if unknown.is_empty() { return }
+  message = "there's no column called signs_off, so any hours in {unknown.keys().join(" and ")} "
+    + "would be lost (if nobody has hours, an empty signs_off column will do)"
+  fail Mistake { file: "crew.csv", message }
 }
 
 fn read_person(row: Row) -> Member {
