@@ -1,6 +1,6 @@
 import ./day { Day }
 import ./drawn { Railway, Run, position_of, railways }
-import ./sketch { sample_plan, sample_signing_off, sample_with_columns }
+import ./sketch { sample_files, sample_plan, sample_signing_off, sample_with_columns }
 import ./timetable { Time }
 
 const good = Files {
@@ -93,6 +93,21 @@ test "without signs_off, a column that has anything in it is refused by its head
 test "an empty column is let be, and so is any beside signs_off" {
   (headings, cells) = each(("", ""), (",", " ,"), ("signs off", ""), ("signs_off,phone", ",555"))
   expect load(sample_with_columns(headings, cells)).rosters == sample_plan().rosters
+}
+
+test "a spare at a station that no train uses is refused" {
+  files = sample_files()
+  crew = files.crew.replace("Tess,conductor,Marlow", "Tess,conductor,marlow")
+  expect refusal(Files { ..files, crew })
+    == "crew.csv, line 13: Tess is a spare at marlow, but no train leaves from there or arrives there"
+}
+
+test "it's enough that a train arrives at the spare's station" {
+  expect refusal(Files {
+    ..good,
+    timetable: good.timetable.replace("back,U1,Bay,24:00,Hub,24:30\n", ""),
+    duties: "name,train\nAnn,out\nBo,out\n",
+  }) == "accepted"
 }
 
 test "wrong duties are refused" {
