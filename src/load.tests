@@ -231,3 +231,27 @@ test "whatever the hours are headed, they reach the plan or the file is refused"
     expect plan.rosters == load(files).rosters
   }
 }
+
+test "whoever is moved to another station, the day is only accepted if a train goes there" (
+  seed: u64,
+  pick: u8,
+) {
+  for railway in railways(seed, 3) {
+    used = railway.runs.flat_map(run => [copy run.from, copy run.to])
+    known = used[pick % used.size]
+    stations: List<Text> = [known, known.lower_ascii(), "{known}s", known[1..], "Ynys Môn"]
+    for at, worker in railway.workers {
+      if worker.role is :vehicle { continue }
+      for station in stations {
+        var moved = copy railway
+        moved.workers[at].station = station
+        verdict = refusal(moved.files())
+        expect if used.has(station) and can_be_worked(moved) {
+          verdict == "accepted"
+        } else {
+          verdict.contains("{worker.name} ") and verdict.contains(" at {station}")
+        }
+      }
+    }
+  }
+}
