@@ -49,7 +49,7 @@ Put five CSV files in a folder, as in [sample/](sample). Their rows can be in an
 | breaks.csv | role, max_work, break | A rule. `driver,250,30` means no more than 250 minutes without a break of 30. `driver,,5` means 5 minutes between any two trains, and `vehicle,,5` is a turnaround. A role can have several |
 | delays.csv | train, where, minutes, reason | An original delay. At the `start`, it holds the train until that long after it was due. On the `route`, it lengthens the journey |
 
-A plan that books someone on two trains at once, or from a station where they won't be, is refused with the reason. Other columns are ignored, but if crew.csv has no `signs_off` it's refused for any other column with something in it, which could be the hours under a misspelled heading. An empty `signs_off` column will do if nobody has hours. [NOTES.md](NOTES.md) has the finer rules, such as who is charged when two things are late at once.
+A plan that books someone on two trains at once, or from a station where they won't be, is refused with the reason. So is a spare at a station that no train leaves from or arrives at. Other columns are ignored, but if crew.csv has no `signs_off` it's refused for any other column with something in it, which could be the hours under a misspelled heading. An empty `signs_off` column will do if nobody has hours. [NOTES.md](NOTES.md) has the finer rules, such as who is charged when two things are late at once.
 
 ## When two bring the same delay
 Those who come off the same late train pass its newest minutes on together, once and in order, as if one person had carried them all.
@@ -90,7 +90,7 @@ Spares:
 
 ## What's only tested
 Most of this is tested on days that are drawn at random and written out as the five files. They have up to 14 trains and three stations, their own rules for each role, turnarounds, and hours for each person. The results are compared with a plain model that goes a minute at a time (src/model.tests), which also checks the proved rules from the files onward.
-- That each train, delay, duty, rule and time of signing on or off in the files reaches the right train or person, that each person has one role, and that a plan is accepted just if it can be worked.
+- That each train, delay, duty, rule and time of signing on or off in the files reaches the right train or person, that each person has one role, and that a plan is accepted just if it can be worked, its spares are at stations that trains go to, and no heading could have lost anyone's hours.
 - That a train's own "Tight plan" is never charged with a break that isn't needed on that day, until a delay has let some train leave sooner.
 - That a spare leaves the shares of earlier trains alone.
 - Who is offered: that only spares are, that `s` leaves out no cover that could be taken, that its whole crew is the best, and whose hours it names. So are the order of the offers, and the arrival times that they show.

@@ -74,10 +74,11 @@ fn draw_railway(edit rng: random.Rng) -> Railway {
   }
 
   railway.rules = draw_rules(edit rng, railway.runs)
+  served = stations.filter(name => railway.runs.any(run => run.from == name or run.to == name))
   for _ in 0..roll(edit rng, 0, 6) {
     role: Role = if rng.chance(0.5) { :driver } else { :conductor }
     signs_on = if rng.chance(0.5) { dawn } else { roll(edit rng, dawn, now + 10) }
-    _ = railway.hire(role, stations[rng.below(stations.size)], signs_on)
+    _ = railway.hire(role, served[rng.below(served.size)], signs_on)
   }
 
   // Some sign off close to when a train is due in, so that a small delay can make it too late.

@@ -103,6 +103,7 @@ fn read_crews(timetable: Timetable, crew: Str, duties: Str) -> (Bookings, Bookin
     bookings.members.push(read_person(row))
   }
 
+  var on_duty = Set<Text>()
   for row in read_rows("duties.csv", duties, ["name", "train"]) {
     name = row.text("name")
     (role, member) = people.get(name) else fail row.mistake("{name} isn't in crew.csv")
@@ -114,9 +115,24 @@ fn read_crews(timetable: Timetable, crew: Str, duties: Str) -> (Bookings, Bookin
     }
 
     bookings.assigned[train] = member
+    on_duty.add(name)
   }
 
+  check_stations(rows.filter(row => not on_duty.has(row.text("name"))), timetable.trains)
   (drivers, conductors)
+}
+
+// A booked person's station is checked against their first train. A spare has none, and at a
+// misspelled station would just never be offered.
+fn check_stations(spares: [Row], trains: [Train]) {
+  for row in spares {
+    station = row.text("station")
+    if not trains.any(train => train.from == station or train.to == station) {
+      fail row.mistake(
+        "{row.text("name")} is a spare at {station}, but no train leaves from there or arrives there"
+      )
+    }
+  }
 }
 
 // signs_off can be left out, so a slip in its heading would otherwise drop everyone's hours.
