@@ -839,3 +839,35 @@ test "a dozen whole crews scroll, with the selected one and its reason in full" 
     }
   }
 }
+
+// The rows of the offers or the sendings that are on the screen.
+fn listed_rows(screen: Str) -> List<Text> {
+  rows = screen.lines().map(line => copy line.replace("│", "").replace("┃", "").trim())
+  top = rows.find_where(row => row.ends_with("Over the day") or row.ends_with("Taking it back"))
+    else return []
+  count = rows[top + 1..].find_where(
+    row => not row.contains("driver ") and not row.contains("conductor ")
+  )
+  copy rows[top + 1..][..count else rows.size - top - 1]
+}
+
+fn with_late_drivers(count: Size) -> App {
+  sample_with_crew(List.filled_by(count, at => "Extra {at},driver,Norton,23:00\n").join(""))
+}
+
+test "a whole crew isn't cut in half at the foot of w" {
+  rows = listed_rows(screen_of(with_late_drivers(7), "w"))
+  expect rows.size == 7
+    and rows.last() == "09:12 2N01 Marlow conductor Tess 2N02 11:10 saves 332 min"
+  expect listed_rows(screen_of(with_late_drivers(7), "w" + down.repeat(5))).last_items(2)
+    == ["15:58 2F11 Marlow driver Sam 2F12 17:19 saves 323 min", "conductor Tess 2F12 17:19"]
+}
+
+test "nor at its head" {
+  expect listed_rows(screen_after("w" + down.repeat(each(0..12))))[0].contains(" saves ")
+}
+
+test "nor among the covers in c" {
+  screen = screen_of(a_dozen_crews(), "c" + right.repeat(each(0..4)))
+  expect screen.count("Sent driver") == screen.count("Sent conductor")
+}
