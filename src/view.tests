@@ -1,4 +1,5 @@
 // A Session runs the view with no terminal.
+import random
 import ./drawn { position_of, railways }
 import ./load { Files, load }
 import ./model { Model }
@@ -870,4 +871,106 @@ test "nor at its head" {
 test "nor among the covers in c" {
   screen = screen_of(a_dozen_crews(), "c" + right.repeat(each(0..4)))
   expect screen.count("Sent driver") == screen.count("Sent conductor")
+}
+
+const list_keys: List<Text> = [
+  down,
+  down,
+  "\x1b[B\x1b[B\x1b[B",
+  up,
+  "\x1b[6~",
+  "\x1b[5~",
+  home,
+  end,
+  right,
+  left,
+]
+
+// For each offer or sending in the open list, what each of its rows has to have.
+fn crews_in(app: App) -> List<List<Text>> {
+  plan = app.day().plan
+  if app.dialog is some(:offers(_, offers)) {
+    return offers.map(offer => offer.relief.covers().map(((role, taken)) => {
+      "{plan.rosters.of(role).members[taken.spare].name} {plan.trains[taken.last].name} "
+    }))
+  }
+
+  app.sendings().map(sent => sent.postings().map(((role, posting)) => {
+    "{plan.rosters.of(role).members[posting.spare].name} {plan.trains[sent.train].name} "
+  }))
+}
+
+fn single_spaced(text: Str) -> Text {
+  text.lines().map(line => line.words().list().join(" ")).join("\n")
+}
+
+// Whether the rows are those of whole crews that follow on in the list, with `selected` among them.
+fn are_whole(rows: [Text], crews: [List<Text>], selected: Size) -> Bool {
+  for first in 0..=selected {
+    for last in selected..crews.size {
+      wanted = crews[first..=last].flat_map(crew => crew)
+      if wanted.size != rows.size { continue }
+      if List.filled_by(rows.size, at => rows[at].contains(wanted[at])).all(is_there => is_there) {
+        return true
+      }
+    }
+  }
+
+  false
+}
+
+// Opens a list, presses each of the keys, and checks the screen after each.
+fn expect_whole_crews(take app: App, size: (Int, Int), keys: [Text]) {
+  var session = ui.Session.new(size)
+  for key in keys {
+    session.send_keys(key, uses_alt: false)
+    frame = render(edit session, edit app)
+    rows = listed_rows(single_spaced(frame.text()))
+    if rows.is_empty() and size.1 < 24 { continue }
+    crews = crews_in(app)
+    expect are_whole(rows, crews, app.choice)
+    expect crews[app.choice].all(row => single_spaced(ui.highlighted_text(frame)).contains(row))
+  }
+}
+
+test "all the way down w and up again, the selected offer is in sight and each is whole" {
+  keys: List<Text> = ["w"]
+  app = with_late_drivers(each(0, 7))
+  expect_whole_crews(app, (80, 24), keys + List.filled(20, copy down) + List.filled(20, copy up))
+}
+
+test "on any screen and after any keys, offers and sendings are whole or out of sight" (seed: u64) {
+  var rng = random.new(seed), keys = List<Text>()
+  (columns, rows) = (80 + rng.below(40), 1 + rng.below(30))
+  for _ in 0..12 { keys.push(list_keys[rng.below(list_keys.size)]) }
+  app = with_late_drivers(rng.below(14))
+  expect_whole_crews(app, (columns, rows), [copy "w"] + keys)
+  expect_whole_crews(at(app, "2S05"), (columns, rows), [copy "s"] + keys)
+
+  // Some of these are whole crews, and some are one spare.
+  sent = after_keys(
+    at(sending(sending(app, "Sam", "2S05", "2S06"), "Sam", "2S11", "2S12"), "2F05"),
+    "s\r",
+  )
+  expect_whole_crews(sent, (columns, rows), [copy "t"] + keys)
+}
+
+test "on any screen, a dozen whole crews are whole in t and in c, and all can be reached" {
+  app = a_dozen_crews()
+  for rows in 1..=28 {
+    expect_whole_crews(app, (80, rows), [copy "t"] + List.filled(11, copy up) + [copy end])
+
+    var session = ui.Session.new((80, rows)), shown = copy app, seen = Set<Text>()
+    for key in [copy "c"] + List.filled(11, copy right) + List.filled(3, copy left) {
+      session.send_keys(key, uses_alt: false)
+      screen = single_spaced(render(edit session, edit shown).text())
+      trains = screen.words()
+        .filter(word => word.size == 3 and word.starts_with("B") and word[2].is_digit())
+      expect screen.count("Sent conductor") == screen.count("Sent driver")
+      expect trains.size == 4 * screen.count("Sent driver")
+      seen.extend(trains.map(name => copy name))
+    }
+
+    expect seen.size == 12 or rows < 12
+  }
 }
