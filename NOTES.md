@@ -17,6 +17,7 @@
 11. Taking a sending back changes the minutes lost by just what `t` showed.
 12. Pressing `u` straight afterwards restores the day and its sendings as they were.
 13. A break is never the waiting train's own "Tight plan" if it wouldn't have been needed with no delays and lateness made it due.
+14. A saving or a cost is never shown beside only part of the crew that it belongs to. Every list shows an offer or a sending whole or not at all.
 
 ## Other rules
 - A train is one run from one station to another with one vehicle, one driver and one conductor. A service that changes crew on the way has to be listed as two trains.

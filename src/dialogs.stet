@@ -3,6 +3,8 @@ import extra/term_ui as ui
 import extra/tui { Run, Style }
 import ./app { App }
 import ./comparison { Line }
+import ./layout { Cell, Column }
+import ./listing
 import ./plan { Plan }
 import ./roster { Role }
 import ./sending { Sending }
@@ -59,24 +61,24 @@ fn closing_keys(edit app: App) {
   ui.key_help()
 }
 
-// Shows the notes in full below the list, which gives up rows to them if the screen is short.
-fn with_notes(notes: [Text], list: fn()) {
+// Shows the notes below the list, which gives up rows to them if the screen is short. `notes` is
+// given their width, and returns them in entries whose rows stay together.
+fn with_notes(notes: fn(Size) -> List<List<Text>>, list: fn()) {
   ui.with_size(height: :fit, (columns, _) => ui.column(gap: 1, () => {
     list()
 
     // The last column is left for a scrollbar.
-    rows = notes.flat_map(text => tui.wrap([Run { text }], max(columns - 1, 1)))
-    height = ui.Length.fixed(min(rows.size, max_note_rows))
-    ui.scroll_list("notes", rows.size, takes_focus: false, height: height, row => {
-      ui.styled_text(rows[row], wraps: false)
-    })
-
-    if rows.size > max_note_rows {
-      if ui.is_pressed(:right, help: "more") { ui.scroll_by("notes", max_note_rows) }
-      if ui.is_pressed(:left, help: "back") { ui.scroll_by("notes", -max_note_rows) }
-    }
+    listing.pages("notes", notes(max(columns - 1, 1)), max_note_rows)
   }))
 }
+
+fn wrapped(text: Str, columns: Size) -> List<Text> {
+  tui.wrap([Run { text }], columns)
+    .map(row => copy tui.without_line_break(row.map(run => copy run.text).join("")))
+}
+
+// The height of a list with a header, which scrolls if its items have more than `max_rows`.
+fn height_for(heights: [Size]) -> ui.Length { :at_most(min(heights.sum(), max_rows) + 1) }
 
 fn search_dialog(edit app: App, trains_done: Size) {
   ui.dialog("search", "Trying the spares on each train", gap: 1, () => {
@@ -86,67 +88,68 @@ fn search_dialog(edit app: App, trains_done: Size) {
   })
 }
 
-table OfferColumn | title: Str     | width: ui.Length | align: ui.Align {
-  due             | "Due"          | :fixed(5)        | :left
-  train           | "Train"        | :at_most(12)     | :left
-  from            | "From"         | :at_most(12)     | :left
-  spare           | "Send in"      | :fill            | :left
-  last            | "To"           | :at_most(12)     | :left
-  arrives         | "In at"        | :fit             | :left
-  saves           | "Over the day" | :fit             | :right
+table OfferColumn | title: Str     | align: ui.Align {
+  due             | "Due"          | :left
+  train           | "Train"        | :left
+  from            | "From"         | :left
+  spare           | "Send in"      | :left
+  last            | "To"           | :left
+  arrives         | "In at"        | :left
+  saves           | "Over the day" | :right
 }
 
 fn offer_dialog(edit app: App, title: Str, offers: [Offer], notes: [Text]) {
   ui.dialog("offers", title, width: :percent(100), gap: 1, () => {
-    with_notes(notes + spare_lines(app), () => {
-      if not offers.is_empty() { offer_list(edit app, offers) }
-    })
+    lines = notes + spare_lines(app)
+    with_notes(
+      columns => lines.flat_map(line => wrapped(line, columns)).map(row => [row]),
+      () => {
+        if not offers.is_empty() { offer_list(edit app, offers) }
+      },
+    )
 
     closing_keys(edit app)
   })
 }
 
 fn offer_list(edit app: App, offers: [Offer]) {
-  columns = OfferColumn.all.map(column => ui.TableColumn {
+  columns = OfferColumn.all.map(column => Column {
     title: column.title,
-    width: column.width,
     align: column.align,
+    fills: column is :spare,
   })
 
-  app.choice = ui.table_list(
+  heights: List<Size> = offers.map(offer => offer.arrivals.size)
+  app.choice = listing.table_of(
     "offers",
     columns,
-    offers.size,
+    heights,
     app.choice,
-    height: :at_most(max_rows + 1),
-    (row, column) => offer_cell(app.day().plan, offers[row], OfferColumn.all[column]),
+    height_for(heights),
+    row => {
+      List.filled_by(heights[row], line => {
+        OfferColumn.all.map(column => offer_cell(app.day().plan, offers[row], line, column))
+      })
+    },
   )
 
   if ui.is_pressed(:enter, help: "send in") { app.accept_offer() }
 }
 
 // A whole crew takes a line for each of its covers.
-fn offer_cell(plan: Plan, offer: Offer, column: OfferColumn) {
+fn offer_cell(plan: Plan, offer: Offer, line: Size, column: OfferColumn) -> Cell {
   train = plan.trains[offer.relief.train]
-  covers = offer.relief.covers()
-  lines: List<Text> = match column {
-    :due => [clock(train.departs)]
-    :train => [train.name]
-    :from => [train.from]
-    :spare => covers.map(((role, cover)) => words.spare_name(plan, role, cover.spare))
-    :last => covers.map(((_, cover)) => copy plan.trains[cover.last].name)
-    :arrives => offer.arrivals.map(time => clock(time))
-    :saves => [words.saving(offer.saves)]
+  (role, cover) = offer.relief.covers()[line]
+  match column {
+    :due | :train | :from | :saves if line > 0 => Cell { text: "" }
+    :due => Cell { text: clock(train.departs) }
+    :train => Cell { text: train.name }
+    :from => Cell { text: train.from }
+    :spare => Cell { text: words.spare_name(plan, role, cover.spare) }
+    :last => Cell { text: plan.trains[cover.last].name }
+    :arrives => Cell { text: clock(offer.arrivals[line]) }
+    :saves => Cell { text: words.saving(offer.saves), style: saving_style(offer.saves) }
   }
-
-  style = if column is :saves { saving_style(offer.saves) } else { Style {} }
-  cell_lines(lines, style, column.align)
-}
-
-fn cell_lines(lines: [Text], style: Style, align: ui.Align) {
-  ui.column(() => {
-    for line in lines { ui.label(line, style: style, align: align) }
-  })
 }
 
 fn spare_lines(app: App) -> List<Text> {
@@ -158,12 +161,12 @@ fn spare_lines(app: App) -> List<Text> {
   if lines.is_empty() { ["There are no spares."] } else { lines }
 }
 
-table SendingColumn | title: Str       | width: ui.Length | align: ui.Align {
-  due               | "Due"            | :fixed(5)        | :left
-  spare             | "Sent"           | :fill            | :left
-  first             | "From"           | :at_most(12)     | :left
-  last              | "To"             | :at_most(12)     | :left
-  saves             | "Taking it back" | :fit             | :right
+table SendingColumn | title: Str       | align: ui.Align {
+  due               | "Due"            | :left
+  spare             | "Sent"           | :left
+  first             | "From"           | :left
+  last              | "To"             | :left
+  saves             | "Taking it back" | :right
 }
 
 fn take_back_dialog(edit app: App, listed: [TakeBack]) {
@@ -180,22 +183,19 @@ fn take_back_dialog(edit app: App, listed: [TakeBack]) {
 }
 
 fn sending_list(edit app: App, listed: [TakeBack]) {
-  columns = SendingColumn.all.map(column => ui.TableColumn {
+  columns = SendingColumn.all.map(column => Column {
     title: column.title,
-    width: column.width,
     align: column.align,
+    fills: column is :spare,
   })
 
-  app.choice = ui.table_list(
-    "sendings",
-    columns,
-    listed.size,
-    app.choice,
-    height: :fit,
-    (row, column) => {
-      sending_cell(app.day().plan, app.sendings()[row], listed[row], SendingColumn.all[column])
-    },
-  )
+  heights: List<Size> = app.sendings().map(sending => sending.postings().size)
+  height = ui.Length.at_most(heights.sum() + 1)
+  app.choice = listing.table_of("sendings", columns, heights, app.choice, height, row => {
+    List.filled_by(heights[row], line => SendingColumn.all.map(column => {
+      sending_cell(app.day().plan, app.sendings()[row], listed[row], line, column)
+    }))
+  })
 
   if listed[app.choice] is :allowed(_, _) and ui.is_pressed(:enter, help: "take back") {
     app.accept_take_back()
@@ -203,24 +203,26 @@ fn sending_list(edit app: App, listed: [TakeBack]) {
 }
 
 // A whole crew takes a line for each of its spares.
-fn sending_cell(plan: Plan, sending: Sending, take_back: TakeBack, column: SendingColumn) {
+fn sending_cell(
+  plan: Plan,
+  sending: Sending,
+  take_back: TakeBack,
+  line: Size,
+  column: SendingColumn,
+) -> Cell {
   train = plan.trains[sending.train]
-  postings = sending.postings()
-  lines: List<Text> = match column {
-    :due => [clock(train.departs)]
-    :spare => postings.map(((role, posting)) => words.spare_name(plan, role, posting.spare))
-    :first => postings.map(_ => copy train.name)
-    :last => postings.map(((_, posting)) => copy plan.trains[posting.last()].name)
-    :saves => [words.taking_back(take_back)]
+  (role, posting) = sending.postings()[line]
+  match column {
+    :due | :saves if line > 0 => Cell { text: "" }
+    :due => Cell { text: clock(train.departs) }
+    :spare => Cell { text: words.spare_name(plan, role, posting.spare) }
+    :first => Cell { text: train.name }
+    :last => Cell { text: plan.trains[posting.last()].name }
+    :saves => Cell {
+      text: words.taking_back(take_back),
+      style: if take_back is :allowed(saves, _) { saving_style(saves) } else { Style {} },
+    }
   }
-
-  style = if column is :saves and take_back is :allowed(saves, _) {
-    saving_style(saves)
-  } else {
-    Style {}
-  }
-
-  cell_lines(lines, style, column.align)
 }
 
 const comparison_columns = [
@@ -232,7 +234,11 @@ const comparison_columns = [
 
 fn comparison_dialog(edit app: App, lines: [Line]) {
   ui.dialog("comparison", "Minutes lost", width: width, gap: 1, () => {
-    with_notes(cover_lines(app), () => origin_list(edit app, lines))
+    covers = cover_lines(app)
+    with_notes(
+      columns => covers.map(crew => crew.flat_map(line => wrapped(line, columns))),
+      () => origin_list(edit app, lines),
+    )
     closing_keys(edit app)
   })
 }
@@ -269,9 +275,10 @@ fn comparison_cell(title: Str, before: Int, after: Int, column: Size) {
   }
 }
 
-fn cover_lines(app: App) -> List<Text> {
-  if app.sendings().is_empty() { return ["No spare has been sent in."] }
-  app.sendings()
-    .flat_map(sending => sending.postings())
-    .map(((role, posting)) => words.sending(app.day().plan, role, posting))
+// Each sending has a line for each of its spares.
+fn cover_lines(app: App) -> List<List<Text>> {
+  if app.sendings().is_empty() { return [["No spare has been sent in."]] }
+  app.sendings().map(sending => {
+    sending.postings().map(((role, posting)) => words.sending(app.day().plan, role, posting))
+  })
 }

@@ -974,3 +974,25 @@ test "on any screen, a dozen whole crews are whole in t and in c, and all can be
     expect seen.size == 12 or rows < 12
   }
 }
+
+// The wheel, and a click, at the tenth column of that row of the screen.
+fn wheel_down(row: Int) -> Text { "\x1b[<65;10;{row + 1}M" }
+fn wheel_up(row: Int) -> Text { "\x1b[<64;10;{row + 1}M" }
+fn click(row: Int) -> Text { "\x1b[<0;10;{row + 1}M\x1b[<0;10;{row + 1}m" }
+
+test "a list takes the page keys and the mouse" {
+  app = after_keys(App.new(sample_plan()), "w")
+  row = screen_of(app, "").lines().find_where(line => line.contains("saves 627 min"))
+    else panic("it's listed")
+  expect after_keys(app, click(each(row, row + 1))).choice == 1
+  expect after_keys(app, click(row + 2)).choice == 2
+  expect after_keys(app, down + click(row - 2)).choice == 1
+  expect after_keys(app, wheel_down(row).repeat(3) + wheel_up(row)).choice == 2
+  expect after_keys(app, "\x1b[6~").choice == 6 and after_keys(app, "\x1b[6~\x1b[5~").choice == 0
+}
+
+test "the wheel scrolls the spares" {
+  app = with_more_spares(17)
+  expect not screen_of(app, "w" + wheel_down(10)).contains("Sam, driver")
+  expect screen_of(app, "w" + wheel_down(10) + wheel_up(10)) == screen_of(app, "w")
+}
