@@ -23,14 +23,18 @@ fn render(edit session: ui.Session, edit app: App) -> tui.Frame {
 }
 
 // Returns the screen after these keys are typed, with single spaces between words.
-fn screen_of(take app: App, keys: Str) -> Text {
-  var session = ui.Session.new((80, 24))
+fn screen_of(take app: App, keys: Str, columns: Int = 80) -> Text {
+  single_spaced(frame_of(app, keys, columns).text())
+}
+
+fn frame_of(take app: App, keys: Str, columns: Int) -> tui.Frame {
+  var session = ui.Session.new((columns, 24))
   session.send_keys(keys, uses_alt: false)
   render(edit session, edit app)
-    .text()
-    .lines()
-    .map(line => line.words().list().join(" "))
-    .join("\n")
+}
+
+fn single_spaced(text: Str) -> Text {
+  text.lines().map(line => line.words().list().join(" ")).join("\n")
 }
 
 fn screen_after(keys: Str) -> Text { screen_of(App.new(sample_plan()), keys) }
@@ -900,10 +904,6 @@ fn crews_in(app: App) -> List<List<Text>> {
   }))
 }
 
-fn single_spaced(text: Str) -> Text {
-  text.lines().map(line => line.words().list().join(" ")).join("\n")
-}
-
 // Whether the rows are those of whole crews that follow on in the list, with `selected` among them.
 fn are_whole(rows: [Text], crews: [List<Text>], selected: Size) -> Bool {
   for first in 0..=selected {
@@ -995,4 +995,56 @@ test "the wheel scrolls the spares" {
   app = with_more_spares(17)
   expect not screen_of(app, "w" + wheel_down(10)).contains("Sam, driver")
   expect screen_of(app, "w" + wheel_down(10) + wheel_up(10)) == screen_of(app, "w")
+}
+
+// The sample, with `prefix` before each train's name, and other names for Marlow and the spares
+// there.
+fn renamed_sample(prefix: Str, marlow: Str, driver: Str = "Sam", conductor: Str = "Tess") -> Files {
+  Files { timetable, crew, duties, breaks, delays } = sample_files()
+  Files {
+    timetable: timetable.replace("\n2", "\n{prefix}2").replace("Marlow", marlow),
+    crew: crew.replace("Sam", driver).replace("Tess", conductor).replace("Marlow", marlow),
+    duties: duties.replace(",2", ",{prefix}2"),
+    breaks,
+    delays: delays.replace("\n2", "\n{prefix}2"),
+  }
+}
+
+// At Northern 2F05.
+fn northern_day() -> App {
+  files = renamed_sample("Northern ", "Manchester Piccadilly")
+  crew = "{files.crew}Vic,conductor,Manchester Piccadilly,10:00\n"
+  at(App.new(load(Files { ..files, crew })), "Northern 2F05")
+}
+
+test "stations give way to the names of trains and people" {
+  app = northern_day()
+  expect screen_of(app, "")
+    .contains("10:28 10:51 Northern 2F05 Manchester Piccadilly → Fellside +23")
+  expect listed_rows(screen_of(app, "s"))[..2] == [
+    "10:28 Northern 2F05 Manch… conductor Tess Northern 2F12 17:19 saves 673 min",
+    "10:28 Northern 2F05 Manch… conductor Vic Northern 2F12 17:19 saves 673 min",
+  ]
+
+  expect listed_rows(screen_of(app, "w"))[0] == listed_rows(screen_of(app, "s"))[0]
+  sent = after_keys(app, "s\r")
+  expect rows_of_t(sent) == ["10:28 conductor Tess Northern 2F05 Northern 2F12 costs 673 min"]
+  expect screen_of(sent, "c").contains(
+    "│ Sent conductor Tess from Northern 2F05 at Manchester Piccadilly │\n│ to Northern 2F12 │"
+  )
+}
+
+test "nothing is cut on a wide screen" {
+  keys = each("", "s", "w", "s\rt", "s\rc")
+  expect not screen_of(northern_day(), keys, columns: 160).contains("…")
+}
+
+test "a long reason gives way to its train in c" {
+  files = sample_files()
+  reason = "Points failure at the north end of Fellside awaiting the engineer"
+  app = App.new(load(Files { ..files, delays: files.delays.replace("Points failure", reason) }))
+  expect screen_of(app, "c")
+    .contains("Points failure at the north end of Fellsid… on 2F02, 07:18 602 602 0")
+  expect screen_of(app, "c", columns: 117)
+    .contains("{reason} on 2F02, 07:18 from Fellside 602 602 0")
 }
