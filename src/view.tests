@@ -1048,3 +1048,78 @@ test "a long reason gives way to its train in c" {
   expect screen_of(app, "c", columns: 117)
     .contains("{reason} on 2F02, 07:18 from Fellside 602 602 0")
 }
+
+// A name that takes that many columns, and may have wide letters.
+fn drawn_name(edit rng: random.Rng, initial: Str, columns: Int) -> Text {
+  wide = if rng.chance(0.3) { rng.below(columns).floor_div(2) } else { 0 }
+  initial + "駅".repeat(wide) + "x".repeat(columns - 1 - 2 * wide)
+}
+
+test "trains of up to 14 columns and people of up to 16 are named in full, whatever else is long" (
+  seed: u64,
+) {
+  var rng = random.new(seed)
+  longest = rng.chance(0.5)
+  prefix = drawn_name(edit rng, "N", if longest { 10 } else { 1 + rng.below(10) })
+  sam = drawn_name(edit rng, "S", if longest { 16 } else { 1 + rng.below(16) })
+  tess = drawn_name(edit rng, "T", if longest { 16 } else { 1 + rng.below(16) })
+  files = renamed_sample(prefix, drawn_name(edit rng, "M", 1 + rng.below(90)), sam, tess)
+  delays = files.delays.replace("Points failure", drawn_name(edit rng, "P", 1 + rng.below(90)))
+  app = at(App.new(load(Files { ..files, delays })), "{prefix}2S05")
+  expect screen_of(app, "").contains("11:44 12:06 {prefix}2S05 ")
+  expect screen_of(app, "").contains("off {prefix}2F06")
+
+  // The whole crew is the first offer of s, and the second of w.
+  for (keys, row) in [("s", 0), ("w", 1)] {
+    rows = listed_rows(screen_of(app, keys))
+    expect rows[row].starts_with("11:44 {prefix}2S05 ")
+    expect rows[row].ends_with("{sam} {prefix}2S06 12:54 saves 627 min")
+    expect screen_of(app, keys).contains(" {tess} {prefix}2F12 17:19")
+  }
+
+  sent = after_keys(app, "s\r")
+  expect screen_of(sent, "").contains(" {sam} ready")
+    and screen_of(sent, "").contains(" {tess} ready")
+  expect screen_of(sent, "t").contains(" {sam} {prefix}2S05 {prefix}2S06 costs 627 min")
+  expect screen_of(sent, "t").contains(" {tess} {prefix}2S05 {prefix}2F12 ")
+  compared = screen_of(sent, "c")
+  expect compared.contains(" on {prefix}2F02, ") and compared.contains(" on {prefix}2N03, ")
+  expect [sam, tess, "from {prefix}2S05", "to {prefix}2S06", "to {prefix}2F12"].all(
+    name => compared.contains(name)
+  )
+}
+
+// The header that has this title and the rows below it, as far as the list goes.
+fn table_in(frame: tui.Frame, title: Str) -> List<List<Char>> {
+  lines = frame.text().lines().map(line => line.replace("│", " ").replace("┃", " "))
+  top = lines.find_where(line => line.contains(title)) else panic("no list has {title}")
+  count =
+    lines[top..].find_where(line => line.is_blank() or line.starts_with("╭")) else panic("it ends")
+  lines[top..][..count].map(line => line.pad_end(frame.columns + 8).char_list())
+}
+
+test "whatever the names and the screen, no list cuts anything while it has room" (seed: u64) {
+  var rng = random.new(seed)
+  [prefix, marlow, sam, tess, reason] = ["N", "M", "S", "T", "P"].map(
+    initial => initial + "x".repeat(rng.below(45))
+  )[..] else panic("there are five")
+  files = renamed_sample(prefix, marlow, sam, tess)
+  delays = files.delays.replace("Points failure", reason)
+  app = at(App.new(load(Files { ..files, delays })), "{prefix}2S05")
+  columns = 80 + rng.below(100)
+  for (keys, title) in [
+    ("", "Due"),
+    ("s", "In at"),
+    ("w", "In at"),
+    ("s\rt", " To "),
+    ("s\rc", "Booked"),
+  ] {
+    rows = table_in(frame_of(app, keys, columns), title)
+    if not rows.any(row => row.has('…')) { continue }
+
+    // Then no four columns in a row are blank all the way down. The border and the scrollbar are
+    // three.
+    is_used = List.filled_by(columns, column => rows.any(row => row[column] != ' '))
+    expect is_used[1..columns - 2].split_where(used => used).all(gap => gap.size < 4)
+  }
+}
