@@ -57,3 +57,4 @@
 - `u` undoes the latest sending or taking back, and goes to that sending's first train. Once every sending has been taken back, the screen is as it was before any, but for the keys `t` and `u`.
 - Names of trains, people and stations have to match exactly, apart from spaces around them.
 - In a crew.csv with no `signs_off`, a further column counts as empty if all its cells below the heading are blank, whatever that heading is. One that's refused and has no heading is named by its number.
+- A list's columns go by the rows in sight. Stations give way first, and "Lost to" with them. Then come roles, reasons, headings and the times within a phrase, then names, and last the other times and the minutes. Among equals the widest gives way first, and what has no room left is dropped.

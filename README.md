@@ -24,7 +24,7 @@ In the sample, points fail at Fellside at 07:18, and the 19:20 to Saltby leaves 
 | Esc | Close a list, or stop `w` |
 | `q` | Close a list, or quit |
 
-It's laid out for 80 columns by 24 rows or more, and it changes no file.
+It's laid out for 80 columns by 24 rows or more, and it changes no file. A list cuts nothing while it has room, and then stations, roles and reasons give way before the name of a train or a person does. At 80 columns, **trains' names of up to 14 characters and people's of up to 16 always fit** in the departures, `s`, `w`, `t` and `c`, short of a day that runs past 99:59 or loses a million minutes. A wide character, as in Chinese, counts as two. A whole crew is shown whole or not at all, so a list may end in a blank row.
 
 **The minutes charged to a delay aren't what removing it would save.** They say where each late minute came from. Without that delay, another may have held the same train, and a delay can even help the day by giving someone a break. Only an offer's saving and the figures in `t` are worked out by running the day again.
 
@@ -101,7 +101,7 @@ Most of this is tested on days that are drawn at random and written out as the f
 - That `c` compares the booked day with the day as it stands, and that each line has its own origin's minutes.
 - The heading's saving and its minutes lost so far, and each "ready", "also not ready" or "waited" in a panel.
 - Whether a share names an arrival, a changeover or a break, which share a link leads to, and who is said to have carried a delay.
-- The screen, its wording and its keys.
+- The screen, its wording and its keys. That includes showing a whole crew whole, and which names fit, both of which are tested on drawn screens and names.
 
 ## What's checked as it runs
 The program panics, and doesn't show a wrong answer, if a share would have no minutes, if nothing is found to have brought on an extra break, or if a cover is sent that leaves someone's trains not joining up. No test has made any of those happen.

@@ -1,9 +1,9 @@
 // The panel that explains one departure.
 import extra/term_ui as ui
-import extra/tui { Color, Run, Style }
+import extra/tui { Color, Style }
 import ./app { App }
-import ./blame { Blame }
 import ./day { Day, Place }
+import ./layout { Cell, Column, Line }
 import ./roster { Role }
 import ./words
 
@@ -20,7 +20,7 @@ pub fn show(app: App) {
   rows = if app.sendings().is_empty() { height } else { height + cover_rows }
   ui.panel(words.booking(day, app.train), height: :fixed(rows), padding: (1, 0), () => {
     ui.label(words.outcome(day, app.train), style: Style { bold: true })
-    for role in Role.all { member_line(day, app.train, role) }
+    ui.with_size(height: :fit, (width, _) => member_lines(day, app.train, width))
     for role in Role.all {
       if words.cover_note(app.handovers(), app.booked.plan, day.plan, role, app.train)
           is some(note) {
@@ -29,39 +29,51 @@ pub fn show(app: App) {
     }
 
     if app.traced is some(place) {
-      share_lines(day, place)
+      ui.with_size(height: :fit, (width, _) => share_lines(day, place, width))
       ui.text(words.history(day, place), style: Style { color: :yellow })
     }
   })
 }
 
 // Shows the traced share and those beside it.
-fn share_lines(day: Day, traced: Place) {
+fn share_lines(day: Day, traced: Place, width: Size) {
   shares = day.shares[traced.train]
-  width = max(shares.map(share => "{share.minutes} min".size).max() else 0, 8)
+  minutes_width = max(shares.map(share => "{share.minutes} min".size).max() else 0, 8)
+  columns = [Column {}, Column {}, Column {}, Column {}, Column { align: :right, fills: true }]
   first = max(traced.share + 1 - share_rows, 0)
   for position in first..min(first + share_rows, shares.size) {
-    is_traced = position == traced.share
-    ui.row(gap: 1, () => {
-      ui.label(if is_traced { "▸" } else { " " }, style: Style { color: :yellow })
-      ui.label("{shares[position].minutes} min", align: :right, width: :fixed(width))
-      reason = reason_runs(day, traced.train, shares[position].blame, is_traced)
-      ui.styled_text(reason, wraps: false, width: :fill)
-      if is_traced and shares.size > 1 { ui.label("{position + 1}/{shares.size}", style: dim) }
-    })
+    (is_traced, blame) = (position == traced.share, shares[position].blame)
+    minutes = "{shares[position].minutes} min".pad_start(minutes_width)
+    origin: Text = if blame.link is none { "" } else { "({words.origin_title(day, blame.origin)})" }
+    count: Text = if is_traced and shares.size > 1 { "{position + 1}/{shares.size}" } else { "" }
+    line = [
+      Cell {
+        parts: [layout.figure(if is_traced { "▸" } else { " " })],
+        style: Style { color: :yellow },
+      },
+      Cell { parts: [layout.figure(minutes)] },
+      Cell {
+        parts: words.reason(day, traced.train, blame),
+        style: Style { underline: is_traced and blame.link is not none },
+      },
+      Cell { parts: [layout.aside(origin)], style: dim },
+      Cell { parts: [layout.figure(count)], style: dim },
+    ]
+
+    show_lines([line], columns, width)
   }
 }
 
-fn reason_runs(day: Day, train: Size, blame: Blame, is_traced: Bool) -> List<Run> {
-  text = words.reason(day, train, blame)
-  if blame.link is none { return [Run { text }] }
-  [
-    Run { text, style: Style { underline: is_traced } },
-    Run { text: " ({words.origin_title(day, blame.origin)})", style: dim },
-  ]
+fn show_lines(lines: [Line], columns: [Column], width: Size) {
+  for runs in layout.rows_of(lines, columns, width) { ui.styled_text(runs, wraps: false) }
 }
 
-fn member_line(day: Day, train: Size, role: Role) {
+fn member_lines(day: Day, train: Size, width: Size) {
+  columns = [Column {}, Column { usual: width / 5 }, Column { usual: 15 }, Column { fills: true }]
+  show_lines(Role.all.map(role => member_line(day, train, role)), columns, width)
+}
+
+fn member_line(day: Day, train: Size, role: Role) -> Line {
   waited = day.minutes_waited_for(train, role)
   (verdict, color): (Text, Color) = if waited > 0 {
     ("waited {waited} min", :red)
@@ -71,10 +83,10 @@ fn member_line(day: Day, train: Size, role: Role) {
     ("ready", :green)
   }
 
-  ui.row(gap: 1, () => {
-    ui.label(words.role_title(role), width: :fixed(9))
-    ui.label(day.plan.rosters.of(role).member_on(train).name, width: :percent(20))
-    ui.label(verdict, style: Style { color }, width: :fixed(max(verdict.size, 15)))
-    ui.label(words.whereabouts(day, train, role), style: dim, width: :fill)
-  })
+  [
+    Cell { parts: [layout.detail(words.role_title(role))] },
+    Cell { parts: [layout.name(day.plan.rosters.of(role).member_on(train).name)] },
+    Cell { parts: [layout.figure(verdict)], style: Style { color } },
+    Cell { parts: words.whereabouts(day, train, role), style: dim },
+  ]
 }

@@ -2,8 +2,8 @@
 import extra/term_ui as ui
 import extra/tui { Run, Style }
 import ./app { App }
-import ./comparison { Line }
-import ./layout { Cell, Column }
+import ./comparison
+import ./layout { Cell, Column, Line, Part }
 import ./listing
 import ./plan { Plan }
 import ./roster { Role }
@@ -12,8 +12,6 @@ import ./spares { Offer }
 import ./take_back { TakeBack }
 import ./timetable { clock }
 import ./words
-
-const width: ui.Length = :percent(92)
 
 // A longer list scrolls.
 const max_rows = 10
@@ -61,20 +59,32 @@ fn closing_keys(edit app: App) {
   ui.key_help()
 }
 
-// Shows the notes below the list, which gives up rows to them if the screen is short. `notes` is
-// given their width, and returns them in entries whose rows stay together.
-fn with_notes(notes: fn(Size) -> List<List<Text>>, list: fn()) {
+// Shows notes below a list, which gives up rows to them if the screen is short. `list` draws it,
+// and returns the notes for that many columns, in entries whose rows stay together.
+fn with_notes(list: fn(Size) -> List<List<Text>>) {
   ui.with_size(height: :fit, (columns, _) => ui.column(gap: 1, () => {
-    list()
-
     // The last column is left for a scrollbar.
-    listing.pages("notes", notes(max(columns - 1, 1)), max_note_rows)
+    listing.pages("notes", list(max(columns - 1, 1)), max_note_rows)
   }))
 }
 
 fn wrapped(text: Str, columns: Size) -> List<Text> {
   tui.wrap([Run { text }], columns)
     .map(row => copy tui.without_line_break(row.map(run => copy run.text).join("")))
+}
+
+// Wraps between the phrases, and within one only if it's too long for a row.
+fn flowed(phrases: [Text], columns: Size) -> List<Text> {
+  var rows = List<Text>()
+  for phrase in phrases {
+    if rows.last() is some(row) and tui.display_width("{row} {phrase}") <= columns {
+      rows[rows.size - 1].add(" {phrase}")
+    } else {
+      rows.push(phrase)
+    }
+  }
+
+  rows.flat_map(row => wrapped(row, columns))
 }
 
 // The height of a list with a header, which scrolls if its items have more than `max_rows`.
@@ -100,13 +110,10 @@ table OfferColumn | title: Str     | align: ui.Align {
 
 fn offer_dialog(edit app: App, title: Str, offers: [Offer], notes: [Text]) {
   ui.dialog("offers", title, width: :percent(100), gap: 1, () => {
-    lines = notes + spare_lines(app)
-    with_notes(
-      columns => lines.flat_map(line => wrapped(line, columns)).map(row => [row]),
-      () => {
-        if not offers.is_empty() { offer_list(edit app, offers) }
-      },
-    )
+    with_notes(columns => {
+      if not offers.is_empty() { offer_list(edit app, offers) }
+      (notes + spare_lines(app)).flat_map(line => wrapped(line, columns)).map(row => [row])
+    })
 
     closing_keys(edit app)
   })
@@ -140,16 +147,18 @@ fn offer_list(edit app: App, offers: [Offer]) {
 fn offer_cell(plan: Plan, offer: Offer, line: Size, column: OfferColumn) -> Cell {
   train = plan.trains[offer.relief.train]
   (role, cover) = offer.relief.covers()[line]
-  match column {
-    :due | :train | :from | :saves if line > 0 => Cell { text: "" }
-    :due => Cell { text: clock(train.departs) }
-    :train => Cell { text: train.name }
-    :from => Cell { text: train.from }
-    :spare => Cell { text: words.spare_name(plan, role, cover.spare) }
-    :last => Cell { text: plan.trains[cover.last].name }
-    :arrives => Cell { text: clock(offer.arrivals[line]) }
-    :saves => Cell { text: words.saving(offer.saves), style: saving_style(offer.saves) }
+  parts: List<Part> = match column {
+    :due | :train | :from | :saves if line > 0 => []
+    :due => [layout.figure(clock(train.departs))]
+    :train => [layout.name(train.name)]
+    :from => [layout.aside(train.from)]
+    :spare => words.spare_name(plan, role, cover.spare)
+    :last => [layout.name(plan.trains[cover.last].name)]
+    :arrives => [layout.figure(clock(offer.arrivals[line]))]
+    :saves => [layout.figure(words.saving(offer.saves))]
   }
+
+  Cell { parts, style: if column is :saves { saving_style(offer.saves) } else { Style {} } }
 }
 
 fn spare_lines(app: App) -> List<Text> {
@@ -212,73 +221,80 @@ fn sending_cell(
 ) -> Cell {
   train = plan.trains[sending.train]
   (role, posting) = sending.postings()[line]
-  match column {
-    :due | :saves if line > 0 => Cell { text: "" }
-    :due => Cell { text: clock(train.departs) }
-    :spare => Cell { text: words.spare_name(plan, role, posting.spare) }
-    :first => Cell { text: train.name }
-    :last => Cell { text: plan.trains[posting.last()].name }
-    :saves => Cell {
-      text: words.taking_back(take_back),
-      style: if take_back is :allowed(saves, _) { saving_style(saves) } else { Style {} },
-    }
+  parts: List<Part> = match column {
+    :due | :saves if line > 0 => []
+    :due => [layout.figure(clock(train.departs))]
+    :spare => words.spare_name(plan, role, posting.spare)
+    :first => [layout.name(train.name)]
+    :last => [layout.name(plan.trains[posting.last()].name)]
+    :saves => [layout.figure(words.taking_back(take_back))]
   }
+
+  style = if column is :saves and take_back is :allowed(saves, _) {
+    saving_style(saves)
+  } else {
+    Style {}
+  }
+
+  Cell { parts, style }
 }
 
-const comparison_columns = [
-  ui.TableColumn { title: "Where it began", width: :fill },
-  ui.TableColumn { title: "Booked", width: :fit, align: :right },
-  ui.TableColumn { title: "Now", width: :fit, align: :right },
-  ui.TableColumn { title: "Saved", width: :fit, align: :right },
+const comparison_columns: List<Column> = [
+  Column { title: "Where it began", fills: true },
+  Column { title: "Booked", align: :right },
+  Column { title: "Now", align: :right },
+  Column { title: "Saved", align: :right },
 ]
 
-fn comparison_dialog(edit app: App, lines: [Line]) {
-  ui.dialog("comparison", "Minutes lost", width: width, gap: 1, () => {
-    covers = cover_lines(app)
-    with_notes(
-      columns => covers.map(crew => crew.flat_map(line => wrapped(line, columns))),
-      () => origin_list(edit app, lines),
-    )
+fn comparison_dialog(edit app: App, lines: [comparison.Line]) {
+  ui.dialog("comparison", "Minutes lost", width: :percent(100), gap: 1, () => {
+    with_notes(columns => {
+      origin_list(edit app, lines)
+      cover_rows(app, columns)
+    })
+
     closing_keys(edit app)
   })
 }
 
-fn origin_list(edit app: App, lines: [Line]) {
-  app.choice = ui.table_list(
+fn origin_list(edit app: App, lines: [comparison.Line]) {
+  heights = List.filled(lines.size + 1, Size(1))
+  app.choice = listing.table_of(
     "origins",
     comparison_columns,
-    lines.size + 1,
+    heights,
     app.choice,
-    height: :at_most(max_rows + 1),
-    (row, column) => {
+    height_for(heights),
+    row => {
       if row == 0 {
-        comparison_cell(
-          "The whole day",
-          app.booked.minutes_lost(),
-          app.day().minutes_lost(),
-          column,
-        )
-      } else {
-        line = lines[row - 1]
-        comparison_cell(words.origin_name(app.day(), line.origin), line.before, line.after, column)
+        return [
+          comparison_line(
+            [layout.detail("The whole day")],
+            app.booked.minutes_lost(),
+            app.day().minutes_lost(),
+          ),
+        ]
       }
+
+      line = lines[row - 1]
+      [comparison_line(words.origin_name(app.day(), line.origin), line.before, line.after)]
     },
   )
 }
 
-fn comparison_cell(title: Str, before: Int, after: Int, column: Size) {
-  match column {
-    0 => ui.label(title)
-    1 => ui.label("{before}", align: :right)
-    2 => ui.label("{after}", align: :right)
-    else => ui.label("{before - after}", style: saving_style(before - after), align: :right)
-  }
+fn comparison_line(title: [Part], before: Int, after: Int) -> Line {
+  [
+    Cell { parts: title },
+    Cell { parts: [layout.figure("{before}")] },
+    Cell { parts: [layout.figure("{after}")] },
+    Cell { parts: [layout.figure("{before - after}")], style: saving_style(before - after) },
+  ]
 }
 
-// Each sending has a line for each of its spares.
-fn cover_lines(app: App) -> List<List<Text>> {
-  if app.sendings().is_empty() { return [["No spare has been sent in."]] }
-  app.sendings().map(sending => {
-    sending.postings().map(((role, posting)) => words.sending(app.day().plan, role, posting))
-  })
+// Returns the rows of each sending, which has a sentence for each of its spares.
+fn cover_rows(app: App, columns: Size) -> List<List<Text>> {
+  if app.sendings().is_empty() { return [wrapped("No spare has been sent in.", columns)] }
+  app.sendings().map(sending => sending.postings().flat_map(((role, posting)) => {
+    flowed(words.sending(app.day().plan, role, posting), columns)
+  }))
 }

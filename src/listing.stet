@@ -1,14 +1,18 @@
 // Lists that scroll an item at a time. The library's scroll by rows, and would show half of a whole
 // crew.
-import bytes
+import bytes { Anywhere, Bytes }
 import extra/term_ui as ui
 import extra/tui { Run, Style }
 import ./layout { Column, Line }
 import ./window { Window, first_before, window_around, window_from }
 
-// Keeps the list's first item in sight from one key to the next.
-fn with_top(name: Str, children: fn(edit Size)) {
-  ui.with_state("scroll", name, Size(0), bytes.try_decode<Size>, bytes.encode_to<Size>, children)
+// The selected item, the one that was at the top before it was selected, and the one that is now. A
+// pass can be given a size that's out of date, so scrolling always starts from the second.
+type Scroll = (Size, Size, Size)
+
+// Keeps where a list has been scrolled to, from one pass to the next.
+fn with_scroll<T: Bytes<Anywhere> + Owned>(name: Str, take initial: T, children: fn(edit T)) {
+  ui.with_state("scroll", name, initial, bytes.try_decode<T>, bytes.encode_to<T>, children)
 }
 
 // Shows a header and the items, of which there's at least one. `heights` has how many lines each
@@ -22,36 +26,35 @@ pub fn table_of(
   lines_of: fn(Size) -> List<Line>,
 ) -> Size {
   var chosen = selected
-  with_top(name, (edit top) => ui.control(name, height: height, has_focus => {
-    ui.with_size(height: height, (width, rows) => {
-      window = window_around(heights, top, selected, max(rows - 1, 0))
-      top = window.first
-      chosen = choice_in(window, heights, selected).clamp(0, heights.size - 1)
+  with_scroll<Scroll>(
+    name,
+    (0, 0, 0),
+    (edit scroll) => ui.control(name, height: height, has_focus => {
+      ui.with_size(height: height, (width, rows) => {
+        top = if scroll.0 == selected { scroll.1 } else { scroll.2 }
+        window = window_around(heights, top, selected, max(rows - 1, 0))
+        scroll = (selected, top, window.first)
+        chosen = choice_in(window, heights, selected).clamp(0, heights.size - 1)
 
-      // The last column is left for a scrollbar.
-      items = List.filled_by(window.end - window.first, at => lines_of(window.first + at))
-      header = layout.header(columns)
-      widths = layout.widths_for(
-        columns,
-        [copy header] + items.flat_map(lines => lines),
-        max(width - 1, 0),
-      )
-      highlight = if has_focus { ui.theme().selection } else { ui.theme().inactive_selection }
-      ui.canvas(height: height, (edit frame) => {
-        put(edit frame, 0, layout.runs_of(header, columns, widths), Style { bold: true })
-        var row = 1
-        for at, lines in items {
-          mark = if window.first + at == selected { highlight } else { Style {} }
-          for line in lines {
-            put(edit frame, row, layout.runs_of(line, columns, widths), mark)
-            row += 1
-          }
+        highlight = if has_focus { ui.theme().selection } else { ui.theme().inactive_selection }
+        var lines: List<Line> = [layout.header(columns)]
+        var marks: List<Style> = [Style { bold: true }]
+        for item in window.first..window.end {
+          lines += lines_of(item)
+          marks.grow_to(lines.size, if item == selected { highlight } else { Style {} })
         }
 
-        put_scrollbar(edit frame, 1, window, heights.size)
+        ui.canvas(height: height, (edit frame) => {
+          // The last column is left for a scrollbar.
+          for row, runs in layout.rows_of(lines, columns, max(width - 1, 0)) {
+            put(edit frame, row, runs, marks[row])
+          }
+
+          put_scrollbar(edit frame, 1, window, heights.size)
+        })
       })
-    })
-  }))
+    }),
+  )
 
   chosen
 }
@@ -90,7 +93,7 @@ fn choice_in(window: Window, heights: [Size], selected: Size) -> Int {
 pub fn pages(name: Str, entries: [List<Text>], max_rows: Size) {
   heights: List<Size> = entries.map(entry => entry.size)
   height = ui.Length.fixed(min(heights.sum(), max_rows))
-  with_top(name, (edit top) => ui.with_size(height: height, (_, rows) => {
+  with_scroll(name, Size(0), (edit top) => ui.with_size(height: height, (_, rows) => {
     last_page = first_before(heights, heights.size, rows)
     window = window_from(heights, min(top, last_page), rows)
     if last_page > 0 { top = page_turned_to(window, heights, rows) }

@@ -4,19 +4,24 @@ import extra/tui { Style }
 import ./app { App }
 import ./detail
 import ./dialogs
+import ./layout { Cell, Part }
+import ./listing
 import ./timetable { clock }
 import ./words
 
-table Column | title: Str | width: ui.Length | align: ui.Align {
-  mark       | ""         | :fixed(1)        | :left
-  due        | "Due"      | :fixed(5)        | :left
-  left       | "Left"     | :fit             | :left
-  train      | "Train"    | :fixed(8)        | :left
-  route      | "Route"    | :fill            | :left
-  late       | "Late"     | :fit             | :right
-  was        | "Was"      | :fit             | :right
-  cause      | "Lost to"  | :fill            | :left
+table Column | title: Str | align: ui.Align {
+  mark       | " "        | :left
+  due        | "Due"      | :left
+  left       | "Left"     | :left
+  train      | "Train"    | :left
+  route      | "Route"    | :left
+  late       | "Late"     | :right
+  was        | "Was"      | :right
+  cause      | "Lost to"  | :left
 }
+
+// Short names of different lengths would otherwise make the columns jump as the list scrolls.
+const usual_train_width = 8
 
 // This runs again after every key, so the state only changes inside a handler.
 pub fn show(edit app: App) {
@@ -46,43 +51,52 @@ fn departures(edit app: App) {
   now = app.position()
   traced = app.traced_trains()
   shown = Column.all.filter(column => column is not :was or not app.sendings().is_empty())
-  columns = shown.map(column => ui.TableColumn {
+  columns = shown.map(column => layout.Column {
     title: column.title,
-    width: column.width,
     align: column.align,
+    usual: if column is :train { usual_train_width } else { 0 },
+    fills: column is :route | :cause,
   })
 
-  chosen = ui.table_list("departures", columns, app.day().order.size, now, (position, at) => {
+  heights = List.filled(app.day().order.size, Size(1))
+  chosen = listing.table_of("departures", columns, heights, now, :fill, position => {
     train = app.day().order[position]
-    column = shown[at]
-    if column is :mark and traced.has(train) {
-      return ui.label("●", style: Style { color: :yellow })
-    }
+    line = shown.map(column => {
+      if column is :mark and traced.has(train) {
+        return Cell { parts: [layout.detail("●")], style: Style { color: :yellow } }
+      }
 
-    is_late = column is :late | :cause and app.day().lateness(train) > 0
-    style = Style { color: if is_late { :red } else { :usual }, dim: position > now }
-    ui.label(cell(app, train, column), style: style, align: column.align)
+      is_late = column is :late | :cause and app.day().lateness(train) > 0
+      style = Style { color: if is_late { :red } else { :usual }, dim: position > now }
+      Cell { parts: parts_of(app, train, column), style }
+    })
+
+    [line]
   })
 
   if chosen != now { app.go_to(chosen) }
 }
 
-fn cell(app: App, position: Size, column: Column) -> Text {
+fn parts_of(app: App, position: Size, column: Column) -> List<Part> {
   day = app.day()
   train = day.plan.trains[position]
   match column {
-    :mark => ""
-    :due => clock(train.departs)
-    :left => clock(day.trips[position].departs)
-    :train => train.name
-    :route => "{train.from} → {train.to}"
-    :late => if day.lateness(position) > 0 { "+{day.lateness(position)}" } else { "" }
-    :was => if app.booked.lateness(position) != day.lateness(position) {
-      "+{app.booked.lateness(position)}"
+    :mark => []
+    :due => [layout.figure(clock(train.departs))]
+    :left => [layout.figure(clock(day.trips[position].departs))]
+    :train => [layout.name(train.name)]
+    :route => [layout.aside(train.from), layout.aside("→"), layout.aside(train.to)]
+    :late => if day.lateness(position) > 0 {
+      [layout.figure("+{day.lateness(position)}")]
     } else {
-      ""
+      []
     }
-    :cause => words.causes(day, position)
+    :was => if app.booked.lateness(position) != day.lateness(position) {
+      [layout.figure("+{app.booked.lateness(position)}")]
+    } else {
+      []
+    }
+    :cause => [layout.aside(words.causes(day, position))]
   }
 }
 

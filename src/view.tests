@@ -539,6 +539,11 @@ test "a name can't send commands to the terminal" {
   expect text.contains("failure") and not text.contains("\x1b")
 }
 
+test "a line break or a tab in a reason doesn't upset its row" {
+  app = sample_with("2F02,start,26,\"Points\n\tfailure\"\n")
+  expect screen_of(app, "c").contains("│ Points? failure on 2F02, 07:18 from Fellside 606 606 0 │")
+}
+
 test "on a drawn day, a departure shows the people, times and waits that the model has" (
   seed: u64,
   pick: u8,
@@ -850,9 +855,9 @@ fn listed_rows(screen: Str) -> List<Text> {
   rows = screen.lines().map(line => copy line.replace("│", "").replace("┃", "").trim())
   top = rows.find_where(row => row.ends_with("Over the day") or row.ends_with("Taking it back"))
     else return []
-  count = rows[top + 1..].find_where(
-    row => not row.contains("driver ") and not row.contains("conductor ")
-  )
+
+  // A dialog with no room for anything below the header has just an ellipsis there.
+  count = rows[top + 1..].find_where(row => row.is_empty() or row == "…" or row.starts_with("╰"))
   copy rows[top + 1..][..count else rows.size - top - 1]
 }
 
@@ -963,7 +968,7 @@ test "on any screen, a dozen whole crews are whole in t and in c, and all can be
     var session = ui.Session.new((80, rows)), shown = copy app, seen = Set<Text>()
     for key in [copy "c"] + List.filled(11, copy right) + List.filled(3, copy left) {
       session.send_keys(key, uses_alt: false)
-      screen = single_spaced(render(edit session, edit shown).text())
+      screen = single_spaced(render(edit session, edit shown).text().replace("┃", " "))
       trains = screen.words()
         .filter(word => word.size == 3 and word.starts_with("B") and word[2].is_digit())
       expect screen.count("Sent conductor") == screen.count("Sent driver")
@@ -1032,6 +1037,20 @@ test "stations give way to the names of trains and people" {
   expect screen_of(sent, "c").contains(
     "│ Sent conductor Tess from Northern 2F05 at Manchester Piccadilly │\n│ to Northern 2F12 │"
   )
+}
+
+test "so does the rest of a share's sentence" {
+  files = four_trains("T3,route,13,Cow")
+  (person, train) = ("Annabel Whitlock", "Northern 2F03x")
+  app = App.new(load(Files {
+    ..files,
+    timetable: files.timetable.replace("T3", train),
+    crew: files.crew.replace("Ann", person),
+    duties: files.duties.replace("T3", train).replace("Ann", person),
+    delays: files.delays.replace("T3", train),
+  }))
+
+  expect screen_of(app, end).contains("▸ 30 min {person} needed an extra 30 … {train} was late 2/2")
 }
 
 test "nothing is cut on a wide screen" {

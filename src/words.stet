@@ -2,6 +2,7 @@
 import ./blame { Blame, Origin }
 import ./day { Day, Place }
 import ./handover { Handover, covers_left, find_cover, is_resumed }
+import ./layout { Part }
 import ./plan { Plan }
 import ./roster { Role }
 import ./sending { Posting }
@@ -42,13 +43,16 @@ pub fn outcome(day: Day, train: Size) -> Text {
 }
 
 // Says where the train's member in this role had come from.
-pub fn whereabouts(day: Day, train: Size, role: Role) -> Text {
+pub fn whereabouts(day: Day, train: Size, role: Role) -> List<Part> {
   roster = day.plan.rosters.of(role)
   member = roster.member_on(train)
   match roster.jobs[train].previous {
-    some(last) => "off {day.plan.trains[last].name}, in at {clock(day.trips[last].arrives)}"
-    none if role is :vehicle => "starts the day here"
-    none => "signs on here at {clock(member.starts)}"
+    some(last) => [
+      layout.name("off {day.plan.trains[last].name},"),
+      layout.detail("in at {clock(day.trips[last].arrives)}"),
+    ]
+    none if role is :vehicle => [layout.detail("starts the day here")]
+    none => [layout.detail("signs on here at {clock(member.starts)}")]
   }
 }
 
@@ -80,36 +84,43 @@ pub fn cover_note(
 }
 
 // Says why the train lost the minutes that have this blame.
-pub fn reason(day: Day, train: Size, blame: Blame) -> Text {
+pub fn reason(day: Day, train: Size, blame: Blame) -> List<Part> {
   match blame.cause {
     :delay(position) => {
       delay = day.plan.trains[train].delays[position]
       match delay.stage {
-        :start => "Held at {day.plan.trains[train].from}: {delay.reason}"
-        :route => "Slowed on the way: {delay.reason}"
+        :start => [layout.detail("Held at {day.plan.trains[train].from}: {delay.reason}")]
+        :route => [layout.detail("Slowed on the way: {delay.reason}")]
       }
     }
     :member(role, need) => {
       name = day.plan.rosters.of(role).member_on(train).name
-      "{role_title(role)} {name} {member_reason(day, role, need, blame)}"
+
+      // The words between the names say more than the role does, so they rank with the names.
+      phrases = member_reason(day, role, need, blame).map(phrase => layout.name(phrase))
+      [layout.detail(role_title(role)), layout.name(name)] + phrases
     }
   }
 }
 
-fn member_reason(day: Day, role: Role, need: Need, blame: Blame) -> Text {
-  if need is :start { return "hadn't signed on" }
+fn member_reason(day: Day, role: Role, need: Need, blame: Blame) -> List<Text> {
+  if need is :start { return ["hadn't signed on"] }
   link = blame.link.map(train => copy day.plan.trains[train].name)
   if need is :rest(position) and not day.plan.rosters.of(role).rules[position].is_changeover() {
     rest = "{day.plan.rosters.of(role).rules[position].rest} min break"
     return match link {
-      some(name) if blame.is_extra_break => "needed an extra {rest}, as {name} was late"
-      none if blame.is_extra_break => "needed an extra {rest}, as this train was held"
-      some(name) => "began a {rest} late, off {name}"
-      none => "needed a {rest} that the plan has no room for"
+      some(name) if blame.is_extra_break => ["needed an extra {rest}, as", name, "was late"]
+      none if blame.is_extra_break => ["needed an extra {rest}, as this train was held"]
+      some(name) => ["began a {rest} late, off", name]
+      none => ["needed a {rest} that the plan has no room for"]
     }
   }
 
-  if link is some(name) { "came in late on {name}" } else { "has too little time between trains" }
+  if link is some(name) {
+    ["came in late on", name]
+  } else {
+    ["has too little time between trains"]
+  }
 }
 
 pub fn origin_title(day: Day, origin: Origin) -> Str {
@@ -117,16 +128,21 @@ pub fn origin_title(day: Day, origin: Origin) -> Str {
   day.plan.trains[origin.train].delays[position].reason
 }
 
-pub fn origin_name(day: Day, origin: Origin) -> Text {
+pub fn origin_name(day: Day, origin: Origin) -> List<Part> {
   train = day.plan.trains[origin.train]
-  "{origin_title(day, origin)} on {train.name}, {clock(train.departs)} from {train.from}"
+  [
+    layout.detail(origin_title(day, origin)),
+    layout.name("on {train.name},"),
+    layout.detail(clock(train.departs)),
+    layout.aside("from {train.from}"),
+  ]
 }
 
 // Says where a share's minutes began, and who carried them from there.
 pub fn history(day: Day, place: Place) -> Text {
   chain = day.chain(place)
   if chain.size == 1 { return "It began on this train." }
-  origin = origin_name(day, day.blame_at(place).origin)
+  origin = layout.in_full(origin_name(day, day.blame_at(place).origin))
   distance = (chain.size - 1).with_noun("train", "trains")
   "From {origin}, {distance} back, by way of {carriers(day, chain).join(" → ")}."
 }
@@ -164,14 +180,15 @@ fn carrier_of(day: Day, place: Place) -> Role {
 }
 
 // As in "driver Sam".
-pub fn spare_name(plan: Plan, role: Role, spare: Size) -> Text {
-  "{role.name} {plan.rosters.of(role).members[spare].name}"
+pub fn spare_name(plan: Plan, role: Role, spare: Size) -> List<Part> {
+  [layout.detail(role.name), layout.name(plan.rosters.of(role).members[spare].name)]
 }
 
-pub fn sending(plan: Plan, role: Role, posting: Posting) -> Text {
+// A sentence, in phrases that each have one name.
+pub fn sending(plan: Plan, role: Role, posting: Posting) -> List<Text> {
   (first, last) = (plan.trains[posting.trains[0]], plan.trains[posting.last()])
-  spare = spare_name(plan, role, posting.spare)
-  "Sent {spare} from {first.name} at {first.from} to {last.name}"
+  spare = layout.in_full(spare_name(plan, role, posting.spare))
+  ["Sent {spare}", "from {first.name}", "at {first.from}", "to {last.name}"]
 }
 
 // The name of someone who'd be over their hours, and when they sign off.

@@ -9,7 +9,7 @@ const rules = [Rule { max_work: 100, rest: 30 }, Rule { max_work: 0, rest: 5 }]
 fn last_reasons(plan: Plan) -> List<Text> {
   day = Day.new(plan)
   train = day.trips.size - 1
-  day.shares[train].map(share => reason(day, train, share.blame))
+  day.shares[train].map(share => layout.in_full(reason(day, train, share.blame)))
 }
 
 test "a train's own troubles are named" {
