@@ -1,7 +1,7 @@
 # Notes
 
 ## Open questions about the spec
-- **What should `t` do when the other sendings can't do without one?** Taking it back could leave someone at the wrong station or on two trains at once, or bring a spare in after signing off. Rules 3, 4 and 9 forbid those, so here `t` lists that sending with the reason in place of a cost, and Enter leaves it. It could offer to take back the sendings that depend on it too.
+- **Should an extra break ever go to an earlier train's "Tight plan", if it isn't needed with no delays?** Rule 13 only spares the waiting train's own. So where both a delay and an earlier train's "Tight plan" made a train late, the break can go to either, by the same rule as other extra breaks do. It could always go to the delay.
 
 ## Rules that must always hold
 1. No train leaves before it is due, or before its vehicle, its driver and its conductor are all there.
