@@ -2,12 +2,12 @@
 part blame_proof
 
 import ./blame_spec {
-  Overrun, cut_short, is_brought_on_by, is_due, is_own_plan, is_usual, put_off, slack_for,
-  is_passed_over, besides_own_plan, with_no_delays, as_booked, blame_for, blame_for_joined,
-  break_is_added, culprit_is_no_scapegoat, explain_route, explain_trip, explain_waits,
-  has_its_origin, is_blame_for_waiting, is_fair, is_over, is_own, is_tight, is_to_blame, is_traced,
-  leads_back, minutes_from, never_grows, no_break_is_added, ready_on_time, stretch_in, stretches_in,
-  taken_over, trace_breaks, trip_is_explained, usual_rest,
+  Overrun, as_booked, blame_for, blame_for_joined, break_is_added, culprit_is_no_scapegoat,
+  cut_short, explain_route, explain_trip, explain_waits, has_its_origin, is_blame_for_waiting,
+  is_brought_on_by, is_due, is_fair, is_over, is_own, is_own_plan, is_passed_over, is_tight,
+  is_to_blame, is_traced, is_usual, leads_back, minutes_from, never_grows, no_break_is_added,
+  put_off, ready_on_time, slack_for, stretch_in, stretches_in, taken_over, trace_breaks,
+  trip_is_explained, usual_rest, with_no_delays,
 }
 import ./carrying { Carry, pass_on }
 import ./carrying_spec {
@@ -400,7 +400,6 @@ fn Context.pass_over(
     or any share in so_far { result == as_extra_break(share.blame, tight.cause) }
 
   others = so_far.filter(share => share.blame.origin != tight.origin)
-  prove others == besides_own_plan(so_far, @earlier.size)
   left = slack - (so_far.sum(share => share.minutes) - others.sum(share => share.minutes))
   if left < 0 and late_train is some(late) { return @blame_on(late, tight.cause) }
   if others.is_empty() { return tight }

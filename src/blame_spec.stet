@@ -96,6 +96,7 @@ pub spec fn as_booked(plan: Plan) -> [Trip] {
   plan.trains.map(train => Trip { departs: train.departs, arrives: train.arrives })
 }
 
+// How the day runs with the same people on the trains, if nothing goes wrong.
 pub spec fn with_no_delays(plan: Plan) -> [Trip] {
   opaque
 

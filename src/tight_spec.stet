@@ -2,7 +2,7 @@
 // rules of attribution. None of this is run.
 import ./blame { Blame, Share }
 import ./blame_spec {
-  is_due, is_traced, is_own_plan, is_tight, is_usual, ready_on_time, usual_rest, with_no_delays,
+  is_due, is_own_plan, is_tight, is_traced, is_usual, ready_on_time, usual_rest, with_no_delays,
 }
 import ./plan { Plan }
 import ./replay { Trip }

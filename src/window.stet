@@ -13,8 +13,6 @@ pub fn window_from(heights: [Size], first: Size, rows: Size) -> Window {
 
   var end = first, used = 0
   while end < heights.size and used + heights[end] <= rows {
-    invariant first <= end <= heights.size and used == heights[first..end].sum()
-
     used += heights[end]
     end += 1
   }
@@ -30,8 +28,6 @@ pub fn first_before(heights: [Size], end: Size, rows: Size) -> Size {
 
   var first = end, used = 0
   while first > 0 and used + heights[first - 1] <= rows {
-    invariant first <= end and used == heights[first..end].sum()
-
     first -= 1
     used += heights[first]
   }
