@@ -1,8 +1,5 @@
 # Notes
 
-## Open questions about the spec
-- **Should an extra break ever go to an earlier train's "Tight plan", if it isn't needed with no delays?** Rule 13 only spares the waiting train's own. So where both a delay and an earlier train's "Tight plan" made a train late, the break can go to either, by the same rule as other extra breaks do. It could always go to the delay.
-
 ## Rules that must always hold
 1. No train leaves before it is due, or before its vehicle, its driver and its conductor are all there.
 2. No train leaves until its crew has had the breaks that the rules require, over all their trains.

@@ -57,7 +57,7 @@ Those who come off the same late train pass its newest minutes on together, once
 A delay can also reach a train by way of two different trains. Then **whoever is waited for first brings it, and whoever is waited for later brings the newest minutes of their own last train that haven't been brought already.** Minutes count as the same if they have the same origin. Say that two trains each have 20 minutes from a door fault and then 2 from a signal, and a third waits 17 minutes for its vehicle off one and 5 more for its driver off the other. The vehicle brings 15 from the door and the signal's 2, and the driver brings the door's other 5. If there aren't enough left, the plan gave that person too little time, and the rest is "Tight plan".
 
 ## Extra breaks
-Lateness can make a break due that wouldn't have been needed on time, or in the day with no delays and the same people on the trains. That's an extra break, and it's charged and linked to the lateness that made it due.
+Lateness can make a break due that wouldn't have been needed on time, or in the day with no delays and the same people on the trains. That's an extra break, and it's charged and linked to the lateness that made it due. That lateness can be an earlier train's "Tight plan", even if the day with no delays doesn't need the break.
 
 **Where there's no lateness to charge, the break stays "Tight plan",** though the day with no delays doesn't need it. That happens when a delay lets someone start earlier, say by giving another person a break that the train would have waited for. They then reach their limit sooner, even if all their own trains are on time.
 
