@@ -3,7 +3,7 @@ import ./day { Day }
 import ./drawn { position_of }
 import ./load { Files, load }
 import ./roster { Role }
-import ./sketch { sample_files }
+import ./sample { replacing, sample_files, with_delays }
 import ./words { origin_title }
 
 const door_and_signal = "T1,start,20,Door fault\nT1,route,2,Signal\n"
@@ -71,22 +71,16 @@ fn charges(day: Day, name: Str) -> List<Text> {
 const t2 = "T2,V1,Bb,08:35,Aa,09:05"
 
 test "a two-minute delay isn't blamed for most of the day" {
-  sample = sample_files()
-  day = Day.new(load(Files {
-    ..sample,
-    breaks: sample.breaks.replace("vehicle,,5", each("vehicle,,3", "vehicle,,5")),
-    delays: "train,where,minutes,reason\n2F02,start,26,Points failure\n2S01,route,2,Signal\n",
-  }))
-
+  files = replacing(sample_files(), "vehicle,,5", each("vehicle,,3", "vehicle,,5"))
+  day = Day.new(load(with_delays(files, "2F02,start,26,Points failure\n2S01,route,2,Signal\n")))
   expect totals(day) == "Points failure 606, Signal 60"
   expect origins(day, "2F16") == "Points failure 15, Signal 2"
 }
 
 test "nor for the breaks that another delay had already made due" {
-  points = "train,where,minutes,reason\n2S05,start,20,Points failure\n"
-  sample = Files { ..sample_files(), delays: points }
-  expect totals(Day.new(load(sample))) == "Points failure 949"
-  expect totals(Day.new(load(Files { ..sample, delays: "{points}2S05,route,2,Signal\n" })))
+  points = "2S05,start,20,Points failure\n"
+  expect totals(Day.new(load(with_delays(sample_files(), points)))) == "Points failure 949"
+  expect totals(Day.new(load(with_delays(sample_files(), "{points}2S05,route,2,Signal\n"))))
     == "Points failure 973, Signal 28"
 }
 

@@ -1,9 +1,10 @@
 import ./drawn { Railway, Run, position_of, railways }
-import ./load { Files, load }
+import ./load { load }
 import ./model { Model, Span, expect_as_modeled, is_rested, run_the_day }
 import ./plan { Relief }
 import ./roster { Rule }
-import ./sketch { Loop, cover, plan_of, round_trip, sample_files, sample_plan }
+import ./sample { sample_files, sample_plan, with_delays }
+import ./sketch { Loop, cover, plan_of, round_trip }
 
 test "the day's minutes are totaled by where they began" {
   day = Day.new(plan_of([
@@ -265,9 +266,9 @@ test "wherever it strikes a held train in the sample, a small delay is only char
   trains = sample_plan().trains
   held = each(3, 10, 15, 20, 26, 45)
   for position, train in trains.value {
-    points = "train,where,minutes,reason\n{train.name},start,{held},Points failure\n"
-    without = Day.new(load(Files { ..sample, delays: points }))
-    day = Day.new(load(Files { ..sample, delays: "{points}{train.name},route,2,Signal\n" }))
+    points = "{train.name},start,{held},Points failure\n"
+    without = Day.new(load(with_delays(sample, points)))
+    day = Day.new(load(with_delays(sample, "{points}{train.name},route,2,Signal\n")))
     added = max(day.minutes_lost() - without.minutes_lost(), 0)
 
     // Slack absorbs older minutes first, so its own two may stand in for others on any train.

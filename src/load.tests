@@ -1,6 +1,6 @@
 import ./day { Day }
 import ./drawn { Railway, Run, position_of, railways }
-import ./sketch { sample_files, sample_plan, sample_signing_off, sample_with_columns }
+import ./sample { replacing, sample_files, sample_plan, sample_signing_off, with_columns }
 import ./timetable { Time }
 
 const good = Files {
@@ -85,20 +85,19 @@ test "without signs_off, a column that has anything in it is refused by its head
     (",", "12:00,", "column 5"),
   )
 
-  expect refusal(sample_with_columns(headings, cells))
+  expect refusal(with_columns(sample_files(), headings, "Tess", cells))
     == "crew.csv: there's no column called signs_off, so any hours in {named} would be lost "
       + "(if nobody has hours, an empty signs_off column will do)"
 }
 
 test "an empty column is let be, and so is any beside signs_off" {
   (headings, cells) = each(("", ""), (",", " ,"), ("signs off", ""), ("signs_off,phone", ",555"))
-  expect load(sample_with_columns(headings, cells)).rosters == sample_plan().rosters
+  expect load(with_columns(sample_files(), headings, "Tess", cells)).rosters
+    == sample_plan().rosters
 }
 
 test "a spare at a station that no train uses is refused" {
-  files = sample_files()
-  crew = files.crew.replace("Tess,conductor,Marlow", "Tess,conductor,marlow")
-  expect refusal(Files { ..files, crew })
+  expect refusal(replacing(sample_files(), "Tess,conductor,Marlow", "Tess,conductor,marlow"))
     == "crew.csv, line 13: Tess is a spare at marlow, but no train leaves from there or arrives there"
 }
 

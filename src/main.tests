@@ -2,7 +2,7 @@
 import sockets { FakeSignals }
 import system { FakeDisk, FakeEnv, FakeLog, FakeStdin, FakeStdout }
 import unix { FakeTerminal }
-import ./sketch { sample_files }
+import ./sample { sample_files }
 
 fn sample_disk() -> FakeDisk {
   files = sample_files()

@@ -1,7 +1,8 @@
 import ./drawn { position_of }
 import ./replay { replay }
 import ./roster { Clash, Rule }
-import ./sketch { cover, plan_of, round_trip, sample_plan }
+import ./sample { sample_plan }
+import ./sketch { cover, plan_of, round_trip }
 
 fn late_morning() -> Plan {
   plan_of([

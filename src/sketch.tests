@@ -59,59 +59,6 @@ pub fn plan_of(
 
 pub fn cover(spare: Size, last: Size) -> Cover { Cover { spare, last } }
 
-const sample_timetable: Str = embed "../sample/timetable.csv"
-const sample_crew: Str = embed "../sample/crew.csv"
-const sample_duties: Str = embed "../sample/duties.csv"
-const sample_breaks: Str = embed "../sample/breaks.csv"
-const sample_delays: Str = embed "../sample/delays.csv"
-
-pub fn sample_files() -> Files {
-  Files {
-    timetable: sample_timetable,
-    crew: sample_crew,
-    duties: sample_duties,
-    breaks: sample_breaks,
-    delays: sample_delays,
-  }
-}
-
-// The sample, with a column signs_off that has a time for just the one person.
-pub fn sample_signing_off(name: Str, time: Str) -> Files {
-  rows = sample_crew.lines().map(row => {
-    cell = if row.starts_with("name,") {
-      "signs_off"
-    } else if row.starts_with("{name},") {
-      time
-    } else {
-      ""
-    }
-
-    "{row},{cell}\n"
-  })
-
-  Files { ..sample_files(), crew: rows.join("") }
-}
-
-// The sample, with more columns in crew.csv. They're empty but for Tess's row.
-pub fn sample_with_columns(headings: Str, for_tess: Str) -> Files {
-  empty = ",".repeat(headings.count(","))
-  rows = sample_crew.lines().map(row => {
-    cells = if row.starts_with("name,") {
-      headings
-    } else if row.starts_with("Tess,") {
-      for_tess
-    } else {
-      empty[..]
-    }
-
-    "{row},{cells}\n"
-  })
-
-  Files { ..sample_files(), crew: rows.join("") }
-}
-
-pub fn sample_plan() -> Plan { load(sample_files()) }
-
 // Bo has 29 minutes before `two`, which is a minute short of a break, so `three` waits 25 for one.
 pub fn nearly_a_break(spares: Str) -> Plan {
   load(Files {

@@ -1,6 +1,7 @@
 import ./load { Files, load }
 import ./drawn { railways }
-import ./sketch { cover, nearly_a_break, plan_of, round_trip, sample_plan }
+import ./sample { sample_plan }
+import ./sketch { cover, nearly_a_break, plan_of, round_trip }
 
 fn sample_offers(name: Str) -> List<Offer> {
   day = Day.new(sample_plan())

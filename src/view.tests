@@ -5,10 +5,12 @@ import ./load { Files, load }
 import ./model { Model }
 import ./plan { Relief }
 import ./roster { Role }
-import ./sketch {
-  cover, four_trains, nearly_a_break, sample_files, sample_plan, sample_signing_off,
-  sample_with_columns,
+import ./sample {
+  Names, renamed, replacing, sample_files, sample_signing_off, sample_with_conductors,
+  sample_with_late_drivers, sample_with_vic, with_columns, with_delays, with_more_crew,
+  with_sam_late,
 }
+import ./sketch { cover, four_trains, nearly_a_break }
 import ./spares { send_in }
 
 const right = "\x1b[C"
@@ -37,7 +39,9 @@ fn single_spaced(text: Str) -> Text {
   text.lines().map(line => line.words().list().join(" ")).join("\n")
 }
 
-fn screen_after(keys: Str) -> Text { screen_of(App.new(sample_plan()), keys) }
+fn opened(files: Files) -> App { App.new(load(files)) }
+
+fn screen_after(keys: Str) -> Text { screen_of(opened(sample_files()), keys) }
 
 test "the day opens at its first departure" {
   screen = screen_after("")
@@ -166,7 +170,7 @@ fn after_keys(take app: App, keys: Str) -> App {
 }
 
 test "a spare covers two trains, hands back, and covers two more later" {
-  once = sending(App.new(sample_plan()), "Tess", "2F05", "2F06")
+  once = sending(opened(sample_files()), "Tess", "2F05", "2F06")
   expect once.day().minutes_lost() == 320
   handed_back = screen_of(at(once, "2S05"), "")
   expect handed_back.contains("Conductor Mo ready") and handed_back.contains("Ran on time.")
@@ -187,7 +191,7 @@ test "a spare covers two trains, hands back, and covers two more later" {
 }
 
 test "a spare can be sent again earlier in the day" {
-  once = sending(App.new(sample_plan()), "Tess", "2S11", "2S12")
+  once = sending(opened(sample_files()), "Tess", "2S11", "2S12")
   expect once.day().minutes_lost() == 527
   expect offers_at(once, "2F05").has("conductor Tess 2F06 11:38 saves 386 min")
   expect sending(once, "Tess", "2F05", "2F06").day().minutes_lost() == 141
@@ -202,7 +206,7 @@ fn cover_notes(app: App, train: Str) -> List<Text> {
 }
 
 test "a panel says whom a spare is covering for, and who's taking their duty back" {
-  app = sending(sending(App.new(sample_plan()), "Tess", "2F05", "2F06"), "Sam", "2F05", "2S06")
+  app = sending(sending(opened(sample_files()), "Tess", "2F05", "2F06"), "Sam", "2F05", "2S06")
   expect cover_notes(app, each("2F05", "2F06"))
     == ["Sam is covering for Carys.", "Tess is covering for Mo."]
   expect cover_notes(app, "2S05") == ["Sam is covering for Carys.", "Mo is taking their duty back."]
@@ -213,7 +217,7 @@ test "a panel says whom a spare is covering for, and who's taking their duty bac
 test "Mo only takes his duty back after the last of two covers in a row" {
   (first, second) = each((("2F05", "2F06"), ("2S05", "2S06")), (("2S05", "2S06"), ("2F05", "2F06")))
   app = sending(
-    sending(App.new(sample_plan()), "Tess", first.0, first.1),
+    sending(opened(sample_files()), "Tess", first.0, first.1),
     "Tess",
     second.0,
     second.1,
@@ -222,14 +226,8 @@ test "Mo only takes his duty back after the last of two covers in a row" {
   expect cover_notes(app, "2N07") == ["Mo is taking their duty back."]
 }
 
-// The sample, with more rows in crew.csv.
-fn sample_with_crew(rows: Str) -> App {
-  files = sample_files()
-  App.new(load(Files { ..files, crew: files.crew + rows }))
-}
-
 test "a spare can cover for another, who then takes the duty back" {
-  tess = sending(sample_with_crew("Vic,conductor,Marlow,10:00"), "Tess", "2F05", "2F12")
+  tess = sending(opened(sample_with_vic()), "Tess", "2F05", "2F12")
   vic = sending(tess, "Vic", "2S05", "2S06")
   expect cover_notes(vic, "2S05") == ["Vic is covering for Tess, on Mo's duty."]
   expect cover_notes(vic, "2N07") == ["Tess is taking their duty back, and covering for Mo."]
@@ -240,8 +238,7 @@ test "a spare can cover for another, who then takes the duty back" {
 }
 
 test "the list of spares has their hours, and what's left of their covers" {
-  files = sample_signing_off("Tess", "19:30")
-  app = App.new(load(Files { ..files, crew: "{files.crew}Vic,conductor,Marlow,10:00," }))
+  app = opened(with_columns(sample_with_vic(), "signs_off", "Tess", "19:30"))
   relieved = sending(sending(app, "Tess", "2F05", "2F12"), "Vic", "2S05", "2S06")
   screen = screen_of(relieved, each("s", "w"))
   expect screen.contains("Tess, conductor at Marlow, 10:00 to 19:30: covers 2F05 to 2F06, 2N07 to")
@@ -252,14 +249,8 @@ test "the list of spares has their hours, and what's left of their covers" {
     .contains("Uma, driver at Saltby, from 12:00: covers 2S14, then at Marlow")
 }
 
-fn with_more_spares(count: Size) -> App {
-  sample_with_crew(
-    List.filled_by(count, at => "Christopher Williams {at},conductor,Marlow,10:00\n").join("")
-  )
-}
-
 test "a dozen spares are all on the screen, below the best offers" {
-  screen = screen_of(at(with_more_spares(9), "2F05"), each("s", "w"))
+  screen = screen_of(at(opened(sample_with_conductors(9)), "2F05"), each("s", "w"))
   expect screen.contains("Christopher Williams {each(0..9)}, conductor at Marlow, from 10:00")
   expect screen.contains("Sam, driver") and screen.contains("Uma, driver")
   expect screen.contains("Tess, conductor") and screen.contains("escape close")
@@ -267,7 +258,7 @@ test "a dozen spares are all on the screen, below the best offers" {
 }
 
 test "more spares than fit can be scrolled to, and so can more covers" {
-  var app = at(with_more_spares(17), "2S11")
+  var app = at(opened(sample_with_conductors(17)), "2S11")
   last = "Christopher Williams 16, conductor"
   expect not screen_of(app, "s").contains(last) and screen_of(app, "s").contains("right more")
   expect screen_of(app, "s" + right).contains(last)
@@ -283,11 +274,11 @@ fn covers_by(app: App, spare: Str, train: Str) -> List<Text> {
 }
 
 test "a spare may arrive in the minute that they sign off, and no later" {
-  in_time = App.new(load(sample_signing_off("Tess", "11:38")))
+  in_time = opened(sample_signing_off("Tess", "11:38"))
   expect covers_by(in_time, "Tess", "2F05") == ["conductor Tess 2F06 11:38 saves 494 min"]
   expect not screen_of(at(in_time, "2F05"), "s").contains("No offer")
 
-  too_late = App.new(load(sample_signing_off("Tess", "11:37")))
+  too_late = opened(sample_signing_off("Tess", "11:37"))
   expect covers_by(too_late, "Tess", "2F05").is_empty()
   expect screen_of(at(too_late, "2F05"), "s")
     .contains("No offer for Tess, because of Tess's hours (off at 11:37).")
@@ -295,20 +286,15 @@ test "a spare may arrive in the minute that they sign off, and no later" {
 
 test "w keeps to the hours in signs_off, in any case and beside any other column" {
   heading = each("signs_off", "Signs_Off")
-  files =
-    each(sample_with_columns(heading, "12:00"), sample_with_columns("{heading},phone", "12:00,555"))
-  rows = screen_of(App.new(load(files)), "w").lines()
+  (headings, cells) = each((copy heading, "12:00"), ("{heading},phone", "12:00,555"))
+  files = with_columns(sample_files(), headings, "Tess", cells)
+  rows = screen_of(opened(files), "w").lines()
   top = rows.find_where(row => row.contains("Over the day")) else panic("the list has a header")
   expect rows[top + 1].contains("10:28 2F05 Marlow conductor Tess 2F06 11:38 saves 494 min")
 }
 
 test "nobody is offered who would keep another spare past their hours" {
-  files = sample_signing_off("Tess", "11:38")
-  app = App.new(load(Files {
-    ..files,
-    crew: files.crew.replace("Sam,driver,Marlow,10:00", "Sam,driver,Marlow,10:30"),
-  }))
-
+  app = opened(with_sam_late(sample_signing_off("Tess", "11:38")))
   expect covers_by(app, "Sam", "2F05").size == 5
   expect covers_by(app, "Sam", "2F05")[0].ends_with("saves 404 min")
 
@@ -320,7 +306,7 @@ test "nobody is offered who would keep another spare past their hours" {
 // Dee and Cal work T1 to T3 on V1, and Sue is a spare conductor at Aa. The
 // arguments are more rows for the files.
 fn shuttle(train: Str, crew: Str, duties: Str, rule: Str, delay: Str = "") -> App {
-  App.new(load(Files {
+  opened(Files {
     timetable: """
       train,vehicle,from,departs,to,arrives
       T1,V1,Aa,08:00,Bb,08:30
@@ -332,7 +318,7 @@ fn shuttle(train: Str, crew: Str, duties: Str, rule: Str, delay: Str = "") -> Ap
     duties: "name,train\nDee,T1\nDee,T2\nDee,T3\nCal,T1\nCal,T2\nCal,T3\n{duties}",
     breaks: "role,max_work,break\n{rule}",
     delays: "train,where,minutes,reason\n{delay}",
-  }))
+  })
 }
 
 test "a spare stands by where a cover ended, and keeps their breaks over all their trains" {
@@ -412,7 +398,7 @@ fn origins_in_c(app: App) -> List<Text> {
 }
 
 test "a break that only a delay made due is the delay's, though an earlier one was booked short" {
-  slowed = App.new(load(four_trains("T3,route,13,Cow")))
+  slowed = opened(four_trains("T3,route,13,Cow"))
   expect origins_in_c(slowed) == ["Cow on T3 46", "Tight plan on T2 2"]
   screen = screen_of(slowed, end)
   expect screen.contains("Left at 09:18 and arrived at 09:41, 33 min late.")
@@ -420,20 +406,20 @@ test "a break that only a delay made due is the delay's, though an earlier one w
   expect screen.contains("▸ 30 min Driver Ann needed an extra 30 min break, as T3 was late (Cow)")
   expect screen_of(slowed, end + "o").contains("╭ T3 A 08:15")
 
-  held = App.new(load(four_trains("T4,start,3,Cow")))
+  held = opened(four_trains("T4,start,3,Cow"))
   expect origins_in_c(held) == ["Cow on T4 20", "Tight plan on T2 2"]
   expect screen_of(held, end).contains("Left at 09:05")
 }
 
 test "a break that's needed with no delays is still the plan's" {
-  expect origins_in_c(App.new(load(four_trains("", t4_arrives: "09:15"))))
+  expect origins_in_c(opened(four_trains("", t4_arrives: "09:15")))
     == ["Tight plan on T4 20", "Tight plan on T2 2"]
-  expect origins_in_c(App.new(load(four_trains("T3,route,13,Cow", t4_arrives: "09:15"))))
+  expect origins_in_c(opened(four_trains("T3,route,13,Cow", t4_arrives: "09:15")))
     == ["Cow on T3 26", "Tight plan on T4 20", "Tight plan on T2 2"]
 }
 
 test "a break that's had while waiting for someone else counts in the day with no delays" {
-  app = App.new(load(Files {
+  app = opened(Files {
     ..four_trains("T2,route,45,Cow"),
     timetable: """
       train,vehicle,from,departs,to,arrives
@@ -448,7 +434,7 @@ test "a break that's had while waiting for someone else counts in the day with n
       Lena,conductor,B,07:00
       """,
     duties: "name,train\nAnn,T1\nAnn,T2\nAnn,T3\nKofi,T1\nLena,T2\nLena,T3\n",
-  }))
+  })
 
   expect origins_in_c(app) == ["Cow on T2 115", "Tight plan on T2 5"]
   expect screen_of(app, end).contains("Left at 08:45")
@@ -458,13 +444,8 @@ test "the list shows how late a train was before the spare" {
   expect screen_after("w\r").contains("10:28 10:28 2F05 Marlow → Fellside +23")
 }
 
-// The sample, with these rows in place of its delays.
-fn sample_with(delays: Str) -> App {
-  App.new(load(Files { ..sample_files(), delays: "train,where,minutes,reason\n{delays}" }))
-}
-
 test "the list shows a lateness of four digits" {
-  expect screen_of(sample_with("2F02,start,1440,Flood\n"), "")
+  expect screen_of(opened(with_delays(sample_files(), "2F02,start,1440,Flood\n")), "")
     .contains("07:18 31:18 2F02 Fellside → Marlow +1440 own delay")
 }
 
@@ -479,7 +460,7 @@ fn selected_row(app: App) -> Text {
 test "no number is cut short, however late the day runs" {
   // The first train loses from one to six digits of minutes, and passes them on.
   (minutes, count) = each((9, 1), (99, 1), (999, 1), (1440, 1), (1440, 7), (1440, 70))
-  var app = sample_with("2F02,route,{minutes},Flood\n".repeat(count))
+  var app = opened(with_delays(sample_files(), "2F02,route,{minutes},Flood\n".repeat(count)))
   day = app.booked
   for position, train in day.order {
     if position % 6 != 0 { continue }
@@ -515,7 +496,7 @@ test "any keys on any screen leave a day that adds up, and undoing restores it" 
   columns: u8,
   rows: u8,
 ) {
-  var app = App.new(sample_plan()), session = ui.Session.new((columns % 128, rows % 48))
+  var app = opened(sample_files()), session = ui.Session.new((columns % 128, rows % 48))
   _ = render(edit session, edit app)
   for choice in choices.first_items(30) {
     events = session.active_events()
@@ -531,16 +512,12 @@ test "any keys on any screen leave a day that adds up, and undoing restores it" 
 }
 
 test "a name can't send commands to the terminal" {
-  files = sample_files()
-  plan = load(Files { ..files, delays: files.delays.replace("Points", "\x1b[2J") })
-  var app = App.new(plan), session = ui.Session.new((80, 24))
-  session.send_keys(" ")
-  text = render(edit session, edit app).text()
+  text = frame_of(opened(replacing(sample_files(), "Points", "\x1b[2J")), " ", 80).text()
   expect text.contains("failure") and not text.contains("\x1b")
 }
 
 test "a line break or a tab in a reason doesn't upset its row" {
-  app = sample_with("2F02,start,26,\"Points\n\tfailure\"\n")
+  app = opened(with_delays(sample_files(), "2F02,start,26,\"Points\n\tfailure\"\n"))
   expect screen_of(app, "c").contains("│ Points? failure on 2F02, 07:18 from Fellside 606 606 0 │")
 }
 
@@ -551,7 +528,7 @@ test "on a drawn day, a departure shows the people, times and waits that the mod
   railway = railways(seed, 1)[0]
   (model, at) = (Model.new(railway), pick % railway.runs.size)
   run = railway.runs[at]
-  var app = App.new(load(railway.files()))
+  var app = opened(railway.files())
   app.go_to(app.day().order.find(position_of(app.day().plan, run.name)) else panic("it leaves"))
   screen = screen_of(app, "")
 
@@ -582,7 +559,7 @@ test "whatever is pressed on a drawn day, the open offers are for the day as it 
   seed: u64,
   choices: List<u8>,
 ) {
-  var app = App.new(load(railways(seed, 1)[0].files())), session = ui.Session.new((80, 24))
+  var app = opened(railways(seed, 1)[0].files()), session = ui.Session.new((80, 24))
   keys: List<Text> = [
     "s",
     "w",
@@ -638,7 +615,7 @@ fn crew_of(app: App, name: Str) -> List<Text> {
 }
 
 test "t shows that an early sending isn't needed, and takes it back" {
-  app = sending(sending(App.new(sample_plan()), "Sam", "2F05", "2S06"), "Tess", "2F05", "2F12")
+  app = sending(sending(opened(sample_files()), "Sam", "2F05", "2S06"), "Tess", "2F05", "2F12")
   expect app.day().minutes_lost() == 141
   expect rows_of_t(app)
     == ["10:28 driver Sam 2F05 2S06 costs nothing", "10:28 conductor Tess 2F05 2F12 costs 269 min"]
@@ -654,7 +631,7 @@ test "t shows that an early sending isn't needed, and takes it back" {
 }
 
 test "t goes to the sending's first train, w works from the new day, and u undoes each change" {
-  app = sending(sending(App.new(sample_plan()), "Tess", "2F05", "2F06"), "Tess", "2S11", "2S12")
+  app = sending(sending(opened(sample_files()), "Tess", "2F05", "2F06"), "Tess", "2S11", "2S12")
   expect rows_of_t(app) == [
     "10:28 conductor Tess 2F05 2F06 costs 386 min",
     "17:14 conductor Tess 2S11 2S12 costs 179 min",
@@ -675,7 +652,7 @@ test "t goes to the sending's first train, w works from the new day, and u undoe
 }
 
 test "a whole crew is one sending" {
-  app = sending(sending(App.new(sample_plan()), "Sam", "2S05", "2S06"), "Tess", "2F05", "2F06")
+  app = sending(sending(opened(sample_files()), "Sam", "2S05", "2S06"), "Tess", "2F05", "2F06")
   expect rows_of_t(app) == [
     "11:44 driver Sam 2S05 2S06 costs 179 min",
     "conductor Tess 2S05 2F12",
@@ -687,19 +664,15 @@ test "a whole crew is one sending" {
 }
 
 test "taking a sending back can save time" {
-  files = sample_files()
-  crew = files.crew.replace("Sam,driver,Marlow,10:00", "Sam,driver,Marlow,10:30")
-  sam = sending(App.new(load(Files { ..files, crew })), "Sam", "2F05", "2F06")
+  sam = sending(opened(with_sam_late(sample_files())), "Sam", "2F05", "2F06")
   app = sending(sam, "Tess", "2F05", "2F12")
   expect app.day().minutes_lost() == 147
   expect rows_of_t(app)[0] == "10:28 driver Sam 2F05 2F06 saves 6 min"
   expect taking_back(app, 1).day().minutes_lost() == 141
 }
 
-fn with_vic() -> App { sample_with_crew("Vic,conductor,Marlow,10:00") }
-
 test "a spare who covered for another then covers for the booked person" {
-  app = sending(sending(with_vic(), "Tess", "2F05", "2F12"), "Vic", "2S05", "2S06")
+  app = sending(sending(opened(sample_with_vic()), "Tess", "2F05", "2F12"), "Vic", "2S05", "2S06")
   expect rows_of_t(app)[0] == "10:28 conductor Tess 2F05 2F12 costs 673 min"
 
   freed = taking_back(app, 1)
@@ -711,7 +684,7 @@ test "a spare who covered for another then covers for the booked person" {
 
 test "a cover doesn't gain the trains that it passed over" {
   // This offer is too far down the list to be on the first screen.
-  tess = after_keys(at(with_vic(), "2S05"), "s")
+  tess = after_keys(at(opened(sample_with_vic()), "2S05"), "s")
   some(:offers(_, offers)) = tess.dialog else panic("it was opened")
   wanted = Relief { train: tess.train, conductor: cover(5, position_of(tess.day().plan, "2S06")) }
   row = offers.find_where(offer => offer.relief == wanted) else panic("it's offered")
@@ -730,7 +703,7 @@ test "a cover doesn't gain the trains that it passed over" {
 }
 
 test "t says so if no sending stands, and is only listed once one has been sent" {
-  app = at(App.new(sample_plan()), "2F05")
+  app = at(opened(sample_files()), "2F05")
   expect not screen_of(app, "").contains("takeback")
   expect screen_of(app, each("t", "t\r")).contains("There is no sending to take back.")
   expect screen_of(app, "t\r" + escape) == screen_of(app, "")
@@ -745,7 +718,7 @@ test "t says so if no sending stands, and is only listed once one has been sent"
 }
 
 test "a spare who took their own trains back isn't said to cover for themselves" {
-  vic = sending(sending(with_vic(), "Tess", "2F05", "2F12"), "Vic", "2S05", "2S06")
+  vic = sending(sending(opened(sample_with_vic()), "Tess", "2F05", "2F12"), "Vic", "2S05", "2S06")
   freed = taking_back(sending(vic, "Tess", "2S05", "2S06"), 1)
   expect cover_notes(freed, each("2S05", "2N07")) == ["Tess is covering for Mo."]
   expect screen_of(freed, "s")
@@ -753,7 +726,7 @@ test "a spare who took their own trains back isn't said to cover for themselves"
 }
 
 test "the key t is shown whole, whichever other keys are" {
-  app = sending(App.new(sample_plan()), "Uma", "2S14", "2S14")
+  app = sending(opened(sample_files()), "Uma", "2S14", "2S14")
   keys = each("", right, "  ", "  o", evening, evening + "\r", evening + "\to")
   expect screen_of(app, home + keys).contains("t takeback")
 }
@@ -782,7 +755,7 @@ test "a sending stays if it brought a spare to the station of a later one" {
 }
 
 test "a sending stays if it freed a spare for another train" {
-  vic = sending(sending(with_vic(), "Tess", "2F05", "2F06"), "Vic", "2F05", "2F06")
+  vic = sending(sending(opened(sample_with_vic()), "Tess", "2F05", "2F06"), "Vic", "2F05", "2F06")
   app = sending(vic, "Tess", "2N03", "2N04")
   expect rows_of_t(app)[1].ends_with("not possible")
   expect screen_of(app, "t" + up + "\r").contains("Tess would be on 2F05 and 2N03 at once.")
@@ -793,7 +766,7 @@ test "a sending stays if it freed a spare for another train" {
 }
 
 test "a sending stays if it gets another spare in before they sign off" {
-  tess = sending(App.new(load(sample_signing_off("Sam", "11:38"))), "Tess", "2F05", "2F06")
+  tess = sending(opened(sample_signing_off("Sam", "11:38")), "Tess", "2F05", "2F06")
   expect_refused(
     sending(tess, "Sam", "2F05", "2F06"),
     "Sam would arrive after signing off at 11:38",
@@ -822,13 +795,13 @@ fn a_dozen_crews() -> App {
 
   files.crew.add("Christopher Williams,driver,Long Station Name 10,8:00\n")
   files.crew.add("Alexandra Richardson,conductor,Long Station Name 10,8:00\n")
-  var app = App.new(load(files))
+  var app = opened(files)
   for hour in 10..22 { app = after_keys(at(app, "B{hour}"), "s\r") }
   app
 }
 
 test "a dozen sendings are all on the screen" {
-  rows = rows_of_t(after_keys(at(with_more_spares(1), "2S11"), "s\r".repeat(12)))
+  rows = rows_of_t(after_keys(at(opened(sample_with_conductors(1)), "2S11"), "s\r".repeat(12)))
   expect rows.size == 12 and rows.all(row => row.ends_with("2S11 2S12 costs nothing"))
   expect rows[2] == "17:14 conductor Christopher Williams 0 2S11 2S12 costs nothing"
 }
@@ -861,15 +834,12 @@ fn listed_rows(screen: Str) -> List<Text> {
   copy rows[top + 1..][..count else rows.size - top - 1]
 }
 
-fn with_late_drivers(count: Size) -> App {
-  sample_with_crew(List.filled_by(count, at => "Extra {at},driver,Norton,23:00\n").join(""))
-}
-
 test "a whole crew isn't cut in half at the foot of w" {
-  rows = listed_rows(screen_of(with_late_drivers(7), "w"))
+  rows = listed_rows(screen_of(opened(sample_with_late_drivers(7)), "w"))
   expect rows.size == 7
     and rows.last() == "09:12 2N01 Marlow conductor Tess 2N02 11:10 saves 332 min"
-  expect listed_rows(screen_of(with_late_drivers(7), "w" + down.repeat(5))).last_items(2)
+  expect listed_rows(screen_of(opened(sample_with_late_drivers(7)), "w" + down.repeat(5)))
+      .last_items(2)
     == ["15:58 2F11 Marlow driver Sam 2F12 17:19 saves 323 min", "conductor Tess 2F12 17:19"]
 }
 
@@ -940,7 +910,7 @@ fn expect_whole_crews(take app: App, size: (Int, Int), keys: [Text]) {
 
 test "all the way down w and up again, the selected offer is in sight and each is whole" {
   keys: List<Text> = ["w"]
-  app = with_late_drivers(each(0, 7))
+  app = opened(sample_with_late_drivers(each(0, 7)))
   expect_whole_crews(app, (80, 24), keys + List.filled(20, copy down) + List.filled(20, copy up))
 }
 
@@ -948,7 +918,7 @@ test "on any screen and after any keys, offers and sendings are whole or out of 
   var rng = random.new(seed), keys = List<Text>()
   (columns, rows) = (80 + rng.below(40), 1 + rng.below(30))
   for _ in 0..12 { keys.push(list_keys[rng.below(list_keys.size)]) }
-  app = with_late_drivers(rng.below(14))
+  app = opened(sample_with_late_drivers(rng.below(14)))
   expect_whole_crews(app, (columns, rows), [copy "w"] + keys)
   expect_whole_crews(at(app, "2S05"), (columns, rows), [copy "s"] + keys)
 
@@ -986,7 +956,7 @@ fn wheel_up(row: Int) -> Text { "\x1b[<64;10;{row + 1}M" }
 fn click(row: Int) -> Text { "\x1b[<0;10;{row + 1}M\x1b[<0;10;{row + 1}m" }
 
 test "a list takes the page keys and the mouse" {
-  app = after_keys(App.new(sample_plan()), "w")
+  app = after_keys(opened(sample_files()), "w")
   row = screen_of(app, "").lines().find_where(line => line.contains("saves 627 min"))
     else panic("it's listed")
   expect after_keys(app, click(each(row, row + 1))).choice == 1
@@ -997,29 +967,15 @@ test "a list takes the page keys and the mouse" {
 }
 
 test "the wheel scrolls the spares" {
-  app = with_more_spares(17)
+  app = opened(sample_with_conductors(17))
   expect not screen_of(app, "w" + wheel_down(10)).contains("Sam, driver")
   expect screen_of(app, "w" + wheel_down(10) + wheel_up(10)) == screen_of(app, "w")
 }
 
-// The sample, with `prefix` before each train's name, and other names for Marlow and the spares
-// there.
-fn renamed_sample(prefix: Str, marlow: Str, driver: Str = "Sam", conductor: Str = "Tess") -> Files {
-  Files { timetable, crew, duties, breaks, delays } = sample_files()
-  Files {
-    timetable: timetable.replace("\n2", "\n{prefix}2").replace("Marlow", marlow),
-    crew: crew.replace("Sam", driver).replace("Tess", conductor).replace("Marlow", marlow),
-    duties: duties.replace(",2", ",{prefix}2"),
-    breaks,
-    delays: delays.replace("\n2", "\n{prefix}2"),
-  }
-}
-
 // At Northern 2F05.
 fn northern_day() -> App {
-  files = renamed_sample("Northern ", "Manchester Piccadilly")
-  crew = "{files.crew}Vic,conductor,Manchester Piccadilly,10:00\n"
-  at(App.new(load(Files { ..files, crew })), "Northern 2F05")
+  names = Names { prefix: "Northern ", marlow: "Manchester Piccadilly" }
+  at(opened(renamed(sample_with_vic(), names)), "Northern 2F05")
 }
 
 test "stations give way to the names of trains and people" {
@@ -1040,16 +996,8 @@ test "stations give way to the names of trains and people" {
 }
 
 test "so does the rest of a share's sentence" {
-  files = four_trains("T3,route,13,Cow")
   (person, train) = ("Annabel Whitlock", "Northern 2F03x")
-  app = App.new(load(Files {
-    ..files,
-    timetable: files.timetable.replace("T3", train),
-    crew: files.crew.replace("Ann", person),
-    duties: files.duties.replace("T3", train).replace("Ann", person),
-    delays: files.delays.replace("T3", train),
-  }))
-
+  app = opened(replacing(replacing(four_trains("T3,route,13,Cow"), "T3", train), "Ann", person))
   expect screen_of(app, end).contains("▸ 30 min {person} needed an extra 30 … {train} was late 2/2")
 }
 
@@ -1059,9 +1007,8 @@ test "nothing is cut on a wide screen" {
 }
 
 test "a long reason gives way to its train in c" {
-  files = sample_files()
   reason = "Points failure at the north end of Fellside awaiting the engineer"
-  app = App.new(load(Files { ..files, delays: files.delays.replace("Points failure", reason) }))
+  app = opened(renamed(sample_files(), Names { points_failure: reason }))
   expect screen_of(app, "c")
     .contains("Points failure at the north end of Fellsid… on 2F02, 07:18 602 602 0")
   expect screen_of(app, "c", columns: 117)
@@ -1082,9 +1029,10 @@ test "trains of up to 14 columns and people of up to 16 are named in full, whate
   prefix = drawn_name(edit rng, "N", if longest { 10 } else { 1 + rng.below(10) })
   sam = drawn_name(edit rng, "S", if longest { 16 } else { 1 + rng.below(16) })
   tess = drawn_name(edit rng, "T", if longest { 16 } else { 1 + rng.below(16) })
-  files = renamed_sample(prefix, drawn_name(edit rng, "M", 1 + rng.below(90)), sam, tess)
-  delays = files.delays.replace("Points failure", drawn_name(edit rng, "P", 1 + rng.below(90)))
-  app = at(App.new(load(Files { ..files, delays })), "{prefix}2S05")
+  marlow = drawn_name(edit rng, "M", 1 + rng.below(90))
+  points_failure = drawn_name(edit rng, "P", 1 + rng.below(90))
+  names = Names { prefix, marlow, sam, tess, points_failure }
+  app = at(opened(renamed(sample_files(), names)), "{prefix}2S05")
   expect screen_of(app, "").contains("11:44 12:06 {prefix}2S05 ")
   expect screen_of(app, "").contains("off {prefix}2F06")
 
@@ -1119,12 +1067,11 @@ fn table_in(frame: tui.Frame, title: Str) -> List<List<Char>> {
 
 test "whatever the names and the screen, no list cuts anything while it has room" (seed: u64) {
   var rng = random.new(seed)
-  [prefix, marlow, sam, tess, reason] = ["N", "M", "S", "T", "P"].map(
+  [prefix, marlow, sam, tess, points_failure] = ["N", "M", "S", "T", "P"].map(
     initial => initial + "x".repeat(rng.below(45))
   )[..] else panic("there are five")
-  files = renamed_sample(prefix, marlow, sam, tess)
-  delays = files.delays.replace("Points failure", reason)
-  app = at(App.new(load(Files { ..files, delays })), "{prefix}2S05")
+  names = Names { prefix, marlow, sam, tess, points_failure }
+  app = at(opened(renamed(sample_files(), names)), "{prefix}2S05")
   columns = 80 + rng.below(100)
   for (keys, title) in [
     ("", "Due"),
