@@ -1,4 +1,3 @@
-// A Session runs the view with no terminal.
 import random
 import ./drawn { position_of, railways }
 import ./load { Files, load }
@@ -10,38 +9,14 @@ import ./sample {
   sample_with_late_drivers, sample_with_vic, with_columns, with_delays, with_more_crew,
   with_sam_late,
 }
+import ./screen {
+  after_keys, at, backspace, click, cover_notes, down, end, escape, evening, frame_of, home, left,
+  mid_morning, notes_of, offers_at, opened, page_down, page_up, press, render, right, rows_in,
+  rows_of, screen_after, screen_of, sending, single_spaced, table_in, taking_back, up, wheel_down,
+  wheel_up,
+}
 import ./sketch { cover, four_trains, nearly_a_break }
 import ./spares { send_in }
-
-const right = "\x1b[C"
-const left = "\x1b[D"
-const up = "\x1b[A"
-const down = "\x1b[B"
-const home = "\x1b[H"
-const end = "\x1b[F"
-
-fn render(edit session: ui.Session, edit app: App) -> tui.Frame {
-  session.render((edit provider) => with ui.View = edit provider { show(edit app) })
-}
-
-// Returns the screen after these keys are typed, with single spaces between words.
-fn screen_of(take app: App, keys: Str, columns: Int = 80) -> Text {
-  single_spaced(frame_of(app, keys, columns).text())
-}
-
-fn frame_of(take app: App, keys: Str, columns: Int) -> tui.Frame {
-  var session = ui.Session.new((columns, 24))
-  session.send_keys(keys, uses_alt: false)
-  render(edit session, edit app)
-}
-
-fn single_spaced(text: Str) -> Text {
-  text.lines().map(line => line.words().list().join(" ")).join("\n")
-}
-
-fn opened(files: Files) -> App { App.new(load(files)) }
-
-fn screen_after(keys: Str) -> Text { screen_of(opened(sample_files()), keys) }
 
 test "the day opens at its first departure" {
   screen = screen_after("")
@@ -70,10 +45,6 @@ test "a departure shows which of its vehicle, driver and conductor it waited for
   expect screen_after("").contains("Ran on time.")
 }
 
-// Goes to 2S13, the evening train to Saltby.
-const evening = "\x1b[F\x1b[D\x1b[D\x1b[D\x1b[D"
-const backspace = "\x7f"
-
 test "an evening train names the morning fault, and who carried it" {
   screen = screen_after(evening)
   expect screen.contains("▸ 14 min Driver Elin came in late on 2F14 (Points failure) 2/2")
@@ -97,22 +68,8 @@ test "Tab traces another share, and a link keeps to that share's origin" {
   expect screen_after(evening + "\to").contains("▸ 11 min Slowed on the way: Sheep on the line")
 }
 
-// Goes to 2F05, which waits for its conductor.
-fn mid_morning() -> Text { right.repeat(10) }
-
-const escape = "\x1b"
-
-// The screen's rows that have an offer for the departure, from the spare's role on.
-fn offers_on(screen: Str, departure: Str) -> List<Text> {
-  screen.lines().filter_map(line => {
-    rest = try line.cut_text("│ {departure} ").1
-    copy rest.cut_text(" │").0
-  })
-}
-
 test "s offers every cover by the spares at the station, with what each would save" {
-  screen = screen_after(mid_morning() + "s")
-  expect offers_on(screen, "10:28 2F05 Marlow") == [
+  expect offers_at(opened(sample_files()), "2F05") == [
     "conductor Tess 2F12 17:19 saves 673 min",
     "conductor Tess 2N08 15:52 saves 619 min",
     "conductor Tess 2F06 11:38 saves 494 min",
@@ -125,7 +82,7 @@ test "s offers every cover by the spares at the station, with what each would sa
     "driver Sam 2F12 17:37 saves nothing",
   ]
 
-  expect screen_after(mid_morning() + "s" + escape) == screen_after(mid_morning())
+  expect screen_after(mid_morning + "s" + escape) == screen_after(mid_morning)
 }
 
 test "it says where the spares are if there's none here" {
@@ -136,37 +93,11 @@ test "it says where the spares are if there's none here" {
 }
 
 test "a spare who's sent in works the train, and isn't offered for it again" {
-  screen = screen_after(mid_morning() + "s\r")
+  screen = screen_after(mid_morning + "s\r")
   expect screen.contains("Conductor Tess ready signs on here at 10:00")
     and screen.contains("Ran on time.")
   expect screen.contains("Relief saves 673 min")
-  expect not screen_after(mid_morning() + "s\rs").contains("conductor Tess")
-}
-
-// Goes to that train's departure.
-fn at(take app: App, train: Str) -> App {
-  app.go_to(app.day().order.find(position_of(app.day().plan, train)) else panic("it leaves"))
-  app
-}
-
-// The rows of s at that train, from the spare's role on.
-fn offers_at(app: App, name: Str) -> List<Text> {
-  train = app.day().plan.trains[position_of(app.day().plan, name)]
-  offers_on(screen_of(at(app, name), "s"), "{clock(train.departs)} {name} {train.from}")
-}
-
-// Chooses the row of s that has that spare going from `first` to `last`.
-fn sending(app: App, spare: Str, first: Str, last: Str) -> App {
-  row = offers_at(app, first).find_where(offer => offer.contains(" {spare} {last} "))
-    else panic("{spare} isn't offered from {first} to {last}")
-  after_keys(at(app, first), "s" + down.repeat(row) + "\r")
-}
-
-fn after_keys(take app: App, keys: Str) -> App {
-  var session = ui.Session.new((80, 24))
-  session.send_keys(keys, uses_alt: false)
-  _ = render(edit session, edit app)
-  app
+  expect not screen_after(mid_morning + "s\rs").contains("conductor Tess")
 }
 
 test "a spare covers two trains, hands back, and covers two more later" {
@@ -195,14 +126,6 @@ test "a spare can be sent again earlier in the day" {
   expect once.day().minutes_lost() == 527
   expect offers_at(once, "2F05").has("conductor Tess 2F06 11:38 saves 386 min")
   expect sending(once, "Tess", "2F05", "2F06").day().minutes_lost() == 141
-}
-
-// What the train's panel says of covers.
-fn cover_notes(app: App, train: Str) -> List<Text> {
-  screen_of(at(app, train), "")
-    .lines()
-    .filter(line => line.contains(" is covering ") or line.contains(" is taking "))
-    .map(line => copy line.trim_prefix("│ ").trim_suffix(" │"))
 }
 
 test "a panel says whom a spare is covering for, and who's taking their duty back" {
@@ -288,9 +211,8 @@ test "w keeps to the hours in signs_off, in any case and beside any other column
   heading = each("signs_off", "Signs_Off")
   (headings, cells) = each((copy heading, "12:00"), ("{heading},phone", "12:00,555"))
   files = with_columns(sample_files(), headings, "Tess", cells)
-  rows = screen_of(opened(files), "w").lines()
-  top = rows.find_where(row => row.contains("Over the day")) else panic("the list has a header")
-  expect rows[top + 1].contains("10:28 2F05 Marlow conductor Tess 2F06 11:38 saves 494 min")
+  expect rows_of(opened(files), "w")[0]
+    == "10:28 2F05 Marlow conductor Tess 2F06 11:38 saves 494 min"
 }
 
 test "nobody is offered who would keep another spare past their hours" {
@@ -359,16 +281,17 @@ test "someone who's still late when they take their duty back passes that on" {
 }
 
 test "u takes the spare back, and restores the day" {
-  expect screen_after(mid_morning() + "s\r" + home + "u") == screen_after(mid_morning())
+  expect screen_after(mid_morning + "s\r" + home + "u") == screen_after(mid_morning)
 }
 
 test "w finds the best place in the day, and Enter sends the spare there" {
-  rows = screen_after("w").lines()
-  top = rows.find_where(row => row.contains("Over the day")) else panic("the list has a header")
-  expect rows[top + 1].contains("10:28 2F05 Marlow conductor Tess 2F12 17:19 saves 673 min")
-  expect rows[top + 2].contains("11:44 2S05 Marlow driver Sam 2S06 12:54 saves 627 min")
-  expect rows[top + 3].contains("│ conductor Tess 2F12 17:19")
-  expect screen_after("w\r") == screen_after(mid_morning() + "s\r")
+  expect rows_of(opened(sample_files()), "w")[..3] == [
+    "10:28 2F05 Marlow conductor Tess 2F12 17:19 saves 673 min",
+    "11:44 2S05 Marlow driver Sam 2S06 12:54 saves 627 min",
+    "conductor Tess 2F12 17:19",
+  ]
+
+  expect screen_after("w\r") == screen_after(mid_morning + "s\r")
 }
 
 test "w finds what s finds, and says so if there's nothing" {
@@ -388,18 +311,11 @@ test "c compares the minutes lost, by where they began" {
   expect screen_after("c").contains("The whole day 814 814 0")
 }
 
-// Each origin in c, with the minutes that it cost the booked day.
-fn origins_in_c(app: App) -> List<Text> {
-  screen_of(app, "c").lines().filter_map(line => {
-    (before, after) = (try line.cut_text("│ ").1).cut_text(", ")
-    [_, "from", _, minutes, ..] = (try after).words().list() else return none
-    "{before} {minutes}"
-  })
-}
+const t2_is_tight = "Tight plan on T2, 07:28 from B 2 2 0"
 
 test "a break that only a delay made due is the delay's, though an earlier one was booked short" {
   slowed = opened(four_trains("T3,route,13,Cow"))
-  expect origins_in_c(slowed) == ["Cow on T3 46", "Tight plan on T2 2"]
+  expect rows_of(slowed, "c")[1..] == ["Cow on T3, 08:15 from A 46 46 0", t2_is_tight]
   screen = screen_of(slowed, end)
   expect screen.contains("Left at 09:18 and arrived at 09:41, 33 min late.")
   expect screen.contains("3 min Vehicle V came in late on T3 (Cow)")
@@ -407,15 +323,16 @@ test "a break that only a delay made due is the delay's, though an earlier one w
   expect screen_of(slowed, end + "o").contains("╭ T3 A 08:15")
 
   held = opened(four_trains("T4,start,3,Cow"))
-  expect origins_in_c(held) == ["Cow on T4 20", "Tight plan on T2 2"]
+  expect rows_of(held, "c")[1..] == ["Cow on T4, 08:45 from B 20 20 0", t2_is_tight]
   expect screen_of(held, end).contains("Left at 09:05")
 }
 
 test "a break that's needed with no delays is still the plan's" {
-  expect origins_in_c(opened(four_trains("", t4_arrives: "09:15")))
-    == ["Tight plan on T4 20", "Tight plan on T2 2"]
-  expect origins_in_c(opened(four_trains("T3,route,13,Cow", t4_arrives: "09:15")))
-    == ["Cow on T3 26", "Tight plan on T4 20", "Tight plan on T2 2"]
+  t4_is_tight = "Tight plan on T4, 08:45 from B 20 20 0"
+  expect rows_of(opened(four_trains("", t4_arrives: "09:15")), "c")[1..]
+    == [t4_is_tight, t2_is_tight]
+  expect rows_of(opened(four_trains("T3,route,13,Cow", t4_arrives: "09:15")), "c")[1..]
+    == ["Cow on T3, 08:15 from A 26 26 0", t4_is_tight, t2_is_tight]
 }
 
 test "a break that's had while waiting for someone else counts in the day with no delays" {
@@ -436,7 +353,8 @@ test "a break that's had while waiting for someone else counts in the day with n
     duties: "name,train\nAnn,T1\nAnn,T2\nAnn,T3\nKofi,T1\nLena,T2\nLena,T3\n",
   })
 
-  expect origins_in_c(app) == ["Cow on T2 115", "Tight plan on T2 5"]
+  expect rows_of(app, "c")[1..]
+    == ["Cow on T2, 06:55 from B 115 115 0", "Tight plan on T2, 06:55 from B 5 5 0"]
   expect screen_of(app, end).contains("Left at 08:45")
 }
 
@@ -453,8 +371,7 @@ test "the list shows a lateness of four digits" {
 fn selected_row(app: App) -> Text {
   (booked, trip) = (app.day().plan.trains[app.train], app.day().trips[app.train])
   start = "{clock(booked.departs)} {clock(trip.departs)} {booked.name}"
-  screen_of(app, "").lines().first_where(line => line.contains(start))
-    else panic("no row has {start}")
+  rows_of(app, "").first_where(row => row.contains(start)) else panic("no row has {start}")
 }
 
 test "no number is cut short, however late the day runs" {
@@ -526,13 +443,11 @@ test "on a drawn day, a departure shows the people, times and waits that the mod
   pick: u8,
 ) {
   railway = railways(seed, 1)[0]
-  (model, at) = (Model.new(railway), pick % railway.runs.size)
-  run = railway.runs[at]
-  var app = opened(railway.files())
-  app.go_to(app.day().order.find(position_of(app.day().plan, run.name)) else panic("it leaves"))
-  screen = screen_of(app, "")
+  (model, train) = (Model.new(railway), pick % railway.runs.size)
+  run = railway.runs[train]
+  screen = screen_of(at(opened(railway.files()), run.name), "")
 
-  (left_at, arrived) = model.span(at)
+  (left_at, arrived) = model.span(train)
   expect screen.contains(
     if arrived == run.arrives {
       "Ran on time."
@@ -542,10 +457,10 @@ test "on a drawn day, a departure shows the people, times and waits that the mod
   )
 
   for role in Role.all {
-    waited = model.waited_for(at).count(snag => snag.role() == role)
+    waited = model.waited_for(train).count(snag => snag.role() == role)
     verdict: Text = if waited > 0 {
       "waited {waited} min"
-    } else if model.was_unready(at, role) {
+    } else if model.was_unready(train, role) {
       "also not ready"
     } else {
       "ready"
@@ -579,8 +494,7 @@ test "whatever is pressed on a drawn day, the open offers are for the day as it 
     backspace,
   ]
   for choice in choices.first_items(20) {
-    session.send_keys(keys[choice % keys.size], uses_alt: false)
-    _ = render(edit session, edit app)
+    _ = press(edit session, edit app, keys[choice % keys.size])
     if app.dialog is some(:offers(_, offers)) {
       for offer in offers.value {
         expect send_in(app.day(), offer.relief).minutes_lost()
@@ -588,25 +502,6 @@ test "whatever is pressed on a drawn day, the open offers are for the day as it 
       }
     }
   }
-}
-
-// The rows of the list that t shows, after these further keys.
-fn rows_of_t(app: App, keys: Str = "") -> List<Text> {
-  screen_of(app, "t" + keys)
-    .lines()
-    .filter(line => line.contains(" driver ") or line.contains(" conductor "))
-    .filter_map(
-      line => copy (try line.strip_prefix("│ ")).trim_suffix(" │").trim_suffix("┃").trim()
-    )
-}
-
-// Moves up that many rows from the latest sending, and presses Enter.
-fn taking_back(app: App, rows_up: Size) -> App { after_keys(app, "t" + up.repeat(rows_up) + "\r") }
-
-fn covers_in_c(app: App) -> List<Text> {
-  screen_of(app, "c")
-    .lines()
-    .filter_map(line => copy (try line.cut_text("│ Sent ").1).cut_text(" │").0)
 }
 
 fn crew_of(app: App, name: Str) -> List<Text> {
@@ -617,14 +512,14 @@ fn crew_of(app: App, name: Str) -> List<Text> {
 test "t shows that an early sending isn't needed, and takes it back" {
   app = sending(sending(opened(sample_files()), "Sam", "2F05", "2S06"), "Tess", "2F05", "2F12")
   expect app.day().minutes_lost() == 141
-  expect rows_of_t(app)
+  expect rows_of(app, "t")
     == ["10:28 driver Sam 2F05 2S06 costs nothing", "10:28 conductor Tess 2F05 2F12 costs 269 min"]
   expect screen_of(app, "t" + up + escape) == screen_of(app, "")
   expect after_keys(app, "t" + up + down + "\r").day().minutes_lost() == 141 + 269
 
   freed = taking_back(app, 1)
   expect freed.day().minutes_lost() == 141 and crew_of(freed, "2F05") == ["Carys", "Tess"]
-  expect covers_in_c(freed) == ["conductor Tess from 2F05 at Marlow to 2F12"]
+  expect notes_of(freed, "c") == ["Sent conductor Tess from 2F05 at Marlow to 2F12"]
   expect cover_notes(freed, "2F05") == ["Tess is covering for Mo."]
   expect cover_notes(freed, "2N05").is_empty()
   expect screen_of(freed, "s").contains("Sam, driver at Marlow, from 10:00 │")
@@ -632,7 +527,7 @@ test "t shows that an early sending isn't needed, and takes it back" {
 
 test "t goes to the sending's first train, w works from the new day, and u undoes each change" {
   app = sending(sending(opened(sample_files()), "Tess", "2F05", "2F06"), "Tess", "2S11", "2S12")
-  expect rows_of_t(app) == [
+  expect rows_of(app, "t") == [
     "10:28 conductor Tess 2F05 2F06 costs 386 min",
     "17:14 conductor Tess 2S11 2S12 costs 179 min",
   ]
@@ -641,11 +536,11 @@ test "t goes to the sending's first train, w works from the new day, and u undoe
   screen = screen_of(freed, "")
   expect screen.contains("╭ 2F05 Marlow 10:28") and screen.contains("Left at 10:51")
   expect screen.contains("Conductor Mo waited") and screen.contains("of 527 min lost")
-  expect screen_of(freed, "w").cut_text("Over the day │\n").1?.lines().first()
-    == "│ 10:28 2F05 Marlow conductor Tess 2F06 11:38 saves 386 min┃ │"
+  expect rows_of(freed, "w")[0] == "10:28 2F05 Marlow conductor Tess 2F06 11:38 saves 386 min"
+  expect screen_of(freed, "w").contains("saves 386 min┃ │")
 
   undone = after_keys(freed, "w" + escape + "u")
-  expect undone.day().minutes_lost() == 141 and covers_in_c(undone).size == 2
+  expect undone.day().minutes_lost() == 141 and notes_of(undone, "c").size == 2
   expect screen_of(undone, "t") == screen_of(at(app, "2F05"), "t")
   expect after_keys(undone, "u").day().minutes_lost() == 320
   expect after_keys(undone, "uu").day().minutes_lost() == 814
@@ -653,7 +548,7 @@ test "t goes to the sending's first train, w works from the new day, and u undoe
 
 test "a whole crew is one sending" {
   app = sending(sending(opened(sample_files()), "Sam", "2S05", "2S06"), "Tess", "2F05", "2F06")
-  expect rows_of_t(app) == [
+  expect rows_of(app, "t") == [
     "11:44 driver Sam 2S05 2S06 costs 179 min",
     "conductor Tess 2S05 2F12",
     "10:28 conductor Tess 2F05 2F06 costs 46 min",
@@ -667,13 +562,13 @@ test "taking a sending back can save time" {
   sam = sending(opened(with_sam_late(sample_files())), "Sam", "2F05", "2F06")
   app = sending(sam, "Tess", "2F05", "2F12")
   expect app.day().minutes_lost() == 147
-  expect rows_of_t(app)[0] == "10:28 driver Sam 2F05 2F06 saves 6 min"
+  expect rows_of(app, "t")[0] == "10:28 driver Sam 2F05 2F06 saves 6 min"
   expect taking_back(app, 1).day().minutes_lost() == 141
 }
 
 test "a spare who covered for another then covers for the booked person" {
   app = sending(sending(opened(sample_with_vic()), "Tess", "2F05", "2F12"), "Vic", "2S05", "2S06")
-  expect rows_of_t(app)[0] == "10:28 conductor Tess 2F05 2F12 costs 673 min"
+  expect rows_of(app, "t")[0] == "10:28 conductor Tess 2F05 2F12 costs 673 min"
 
   freed = taking_back(app, 1)
   expect crew_of(freed, each("2S05", "2S06"))[1] == "Vic" and crew_of(freed, "2F05")[1] == "Mo"
@@ -689,7 +584,7 @@ test "a cover doesn't gain the trains that it passed over" {
   wanted = Relief { train: tess.train, conductor: cover(5, position_of(tess.day().plan, "2S06")) }
   row = offers.find_where(offer => offer.relief == wanted) else panic("it's offered")
   app = sending(after_keys(tess, down.repeat(row) + "\r"), "Vic", "2F05", "2F12")
-  expect rows_of_t(app)[0] == "11:44 conductor Tess 2S05 2S06 costs nothing"
+  expect rows_of(app, "t")[0] == "11:44 conductor Tess 2S05 2S06 costs nothing"
 
   freed = taking_back(app, 1)
   expect ["2S05", "2S06"].all(train => crew_of(freed, train)[1] == "Mo")
@@ -698,7 +593,7 @@ test "a cover doesn't gain the trains that it passed over" {
   )
   expect freed.day().minutes_lost() == 141
   expect cover_notes(freed, "2S05") == ["Mo is taking their duty back."]
-  expect covers_in_c(freed) == ["conductor Vic from 2F05 at Marlow to 2F12"]
+  expect notes_of(freed, "c") == ["Sent conductor Vic from 2F05 at Marlow to 2F12"]
   expect screen_of(freed, "s").contains("from 10:00: covers 2F05 to 2F06, 2N07 to 2F12 │")
 }
 
@@ -711,7 +606,8 @@ test "t says so if no sending stands, and is only listed once one has been sent"
   sent = sending(app, "Tess", "2F05", "2F12")
   freed = taking_back(sent, 0)
   expect screen_of(freed, "").contains("t takeback")
-  expect freed.day().minutes_lost() == 814 and covers_in_c(freed).is_empty()
+  expect freed.day().minutes_lost() == 814
+  expect notes_of(freed, "c") == ["No spare has been sent in."]
   expect screen_of(freed, "").lines()[..22] == screen_of(app, "").lines()[..22]
   expect screen_of(freed, "t").contains("There is no sending to take back.")
   expect after_keys(freed, "u").day().minutes_lost() == 141
@@ -733,7 +629,7 @@ test "the key t is shown whole, whichever other keys are" {
 
 // t lists the first of two sendings with this reason, and Enter leaves it standing.
 fn expect_refused(app: App, why: Str) {
-  expect rows_of_t(app)[0].ends_with("not possible")
+  expect rows_of(app, "t")[0].ends_with("not possible")
   expect not screen_of(app, "t").contains("Without this sending")
   screen = screen_of(app, "t" + up + each("", "\r"))
   expect screen.contains("│ Without this sending, {why}. │")
@@ -757,12 +653,12 @@ test "a sending stays if it brought a spare to the station of a later one" {
 test "a sending stays if it freed a spare for another train" {
   vic = sending(sending(opened(sample_with_vic()), "Tess", "2F05", "2F06"), "Vic", "2F05", "2F06")
   app = sending(vic, "Tess", "2N03", "2N04")
-  expect rows_of_t(app)[1].ends_with("not possible")
+  expect rows_of(app, "t")[1].ends_with("not possible")
   expect screen_of(app, "t" + up + "\r").contains("Tess would be on 2F05 and 2N03 at once.")
 
   // Once Tess's first sending has gone, Vic's can go too.
   freed = taking_back(taking_back(app, 2), 1)
-  expect covers_in_c(freed) == ["conductor Tess from 2N03 at Marlow to 2N04"]
+  expect notes_of(freed, "c") == ["Sent conductor Tess from 2N03 at Marlow to 2N04"]
 }
 
 test "a sending stays if it gets another spare in before they sign off" {
@@ -801,7 +697,7 @@ fn a_dozen_crews() -> App {
 }
 
 test "a dozen sendings are all on the screen" {
-  rows = rows_of_t(after_keys(at(opened(sample_with_conductors(1)), "2S11"), "s\r".repeat(12)))
+  rows = rows_of(at(opened(sample_with_conductors(1)), "2S11"), "s\r".repeat(12) + "t")
   expect rows.size == 12 and rows.all(row => row.ends_with("2S11 2S12 costs nothing"))
   expect rows[2] == "17:14 conductor Christopher Williams 0 2S11 2S12 costs nothing"
 }
@@ -810,7 +706,7 @@ test "a dozen whole crews scroll, with the selected one and its reason in full" 
   app = a_dozen_crews()
   for hour in 10..22 {
     keys = up.repeat(21 - hour)
-    (rows, screen) = (rows_of_t(app, keys), screen_of(app, "t" + keys))
+    (rows, screen) = (rows_of(app, "t" + keys), screen_of(app, "t" + keys))
     verdict = if hour == 21 { "costs 5 min" } else { "not possible" }
     expect rows.has("{hour}:20 driver Christopher Williams B{hour} B{hour} {verdict}")
     expect rows.has("conductor Alexandra Richardson B{hour} B{hour}")
@@ -823,28 +719,16 @@ test "a dozen whole crews scroll, with the selected one and its reason in full" 
   }
 }
 
-// The rows of the offers or the sendings that are on the screen.
-fn listed_rows(screen: Str) -> List<Text> {
-  rows = screen.lines().map(line => copy line.replace("│", "").replace("┃", "").trim())
-  top = rows.find_where(row => row.ends_with("Over the day") or row.ends_with("Taking it back"))
-    else return []
-
-  // A dialog with no room for anything below the header has just an ellipsis there.
-  count = rows[top + 1..].find_where(row => row.is_empty() or row == "…" or row.starts_with("╰"))
-  copy rows[top + 1..][..count else rows.size - top - 1]
-}
-
 test "a whole crew isn't cut in half at the foot of w" {
-  rows = listed_rows(screen_of(opened(sample_with_late_drivers(7)), "w"))
+  rows = rows_of(opened(sample_with_late_drivers(7)), "w")
   expect rows.size == 7
     and rows.last() == "09:12 2N01 Marlow conductor Tess 2N02 11:10 saves 332 min"
-  expect listed_rows(screen_of(opened(sample_with_late_drivers(7)), "w" + down.repeat(5)))
-      .last_items(2)
+  expect rows_of(opened(sample_with_late_drivers(7)), "w" + down.repeat(5)).last_items(2)
     == ["15:58 2F11 Marlow driver Sam 2F12 17:19 saves 323 min", "conductor Tess 2F12 17:19"]
 }
 
 test "nor at its head" {
-  expect listed_rows(screen_after("w" + down.repeat(each(0..12))))[0].contains(" saves ")
+  expect rows_of(opened(sample_files()), "w" + down.repeat(each(0..12)))[0].contains(" saves ")
 }
 
 test "nor among the covers in c" {
@@ -855,10 +739,10 @@ test "nor among the covers in c" {
 const list_keys: List<Text> = [
   down,
   down,
-  "\x1b[B\x1b[B\x1b[B",
+  down.repeat(3),
   up,
-  "\x1b[6~",
-  "\x1b[5~",
+  page_down,
+  page_up,
   home,
   end,
   right,
@@ -898,9 +782,8 @@ fn are_whole(rows: [Text], crews: [List<Text>], selected: Size) -> Bool {
 fn expect_whole_crews(take app: App, size: (Int, Int), keys: [Text]) {
   var session = ui.Session.new(size)
   for key in keys {
-    session.send_keys(key, uses_alt: false)
-    frame = render(edit session, edit app)
-    rows = listed_rows(single_spaced(frame.text()))
+    frame = press(edit session, edit app, key)
+    rows = rows_in(frame)
     if rows.is_empty() and size.1 < 24 { continue }
     crews = crews_in(app)
     expect are_whole(rows, crews, app.choice)
@@ -937,8 +820,7 @@ test "on any screen, a dozen whole crews are whole in t and in c, and all can be
 
     var session = ui.Session.new((80, rows)), shown = copy app, seen = Set<Text>()
     for key in [copy "c"] + List.filled(11, copy right) + List.filled(3, copy left) {
-      session.send_keys(key, uses_alt: false)
-      screen = single_spaced(render(edit session, edit shown).text().replace("┃", " "))
+      screen = single_spaced(press(edit session, edit shown, key).text().replace("┃", " "))
       trains = screen.words()
         .filter(word => word.size == 3 and word.starts_with("B") and word[2].is_digit())
       expect screen.count("Sent conductor") == screen.count("Sent driver")
@@ -950,11 +832,6 @@ test "on any screen, a dozen whole crews are whole in t and in c, and all can be
   }
 }
 
-// The wheel, and a click, at the tenth column of that row of the screen.
-fn wheel_down(row: Int) -> Text { "\x1b[<65;10;{row + 1}M" }
-fn wheel_up(row: Int) -> Text { "\x1b[<64;10;{row + 1}M" }
-fn click(row: Int) -> Text { "\x1b[<0;10;{row + 1}M\x1b[<0;10;{row + 1}m" }
-
 test "a list takes the page keys and the mouse" {
   app = after_keys(opened(sample_files()), "w")
   row = screen_of(app, "").lines().find_where(line => line.contains("saves 627 min"))
@@ -963,7 +840,7 @@ test "a list takes the page keys and the mouse" {
   expect after_keys(app, click(row + 2)).choice == 2
   expect after_keys(app, down + click(row - 2)).choice == 1
   expect after_keys(app, wheel_down(row).repeat(3) + wheel_up(row)).choice == 2
-  expect after_keys(app, "\x1b[6~").choice == 6 and after_keys(app, "\x1b[6~\x1b[5~").choice == 0
+  expect after_keys(app, page_down).choice == 6 and after_keys(app, page_down + page_up).choice == 0
 }
 
 test "the wheel scrolls the spares" {
@@ -982,14 +859,14 @@ test "stations give way to the names of trains and people" {
   app = northern_day()
   expect screen_of(app, "")
     .contains("10:28 10:51 Northern 2F05 Manchester Piccadilly → Fellside +23")
-  expect listed_rows(screen_of(app, "s"))[..2] == [
+  expect rows_of(app, "s")[..2] == [
     "10:28 Northern 2F05 Manch… conductor Tess Northern 2F12 17:19 saves 673 min",
     "10:28 Northern 2F05 Manch… conductor Vic Northern 2F12 17:19 saves 673 min",
   ]
 
-  expect listed_rows(screen_of(app, "w"))[0] == listed_rows(screen_of(app, "s"))[0]
+  expect rows_of(app, "w")[0] == rows_of(app, "s")[0]
   sent = after_keys(app, "s\r")
-  expect rows_of_t(sent) == ["10:28 conductor Tess Northern 2F05 Northern 2F12 costs 673 min"]
+  expect rows_of(sent, "t") == ["10:28 conductor Tess Northern 2F05 Northern 2F12 costs 673 min"]
   expect screen_of(sent, "c").contains(
     "│ Sent conductor Tess from Northern 2F05 at Manchester Piccadilly │\n│ to Northern 2F12 │"
   )
@@ -1038,7 +915,7 @@ test "trains of up to 14 columns and people of up to 16 are named in full, whate
 
   // The whole crew is the first offer of s, and the second of w.
   for (keys, row) in [("s", 0), ("w", 1)] {
-    rows = listed_rows(screen_of(app, keys))
+    rows = rows_of(app, keys)
     expect rows[row].starts_with("11:44 {prefix}2S05 ")
     expect rows[row].ends_with("{sam} {prefix}2S06 12:54 saves 627 min")
     expect screen_of(app, keys).contains(" {tess} {prefix}2F12 17:19")
@@ -1056,15 +933,6 @@ test "trains of up to 14 columns and people of up to 16 are named in full, whate
   )
 }
 
-// The header that has this title and the rows below it, as far as the list goes.
-fn table_in(frame: tui.Frame, title: Str) -> List<List<Char>> {
-  lines = frame.text().lines().map(line => line.replace("│", " ").replace("┃", " "))
-  top = lines.find_where(line => line.contains(title)) else panic("no list has {title}")
-  count =
-    lines[top..].find_where(line => line.is_blank() or line.starts_with("╭")) else panic("it ends")
-  lines[top..][..count].map(line => line.pad_end(frame.columns + 8).char_list())
-}
-
 test "whatever the names and the screen, no list cuts anything while it has room" (seed: u64) {
   var rng = random.new(seed)
   [prefix, marlow, sam, tess, points_failure] = ["N", "M", "S", "T", "P"].map(
@@ -1073,14 +941,10 @@ test "whatever the names and the screen, no list cuts anything while it has room
   names = Names { prefix, marlow, sam, tess, points_failure }
   app = at(opened(renamed(sample_files(), names)), "{prefix}2S05")
   columns = 80 + rng.below(100)
-  for (keys, title) in [
-    ("", "Due"),
-    ("s", "In at"),
-    ("w", "In at"),
-    ("s\rt", " To "),
-    ("s\rc", "Booked"),
-  ] {
-    rows = table_in(frame_of(app, keys, columns), title)
+  for keys in ["", "s", "w", "s\rt", "s\rc"] {
+    table = table_in(frame_of(app, keys, columns))
+    expect table.size > 1
+    rows = table.map(row => row.pad_end(columns).char_list())
     if not rows.any(row => row.has('…')) { continue }
 
     // Then no four columns in a row are blank all the way down. The border and the scrollbar are
