@@ -1,6 +1,8 @@
+import ./load { Files }
 import ./replay { replay }
 import ./roster { Rule }
-import ./sketch { Loop, plan_of, round_trip }
+import ./screen { end, opened, rows_of, screen_of }
+import ./sketch { Loop, four_trains, plan_of, round_trip }
 import ./timetable { Minutes, Time }
 
 const changeover = Rule { max_work: 0, rest: 5 }
@@ -232,4 +234,53 @@ test "but not if a late train had a hand in cutting that one short" {
   (due_in, slowed) = each((75, 6), (90, 11))
   runs = starting_earlier(due_in, slowed) + [round_trip((145, 215), (4, 1, 4))]
   expect last_shares(runs, [meal]) == [(5, fault(1), 1)]
+}
+
+// The next three show the same in the panel and in c.
+
+const t2_is_tight = "Tight plan on T2, 07:28 from B 2 2 0"
+
+test "a break that only a delay made due is the delay's, though an earlier one was booked short" {
+  slowed = opened(four_trains("T3,route,13,Cow"))
+  expect rows_of(slowed, "c")[1..] == ["Cow on T3, 08:15 from A 46 46 0", t2_is_tight]
+  screen = screen_of(slowed, end)
+  expect screen.contains("Left at 09:18 and arrived at 09:41, 33 min late.")
+  expect screen.contains("3 min Vehicle V came in late on T3 (Cow)")
+  expect screen.contains("▸ 30 min Driver Ann needed an extra 30 min break, as T3 was late (Cow)")
+  expect screen_of(slowed, end + "o").contains("╭ T3 A 08:15")
+
+  held = opened(four_trains("T4,start,3,Cow"))
+  expect rows_of(held, "c")[1..] == ["Cow on T4, 08:45 from B 20 20 0", t2_is_tight]
+  expect screen_of(held, end).contains("Left at 09:05")
+}
+
+test "a break that's needed with no delays is still the plan's" {
+  t4_is_tight = "Tight plan on T4, 08:45 from B 20 20 0"
+  expect rows_of(opened(four_trains("", t4_arrives: "09:15")), "c")[1..]
+    == [t4_is_tight, t2_is_tight]
+  expect rows_of(opened(four_trains("T3,route,13,Cow", t4_arrives: "09:15")), "c")[1..]
+    == ["Cow on T3, 08:15 from A 26 26 0", t4_is_tight, t2_is_tight]
+}
+
+test "a break that's had while waiting for someone else counts in the day with no delays" {
+  app = opened(Files {
+    ..four_trains("T2,route,45,Cow"),
+    timetable: """
+      train,vehicle,from,departs,to,arrives
+      T1,V,A,06:00,B,06:30
+      T2,V,B,06:55,A,07:25
+      T3,V,A,07:35,B,08:05
+      """,
+    crew: """
+      name,role,station,signs_on
+      Ann,driver,A,05:00
+      Kofi,conductor,A,05:00
+      Lena,conductor,B,07:00
+      """,
+    duties: "name,train\nAnn,T1\nAnn,T2\nAnn,T3\nKofi,T1\nLena,T2\nLena,T3\n",
+  })
+
+  expect rows_of(app, "c")[1..]
+    == ["Cow on T2, 06:55 from B 115 115 0", "Tight plan on T2, 06:55 from B 5 5 0"]
+  expect screen_of(app, end).contains("Left at 08:45")
 }

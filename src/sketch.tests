@@ -92,3 +92,21 @@ pub fn four_trains(delay: Str, t4_arrives: Str = "09:08") -> Files {
     delays: "train,where,minutes,reason\n{delay}",
   }
 }
+
+// Dee and Cal work T1 to T3 on V1, and Sue is a spare conductor at Aa. The arguments are more rows
+// for the files.
+pub fn shuttle(train: Str, crew: Str, duties: Str, rule: Str, delay: Str = "") -> Files {
+  Files {
+    timetable: """
+      train,vehicle,from,departs,to,arrives
+      T1,V1,Aa,08:00,Bb,08:30
+      T2,V1,Bb,08:35,Aa,09:05
+      T3,V1,Aa,09:10,Bb,09:40
+      {train}
+      """,
+    crew: "name,role,station,signs_on\nDee,driver,Aa,07:00\nSue,conductor,Aa,07:00\n{crew}",
+    duties: "name,train\nDee,T1\nDee,T2\nDee,T3\nCal,T1\nCal,T2\nCal,T3\n{duties}",
+    breaks: "role,max_work,break\n{rule}",
+    delays: "train,where,minutes,reason\n{delay}",
+  }
+}
