@@ -1,8 +1,10 @@
 // The panel, and following its links.
 import ./drawn { railways }
 import ./model { Model }
-import ./sample { sample_files, sample_with_vic }
-import ./screen { at, backspace, cover_notes, evening, opened, screen_after, screen_of, sending }
+import ./sample { sample_files, sample_with_vic, with_delays }
+import ./screen {
+  at, backspace, cover_notes, end, evening, opened, screen_after, screen_of, sending,
+}
 import ./timetable { clock }
 
 test "a departure shows which of its vehicle, driver and conductor it waited for" {
@@ -37,6 +39,31 @@ test "o goes to where it began, as Enter does in the end" {
 test "Tab traces another share, and a link keeps to that share's origin" {
   expect screen_after(evening + "\t").contains("From Sheep on the line on 2F12")
   expect screen_after(evening + "\to").contains("▸ 11 min Slowed on the way: Sheep on the line")
+}
+
+// The panel's rows that have a share.
+fn shares_on(screen: Str) -> List<Text> {
+  screen.lines()
+    .filter(line => line.contains(" min Held ") or line.contains(" min Slowed "))
+    .map(line => copy line)
+}
+
+test "the panel shows three shares at a time, and Tab goes round them all" {
+  delays = "2F16,start,4,Door\n2F16,route,3,Cow\n2F16,route,2,Signal\n2F16,route,1,Leaves\n"
+  app = opened(with_delays(sample_files(), delays))
+  expect shares_on(screen_of(app, end)) == [
+    "│ ▸ 4 min Held at Fellside: Door 1/4 │",
+    "│ 3 min Slowed on the way: Cow │",
+    "│ 2 min Slowed on the way: Signal │",
+  ]
+
+  expect shares_on(screen_of(app, end + "\t\t\t")) == [
+    "│ 3 min Slowed on the way: Cow │",
+    "│ 2 min Slowed on the way: Signal │",
+    "│ ▸ 1 min Slowed on the way: Leaves 4/4 │",
+  ]
+
+  expect screen_of(app, end + "\t\t\t\t") == screen_of(app, end)
 }
 
 test "on a drawn day, a departure shows the people, times and waits that the model has" (

@@ -136,6 +136,22 @@ test "a wrong delay is refused" {
   expect refusal(Files { ..good, delays: good.delays + row }) == "delays.csv, line 3: {message}"
 }
 
+test "a wrong delay is named before a spare's station, and that before a wrong rule" {
+  misspelled = replacing(sample_files(), "Tess,conductor,Marlow", "Tess,conductor,marlow")
+  files = Files { ..misspelled, breaks: misspelled.breaks + "cook,,5\n" }
+  expect refusal(files)
+    == "crew.csv, line 13: Tess is a spare at marlow, but no train leaves from there or arrives there"
+  expect refusal(Files { ..files, delays: files.delays + "9Z99,start,5,Snow\n" })
+    == "delays.csv, line 5: 9Z99 isn't in timetable.csv"
+}
+
+test "the drivers' duties and rules are checked before the conductors'" {
+  breaks = good.breaks + "conductor,,soon\ndriver,,later\n"
+  expect refusal(Files { ..good, breaks }).starts_with("breaks.csv, line 7: break must be")
+  expect refusal(Files { ..good, breaks, duties: good.duties.replace("Ann,back", "") })
+    == "duties.csv: back has no driver"
+}
+
 test "damaged files never crash it" (which: u8, at: u8, removed: u8, added: Text) {
   var texts = [good.timetable, good.crew, good.duties, good.breaks, good.delays]
   text = copy texts[which % 5]

@@ -2,10 +2,13 @@
 import extra/term_ui as ui
 import ./app { App }
 import ./drawn { railways }
-import ./sample { sample_files, sample_signing_off, sample_with_vic, with_columns, with_sam_late }
+import ./sample {
+  sample_files, sample_signing_off, sample_with_vic, sample_without_spares, with_columns,
+  with_sam_late,
+}
 import ./screen {
-  after_keys, at, backspace, down, end, escape, mid_morning, offers_at, opened, press, right,
-  rows_of, screen_after, screen_of, sending, up,
+  after_keys, at, backspace, down, end, escape, mid_morning, notes_of, offers_at, opened, press,
+  right, rows_of, screen_after, screen_of, sending, up,
 }
 import ./sketch { nearly_a_break, shuttle }
 import ./spares { send_in }
@@ -34,12 +37,33 @@ test "it says where the spares are if there's none here" {
   expect screen.contains("Uma, driver at Saltby, from 12:00")
 }
 
+test "s and w say so if there are no spares" {
+  app = opened(sample_without_spares())
+  expect notes_of(app, "s") == ["Nobody is standing by at this station.", "There are no spares."]
+  expect screen_of(app, "s\r") == screen_of(app, "s")
+  expect notes_of(app, "w")
+    == ["No cover that can be sent would save any time.", "There are no spares."]
+}
+
 test "a spare who's sent in works the train, and isn't offered for it again" {
   screen = screen_after(mid_morning + "s\r")
   expect screen.contains("Conductor Tess ready signs on here at 10:00")
     and screen.contains("Ran on time.")
   expect screen.contains("Relief saves 673 min")
   expect not screen_after(mid_morning + "s\rs").contains("conductor Tess")
+}
+
+test "a spare can be sent who costs time, or who saves none" {
+  app = opened(sample_files())
+  alone =
+    offers_at(app, "2S03").find("driver Sam 2S04 11:10 costs 44 min") else panic("he's offered")
+  costly = after_keys(at(app, "2S03"), "s" + down.repeat(alone) + "\r")
+  expect screen_of(costly, "").lines()[0].ends_with("Relief costs 44 min 122 of 858 min lost")
+  expect rows_of(costly, "").has("● 09:38 10:00 2S03 Marlow → Saltby +22 +0 driver")
+  expect rows_of(costly, "c")[0] == "The whole day 814 858 -44"
+  expect rows_of(costly, "c").has("Tight plan on 2S03, 09:38 from Marlow 0 44 -44")
+
+  expect screen_of(sending(app, "Uma", "2S14", "2S14"), "").contains("Relief saves nothing")
 }
 
 test "a spare covers two trains, hands back, and covers two more later" {

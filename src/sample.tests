@@ -107,3 +107,8 @@ pub fn renamed(take files: Files, names: Names) -> Files {
   for line in ["2F", "2N", "2S"] { files = replacing(files, line, "{names.prefix}{line}") }
   files
 }
+
+pub fn sample_without_spares() -> Files {
+  rows = sample_crew.lines().filter(row => row.cut(',').0 is not "Sam" | "Tess" | "Uma")
+  Files { ..sample_files(), crew: rows.join("\n") }
+}

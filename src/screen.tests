@@ -124,7 +124,8 @@ pub fn offers_at(app: App, name: Str) -> List<Text> {
   rows_of(at(app, name), "s").filter_map(row => copy try row.strip_prefix(departure))
 }
 
-// Chooses the row of s that has that spare going from `first` to `last`.
+// Chooses the first offer of s that begins with that spare going from `first` to `last`. It may be
+// a whole crew.
 pub fn sending(app: App, spare: Str, first: Str, last: Str) -> App {
   row = offers_at(app, first).find_where(offer => offer.contains(" {spare} {last} "))
     else panic("{spare} isn't offered from {first} to {last}")

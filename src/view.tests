@@ -2,8 +2,8 @@
 import ./roster { Role }
 import ./sample { replacing, sample_files, with_delays }
 import ./screen {
-  down, end, evening, frame_of, home, left, mid_morning, opened, render, right, rows_of,
-  screen_after, screen_of, sending,
+  after_keys, backspace, click, down, end, evening, frame_of, home, left, mid_morning, opened,
+  page_down, page_up, render, right, rows_of, screen_after, screen_of, sending, wheel_down,
 }
 
 test "the day opens at its first departure" {
@@ -20,6 +20,35 @@ test "stepping moves the clock, and counts the minutes lost" {
 
 test "rewinding undoes a step, and stops at the start" {
   expect screen_after(each(right + left, left, end + home)) == screen_after("")
+}
+
+test "the departures take the page keys and the mouse" {
+  expect screen_after(page_down).contains("Departure 9 of 42")
+    and screen_after(page_down).contains("╭ 2N02 ")
+  expect screen_after(page_down + page_up) == screen_after("")
+
+  row = screen_after("").lines().find_where(line => line.contains(" 2S01 "))
+    else panic("it's listed")
+  expect screen_after(click(row)).contains("╭ 2S01 ")
+  expect screen_after(click(row) + wheel_down(row)).contains("╭ 2F03 ")
+}
+
+// The trains in sight that have a ●.
+fn marked(app: App) -> List<Text> {
+  rows_of(app, "").filter_map(row => copy try (try row.strip_prefix("● ")).words().get(2))
+}
+
+test "the trains on the way stay marked while she follows links, and not once she steps away" {
+  app = after_keys(opened(sample_files()), right.repeat(4))
+  (keys, train) =
+    each(("", "2S02"), ("o", "2F02"), ("o{backspace}", "2S01"), ("o{backspace}{backspace}", "2S02"))
+
+  expect screen_of(app, keys).contains("╭ {train} ")
+  expect marked(after_keys(app, keys)) == ["2F02", "2S01", "2S02"]
+
+  stepped = after_keys(app, "o" + right)
+  expect screen_of(stepped, "").contains("╭ 2S01 ") and marked(stepped) == ["2F02", "2S01"]
+  expect screen_of(stepped, backspace) == screen_of(stepped, "")
 }
 
 test "the list shows how late a train was before the spare" {
