@@ -1,11 +1,10 @@
 import random
-import ./blame { Origin }
 import ./drawn { Railway, Worker, position_of, railways }
 import ./handover { find_cover, is_resumed }
 import ./load { load }
 import ./model {
   Bid, Stint, bids_for, duty_from, expect_as_modeled, hours_in_the_way, joins_up, keeping,
-  kept_late, minutes_lost, relieved,
+  kept_late, minutes_lost, minutes_of, relieved,
 }
 import ./plan { Relief }
 import ./roster { Role }
@@ -210,16 +209,10 @@ test "the comparison and the heading show the minutes that the model loses" (see
     expect (lines.sum(line => line.before), lines.sum(line => line.after)) == (before, after)
     expect Set.of(lines.map(line => line.origin)).size == lines.size
     for line in lines.value {
-      expect line.before == minutes_from(desk.app.booked.value, line.origin)
-      expect line.after == minutes_from(desk.app.day(), line.origin)
+      expect line.before == desk.app.booked.shares.sum(shares => minutes_of(shares, line.origin))
+      expect line.after == desk.app.day().shares.sum(shares => minutes_of(shares, line.origin))
     }
   }
-}
-
-fn minutes_from(day: Day, origin: Origin) -> Int {
-  day.shares.sum(
-    shares => shares.filter(share => share.blame.origin == origin).sum(share => share.minutes)
-  )
 }
 
 test "w lists each departure's first offer if it saves time, with the best first" (seed: u64) {

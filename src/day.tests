@@ -1,10 +1,11 @@
-import ./drawn { Railway, Run, position_of, railways }
+import ./drawn { Railway, Run, crowded_railways, position_of, railways }
 import ./load { load }
-import ./model { Model, Span, expect_as_modeled, is_rested, run_the_day }
+import ./model {
+  Model, Span, Stint, duty_from, expect_as_modeled, is_rested, minutes_of, relieved, run_the_day,
+}
 import ./plan { Relief }
-import ./roster { Rule }
 import ./sample { sample_files, sample_plan, with_delays }
-import ./sketch { Loop, cover, plan_of, round_trip }
+import ./sketch { cover, plan_of, round_trip }
 
 test "the day's minutes are totaled by where they began" {
   day = Day.new(plan_of([
@@ -30,132 +31,76 @@ test "in the sample, a morning fault at Fellside makes an evening train to Saltb
   expect day.minutes_by_origin().all((origin, _) => origin.delay is not none)
 }
 
-// The numbers are small, so that rules and delays often meet.
-type Few = Int where 0 <= it <= 12
-type Who = Int where 0 <= it <= 2
-data Draw { gap: Few, length: Few, team: (Who, Who, Who), held: Few, slowed: Few }
+fn times_of(day: Day) -> List<Span> { day.trips.map(trip => (trip.departs, trip.arrives)) }
 
-// Books each train soon after its members are free.
-fn runs_of(draws: [Draw]) -> List<Loop> {
-  var runs = List<Loop>()
-  for draw in draws.first_items(30) {
-    (vehicle, driver, conductor) = draw.team
-    shared = runs.filter(
-      run => run.vehicle == vehicle or run.driver == driver or run.conductor == conductor
-    )
-    free = max(shared.map(run => run.arrives).max() else 0, runs.last()?.departs else 0)
-    departs = free + draw.gap
-    runs.push(round_trip((departs, departs + draw.length + 1), draw.team, draw.held, draw.slowed))
+test "the crowded days reach thirty trains, long duties, and rules that no files could give" {
+  days = crowded_railways(0, 100)
+  expect days.any(railway => railway.runs.size == 30)
+  expect days.any(railway => duty_from(railway, 0, :driver).size >= 15)
+
+  rosters = days.map(railway => copy railway.plan().rosters.drivers)
+  expect rosters.any(roster => not roster.rules.map(rule => -rule.rest).is_sorted())
+  expect rosters.any(roster => roster.rules.any(rule => rule.rest == 0))
+  expect rosters.any(roster => roster.rules.any(rule => rule.max_work == 4 and rule.rest > 0))
+}
+
+test "a replay agrees with watching the clock" (seed: u64) {
+  for railway in crowded_railways(seed) {
+    expect times_of(Day.new(railway.plan())) == run_the_day(railway)
   }
-
-  runs
 }
 
-// A plain model, which watches the clock and lets each train go as soon as it can.
-fn watch_the_clock(runs: [Loop], rules: [Rule], starts: Int) -> List<(Int, Int)> {
-  var ran: List<(Int, Int)?> = List.filled(runs.size, none), now = starts
-  while ran.has(none) {
-    for at, run in runs {
-      if ran[at] is not none or now < run.departs + run.held { continue }
-      length = run.arrives - run.departs
-      var driven = List<(Int, Int)>(), conducted = List<(Int, Int)>(), is_present = true
-      for before, other in runs[..at] {
-        if other.vehicle != run.vehicle
-            and other.driver != run.driver
-            and other.conductor != run.conductor {
-          continue
+test "following the links from any share ends at its origin" (seed: u64) {
+  for railway in crowded_railways(seed) {
+    day = Day.new(railway.plan())
+    for train, shares in day.shares {
+      for position, share in shares {
+        var place = Place { train, share: position }
+        while day.source(place) is some(earlier) { place = earlier }
+        origin = share.blame.origin
+        expect place.train == origin.train
+        if origin.delay is some(delay) {
+          expect day.plan.trains[origin.train].delays[delay].minutes > 0
         }
-
-        if ran[before] is some(span) and span.1 <= now {
-          if other.driver == run.driver { driven.push(span) }
-          if other.conductor == run.conductor { conducted.push(span) }
-        } else {
-          is_present = false
-        }
-      }
-
-      if is_present
-          and rules.all(
-            rule => is_rested(driven, now, length, rule) and is_rested(conducted, now, length, rule)
-          ) {
-        ran[at] = (now, now + length + run.slowed)
-      }
-    }
-
-    now += 1
-  }
-
-  ran.filter_map(span => span)
-}
-
-fn rules_of(limits: [(Few, Few)]) -> List<Rule> {
-  limits.first_items(3).map(((work, rest)) => Rule { max_work: 4 * work, rest })
-}
-
-test "a replay agrees with watching the clock" (
-  draws: List<Draw>,
-  limits: List<(Few, Few)>,
-  starts: Few,
-) {
-  runs = runs_of(draws)
-  day = Day.new(plan_of(runs, rules_of(limits), starts: starts))
-  expect day.trips.map(trip => (trip.departs, trip.arrives))
-    == watch_the_clock(runs, rules_of(limits), starts)
-}
-
-test "following the links from any share ends at its origin" (
-  draws: List<Draw>,
-  limits: List<(Few, Few)>,
-) {
-  day = Day.new(plan_of(runs_of(draws), rules_of(limits)))
-  for train, shares in day.shares {
-    for position, share in shares {
-      var place = Place { train, share: position }
-      while day.source(place) is some(earlier) { place = earlier }
-      origin = share.blame.origin
-      expect place.train == origin.train
-      if origin.delay is some(delay) {
-        expect day.plan.trains[origin.train].delays[delay].minutes > 0
       }
     }
   }
 }
 
-test "a plan that works on time is never blamed" (draws: List<Draw>, limits: List<(Few, Few)>) {
-  // Rebook each train for when it would leave with no delays.
-  rules = rules_of(limits)
-  runs = runs_of(draws)
-  on_time = watch_the_clock(runs.map(run => Loop { ..run, held: 0, slowed: 0 }), rules, 0)
-  rebooked =
-    List.filled_by(runs.size, i => Loop { ..runs[i], departs: on_time[i].0, arrives: on_time[i].1 })
-  expect Day.new(plan_of(rebooked, rules))
-    .minutes_by_origin()
-    .all((origin, _) => origin.delay is not none)
+test "a plan that works on time is never blamed" (seed: u64) {
+  for railway in crowded_railways(seed) {
+    // Rebook each train for when it would leave with no delays.
+    var rebooked = copy railway
+    for at, (departs, arrives) in run_the_day(railway.without_delays()) {
+      rebooked.runs[at] = Run { ..railway.runs[at], departs, arrives }
+    }
+
+    rebooked.runs.sort_by(run => run.departs)
+    expect Day.new(rebooked.plan()).minutes_by_origin().all((origin, _) => origin.delay is not none)
+  }
 }
 
 test "a spare's day agrees with watching the clock, and leaves earlier trains alone" (
-  draws: List<Draw>,
-  limits: List<(Few, Few)>,
+  seed: u64,
   at: u8,
   length: u8,
 ) {
-  runs = runs_of(draws)
-  if runs.is_empty() { return }
-  train = at % runs.size
-  rules = rules_of(limits)
-  booked = Day.new(plan_of(runs, rules))
-  duty = booked.plan.rosters.conductors.duty_from(train)
-  last = duty[duty.size - 1 - length % duty.size]
-  day = Day.new(booked.plan.with_relief(Relief { train, conductor: cover(4, last) }))
+  for drawn_day in crowded_railways(seed) {
+    var railway = copy drawn_day
+    name = railway.hire(:conductor, "Hub", signs_on: 0)
+    booked = Day.new(railway.plan())
+    train = at % railway.runs.size
+    duty = duty_from(railway, train, :conductor)
+    trains = duty[..duty.size - length % duty.size]
 
-  var relieved = copy runs
-  for edit run in relieved[train..=last] {
-    if run.conductor == runs[train].conductor { run.conductor = 4 }
+    newest = booked.plan.rosters.conductors.members.size - 1
+    relief = Relief { train, conductor: cover(newest, last: trains[trains.size - 1]) }
+    day = Day.new(booked.plan.with_relief(relief))
+    expect times_of(day)
+      == run_the_day(relieved(railway, [Stint { spare: railway.worker(name), trains }]))
+    expect day.trips[..train] == booked.trips[..train]
+      and day.shares[..train] == booked.shares[..train]
   }
-
-  expect day.trips.map(trip => (trip.departs, trip.arrives)) == watch_the_clock(relieved, rules, 0)
-  expect day.trips[..train] == booked.trips[..train]
-    and day.shares[..train] == booked.shares[..train]
 }
 
 test "from the five files, each train runs when the model says, and waits for the same people" (
@@ -234,8 +179,7 @@ test "nobody passes on more of an origin's minutes than their last train had" (s
       }
 
       for (_, last, origin), minutes in passed {
-        expect minutes
-          <= day.shares[last].filter(each => each.blame.origin == origin).sum(each => each.minutes)
+        expect minutes <= minutes_of(day.shares[last], origin)
       }
     }
   }
@@ -274,10 +218,6 @@ test "wherever it strikes a held train in the sample, a small delay is only char
     // Slack absorbs older minutes first, so its own two may stand in for others on any train.
     expect day.minutes_by_origin()[Origin { train: position, delay: 1 }] <= added + 2 * trains.size
   }
-}
-
-fn minutes_of(shares: [Share], origin: Origin) -> Int {
-  shares.filter(share => share.blame.origin == origin).sum(share => share.minutes)
 }
 
 test "a minute's origin and its links are among the trains that could have passed it on" (

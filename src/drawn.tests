@@ -2,9 +2,9 @@
 // here goes by name, as it does for her, so the tests don't depend on how a plan numbers things.
 import random
 import ./load { Files }
-import ./plan { Plan }
-import ./roster { Role, Rule }
-import ./timetable { Delay, Stage }
+import ./plan { Plan, Rosters }
+import ./roster { Member, Role, Roster, Rule }
+import ./timetable { Delay, Stage, Train }
 
 // A person or a vehicle. No two have the same name.
 pub data Worker { name: Text, role: Role, station: Text, signs_on: Int, signs_off: Int? = none }
@@ -44,11 +44,44 @@ pub fn position_of(plan: Plan, name: Str) -> Size {
   plan.trains.find_where(train => train.name == name) else panic("no train is called {name}")
 }
 
+// What kind of day to draw.
+data Shape {
+  most_stations: Int,
+  most_trains: Int,
+  // The chance that a train goes to someone who's free, if anyone is, and not to someone new.
+  reuse: F64,
+  // The chance that a train has one more delay.
+  trouble: F64,
+}
+
+const ordinary = Shape { most_stations: 3, most_trains: 14, reuse: 0.85, trouble: 0.3 }
+const crowded = Shape { most_stations: 1, most_trains: 30, reuse: 1.0, trouble: 0.6 }
+
 // A test's generated seeds are few, and lean toward small numbers, so each gives many days.
 pub fn railways(seed: u64, count: Size = 20) -> List<Railway> {
-  var rng = random.new(seed), days = List<Railway>()
-  for _ in 0..count { days.push(draw_railway(edit rng)) }
-  days
+  var rng = random.new(seed)
+  List.filled_by(count, _ => draw_railway(edit rng, ordinary))
+}
+
+// Long duties at one station, with many delays. Their limits can be shorter than a train, and their
+// vehicles sign on, which no files could say. So these are run by `Railway.plan`.
+pub fn crowded_railways(seed: u64, count: Size = 3) -> List<Railway> {
+  var rng = random.new(seed)
+  List.filled_by(count, _ => {
+    var railway = draw_railway(edit rng, crowded)
+    railway.rules = []
+    for _ in 0..roll(edit rng, 0, 3) {
+      rule = Rule { max_work: 4 * roll(edit rng, 0, 12), rest: roll(edit rng, 0, 12) }
+      railway.rules += [(:driver, rule), (:conductor, rule)]
+    }
+
+    starts = railway.runs[0].departs + roll(edit rng, 0, 12)
+    for edit worker in railway.workers {
+      if worker.role is :vehicle { worker.signs_on = starts }
+    }
+
+    railway
+  })
 }
 
 // The numbers are small, so that rules, delays and sign-on times often meet.
@@ -58,19 +91,19 @@ const all_stations: List<Text> = ["Hub", "Bay, North", "Ynys Môn"]
 // From `low` to `high`, with both included.
 fn roll(edit rng: random.Rng, low: Int, high: Int) -> Int { low + rng.below(high - low + 1) }
 
-fn draw_railway(edit rng: random.Rng) -> Railway {
-  stations = all_stations[..roll(edit rng, 1, 3)]
+fn draw_railway(edit rng: random.Rng, shape: Shape) -> Railway {
+  stations = all_stations[..roll(edit rng, 1, shape.most_stations)]
   var railway = Railway { runs: [], workers: [], rules: [] }
   dawn = if rng.chance(0.2) { 23 * 60 + 30 } else { 5 * 60 }
   var now = dawn
-  for _ in 0..roll(edit rng, 1, 14) {
+  for _ in 0..roll(edit rng, 1, shape.most_trains) {
     // Most trains leave soon after a recent one gets in, so that they can share its crew.
     var from: Text = stations[rng.below(stations.size)]
     if rng.chance(0.8) and rng.choice(railway.runs.last_items(2)) is some(recent) {
       (from, now) = (recent.to, max(now, recent.arrives + roll(edit rng, 0, 12)))
     }
 
-    railway.book(edit rng, from, now, stations[rng.below(stations.size)])
+    railway.book(edit rng, shape, from, now, stations[rng.below(stations.size)])
   }
 
   railway.rules = draw_rules(edit rng, railway.runs)
@@ -112,7 +145,7 @@ fn draw_rules(edit rng: random.Rng, runs: [Run]) -> List<(Role, Rule)> {
   rules
 }
 
-fn Railway.hire(edit self, role: Role, station: Str, signs_on: Int) -> Text {
+pub fn Railway.hire(edit self, role: Role, station: Str, signs_on: Int) -> Text {
   name = "{role.name} {@workers.size}"
   @workers.push(Worker { name, role, station, signs_on })
   name
@@ -126,11 +159,11 @@ fn Railway.is_free(self, worker: Worker, station: Str, now: Int) -> Bool {
   }
 }
 
-fn Railway.book(edit self, edit rng: random.Rng, from: Str, departs: Int, to: Str) {
+fn Railway.book(edit self, edit rng: random.Rng, shape: Shape, from: Str, departs: Int, to: Str) {
   var team = List<Text>(), delays = List<Delay>()
   for role in Role.all {
     free = @workers.filter(worker => worker.role == role and @is_free(worker, from, departs))
-    if rng.chance(0.85) and rng.choice(free) is some(worker) {
+    if rng.chance(shape.reuse) and rng.choice(free) is some(worker) {
       team.push(worker.name)
     } else {
       signs_on = if role is :vehicle { 0 } else { departs + roll(edit rng, -20, 3) }
@@ -139,7 +172,7 @@ fn Railway.book(edit self, edit rng: random.Rng, from: Str, departs: Int, to: St
   }
 
   name = "T{@runs.size}"
-  while rng.chance(0.3) {
+  while rng.chance(shape.trouble) {
     stage: Stage = if rng.chance(0.5) { :start } else { :route }
     minutes = roll(edit rng, 0, if rng.chance(0.7) { 6 } else { 40 })
     delays.push(Delay { stage, minutes, reason: "fault {delays.size} of {name}" })
@@ -187,4 +220,32 @@ pub fn Railway.files(self, order: Int = 0) -> Files {
     breaks: "role,max_work,break\n{rules.join("")}",
     delays: sheet("train,where,minutes,reason", delays, edit rng),
   }
+}
+
+// The plan, made without the files. Its trains and members are in the railway's order, and so are
+// its rules, which the loader would sort and weed.
+pub fn Railway.plan(self) -> Plan {
+  trains = @runs.map(run => {
+    Run { name, from, departs, to, arrives, delays, .. } = run
+    Train { name, from, departs, to, arrives, delays }
+  })
+
+  rosters = Rosters {
+    vehicles: @roster(:vehicle, trains),
+    drivers: @roster(:driver, trains),
+    conductors: @roster(:conductor, trains),
+  }
+
+  Plan.new(trains, rosters)
+}
+
+fn Railway.roster(self, role: Role, trains: [Train]) -> Roster {
+  members = @workers
+    .filter(worker => worker.role == role)
+    .map(worker => Member { name: worker.name, station: worker.station, starts: worker.signs_on })
+  assigned: List<Size> = @runs.map(
+    run => members.find_where(member => member.name == run.worker(role)) else panic("they're hired")
+  )
+
+  Roster.new(trains, members, @rules.filter(row => row.0 == role).map(row => row.1), assigned)
 }

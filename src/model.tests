@@ -1,6 +1,6 @@
 // A slow, plain model of a day, written from NOTES.md. It goes a minute at a time, and calls none
 // of the code that it checks. A train is known by its position among the railway's runs.
-import ./blame { Blame }
+import ./blame { Blame, Origin, Share }
 import ./day { Day }
 import ./drawn { Railway, Run, Worker, position_of }
 import ./roster { Role, Rule }
@@ -379,6 +379,10 @@ fn minute_of(day: Day, blame: Blame) -> Minute {
     link: blame.link.map(train => copy day.plan.trains[train].name),
     is_extra_break: blame.is_extra_break,
   }
+}
+
+pub fn minutes_of(shares: [Share], origin: Origin) -> Int {
+  shares.filter(share => share.blame.origin == origin).sum(share => share.minutes)
 }
 
 // A spare who's sent, and the trains that they take.
