@@ -1,5 +1,5 @@
 // Where the planner is in the day, and what she can do there. This knows nothing about the screen.
-import ./comparison { Line, compare }
+import ./comparison { Tally, compare }
 import ./day { Day, Place, total_lateness }
 import ./handover { Handover, handovers_in }
 import ./offer_spec { is_sound, keeps_hours }
@@ -27,7 +27,7 @@ pub type Dialog =
   | searching(Search)
   // There's one for each sending that stands.
   | take_backs(Frozen<List<TakeBack>>)
-  | comparison(Frozen<List<Line>>)
+  | comparison(Frozen<List<Tally>>)
 
 pub type Scope = this_train(List<RuledOut>) | whole_day
 

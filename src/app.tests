@@ -205,12 +205,12 @@ test "the comparison and the heading show the minutes that the model loses" (see
     (before, after) = (minutes_lost(railway), minutes_lost(desk.railway))
     expect desk.app.minutes_saved() == before - after
     desk.app.open_comparison()
-    some(:comparison(lines)) = desk.app.dialog else panic("it was opened")
-    expect (lines.sum(line => line.before), lines.sum(line => line.after)) == (before, after)
-    expect Set.of(lines.map(line => line.origin)).size == lines.size
-    for line in lines.value {
-      expect line.before == desk.app.booked.shares.sum(shares => minutes_of(shares, line.origin))
-      expect line.after == desk.app.day().shares.sum(shares => minutes_of(shares, line.origin))
+    some(:comparison(tallies)) = desk.app.dialog else panic("it was opened")
+    expect (tallies.sum(each => each.before), tallies.sum(each => each.after)) == (before, after)
+    expect Set.of(tallies.map(tally => tally.origin)).size == tallies.size
+    for tally in tallies.value {
+      expect tally.before == desk.app.booked.shares.sum(shares => minutes_of(shares, tally.origin))
+      expect tally.after == desk.app.day().shares.sum(shares => minutes_of(shares, tally.origin))
     }
   }
 }

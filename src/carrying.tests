@@ -44,7 +44,7 @@ fn day_after_t1(
 
 // The lines of the comparison.
 fn totals(day: Day) -> Text {
-  compare(day, day).map(line => "{origin_title(day, line.origin)} {line.before}").join(", ")
+  compare(day, day).map(tally => "{origin_title(day, tally.origin)} {tally.before}").join(", ")
 }
 
 // The train's minutes by origin, from oldest to newest, whoever carried them.

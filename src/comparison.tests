@@ -9,7 +9,7 @@ test "an origin that only one of the days has is listed too" {
   relieved = plan_of(runs, [Rule { max_work: 100, rest: 30 }], starts: 12)
     .with_relief(Relief { train: 1, driver: cover(4, last: 1) })
   expect compare(Day.new(booked), Day.new(relieved)) == [
-    Line { origin: Origin { train: 1, delay: none }, before: 25, after: 0 },
-    Line { origin: Origin { train: 0, delay: none }, before: 0, after: 2 },
+    Tally { origin: Origin { train: 1, delay: none }, before: 25, after: 0 },
+    Tally { origin: Origin { train: 0, delay: none }, before: 0, after: 2 },
   ]
 }

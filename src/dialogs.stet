@@ -1,12 +1,11 @@
 // What opens in front of the departures.
 import extra/term_ui as ui
-import extra/tui { Run, Style }
-import ./app { App }
-import ./comparison
+import extra/tui { Style }
+import ./app { App, Scope }
+import ./comparison { Tally }
 import ./layout { Cell, Column, Line, Part }
 import ./listing
 import ./plan { Plan }
-import ./roster { Role }
 import ./sending { Sending }
 import ./spares { Offer }
 import ./take_back { TakeBack }
@@ -22,32 +21,11 @@ const max_note_rows = 14
 pub fn show(edit app: App) {
   match copy app.dialog {
     none => {}
-    some(:offers(:this_train(ruled_out), offers)) => {
-      plan = app.day().plan
-      train = plan.trains[app.train]
-      var notes = ruled_out.map(spare => words.no_offer(plan, spare))
-      if offers.is_empty() and notes.is_empty() { notes.push(nobody_here(app)) }
-      offer_dialog(edit app, "Send a spare to {train.name} at {train.from}", offers.value, notes)
-    }
-    some(:offers(:whole_day, offers)) => {
-      notes: List<Text> = if offers.is_empty() {
-        ["No cover that can be sent would save any time."]
-      } else {
-        []
-      }
-
-      offer_dialog(edit app, "Where a spare would save most", offers.value, notes)
-    }
+    some(:offers(scope, offers)) => offer_dialog(edit app, scope, offers.value)
     some(:searching(search)) => search_dialog(edit app, search.trains_done)
     some(:take_backs(listed)) => take_back_dialog(edit app, listed.value)
-    some(:comparison(lines)) => comparison_dialog(edit app, lines.value)
+    some(:comparison(tallies)) => comparison_dialog(edit app, tallies.value)
   }
-}
-
-// Once spares have been sent, one may be at the station and not be free.
-fn nobody_here(app: App) -> Str {
-  if app.sendings().is_empty() { return "Nobody is standing by at this station." }
-  "No spare is here and free to cover this train."
 }
 
 pub fn saving_style(minutes: Int) -> Style {
@@ -66,25 +44,6 @@ fn with_notes(list: fn(Size) -> List<List<Text>>) {
     // The last column is left for a scrollbar.
     listing.pages("notes", list(max(columns - 1, 1)), max_note_rows)
   }))
-}
-
-fn wrapped(text: Str, columns: Size) -> List<Text> {
-  tui.wrap([Run { text }], columns)
-    .map(row => copy tui.without_line_break(row.map(run => copy run.text).join("")))
-}
-
-// Wraps between the phrases, and within one only if it's too long for a row.
-fn flowed(phrases: [Text], columns: Size) -> List<Text> {
-  var rows = List<Text>()
-  for phrase in phrases {
-    if rows.last() is some(row) and tui.display_width("{row} {phrase}") <= columns {
-      rows[rows.size - 1].add(" {phrase}")
-    } else {
-      rows.push(phrase)
-    }
-  }
-
-  rows.flat_map(row => wrapped(row, columns))
 }
 
 // The height of a list with a header, which scrolls if its items have more than `max_rows`.
@@ -108,11 +67,13 @@ table OfferColumn | title: Str     | align: ui.Align {
   saves           | "Over the day" | :right
 }
 
-fn offer_dialog(edit app: App, title: Str, offers: [Offer], notes: [Text]) {
+fn offer_dialog(edit app: App, scope: Scope, offers: [Offer]) {
+  title = words.offers_title(app, scope)
   ui.dialog("offers", title, width: :percent(100), gap: 1, () => {
-    with_notes(columns => {
+    with_notes(room => {
       if not offers.is_empty() { offer_list(edit app, offers) }
-      (notes + spare_lines(app)).flat_map(line => wrapped(line, columns)).map(row => [row])
+      notes = words.why_not_offered(app, scope, offers) + words.spare_list(app)
+      notes.flat_map(note => layout.wrapped(note, room)).map(row => [row])
     })
 
     closing_keys(edit app)
@@ -161,15 +122,6 @@ fn offer_cell(plan: Plan, offer: Offer, line: Size, column: OfferColumn) -> Cell
   Cell { parts, style: if column is :saves { saving_style(offer.saves) } else { Style {} } }
 }
 
-fn spare_lines(app: App) -> List<Text> {
-  (spares, handovers) = (app.spares, app.handovers())
-  lines = Role.all.flat_map(role => {
-    spares.of(role).map(spare => words.standby(handovers, app.day().plan, role, spare))
-  })
-
-  if lines.is_empty() { ["There are no spares."] } else { lines }
-}
-
 table SendingColumn | title: Str       | align: ui.Align {
   due               | "Due"            | :left
   spare             | "Sent"           | :left
@@ -181,7 +133,7 @@ table SendingColumn | title: Str       | align: ui.Align {
 fn take_back_dialog(edit app: App, listed: [TakeBack]) {
   ui.dialog("take_backs", "Take back a sending", width: :percent(100), gap: 1, () => {
     if listed.is_empty() {
-      ui.label("There is no sending to take back.")
+      ui.label(words.no_sending)
     } else {
       sending_list(edit app, listed)
       if words.refusal(app.day().plan, listed[app.choice]) is some(why) { ui.text(why) }
@@ -246,10 +198,10 @@ const comparison_columns: List<Column> = [
   Column { title: "Saved", align: :right },
 ]
 
-fn comparison_dialog(edit app: App, lines: [comparison.Line]) {
+fn comparison_dialog(edit app: App, tallies: [Tally]) {
   ui.dialog("comparison", "Minutes lost", width: :percent(100), gap: 1, () => {
     with_notes(columns => {
-      origin_list(edit app, lines)
+      origin_list(edit app, tallies)
       cover_rows(app, columns)
     })
 
@@ -257,8 +209,8 @@ fn comparison_dialog(edit app: App, lines: [comparison.Line]) {
   })
 }
 
-fn origin_list(edit app: App, lines: [comparison.Line]) {
-  heights = List.filled(lines.size + 1, Size(1))
+fn origin_list(edit app: App, tallies: [Tally]) {
+  heights = List.filled(tallies.size + 1, Size(1))
   app.choice = listing.table_of(
     "origins",
     comparison_columns,
@@ -276,8 +228,8 @@ fn origin_list(edit app: App, lines: [comparison.Line]) {
         ]
       }
 
-      line = lines[row - 1]
-      [comparison_line(words.origin_name(app.day(), line.origin), line.before, line.after)]
+      tally = tallies[row - 1]
+      [comparison_line(words.origin_name(app.day(), tally.origin), tally.before, tally.after)]
     },
   )
 }
@@ -293,8 +245,8 @@ fn comparison_line(title: [Part], before: Int, after: Int) -> Line {
 
 // Returns the rows of each sending, which has a sentence for each of its spares.
 fn cover_rows(app: App, columns: Size) -> List<List<Text>> {
-  if app.sendings().is_empty() { return [wrapped("No spare has been sent in.", columns)] }
+  if app.sendings().is_empty() { return [layout.wrapped(words.nobody_sent, columns)] }
   app.sendings().map(sending => sending.postings().flat_map(((role, posting)) => {
-    flowed(words.sending(app.day().plan, role, posting), columns)
+    layout.flowed(words.sending(app.day().plan, role, posting), columns)
   }))
 }

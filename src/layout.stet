@@ -1,5 +1,5 @@
 // Sets the cells of a table side by side. Nothing is cut while there's room for it, and then what
-// matters least gives way first.
+// matters least gives way first. It also wraps text into rows.
 import extra/term_ui as ui
 import extra/tui { Run, Style }
 
@@ -103,3 +103,22 @@ fn widen(edit widths: List<Int>, goals: [Int], room: Size) {
 }
 
 fn positions(widths: [Int]) -> List<Int> { List.filled_by(widths.size, at => at) }
+
+pub fn wrapped(text: Str, room: Size) -> List<Text> {
+  tui.wrap([Run { text }], room)
+    .map(row => copy tui.without_line_break(row.map(run => copy run.text).join("")))
+}
+
+// Wraps between the phrases, and within one only if it's too long for a row.
+pub fn flowed(phrases: [Text], room: Size) -> List<Text> {
+  var rows = List<Text>()
+  for phrase in phrases {
+    if rows.last() is some(row) and tui.display_width("{row} {phrase}") <= room {
+      rows[rows.size - 1].add(" {phrase}")
+    } else {
+      rows.push(phrase)
+    }
+  }
+
+  rows.flat_map(row => wrapped(row, room))
+}

@@ -1,4 +1,5 @@
 // Puts a day's events into the planner's words.
+import ./app { App, Scope }
 import ./blame { Blame, Origin }
 import ./day { Day, Place }
 import ./handover { Handover, covers_left, find_cover, is_resumed }
@@ -6,7 +7,7 @@ import ./layout { Part }
 import ./plan { Plan }
 import ./roster { Role }
 import ./sending { Posting }
-import ./spares { Person, RuledOut }
+import ./spares { Offer, Person, RuledOut }
 import ./take_back { Misfit, TakeBack }
 import ./timetable { clock }
 import ./waiting { Cause, Need }
@@ -198,7 +199,33 @@ fn signing_off(plan: Plan, person: Person) -> (Text, Text) {
   (member.name, clock(ends))
 }
 
-pub fn no_offer(plan: Plan, ruled_out: RuledOut) -> Text {
+pub const no_sending = "There is no sending to take back."
+pub const nobody_sent = "No spare has been sent in."
+
+pub fn offers_title(app: App, scope: Scope) -> Text {
+  train = app.day().plan.trains[app.train]
+  match scope {
+    :this_train(_) => "Send a spare to {train.name} at {train.from}"
+    :whole_day => "Where a spare would save most"
+  }
+}
+
+// Says whose hours leave a spare with no offer, or else why there are no offers, if there are none.
+pub fn why_not_offered(app: App, scope: Scope, offers: [Offer]) -> List<Text> {
+  if scope is :this_train(ruled_out) and not ruled_out.is_empty() {
+    return ruled_out.map(spare => no_offer(app.day().plan, spare))
+  }
+
+  if not offers.is_empty() { return [] }
+  match scope {
+    :whole_day => ["No cover that can be sent would save any time."]
+    :this_train(_) if app.sendings().is_empty() => ["Nobody is standing by at this station."]
+    // Once spares have been sent, one may be at the station and not be free.
+    :this_train(_) => ["No spare is here and free to cover this train."]
+  }
+}
+
+fn no_offer(plan: Plan, ruled_out: RuledOut) -> Text {
   hours = ruled_out.hours_of.map(person => {
     (name, time) = signing_off(plan, person)
     "{name}'s hours (off at {time})"
@@ -208,8 +235,16 @@ pub fn no_offer(plan: Plan, ruled_out: RuledOut) -> Text {
   "No offer for {spare.name}, because of {hours.join(" and ")}."
 }
 
+pub fn spare_list(app: App) -> List<Text> {
+  lines = Role.all.flat_map(role => {
+    app.spares.of(role).map(spare => standby(app.handovers(), app.day().plan, role, spare))
+  })
+
+  if lines.is_empty() { ["There are no spares."] } else { lines }
+}
+
 // As in "Tess, conductor at Marlow, 10:00 to 18:30: covers 2F05 to 2F06, 2S11, then at Saltby".
-pub fn standby(handovers: [Handover], plan: Plan, role: Role, spare: Size) -> Text {
+fn standby(handovers: [Handover], plan: Plan, role: Role, spare: Size) -> Text {
   member = plan.rosters.of(role).members[spare]
   hours: Text = match member.ends {
     some(ends) => "{clock(member.starts)} to {clock(ends)}"
