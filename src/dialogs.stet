@@ -28,8 +28,10 @@ pub fn show(edit app: App) {
   }
 }
 
-pub fn saving_style(minutes: Int) -> Style {
-  Style { color: if minutes > 0 { :green } else if minutes < 0 { :red } else { :usual } }
+// It's green for a saving of that many minutes, and red for a cost.
+fn saving_cell(text: Str, minutes: Int) -> Cell {
+  style = Style { color: if minutes > 0 { :green } else if minutes < 0 { :red } else { :usual } }
+  Cell { parts: [layout.figure(text)], style }
 }
 
 fn closing_keys(edit app: App) {
@@ -57,15 +59,24 @@ fn search_dialog(edit app: App, trains_done: Size) {
   })
 }
 
-table OfferColumn | title: Str     | align: ui.Align {
-  due             | "Due"          | :left
-  train           | "Train"        | :left
-  from            | "From"         | :left
-  spare           | "Send in"      | :left
-  last            | "To"           | :left
-  arrives         | "In at"        | :left
-  saves           | "Over the day" | :right
+// What a list shows of an offer or a sending. A whole crew takes a line for each of its spares, and
+// the cells before and after those are only on the first.
+fn crew_lines(before: Line, spares: [Line], after: Cell) -> List<Line> {
+  List.filled_by(spares.size, at => {
+    if at == 0 { return before + spares[at] + [copy after] }
+    before.map(_ => Cell {}) + spares[at] + [Cell { style: after.style }]
+  })
 }
+
+const offer_columns: List<Column> = [
+  Column { title: "Due" },
+  Column { title: "Train" },
+  Column { title: "From" },
+  Column { title: "Send in", fills: true },
+  Column { title: "To" },
+  Column { title: "In at" },
+  Column { title: "Over the day", align: :right },
+]
 
 fn offer_dialog(edit app: App, scope: Scope, offers: [Offer]) {
   title = words.offers_title(app, scope)
@@ -81,54 +92,42 @@ fn offer_dialog(edit app: App, scope: Scope, offers: [Offer]) {
 }
 
 fn offer_list(edit app: App, offers: [Offer]) {
-  columns = OfferColumn.all.map(column => Column {
-    title: column.title,
-    align: column.align,
-    fills: column is :spare,
-  })
-
   heights: List<Size> = offers.map(offer => offer.arrivals.size)
-  app.choice = listing.table_of(
-    "offers",
-    columns,
-    heights,
-    app.choice,
-    height_for(heights),
-    row => {
-      List.filled_by(heights[row], line => {
-        OfferColumn.all.map(column => offer_cell(app.day().plan, offers[row], line, column))
-      })
-    },
-  )
+  height = height_for(heights)
+  app.choice = listing.table_of("offers", offer_columns, heights, app.choice, height, row => {
+    offer_lines(app.day().plan, offers[row])
+  })
 
   if ui.is_pressed(:enter, help: "send in") { app.accept_offer() }
 }
 
-// A whole crew takes a line for each of its covers.
-fn offer_cell(plan: Plan, offer: Offer, line: Size, column: OfferColumn) -> Cell {
+fn offer_lines(plan: Plan, offer: Offer) -> List<Line> {
   train = plan.trains[offer.relief.train]
-  (role, cover) = offer.relief.covers()[line]
-  parts: List<Part> = match column {
-    :due | :train | :from | :saves if line > 0 => []
-    :due => [layout.figure(clock(train.departs))]
-    :train => [layout.name(train.name)]
-    :from => [layout.aside(train.from)]
-    :spare => words.spare_name(plan, role, cover.spare)
-    :last => [layout.name(plan.trains[cover.last].name)]
-    :arrives => [layout.figure(clock(offer.arrivals[line]))]
-    :saves => [layout.figure(words.saving(offer.saves))]
+  departure: Line = [
+    Cell { parts: [layout.figure(clock(train.departs))] },
+    Cell { parts: [layout.name(train.name)] },
+    Cell { parts: [layout.aside(train.from)] },
+  ]
+
+  var spares = List<Line>()
+  for at, (role, cover) in offer.relief.covers() {
+    spares.push([
+      Cell { parts: words.spare_name(plan, role, cover.spare) },
+      Cell { parts: [layout.name(plan.trains[cover.last].name)] },
+      Cell { parts: [layout.figure(clock(offer.arrivals[at]))] },
+    ])
   }
 
-  Cell { parts, style: if column is :saves { saving_style(offer.saves) } else { Style {} } }
+  crew_lines(departure, spares, saving_cell(words.saving(offer.saves), offer.saves))
 }
 
-table SendingColumn | title: Str       | align: ui.Align {
-  due               | "Due"            | :left
-  spare             | "Sent"           | :left
-  first             | "From"           | :left
-  last              | "To"             | :left
-  saves             | "Taking it back" | :right
-}
+const sending_columns: List<Column> = [
+  Column { title: "Due" },
+  Column { title: "Sent", fills: true },
+  Column { title: "From" },
+  Column { title: "To" },
+  Column { title: "Taking it back", align: :right },
+]
 
 fn take_back_dialog(edit app: App, listed: [TakeBack]) {
   ui.dialog("take_backs", "Take back a sending", width: :percent(100), gap: 1, () => {
@@ -144,18 +143,10 @@ fn take_back_dialog(edit app: App, listed: [TakeBack]) {
 }
 
 fn sending_list(edit app: App, listed: [TakeBack]) {
-  columns = SendingColumn.all.map(column => Column {
-    title: column.title,
-    align: column.align,
-    fills: column is :spare,
-  })
-
   heights: List<Size> = app.sendings().map(sending => sending.postings().size)
   height = ui.Length.at_most(heights.sum() + 1)
-  app.choice = listing.table_of("sendings", columns, heights, app.choice, height, row => {
-    List.filled_by(heights[row], line => SendingColumn.all.map(column => {
-      sending_cell(app.day().plan, app.sendings()[row], listed[row], line, column)
-    }))
+  app.choice = listing.table_of("sendings", sending_columns, heights, app.choice, height, row => {
+    sending_lines(app.day().plan, app.sendings()[row], listed[row])
   })
 
   if listed[app.choice] is :allowed(_, _) and ui.is_pressed(:enter, help: "take back") {
@@ -163,32 +154,17 @@ fn sending_list(edit app: App, listed: [TakeBack]) {
   }
 }
 
-// A whole crew takes a line for each of its spares.
-fn sending_cell(
-  plan: Plan,
-  sending: Sending,
-  take_back: TakeBack,
-  line: Size,
-  column: SendingColumn,
-) -> Cell {
+fn sending_lines(plan: Plan, sending: Sending, take_back: TakeBack) -> List<Line> {
   train = plan.trains[sending.train]
-  (role, posting) = sending.postings()[line]
-  parts: List<Part> = match column {
-    :due | :saves if line > 0 => []
-    :due => [layout.figure(clock(train.departs))]
-    :spare => words.spare_name(plan, role, posting.spare)
-    :first => [layout.name(train.name)]
-    :last => [layout.name(plan.trains[posting.last()].name)]
-    :saves => [layout.figure(words.taking_back(take_back))]
-  }
+  due = Cell { parts: [layout.figure(clock(train.departs))] }
+  spares: List<Line> = sending.postings().map(((role, posting)) => [
+    Cell { parts: words.spare_name(plan, role, posting.spare) },
+    Cell { parts: [layout.name(train.name)] },
+    Cell { parts: [layout.name(plan.trains[posting.last()].name)] },
+  ])
 
-  style = if column is :saves and take_back is :allowed(saves, _) {
-    saving_style(saves)
-  } else {
-    Style {}
-  }
-
-  Cell { parts, style }
+  saves = if take_back is :allowed(minutes, _) { minutes } else { 0 }
+  crew_lines([due], spares, saving_cell(words.taking_back(take_back), saves))
 }
 
 const comparison_columns: List<Column> = [
@@ -200,38 +176,28 @@ const comparison_columns: List<Column> = [
 
 fn comparison_dialog(edit app: App, tallies: [Tally]) {
   ui.dialog("comparison", "Minutes lost", width: :percent(100), gap: 1, () => {
-    with_notes(columns => {
+    with_notes(room => {
       origin_list(edit app, tallies)
-      cover_rows(app, columns)
+      cover_rows(app, room)
     })
 
     closing_keys(edit app)
   })
 }
 
+// The first row has the whole day's minutes.
 fn origin_list(edit app: App, tallies: [Tally]) {
   heights = List.filled(tallies.size + 1, Size(1))
-  app.choice = listing.table_of(
-    "origins",
-    comparison_columns,
-    heights,
-    app.choice,
-    height_for(heights),
-    row => {
-      if row == 0 {
-        return [
-          comparison_line(
-            [layout.detail("The whole day")],
-            app.booked.minutes_lost(),
-            app.day().minutes_lost(),
-          ),
-        ]
-      }
+  height = height_for(heights)
+  app.choice = listing.table_of("origins", comparison_columns, heights, app.choice, height, row => {
+    if row == 0 {
+      (before, after) = (app.booked.minutes_lost(), app.day().minutes_lost())
+      return [comparison_line([layout.detail("The whole day")], before, after)]
+    }
 
-      tally = tallies[row - 1]
-      [comparison_line(words.origin_name(app.day(), tally.origin), tally.before, tally.after)]
-    },
-  )
+    tally = tallies[row - 1]
+    [comparison_line(words.origin_name(app.day(), tally.origin), tally.before, tally.after)]
+  })
 }
 
 fn comparison_line(title: [Part], before: Int, after: Int) -> Line {
@@ -239,14 +205,14 @@ fn comparison_line(title: [Part], before: Int, after: Int) -> Line {
     Cell { parts: title },
     Cell { parts: [layout.figure("{before}")] },
     Cell { parts: [layout.figure("{after}")] },
-    Cell { parts: [layout.figure("{before - after}")], style: saving_style(before - after) },
+    saving_cell("{before - after}", before - after),
   ]
 }
 
 // Returns the rows of each sending, which has a sentence for each of its spares.
-fn cover_rows(app: App, columns: Size) -> List<List<Text>> {
-  if app.sendings().is_empty() { return [layout.wrapped(words.nobody_sent, columns)] }
+fn cover_rows(app: App, room: Size) -> List<List<Text>> {
+  if app.sendings().is_empty() { return [layout.wrapped(words.nobody_sent, room)] }
   app.sendings().map(sending => sending.postings().flat_map(((role, posting)) => {
-    layout.flowed(words.sending(app.day().plan, role, posting), columns)
+    layout.flowed(words.sending(app.day().plan, role, posting), room)
   }))
 }

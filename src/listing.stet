@@ -6,9 +6,16 @@ import extra/tui { Run, Style }
 import ./layout { Column, Line }
 import ./window { Window, first_before, window_around, window_from }
 
-// The selected item, the one that was at the top before it was selected, and the one that is now. A
-// pass can be given a size that's out of date, so scrolling always starts from the second.
-type Scroll = (Size, Size, Size)
+// Where a list has been scrolled to. A pass can be given a size that's out of date, so scrolling
+// always starts from `top_before`.
+data Scroll {
+  selected: Size = 0,
+  // The item that was at the top before that one was selected, and the one that is now.
+  top_before: Size = 0,
+  top: Size = 0,
+}
+
+Scroll is Bytes
 
 // Keeps where a list has been scrolled to, from one pass to the next.
 fn with_scroll<T: Bytes<Anywhere> + Owned>(name: Str, take initial: T, children: fn(edit T)) {
@@ -26,35 +33,31 @@ pub fn table_of(
   lines_of: fn(Size) -> List<Line>,
 ) -> Size {
   var chosen = selected
-  with_scroll<Scroll>(
-    name,
-    (0, 0, 0),
-    (edit scroll) => ui.control(name, height: height, has_focus => {
-      ui.with_size(height: height, (width, rows) => {
-        top = if scroll.0 == selected { scroll.1 } else { scroll.2 }
-        window = window_around(heights, top, selected, max(rows - 1, 0))
-        scroll = (selected, top, window.first)
-        chosen = choice_in(window, heights, selected).clamp(0, heights.size - 1)
+  with_scroll(name, Scroll {}, (edit scroll) => ui.control(name, height: height, has_focus => {
+    ui.with_size(height: height, (width, rows) => {
+      top = if scroll.selected == selected { scroll.top_before } else { scroll.top }
+      window = window_around(heights, top, selected, max(rows - 1, 0))
+      scroll = Scroll { selected, top_before: top, top: window.first }
+      chosen = choice_in(window, heights, selected).clamp(0, heights.size - 1)
 
-        highlight = if has_focus { ui.theme().selection } else { ui.theme().inactive_selection }
-        var lines: List<Line> = [layout.header(columns)]
-        var marks: List<Style> = [Style { bold: true }]
-        for item in window.first..window.end {
-          lines += lines_of(item)
-          marks.grow_to(lines.size, if item == selected { highlight } else { Style {} })
+      highlight = if has_focus { ui.theme().selection } else { ui.theme().inactive_selection }
+      var lines: List<Line> = [layout.header(columns)]
+      var marks: List<Style> = [Style { bold: true }]
+      for item in window.first..window.end {
+        lines += lines_of(item)
+        marks.grow_to(lines.size, if item == selected { highlight } else { Style {} })
+      }
+
+      ui.canvas(height: height, (edit frame) => {
+        // The last column is left for a scrollbar.
+        for row, runs in layout.rows_of(lines, columns, max(width - 1, 0)) {
+          put(edit frame, row, runs, marks[row])
         }
 
-        ui.canvas(height: height, (edit frame) => {
-          // The last column is left for a scrollbar.
-          for row, runs in layout.rows_of(lines, columns, max(width - 1, 0)) {
-            put(edit frame, row, runs, marks[row])
-          }
-
-          put_scrollbar(edit frame, 1, window, heights.size)
-        })
+        put_scrollbar(edit frame, 1, window, heights.size)
       })
-    }),
-  )
+    })
+  }))
 
   chosen
 }

@@ -4,21 +4,10 @@ import extra/tui { Style }
 import ./app { App }
 import ./detail
 import ./dialogs
-import ./layout { Cell, Part }
+import ./layout { Cell, Column, Line }
 import ./listing
 import ./timetable { clock }
 import ./words
-
-table Column | title: Str | align: ui.Align {
-  mark       | " "        | :left
-  due        | "Due"      | :left
-  left       | "Left"     | :left
-  train      | "Train"    | :left
-  route      | "Route"    | :left
-  late       | "Late"     | :right
-  was        | "Was"      | :right
-  cause      | "Lost to"  | :left
-}
 
 // Short names of different lengths would otherwise make the columns jump as the list scrolls.
 const usual_train_width = 8
@@ -47,57 +36,50 @@ fn heading(app: App) {
   })
 }
 
+// Until a spare has been sent, "Was" has no title and nothing in it, and so takes no room.
+fn departure_columns(app: App) -> List<Column> {
+  [
+    Column { title: " " },
+    Column { title: "Due" },
+    Column { title: "Left" },
+    Column { title: "Train", usual: usual_train_width },
+    Column { title: "Route", fills: true },
+    Column { title: "Late", align: :right },
+    Column { title: if app.sendings().is_empty() { "" } else { "Was" }, align: :right },
+    Column { title: "Lost to", fills: true },
+  ]
+}
+
 fn departures(edit app: App) {
   now = app.position()
   traced = app.traced_trains()
-  shown = Column.all.filter(column => column is not :was or not app.sendings().is_empty())
-  columns = shown.map(column => layout.Column {
-    title: column.title,
-    align: column.align,
-    usual: if column is :train { usual_train_width } else { 0 },
-    fills: column is :route | :cause,
-  })
-
+  columns = departure_columns(app)
   heights = List.filled(app.day().order.size, Size(1))
   chosen = listing.table_of("departures", columns, heights, now, :fill, position => {
     train = app.day().order[position]
-    line = shown.map(column => {
-      if column is :mark and traced.has(train) {
-        return Cell { parts: [layout.detail("●")], style: Style { color: :yellow } }
-      }
-
-      is_late = column is :late | :cause and app.day().lateness(train) > 0
-      style = Style { color: if is_late { :red } else { :usual }, dim: position > now }
-      Cell { parts: parts_of(app, train, column), style }
-    })
-
-    [line]
+    [departure_line(app, train, is_traced: traced.has(train), is_to_come: position > now)]
   })
 
   if chosen != now { app.go_to(chosen) }
 }
 
-fn parts_of(app: App, position: Size, column: Column) -> List<Part> {
+fn departure_line(app: App, position: Size, is_traced: Bool, is_to_come: Bool) -> Line {
   day = app.day()
   train = day.plan.trains[position]
-  match column {
-    :mark => []
-    :due => [layout.figure(clock(train.departs))]
-    :left => [layout.figure(clock(day.trips[position].departs))]
-    :train => [layout.name(train.name)]
-    :route => [layout.aside(train.from), layout.aside("→"), layout.aside(train.to)]
-    :late => if day.lateness(position) > 0 {
-      [layout.figure("+{day.lateness(position)}")]
-    } else {
-      []
-    }
-    :was => if app.booked.lateness(position) != day.lateness(position) {
-      [layout.figure("+{app.booked.lateness(position)}")]
-    } else {
-      []
-    }
-    :cause => [layout.aside(words.causes(day, position))]
-  }
+  (late, was) = (day.lateness(position), app.booked.lateness(position))
+  style = Style { dim: is_to_come }
+  late_style = Style { ..style, color: if late > 0 { :red } else { :usual } }
+  mark = Cell { parts: [layout.detail("●")], style: Style { color: :yellow } }
+  [
+    if is_traced { mark } else { Cell { style } },
+    Cell { parts: [layout.figure(clock(train.departs))], style },
+    Cell { parts: [layout.figure(clock(day.trips[position].departs))], style },
+    Cell { parts: [layout.name(train.name)], style },
+    Cell { parts: [layout.aside(train.from), layout.aside("→"), layout.aside(train.to)], style },
+    Cell { parts: if late > 0 { [layout.figure("+{late}")] } else { [] }, style: late_style },
+    Cell { parts: if was != late { [layout.figure("+{was}")] } else { [] }, style },
+    Cell { parts: [layout.aside(words.causes(day, position))], style: late_style },
+  ]
 }
 
 fn keys(edit app: App) {
