@@ -13,7 +13,7 @@ import ./take_back { TakeBack, take_backs, without }
 const search_slice = 500_000
 
 // How things stood after one of her changes.
-pub data Trial {
+pub data Snapshot {
   // The first train of the sending that the change was about.
   train: Size,
   sendings: Frozen<List<Sending>>,
@@ -36,7 +36,7 @@ pub type App {
   pub readonly booked: Frozen<Day>,
   pub readonly spares: Spares,
   // One for each sending or taking back that she hasn't undone.
-  pub readonly trials: List<Trial> = [],
+  pub readonly snapshots: List<Snapshot> = [],
   // The train whose departure she's looking at.
   pub readonly train: Size,
   // The share of its lateness that she's tracing, unless it ran on time.
@@ -49,28 +49,28 @@ pub type App {
 }
   // No spare ever arrives after signing off, whatever is sent or taken back.
   claim @spares.are_all_in(@booked.plan) and keeps_hours(@spares, @booked.value)
-  claim every trial in @trials { keeps_hours(@spares, trial.day.value) }
+  claim every snapshot in @snapshots { keeps_hours(@spares, snapshot.day.value) }
   // Each train has the spare of the latest standing sending that took it, or its booked person.
-  claim every trial in @trials {
-    is_made_by(trial.sendings.value, @booked.plan, trial.day.plan)
+  claim every snapshot in @snapshots {
+    is_made_by(snapshot.sendings.value, @booked.plan, snapshot.day.plan)
   }
   // Whatever is on offer was worked out for the day as it stands.
-  claim if @dialog is some(dialog) { is_current(dialog, @spares, @booked.value, @trials) }
+  claim if @dialog is some(dialog) { is_current(dialog, @spares, @booked.value, @snapshots) }
 
-spec fn latest(booked: Day, trials: [Trial]) -> Day {
-  if trials.last() is some(trial) { trial.day.value } else { booked }
+spec fn latest(booked: Day, snapshots: [Snapshot]) -> Day {
+  if snapshots.last() is some(snapshot) { snapshot.day.value } else { booked }
 }
 
-spec fn standing(trials: [Trial]) -> [Sending] {
-  if trials.last() is some(trial) { trial.sendings.value } else { [] }
+spec fn standing(snapshots: [Snapshot]) -> [Sending] {
+  if snapshots.last() is some(snapshot) { snapshot.sendings.value } else { [] }
 }
 
-spec fn is_current(dialog: Dialog, spares: Spares, booked: Day, trials: [Trial]) -> Bool {
-  day = latest(booked, trials)
+spec fn is_current(dialog: Dialog, spares: Spares, booked: Day, snapshots: [Snapshot]) -> Bool {
+  day = latest(booked, snapshots)
   match dialog {
     :offers(_, offers) => every offer in offers.value { is_sound(offer, spares, day) }
     :searching(search) => every offer in search.found { is_sound(offer, spares, day) }
-    :take_backs(listed) => are_true(listed.value, standing(trials), booked.plan, spares, day)
+    :take_backs(listed) => are_true(listed.value, standing(snapshots), booked.plan, spares, day)
     :comparison(_) => true
   }
 }
@@ -86,7 +86,7 @@ pub fn App.new(take plan: Plan) -> App {
 
 // The day with all the spares that have been sent in.
 pub fn App.day(self) -> read Day {
-  if @trials.is_empty() { @booked.value } else { @trials[@trials.size - 1].day.value }
+  if @snapshots.is_empty() { @booked.value } else { @snapshots[@snapshots.size - 1].day.value }
 }
 
 // How many departures came before this one.
@@ -146,11 +146,11 @@ pub fn App.traced_trains(self) -> Set<Size> {
 
 // The sendings that stand.
 pub fn App.sendings(self) -> [Sending] {
-  if @trials.is_empty() { [] } else { @trials[@trials.size - 1].sendings.value }
+  if @snapshots.is_empty() { [] } else { @snapshots[@snapshots.size - 1].sendings.value }
 }
 
 pub fn App.handovers(self) -> [Handover] {
-  if @trials.is_empty() { [] } else { @trials[@trials.size - 1].handovers.value }
+  if @snapshots.is_empty() { [] } else { @snapshots[@snapshots.size - 1].handovers.value }
 }
 
 pub fn App.open_offers(edit self) {
@@ -182,7 +182,7 @@ pub fn App.open_take_backs(edit self) {
 }
 
 fn App.open(edit self, take dialog: Dialog) {
-  proved require is_current(dialog, @spares, @booked.value, @trials)
+  proved require is_current(dialog, @spares, @booked.value, @snapshots)
 
   (@dialog, @choice) = (dialog, 0)
 }
@@ -192,13 +192,13 @@ pub fn App.close_dialog(edit self) { @dialog = none }
 // Sends in the spares of the selected offer, and goes to the train that they take over.
 pub fn App.accept_offer(edit self) {
   // The days so far are kept as they were, so taking the spares back restores them.
-  claim @booked == old @booked and (old @trials).is_prefix_of(@trials)
-  claim @trials.size <= (old @trials).size + 1
+  claim @booked == old @booked and (old @snapshots).is_prefix_of(@snapshots)
+  claim @snapshots.size <= (old @snapshots).size + 1
 
   // The day loses just as many fewer minutes as the offer said.
   claim if (old @dialog) is some(:offers(_, listed)) and listed.get(old @choice) is some(chosen) {
-    total_lateness(latest(@booked.value, @trials))
-      == total_lateness(latest(@booked.value, old @trials)) - chosen.saves
+    total_lateness(latest(@booked.value, @snapshots))
+      == total_lateness(latest(@booked.value, old @snapshots)) - chosen.saves
   }
 
   some(:offers(_, offers)) = @dialog else return
@@ -208,7 +208,7 @@ pub fn App.accept_offer(edit self) {
   day = send_in(@day(), relief)
 
   // Before the first sending, this is the booked plan itself.
-  prove is_made_by(standing(@trials), @booked.plan, latest(@booked.value, @trials).plan)
+  prove is_made_by(standing(@snapshots), @booked.plan, latest(@booked.value, @snapshots).plan)
   @change_to(@sendings() + [sending], Frozen.of(day), relief.train)
 }
 
@@ -218,15 +218,15 @@ pub fn App.accept_take_back(edit self) {
   claim if (old @dialog) is some(:take_backs(shown))
       and shown.get(old @choice) is some(:allowed(saves, _)) {
     // The day loses just as many fewer minutes as was shown, and only that sending has gone.
-    total_lateness(latest(@booked.value, @trials))
-        == total_lateness(latest(@booked.value, old @trials)) - saves
-      and standing(@trials)
-        == standing(old @trials)[..old @choice] + standing(old @trials)[(old @choice) + 1..]
+    total_lateness(latest(@booked.value, @snapshots))
+        == total_lateness(latest(@booked.value, old @snapshots)) - saves
+      and standing(@snapshots)
+        == standing(old @snapshots)[..old @choice] + standing(old @snapshots)[(old @choice) + 1..]
       // One undo restores the days and the sendings as they were.
-      and @trials.size == (old @trials).size + 1
-      and (old @trials).is_prefix_of(@trials)
+      and @snapshots.size == (old @snapshots).size + 1
+      and (old @snapshots).is_prefix_of(@snapshots)
   } else {
-    @trials == old @trials
+    @snapshots == old @snapshots
   }
 
   some(:take_backs(listed)) = @dialog else return
@@ -239,16 +239,17 @@ fn App.change_to(edit self, take sendings: List<Sending>, take day: Frozen<Day>,
 
   handovers = Frozen.of(handovers_in(sendings, @booked.plan))
   @close_dialog()
-  @trials.push(Trial { train, sendings: Frozen.of(sendings), handovers, day })
+  @snapshots.push(Snapshot { train, sendings: Frozen.of(sendings), handovers, day })
   @select(train)
 }
 
 pub fn App.undo(edit self) {
-  claim @booked == old @booked and @trials == (old @trials)[..max((old @trials).size - 1, 0)]
+  claim @booked == old @booked
+    and @snapshots == (old @snapshots)[..max((old @snapshots).size - 1, 0)]
 
   @close_dialog()
-  trial = @trials.pop() else return
-  @select(trial.train)
+  snapshot = @snapshots.pop() else return
+  @select(snapshot.train)
 }
 
 pub fn App.minutes_saved(self) -> Int { @booked.minutes_lost() - @day().minutes_lost() }

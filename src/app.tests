@@ -1,4 +1,5 @@
 import random
+import ./covers { Relief }
 import ./drawn { Railway, Worker, position_of, railways }
 import ./handover { find_cover, is_resumed }
 import ./load { load }
@@ -6,7 +7,6 @@ import ./model {
   Bid, Stint, bids_for, duty_from, expect_as_modeled, hours_in_the_way, joins_up, keeping,
   kept_late, minutes_lost, minutes_of, relieved,
 }
-import ./plan { Relief }
 import ./roster { Role }
 import ./spares { Person }
 import ./sketch { cover, plan_of, round_trip }
@@ -156,7 +156,7 @@ test "no spare changes a train that was due before, and each undo restores the d
       expect now.trips == day.trips and now.shares == day.shares and now.order == day.order
     }
 
-    expect desk.app.trials.is_empty()
+    expect desk.app.snapshots.is_empty()
   }
 }
 
@@ -323,7 +323,7 @@ test "sendings and takings back in any order give the model's day, and u undoes 
       expect is_restored(desk.app, before)
     }
 
-    expect desk.app.trials.is_empty()
+    expect desk.app.snapshots.is_empty()
   }
 }
 

@@ -1,4 +1,4 @@
-import ./plan { Relief }
+import ./covers { Relief }
 import ./roster { Rule }
 import ./sketch { cover, plan_of, round_trip }
 

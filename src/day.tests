@@ -1,9 +1,9 @@
+import ./covers { Relief }
 import ./drawn { Railway, Run, crowded_railways, position_of, railways }
 import ./load { load }
 import ./model {
   Model, Span, Stint, duty_from, expect_as_modeled, is_rested, minutes_of, relieved, run_the_day,
 }
-import ./plan { Relief }
 import ./sample { sample_files, sample_plan, with_delays }
 import ./sketch { cover, plan_of, round_trip }
 

@@ -143,7 +143,7 @@ fn take_back_dialog(edit app: App, listed: [TakeBack]) {
 }
 
 fn sending_list(edit app: App, listed: [TakeBack]) {
-  heights: List<Size> = app.sendings().map(sending => sending.postings().size)
+  heights: List<Size> = app.sendings().map(sending => sending.covers().size)
   height = ui.Length.at_most(heights.sum() + 1)
   app.choice = listing.table_of("sendings", sending_columns, heights, app.choice, height, row => {
     sending_lines(app.day().plan, app.sendings()[row], listed[row])
@@ -157,10 +157,10 @@ fn sending_list(edit app: App, listed: [TakeBack]) {
 fn sending_lines(plan: Plan, sending: Sending, take_back: TakeBack) -> List<Line> {
   train = plan.trains[sending.train]
   due = Cell { parts: [layout.figure(clock(train.departs))] }
-  spares: List<Line> = sending.postings().map(((role, posting)) => [
-    Cell { parts: words.spare_name(plan, role, posting.spare) },
+  spares: List<Line> = sending.covers().map(((role, cover)) => [
+    Cell { parts: words.spare_name(plan, role, cover.spare) },
     Cell { parts: [layout.name(train.name)] },
-    Cell { parts: [layout.name(plan.trains[posting.last()].name)] },
+    Cell { parts: [layout.name(plan.trains[cover.last()].name)] },
   ])
 
   saves = if take_back is :allowed(minutes, _) { minutes } else { 0 }
@@ -212,7 +212,7 @@ fn comparison_line(title: [Part], before: Int, after: Int) -> Line {
 // Returns the rows of each sending, which has a sentence for each of its spares.
 fn cover_rows(app: App, room: Size) -> List<List<Text>> {
   if app.sendings().is_empty() { return [layout.wrapped(words.nobody_sent, room)] }
-  app.sendings().map(sending => sending.postings().flat_map(((role, posting)) => {
-    layout.flowed(words.sending(app.day().plan, role, posting), room)
+  app.sendings().map(sending => sending.covers().flat_map(((role, cover)) => {
+    layout.flowed(words.sending(app.day().plan, role, cover), room)
   }))
 }

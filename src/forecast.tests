@@ -1,8 +1,7 @@
+import ./covers { Cover, Relief }
 import ./drawn { railways }
 import ./load { load }
-import ./plan { Relief }
 import ./replay { replay }
-import ./roster { Cover }
 
 test "a forecast has the replay's times, whoever takes over any train" (seed: u64, pick: u8) {
   for order, railway in railways(seed) {

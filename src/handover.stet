@@ -1,8 +1,9 @@
 // Who took which trains from whom. In a list, a role's handovers are in the order of sending.
 import ./plan { Plan }
 import ./roster { Role }
-import ./sending { Posting, Sending }
+import ./sending { Sending, SentCover }
 
+// A SentCover as it turns out among the sendings that stand, or one piece of it.
 pub data Handover {
   role: Role,
   spare: Size,
@@ -22,7 +23,7 @@ pub fn handovers_in(sendings: [Sending], booked: Plan) -> List<Handover> {
   for role in Role.all {
     var members = booked.rosters.of(role).jobs.map(job => job.member)
     for sending in sendings {
-      if sending.of(role) is some(posting) { handovers += hand_over(edit members, role, posting) }
+      if sending.of(role) is some(cover) { handovers += hand_over(edit members, role, cover) }
     }
   }
 
@@ -30,18 +31,18 @@ pub fn handovers_in(sendings: [Sending], booked: Plan) -> List<Handover> {
 }
 
 // `members` has whoever works each train.
-fn hand_over(edit members: List<Size>, role: Role, posting: Posting) -> List<Handover> {
+fn hand_over(edit members: List<Size>, role: Role, cover: SentCover) -> List<Handover> {
   var handovers = List<Handover>()
-  for train in posting.trains {
-    relieved = replace(edit members[train], posting.spare)
-    if relieved == posting.spare { continue }
+  for train in cover.trains {
+    relieved = replace(edit members[train], cover.spare)
+    if relieved == cover.spare { continue }
     resumes = members[train..].find(relieved).map(later => Size(train + later))
     var trains: List<Size> = [train]
     if handovers.last()?.resumes == train and handovers.pop() is some(so_far) {
       trains = so_far.trains + trains
     }
 
-    handovers.push(Handover { role, spare: posting.spare, relieved, trains, resumes })
+    handovers.push(Handover { role, spare: cover.spare, relieved, trains, resumes })
   }
 
   handovers

@@ -6,7 +6,7 @@ fn two_duties() -> Plan {
 }
 
 fn driving(spare: Size, take trains: List<Size>) -> Sending {
-  Sending { train: trains[0], driver: Posting { spare, trains } }
+  Sending { train: trains[0], driver: SentCover { spare, trains } }
 }
 
 // Each handover's person relieved, its trains, and the train on which that person resumes.

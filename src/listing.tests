@@ -134,8 +134,8 @@ fn crews_in(app: App) -> List<List<Text>> {
     }))
   }
 
-  app.sendings().map(sent => sent.postings().map(((role, posting)) => {
-    "{plan.rosters.of(role).members[posting.spare].name} {plan.trains[sent.train].name} "
+  app.sendings().map(sent => sent.covers().map(((role, taken)) => {
+    "{plan.rosters.of(role).members[taken.spare].name} {plan.trains[sent.train].name} "
   }))
 }
 

@@ -1,9 +1,10 @@
 // What an offer promises, in the words that spares is proved against. None of this is run.
+import ./covers { Cover, Relief }
 import ./day { Day, total_lateness }
 import ./forecast_spec { are_timed, forecast_is_right, has_same_times }
-import ./plan { Plan, Relief, is_outcome, is_staffed }
+import ./plan { Plan, is_covered, is_outcome }
 import ./replay { Trip }
-import ./roster { Cover, Role, Roster }
+import ./roster { Role, Roster }
 import ./spares { Offer, Spares }
 
 // No train that one of these spares works arrives after they sign off.
@@ -34,7 +35,7 @@ pub spec fn is_sound(offer: Offer, spares: Spares, day: Day) -> Bool {
   }
 }
 
-proof fn staffing_is_unique(
+proof fn covered_roster_is_unique(
   plan: Plan,
   role: Role,
   train: Int,
@@ -42,7 +43,7 @@ proof fn staffing_is_unique(
   one: Roster,
   other: Roster,
 ) {
-  require is_staffed(plan, role, train, cover, one) and is_staffed(plan, role, train, cover, other)
+  require is_covered(plan, role, train, cover, one) and is_covered(plan, role, train, cover, other)
   claim one == other
 }
 
@@ -55,8 +56,8 @@ pub proof fn forecast_comes_true(
   relief: Relief,
   after: Day,
 ) {
-  require is_staffed(day.plan, :driver, relief.train, relief.driver, drivers)
-  require is_staffed(day.plan, :conductor, relief.train, relief.conductor, conductors)
+  require is_covered(day.plan, :driver, relief.train, relief.driver, drivers)
+  require is_covered(day.plan, :conductor, relief.train, relief.conductor, conductors)
   require trips.size == day.trips.size
   require are_timed(trips, day.plan.trains.value, day.plan.rosters.vehicles, drivers, conductors)
   require is_outcome(day.plan, relief, after.plan)
@@ -65,10 +66,10 @@ pub proof fn forecast_comes_true(
   claim every train, trip in trips { has_same_times(trip, after.trips[train]) }
   claim trips.sum(trip => trip.arrives) == after.trips.sum(trip => trip.arrives)
 
-  staffing_is_unique(
+  covered_roster_is_unique(
     day.plan, :driver, relief.train, relief.driver, drivers, after.plan.rosters.drivers,
   )
-  staffing_is_unique(
+  covered_roster_is_unique(
     day.plan, :conductor, relief.train, relief.conductor, conductors, after.plan.rosters.conductors,
   )
   forecast_is_right(trips, after.plan, after.trips, trips.size)

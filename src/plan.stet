@@ -1,6 +1,7 @@
 // A timetable, and who is to work it.
+import ./covers { Cover, Relief }
 import ./relief_spec { begin_alike }
-import ./roster { Cover, Role, Roster, is_relieved, is_reworked, is_workable }
+import ./roster { Role, Roster, is_relieved, is_reworked, is_workable }
 import ./timetable { Train, is_in_order }
 
 pub data Rosters { vehicles: Roster, drivers: Roster, conductors: Roster }
@@ -41,20 +42,8 @@ pub fn Plan.without_delays(self) -> Plan {
   Plan.new(@trains.map(train => Train { ..train, delays: [] }), @rosters)
 }
 
-// A spare driver, a spare conductor or both, each with a cover that begins with that train.
-pub data Relief { train: Size, driver: Cover? = none, conductor: Cover? = none }
-
-pub fn Relief.covers(self) -> List<(Role, Cover)> {
-  var covers = List<(Role, Cover)>()
-  if @driver is some(cover) { covers.push((:driver, cover)) }
-  if @conductor is some(cover) { covers.push((:conductor, cover)) }
-  covers
-}
-
-pub fn Relief.is_whole_crew(self) -> Bool { @driver is not none and @conductor is not none }
-
 // The roster is the plan's for that role, with the cover made in it if there is one.
-pub spec fn is_staffed(plan: Plan, role: Role, train: Int, sent: Cover?, roster: Roster) -> Bool {
+pub spec fn is_covered(plan: Plan, role: Role, train: Int, sent: Cover?, roster: Roster) -> Bool {
   before = plan.rosters.of(role)
   is_reworked(plan.trains.value, before, roster)
     and if sent is some(cover) {
@@ -68,8 +57,8 @@ pub spec fn is_staffed(plan: Plan, role: Role, train: Int, sent: Cover?, roster:
 pub spec fn is_outcome(plan: Plan, relief: Relief, after: Plan) -> Bool {
   after.trains == plan.trains
     and after.rosters.vehicles == plan.rosters.vehicles
-    and is_staffed(plan, :driver, relief.train, relief.driver, after.rosters.drivers)
-    and is_staffed(plan, :conductor, relief.train, relief.conductor, after.rosters.conductors)
+    and is_covered(plan, :driver, relief.train, relief.driver, after.rosters.drivers)
+    and is_covered(plan, :conductor, relief.train, relief.conductor, after.rosters.conductors)
 }
 
 // Fails unless everyone's trains still join up.

@@ -1,5 +1,6 @@
 // Who works each train in one role. Vehicles follow the same rules as people, so they have a roster
 // too. Trains are known by their positions in the timetable, which is in order of departure.
+import ./covers { Cover }
 import ./timetable { Minutes, Time, Train }
 
 pub type Role = vehicle | driver | conductor
@@ -138,9 +139,6 @@ pub fn Roster.duty_from(self, first: Size) -> List<Size> {
 
   duty
 }
-
-// A spare takes over someone's trains, from one that's given with this up to `last`.
-pub data Cover { spare: Size, last: Size }
 
 // The spare has the train `first`, and those of whoever was to work that up to the cover's last.
 // Every other train has the member that it had.

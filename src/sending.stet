@@ -1,39 +1,41 @@
 // The spares who have been sent, and the trains that they took. A list of sendings is in the order
-// in which they were sent.
-import ./plan { Plan, Relief }
-import ./roster { Cover, Role, Roster }
-import ./sending_spec { is_posted }
+// in which they were sent. covers.stet says how these types relate to the others.
+import ./covers { Cover, Relief }
+import ./plan { Plan }
+import ./roster { Role, Roster }
+import ./sending_spec { is_sent }
 
-// A spare, and the trains that they took when they were sent, in the order of the day.
-pub data Posting { spare: Size, trains: List<Size> } where trains.size > 0
+// A Cover once it has been sent: its spare, and the trains that they took then, in the order of the
+// day.
+pub data SentCover { spare: Size, trains: List<Size> } where trains.size > 0
 
-pub fn Posting.last(self) -> Size { @trains[@trains.size - 1] }
+pub fn SentCover.last(self) -> Size { @trains[@trains.size - 1] }
 
-// A relief that has been made. Its trains stay the same whatever is sent or taken back later.
-pub data Sending { train: Size, driver: Posting? = none, conductor: Posting? = none }
+// A Relief once it has been sent. Its trains stay the same whatever is sent or taken back later.
+pub data Sending { train: Size, driver: SentCover? = none, conductor: SentCover? = none }
 
 // `plan` is as it was before the relief.
 pub fn Sending.new(relief: Relief, plan: Plan) -> Sending {
   claim result.train == relief.train
-  claim is_posted(result.driver, relief.driver, plan.rosters.drivers, relief.train)
-  claim is_posted(result.conductor, relief.conductor, plan.rosters.conductors, relief.train)
+  claim is_sent(result.driver, relief.driver, plan.rosters.drivers, relief.train)
+  claim is_sent(result.conductor, relief.conductor, plan.rosters.conductors, relief.train)
 
   Sending {
     train: relief.train,
-    driver: posting_for(relief.driver, plan.rosters.drivers, relief.train),
-    conductor: posting_for(relief.conductor, plan.rosters.conductors, relief.train),
+    driver: sent_cover(relief.driver, plan.rosters.drivers, relief.train),
+    conductor: sent_cover(relief.conductor, plan.rosters.conductors, relief.train),
   }
 }
 
-fn posting_for(sent: Cover?, roster: Roster, first: Size) -> Posting? {
-  claim is_posted(result, sent, roster, first)
+fn sent_cover(proposed: Cover?, roster: Roster, first: Size) -> SentCover? {
+  claim is_sent(result, proposed, roster, first)
 
-  cover = try sent
+  cover = try proposed
   trains = roster.duty_from(first).filter(train => train <= cover.last)
-  Posting { spare: cover.spare, trains }
+  SentCover { spare: cover.spare, trains }
 }
 
-pub fn Sending.of(self, role: Role) -> Posting? {
+pub fn Sending.of(self, role: Role) -> SentCover? {
   match role {
     :vehicle => none
     :driver => @driver
@@ -41,6 +43,6 @@ pub fn Sending.of(self, role: Role) -> Posting? {
   }
 }
 
-pub fn Sending.postings(self) -> List<(Role, Posting)> {
+pub fn Sending.covers(self) -> List<(Role, SentCover)> {
   Role.all.filter_map(role => (role, try @of(role)))
 }

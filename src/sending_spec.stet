@@ -1,18 +1,19 @@
 // Who works each train once spares have been sent, in the words that app and take_back are proved
 // against. None of this is run.
+import ./covers { Cover }
 import ./day { Day, total_lateness }
 import ./offer_spec { keeps_hours }
 import ./plan { Plan }
-import ./roster { Cover, Role, Roster, is_reworked }
-import ./sending { Posting, Sending }
+import ./roster { Role, Roster, is_reworked }
+import ./sending { Sending, SentCover }
 import ./spares { Spares }
 import ./take_back { TakeBack }
 
 // The spare who took the train in that role by this sending, if one did.
 pub spec fn taker(sending: Sending, role: Role, train: Size) -> Size? {
   if role is :vehicle { return none }
-  posting = (if role is :driver { sending.driver } else { sending.conductor }) else return none
-  if posting.trains.has(train) { posting.spare } else { none }
+  sent = (if role is :driver { sending.driver } else { sending.conductor }) else return none
+  if sent.trains.has(train) { sent.spare } else { none }
 }
 
 // The spare of the latest sending that took the train, or else its booked member.
@@ -40,16 +41,14 @@ pub spec fn is_made_by(sendings: [Sending], booked: Plan, plan: Plan) -> Bool {
     and is_worked_by(sendings, booked, :conductor, plan.rosters.conductors)
 }
 
-// The posting has the cover's spare, and just the trains that the cover takes in this roster.
-pub spec fn is_posted(posted: Posting?, sent: Cover?, roster: Roster, first: Int) -> Bool {
-  cover = sent else return posted is none
-  posting = posted else return false
-  posting.spare == cover.spare
-    and 0 <= first < roster.jobs.size
-    and every train, job in roster.jobs {
-      posting.trains.has(train)
-        == (first <= train <= cover.last and job.member == roster.jobs[first].member)
-    }
+// The sent cover has the cover's spare, and just the trains that the cover takes in this roster.
+pub spec fn is_sent(made: SentCover?, proposed: Cover?, roster: Roster, first: Int) -> Bool {
+  cover = proposed else return made is none
+  sent = made else return false
+  sent.spare == cover.spare and 0 <= first < roster.jobs.size and every train, job in roster.jobs {
+    sent.trains.has(train)
+      == (first <= train <= cover.last and job.member == roster.jobs[first].member)
+  }
 }
 
 // If it's allowed, it leaves the day of the sendings that are kept. Its saving is what that takes

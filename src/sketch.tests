@@ -1,7 +1,8 @@
 // Builds small days for the tests.
+import ./covers { Cover }
 import ./load { Files, load }
 import ./plan { Plan, Rosters }
-import ./roster { Cover, Member, Role, Roster, Rule }
+import ./roster { Member, Role, Roster, Rule }
 import ./timetable { Delay, Minutes, Time, Train }
 
 // A train that begins and ends at the one station, and the members who work it.

@@ -1,11 +1,12 @@
 // Who could be sent in, and what that would save.
+import ./covers { Cover, Relief }
 import ./day { Day, total_lateness }
 import ./forecast { forecast }
 import ./offer_spec { forecast_comes_true, is_sound, is_within_hours, keeps_hours }
-import ./plan { Plan, Relief, is_outcome, is_staffed }
+import ./plan { Plan, is_covered, is_outcome }
 import ./relief_spec { days_begin_alike }
 import ./replay { Trip, replay }
-import ./roster { Clash, Cover, Role, Roster, is_idle }
+import ./roster { Clash, Role, Roster, is_idle }
 
 pub data Offer {
   relief: Relief,
@@ -83,30 +84,28 @@ fn at_station(spares: [Size], plan: Plan, role: Role, position: Size) -> List<Si
 
 // A role's roster with a cover made in it, or with none. Each is tried in many whole crews, so it's
 // only built once.
-data Staffing { cover: Cover?, roster: Roster, trains_covered: Size }
+data CoveredRoster { cover: Cover?, roster: Roster, trains_covered: Size }
 
-spec fn are_for(staffings: [Staffing], plan: Plan, role: Role, train: Int) -> Bool {
-  every staffing in staffings {
-    is_staffed(plan, role, train, staffing.cover, staffing.roster)
-  }
+spec fn are_for(rosters: [CoveredRoster], plan: Plan, role: Role, train: Int) -> Bool {
+  every covered in rosters { is_covered(plan, role, train, covered.cover, covered.roster) }
 }
 
 // A spare at the train's station, with the covers that leave everyone's trains joined up.
 data Candidate {
-  staffings: List<Staffing>,
+  rosters: List<CoveredRoster>,
   // Someone who comes before them would do just as well in any whole crew.
   is_outdone: Bool,
 }
 
 fn Spares.candidates(self, plan: Plan, role: Role, train: Size) -> List<Candidate> {
-  claim every candidate in result { are_for(candidate.staffings, plan, role, train) }
+  claim every candidate in result { are_for(candidate.rosters, plan, role, train) }
 
   roster = plan.rosters.of(role)
   here = at_station(@of(role), plan, role, train)
   var candidates = List<Candidate>()
   for at, spare in here {
     candidates.push(Candidate {
-      staffings: staffings_by(spare, plan, role, train),
+      rosters: rosters_covered_by(spare, plan, role, train),
       is_outdone: here[..at].any(
         other => does_as_well(roster, other, spare, plan.trains[train].departs)
       ),
@@ -116,18 +115,18 @@ fn Spares.candidates(self, plan: Plan, role: Role, train: Size) -> List<Candidat
   candidates
 }
 
-fn staffings_by(spare: Size, plan: Plan, role: Role, train: Size) -> List<Staffing> {
+fn rosters_covered_by(spare: Size, plan: Plan, role: Role, train: Size) -> List<CoveredRoster> {
   claim are_for(result, plan, role, train)
 
   before = plan.rosters.of(role)
-  var staffings = List<Staffing>()
+  var rosters = List<CoveredRoster>()
   for at, last in before.duty_from(train) {
     cover = Cover { spare, last }
     roster = before.relieved(plan.trains.value, train, cover) catch Clash(_) { continue }
-    staffings.push(Staffing { cover, roster, trains_covered: at + 1 })
+    rosters.push(CoveredRoster { cover, roster, trains_covered: at + 1 })
   }
 
-  staffings
+  rosters
 }
 
 // Two spares at one station, who have signed on and have no trains, differ only in their hours.
@@ -153,23 +152,23 @@ fn Spares.try_all(self, day: Day, train: Size) -> List<Attempt> {
   conductors = @candidates(day.plan, :conductor, train)
   if drivers.is_empty() and conductors.is_empty() { return [] }
 
-  same_driver = [Staffing { cover: none, roster: day.plan.rosters.drivers, trains_covered: 0 }]
+  same_driver = [CoveredRoster { cover: none, roster: day.plan.rosters.drivers, trains_covered: 0 }]
   same_conductor = [
-    Staffing { cover: none, roster: day.plan.rosters.conductors, trains_covered: 0 },
+    CoveredRoster { cover: none, roster: day.plan.rosters.conductors, trains_covered: 0 },
   ]
   var attempts = List<Attempt>()
   for driver in drivers {
-    attempts += @try_each(day, train, driver.staffings, same_conductor)
+    attempts += @try_each(day, train, driver.rosters, same_conductor)
   }
 
   for conductor in conductors {
-    attempts += @try_each(day, train, same_driver, conductor.staffings)
+    attempts += @try_each(day, train, same_driver, conductor.rosters)
   }
 
   for driver in drivers {
     for conductor in conductors {
       if driver.is_outdone or conductor.is_outdone { continue }
-      attempts += @try_each(day, train, driver.staffings, conductor.staffings)
+      attempts += @try_each(day, train, driver.rosters, conductor.rosters)
     }
   }
 
@@ -180,8 +179,8 @@ fn Spares.try_each(
   self,
   day: Day,
   train: Size,
-  drivers: [Staffing],
-  conductors: [Staffing],
+  drivers: [CoveredRoster],
+  conductors: [CoveredRoster],
 ) -> List<Attempt> {
   proved require are_for(drivers, day.plan, :driver, train)
   proved require are_for(conductors, day.plan, :conductor, train)
@@ -275,9 +274,15 @@ spec fn Spares.are_true(self, attempts: [Attempt], day: Day, train: Int) -> Bool
   }
 }
 
-fn Spares.try_out(self, day: Day, train: Size, driver: Staffing, conductor: Staffing) -> Attempt {
-  proved require is_staffed(day.plan, :driver, train, driver.cover, driver.roster)
-  proved require is_staffed(day.plan, :conductor, train, conductor.cover, conductor.roster)
+fn Spares.try_out(
+  self,
+  day: Day,
+  train: Size,
+  driver: CoveredRoster,
+  conductor: CoveredRoster,
+) -> Attempt {
+  proved require is_covered(day.plan, :driver, train, driver.cover, driver.roster)
+  proved require is_covered(day.plan, :conductor, train, conductor.cover, conductor.roster)
   claim result.offer.relief.train == train
   claim if result.over_hours.is_empty() { is_sound(result.offer, self, day) }
 

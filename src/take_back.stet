@@ -56,8 +56,8 @@ fn roster_with(sendings: [Sending], booked: Plan, role: Role) -> Roster {
       assigned[train] == worker(job.member, sendings[..done], role, train)
     }
 
-    posting = sending.of(role) else continue
-    for train in posting.trains { assigned[train] = posting.spare }
+    cover = sending.of(role) else continue
+    for train in cover.trains { assigned[train] = cover.spare }
   }
 
   Roster.new(booked.trains.value, roster.members, roster.rules, assigned)

@@ -1,7 +1,7 @@
 // The sendings that t lists, and taking one back.
 import ./app { App }
+import ./covers { Relief }
 import ./drawn { position_of }
-import ./plan { Relief }
 import ./sample { sample_files, sample_signing_off, sample_with_vic, with_sam_late }
 import ./screen {
   after_keys, at, cover_notes, down, escape, notes_of, opened, rows_of, screen_of, sending,

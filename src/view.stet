@@ -98,11 +98,11 @@ fn keys(edit app: App) {
   if ui.is_pressed(:char('s'), help: "spare") { app.open_offers() }
   if ui.is_pressed(:char('w'), help: "where") { app.start_search() }
   if ui.is_pressed(:char('c'), help: "compare") { app.open_comparison() }
-  if not app.trials.is_empty() and ui.is_pressed(:char('u'), help: "undo") { app.undo() }
+  if not app.snapshots.is_empty() and ui.is_pressed(:char('u'), help: "undo") { app.undo() }
   if ui.is_pressed(:char('q'), help: "quit") { ui.quit() }
 
   // The help wraps at any space. As one word, and last, this stays with its key at 80 columns.
-  if ui.is_pressed(:char('t'), help: if app.trials.is_empty() { "" } else { "takeback" }) {
+  if ui.is_pressed(:char('t'), help: if app.snapshots.is_empty() { "" } else { "takeback" }) {
     app.open_take_backs()
   }
 

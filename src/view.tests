@@ -127,7 +127,7 @@ test "any keys on any screen leave a day that adds up, and undoing restores it" 
     expect 0 <= app.minutes_lost_so_far() <= app.day().minutes_lost()
   }
 
-  while not app.trials.is_empty() { app.undo() }
+  while not app.snapshots.is_empty() { app.undo() }
   expect app.day().trips == app.booked.trips
 }
 

@@ -6,7 +6,7 @@ import ./handover { Handover, covers_left, find_cover, is_resumed }
 import ./layout { Part }
 import ./plan { Plan }
 import ./roster { Role }
-import ./sending { Posting }
+import ./sending { SentCover }
 import ./spares { Offer, Person, RuledOut }
 import ./take_back { Misfit, TakeBack }
 import ./timetable { clock }
@@ -186,9 +186,9 @@ pub fn spare_name(plan: Plan, role: Role, spare: Size) -> List<Part> {
 }
 
 // A sentence, in phrases that each have one name.
-pub fn sending(plan: Plan, role: Role, posting: Posting) -> List<Text> {
-  (first, last) = (plan.trains[posting.trains[0]], plan.trains[posting.last()])
-  spare = layout.in_full(spare_name(plan, role, posting.spare))
+pub fn sending(plan: Plan, role: Role, cover: SentCover) -> List<Text> {
+  (first, last) = (plan.trains[cover.trains[0]], plan.trains[cover.last()])
+  spare = layout.in_full(spare_name(plan, role, cover.spare))
   ["Sent {spare}", "from {first.name}", "at {first.from}", "to {last.name}"]
 }
 
