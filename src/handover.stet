@@ -1,7 +1,7 @@
 // Who took which trains from whom. In a list, a role's handovers are in the order of sending.
 import ./plan { Plan }
 import ./roster { Role }
-import ./sending { Sending, SentCover }
+import ./sending { Sending, SentCover, workers_after }
 
 // A SentCover as it turns out among the sendings that stand, or one piece of it.
 pub data Handover {
@@ -15,28 +15,27 @@ pub data Handover {
 
 pub fn Handover.last(self) -> Size { @trains[@trains.size - 1] }
 
-// Goes through the sendings from the booked plan. Each cover gives one handover, unless an earlier
-// sending has been taken back. Then it gives one for each row of trains that it takes from one
-// person, and none for those that its spare has already.
+// Each cover gives one handover, unless an earlier sending has been taken back. Then it gives one
+// for each row of trains that it takes from one person, and none for those that its spare has
+// already.
 pub fn handovers_in(sendings: [Sending], booked: Plan) -> List<Handover> {
   var handovers = List<Handover>()
   for role in Role.all {
-    var members = booked.rosters.of(role).jobs.map(job => job.member)
-    for sending in sendings {
-      if sending.of(role) is some(cover) { handovers += hand_over(edit members, role, cover) }
-    }
+    _ = workers_after(sendings, booked, role, (cover, workers) => {
+      handovers += hand_over(role, cover, workers)
+    })
   }
 
   handovers
 }
 
-// `members` has whoever works each train.
-fn hand_over(edit members: List<Size>, role: Role, cover: SentCover) -> List<Handover> {
+// `workers` has whoever works each train before the cover.
+fn hand_over(role: Role, cover: SentCover, workers: [Size]) -> List<Handover> {
   var handovers = List<Handover>()
   for train in cover.trains {
-    relieved = replace(edit members[train], cover.spare)
+    relieved = workers[train]
     if relieved == cover.spare { continue }
-    resumes = members[train..].find(relieved).map(later => Size(train + later))
+    resumes = workers[train + 1..].find(relieved).map(later => Size(train + 1 + later))
     var trains: List<Size> = [train]
     if handovers.last()?.resumes == train and handovers.pop() is some(so_far) {
       trains = so_far.trains + trains

@@ -3,7 +3,7 @@
 import ./covers { Cover, Relief }
 import ./plan { Plan }
 import ./roster { Role, Roster }
-import ./sending_spec { is_sent }
+import ./sending_spec { is_sent, worker }
 
 // A Cover once it has been sent: its spare, and the trains that they took then, in the order of the
 // day.
@@ -45,4 +45,32 @@ pub fn Sending.of(self, role: Role) -> SentCover? {
 
 pub fn Sending.covers(self) -> List<(Role, SentCover)> {
   Role.all.filter_map(role => (role, try @of(role)))
+}
+
+// Goes through the sendings from the booked roster, and returns who works each train in the end.
+// `on_cover` is given each cover in that role, and who worked each train just before it.
+pub fn workers_after(
+  sendings: [Sending],
+  booked: Plan,
+  role: Role,
+  on_cover: fn(SentCover, [Size]),
+) -> List<Size> {
+  claim result.size == booked.rosters.of(role).jobs.size
+  claim every train, job in booked.rosters.of(role).jobs {
+    result[train] == worker(job.member, sendings, role, train)
+  }
+
+  roster = booked.rosters.of(role)
+  var workers = roster.jobs.map(job => job.member)
+  for done, sending in sendings {
+    invariant every train, job in roster.jobs {
+      workers[train] == worker(job.member, sendings[..done], role, train)
+    }
+
+    cover = sending.of(role) else continue
+    on_cover(cover, workers)
+    for train in cover.trains { workers[train] = cover.spare }
+  }
+
+  workers
 }

@@ -53,9 +53,16 @@ pub fn Spares.of(self, role: Role) -> [Size] {
   }
 }
 
-// The spares in that role who'd arrive after signing off, on a day with this roster and these
-// trips.
-pub fn Spares.over_hours(self, role: Role, roster: Roster, trips: [Trip]) -> List<Person> {
+// The spares who'd arrive after signing off, on a day with these rosters and these trips.
+pub fn Spares.over_hours(self, drivers: Roster, conductors: Roster, trips: [Trip]) -> List<Person> {
+  claim result.is_empty()
+    == (is_within_hours(@drivers, drivers, trips)
+      and is_within_hours(@conductors, conductors, trips))
+
+  @over_hours_in(:driver, drivers, trips) + @over_hours_in(:conductor, conductors, trips)
+}
+
+fn Spares.over_hours_in(self, role: Role, roster: Roster, trips: [Trip]) -> List<Person> {
   claim result.is_empty() == is_within_hours(@of(role), roster, trips)
 
   var people = List<Person>()
@@ -289,8 +296,7 @@ fn Spares.try_out(
   relief = Relief { train, driver: driver.cover, conductor: conductor.cover }
   trips = forecast(day, driver.roster, conductor.roster)
   saves = day.trips.sum(trip => trip.arrives) - trips.sum(trip => trip.arrives)
-  over_hours =
-    @over_hours(:driver, driver.roster, trips) + @over_hours(:conductor, conductor.roster, trips)
+  over_hours = @over_hours(driver.roster, conductor.roster, trips)
   prove every after: Day {
     if is_outcome(day.plan, relief, after.plan) {
       saves == total_lateness(day) - total_lateness(after)

@@ -2,8 +2,8 @@
 import ./day { Day }
 import ./plan { Plan }
 import ./roster { Clash, Role, Roster }
-import ./sending { Sending }
-import ./sending_spec { are_true, is_true, is_worked_by, worker }
+import ./sending { Sending, workers_after }
+import ./sending_spec { are_true, is_true, is_worked_by }
 import ./spares { Person, Spares }
 
 pub type TakeBack =
@@ -39,8 +39,7 @@ fn try_keeping(kept: [Sending], booked: Plan, spares: Spares, day: Day) -> TakeB
   }
 
   after = Day.new(booked.with_crews(drivers, conductors))
-  late = spares.over_hours(:driver, after.plan.rosters.drivers, after.trips)
-    + spares.over_hours(:conductor, after.plan.rosters.conductors, after.trips)
+  late = spares.over_hours(after.plan.rosters.drivers, after.plan.rosters.conductors, after.trips)
   if not late.is_empty() { return :over_hours(late) }
   :allowed(day.minutes_lost() - after.minutes_lost(), Frozen.of(after))
 }
@@ -50,15 +49,6 @@ fn roster_with(sendings: [Sending], booked: Plan, role: Role) -> Roster {
   claim if succeeds { is_worked_by(sendings, booked, role, result) }
 
   roster = booked.rosters.of(role)
-  var assigned = roster.jobs.map(job => job.member)
-  for done, sending in sendings {
-    invariant every train, job in roster.jobs {
-      assigned[train] == worker(job.member, sendings[..done], role, train)
-    }
-
-    cover = sending.of(role) else continue
-    for train in cover.trains { assigned[train] = cover.spare }
-  }
-
-  Roster.new(booked.trains.value, roster.members, roster.rules, assigned)
+  workers = workers_after(sendings, booked, role, (_, _) => {})
+  Roster.new(booked.trains.value, roster.members, roster.rules, workers)
 }
