@@ -514,91 +514,3 @@ pub spec fn explain_trip(
   explain_waits(shares, trip.waits, trip.waits.size, plan, trips, earlier)
     and explain_route(shares, trip.departs - booked.departs, booked.delays, earlier.size)
 }
-
-pub proof fn blame_for_joined(older: [Share], newer: [Share]) {
-  claim every late: Int {
-    began = older.sum(share => share.minutes)
-    blame_for(older + newer, late)
-      == if late < began { blame_for(older, late) } else { blame_for(newer, late - began) }
-  }
-}
-
-pub proof fn blame_for_newer(older: [Share], newer: [Share], late: Int) {
-  require late >= older.sum(share => share.minutes)
-  claim blame_for(older + newer, late) == blame_for(newer, late - older.sum(share => share.minutes))
-}
-
-pub proof fn no_break_is_added(
-  older: [Share],
-  newer: [Share],
-  plan: Plan,
-  trips: [Trip],
-  earlier: [List<Share>],
-) {
-  require trace_breaks(older, plan, trips, earlier)
-  require every share in newer { not share.blame.is_extra_break }
-  claim trace_breaks(older + newer, plan, trips, earlier)
-}
-
-pub proof fn break_is_added(
-  older: [Share],
-  share: Share,
-  plan: Plan,
-  trips: [Trip],
-  earlier: [List<Share>],
-) {
-  require trace_breaks(older, plan, trips, earlier)
-  require is_traced(share.blame, older, plan, trips, earlier)
-  claim trace_breaks(older + [share], plan, trips, earlier)
-}
-
-pub proof fn culprit_is_no_scapegoat(shares: [Share], at: Int, slack: Int) {
-  require is_culprit(shares, at, slack)
-  claim is_no_scapegoat(shares[at].blame.origin, shares, slack)
-
-  prove every origin: Origin {
-    if minutes_from(shares, origin) > max(slack, 0) {
-      minutes_from(shares, shares[at].blame.origin) > slack
-    }
-  } by {
-    large_goes_over(shares, origin, slack)
-  }
-}
-
-proof fn large_goes_over(shares: [Share], origin: Origin, slack: Int) {
-  require minutes_from(shares, origin) > max(slack, 0)
-  claim any at, share in shares { share.blame.origin == origin and is_over(shares, at, slack) }
-  decreases shares.size
-
-  newest = shares.size - 1
-  if shares[newest].blame.origin != origin { large_goes_over(shares[..newest], origin, slack) }
-}
-
-pub proof fn trip_is_explained(
-  waited: [Share],
-  slowed: [Share],
-  plan: Plan,
-  trips: [Trip],
-  earlier: [List<Share>],
-) {
-  require earlier.size < trips.size and trips.size == plan.trains.size
-  require waited.sum(share => share.minutes)
-    == trips[earlier.size].departs - plan.trains[earlier.size].departs
-  require explain_waits(
-    waited,
-    trips[earlier.size].waits,
-    trips[earlier.size].waits.size,
-    plan,
-    trips,
-    earlier,
-  )
-  require explain_route(slowed, 0, plan.trains[earlier.size].delays, earlier.size)
-  require never_grows(waited, trips[earlier.size].waits, plan, earlier)
-  require trace_breaks(waited, plan, trips, earlier)
-  require every share in slowed { share.blame.link is none and not share.blame.is_extra_break }
-  claim explain_trip(waited + slowed, plan, trips, earlier)
-  claim trace_breaks(waited + slowed, plan, trips, earlier)
-  claim never_grows(waited + slowed, trips[earlier.size].waits, plan, earlier)
-
-  blame_for_joined(waited, slowed)
-}
