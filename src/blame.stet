@@ -3,15 +3,14 @@ part blame_proof
 
 import ./blame_spec {
   Overrun, as_booked, blame_for, cut_short, explain_route, explain_trip, explain_waits,
-  has_its_origin, is_blame_for_waiting, is_brought_on_by, is_culprit, is_due, is_fair,
-  is_no_scapegoat, is_over, is_own, is_own_plan, is_passed_over, is_tight, is_to_blame, is_traced,
-  is_usual, leads_back, minutes_from, never_grows, put_off, ready_on_time, slack_for, stretch_in,
-  stretches_in, taken_over, trace_breaks, usual_rest, with_no_delays,
+  is_blame_for_waiting, is_brought_on_by, is_culprit, is_due, is_fair, is_no_scapegoat, is_over,
+  is_own, is_own_plan, is_passed_over, is_tight, is_to_blame, is_traced, is_usual, leads_back,
+  minutes_from, never_grows, put_off, ready_on_time, slack_for, stretch_in, stretches_in,
+  taken_over, trace_breaks, usual_rest, with_no_delays,
 }
 import ./carrying { Carry, pass_on }
 import ./carrying_spec {
-  by_minute, first_passed, is_handed_on, minutes_waited, one_had, part, passed_in, stretch_of,
-  stretches_of,
+  by_minute, is_handed_on, minutes_waited, one_had, passed_in, stretch_of, stretches_of,
 }
 import ./plan { Plan }
 import ./replay { Trip, replay, spell_first }

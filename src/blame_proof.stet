@@ -135,22 +135,6 @@ spec fn fits(
       or ready_on_time(plan, trips, stretch.role, stretch.link, earlier.size) > booked.departs)
 }
 
-// The shares are the last train's minutes from `first` on, if that's known.
-spec fn start_at(
-  passed: [Share],
-  first: Int?,
-  wait: Wait,
-  plan: Plan,
-  trips: [Trip],
-  earlier: [List<Share>],
-) -> Bool {
-  stretch = stretch_in(wait, plan, trips, earlier) else return true
-  start = first else return true
-  source = earlier.get(stretch.link) else return false
-  start >= 0
-    and by_minute(passed) == part(by_minute(source), start, start + stretch.until - stretch.from)
-}
-
 proof fn handed_on_fits(
   passed: [Share],
   carries: [Carry?],
@@ -167,7 +151,6 @@ proof fn handed_on_fits(
   require is_handed_on(passed, carries, at, earlier)
 
   claim fits(passed, waits[at], plan, trips, earlier)
-  claim start_at(passed, first_passed(stretches, at, earlier), waits[at], plan, trips, earlier)
 
   prove stretch_of(carries[at]) == stretch_in(waits[at], plan, trips, earlier)
   waited_no_longer(waits, at, plan, trips, earlier)
@@ -222,7 +205,7 @@ spec fn is_divided_at(
     }
   }
 
-  is_blame_for_waiting(blame, wait, none, minute, plan, trips, earlier)
+  is_blame_for_waiting(blame, wait, [], minute, plan, trips, earlier)
 }
 
 proof fn minute_is_in_a_share(shares: [Share], late: Int) {
@@ -239,7 +222,6 @@ proof fn minute_is_explained(
   blame: Blame?,
   wait: Wait,
   passed: [Share],
-  first: Int?,
   minute: Int,
   plan: Plan,
   trips: [Trip],
@@ -248,17 +230,12 @@ proof fn minute_is_explained(
   require wait.from <= minute < wait.until
     and is_divided_at(blame, wait, passed, minute, plan, trips, earlier)
   require fits(passed, wait, plan, trips, earlier)
-    and start_at(passed, first, wait, plan, trips, earlier)
-  claim is_blame_for_waiting(blame, wait, first, minute, plan, trips, earlier)
-  claim has_its_origin(blame, wait, by_minute(passed), minute, plan, trips, earlier)
+  claim is_blame_for_waiting(blame, wait, by_minute(passed), minute, plan, trips, earlier)
 
   stretch = stretch_in(wait, plan, trips, earlier) else return
   overdue = minute - ready_on_time(plan, trips, stretch.role, stretch.link, earlier.size)
   late = passed.sum(share => share.minutes) - (stretch.until - overdue)
-  if 0 <= overdue < stretch.until and late >= 0 {
-    minute_is_in_a_share(passed, late)
-    if first is some(start) { minute_is_in_a_share(earlier[stretch.link], start + late) }
-  }
+  if 0 <= overdue < stretch.until and late >= 0 { minute_is_in_a_share(passed, late) }
 }
 
 proof fn wait_is_explained(
@@ -274,13 +251,11 @@ proof fn wait_is_explained(
   require earlier.size < plan.trains.size and 0 <= at < waits.size
 
   spec due = plan.trains[earlier.size].departs
-  spec first = first_passed(stretches_in(waits, plan, trips, earlier), at, earlier)
 
   require are_in_turn(waits, due) and shares.sum(share => share.minutes) == waits[at].from - due
   require explain_waits(shares, waits, at, plan, trips, earlier)
   require is_divided(added, waits[at], passed, plan, trips, earlier)
   require fits(passed, waits[at], plan, trips, earlier)
-    and start_at(passed, first, waits[at], plan, trips, earlier)
   require by_minute(passed) == passed_in(stretches_in(waits, plan, trips, earlier), at, earlier)
 
   claim explain_waits(shares + added, waits, at + 1, plan, trips, earlier)
@@ -288,35 +263,11 @@ proof fn wait_is_explained(
   blame_for_joined(shares, added)
 
   prove every minute in waits[at].from..waits[at].until {
-    is_blame_for_waiting(
-      blame_for(shares + added, minute - due),
-      waits[at],
-      first,
-      minute,
-      plan,
-      trips,
-      earlier,
-    )
-      and has_its_origin(
-        blame_for(shares + added, minute - due),
-        waits[at],
-        by_minute(passed),
-        minute,
-        plan,
-        trips,
-        earlier,
-      )
+    blame = blame_for(shares + added, minute - due)
+    is_blame_for_waiting(blame, waits[at], by_minute(passed), minute, plan, trips, earlier)
   } by {
-    minute_is_explained(
-      blame_for(added, minute - waits[at].from),
-      waits[at],
-      passed,
-      first,
-      minute,
-      plan,
-      trips,
-      earlier,
-    )
+    newer = blame_for(added, minute - waits[at].from)
+    minute_is_explained(newer, waits[at], passed, minute, plan, trips, earlier)
   }
 }
 

@@ -1,7 +1,7 @@
 // Where a late minute came from, in the words that the attribution is proved against. None of this
 // is run. `earlier` has the shares of all the trains before the one in question.
 import ./blame { Blame, Origin, Share }
-import ./carrying_spec { Stretch, first_passed, passed_in }
+import ./carrying_spec { Stretch, passed_in }
 import ./plan { Plan }
 import ./replay { Trip, replay }
 import ./replay_spec { after_break, before_break, spell_start }
@@ -199,15 +199,6 @@ pub spec fn is_tight(blame: Blame, train: Int) -> Bool {
     and not blame.is_extra_break
 }
 
-// The minute was passed on from that late minute of the train `link`.
-pub spec fn is_passed_on(blame: Blame, earlier: [List<Share>], link: Int, late: Int) -> Bool {
-  blame.link is some(linked)
-    and linked == link
-    and link < earlier.size
-    and blame_for(earlier[link], late) is some(passed)
-    and blame.origin == passed.origin
-}
-
 // Some of the share's minutes come after the first `slack`.
 pub spec fn is_over(shares: [Share], at: Int, slack: Int) -> Bool {
   0 <= at < shares.size and shares[..=at].sum(share => share.minutes) > slack
@@ -367,13 +358,12 @@ pub spec fn stretches_in(
   waits.map(wait => stretch_in(wait, plan, trips, earlier))
 }
 
-// The blame is the one that the rules give that minute of the wait. `first` is the first of the
-// last train's minutes that the wait passes on. If a delay comes two ways, that's none, and only
-// `has_its_origin` says which they are.
+// The blame is the one that the rules give that minute of the wait. `passed` has the origins of the
+// minutes that the wait passes on.
 pub spec fn is_blame_for_waiting(
   blame: Blame?,
   wait: Wait,
-  first: Int?,
+  passed: [Origin],
   minute: Int,
   plan: Plan,
   trips: [Trip],
@@ -401,50 +391,21 @@ pub spec fn is_blame_for_waiting(
   if overdue < 0 { return is_tight(given, train) }
   lateness = earlier[last].sum(share => share.minutes)
   if overdue < lateness {
-    // The plan is only blamed if they'd have kept the train waiting anyway.
-    is_plans_fault =
-      is_tight(given, train) and plan.trains.get(train) is some(booked) and ready > booked.departs
-    is_carried = given.link == last and not given.is_extra_break
-    start = first else return is_plans_fault or is_carried
+    // The minutes that are passed on fill the wait from its end.
+    late = passed.size - (min(wait.until - ready, lateness) - overdue)
 
-    // The minutes run from `start` as far as the train has them, and fill the wait from its end.
-    (from, until) = (max(wait.from - ready, 0), min(wait.until - ready, lateness))
-    late = min(start + until - from, lateness) - (until - overdue)
-    return if late < start {
-      is_plans_fault
-    } else {
-      is_carried and is_passed_on(given, earlier, last, late)
+    // The plan is only blamed for the rest if they'd have kept the train waiting anyway.
+    if late < 0 {
+      return is_tight(given, train)
+        and plan.trains.get(train) is some(booked)
+        and ready > booked.departs
     }
+
+    return passed.get(late) == given.origin and given.link == last and not given.is_extra_break
   }
 
   // Its origin and its link are given by `trace_breaks`.
   given.is_extra_break and given.cause == wait.cause and need is :rest(_)
-}
-
-// If the lateness of the member's last train could explain the minute, it has just the origin that
-// the rules give it. `passed` has the origins of the minutes that the wait passes on. They fill the
-// stretch from its end, and any minutes before them are "Tight plan".
-pub spec fn has_its_origin(
-  blame: Blame?,
-  wait: Wait,
-  passed: [Origin],
-  minute: Int,
-  plan: Plan,
-  trips: [Trip],
-  earlier: [List<Share>],
-) -> Bool {
-  opaque
-
-  stretch = stretch_in(wait, plan, trips, earlier) else return true
-  overdue = minute - ready_on_time(plan, trips, stretch.role, stretch.link, earlier.size)
-  if not (0 <= overdue < stretch.until) { return true }
-  given = blame else return false
-  late = passed.size - (stretch.until - overdue)
-  if late < 0 { return is_tight(given, earlier.size) }
-  given.origin == passed[late]
-    and given.link is some(link)
-    and link == stretch.link
-    and not given.is_extra_break
 }
 
 // Each minute of the first `count` waits has the right blame in the shares, which begin when the
@@ -460,25 +421,9 @@ pub spec fn explain_waits(
   booked = plan.trains.get(earlier.size) else return false
   every at in 0..min(count, waits.size) {
     every minute in waits[at].from..waits[at].until {
-      late = minute - booked.departs
-      is_blame_for_waiting(
-        blame_for(shares, late),
-        waits[at],
-        first_passed(stretches_in(waits, plan, trips, earlier), at, earlier),
-        minute,
-        plan,
-        trips,
-        earlier,
-      )
-        and has_its_origin(
-          blame_for(shares, late),
-          waits[at],
-          passed_in(stretches_in(waits, plan, trips, earlier), at, earlier),
-          minute,
-          plan,
-          trips,
-          earlier,
-        )
+      blame = blame_for(shares, minute - booked.departs)
+      passed = passed_in(stretches_in(waits, plan, trips, earlier), at, earlier)
+      is_blame_for_waiting(blame, waits[at], passed, minute, plan, trips, earlier)
     }
   }
 }

@@ -5,11 +5,12 @@ part carrying_proof
 import ./blame { Blame, Origin, Share }
 import ./blame_spec { minutes_from }
 import ./carrying_spec {
-  Stretch, all_brought, are_possible, brought_in, brought_off, by_minute, first_passed, is_charged,
-  is_handed_on, is_sole_way, minutes_waited, newest_of, not_brought, one_had, overlap, part,
-  passed_in, repeated, shares_of, stretches_of, waited_off,
+  Stretch, all_brought, are_possible, brought_in, brought_off, by_minute, is_charged, is_handed_on,
+  minutes_waited, newest_of, not_brought, one_had, part, passed_in, repeated, shares_of,
+  stretches_of, waited_off,
 }
 import ./roster { Role }
+import ./sole_way_spec { are_the_newest, newest_are_passed }
 import ./waiting { Cause, Need }
 
 // A wait for a member that the lateness of their last train, `link`, could explain. It runs from
@@ -29,6 +30,13 @@ pub fn pass_on(carries: [Carry?], earlier: [List<Share>]) -> List<List<Share>> {
   claim every at, shares in result { is_handed_on(shares, carries, at, earlier) }
   claim every at, shares in result {
     by_minute(shares) == passed_in(stretches_of(carries), at, earlier)
+  }
+
+  // This follows from that rule, and is a check on it.
+  claim every at, shares in result {
+    are_the_newest(by_minute(shares), stretches_of(carries), at, earlier)
+  } by {
+    newest_are_passed(stretches_of(carries), at, earlier)
   }
 
   claim every origin: Origin {
@@ -80,7 +88,7 @@ fn pool_minutes(carries: [Carry?], earlier: [List<Share>]) -> Pools {
   var pools = Pools(), taken = List<Share>()
   for at, item in carries {
     invariant is_pooled(pools, stretches_of(carries), at, earlier)
-    invariant is_taken(taken, pools, stretches_of(carries), at, earlier)
+    invariant is_taken(taken, pools, stretches_of(carries), at)
     invariant have_brought(pools, stretches_of(carries)[..at], earlier)
     invariant by_minute(taken) == all_brought(stretches_of(carries)[..at], earlier)
 

@@ -29,26 +29,11 @@ proof fn part_has_fewer(minutes: [Origin], from: Int, until: Int) {
 
 // Leaving out what has been taken.
 
-// `taken` has just the shares' newest `count` minutes, and any from origins that they don't have.
-spec fn has_newest(taken: [Share], shares: [Share], count: Int) -> Bool {
-  every origin: Origin {
-    if minutes_from(shares, origin) > 0 {
-      minutes_from(taken, origin) == newest_of(by_minute(shares), count).count_of(origin)
-    }
-  }
-}
-
 spec fn is_left(left: [Share], shares: [Share], taken: [Share]) -> Bool {
   minutes = by_minute(shares)
   (every origin: Origin {
     minutes_from(left, origin) == max(minutes_from(shares, origin) - minutes_from(taken, origin), 0)
-  })
-    and by_minute(left).size >= minutes.size - by_minute(taken).size
-    and every count in 0..=minutes.size {
-      if has_newest(taken, shares, count) {
-        by_minute(left) == part(minutes, 0, minutes.size - count)
-      }
-    }
+  }) and by_minute(left).size >= minutes.size - by_minute(taken).size
 }
 
 spec fn is_owed(to_drop: Map<Origin, Int>, taken: [Share], seen: [Share]) -> Bool {
@@ -57,36 +42,11 @@ spec fn is_owed(to_drop: Map<Origin, Int>, taken: [Share], seen: [Share]) -> Boo
   }
 }
 
-// `left` has what's left of the shares from `at` on, newest first.
+// `left` has what's left of the shares from `at` on.
 spec fn is_left_of(left: [Share], shares: [Share], at: Int, taken: [Share]) -> Bool {
-  minutes = by_minute(shares)
-  0 <= at <= shares.size
-    and (every origin: Origin {
-      minutes_from(left, origin)
-        == max(minutes_from(shares[at..], origin) - minutes_from(taken, origin), 0)
-    })
-    and every count in 0..=minutes.size {
-      if has_newest(taken, shares, count) {
-        by_minute(left.reversed())
-          == part(minutes, by_minute(shares[..at]).size, minutes.size - count)
-      }
-    }
-}
-
-proof fn run_is_cut(older: [Origin], origin: Origin, run: Int, newer: [Origin], count: Int) {
-  require run >= 0
-
-  spec all = older + repeated(origin, run) + newer
-  spec dropped = min(max(count - newer.size, 0), run)
-  claim min(max(newest_of(all, count).count_of(origin) - newer.count_of(origin), 0), run) == dropped
-  claim part(all, older.size, all.size - count)
-    == repeated(origin, run - dropped) + part(all, older.size + run, all.size - count)
-
-  if count <= newer.size {} else if count <= newer.size + run {
-    prove newest_of(all, count) == repeated(origin, count - newer.size) + newer
-  } else {
-    prove newest_of(all, count)
-      == newest_of(older, count - newer.size - run) + repeated(origin, run) + newer
+  0 <= at <= shares.size and every origin: Origin {
+    minutes_from(left, origin)
+      == max(minutes_from(shares[at..], origin) - minutes_from(taken, origin), 0)
   }
 }
 
@@ -120,19 +80,6 @@ proof fn share_is_cut(
   if after.last() is some(kept) and dropped < run {
     prove after.reversed() == [kept] + left.reversed()
     by_minute_joined([kept], left.reversed())
-  }
-
-  by_minute_joined(shares[..=at], shares[at + 1..])
-  prove shares[..=at] + shares[at + 1..] == shares
-  prove by_minute(shares[..=at]) == by_minute(shares[..at]) + repeated(origin, run)
-  prove minutes_from(shares, origin) > 0
-  prove every count in 0..=by_minute(shares).size {
-    if has_newest(taken, shares, count) {
-      by_minute(after.reversed())
-        == part(by_minute(shares), by_minute(shares[..at]).size, by_minute(shares).size - count)
-    }
-  } by {
-    run_is_cut(by_minute(shares[..at]), origin, run, by_minute(shares[at + 1..]), count)
   }
 }
 
@@ -209,21 +156,9 @@ spec fn is_pooled(pools: Pools, stretches: [Stretch?], count: Int, earlier: [Lis
     and (every link: Size {
       every done in 0..=count { is_enough(pools, link, stretches, done, earlier) }
     })
-    and every link: Size {
-      if is_sole_way(link, stretches, earlier) {
-        by_minute(pool_of(pools, link))
-          == newest_of(by_minute(shares_of(earlier, link)), waited_off(link, stretches[..count]))
-      }
-    }
 }
 
-spec fn is_taken(
-  taken: [Share],
-  pools: Pools,
-  stretches: [Stretch?],
-  count: Int,
-  earlier: [List<Share>],
-) -> Bool {
+spec fn is_taken(taken: [Share], pools: Pools, stretches: [Stretch?], count: Int) -> Bool {
   0 <= count <= stretches.size
     and by_minute(taken).size <= minutes_waited(stretches[..count])
     and (every origin: Origin { pooled(pools, origin) == minutes_from(taken, origin) })
@@ -232,17 +167,6 @@ spec fn is_taken(
         minutes_from(pool_of(pools, link), origin) <= minutes_from(taken, origin)
       }
     })
-    and every link: Size {
-      if is_sole_way(link, stretches, earlier) {
-        has_newest(taken, shares_of(earlier, link), waited_off(link, stretches[..count]))
-      }
-    }
-}
-
-proof fn newest_grows(minutes: [Origin], count: Int, more: Int) {
-  require count >= 0 and more >= 0
-  claim newest_of(minutes, count + more)
-    == newest_of(part(minutes, 0, minutes.size - count), more) + newest_of(minutes, count)
 }
 
 proof fn pool_grows(
@@ -261,17 +185,15 @@ proof fn pool_grows(
   require stretches[at] is some(stretch)
     and stretch.link == link
     and stretch.until - stretch.from == wanted
-  require is_pooled(pools, stretches, at, earlier)
-    and is_taken(taken, pools, stretches, at, earlier)
+  require is_pooled(pools, stretches, at, earlier) and is_taken(taken, pools, stretches, at)
   require is_left(left, earlier[link], taken)
     and by_minute(newest) == newest_of(by_minute(left), wanted)
   require is_changed(after, pools, link) and pool_of(after, link) == newest + pool_of(pools, link)
   claim is_pooled(after, stretches, at + 1, earlier)
-  claim is_taken(taken + newest, after, stretches, at + 1, earlier)
+  claim is_taken(taken + newest, after, stretches, at + 1)
 
-  spec minutes = by_minute(earlier[link])
-  spec sooner = waited_off(link, stretches[..at])
   prove every origin: Origin { minutes_from(newest, origin) <= minutes_from(left, origin) }
+
   by_minute_joined(newest, pool_of(pools, link))
   prove every other: Size {
     waited_off(other, stretches[..=at])
@@ -285,42 +207,6 @@ proof fn pool_grows(
 
   prove every other: Size {
     every done in 0..=at { is_enough(after, other, stretches, done, earlier) }
-  }
-
-  prove if is_sole_way(link, stretches, earlier) {
-    newest_of(minutes, sooner + wanted) == by_minute(newest) + newest_of(minutes, sooner)
-  } by {
-    prove sooner >= 0
-    prove has_newest(taken, earlier[link], min(sooner, minutes.size))
-    prove by_minute(left) == part(minutes, 0, minutes.size - sooner)
-    newest_grows(minutes, sooner, wanted)
-  }
-
-  prove every other: Size {
-    if is_sole_way(other, stretches, earlier) {
-      has_newest(taken + newest, shares_of(earlier, other), waited_off(other, stretches[..=at]))
-    }
-  } by {
-    prove has_newest(taken, shares_of(earlier, other), waited_off(other, stretches[..at]))
-    prove every origin: Origin {
-      minutes_from(taken + newest, origin)
-        == minutes_from(taken, origin) + by_minute(newest).count_of(origin)
-    }
-
-    if other == link {
-      prove has_newest(taken + newest, earlier[link], sooner + wanted)
-    } else {
-      prove not overlap(earlier, other, link)
-      prove every origin: Origin {
-        if minutes_from(shares_of(earlier, other), origin) > 0 { minutes_from(newest, origin) == 0 }
-      }
-
-      prove has_newest(
-        taken + newest,
-        shares_of(earlier, other),
-        waited_off(other, stretches[..at]),
-      )
-    }
   }
 }
 
@@ -470,10 +356,6 @@ proof fn pool_is_dealt(
   }
 
   prove is_enough(full, carry.link, stretches, at + 1, earlier)
-  prove if first_passed(stretches, at, earlier) is some(first) {
-    by_minute(passed) == part(by_minute(shares_of(earlier, carry.link)), first, first + wanted)
-  }
-
   prove are_drawn(after, full, carries, at + 1)
 
   prove every origin: Origin {

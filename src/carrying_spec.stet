@@ -1,4 +1,5 @@
 // Which minutes are passed on, in the words that carrying is proved against. None of this is run.
+// The rule is `passed_in`. sole_way_spec shows what it comes to on a simple day.
 import ./blame { Blame, Origin, Share }
 import ./blame_spec { minutes_from }
 import ./carrying { Carry }
@@ -60,20 +61,6 @@ pub spec fn are_possible(stretches: [Stretch?], earlier: [List<Share>]) -> Bool 
   }
 }
 
-pub spec fn overlap(earlier: [List<Share>], one: Int, other: Int) -> Bool {
-  any origin: Origin {
-    minutes_from(shares_of(earlier, one), origin) > 0
-      and minutes_from(shares_of(earlier, other), origin) > 0
-  }
-}
-
-// No other train brings any of the same delays.
-pub spec fn is_sole_way(link: Int, stretches: [Stretch?], earlier: [List<Share>]) -> Bool {
-  every item in stretches {
-    if item is some(other) and other.link != link { not overlap(earlier, link, other.link) }
-  }
-}
-
 pub spec fn minutes_waited(stretches: [Stretch?]) -> Int {
   stretches.sum(item => if item is some(stretch) { stretch.until - stretch.from } else { 0 })
 }
@@ -118,8 +105,8 @@ pub spec fn brought_off(link: Int, stretches: [Stretch?], earlier: [List<Share>]
   }
 }
 
-// The origin of each minute that the stretch at `at` passes on. Those who come off one train pass
-// on what they bring together, in the order in which they're waited for.
+// The rule, on any day: the origin of each minute that the stretch at `at` passes on. Those who
+// come off one train pass on what they bring together, in the order in which they're waited for.
 pub spec fn passed_in(stretches: [Stretch?], at: Int, earlier: [List<Share>]) -> [Origin] {
   opaque
 
@@ -128,24 +115,14 @@ pub spec fn passed_in(stretches: [Stretch?], at: Int, earlier: [List<Share>]) ->
   part(brought_off(stretch.link, stretches, earlier), sooner, sooner + stretch.until - stretch.from)
 }
 
-// Where none of a train's delays also comes by way of another, there's a plainer rule. This is the
-// first of that train's late minutes that the stretch at `at` then passes on.
-pub spec fn first_passed(stretches: [Stretch?], at: Int, earlier: [List<Share>]) -> Int? {
-  some(some(stretch)) = stretches.get(at) else return none
-  if not is_sole_way(stretch.link, stretches, earlier) { return none }
-
-  // They pass on the newest together, and those who were waited for sooner have the older of them.
-  lateness = by_minute(shares_of(earlier, stretch.link)).size
-  max(lateness - waited_off(stretch.link, stretches), 0) + waited_off(stretch.link, stretches[..at])
-}
-
 pub spec fn is_charged(blame: Blame, carry: Carry) -> Bool {
   blame.cause == Cause.member(carry.role, carry.need)
     and blame.link == carry.link
     and not blame.is_extra_break
 }
 
-// The shares are the minutes that are passed on in the wait at `at`.
+// The shares that are passed on in the wait at `at` are charged to its member, and are neither more
+// than their last train had nor too few without reason. `passed_in` says which minutes they are.
 pub spec fn is_handed_on(
   shares: [Share],
   carries: [Carry?],
@@ -161,9 +138,6 @@ pub spec fn is_handed_on(
     and by_minute(shares).size <= wanted
     // They only fall short if the train waits for longer than the last one was late.
     and (by_minute(shares).size == wanted or source.size < minutes_waited(stretches[..=at]))
-    and if first_passed(stretches, at, earlier) is some(first) {
-      by_minute(shares) == part(source, first, first + wanted)
-    }
 }
 
 // One of the trains had at least that many minutes from the origin.
