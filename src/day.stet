@@ -1,6 +1,7 @@
 // A plan together with how it turned out.
 import ./blame { Blame, Origin, Share, attribute }
-import ./blame_spec { explain_trip, is_fair, leads_back, never_grows, trace_breaks }
+import ./blame_spec { explain_trip, is_fair, leads_back, never_grows }
+import ./extra_break_spec { trace_breaks }
 import ./plan { Plan }
 import ./replay { Trip, member_holds, replay }
 import ./replay_spec { is_by_the_rules, waits_in_turn }

@@ -251,9 +251,9 @@ fn Model.explain(
     // The tight plan may have brought on someone else's break, which they were late for.
     if own > slack and culprit.is_extra_break and culprit.role is some(other) {
       theirs = duty_before(@railway, train, other).last() else panic("a break follows a train")
-      usually_late = @undelayed[theirs].1 - @railway.runs[theirs].arrives
-      if earlier[theirs].size > usually_late {
-        return @brought_on_by(theirs, usually_late, role, earlier)
+      late_anyway = @undelayed[theirs].1 - @railway.runs[theirs].arrives
+      if earlier[theirs].size > late_anyway {
+        return @brought_on_by(theirs, late_anyway, role, earlier)
       }
     }
 

@@ -1,9 +1,8 @@
 // When a train's own "Tight plan" may be blamed, going by the day with no delays and not by the
 // rules of attribution. None of this is run.
 import ./blame { Blame, Share }
-import ./blame_spec {
-  is_due, is_own_plan, is_tight, is_traced, is_usual, ready_on_time, usual_rest, with_no_delays,
-}
+import ./blame_spec { is_tight, ready_on_time }
+import ./extra_break_spec { is_due, is_own_plan, is_traced, is_usual, usual_rest, with_no_delays }
 import ./plan { Plan }
 import ./replay { Trip }
 import ./replay_spec { after_break, before_break, is_by_the_rules, spell_start, trips_are_apart }
@@ -13,8 +12,8 @@ import ./roster { Role, Roster, Rule, works_both }
 pub spec fn started_earlier(roster: Roster, last: Int, plan: Plan, trips: [Trip]) -> Bool {
   any train, trip in trips {
     (train == last or works_both(roster, train, last))
-      and with_no_delays(plan).get(train) is some(usual)
-      and trip.departs < usual.departs
+      and with_no_delays(plan).get(train) is some(undelayed)
+      and trip.departs < undelayed.departs
   }
 }
 
