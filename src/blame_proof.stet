@@ -130,7 +130,6 @@ proof fn handed_on_fits(
 
   claim fits(passed, waits[at], plan, trips, earlier)
 
-  prove stretch_of(carries[at]) == stretch_in(waits[at], plan, trips, earlier)
   waited_no_longer(waits, at, plan, trips, earlier)
 }
 

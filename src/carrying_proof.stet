@@ -21,12 +21,6 @@ proof fn part_grows(shares: [Share], at: Int, from: Int, until: Int) {
     )
 }
 
-proof fn part_has_fewer(minutes: [Origin], from: Int, until: Int) {
-  claim every origin: Origin {
-    part(minutes, from, until).count_of(origin) <= minutes.count_of(origin)
-  }
-}
-
 // Leaving out what has been taken.
 
 spec fn is_left(left: [Share], shares: [Share], taken: [Share]) -> Bool {
@@ -309,8 +303,6 @@ proof fn none_is_dealt(
   claim is_dealt(all + [nothing], pools, full, carries, earlier)
 
   prove every origin: Origin { dealt(all + [nothing], origin) == dealt(all, origin) }
-  prove are_drawn(pools, full, carries, all.size + 1)
-  prove is_kept(all + [nothing], pools, full)
 }
 
 proof fn pool_is_dealt(
@@ -348,9 +340,6 @@ proof fn pool_is_dealt(
   }
 
   prove pool == part(whole, sooner, whole.size)
-  prove by_minute(passed) == part(whole, sooner, sooner + wanted)
-  prove by_minute(pool_of(after, carry.link)) == part(whole, sooner + wanted, whole.size)
-  part_has_fewer(whole, sooner, sooner + wanted)
   prove every origin: Origin {
     minutes_from(passed, origin) <= minutes_from(shares_of(earlier, carry.link), origin)
   }
@@ -376,9 +365,6 @@ proof fn turn_is_passed(
   require have_brought(full, stretches_of(carries), earlier)
   claim part(by_minute(pool_of(pools, carry.link)), 0, carry.until - carry.from)
     == passed_in(stretches_of(carries), all.size, earlier)
-
-  spec sooner = waited_off(carry.link, stretches_of(carries)[..all.size])
-  prove sooner >= 0
 }
 
 proof fn dealing_ends(

@@ -46,7 +46,6 @@ pub proof fn newest_are_passed(stretches: [Stretch?], at: Int, earlier: [List<Sh
   some(some(stretch)) = stretches.get(at) else return
   if is_sole_way(stretch.link, stretches, earlier) {
     newest_are_brought(stretch.link, stretches, earlier)
-    prove waited_off(stretch.link, stretches[..at]) >= 0
   }
 }
 
@@ -99,10 +98,6 @@ proof fn others_bring_none(link: Int, other: Stretch, brought: [Origin], earlier
 
   minutes = by_minute(shares_of(earlier, other.link))
   fewer_are_left(minutes, brought)
-  left = not_brought(minutes, brought)
-  prove every origin: Origin {
-    newest_of(left, other.until - other.from).count_of(origin) <= left.count_of(origin)
-  }
 }
 
 proof fn fewer_are_left(minutes: [Origin], brought: [Origin]) {
@@ -129,13 +124,11 @@ proof fn oldest_are_left(minutes: [Origin], count: Int, brought: [Origin]) {
   decreases minutes.size
 
   if count >= minutes.size {
-    prove newest_of(minutes, count) == minutes
     none_is_left(minutes, brought)
     return
   }
 
   (oldest, newer) = (minutes[0], minutes[1..])
-  prove minutes == [oldest] + newer
   prove newest_of(minutes, count) == newest_of(newer, count)
   prove newest_of(newer, count).count_of(oldest) <= newer.count_of(oldest)
   oldest_are_left(newer, count, brought)
